@@ -1,0 +1,43 @@
+// The routes for the newsletter's issues.
+import error
+import json { Json }
+import server/http { Created, Reply, Request, Response, SignedIn, Staff }
+import server/verbs { Verbs }
+import ./money { Price }
+import ./paging { Listing, Wanted }
+import ./state { database, Issue, Title }
+
+pub fn add_routes(edit router: http.Router<Text>) {
+  router.write("POST /issues", create)
+  router.read("GET /issues", list)
+}
+
+data IssueResponse is Json { id: Text, title: Text, reserve: Price, closes_at: Moment }
+
+fn response_for(id: Str, issue: Issue) -> IssueResponse {
+  IssueResponse { id, title: issue.title, reserve: issue.reserve, closes_at: issue.closes_at }
+}
+
+data NewIssue is Json { title: Title, reserve: Price, closes_at: Moment }
+
+fn create(writer: Staff<Text>, request: Request, new: NewIssue) -> Response {
+  database.write(request, writer, (state, tx) => {
+    if new.closes_at <= tx.now {
+      fail error.bad_request("closes_at has to be in the future", code: "closes_in_past")
+    }
+
+    id = tx.new_id()
+    issue = Issue { title: new.title, reserve: new.reserve, closes_at: new.closes_at }
+    state.issues.insert(id, issue)
+    Created(response_for(id, issue)).respond()
+  })
+}
+
+// The newest issue comes first.
+fn list(_: SignedIn<Text>, request: Request, wanted: Wanted) -> Listing<IssueResponse> {
+  database.read(request, state => {
+    newest_first = state.issues.all().reversed()
+    page = newest_first.page(wanted.from, wanted.limit, (id, issue) => response_for(id, issue))
+    Listing { items: page.items, next: page.next }
+  })
+}

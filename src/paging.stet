@@ -1,0 +1,11 @@
+// The request and the response of every route that returns a list.
+import json { Json }
+import server/http
+
+type PageSize = Int where 1 <= it <= 200
+
+// `from` is the `next` of the previous page.
+pub data Wanted is http.Query { from: Text = "", limit: PageSize = 50 }
+
+pub data Listing<T> { items: List<T>, next: Text? }
+pub Listing<T: Json> is Json { writes_null = true }
