@@ -1,5 +1,6 @@
-// Decides who gets an issue's slots.
+// Decides who gets an issue's slots, and what they pay for a click.
 import ./bid { Bid }
+import ./money { Money, Price }
 
 pub const slot_count = 3
 
@@ -9,6 +10,8 @@ pub type Thousandths = Decimal(3)
 pub type ExpectedClicks = Thousandths where 0.001 <= it <= 250_000_000
 
 pub data Entry { bid: Bid, expected_clicks: ExpectedClicks }
+
+pub data Winner { entry: Entry, price: Price }
 
 // Price times expected clicks, in thousandths of a cent.
 fn Entry.score(self) -> Int { @bid.price.units * @expected_clicks.units }
@@ -44,13 +47,20 @@ fn shortlist(entries: [Entry]) -> List<Entry> {
 
   var ranking = copy entries, taken = List<Entry>()
   ranking.sort_with((a, b) => a.outranks(b))
-  prove every j in 0..ranking.size { every i in 0..j { not beats(ranking[j], ranking[i]) } }
+  prove every j in 0..ranking.size {
+    every i in 0..j { not beats(ranking[j], ranking[i]) }
+  }
+
   for at, entry in ranking {
     invariant taken.size <= slot_count + 1
     invariant every other in taken { entries.has(other) }
     invariant is_lineup(taken)
-    invariant every other in taken { every i in at..ranking.size { not beats(ranking[i], other) } }
+    invariant every other in taken {
+      every i in at..ranking.size { not beats(ranking[i], other) }
+    }
+
     invariant every i in 0..at { is_accounted_for(ranking[i], taken) }
+
     if taken.size > slot_count { break }
     if not taken.any(other => other.bid.conflicts_with(entry.bid)) { taken.push(entry) }
   }
@@ -68,6 +78,90 @@ spec fn is_accounted_for(entry: Entry, taken: [Entry]) -> Bool {
 // The entries are in order of rank, and no two of them conflict.
 spec fn is_lineup(taken: [Entry]) -> Bool {
   every j in 0..taken.size {
-    every i in 0..j { may_share_issue(taken[i], taken[j]) and not beats(taken[j], taken[i]) }
+    every i in 0..j {
+      may_share_issue(taken[i], taken[j]) and not beats(taken[j], taken[i])
+    }
   }
+}
+
+// Returns the winners, from the top slot down.
+pub fn run(entries: [Entry], reserve: Price) -> List<Winner> {
+  require every entry in entries { entry.bid.price >= reserve }
+
+  claim result.size <= slot_count
+  claim every winner in result { entries.has(winner.entry) }
+  claim every winner in result { reserve <= winner.price <= winner.entry.bid.price }
+  claim every j in 0..result.size {
+    every i in 0..j { may_share_issue(result[i].entry, result[j].entry) }
+  }
+
+  claim every j in 0..result.size {
+    every i in 0..j { not beats(result[j].entry, result[i].entry) }
+  }
+
+  claim every entry in entries { won_or_lost_fairly(entry, result) }
+
+  // The price is enough to keep the winner's rank, and a cent less isn't, or is under the reserve.
+  claim every at, winner in result { keeps_rank(entries, result, at, winner.price.units) }
+  claim every at, winner in result {
+    winner.price == reserve or not keeps_rank(entries, result, at, winner.price.units - 1)
+  }
+
+  taken = shortlist(entries)
+  var winners = List<Winner>()
+  for at in 0..min(taken.size, slot_count) {
+    invariant winners.size == at
+    invariant every i in 0..at { winners[i].entry == taken[i] }
+    invariant every i in 0..at { is_least_price(taken, i, reserve, winners[i].price) }
+
+    winners.push(Winner { entry: taken[at], price: price_at(taken, at, reserve) })
+  }
+
+  winners
+}
+
+// Only the next bid on the shortlist sets a price, so one that was excluded never does.
+fn price_at(taken: [Entry], at: Int, reserve: Price) -> Price {
+  require 0 <= at < taken.size, taken[at].bid.price >= reserve
+  proved require is_lineup(taken)
+  claim is_least_price(taken, at, reserve, result)
+
+  winner = taken[at]
+  next = taken.get(at + 1) else return reserve
+  score_needed = if next.bid.sequence < winner.bid.sequence {
+    next.score() + 1
+  } else {
+    next.score()
+  }
+
+  max(Money.units(score_needed.ceil_div(winner.expected_clicks.units)), reserve)
+}
+
+spec fn is_least_price(taken: [Entry], at: Int, reserve: Price, price: Price) -> Bool {
+  winner = taken.get(at) else return false
+  if not (reserve <= price <= winner.bid.price) { return false }
+  next = taken.get(at + 1) else return price == reserve
+  not beats_at(next, winner, price.units)
+    and (price == reserve or beats_at(next, winner, price.units - 1))
+}
+
+// An entry is a winner, or conflicts with a better one, or the slots all went to better ones.
+spec fn won_or_lost_fairly(entry: Entry, winners: [Winner]) -> Bool {
+  (any winner in winners {
+    not may_share_issue(winner.entry, entry) and not beats(entry, winner.entry)
+  }) or (winners.size == slot_count and every winner in winners { not beats(entry, winner.entry) })
+}
+
+// Whether a bid of this many cents keeps the winner in position `at` ahead of the winners below it
+// and of the losers. A loser that conflicts with a winner is excluded, and doesn't count.
+spec fn keeps_rank(entries: [Entry], winners: [Winner], at: Int, cents: Int) -> Bool {
+  winner = winners.get(at) else return false
+  (every below in at + 1..winners.size { not beats_at(winners[below].entry, winner.entry, cents) })
+    and every loser in entries {
+      if fits_beside(loser, winners) { not beats_at(loser, winner.entry, cents) }
+    }
+}
+
+spec fn fits_beside(entry: Entry, winners: [Winner]) -> Bool {
+  every winner in winners { may_share_issue(winner.entry, entry) }
 }
