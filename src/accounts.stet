@@ -1,11 +1,16 @@
 // Signing up and logging in. Accounts can't be renamed or deleted, because invoices and other
 // sponsors' lists of competitors refer to them by name.
+import json { Json }
+import server/account
 import server/http { Anyone, NoLimit, Request, Response, SignedIn }
 import server/members
 import server/verbs { Verbs }
-import ./state { database }
+import ./bid { SponsorName }
+import ./paging { Listing, Wanted }
+import ./state { database, writer_role }
 
 pub fn add_routes(edit router: http.Router<Text>) {
+  router.read("GET /sponsors", list_sponsors)
   router.write("POST /logout", log_out)
 
   // These hash a password, so they get a longer time limit.
@@ -15,9 +20,14 @@ pub fn add_routes(edit router: http.Router<Text>) {
   })
 }
 
+data Join is Json { name: SponsorName, password: account.Password }
+
 // server/members limits the rate of these two itself.
-fn join(_: Anyone<NoLimit>, request: Request) -> Response {
-  members.sign_up_by_name(request, database)
+fn join(_: Anyone<NoLimit>, request: Request, new: Join) -> Response {
+  login = members.Login(new.name, new.password)
+  members.sign_up_and_log_in(request, login, database, (_, member) => {
+    member.to_member().to_response(201)
+  })
 }
 
 fn log_in(_: Anyone<NoLimit>, request: Request) -> Response {
@@ -26,4 +36,11 @@ fn log_in(_: Anyone<NoLimit>, request: Request) -> Response {
 
 fn log_out(caller: SignedIn<Text>, request: Request) -> Response {
   members.log_out(request, caller, database)
+}
+
+// Sponsors need this to find the names that their competitors go by.
+fn list_sponsors(_: SignedIn<Text>, wanted: Wanted) -> Listing<Text> {
+  page = database.members().list(after: wanted.from, limit: wanted.limit)
+  sponsors = page.items.filter(member => member.role < writer_role)
+  Listing { items: sponsors.map(member => member.name), next: page.next }
 }

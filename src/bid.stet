@@ -2,8 +2,8 @@
 import ./money { Budget, Price }
 
 // A name has only one spelling, so that a competitor can't slip past a list by its case or accents.
-pub type SponsorName = Text where is_sponsor_name(it),
-  "must have 1 to 40 lower-case letters, digits or hyphens"
+pub type SponsorName = Text
+  where is_sponsor_name(it), "must have 1 to 40 lower-case letters, digits or hyphens"
 
 fn is_sponsor_name(name: Str) -> Bool {
   1 <= name.size <= 40 and name.bytes.all(byte => byte is 'a'..='z' | '0'..='9' | '-')

@@ -30,6 +30,26 @@ fn open_issue(writer: TestClient) -> Text {
   "/issues/{writer.post("/issues", issue_body("0.50", Clock.now() + day)).text_at("id")}"
 }
 
+test "a sponsor's name has one spelling and one owner" with scenarios {
+  with_server(() => {
+    for name in ["", "Acme", "acme inc", "acmé", "a".repeat(41)] {
+      expect anonymous().post("/join", credentials(name)).status() == 400
+    }
+
+    expect anonymous().post("/join", credentials("acme-2")).status() == 201
+    expect anonymous().post("/join", credentials("acme-2")).status() == 409
+    expect anonymous().post("/join", credentials("writer")).status() == 409
+  })
+}
+
+test "sponsors can look up each other's names" with scenarios {
+  with_server(() => {
+    (acme, _) = (sign_up("acme"), sign_up("globex"))
+    expect acme.get("/sponsors").json_at("items") == `["acme","globex"]`
+    expect anonymous().get("/sponsors").status() == 401
+  })
+}
+
 test "only the writer opens an issue" with scenarios {
   with_server(() => {
     body = issue_body("0.50", Clock.now() + day)
@@ -81,7 +101,7 @@ fn set_up_customer(name: Str) -> Customer {
 
 test "each route keeps sponsors apart" with scenarios {
   set_time_limit(5m)
-  access_test.run(with_server, set_up_customer, [:shared("GET /issues")])
+  access_test.run(with_server, set_up_customer, [:shared("GET /issues"), :shared("GET /sponsors")])
 }
 
 // This sends thousands of generated requests, and fails if one breaks a rule in state.stet, causes
