@@ -2,6 +2,8 @@
 //
 // What must never happen, and what stops it. NOTES.md has the rules in a sponsor's words.
 // - An issue's terms change after it has opened. `State.rules` refuses that.
+// - Someone reads another's bid. The claim below and those in access.stet rule that out.
+// - Someone changes another's bid, or any bid after closing. `State.rules` refuses that.
 
 import cores
 import settings
@@ -10,14 +12,25 @@ import server/auth
 import server/config
 import server/http
 import server/members
+import server/private_rows
 import server/saved_state
+import ./access
 import ./accounts
+import ./bids
 import ./issues
 import ./state { database, writer_role }
+
+// These are the only ways to look inside a private row.
+claim never uses private_rows.read_as except [
+  access.sponsor_for,
+  access.sponsor_in,
+  state.State.rules,
+]
 
 fn add_routes(edit router: http.Router<Text>) {
   accounts.add_routes(edit router)
   issues.add_routes(edit router)
+  bids.add_routes(edit router)
   router.health("/healthz", () => true)
 }
 

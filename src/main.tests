@@ -2,7 +2,10 @@
 import json
 import server/access_test { Customer }
 import server/request_search
-import server/scenarios { Reply, TestClient, anonymous, as_user, day, kill, start, wait }
+import server/scenarios {
+  Reply, TestClient, anonymous, as_user, day, kill, move_clock, start, wait,
+}
+import server/two_worlds
 
 fn with_server(scenario: fn()) {
   settings: List<Text> = ["WRITER_NAME=writer", "WRITER_PASSWORD=writer password"]
@@ -28,6 +31,16 @@ fn issue_body(reserve: Str, closes_at: Moment) -> Text {
 // Opens an issue that has a reserve of 0.50 and closes in a day, and returns its path.
 fn open_issue(writer: TestClient) -> Text {
   "/issues/{writer.post("/issues", issue_body("0.50", Clock.now() + day)).text_at("id")}"
+}
+
+fn bid(
+  sponsor: TestClient,
+  issue: Str,
+  price: Str,
+  budget: Str = "1000",
+  avoids: Str = "[]",
+) -> Reply {
+  sponsor.put("{issue}/bid", "\{\"price\":{price},\"budget\":{budget},\"competitors\":{avoids}}")
 }
 
 test "a sponsor's name has one spelling and one owner" with scenarios {
@@ -87,10 +100,64 @@ test "issues are listed in pages, newest first, and survive a crash" with scenar
   })
 }
 
+test "a sponsor places, revises and withdraws a bid" with scenarios {
+  with_server(() => {
+    (issue, acme) = (open_issue(log_in("writer")), sign_up("acme"))
+    expect acme.get("{issue}/bid").status() == 404
+    expect bid(acme, issue, "2").status() == 200
+    expect bid(acme, issue, "1.5", budget: "80", avoids: `["globex"]`).status() == 200
+    expect acme.get("{issue}/bid").body == `{"price":1.50,"budget":80.00,"competitors":["globex"]}`
+
+    expect acme.delete("{issue}/bid").status() == 204
+    expect acme.get("{issue}/bid").status() == 404
+    expect acme.delete("{issue}/bid").status() == 404
+  })
+}
+
+test "a bid that can't take part is refused" with scenarios {
+  with_server(() => {
+    (writer, acme) = (log_in("writer"), sign_up("acme"))
+    issue = open_issue(writer)
+    expect bid(acme, issue, "0.49").text_at("error") == "under_reserve"
+    expect bid(acme, issue, "2", budget: "1.99").text_at("error") == "budget_too_small"
+    expect bid(acme, issue, "2", avoids: `["Globex"]`).status() == 400
+    expect acme.put("{issue}/bid", `{"price":2,"budget":10}`).status() == 400
+    expect bid(acme, "/issues/unknown", "2").status() == 404
+    expect bid(writer, issue, "2").status() == 403
+    expect bid(acme, issue, "0.50", budget: "0.50").status() == 200
+  })
+}
+
+test "bids are final at the deadline" with scenarios {
+  with_server(() => {
+    (issue, acme) = (open_issue(log_in("writer")), sign_up("acme"))
+    expect bid(acme, issue, "2").status() == 200
+    move_clock(day)
+    expect bid(acme, issue, "3").status() == 409
+    expect acme.delete("{issue}/bid").status() == 409
+    expect acme.get("{issue}/bid").json_at("price") == "2.00"
+  })
+}
+
+// This runs in two worlds, and Acme bids in only one. The others then try every route, and the test
+// fails if they're sent anything different.
+test "not even the writer can tell that a sponsor has bid" with scenarios {
+  two_worlds.run(with_server, worlds => {
+    (writer, acme, globex) = (log_in("writer"), sign_up("acme"), sign_up("globex"))
+    issue = open_issue(writer)
+    _ = bid(globex, issue, "1")
+    _ = worlds.secretly(
+      owner: acme,
+      outsiders: [globex, writer, anonymous()],
+      () => bid(acme, issue, "2", avoids: `["globex"]`),
+    )
+  })
+}
+
 // Creates one sponsor. The tests below find each route by themselves.
 fn set_up_customer(name: Str) -> Customer {
   (sponsor, spare, writer) = (sign_up(name), log_in(name), log_in("writer"))
-  _ = open_issue(writer)
+  _ = bid(sponsor, open_issue(writer), "2", avoids: "[\"rival-of-{name}\"]")
   Customer {
     people: [sponsor],
     leavers: [(spare, spare.new_request("POST", "/logout", ""))],
@@ -101,7 +168,11 @@ fn set_up_customer(name: Str) -> Customer {
 
 test "each route keeps sponsors apart" with scenarios {
   set_time_limit(5m)
-  access_test.run(with_server, set_up_customer, [:shared("GET /issues"), :shared("GET /sponsors")])
+  access_test.run(with_server, set_up_customer, [
+    :shared("GET /issues"),
+    :shared("GET /sponsors"),
+    :shared_input("/issues/*", "id"),  // Every sponsor may bid on every issue.
+  ])
 }
 
 // This sends thousands of generated requests, and fails if one breaks a rule in state.stet, causes

@@ -32,3 +32,44 @@ test "an issue's terms never change" {
   expect not is_allowed(before, "writer", early, state => state.issues.put("spring", changed))
   expect not is_allowed(before, "writer", early, state => state.issues.remove("spring"))
 }
+
+const acme_bid = Bid { sponsor: "acme", price: 2, budget: 100, competitors: [], sequence: 1 }
+
+fn put_bid(edit state: State, bid: Bid) {
+  state.bids.put(("spring", bid.sponsor), Private(bid.sponsor, bid))
+}
+
+test "only its sponsor changes a bid, and only before closing" {
+  open = with_open_issue()
+  expect is_allowed(open, "acme", early, state => put_bid(edit state, acme_bid))
+  expect not is_allowed(open, "acme", deadline, state => put_bid(edit state, acme_bid))
+  expect not is_allowed(open, "globex", early, state => put_bid(edit state, acme_bid))
+  expect not is_allowed(State {}, "acme", early, state => put_bid(edit state, acme_bid))
+
+  var with_bid = copy open
+  put_bid(edit with_bid, acme_bid)
+  expect is_allowed(with_bid, "acme", early, state => state.bids.remove(("spring", "acme")))
+  expect not is_allowed(with_bid, "acme", deadline, state => state.bids.remove(("spring", "acme")))
+  expect not is_allowed(with_bid, "writer", early, state => state.bids.remove(("spring", "acme")))
+}
+
+test "a bid belongs to its sponsor, and meets the reserve" {
+  open = with_open_issue()
+  expect is_allowed(open, "acme", early, state => put_bid(edit state, Bid {
+    ..acme_bid,
+    price: 0.50,
+  }))
+
+  expect not is_allowed(open, "acme", early, state => put_bid(edit state, Bid {
+    ..acme_bid,
+    price: 0.49,
+  }))
+
+  given_away = Private("globex", acme_bid)
+  expect not is_allowed(
+    open,
+    "acme",
+    early,
+    state => state.bids.put(("spring", "acme"), given_away),
+  )
+}

@@ -1,0 +1,43 @@
+// Who may see what. Handlers look inside private rows only through these functions.
+import error
+import server/http
+import server/private_rows { Private, Reader }
+import server/saved_state { Tx }
+import ./state { writer_role }
+
+// The sponsor who is asking, who may read their own rows and no others.
+pub check Sponsor { reader: Reader }
+
+pub fn sponsor_for(caller: http.SignedIn<Text>) -> Sponsor {
+  claim if succeeds { result.reader.owner == caller.id }
+
+  refuse_writer(caller.role)
+  Sponsor { reader: private_rows.read_as(caller.id) }
+}
+
+// The sponsor whom a change is for.
+pub fn sponsor_in(tx: Tx) -> Sponsor {
+  claim if succeeds { result.reader.owner == tx.user_id }
+
+  refuse_writer(tx.role)
+  Sponsor { reader: private_rows.read_as(tx.user_id) }
+}
+
+fn refuse_writer(role: Int) {
+  if role >= writer_role {
+    fail error.forbidden("this is only for sponsors", code: "not_sponsor")
+  }
+}
+
+pub fn Sponsor.id(self) -> Str { @reader.owner }
+
+// The key of the sponsor's row for an issue.
+pub fn Sponsor.key(self, issue_id: Str) -> (Text, Text) { (issue_id, @id()) }
+
+// Returns none if there's no row, or it's someone else's.
+pub fn Sponsor.read<T: Copy + Owned>(self, stored: Private<T>?) -> T? {
+  claim if result is not none { stored is some(row) and row.owner == @reader.owner }
+
+  row = try stored
+  row.read(@reader)
+}

@@ -1,0 +1,79 @@
+// The routes for a sponsor's own bid on an issue.
+import error
+import json { Json }
+import server/http { Request, Response, SignedIn }
+import server/private_rows { Private }
+import server/verbs { Verbs }
+import ./access
+import ./bid { Bid, Competitors }
+import ./money { Budget, Price }
+import ./state { database, Issue, State }
+
+// This bounds the work of closing an issue, which other writes wait for.
+const max_bids_per_issue = 5_000
+
+pub fn add_routes(edit router: http.Router<Text>) {
+  router.write("PUT /issues/:id/bid", place)
+  router.read("GET /issues/:id/bid", show)
+  router.write("DELETE /issues/:id/bid", withdraw)
+}
+
+// A sponsor sends these, and gets them back. `competitors` has no default, so that a revision can't
+// drop them by leaving them out.
+data Terms is Json { price: Price, budget: Budget, competitors: Competitors }
+
+fn issue_taking_bids(state: State, id: Str, now: Moment) -> Issue {
+  issue = error.found(state.issues.get(id))
+  if not issue.takes_bids(now) { fail error.conflict("bidding has closed", code: "closed") }
+  issue
+}
+
+fn place(caller: SignedIn<Text>, request: Request, id: Str, terms: Terms) -> Response {
+  database.write(request, caller, (state, tx) => {
+    sponsor = access.sponsor_in(tx)
+    issue = issue_taking_bids(state, id, tx.now)
+    if terms.price < issue.reserve {
+      fail error.bad_request("the price is under the issue's reserve", code: "under_reserve")
+    }
+
+    if terms.budget < terms.price {
+      fail error.bad_request("the budget has to cover one click", code: "budget_too_small")
+    }
+
+    key = sponsor.key(id)
+    if not state.bids.has(key) and state.bids.count_under(id) >= max_bids_per_issue {
+      fail error.conflict("this issue has too many bids", code: "too_many_bids")
+    }
+
+    member = tx.members.get(sponsor.id()) else panic("a sponsor who is signed in is a member")
+    state.bids_placed += 1
+    bid = Bid {
+      sponsor: member.name,
+      price: terms.price,
+      budget: terms.budget,
+      competitors: terms.competitors,
+      sequence: state.bids_placed,
+    }
+
+    state.bids.put(key, Private(sponsor.id(), bid))
+    http.json_of(200, terms)
+  })
+}
+
+fn show(caller: SignedIn<Text>, request: Request, id: Str) -> Terms {
+  database.read(request, state => {
+    sponsor = access.sponsor_for(caller)
+    bid = error.found(sponsor.read(state.bids.get(sponsor.key(id))))
+    Terms { price: bid.price, budget: bid.budget, competitors: bid.competitors }
+  })
+}
+
+fn withdraw(caller: SignedIn<Text>, request: Request, id: Str) -> Response {
+  database.write(request, caller, (state, tx) => {
+    key = access.sponsor_in(tx).key(id)
+    _ = issue_taking_bids(state, id, tx.now)
+    if not state.bids.has(key) { fail error.not_found() }
+    state.bids.remove(key)
+    http.empty(204)
+  })
+}
