@@ -1,9 +1,9 @@
 // A service that auctions the sponsor slots in a newsletter's issues.
 //
 // What must never happen, and what stops it. NOTES.md has the rules in a sponsor's words.
-// - An issue's terms change after it has opened. `State.rules` refuses that.
+// - An issue's terms change after it has opened. rules.stet refuses that.
 // - Someone reads another's bid. The claim below and those in access.stet rule that out.
-// - Someone changes another's bid, or any bid after closing. `State.rules` refuses that.
+// - Someone changes another's bid, or any bid after closing. rules.stet refuses that.
 
 import cores
 import settings

@@ -1,5 +1,7 @@
-// These tests break each rule in `State.rules` on purpose. The routes never do, so nothing else
-// would notice if a rule were weakened or removed.
+// These tests break each rule on purpose. The routes never do, so nothing else would notice if a
+// rule were weakened or removed.
+import ./bid { Bid }
+import ./state { Issue }
 
 const deadline = Moment.epoch() + 1h
 const spring = Issue { title: "Spring", reserve: 0.50, closes_at: deadline }
