@@ -3,7 +3,8 @@ import error
 import server/http
 import server/private_rows { Private, Reader }
 import server/saved_state { Tx }
-import ./state { writer_role }
+import ./bid { Bid }
+import ./state { Placement, State, writer_role }
 
 // The sponsor who is asking, who may read their own rows and no others.
 pub check Sponsor { reader: Reader }
@@ -40,4 +41,21 @@ pub fn Sponsor.read<T: Copy + Owned>(self, stored: Private<T>?) -> T? {
 
   row = try stored
   row.read(@reader)
+}
+
+// Returns an issue's bids, each with its sponsor's id. main.stet lets only the auction call this.
+pub fn unsealed_bids(state: State, issue_id: Str) -> List<(Text, Bid)> {
+  require state.issues.get(issue_id) is some(issue) and issue.stage is not :open
+
+  state.bids.all().under(issue_id).values().map(stored => (stored.owner, opened(stored)))
+}
+
+// Returns an issue's placements from the top slot down, each with its sponsor's id.
+pub fn placements(_: http.Staff<Text>, state: State, issue_id: Str) -> List<(Text, Placement)> {
+  rows = state.placements.all().under(issue_id).values()
+  rows.map(stored => (stored.owner, opened(stored))).sorted_by(((_, placement)) => placement.slot)
+}
+
+fn opened<T: Copy + Owned>(stored: Private<T>) -> T {
+  stored.read(private_rows.read_as(stored.owner)) else panic("its owner can read a row")
 }

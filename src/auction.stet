@@ -4,6 +4,9 @@ import ./money { Money, Price }
 
 pub const slot_count = 3
 
+// The top slot is 1.
+pub type Slot = Int where 1 <= it <= slot_count
+
 pub type Thousandths = Decimal(3)
 
 // The clicks that a sponsor's ad is expected to get in the top slot.

@@ -5,17 +5,25 @@ import server/http { Created, Reply, Request, Response, SignedIn, Staff }
 import server/verbs { Verbs }
 import ./money { Price }
 import ./paging { Listing, Wanted }
-import ./state { database, Issue, Title }
+import ./state { database, Issue, Stage, Title }
 
 pub fn add_routes(edit router: http.Router<Text>) {
   router.write("POST /issues", create)
   router.read("GET /issues", list)
+  router.read("GET /issues/:id", show)
 }
 
-data IssueResponse is Json { id: Text, title: Text, reserve: Price, closes_at: Moment }
+data IssueResponse is Json {
+  id: Text,
+  title: Text,
+  reserve: Price,
+  closes_at: Moment,
+  stage: Stage,
+}
 
 fn response_for(id: Str, issue: Issue) -> IssueResponse {
-  IssueResponse { id, title: issue.title, reserve: issue.reserve, closes_at: issue.closes_at }
+  Issue { title, reserve, closes_at, stage } = issue
+  IssueResponse { id, title, reserve, closes_at, stage }
 }
 
 data NewIssue is Json { title: Title, reserve: Price, closes_at: Moment }
@@ -40,4 +48,8 @@ fn list(_: SignedIn<Text>, request: Request, wanted: Wanted) -> Listing<IssueRes
     page = newest_first.page(wanted.from, wanted.limit, (id, issue) => response_for(id, issue))
     Listing { items: page.items, next: page.next }
   })
+}
+
+fn show(_: SignedIn<Text>, request: Request, id: Str) -> IssueResponse {
+  database.read(request, state => response_for(id, error.found(state.issues.get(id))))
 }

@@ -4,6 +4,8 @@
 // - An issue's terms change after it has opened. rules.stet refuses that.
 // - Someone reads another's bid. The claim below and those in access.stet rule that out.
 // - Someone changes another's bid, or any bid after closing. rules.stet refuses that.
+// - A price is over the bid, under the reserve or more than was needed, or competitors share an
+//   issue. The claims on `auction.run` rule that out, and rules.stet checks what's saved.
 
 import cores
 import settings
@@ -17,6 +19,7 @@ import server/saved_state
 import ./access
 import ./accounts
 import ./bids
+import ./closing
 import ./issues
 import ./state { database, writer_role }
 
@@ -24,13 +27,18 @@ import ./state { database, writer_role }
 claim never uses private_rows.read_as except [
   access.sponsor_for,
   access.sponsor_in,
+  access.unsealed_bids,
+  access.placements,
   state.State.rules,
 ]
+
+claim never uses access.unsealed_bids except [closing.close]
 
 fn add_routes(edit router: http.Router<Text>) {
   accounts.add_routes(edit router)
   issues.add_routes(edit router)
   bids.add_routes(edit router)
+  closing.add_routes(edit router)
   router.health("/healthz", () => true)
 }
 

@@ -1,5 +1,6 @@
 // These tests run the real server on a simulated network, disk and clock.
 import json
+import tasks
 import server/access_test { Customer }
 import server/request_search
 import server/scenarios {
@@ -139,18 +140,106 @@ test "bids are final at the deadline" with scenarios {
   })
 }
 
+// Returns one field of each item in a reply's list.
+fn column(reply: Reply, list: Str, field: Str) -> Text {
+  List
+    .filled_by(reply.int_at("{list}.size"), at => reply.json_at("{list}.{at}.{field}"))
+    .join(" ")
+    .replace("\"", "")
+}
+
+test "closing gives out the slots, and each sponsor sees how it did" with scenarios {
+  with_server(() => {
+    writer = log_in("writer")
+    issue = open_issue(writer)
+    (acme, globex, hooli, initech) =
+      (sign_up("acme"), sign_up("globex"), sign_up("hooli"), sign_up("initech"))
+    _ = bid(initech, issue, "1")
+    _ = bid(hooli, issue, "2")
+    _ = bid(globex, issue, "3")
+    _ = bid(acme, issue, "4", avoids: `["globex"]`)
+    expect writer.get("{issue}/lineup").text_at("error") == "still_open"
+    expect acme.get("{issue}/result").text_at("error") == "still_open"
+    expect acme.post("{issue}/close", "").status() == 403
+
+    lineup = writer.post("{issue}/close", "")
+    expect column(lineup, "slots", "sponsor") == "acme hooli initech"
+    expect column(lineup, "slots", "price") == "2.01 1.01 0.50"
+    expect writer.get("{issue}/lineup").body == lineup.body
+    expect acme.get(issue).text_at("stage") == "closed"
+    expect hooli.get("{issue}/result").body
+      == `{"outcome":"won","slot":2,"sponsor":"hooli","price":1.01,"expected_clicks":1.000}`
+    expect globex.get("{issue}/result").body == `{"outcome":"lost"}`
+    expect sign_up("umbrella").get("{issue}/result").status() == 404
+
+    expect writer.post("{issue}/close", "").status() == 409
+    expect bid(globex, issue, "9").status() == 409
+  })
+}
+
+test "revising a bid gives up its place in a tie" with scenarios {
+  with_server(() => {
+    (writer, acme, globex) = (log_in("writer"), sign_up("acme"), sign_up("globex"))
+    issue = open_issue(writer)
+    for sponsor in [acme, globex, acme] { _ = bid(sponsor, issue, "2") }
+    expect column(writer.post("{issue}/close", ""), "slots", "sponsor") == "globex acme"
+  })
+}
+
+// `simulate` runs this many times, with the server's tasks in a different order each time.
+test "a bid that races with closing is either counted or refused" with scenarios {
+  with_server(() => {
+    (writer, sponsors) = (log_in("writer"), [sign_up("acme"), sign_up("globex")])
+    issue = open_issue(writer)
+    statuses = simulate(only: [], () => tasks.map_index(4, at => {
+      if at < 2 {
+        bid(sponsors[at], issue, "2").status()
+      } else {
+        writer.post("{issue}/close", "").status()
+      }
+    }))
+
+    lineup = writer.get("{issue}/lineup")
+    for at, sponsor in sponsors {
+      expect statuses[at] == if lineup.contains(sponsor.name) { 200 } else { 409 }
+    }
+
+    expect statuses[2..].sorted() == [200, 409]
+  })
+}
+
 // This runs in two worlds, and Acme bids in only one. The others then try every route, and the test
 // fails if they're sent anything different.
-test "not even the writer can tell that a sponsor has bid" with scenarios {
+test "until closing, not even the writer can tell that a sponsor has bid" with scenarios {
+  two_worlds.run(
+    with_server,
+    worlds => {
+      (writer, acme, globex) = (log_in("writer"), sign_up("acme"), sign_up("globex"))
+      issue = open_issue(writer)
+      _ = bid(globex, issue, "1")
+      _ = worlds.secretly(
+        owner: acme,
+        outsiders: [globex, writer, anonymous()],
+        () => bid(acme, issue, "2", avoids: `["globex"]`),
+      )
+    },
+    except: ["POST /issues/:id/close"],
+  )
+}
+
+test "after closing, nobody can tell that there was an excluded bid" with scenarios {
   two_worlds.run(with_server, worlds => {
     (writer, acme, globex) = (log_in("writer"), sign_up("acme"), sign_up("globex"))
     issue = open_issue(writer)
-    _ = bid(globex, issue, "1")
+    _ = bid(globex, issue, "3")
     _ = worlds.secretly(
       owner: acme,
       outsiders: [globex, writer, anonymous()],
       () => bid(acme, issue, "2", avoids: `["globex"]`),
     )
+    expect globex.delete("{issue}/bid").status() == 204
+    _ = bid(globex, issue, "3")
+    expect writer.post("{issue}/close", "").status() == 200
   })
 }
 
@@ -158,11 +247,14 @@ test "not even the writer can tell that a sponsor has bid" with scenarios {
 fn set_up_customer(name: Str) -> Customer {
   (sponsor, spare, writer) = (sign_up(name), log_in(name), log_in("writer"))
   _ = bid(sponsor, open_issue(writer), "2", avoids: "[\"rival-of-{name}\"]")
+  closed = open_issue(writer)
+  _ = bid(sponsor, closed, "2")
+  _ = writer.post("{closed}/close", "")
   Customer {
     people: [sponsor],
     leavers: [(spare, spare.new_request("POST", "/logout", ""))],
     staff: [writer],
-    staff_only: ["POST /issues"],
+    staff_only: ["POST /issues", "/issues/:id/close", "/issues/:id/lineup"],
   }
 }
 
@@ -170,6 +262,7 @@ test "each route keeps sponsors apart" with scenarios {
   set_time_limit(5m)
   access_test.run(with_server, set_up_customer, [
     :shared("GET /issues"),
+    :shared("GET /issues/:id"),
     :shared("GET /sponsors"),
     :shared_input("/issues/*", "id"),  // Every sponsor may bid on every issue.
   ])

@@ -2,14 +2,14 @@
 // routes give their own refusals, so a rule is only broken by a bug, and then nothing is saved.
 import server/private_rows { Private }
 import server/saved_state { Tx }
-import ./state { State, writer_role }
+import ./state { Issue, State, writer_role }
 
 pub fn guard(before: State, after: State, edit tx: Tx) {
   // A new table won't compile until it's listed here, and given a rule.
-  State { issues: _, bids: _, bids_placed: _ } = after
+  State { issues: _, bids: _, placements: _, bids_placed: _ } = after
 
   tx.guard_rule(
-    "the writer opens an issue, and its terms never change",
+    "the writer opens an issue, which keeps its terms and never reopens",
     issues_move_forward(before, after, tx),
   )
   tx.guard_rule(
@@ -20,6 +20,12 @@ pub fn guard(before: State, after: State, edit tx: Tx) {
     "a bid belongs to its sponsor, and meets the reserve",
     bids_are_valid(before, after),
   )
+  tx.guard_rule(
+    "slots are given out at closing, and are final",
+    placements_are_final(before, after),
+  )
+  tx.guard_rule("a slot keeps to its bid and the reserve", placements_match_bids(before, after))
+  tx.guard_rule("competitors never share an issue", competitors_are_apart(before, after))
 }
 
 // Returns none if there's no row, or it isn't this sponsor's.
@@ -29,8 +35,11 @@ fn owned_by<T: Copy + Owned>(sponsor_id: Str, stored: Private<T>?) -> T? {
 }
 
 fn issues_move_forward(before: State, after: State, tx: Tx) -> Bool {
-  after.issues.all_changes(before.issues, (_, old_issue, _) => {
-    old_issue is none and tx.role >= writer_role
+  is_writer = tx.role >= writer_role
+  after.issues.all_changes(before.issues, (_, old_issue, new_issue) => {
+    issue = new_issue else return false
+    was = old_issue else return is_writer and issue.stage is :open
+    issue == Issue { ..was, stage: :closed } and is_writer
   })
 }
 
@@ -46,5 +55,31 @@ fn bids_are_valid(before: State, after: State) -> Bool {
     if stored is none { return true }
     bid = owned_by(sponsor_id, stored) else return false
     after.issues.get(issue_id) is some(issue) and bid.price >= issue.reserve
+  })
+}
+
+fn placements_are_final(before: State, after: State) -> Bool {
+  after.placements.all_changes(before.placements, ((issue_id, _), _, _) => {
+    before.issues.get(issue_id)?.stage == :open and after.issues.get(issue_id)?.stage == :closed
+  })
+}
+
+fn placements_match_bids(before: State, after: State) -> Bool {
+  after.placements.all_changes(before.placements, (key, _, stored) => {
+    (issue_id, sponsor_id) = key
+    placement = owned_by(sponsor_id, stored) else return false
+    bid = owned_by(sponsor_id, after.bids.get(key)) else return false
+    issue = after.issues.get(issue_id) else return false
+    issue.reserve <= placement.price <= bid.price
+      and placement.budget == bid.budget
+      and placement.sponsor == bid.sponsor
+  })
+}
+
+fn competitors_are_apart(before: State, after: State) -> Bool {
+  after.placements.all_changes(before.placements, ((issue_id, _), _, _) => {
+    winners = after.placements.all().under(issue_id).keys()
+    bids = winners.filter_map(key => owned_by(key.1, after.bids.get(key)))
+    bids.all(a => bids.all(b => a == b or not a.competitors.has(b.sponsor)))
   })
 }

@@ -1,7 +1,7 @@
 // These tests break each rule on purpose. The routes never do, so nothing else would notice if a
 // rule were weakened or removed.
 import ./bid { Bid }
-import ./state { Issue }
+import ./state { Placement }
 
 const deadline = Moment.epoch() + 1h
 const spring = Issue { title: "Spring", reserve: 0.50, closes_at: deadline }
@@ -74,4 +74,67 @@ test "a bid belongs to its sponsor, and meets the reserve" {
     early,
     state => state.bids.put(("spring", "acme"), given_away),
   )
+}
+
+const globex_bid = Bid { ..acme_bid, sponsor: "globex", sequence: 2 }
+const acme_slot = Placement { sponsor: "acme", slot: 1, price: 1, budget: 100, expected_clicks: 1 }
+
+fn with_bids(bids: [Bid]) -> State {
+  var state = with_open_issue()
+  for bid in bids { put_bid(edit state, bid) }
+  state
+}
+
+fn put_placement(edit state: State, placement: Placement) {
+  state.placements.put(("spring", placement.sponsor), Private(placement.sponsor, placement))
+}
+
+fn close_with(edit state: State, placements: [Placement]) {
+  state.issues.put("spring", Issue { ..spring, stage: :closed })
+  for placement in placements { put_placement(edit state, placement) }
+}
+
+fn may_close_with(bids: [Bid], placements: [Placement]) -> Bool {
+  is_allowed(with_bids(bids), "writer", early, state => close_with(edit state, placements))
+}
+
+fn with_closed_issue() -> State {
+  var state = with_bids([acme_bid, globex_bid])
+  close_with(edit state, [acme_slot])
+  state
+}
+
+test "only the writer closes an issue early" {
+  expect may_close_with([], [])
+  expect not is_allowed(with_open_issue(), "acme", early, state => close_with(edit state, []))
+}
+
+test "closing is final" {
+  closed = with_closed_issue()
+  expect not is_allowed(closed, "writer", early, state => state.issues.put("spring", spring))
+  expect not is_allowed(closed, "globex", early, state => state.bids.remove(("spring", "globex")))
+
+  changed = each(Placement { ..acme_slot, price: 2 }, Placement { ..acme_slot, sponsor: "globex" })
+  expect not is_allowed(closed, "writer", early, state => put_placement(edit state, changed))
+}
+
+test "no slot is given out before closing" {
+  open = with_bids([acme_bid])
+  expect not is_allowed(open, "writer", early, state => put_placement(edit state, acme_slot))
+}
+
+test "a slot keeps to its bid and the reserve" {
+  expect may_close_with([acme_bid], [Placement { ..acme_slot, price: 0.50 }])
+  expect may_close_with([acme_bid], [Placement { ..acme_slot, price: 2 }])
+  expect not may_close_with([acme_bid], [Placement { ..acme_slot, price: 0.49 }])
+  expect not may_close_with([acme_bid], [Placement { ..acme_slot, price: 2.01 }])
+  expect not may_close_with([acme_bid], [Placement { ..acme_slot, budget: 101 }])
+  expect not may_close_with([], [acme_slot])
+}
+
+test "competitors never share an issue" {
+  both = [acme_slot, Placement { ..acme_slot, sponsor: "globex", slot: 2 }]
+  expect may_close_with([acme_bid, globex_bid], both)
+  expect not may_close_with([Bid { ..acme_bid, competitors: ["globex"] }, globex_bid], both)
+  expect not may_close_with([acme_bid, Bid { ..globex_bid, competitors: ["acme"] }], both)
 }

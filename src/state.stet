@@ -2,8 +2,9 @@
 import server/private_rows { Private }
 import server/saved_state { Tx }
 import server/store
-import ./bid { Bid }
-import ./money { Price }
+import ./auction { ExpectedClicks, Slot }
+import ./bid { Bid, SponsorName }
+import ./money { Budget, Price }
 import ./rules as change_rules
 
 // The role of the newsletter's writer. Every other member is a sponsor.
@@ -11,15 +12,27 @@ pub const writer_role = 1
 
 pub type Title = Text where 1 <= it.char_count() <= 200
 
-pub data Issue { title: Title, reserve: Price, closes_at: Moment }
+pub type Stage = open | closed
 
-pub fn Issue.takes_bids(self, now: Moment) -> Bool { now < @closes_at }
+pub data Issue { title: Title, reserve: Price, closes_at: Moment, stage: Stage = :open }
+
+pub fn Issue.takes_bids(self, now: Moment) -> Bool { @stage is :open and now < @closes_at }
+
+// A slot that a sponsor has won.
+pub data Placement {
+  sponsor: SponsorName,
+  slot: Slot,
+  price: Price,
+  budget: Budget,
+  expected_clicks: ExpectedClicks,
+}
 
 // A private row's key is its issue's id and its sponsor's id, and the sponsor is its owner. Any
 // module can count, save and remove those rows, but can only look inside one through access.stet.
 pub type State {
   pub issues: store.Table<Text, Issue> = store.Table(),
   pub bids: store.Table<(Text, Text), Private<Bid>> = store.Table(),
+  pub placements: store.Table<(Text, Text), Private<Placement>> = store.Table(),
   pub bids_placed: Int = 0,  // the latest bid's sequence
 }
 

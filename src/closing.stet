@@ -1,0 +1,94 @@
+// Closing an issue, which runs its auction, and the routes that show how that came out.
+import error
+import json { Json }
+import server/http { Request, Response, SignedIn, Staff }
+import server/private_rows { Private }
+import server/verbs { Verbs }
+import ./access
+import ./auction { Entry, ExpectedClicks }
+import ./money { Price }
+import ./state { database, Issue, Placement, State }
+
+pub fn add_routes(edit router: http.Router<Text>) {
+  router.write("POST /issues/:id/close", close_now)
+  router.read("GET /issues/:id/lineup", show_lineup)
+  router.read("GET /issues/:id/result", show_result)
+}
+
+pub fn close(edit state: State, id: Str) {
+  issue = error.found(state.issues.get(id))
+  if issue.stage is not :open { fail error.conflict("it has already closed", code: "closed") }
+  state.issues.put(id, Issue { ..issue, stage: :closed })
+
+  bids = access.unsealed_bids(state, id)
+  entries = bids.map(((_, bid)) => Entry { bid, expected_clicks: 1 })
+  for at, winner in auction.run(entries, issue.reserve) {
+    Entry { bid, expected_clicks } = winner.entry
+    (sponsor_id, _) =
+      bids.first_where(((_, placed)) => placed == bid) else panic("a winner is one of the bids")
+    placement = Placement {
+      sponsor: bid.sponsor,
+      slot: at + 1,
+      price: winner.price,
+      budget: bid.budget,
+      expected_clicks,
+    }
+
+    state.placements.insert((id, sponsor_id), Private(sponsor_id, placement))
+  }
+}
+
+// The budget is left out, since it's part of the sealed bid.
+data SlotResponse is Json {
+  slot: Int,
+  sponsor: Text,
+  price: Price,
+  expected_clicks: ExpectedClicks,
+}
+
+fn slot_response(placement: Placement) -> SlotResponse {
+  Placement { slot, sponsor, price, expected_clicks, .. } = placement
+  SlotResponse { slot, sponsor, price, expected_clicks }
+}
+
+data Lineup is Json { slots: List<SlotResponse> }
+
+fn lineup(writer: Staff<Text>, state: State, id: Str) -> Lineup {
+  Lineup {
+    slots: access.placements(writer, state, id).map(((_, placement)) => slot_response(placement)),
+  }
+}
+
+pub fn refuse_if_open(state: State, id: Str) {
+  if error.found(state.issues.get(id)).stage is :open {
+    fail error.conflict("it hasn't closed yet", code: "still_open")
+  }
+}
+
+fn close_now(writer: Staff<Text>, request: Request, id: Str) -> Response {
+  database.write(request, writer, (state, _) => {
+    close(edit state, id)
+    http.json_of(200, lineup(writer, state, id))
+  })
+}
+
+fn show_lineup(writer: Staff<Text>, request: Request, id: Str) -> Lineup {
+  database.read(request, state => {
+    refuse_if_open(state, id)
+    lineup(writer, state, id)
+  })
+}
+
+// A loser isn't told why, since that could reveal who had named them as a competitor.
+type Outcome = won(SlotResponse) | lost
+Outcome is Json { tag = :member("outcome") }
+
+fn show_result(caller: SignedIn<Text>, request: Request, id: Str) -> Outcome {
+  database.read(request, state => {
+    sponsor = access.sponsor_for(caller)
+    refuse_if_open(state, id)
+    if not state.bids.has(sponsor.key(id)) { fail error.not_found() }
+    placement = sponsor.read(state.placements.get(sponsor.key(id))) else return Outcome.lost
+    Outcome.won(slot_response(placement))
+  })
+}
