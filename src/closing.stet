@@ -2,7 +2,9 @@
 import error
 import json { Json }
 import server/http { Request, Response, SignedIn, Staff }
+import server/jobs
 import server/private_rows { Private }
+import server/saved_state { Tx }
 import server/verbs { Verbs }
 import ./access
 import ./auction { Entry, ExpectedClicks }
@@ -13,6 +15,9 @@ pub fn add_routes(edit router: http.Router<Text>) {
   router.write("POST /issues/:id/close", close_now)
   router.read("GET /issues/:id/lineup", show_lineup)
   router.read("GET /issues/:id/result", show_result)
+  router.background(() => {
+    jobs.when_due(database, state => state.issues.times(it => it.closes), close_at_deadline)
+  })
 }
 
 pub fn close(edit state: State, id: Str) {
@@ -37,6 +42,8 @@ pub fn close(edit state: State, id: Str) {
     state.placements.insert((id, sponsor_id), Private(sponsor_id, placement))
   }
 }
+
+fn close_at_deadline(edit state: State, edit _tx: Tx, id: Str) { close(edit state, id) }
 
 // The budget is left out, since it's part of the sealed bid.
 data SlotResponse is Json {

@@ -4,7 +4,8 @@ import tasks
 import server/access_test { Customer }
 import server/request_search
 import server/scenarios {
-  Reply, TestClient, anonymous, as_user, day, kill, move_clock, start, wait,
+  Reply, TestClient, anonymous, as_user, becomes_true, day, kill, move_clock, power_loss, start,
+  wait,
 }
 import server/two_worlds
 
@@ -174,6 +175,36 @@ test "closing gives out the slots, and each sponsor sees how it did" with scenar
 
     expect writer.post("{issue}/close", "").status() == 409
     expect bid(globex, issue, "9").status() == 409
+  })
+}
+
+test "an issue closes by itself at its deadline" with scenarios {
+  with_server(() => {
+    (writer, acme) = (log_in("writer"), sign_up("acme"))
+    (issue, unsold) = (open_issue(writer), open_issue(writer))
+    _ = bid(acme, issue, "2")
+    move_clock(day - 1m)
+    wait(50s)
+    expect acme.get(issue).text_at("stage") == "open"
+
+    wait(15s)
+    expect acme.get("{issue}/result").text_at("outcome") == "won"
+    expect writer.get("{unsold}/lineup").body == `{"slots":[]}`
+  })
+}
+
+test "an issue whose deadline passed while the server was down closes for good" with scenarios {
+  with_server(() => {
+    (issue, acme) = (open_issue(log_in("writer")), sign_up("acme"))
+    _ = bid(acme, issue, "2")
+    power_loss()
+    move_clock(day * 2)
+    start([])
+    expect becomes_true(5s, () => acme.get(issue).text_at("stage") == "closed")
+    expect acme.get("{issue}/result").text_at("outcome") == "won"
+
+    move_clock(day * -2)
+    expect bid(acme, issue, "3").status() == 409
   })
 }
 

@@ -39,7 +39,7 @@ fn issues_move_forward(before: State, after: State, tx: Tx) -> Bool {
   after.issues.all_changes(before.issues, (_, old_issue, new_issue) => {
     issue = new_issue else return false
     was = old_issue else return is_writer and issue.stage is :open
-    issue == Issue { ..was, stage: :closed } and is_writer
+    issue == Issue { ..was, stage: :closed } and (is_writer or tx.now >= was.closes_at)
   })
 }
 

@@ -107,6 +107,8 @@ fn with_closed_issue() -> State {
 test "only the writer closes an issue early" {
   expect may_close_with([], [])
   expect not is_allowed(with_open_issue(), "acme", early, state => close_with(edit state, []))
+  expect not is_allowed(with_open_issue(), "", early, state => close_with(edit state, []))
+  expect is_allowed(with_open_issue(), "", deadline, state => close_with(edit state, []))
 }
 
 test "closing is final" {

@@ -18,6 +18,14 @@ pub data Issue { title: Title, reserve: Price, closes_at: Moment, stage: Stage =
 
 pub fn Issue.takes_bids(self, now: Moment) -> Bool { @stage is :open and now < @closes_at }
 
+pub data IssueIndexes { closes: store.Due }
+
+pub IssueIndexes is store.Indexes<Text, Issue> {
+  fn add_keys(edit self, _id: Text, issue: Issue) {
+    if issue.stage is :open { @closes.add(issue.closes_at) }
+  }
+}
+
 // A slot that a sponsor has won.
 pub data Placement {
   sponsor: SponsorName,
@@ -30,7 +38,7 @@ pub data Placement {
 // A private row's key is its issue's id and its sponsor's id, and the sponsor is its owner. Any
 // module can count, save and remove those rows, but can only look inside one through access.stet.
 pub type State {
-  pub issues: store.Table<Text, Issue> = store.Table(),
+  pub issues: store.Table<Text, Issue, store.InMemory, IssueIndexes> = store.Table(),
   pub bids: store.Table<(Text, Text), Private<Bid>> = store.Table(),
   pub placements: store.Table<(Text, Text), Private<Placement>> = store.Table(),
   pub bids_placed: Int = 0,  // the latest bid's sequence
