@@ -4,7 +4,7 @@ import server/http
 import server/private_rows { Private, Reader }
 import server/saved_state { Tx }
 import ./bid { Bid }
-import ./state { Placement, State, writer_role }
+import ./state { Invoice, Placement, State, writer_role }
 
 // The sponsor who is asking, who may read their own rows and no others.
 pub check Sponsor { reader: Reader }
@@ -54,6 +54,12 @@ pub fn unsealed_bids(state: State, issue_id: Str) -> List<(Text, Bid)> {
 pub fn placements(_: http.Staff<Text>, state: State, issue_id: Str) -> List<(Text, Placement)> {
   rows = state.placements.all().under(issue_id).values()
   rows.map(stored => (stored.owner, opened(stored))).sorted_by(((_, placement)) => placement.slot)
+}
+
+// Returns an issue's invoices, from the top slot down.
+pub fn invoices(_: http.Staff<Text>, state: State, issue_id: Str) -> List<Invoice> {
+  rows = state.invoices.all().under(issue_id).values()
+  rows.map(stored => opened(stored)).sorted_by(invoice => invoice.slot)
 }
 
 fn opened<T: Copy + Owned>(stored: Private<T>) -> T {

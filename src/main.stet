@@ -6,6 +6,9 @@
 // - Someone changes another's bid, or any bid after closing. rules.stet refuses that.
 // - A price is over the bid, under the reserve or more than was needed, or competitors share an
 //   issue. The claims on `auction.run` rule that out, and rules.stet checks what's saved.
+// - An invoice is over its budget. The claims on `billing.charge` rule that out, and rules.stet
+//   checks what's saved.
+// - A sponsor is billed twice for an issue. An invoice's key is its issue and its sponsor.
 
 import cores
 import settings
@@ -20,6 +23,7 @@ import ./access
 import ./accounts
 import ./bids
 import ./closing
+import ./invoices
 import ./issues
 import ./state { database, writer_role }
 
@@ -29,6 +33,7 @@ claim never uses private_rows.read_as except [
   access.sponsor_in,
   access.unsealed_bids,
   access.placements,
+  access.invoices,
   state.State.rules,
 ]
 
@@ -39,6 +44,7 @@ fn add_routes(edit router: http.Router<Text>) {
   issues.add_routes(edit router)
   bids.add_routes(edit router)
   closing.add_routes(edit router)
+  invoices.add_routes(edit router)
   router.health("/healthz", () => true)
 }
 

@@ -239,6 +239,62 @@ test "a bid that races with closing is either counted or refused" with scenarios
   })
 }
 
+fn upload(writer: TestClient, issue: Str, clicks: Str) -> Reply {
+  writer.put("{issue}/clicks", "\{\"clicks\":{clicks}}")
+}
+
+// Acme wins the top slot at 1.50 with a budget of 100, and Globex the second at 0.50.
+fn sold_issue(writer: TestClient, acme: TestClient, globex: TestClient) -> Text {
+  issue = open_issue(writer)
+  _ = bid(acme, issue, "2", budget: "100")
+  _ = bid(globex, issue, "1.50")
+  _ = writer.post("{issue}/close", "")
+  issue
+}
+
+test "click counts become invoices, which stop at the budget" with scenarios {
+  with_server(() => {
+    (writer, acme, globex) = (log_in("writer"), sign_up("acme"), sign_up("globex"))
+    issue = sold_issue(writer, acme, globex)
+    expect acme.get("/invoices").int_at("items.size") == 0
+
+    invoices = upload(writer, issue, "[120,30]")
+    expect column(invoices, "invoices", "sponsor") == "acme globex"
+    expect column(invoices, "invoices", "billed_clicks") == "66 30"
+    expect column(invoices, "invoices", "total") == "99.00 15.00"
+    expect writer.get("{issue}/invoices").body == invoices.body
+    expect acme.get("/invoices").json_at("items") == "[{invoices.json_at("invoices.0")}]"
+    expect acme.get(issue).text_at("stage") == "invoiced"
+  })
+}
+
+test "an upload needs a closed issue and a count for each slot" with scenarios {
+  with_server(() => {
+    (writer, acme, globex) = (log_in("writer"), sign_up("acme"), sign_up("globex"))
+    issue = sold_issue(writer, acme, globex)
+    for clicks in ["[]", "[1]", "[1,2,3]", "[1,-1]", "[1,100000001]"] {
+      expect upload(writer, issue, clicks).status() == 400
+    }
+
+    expect upload(acme, issue, "[0,0]").status() == 403
+    expect upload(writer, open_issue(writer), "[]").text_at("error") == "still_open"
+    expect writer.get("{issue}/invoices").int_at("invoices.size") == 0
+  })
+}
+
+test "a corrected count revises its invoice, and a repeated one changes nothing" with scenarios {
+  with_server(() => {
+    (writer, acme, globex) = (log_in("writer"), sign_up("acme"), sign_up("globex"))
+    issue = sold_issue(writer, acme, globex)
+    first = upload(writer, issue, "[10,300]")
+    wait(1m)
+    expect upload(writer, issue, "[10,300]").body == first.body
+
+    expect column(upload(writer, issue, "[10,30]"), "invoices", "revision") == "1 2"
+    expect column(globex.get("/invoices"), "items", "total") == "15.00"
+  })
+}
+
 // This runs in two worlds, and Acme bids in only one. The others then try every route, and the test
 // fails if they're sent anything different.
 test "until closing, not even the writer can tell that a sponsor has bid" with scenarios {
@@ -271,6 +327,9 @@ test "after closing, nobody can tell that there was an excluded bid" with scenar
     expect globex.delete("{issue}/bid").status() == 204
     _ = bid(globex, issue, "3")
     expect writer.post("{issue}/close", "").status() == 200
+    expect upload(globex, issue, "[10]").status() == 403
+    expect upload(anonymous(), issue, "[10]").status() == 401
+    expect upload(writer, issue, "[10]").status() == 200
   })
 }
 
@@ -280,12 +339,17 @@ fn set_up_customer(name: Str) -> Customer {
   _ = bid(sponsor, open_issue(writer), "2", avoids: "[\"rival-of-{name}\"]")
   closed = open_issue(writer)
   _ = bid(sponsor, closed, "2")
+  _ = bid(sign_up("partner-of-{name}"), closed, "1")
   _ = writer.post("{closed}/close", "")
+  _ = upload(writer, closed, "[7,3]")
   Customer {
     people: [sponsor],
     leavers: [(spare, spare.new_request("POST", "/logout", ""))],
     staff: [writer],
-    staff_only: ["POST /issues", "/issues/:id/close", "/issues/:id/lineup"],
+    staff_only: [
+      "POST /issues", "/issues/:id/close", "/issues/:id/lineup", "/issues/:id/clicks",
+      "/issues/:id/invoices",
+    ],
   }
 }
 

@@ -6,7 +6,7 @@ import ./state { Issue, State, writer_role }
 
 pub fn guard(before: State, after: State, edit tx: Tx) {
   // A new table won't compile until it's listed here, and given a rule.
-  State { issues: _, bids: _, placements: _, bids_placed: _ } = after
+  State { issues: _, bids: _, placements: _, invoices: _, bids_placed: _ } = after
 
   tx.guard_rule(
     "the writer opens an issue, which keeps its terms and never reopens",
@@ -26,6 +26,14 @@ pub fn guard(before: State, after: State, edit tx: Tx) {
   )
   tx.guard_rule("a slot keeps to its bid and the reserve", placements_match_bids(before, after))
   tx.guard_rule("competitors never share an issue", competitors_are_apart(before, after))
+  tx.guard_rule(
+    "only the writer makes or revises an invoice",
+    invoices_are_revised(before, after, tx),
+  )
+  tx.guard_rule(
+    "an invoice keeps to its slot's price and budget",
+    invoices_match_slots(before, after),
+  )
 }
 
 // Returns none if there's no row, or it isn't this sponsor's.
@@ -39,7 +47,11 @@ fn issues_move_forward(before: State, after: State, tx: Tx) -> Bool {
   after.issues.all_changes(before.issues, (_, old_issue, new_issue) => {
     issue = new_issue else return false
     was = old_issue else return is_writer and issue.stage is :open
-    issue == Issue { ..was, stage: :closed } and (is_writer or tx.now >= was.closes_at)
+    issue == Issue { ..was, stage: issue.stage } and match (was.stage, issue.stage) {
+      (:open, :closed) => is_writer or tx.now >= was.closes_at
+      (:closed, :invoiced) => is_writer
+      (old_stage, new_stage) => old_stage == new_stage
+    }
   })
 }
 
@@ -81,5 +93,24 @@ fn competitors_are_apart(before: State, after: State) -> Bool {
     winners = after.placements.all().under(issue_id).keys()
     bids = winners.filter_map(key => owned_by(key.1, after.bids.get(key)))
     bids.all(a => bids.all(b => a == b or not a.competitors.has(b.sponsor)))
+  })
+}
+
+fn invoices_are_revised(before: State, after: State, tx: Tx) -> Bool {
+  after.invoices.all_changes(before.invoices, ((_, sponsor_id), old_row, new_row) => {
+    invoice = owned_by(sponsor_id, new_row) else return false
+    old_revision = owned_by(sponsor_id, old_row)?.revision else 0
+    tx.role >= writer_role and invoice.revision == old_revision + 1
+  })
+}
+
+fn invoices_match_slots(before: State, after: State) -> Bool {
+  after.invoices.all_changes(before.invoices, (key, _, stored) => {
+    invoice = owned_by(key.1, stored) else return false
+    placement = owned_by(key.1, after.placements.get(key)) else return false
+    invoice.price == placement.price
+      and invoice.billed_clicks <= invoice.clicks
+      and invoice.total == invoice.price * invoice.billed_clicks
+      and invoice.total <= placement.budget
   })
 }

@@ -1,7 +1,7 @@
 // These tests break each rule on purpose. The routes never do, so nothing else would notice if a
 // rule were weakened or removed.
 import ./bid { Bid }
-import ./state { Placement }
+import ./state { Invoice, Placement }
 
 const deadline = Moment.epoch() + 1h
 const spring = Issue { title: "Spring", reserve: 0.50, closes_at: deadline }
@@ -139,4 +139,53 @@ test "competitors never share an issue" {
   expect may_close_with([acme_bid, globex_bid], both)
   expect not may_close_with([Bid { ..acme_bid, competitors: ["globex"] }, globex_bid], both)
   expect not may_close_with([acme_bid, Bid { ..globex_bid, competitors: ["acme"] }], both)
+}
+
+const acme_invoice = Invoice {
+  sponsor: "acme",
+  slot: 1,
+  price: 1,
+  clicks: 150,
+  billed_clicks: 100,
+  total: 100,
+  revision: 1,
+  issued_at: deadline,
+}
+
+fn put_invoice(edit state: State, invoice: Invoice) {
+  state.issues.put("spring", Issue { ..spring, stage: :invoiced })
+  state.invoices.put(("spring", invoice.sponsor), Private(invoice.sponsor, invoice))
+}
+
+fn may_invoice(before: State, member: Str, invoice: Invoice) -> Bool {
+  is_allowed(before, member, deadline, state => put_invoice(edit state, invoice))
+}
+
+test "only the writer makes or revises an invoice" {
+  var invoiced = with_closed_issue()
+  expect may_invoice(invoiced, "writer", acme_invoice)
+  expect not may_invoice(invoiced, "acme", acme_invoice)
+
+  put_invoice(edit invoiced, acme_invoice)
+  revised = Invoice { ..acme_invoice, clicks: 200, revision: 2 }
+  expect may_invoice(invoiced, "writer", revised)
+  expect not may_invoice(invoiced, "acme", revised)
+  expect not may_invoice(invoiced, "writer", Invoice { ..revised, revision: 1 })
+  expect not is_allowed(
+    invoiced,
+    "writer",
+    deadline,
+    state => state.invoices.remove(("spring", "acme")),
+  )
+}
+
+test "an invoice keeps to its slot's price and budget" {
+  wrong = each(
+    Invoice { ..acme_invoice, billed_clicks: 101, total: 101 },
+    Invoice { ..acme_invoice, price: 2, billed_clicks: 50 },
+    Invoice { ..acme_invoice, clicks: 99 },
+    Invoice { ..acme_invoice, billed_clicks: 99 },
+    Invoice { ..acme_invoice, sponsor: "globex" },
+  )
+  expect not may_invoice(with_closed_issue(), "writer", wrong)
 }

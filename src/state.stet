@@ -4,7 +4,8 @@ import server/saved_state { Tx }
 import server/store
 import ./auction { ExpectedClicks, Slot }
 import ./bid { Bid, SponsorName }
-import ./money { Budget, Price }
+import ./billing { Clicks }
+import ./money { Budget, Money, Price }
 import ./rules as change_rules
 
 // The role of the newsletter's writer. Every other member is a sponsor.
@@ -12,7 +13,7 @@ pub const writer_role = 1
 
 pub type Title = Text where 1 <= it.char_count() <= 200
 
-pub type Stage = open | closed
+pub type Stage = open | closed | invoiced
 
 pub data Issue { title: Title, reserve: Price, closes_at: Moment, stage: Stage = :open }
 
@@ -35,12 +36,33 @@ pub data Placement {
   expected_clicks: ExpectedClicks,
 }
 
+pub data Invoice {
+  sponsor: SponsorName,
+  slot: Slot,
+  price: Price,
+  clicks: Clicks,
+  billed_clicks: Clicks,
+  total: Money,
+  revision: Int,
+  issued_at: Moment,
+}
+
+pub data InvoiceIndexes { sponsor_id: store.Index<Text> }
+
+pub InvoiceIndexes is store.Indexes<(Text, Text), Private<Invoice>> {
+  fn add_keys(edit self, _key: (Text, Text), stored: Private<Invoice>) {
+    @sponsor_id.add(stored.owner)
+  }
+}
+
 // A private row's key is its issue's id and its sponsor's id, and the sponsor is its owner. Any
 // module can count, save and remove those rows, but can only look inside one through access.stet.
 pub type State {
   pub issues: store.Table<Text, Issue, store.InMemory, IssueIndexes> = store.Table(),
   pub bids: store.Table<(Text, Text), Private<Bid>> = store.Table(),
   pub placements: store.Table<(Text, Text), Private<Placement>> = store.Table(),
+  pub invoices: store.Table<(Text, Text), Private<Invoice>, store.InMemory, InvoiceIndexes> =
+    store.Table(),
   pub bids_placed: Int = 0,  // the latest bid's sequence
 }
 

@@ -1,0 +1,101 @@
+// The writer's upload of click counts, and the invoices that come of it.
+import error
+import json { Json }
+import server/http { Request, Response, SignedIn, Staff }
+import server/private_rows { Private }
+import server/verbs { Verbs }
+import ./access
+import ./billing { Clicks }
+import ./closing
+import ./money { Money, Price }
+import ./paging { Listing, Wanted }
+import ./state { database, Invoice, Placement, State }
+
+pub fn add_routes(edit router: http.Router<Text>) {
+  router.write("PUT /issues/:id/clicks", upload_clicks)
+  router.read("GET /issues/:id/invoices", list_for_issue)
+  router.read("GET /invoices", list_own)
+}
+
+data InvoiceResponse is Json {
+  issue: Text,
+  sponsor: Text,
+  slot: Int,
+  price: Price,
+  clicks: Int,
+  billed_clicks: Int,
+  total: Money,
+  revision: Int,
+  issued_at: Moment,
+}
+
+fn response_for(issue: Str, invoice: Invoice) -> InvoiceResponse {
+  Invoice { sponsor, slot, price, clicks, billed_clicks, total, revision, issued_at } = invoice
+  InvoiceResponse { issue, sponsor, slot, price, clicks, billed_clicks, total, revision, issued_at }
+}
+
+data IssueInvoices is Json { invoices: List<InvoiceResponse> }
+
+fn issue_invoices(writer: Staff<Text>, state: State, id: Str) -> IssueInvoices {
+  invoices = access.invoices(writer, state, id)
+  IssueInvoices { invoices: invoices.map(invoice => response_for(id, invoice)) }
+}
+
+// A corrected count gets a new revision of the sponsor's invoice. The same count changes nothing.
+fn invoice_for(placement: Placement, clicks: Clicks, previous: Invoice?, now: Moment) -> Invoice {
+  if previous is some(invoice) and invoice.clicks == clicks { return invoice }
+  charge = billing.charge(placement.price, placement.budget, clicks)
+  Invoice {
+    sponsor: placement.sponsor,
+    slot: placement.slot,
+    price: placement.price,
+    clicks,
+    billed_clicks: charge.billed_clicks,
+    total: charge.total,
+    revision: if previous is some(invoice) { invoice.revision + 1 } else { 1 },
+    issued_at: now,
+  }
+}
+
+// There's a count for each slot that was sold, from the top down.
+data Upload is Json { clicks: List<Clicks> }
+
+fn upload_clicks(writer: Staff<Text>, request: Request, id: Str, upload: Upload) -> Response {
+  database.write(request, writer, (state, tx) => {
+    closing.refuse_if_open(state, id)
+    placements = access.placements(writer, state, id)
+    if upload.clicks.size != placements.size {
+      fail error.bad_request("send one count for each slot that was sold", code: "wrong_count")
+    }
+
+    earlier = access.invoices(writer, state, id)
+    for at, (sponsor_id, placement) in placements {
+      previous = earlier.first_where(invoice => invoice.slot == placement.slot)
+      invoice = invoice_for(placement, upload.clicks[at], previous, tx.now)
+      state.invoices.put((id, sponsor_id), Private(sponsor_id, invoice))
+    }
+
+    _ = state.issues.update(id, issue => { issue.stage = :invoiced })
+    http.json_of(200, issue_invoices(writer, state, id))
+  })
+}
+
+fn list_for_issue(writer: Staff<Text>, request: Request, id: Str) -> IssueInvoices {
+  database.read(request, state => {
+    closing.refuse_if_open(state, id)
+    issue_invoices(writer, state, id)
+  })
+}
+
+// The newest issue's invoice comes first.
+fn list_own(caller: SignedIn<Text>, request: Request, wanted: Wanted) -> Listing<InvoiceResponse> {
+  database.read(request, state => {
+    sponsor = access.sponsor_for(caller)
+    rows = state.invoices.all_with_key(it => it.sponsor_id, sponsor.id()).reversed()
+    page = rows.page(wanted.from, wanted.limit, ((issue_id, _), stored) => {
+      response_for(issue_id, try sponsor.read(stored))
+    })
+
+    Listing { items: page.items, next: page.next }
+  })
+}
