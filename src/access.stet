@@ -3,7 +3,9 @@ import error
 import server/http
 import server/private_rows { Private, Reader }
 import server/saved_state { Tx }
+import ./auction { ExpectedClicks }
 import ./bid { Bid }
+import ./estimates { History }
 import ./state { Invoice, Placement, State, writer_role }
 
 // The sponsor who is asking, who may read their own rows and no others.
@@ -48,6 +50,23 @@ pub fn unsealed_bids(state: State, issue_id: Str) -> List<(Text, Bid)> {
   require state.issues.get(issue_id) is some(issue) and issue.stage is not :open
 
   state.bids.all().under(issue_id).values().map(stored => (stored.owner, opened(stored)))
+}
+
+// Returns every sponsor's record, by their id. It's worked out from the invoices each time, so a
+// corrected count replaces the old one. main.stet limits who may call this.
+pub fn click_history(state: State) -> History {
+  var history = History()
+  for row in state.invoices.all() {
+    stored = row.value()
+    invoice = opened(stored)
+    history.add(stored.owner, invoice.slot, invoice.clicks)
+  }
+
+  history
+}
+
+pub fn Sponsor.expected_clicks(self, state: State) -> ExpectedClicks {
+  click_history(state).expected_clicks(@id())
 }
 
 // Returns an issue's placements from the top slot down, each with its sponsor's id.

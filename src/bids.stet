@@ -1,10 +1,11 @@
-// The routes for a sponsor's own bid on an issue.
+// The routes for a sponsor's own bid on an issue, and the estimate that it will be ranked with.
 import error
 import json { Json }
 import server/http { Request, Response, SignedIn }
 import server/private_rows { Private }
 import server/verbs { Verbs }
 import ./access
+import ./auction { ExpectedClicks }
 import ./bid { Bid, Competitors }
 import ./money { Budget, Price }
 import ./state { database, Issue, State }
@@ -16,6 +17,7 @@ pub fn add_routes(edit router: http.Router<Text>) {
   router.write("PUT /issues/:id/bid", place)
   router.read("GET /issues/:id/bid", show)
   router.write("DELETE /issues/:id/bid", withdraw)
+  router.read("GET /estimate", show_estimate)
 }
 
 // A sponsor sends these, and gets them back. `competitors` has no default, so that a revision can't
@@ -75,5 +77,13 @@ fn withdraw(caller: SignedIn<Text>, request: Request, id: Str) -> Response {
     if not state.bids.has(key) { fail error.not_found() }
     state.bids.remove(key)
     http.empty(204)
+  })
+}
+
+data Estimate is Json { expected_clicks: ExpectedClicks }
+
+fn show_estimate(caller: SignedIn<Text>, request: Request) -> Estimate {
+  database.read(request, state => {
+    Estimate { expected_clicks: access.sponsor_for(caller).expected_clicks(state) }
   })
 }

@@ -26,7 +26,11 @@ pub fn close(edit state: State, id: Str) {
   state.issues.put(id, Issue { ..issue, stage: :closed })
 
   bids = access.unsealed_bids(state, id)
-  entries = bids.map(((_, bid)) => Entry { bid, expected_clicks: 1 })
+  history = access.click_history(state)
+  entries = bids.map(((sponsor_id, bid)) => {
+    Entry { bid, expected_clicks: history.expected_clicks(sponsor_id) }
+  })
+
   for at, winner in auction.run(entries, issue.reserve) {
     Entry { bid, expected_clicks } = winner.entry
     (sponsor_id, _) =

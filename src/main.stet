@@ -32,12 +32,14 @@ claim never uses private_rows.read_as except [
   access.sponsor_for,
   access.sponsor_in,
   access.unsealed_bids,
+  access.click_history,
   access.placements,
   access.invoices,
   state.State.rules,
 ]
 
 claim never uses access.unsealed_bids except [closing.close]
+claim never uses access.click_history except [closing.close, access.Sponsor.expected_clicks]
 
 fn add_routes(edit router: http.Router<Text>) {
   accounts.add_routes(edit router)

@@ -295,6 +295,32 @@ test "a corrected count revises its invoice, and a repeated one changes nothing"
   })
 }
 
+test "clicks in one issue change the ranking of the next" with scenarios {
+  with_server(() => {
+    (writer, acme, globex) = (log_in("writer"), sign_up("acme"), sign_up("globex"))
+    _ = upload(writer, sold_issue(writer, acme, globex), "[100,220]")
+
+    // The average is 320 / 1.6. Clicks that were over Acme's budget count too.
+    expect sign_up("hooli").get("/estimate").json_at("expected_clicks") == "200.000"
+    expect acme.get("/estimate").json_at("expected_clicks") == "150.000"
+    expect globex.get("/estimate").json_at("expected_clicks") == "262.500"
+
+    // The bids are the same, but 1.50 * 262.5 is more than 2.00 * 150.
+    lineup = writer.get("{sold_issue(writer, acme, globex)}/lineup")
+    expect column(lineup, "slots", "sponsor") == "globex acme"
+    expect column(lineup, "slots", "price") == "1.15 0.50"
+  })
+}
+
+test "a corrected count replaces the old one in the estimates" with scenarios {
+  with_server(() => {
+    (writer, acme, globex) = (log_in("writer"), sign_up("acme"), sign_up("globex"))
+    issue = sold_issue(writer, acme, globex)
+    for clicks in ["[10000,220]", "[100,220]", "[100,220]"] { _ = upload(writer, issue, clicks) }
+    expect acme.get("/estimate").json_at("expected_clicks") == "150.000"
+  })
+}
+
 // This runs in two worlds, and Acme bids in only one. The others then try every route, and the test
 // fails if they're sent anything different.
 test "until closing, not even the writer can tell that a sponsor has bid" with scenarios {
