@@ -57,6 +57,15 @@ test "a sponsor's name has one spelling and one owner" with scenarios {
   })
 }
 
+test "a token stops working once its sponsor logs out" with scenarios {
+  with_server(() => {
+    acme = sign_up("acme")
+    expect acme.post("/logout", "").status() == 204
+    expect acme.get("/invoices").status() == 401
+    expect log_in("acme").get("/invoices").status() == 200
+  })
+}
+
 test "sponsors can look up each other's names" with scenarios {
   with_server(() => {
     (acme, _) = (sign_up("acme"), sign_up("globex"))
@@ -318,6 +327,134 @@ test "a corrected count replaces the old one in the estimates" with scenarios {
     issue = sold_issue(writer, acme, globex)
     for clicks in ["[10000,220]", "[100,220]", "[100,220]"] { _ = upload(writer, issue, clicks) }
     expect acme.get("/estimate").json_at("expected_clicks") == "150.000"
+  })
+}
+
+// This runs many times, each with a different fault inside `simulate`, such as a crash, a power
+// loss or a full disk. A client that got no reply can't tell if its request was saved, so it tries
+// again.
+test "whatever fails, an acknowledged bid takes part and each winner gets one invoice"
+    with scenarios {
+  set_time_limit(5m)
+  with_server(() => {
+    (writer, acme, globex) = (log_in("writer"), sign_up("acme"), sign_up("globex"))
+    issue = open_issue(writer)
+    _ = bid(globex, issue, "1.50")
+    placed = simulate(() => {
+      reply = bid(acme, issue, "2")
+      _ = writer.post("{issue}/close", "")
+      _ = upload(writer, issue, "[10,6]")
+      reply
+    })
+
+    _ = writer.post("{issue}/close", "")
+    has_bid = acme.get("{issue}/bid").status() == 200
+    if placed.end is :status(200) { expect has_bid }
+
+    invoices = upload(writer, issue, if has_bid { "[10,6]" } else { "[10]" })
+    expect column(invoices, "invoices", "total") == if has_bid { "15.10 3.00" } else { "5.00" }
+    expect column(globex.get("/invoices"), "items", "revision") == "1"
+    expect globex.get("/estimate").json_at("expected_clicks") == "10.000"
+  })
+}
+
+// A plain model of the whole service, which counts in cents and shares no code with it. Its ranges
+// are small, so that ties, conflicts and spent budgets are common.
+type Company = acme | globex | hooli | initech | umbrella | wonka
+type Small = Int where 0 <= it <= 9
+data Offer { over_reserve: Small, spare_budget: Small, avoids: Company? }
+data Round { offers: [Offer?; 6], clicks: [Small; 3], crashes: Bool }
+type Rounds = List<Round> where it.size <= 4
+
+data ModelBid { company: Company, cents: Int, budget: Int, avoids: Company?, estimate: Int }
+data ModelAd { company: Company, exposure: Int, clicks: Int }
+
+// In thousandths of a click.
+fn model_estimate(ads: [ModelAd], company: Company) -> Int {
+  clicks = ads.sum(ad => ad.clicks)
+  average = if clicks == 0 { 1000 } else { (clicks * 100_000).ceil_div(ads.sum(ad => ad.exposure)) }
+  own = ads.filter(ad => ad.company == company)
+  ((own.sum(ad => ad.clicks) * 1000 + average) * 100).ceil_div(own.sum(ad => ad.exposure) + 100)
+}
+
+fn model_clashes(a: ModelBid, b: ModelBid) -> Bool {
+  a.avoids == b.company or b.avoids == a.company
+}
+
+// The bids are in the order that they were placed, and the sort keeps that order in a tie.
+fn model_winners(bids: [ModelBid]) -> List<ModelBid> {
+  var winners = List<ModelBid>()
+  for next in bids.sorted_by(placed => -placed.cents * placed.estimate) {
+    if winners.size < 3 and not winners.any(winner => model_clashes(winner, next)) {
+      winners.push(next)
+    }
+  }
+
+  winners
+}
+
+// Replays the auction without the excluded bids, at each price from the reserve up.
+fn model_price(bids: [ModelBid], slot: Int) -> Int {
+  winners = model_winners(bids)
+  eligible = bids.filter(
+    other => winners.has(other) or not winners.any(winner => model_clashes(winner, other))
+  )
+  for cents in 50..=winners[slot].cents {
+    lowered = ModelBid { ..winners[slot], cents }
+    replayed = eligible.map(other => if other == winners[slot] { lowered } else { other })
+    if model_winners(replayed).get(slot) == lowered { return cents }
+  }
+
+  panic("a winner's own bid keeps its rank")
+}
+
+fn amount(cents: Int) -> Text { "{cents / 100}.{(cents % 100).zero_pad(2)}" }
+
+test "the server agrees with a plain model over several issues" (rounds: Rounds) with scenarios {
+  set_time_limit(5m)
+  with_server(() => {
+    (writer, sponsors) = (log_in("writer"), Company.all.map(company => sign_up(company.name)))
+    var ads = List<ModelAd>()
+    for round in rounds {
+      issue = open_issue(writer)
+      var bids = List<ModelBid>()
+      for at, company in Company.all {
+        Offer { over_reserve, spare_budget, avoids } = round.offers[at] else continue
+        cents = 50 + over_reserve * 7
+        budget = cents + spare_budget * 40
+        names = if avoids is some(rival) { "[\"{rival.name}\"]" } else { "[]" }
+        expect bid(sponsors[at], issue, amount(cents), amount(budget), names).status() == 200
+        bids.push(ModelBid {
+          company,
+          cents,
+          budget,
+          avoids,
+          estimate: model_estimate(ads, company),
+        })
+      }
+
+      expect writer.post("{issue}/close", "").status() == 200
+      if round.crashes {
+        power_loss()
+        start([])
+      }
+
+      winners = model_winners(bids)
+      invoices = upload(writer, issue, json.encode(copy round.clicks[..winners.size]))
+      expect invoices.int_at("invoices.size") == winners.size
+      for slot, winner in winners {
+        (price, clicks) = (model_price(bids, slot), round.clicks[slot])
+        var total = 0
+        for _ in 0..clicks {
+          if total + price <= winner.budget { total += price }
+        }
+
+        expect invoices.text_at("invoices.{slot}.sponsor") == winner.company.name
+        expect invoices.json_at("invoices.{slot}.price") == amount(price)
+        expect invoices.json_at("invoices.{slot}.total") == amount(total)
+        ads.push(ModelAd { company: winner.company, exposure: [100, 60, 40][slot], clicks })
+      }
+    }
   })
 }
 
