@@ -1,0 +1,103 @@
+#!/usr/bin/env python3
+"""Fills one issue with the most bids that it takes, each as large as it can be, and closes it after
+a long history. PROGRAM is the built server, and PORT is a free port."""
+import http.client
+import json
+import os
+import subprocess
+import tempfile
+import time
+from concurrent.futures import ThreadPoolExecutor
+
+MAX_BIDS = 5_000
+EARLIER_ISSUES = 3_650  # Ten years of a daily newsletter.
+PASSWORD = "a long password"
+PORT = int(os.environ["PORT"])
+
+
+def call(method, path, body=None, token=None, expect=200, source="127.0.0.1"):
+    connection = http.client.HTTPConnection("127.0.0.1", PORT, 60, (source, 0))
+    headers = {"Content-Type": "application/json"}
+    if token:
+        headers["Authorization"] = f"Bearer {token}"
+    connection.request(method, path, None if body is None else json.dumps(body), headers)
+    response = connection.getresponse()
+    reply = json.loads(response.read())
+    connection.close()
+    assert response.status == expect, (method, path, response.status, reply)
+    return reply
+
+
+def timed(label, *arguments):
+    started = time.monotonic()
+    reply = call(*arguments)
+    print(f"{label}: {(time.monotonic() - started) * 1000:.0f} ms")
+    return reply
+
+
+def name(number):
+    return f"{number:040}"
+
+
+def join(number):
+    # Sign-ups are limited for each address, so these come from many loopback addresses.
+    login = {"name": name(number), "password": PASSWORD}
+    return call("POST", "/join", login, expect=201, source=f"127.0.0.{2 + number % 200}")["token"]
+
+
+def open_issue(writer):
+    issue = {"title": "Issue", "reserve": 0.5, "closes_at": "2999-01-01T00:00:00Z"}
+    return "/issues/" + call("POST", "/issues", issue, writer, 201)["id"]
+
+
+def run(pool):
+    writer = call("POST", "/login", {"name": "writer", "password": PASSWORD})["token"]
+    sponsors = list(pool.map(join, range(MAX_BIDS + 1)))
+
+    # Everyone does as well as their slot predicts, so the estimates stay equal.
+    def sell_earlier_issue(number):
+        issue = open_issue(writer)
+        for slot in range(3):
+            terms = {"price": 3 - slot, "budget": 100, "competitors": []}
+            call("PUT", f"{issue}/bid", terms, sponsors[(number * 3 + slot) % MAX_BIDS])
+        call("POST", f"{issue}/close", None, writer)
+        call("PUT", f"{issue}/clicks", {"clicks": [100, 60, 40]}, writer)
+
+    list(pool.map(sell_earlier_issue, range(EARLIER_ISSUES)))
+    issue = open_issue(writer)
+
+    # All but the three lowest bidders name the highest, so the auction has to look at every bid.
+    def place_bid(number, expect=200):
+        competitors = [name(MAX_BIDS + 1 + other) for other in range(50)]
+        if 3 <= number < MAX_BIDS - 1:
+            competitors[-1] = name(MAX_BIDS - 1)
+        terms = {"price": number + 1, "budget": 100_000_000, "competitors": competitors}
+        return call("PUT", f"{issue}/bid", terms, sponsors[number], expect)
+
+    list(pool.map(place_bid, range(MAX_BIDS)))
+    assert place_bid(MAX_BIDS, expect=409)["error"] == "too_many_bids"
+    place_bid(MAX_BIDS - 1)  # A full issue still takes revisions.
+
+    assert timed("estimate", "GET", "/estimate", None, sponsors[0])["expected_clicks"] == 100
+    slots = timed("close", "POST", f"{issue}/close", None, writer)["slots"]
+    assert [slot["sponsor"] for slot in slots] == [name(MAX_BIDS - 1), name(2), name(1)], slots
+    assert [int(slot["price"]) for slot in slots] == [3, 2, 1], slots
+    timed("upload", "PUT", f"{issue}/clicks", {"clicks": [1, 2, 3]}, writer)
+    for path in ["/issues", "/sponsors", "/invoices"]:
+        timed(path, "GET", f"{path}?limit=200", None, sponsors[1])
+
+
+with tempfile.TemporaryDirectory() as data, ThreadPoolExecutor(4) as pool:
+    settings = {"DATA": data, "WRITER_NAME": "writer", "WRITER_PASSWORD": PASSWORD}
+    server = subprocess.Popen(
+        [os.environ["PROGRAM"]],
+        env=os.environ | settings,
+        stdout=subprocess.PIPE,
+        stderr=subprocess.DEVNULL,
+    )
+    try:
+        assert server.stdout.readline(), "the server didn't start"
+        run(pool)
+    finally:
+        server.terminate()
+        server.wait()
