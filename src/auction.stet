@@ -16,28 +16,41 @@ pub data Entry { bid: Bid, expected_clicks: ExpectedClicks }
 
 pub data Winner { entry: Entry, price: Price }
 
-// Price times expected clicks, in thousandths of a cent.
-fn Entry.score(self) -> Int { @bid.price.units * @expected_clicks.units }
+// Returns the winners, from the top slot down.
+pub fn run(entries: [Entry], reserve: Price) -> List<Winner> {
+  require every entry in entries { entry.bid.price >= reserve }
 
-// A tie goes to the earlier bid.
-fn Entry.outranks(self, other: Entry) -> Bool {
-  @score() > other.score() or (@score() == other.score() and @bid.sequence < other.bid.sequence)
-}
+  claim never panics
+  claim result.size <= slot_count
+  claim every winner in result { entries.has(winner.entry) }
+  claim every winner in result { reserve <= winner.price <= winner.entry.bid.price }
+  claim every j in 0..result.size {
+    every i in 0..j { may_share_issue(result[i].entry, result[j].entry) }
+  }
 
-// The claims use this and not `Entry.outranks`, so that a slip in one doesn't change both. It says
-// whether `rival` would rank above `entry`, had `entry` bid this many cents.
-spec fn beats_at(rival: Entry, entry: Entry, cents: Int) -> Bool {
-  theirs = rival.bid.price.units * rival.expected_clicks.units
-  ours = cents * entry.expected_clicks.units
-  if theirs == ours { rival.bid.sequence < entry.bid.sequence } else { theirs > ours }
-}
+  claim every j in 0..result.size {
+    every i in 0..j { not beats(result[j].entry, result[i].entry) }
+  }
 
-spec fn beats(rival: Entry, entry: Entry) -> Bool { beats_at(rival, entry, entry.bid.price.units) }
+  claim every entry in entries { won_or_lost_fairly(entry, result) }
 
-spec fn may_share_issue(a: Entry, b: Entry) -> Bool {
-  a.bid.sponsor != b.bid.sponsor
-    and not a.bid.competitors.has(b.bid.sponsor)
-    and not b.bid.competitors.has(a.bid.sponsor)
+  // The price is enough to keep the winner's rank, and a cent less isn't, or is under the reserve.
+  claim every at, winner in result { keeps_rank(entries, result, at, winner.price.units) }
+  claim every at, winner in result {
+    winner.price == reserve or not keeps_rank(entries, result, at, winner.price.units - 1)
+  }
+
+  taken = shortlist(entries)
+  var winners = List<Winner>()
+  for at in 0..min(taken.size, slot_count) {
+    invariant winners.size == at
+    invariant every i in 0..at { winners[i].entry == taken[i] }
+    invariant every i in 0..at { is_least_price(taken, i, reserve, winners[i].price) }
+
+    winners.push(Winner { entry: taken[at], price: price_at(taken, at, reserve) })
+  }
+
+  winners
 }
 
 // Returns the winners in order, and then the runner-up if there is one. Going down the ranking, it
@@ -71,58 +84,6 @@ fn shortlist(entries: [Entry]) -> List<Entry> {
   taken
 }
 
-// An entry is on the list, or conflicts with a better one that is, or ranks below a full list.
-spec fn is_accounted_for(entry: Entry, taken: [Entry]) -> Bool {
-  (any other in taken {
-    not may_share_issue(other, entry) and not beats(entry, other)
-  }) or (taken.size > slot_count and every other in taken { not beats(entry, other) })
-}
-
-// The entries are in order of rank, and no two of them conflict.
-spec fn is_lineup(taken: [Entry]) -> Bool {
-  every j in 0..taken.size {
-    every i in 0..j {
-      may_share_issue(taken[i], taken[j]) and not beats(taken[j], taken[i])
-    }
-  }
-}
-
-// Returns the winners, from the top slot down.
-pub fn run(entries: [Entry], reserve: Price) -> List<Winner> {
-  require every entry in entries { entry.bid.price >= reserve }
-
-  claim result.size <= slot_count
-  claim every winner in result { entries.has(winner.entry) }
-  claim every winner in result { reserve <= winner.price <= winner.entry.bid.price }
-  claim every j in 0..result.size {
-    every i in 0..j { may_share_issue(result[i].entry, result[j].entry) }
-  }
-
-  claim every j in 0..result.size {
-    every i in 0..j { not beats(result[j].entry, result[i].entry) }
-  }
-
-  claim every entry in entries { won_or_lost_fairly(entry, result) }
-
-  // The price is enough to keep the winner's rank, and a cent less isn't, or is under the reserve.
-  claim every at, winner in result { keeps_rank(entries, result, at, winner.price.units) }
-  claim every at, winner in result {
-    winner.price == reserve or not keeps_rank(entries, result, at, winner.price.units - 1)
-  }
-
-  taken = shortlist(entries)
-  var winners = List<Winner>()
-  for at in 0..min(taken.size, slot_count) {
-    invariant winners.size == at
-    invariant every i in 0..at { winners[i].entry == taken[i] }
-    invariant every i in 0..at { is_least_price(taken, i, reserve, winners[i].price) }
-
-    winners.push(Winner { entry: taken[at], price: price_at(taken, at, reserve) })
-  }
-
-  winners
-}
-
 // Only the next bid on the shortlist sets a price, so one that was excluded never does.
 fn price_at(taken: [Entry], at: Int, reserve: Price) -> Price {
   require 0 <= at < taken.size, taken[at].bid.price >= reserve
@@ -140,12 +101,30 @@ fn price_at(taken: [Entry], at: Int, reserve: Price) -> Price {
   max(Money.units(score_needed.ceil_div(winner.expected_clicks.units)), reserve)
 }
 
-spec fn is_least_price(taken: [Entry], at: Int, reserve: Price, price: Price) -> Bool {
-  winner = taken.get(at) else return false
-  if not (reserve <= price <= winner.bid.price) { return false }
-  next = taken.get(at + 1) else return price == reserve
-  not beats_at(next, winner, price.units)
-    and (price == reserve or beats_at(next, winner, price.units - 1))
+// A tie goes to the earlier bid.
+fn Entry.outranks(self, other: Entry) -> Bool {
+  @score() > other.score() or (@score() == other.score() and @bid.sequence < other.bid.sequence)
+}
+
+// Price times expected clicks, in thousandths of a cent.
+fn Entry.score(self) -> Int { @bid.price.units * @expected_clicks.units }
+
+// The rest of this file defines the claims' terms. They share no code with the auction, so that one
+// slip can't change both.
+
+// Whether `rival` would rank above `entry`, had `entry` bid this many cents.
+spec fn beats_at(rival: Entry, entry: Entry, cents: Int) -> Bool {
+  theirs = rival.bid.price.units * rival.expected_clicks.units
+  ours = cents * entry.expected_clicks.units
+  if theirs == ours { rival.bid.sequence < entry.bid.sequence } else { theirs > ours }
+}
+
+spec fn beats(rival: Entry, entry: Entry) -> Bool { beats_at(rival, entry, entry.bid.price.units) }
+
+spec fn may_share_issue(a: Entry, b: Entry) -> Bool {
+  a.bid.sponsor != b.bid.sponsor
+    and not a.bid.competitors.has(b.bid.sponsor)
+    and not b.bid.competitors.has(a.bid.sponsor)
 }
 
 // An entry is a winner, or conflicts with a better one, or the slots all went to better ones.
@@ -167,4 +146,28 @@ spec fn keeps_rank(entries: [Entry], winners: [Winner], at: Int, cents: Int) -> 
 
 spec fn fits_beside(entry: Entry, winners: [Winner]) -> Bool {
   every winner in winners { may_share_issue(winner.entry, entry) }
+}
+
+// The entries are in order of rank, and no two of them conflict.
+spec fn is_lineup(taken: [Entry]) -> Bool {
+  every j in 0..taken.size {
+    every i in 0..j {
+      may_share_issue(taken[i], taken[j]) and not beats(taken[j], taken[i])
+    }
+  }
+}
+
+// An entry is on the list, or conflicts with a better one that is, or ranks below a full list.
+spec fn is_accounted_for(entry: Entry, taken: [Entry]) -> Bool {
+  (any other in taken {
+    not may_share_issue(other, entry) and not beats(entry, other)
+  }) or (taken.size > slot_count and every other in taken { not beats(entry, other) })
+}
+
+spec fn is_least_price(taken: [Entry], at: Int, reserve: Price, price: Price) -> Bool {
+  winner = taken.get(at) else return false
+  if not (reserve <= price <= winner.bid.price) { return false }
+  next = taken.get(at + 1) else return price == reserve
+  not beats_at(next, winner, price.units)
+    and (price == reserve or beats_at(next, winner, price.units - 1))
 }
