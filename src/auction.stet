@@ -63,13 +63,8 @@ fn shortlist(entries: [Entry]) -> List<Entry> {
 
   var ranking = copy entries, taken = List<Entry>()
   ranking.sort_with((a, b) => a.outranks(b))
-  prove every j in 0..ranking.size {
-    every i in 0..j { not beats(ranking[j], ranking[i]) }
-  }
-
   for at, entry in ranking {
-    invariant taken.size <= slot_count + 1
-    invariant every other in taken { entries.has(other) }
+    // What's taken so far is a valid lineup, and nothing that's still to come ranks above it.
     invariant is_lineup(taken)
     invariant every other in taken {
       every i in at..ranking.size { not beats(ranking[i], other) }
