@@ -14,3 +14,19 @@
 4. The best bids get the best slots, and I pay the least that would have kept my rank. A bid that was excluded by a conflict never sets my price.
 5. Nobody else sees or changes my bid, and once the issue closes, its bids, slots and prices are final.
 6. I get one invoice for an issue, and its clicks count once toward the estimates.
+
+## Other rules
+- There's one newsletter. The writer can't bid, never sees a bid or a budget, and sees the winners only after closing.
+- A sponsor's name has 1 to 40 lower-case letters, digits or hyphens. An account can't be renamed or deleted.
+- A competitor is named by its account's name, which needn't be taken yet. So a misspelled name is accepted, and protects nobody.
+- An issue's title, reserve and deadline can't be changed. Bids are refused from the deadline on.
+- A bid is refused if its price is under the reserve, or its budget doesn't cover one click at that price.
+- A tie goes to the earlier bid, so a later one pays enough to beat the tie. Replacing a bid makes it a new one.
+- Slots are filled from the best bid down. Of two competitors the lower is excluded, and an excluded bid excludes nobody. A slot with no eligible bid stays empty.
+- A loser that conflicts with any winner counts as excluded, even if it ranked below all three.
+- A loser isn't told whether it was outranked or excluded.
+- Only whole clicks are billed, at the full price. Clicks past the budget are free, and still count toward the estimates.
+- A winner gets an invoice even for no clicks. A corrected count replaces that invoice with its next `revision`, and changes later auctions but no earlier one.
+- Expected clicks are (the sponsor's clicks + the newsletter's average) ÷ (the weights of the slots that it had + 1), rounded up to a thousandth. The weights are 1, 0.6 and 0.4. The average is everyone's clicks ÷ everyone's weights, or 1 until an ad has been clicked. All counts uploaded before closing are used, however old.
+- A newcomer's estimate is that average, so any sponsor can learn it, and a sponsor with a poor record could start again under a new name.
+- A price is 0.01 to 10,000, a budget at most 100,000,000 and a count at most 100,000,000. A title has up to 200 characters, a bid names up to 50 competitors, and an issue takes up to 5,000 bids.
