@@ -38,9 +38,18 @@ fn log_out(caller: SignedIn<Text>, request: Request) -> Response {
   members.log_out(request, caller, database)
 }
 
-// Sponsors need this to find the names that their competitors go by.
+// Sponsors need this to find the names that their competitors go by. The writer is a member too, so
+// this reads one member at a time, and ends a page only at a sponsor that doesn't fit on it.
 fn list_sponsors(_: SignedIn<Text>, wanted: Wanted) -> Listing<Text> {
-  page = database.members().list(after: wanted.from, limit: wanted.limit)
-  sponsors = page.items.filter(member => member.role < writer_role)
-  Listing { items: sponsors.map(member => member.name), next: page.next }
+  everyone = database.members()
+  var names = List<Text>(), cursor = copy wanted.from
+  loop {
+    page = everyone.list(after: cursor, limit: 1)
+    if page.items.first() is some(member) and member.role < writer_role {
+      if names.size == wanted.limit { return Listing { items: names, next: cursor } }
+      names.push(member.name)
+    }
+
+    cursor = page.next else return Listing { items: names, next: none }
+  }
 }

@@ -74,6 +74,43 @@ test "sponsors can look up each other's names" with scenarios {
   })
 }
 
+// Follows a list to its end, and returns each of its pages.
+fn pages(client: TestClient, path: Str, limit: Int) -> List<Reply> {
+  var replies = List<Reply>(), cursor = ""
+  for _ in 0..10 {
+    reply = client.get("{path}?limit={limit}&from={cursor}")
+    replies.push(reply)
+    if reply.json_at("next") == "null" { return replies }
+    cursor = reply.text_at("next")
+  }
+
+  panic("the list doesn't end")
+}
+
+fn sponsor_pages(client: TestClient, limit: Int) -> Text {
+  pages(client, "/sponsors", limit).map(page => page.json_at("items")).join(" ")
+}
+
+test "a writer takes up no room on a page of sponsors" with scenarios {
+  with_server(() => {
+    writer = log_in("writer")
+    expect sponsor_pages(writer, 1) == "[]"
+
+    // Starting with a new name adds a writer, so there's one first, one in the middle and one last.
+    for at, names in [["a", "b"], ["c", "d"]] {
+      for name in names { _ = sign_up(name) }
+      kill()
+      start(["WRITER_NAME=writer-{at}", "WRITER_PASSWORD=writer-{at} password"])
+      _ = open_issue(log_in("writer-{at}"))
+    }
+
+    expect sponsor_pages(writer, 1) == `["a"] ["b"] ["c"] ["d"]`
+    expect sponsor_pages(writer, 2) == `["a","b"] ["c","d"]`
+    expect sponsor_pages(writer, 3) == `["a","b","c"] ["d"]`
+    expect sponsor_pages(writer, 4) == `["a","b","c","d"]`
+  })
+}
+
 test "only the writer opens an issue" with scenarios {
   with_server(() => {
     body = issue_body("0.50", Clock.now() + day)
@@ -274,6 +311,22 @@ test "click counts become invoices, which stop at the budget" with scenarios {
     expect writer.get("{issue}/invoices").body == invoices.body
     expect acme.get("/invoices").json_at("items") == "[{invoices.json_at("invoices.0")}]"
     expect acme.get(issue).text_at("stage") == "invoiced"
+  })
+}
+
+test "a sponsor's invoices are listed in pages, newest issue first" with scenarios {
+  with_server(() => {
+    (writer, acme, globex) = (log_in("writer"), sign_up("acme"), sign_up("globex"))
+    sold = List.filled_by(3, _ => sold_issue(writer, acme, globex))
+    for at in [1, 2, 0] { _ = upload(writer, sold[at], "[1{at},2{at}]") }
+    for (limit, expected) in [(1, "12, 11, 10"), (2, "12 11, 10"), (3, "12 11 10")] {
+      listed = pages(acme, "/invoices", limit).map(page => column(page, "items", "clicks"))
+      expect listed.join(", ") == expected
+    }
+
+    // Another sponsor's cursor doesn't lead to their invoices.
+    cursor = acme.get("/invoices?limit=1").text_at("next")
+    expect column(globex.get("/invoices?from={cursor}"), "items", "clicks") == "22 21 20"
   })
 }
 
