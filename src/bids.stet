@@ -3,15 +3,13 @@ import error
 import json { Json }
 import server/http { Request, Response, SignedIn }
 import server/private_rows { Private }
+import server/saved_state { Tx }
 import server/verbs { Verbs }
 import ./access
 import ./auction { ExpectedClicks }
 import ./bid { Bid, Competitors }
 import ./money { Budget, Price }
-import ./state { database, Issue, State }
-
-// This bounds the work of closing an issue, which other writes wait for.
-const max_bids_per_issue = 5_000
+import ./state { database, Issue, max_bids_per_issue, State }
 
 pub fn add_routes(edit router: http.Router<Text>) {
   router.write("PUT /issues/:id/bid", place)
@@ -32,34 +30,39 @@ fn issue_taking_bids(state: State, id: Str, now: Moment) -> Issue {
 
 fn place(caller: SignedIn<Text>, request: Request, id: Str, terms: Terms) -> Response {
   database.write(request, caller, (state, tx) => {
-    sponsor = access.sponsor_in(tx)
-    issue = issue_taking_bids(state, id, tx.now)
-    if terms.price < issue.reserve {
-      fail error.bad_request("the price is under the issue's reserve", code: "under_reserve")
-    }
-
-    if terms.budget < terms.price {
-      fail error.bad_request("the budget has to cover one click", code: "budget_too_small")
-    }
-
-    key = sponsor.key(id)
-    if not state.bids.has(key) and state.bids.count_under(id) >= max_bids_per_issue {
-      fail error.conflict("this issue has too many bids", code: "too_many_bids")
-    }
-
-    member = tx.members.get(sponsor.id()) else panic("a sponsor who is signed in is a member")
-    state.bids_placed += 1
-    bid = Bid {
-      sponsor: member.name,
-      price: terms.price,
-      budget: terms.budget,
-      competitors: terms.competitors,
-      sequence: state.bids_placed,
-    }
-
-    state.bids.put(key, Private(sponsor.id(), bid))
+    member = tx.members.get(tx.user_id) else panic("whoever is signed in is a member")
+    save_bid(edit state, tx, member.name, id, terms)
     http.json_of(200, terms)
   })
+}
+
+// Places or replaces the bid of the sponsor whom the change is for, and whose name this is.
+fn save_bid(edit state: State, tx: Tx, name: Str, id: Str, terms: Terms) {
+  sponsor = access.sponsor_in(tx)
+  issue = issue_taking_bids(state, id, tx.now)
+  if terms.price < issue.reserve {
+    fail error.bad_request("the price is under the issue's reserve", code: "under_reserve")
+  }
+
+  if terms.budget < terms.price {
+    fail error.bad_request("the budget has to cover one click", code: "budget_too_small")
+  }
+
+  key = sponsor.key(id)
+  if not state.bids.has(key) and state.bids.count_under(id) >= max_bids_per_issue {
+    fail error.conflict("this issue has too many bids", code: "too_many_bids")
+  }
+
+  state.bids_placed += 1
+  bid = Bid {
+    sponsor: name,
+    price: terms.price,
+    budget: terms.budget,
+    competitors: terms.competitors,
+    sequence: state.bids_placed,
+  }
+
+  state.bids.put(key, Private(sponsor.id(), bid))
 }
 
 fn show(caller: SignedIn<Text>, request: Request, id: Str) -> Terms {

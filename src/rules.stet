@@ -2,7 +2,7 @@
 // routes give their own refusals, so a rule is only broken by a bug, and then nothing is saved.
 import server/private_rows { Private }
 import server/saved_state { Tx }
-import ./state { Issue, State, writer_role }
+import ./state { Issue, max_bids_per_issue, State, writer_role }
 
 pub fn guard(before: State, after: State, edit tx: Tx) {
   // A new table won't compile until it's listed here, and given a rule.
@@ -20,6 +20,8 @@ pub fn guard(before: State, after: State, edit tx: Tx) {
     "a bid belongs to its sponsor, and meets the reserve",
     bids_are_valid(before, after),
   )
+  tx.guard_rule("an issue never has too many bids", bids_are_within_limit(before, after))
+  tx.guard_rule("a new or replaced bid comes last in a tie", bids_are_in_sequence(before, after))
   tx.guard_rule(
     "slots are given out at closing, and are final",
     placements_are_final(before, after),
@@ -68,6 +70,20 @@ fn bids_are_valid(before: State, after: State) -> Bool {
     bid = owned_by(sponsor_id, stored) else return false
     after.issues.get(issue_id) is some(issue) and bid.price >= issue.reserve
   })
+}
+
+fn bids_are_within_limit(before: State, after: State) -> Bool {
+  after.bids.all_changes(before.bids, ((issue_id, _), old_row, _) => {
+    old_row is not none or after.bids.count_under(issue_id) <= max_bids_per_issue
+  })
+}
+
+fn bids_are_in_sequence(before: State, after: State) -> Bool {
+  after.bids_placed >= before.bids_placed
+    and after.bids.all_changes(before.bids, (key, _, stored) => {
+      bid = owned_by(key.1, stored) else return true
+      before.bids_placed < bid.sequence <= after.bids_placed
+    })
 }
 
 fn placements_are_final(before: State, after: State) -> Bool {

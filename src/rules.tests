@@ -38,6 +38,7 @@ test "an issue's terms never change" {
 const acme_bid = Bid { sponsor: "acme", price: 2, budget: 100, competitors: [], sequence: 1 }
 
 fn put_bid(edit state: State, bid: Bid) {
+  state.bids_placed = bid.sequence
   state.bids.put(("spring", bid.sponsor), Private(bid.sponsor, bid))
 }
 
@@ -67,13 +68,31 @@ test "a bid belongs to its sponsor, and meets the reserve" {
     price: 0.49,
   }))
 
-  given_away = Private("globex", acme_bid)
-  expect not is_allowed(
-    open,
-    "acme",
-    early,
-    state => state.bids.put(("spring", "acme"), given_away),
-  )
+  expect not is_allowed(open, "acme", early, state => {
+    put_bid(edit state, acme_bid)
+    state.bids.put(("spring", "acme"), Private("globex", acme_bid))
+  })
+}
+
+fn may_bid(before: State, bid: Bid) -> Bool {
+  is_allowed(before, bid.sponsor, early, state => put_bid(edit state, bid))
+}
+
+test "an issue never has too many bids" {
+  var state = with_bids(List.filled_by(4_999, number => Bid { ..acme_bid, sponsor: "s{number}" }))
+  expect may_bid(state, globex_bid)
+
+  put_bid(edit state, acme_bid)
+  expect not may_bid(state, globex_bid)
+  expect may_bid(state, Bid { ..acme_bid, sequence: 2 })
+}
+
+test "a new or replaced bid comes last in a tie" {
+  before = with_bids([acme_bid])
+  expect may_bid(before, globex_bid)
+  expect not may_bid(before, Bid { ..globex_bid, sequence: 1 })
+  expect not may_bid(before, Bid { ..acme_bid, price: 3 })
+  expect not is_allowed(before, "acme", early, state => { state.bids_placed = 0 })
 }
 
 const globex_bid = Bid { ..acme_bid, sponsor: "globex", sequence: 2 }

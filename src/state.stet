@@ -11,6 +11,9 @@ import ./rules as change_rules
 // The role of the newsletter's writer. Every other member is a sponsor.
 pub const writer_role = 1
 
+// This bounds the work of closing an issue, which other writes wait for.
+pub const max_bids_per_issue = 5_000
+
 pub type Title = Text where 1 <= it.char_count() <= 200
 
 pub type Stage = open | closed | invoiced
