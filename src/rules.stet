@@ -2,6 +2,7 @@
 // routes give their own refusals, so a rule is only broken by a bug, and then nothing is saved.
 import server/private_rows { Private }
 import server/saved_state { Tx }
+import ./auction { Slot, slot_count }
 import ./state { Issue, max_bids_per_issue, State, writer_role }
 
 pub fn guard(before: State, after: State, edit tx: Tx) {
@@ -28,13 +29,19 @@ pub fn guard(before: State, after: State, edit tx: Tx) {
   )
   tx.guard_rule("a slot keeps to its bid and the reserve", placements_match_bids(before, after))
   tx.guard_rule("competitors never share an issue", competitors_are_apart(before, after))
+  tx.guard_rule("slots are given out from the top, each once", slots_are_in_order(before, after))
+  tx.guard_rule("a slot stays empty only if no bid can fill it", slots_are_filled(before, after))
   tx.guard_rule(
     "only the writer makes or revises an invoice",
     invoices_are_revised(before, after, tx),
   )
   tx.guard_rule(
-    "an invoice keeps to its slot's price and budget",
+    "an invoice bills its slot's clicks, as far as the budget goes",
     invoices_match_slots(before, after),
+  )
+  tx.guard_rule(
+    "an issue's winners are all invoiced together",
+    invoices_are_complete(before, after),
   )
 }
 
@@ -42,6 +49,11 @@ pub fn guard(before: State, after: State, edit tx: Tx) {
 fn owned_by<T: Copy + Owned>(sponsor_id: Str, stored: Private<T>?) -> T? {
   row = try stored
   row.read(private_rows.read_as(sponsor_id))
+}
+
+// The keys of an issue's placements, which are also those of its winners' bids and invoices.
+fn winners_of(state: State, issue_id: Str) -> List<(Text, Text)> {
+  state.placements.all().under(issue_id).keys()
 }
 
 fn issues_move_forward(before: State, after: State, tx: Tx) -> Bool {
@@ -104,11 +116,42 @@ fn placements_match_bids(before: State, after: State) -> Bool {
   })
 }
 
+// Whether the bids with these keys have the same sponsor, or either names the other's.
+fn bids_conflict(state: State, key: (Text, Text), other_key: (Text, Text)) -> Bool {
+  bid = owned_by(key.1, state.bids.get(key)) else return false
+  other = owned_by(other_key.1, state.bids.get(other_key)) else return false
+  bid.sponsor == other.sponsor
+    or bid.competitors.has(other.sponsor)
+    or other.competitors.has(bid.sponsor)
+}
+
 fn competitors_are_apart(before: State, after: State) -> Bool {
-  after.placements.all_changes(before.placements, ((issue_id, _), _, _) => {
-    winners = after.placements.all().under(issue_id).keys()
-    bids = winners.filter_map(key => owned_by(key.1, after.bids.get(key)))
-    bids.all(a => bids.all(b => a == b or not a.competitors.has(b.sponsor)))
+  after.placements.all_changes(before.placements, (key, _, _) => {
+    winners_of(after, key.0).all(other => other == key or not bids_conflict(after, key, other))
+  })
+}
+
+fn slot_of(state: State, key: (Text, Text)) -> Slot? {
+  owned_by(key.1, state.placements.get(key))?.slot
+}
+
+fn slots_are_in_order(before: State, after: State) -> Bool {
+  after.placements.all_changes(before.placements, (key, _, _) => {
+    slot = slot_of(after, key) else return false
+    winners = winners_of(after, key.0)
+    winners.all(other => other == key or slot_of(after, other) != slot)
+      and (slot == 1 or winners.any(other => slot_of(after, other) == slot - 1))
+  })
+}
+
+// A winner's bid conflicts with itself, so this treats it as it does an excluded one.
+fn slots_are_filled(before: State, after: State) -> Bool {
+  after.issues.all_changes(before.issues, (id, old_issue, new_issue) => {
+    if old_issue?.stage != :open or new_issue?.stage == :open { return true }
+    winners = winners_of(after, id)
+    if winners.any(winner => slot_of(after, winner) == slot_count) { return true }
+    bidders = after.bids.all().under(id).keys()
+    bidders.all(bidder => winners.any(winner => bids_conflict(after, winner, bidder)))
   })
 }
 
@@ -124,9 +167,23 @@ fn invoices_match_slots(before: State, after: State) -> Bool {
   after.invoices.all_changes(before.invoices, (key, _, stored) => {
     invoice = owned_by(key.1, stored) else return false
     placement = owned_by(key.1, after.placements.get(key)) else return false
-    invoice.price == placement.price
+    invoice.sponsor == placement.sponsor
+      and invoice.slot == placement.slot
+      and invoice.price == placement.price
       and invoice.billed_clicks <= invoice.clicks
       and invoice.total == invoice.price * invoice.billed_clicks
       and invoice.total <= placement.budget
+      and (invoice.billed_clicks == invoice.clicks
+        or invoice.total + invoice.price > placement.budget)
+  })
+}
+
+fn invoices_are_complete(before: State, after: State) -> Bool {
+  has_every_invoice = after.issues.all_changes(before.issues, (id, _, issue) => {
+    issue?.stage != :invoiced or winners_of(after, id).all(key => after.invoices.has(key))
+  })
+
+  has_every_invoice and after.invoices.all_changes(before.invoices, ((issue_id, _), _, _) => {
+    after.issues.get(issue_id)?.stage == :invoiced
   })
 }

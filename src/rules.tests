@@ -1,7 +1,7 @@
 // These tests break each rule on purpose. The routes never do, so nothing else would notice if a
 // rule were weakened or removed.
-import ./bid { Bid }
-import ./state { Invoice, Placement }
+import ./bid { Bid, SponsorName }
+import ./state { Invoice, Placement, Stage }
 
 const deadline = Moment.epoch() + 1h
 const spring = Issue { title: "Spring", reserve: 0.50, closes_at: deadline }
@@ -160,6 +160,40 @@ test "competitors never share an issue" {
   expect not may_close_with([acme_bid, Bid { ..globex_bid, competitors: ["acme"] }], both)
 }
 
+fn bid_of(sponsor: SponsorName) -> Bid { Bid { ..acme_bid, sponsor } }
+
+// Gives these slots to sponsors a, b and so on, in that order.
+fn slots(given: [Slot]) -> List<Placement> {
+  List.filled_by(given.size, at => Placement {
+    ..acme_slot,
+    sponsor: "abcd"[at..at + 1],
+    slot: given[at],
+  })
+}
+
+test "slots are given out from the top, each once" {
+  (a, b, c, d) = (bid_of("a"), bid_of("b"), bid_of("c"), bid_of("d"))
+  expect may_close_with([a, b, c], slots([1, 2, 3]))
+  expect may_close_with([a, b, c], slots([3, 1, 2]))
+  expect not may_close_with([a], slots([2]))
+  expect not may_close_with([a, b], slots([1, 1]))
+  expect not may_close_with([a, b], slots([1, 3]))
+  expect not may_close_with([a, b, c, d], slots([1, 2, 3, 3]))
+}
+
+test "a slot stays empty only if no bid can fill it" {
+  (a, b, c, d) = (bid_of("a"), bid_of("b"), bid_of("c"), bid_of("d"))
+  expect not may_close_with([a], [])
+  expect not may_close_with([a, b], slots([1]))
+  expect not may_close_with([a, b, c], slots([1, 2]))
+  expect may_close_with([a, b, c, d], slots([1, 2, 3]))
+  expect may_close_with([Bid { ..a, competitors: ["b"] }, b], slots([1]))
+  expect may_close_with([a, Bid { ..b, competitors: ["a"] }], slots([1]))
+
+  // An excluded bid excludes nobody else.
+  expect not may_close_with([a, Bid { ..b, competitors: ["a", "c"] }, c], slots([1]))
+}
+
 const acme_invoice = Invoice {
   sponsor: "acme",
   slot: 1,
@@ -198,13 +232,40 @@ test "only the writer makes or revises an invoice" {
   )
 }
 
-test "an invoice keeps to its slot's price and budget" {
+test "an invoice bills its slot's clicks, as far as the budget goes" {
   wrong = each(
     Invoice { ..acme_invoice, billed_clicks: 101, total: 101 },
     Invoice { ..acme_invoice, price: 2, billed_clicks: 50 },
     Invoice { ..acme_invoice, clicks: 99 },
     Invoice { ..acme_invoice, billed_clicks: 99 },
     Invoice { ..acme_invoice, sponsor: "globex" },
+    Invoice { ..acme_invoice, slot: 2 },
+    Invoice { ..acme_invoice, billed_clicks: 99, total: 99 },
+    Invoice { ..acme_invoice, clicks: 5, billed_clicks: 4, total: 4 },
   )
   expect not may_invoice(with_closed_issue(), "writer", wrong)
+}
+
+test "an invoice has its winner's name, and a loser gets none" {
+  misnamed = Invoice { ..acme_invoice, sponsor: "globex" }
+  owner = each("acme", "globex")
+  expect not is_allowed(with_closed_issue(), "writer", deadline, state => {
+    put_invoice(edit state, acme_invoice)
+    state.invoices.put(("spring", owner), Private(owner, misnamed))
+  })
+}
+
+test "an issue's winners are all invoiced together" {
+  var closed = with_closed_issue()
+  put_placement(edit closed, Placement { ..acme_slot, sponsor: "globex", slot: 2 })
+  expect not may_invoice(closed, "writer", acme_invoice)
+
+  stage: Stage = each(:closed, :invoiced)
+  is_saved = is_allowed(closed, "writer", deadline, state => {
+    put_invoice(edit state, acme_invoice)
+    put_invoice(edit state, Invoice { ..acme_invoice, sponsor: "globex", slot: 2 })
+    state.issues.put("spring", Issue { ..spring, stage })
+  })
+
+  expect is_saved == (stage is :invoiced)
 }
