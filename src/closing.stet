@@ -47,7 +47,11 @@ pub fn close(edit state: State, id: Str) {
   }
 }
 
-fn close_at_deadline(edit state: State, edit _tx: Tx, id: Str) { close(edit state, id) }
+fn close_at_deadline(edit state: State, edit tx: Tx, id: Str) {
+  require state.issues.get(id) is some(issue) and issue.closes_at <= tx.now
+
+  close(edit state, id)
+}
 
 // The budget is left out, since it's part of the sealed bid.
 data SlotResponse is Json {

@@ -239,6 +239,17 @@ test "an issue closes by itself at its deadline" with scenarios {
   })
 }
 
+// A change's time is in whole milliseconds, and a deadline needn't be.
+test "an issue closes at a deadline that falls between two milliseconds" with scenarios {
+  with_server(() => {
+    writer = log_in("writer")
+    closes_at = Moment.from_ms(Clock.now().ms()) + 10s + 500us
+    id = writer.post("/issues", issue_body("0.50", closes_at)).text_at("id")
+    wait(11s)
+    expect writer.get("/issues/{id}").text_at("stage") == "closed"
+  })
+}
+
 test "an issue whose deadline passed while the server was down closes for good" with scenarios {
   with_server(() => {
     (issue, acme) = (open_issue(log_in("writer")), sign_up("acme"))

@@ -1,48 +1,70 @@
-// The rules that every change to the stored data has to pass, whichever route or job made it. The
-// routes give their own refusals, so a rule is only broken by a bug, and then nothing is saved.
-import server/private_rows { Private }
-import server/saved_state { Tx }
-import ./auction { Slot, slot_count }
-import ./state { Issue, max_bids_per_issue, State, writer_role }
+// The rules that every change to the stored data has to pass, whichever route or job made it. Each
+// is checked before a change is saved, and its `proved require` shows that the check never fails.
+part of state
 
-pub fn guard(before: State, after: State, edit tx: Tx) {
-  // A new table won't compile until it's listed here, and given a rule.
-  State { issues: _, bids: _, placements: _, invoices: _, bids_placed: _ } = after
+pub State is saved_state.Stored {
+  keeps_members = true
 
-  tx.guard_rule(
-    "the writer opens an issue, which keeps its terms and never reopens",
-    issues_move_forward(before, after, tx),
-  )
-  tx.guard_rule(
-    "only its sponsor changes a bid, and only before closing",
-    bids_change_in_time(before, after, tx),
-  )
-  tx.guard_rule(
-    "a bid belongs to its sponsor, and meets the reserve",
-    bids_are_valid(before, after),
-  )
-  tx.guard_rule("an issue never has too many bids", bids_are_within_limit(before, after))
-  tx.guard_rule("a new or replaced bid comes last in a tie", bids_are_in_sequence(before, after))
-  tx.guard_rule(
-    "slots are given out at closing, and are final",
-    placements_are_final(before, after),
-  )
-  tx.guard_rule("a slot keeps to its bid and the reserve", placements_match_bids(before, after))
-  tx.guard_rule("competitors never share an issue", competitors_are_apart(before, after))
-  tx.guard_rule("slots are given out from the top, each once", slots_are_in_order(before, after))
-  tx.guard_rule("a slot stays empty only if no bid can fill it", slots_are_filled(before, after))
-  tx.guard_rule(
-    "only the writer makes or revises an invoice",
-    invoices_are_revised(before, after, tx),
-  )
-  tx.guard_rule(
-    "an invoice bills its slot's clicks, as far as the budget goes",
-    invoices_match_slots(before, after),
-  )
-  tx.guard_rule(
-    "an issue's winners are all invoiced together",
-    invoices_are_complete(before, after),
-  )
+  fn rules(before: State, after: State, edit tx: Tx) {
+    // A new table won't compile until it's listed here, and given a rule.
+    State { issues: _, bids: _, placements: _, invoices: _, bids_placed: _ } = after
+
+    kept_issue_terms = tx.keeps_rule(
+      "the writer opens an issue, which keeps its terms and never reopens",
+      issues_move_forward(before, after, tx),
+    )
+    proved require kept_issue_terms
+
+    kept_bid_owner = tx.keeps_rule(
+      "only its sponsor changes a bid, and only before closing",
+      bids_change_in_time(before, after, tx),
+    )
+    proved require kept_bid_owner
+
+    kept_bid_terms = tx.keeps_rule(
+      "a bid belongs to its sponsor, and meets the reserve",
+      bids_are_valid(before, after),
+    )
+    proved require kept_bid_terms
+
+    kept_bid_limit =
+      tx.keeps_rule("an issue never has too many bids", bids_are_within_limit(before, after))
+    proved require kept_bid_limit
+
+    kept_bid_order = tx.keeps_rule(
+      "a new or replaced bid comes last in a tie",
+      bids_are_in_sequence(before, after),
+    )
+    proved require kept_bid_order
+
+    tx.guard_rule(
+      "slots are given out at closing, and are final",
+      placements_are_final(before, after),
+    )
+
+    tx.guard_rule("a slot keeps to its bid and the reserve", placements_match_bids(before, after))
+
+    tx.guard_rule("competitors never share an issue", competitors_are_apart(before, after))
+
+    tx.guard_rule("slots are given out from the top, each once", slots_are_in_order(before, after))
+
+    tx.guard_rule("a slot stays empty only if no bid can fill it", slots_are_filled(before, after))
+
+    tx.guard_rule(
+      "only the writer makes or revises an invoice",
+      invoices_are_revised(before, after, tx),
+    )
+
+    tx.guard_rule(
+      "an invoice bills its slot's clicks, as far as the budget goes",
+      invoices_match_slots(before, after),
+    )
+
+    tx.guard_rule(
+      "an issue's winners are all invoiced together",
+      invoices_are_complete(before, after),
+    )
+  }
 }
 
 // Returns none if there's no row, or it isn't this sponsor's.

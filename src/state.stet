@@ -1,12 +1,13 @@
 // The stored data. rules.stet says how it may change.
+part rules
+
 import server/private_rows { Private }
 import server/saved_state { Tx }
 import server/store
-import ./auction { ExpectedClicks, Slot }
+import ./auction { ExpectedClicks, Slot, slot_count }
 import ./bid { Bid, SponsorName }
 import ./billing { Clicks }
 import ./money { Budget, Money, Price }
-import ./rules as change_rules
 
 // The role of the newsletter's writer. Every other member is a sponsor.
 pub const writer_role = 1
@@ -72,9 +73,3 @@ pub type State {
 pub State is store.Tables
 
 pub const database = saved_state.Database<State>.new()
-
-pub State is saved_state.Stored {
-  keeps_members = true
-
-  fn rules(before: State, after: State, edit tx: Tx) { change_rules.guard(before, after, edit tx) }
-}
