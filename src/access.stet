@@ -6,7 +6,7 @@ import server/saved_state { Tx }
 import ./auction { ExpectedClicks }
 import ./bid { Bid }
 import ./estimates { History }
-import ./state { Invoice, Placement, State, writer_role }
+import ./state { Invoice, Placement, RowKey, State, writer_role }
 
 // The sponsor who is asking, who may read their own rows and no others.
 pub check Sponsor { reader: Reader }
@@ -35,7 +35,7 @@ fn refuse_writer(role: Int) {
 pub fn Sponsor.id(self) -> Str { @reader.owner }
 
 // The key of the sponsor's row for an issue.
-pub fn Sponsor.key(self, issue_id: Str) -> (Text, Text) { (issue_id, @id()) }
+pub fn Sponsor.key(self, issue_id: Str) -> RowKey { (issue_id, @id()) }
 
 // Returns none if there's no row, or it's someone else's.
 pub fn Sponsor.read<T: Copy + Owned>(self, stored: Private<T>?) -> T? {
@@ -49,7 +49,8 @@ pub fn Sponsor.read<T: Copy + Owned>(self, stored: Private<T>?) -> T? {
 pub fn unsealed_bids(state: State, issue_id: Str) -> List<(Text, Bid)> {
   require state.issues.get(issue_id) is some(issue) and issue.stage is not :open
 
-  state.bids.all().under(issue_id).values().map(stored => (stored.owner, opened(stored)))
+  rows = state.bids.all().under(issue_id).to_list()
+  rows.map(((key, stored)) => (key.1, opened(key, stored)))
 }
 
 // Returns every sponsor's record, by their id. It's worked out from the invoices each time, so a
@@ -57,9 +58,9 @@ pub fn unsealed_bids(state: State, issue_id: Str) -> List<(Text, Bid)> {
 pub fn click_history(state: State) -> History {
   var history = History()
   for row in state.invoices.all() {
-    stored = row.value()
-    invoice = opened(stored)
-    history.add(stored.owner, invoice.slot, invoice.clicks)
+    key = row.key()
+    Invoice { slot, clicks, .. } = opened(key, row.value())
+    history.add(key.1, slot, clicks)
   }
 
   history
@@ -69,18 +70,33 @@ pub fn Sponsor.expected_clicks(self, state: State) -> ExpectedClicks {
   click_history(state).expected_clicks(@id())
 }
 
-// Returns an issue's placements from the top slot down, each with its sponsor's id.
-pub fn placements(_: http.Staff<Text>, state: State, issue_id: Str) -> List<(Text, Placement)> {
-  rows = state.placements.all().under(issue_id).values()
-  rows.map(stored => (stored.owner, opened(stored))).sorted_by(((_, placement)) => placement.slot)
+// Returns an issue's placements from the top slot down.
+pub fn placements(_: http.Staff<Text>, state: State, issue_id: Str) -> List<(RowKey, Placement)> {
+  claim every (key, placement) in result { key.0 == issue_id and state.placement(key) == placement }
+  claim every key: RowKey {
+    if key.0 == issue_id and state.placements.has(key) {
+      any row in result { row.0 == key }
+    }
+  }
+
+  claim result.all_distinct(row => row.0)
+
+  rows = state.placements.all().under(issue_id).to_list()
+  rows
+    .map(((key, stored)) => (key, opened(key, stored)))
+    .sorted_by(((_, placement)) => placement.slot)
 }
 
 // Returns an issue's invoices, from the top slot down.
 pub fn invoices(_: http.Staff<Text>, state: State, issue_id: Str) -> List<Invoice> {
-  rows = state.invoices.all().under(issue_id).values()
-  rows.map(stored => opened(stored)).sorted_by(invoice => invoice.slot)
+  rows = state.invoices.all().under(issue_id).to_list()
+  rows.map(((key, stored)) => opened(key, stored)).sorted_by(invoice => invoice.slot)
 }
 
-fn opened<T: Copy + Owned>(stored: Private<T>) -> T {
-  stored.read(private_rows.read_as(stored.owner)) else panic("its owner can read a row")
+pub fn invoice(_: http.Staff<Text>, state: State, key: RowKey) -> Invoice? {
+  opened(key, try state.invoices.get(key))
+}
+
+fn opened<T: Copy + Owned>(key: RowKey, stored: Private<T>) -> T {
+  stored.read(private_rows.read_as(key.1)) else panic("a row belongs to the sponsor in its key")
 }

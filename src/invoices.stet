@@ -9,7 +9,7 @@ import ./billing { Clicks }
 import ./closing
 import ./money { Money, Price }
 import ./paging { Listing, Wanted }
-import ./state { database, Invoice, Placement, State }
+import ./state { RowKey, database, Invoice, Placement, State }
 
 pub fn add_routes(edit router: http.Router<Text>) {
   router.write("PUT /issues/:id/clicks", upload_clicks)
@@ -62,22 +62,56 @@ data Upload is Json { clicks: List<Clicks> }
 
 fn upload_clicks(writer: Staff<Text>, request: Request, id: Str, upload: Upload) -> Response {
   database.write(request, writer, (state, tx) => {
-    closing.refuse_if_open(state, id)
-    placements = access.placements(writer, state, id)
-    if upload.clicks.size != placements.size {
-      fail error.bad_request("send one count for each slot that was sold", code: "wrong_count")
-    }
-
-    earlier = access.invoices(writer, state, id)
-    for at, (sponsor_id, placement) in placements {
-      previous = earlier.first_where(invoice => invoice.slot == placement.slot)
-      invoice = invoice_for(placement, upload.clicks[at], previous, tx.now)
-      state.invoices.put((id, sponsor_id), Private(sponsor_id, invoice))
-    }
-
-    _ = state.issues.update(id, issue => { issue.stage = :invoiced })
+    save_invoices(edit state, writer, id, upload.clicks, tx.now)
     http.json_of(200, issue_invoices(writer, state, id))
   })
+}
+
+fn save_invoices(edit state: State, writer: Staff<Text>, id: Str, counts: [Clicks], now: Moment) {
+  // Each winner's invoice has the count that was uploaded for its slot, whatever it had before.
+  claim if succeeds {
+    every key: RowKey {
+      if key.0 == id and state.placements.has(key) { has_its_count(state, key, counts) }
+    }
+  }
+
+  claim every key: RowKey { is_kept_or_revised(old state, state, id, key) }
+
+  closing.refuse_if_open(state, id)
+  placements = access.placements(writer, state, id)
+  if counts.size != placements.size {
+    fail error.bad_request("send one count for each slot that was sold", code: "wrong_count")
+  }
+
+  for done, (key, placement) in placements {
+    invariant every i in 0..done { has_its_count(state, placements[i].0, counts) }
+    invariant every i in done..placements.size {
+      state.invoices.row(placements[i].0) == (old state).invoices.row(placements[i].0)
+    }
+
+    invariant every other: RowKey { is_kept_or_revised(old state, state, id, other) }
+
+    previous = access.invoice(writer, state, key)
+    invoice = invoice_for(placement, counts[placement.slot - 1], previous, now)
+    state.invoices.put(key, Private(key.1, invoice))
+  }
+
+  _ = state.issues.update(id, issue => { issue.stage = :invoiced })
+}
+
+spec fn has_its_count(state: State, key: RowKey, counts: [Clicks]) -> Bool {
+  placement = state.placement(key) else return false
+  state.invoice(key) is some(invoice) and counts.get(placement.slot - 1) == invoice.clicks
+}
+
+// The row is as it was, or else it's the next revision of a correct invoice for this issue.
+spec fn is_kept_or_revised(before: State, after: State, id: Str, key: RowKey) -> Bool {
+  if identical(after.invoices.row(key), before.invoices.row(key)) { return true }
+  invoice = after.invoice(key) else return false
+  placement = after.placement(key) else return false
+  key.0 == id
+    and invoice.revision == (before.invoice(key)?.revision else 0) + 1
+    and invoice.is_right_for(placement)
 }
 
 fn list_for_issue(writer: Staff<Text>, request: Request, id: Str) -> IssueInvoices {

@@ -35,6 +35,7 @@ claim never uses private_rows.read_as except [
   access.click_history,
   access.placements,
   access.invoices,
+  access.invoice,
   state.State.rules,
 ]
 

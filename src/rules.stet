@@ -50,20 +50,23 @@ pub State is saved_state.Stored {
 
     tx.guard_rule("a slot stays empty only if no bid can fill it", slots_are_filled(before, after))
 
-    tx.guard_rule(
+    kept_revisions = tx.keeps_rule(
       "only the writer makes or revises an invoice",
       invoices_are_revised(before, after, tx),
     )
+    proved require kept_revisions
 
-    tx.guard_rule(
+    kept_charges = tx.keeps_rule(
       "an invoice bills its slot's clicks, as far as the budget goes",
       invoices_match_slots(before, after),
     )
+    proved require kept_charges
 
-    tx.guard_rule(
+    kept_all_invoiced = tx.keeps_rule(
       "an issue's winners are all invoiced together",
       invoices_are_complete(before, after),
     )
+    proved require kept_all_invoiced
   }
 }
 
@@ -74,7 +77,12 @@ fn owned_by<T: Copy + Owned>(sponsor_id: Str, stored: Private<T>?) -> T? {
 }
 
 // The keys of an issue's placements, which are also those of its winners' bids and invoices.
-fn winners_of(state: State, issue_id: Str) -> List<(Text, Text)> {
+fn winners_of(state: State, issue_id: Str) -> List<RowKey> {
+  claim every key in result { key.0 == issue_id and state.placements.has(key) }
+  claim every key: RowKey {
+    if key.0 == issue_id and state.placements.has(key) { result.has(key) }
+  }
+
   state.placements.all().under(issue_id).keys()
 }
 
@@ -139,7 +147,7 @@ fn placements_match_bids(before: State, after: State) -> Bool {
 }
 
 // Whether the bids with these keys have the same sponsor, or either names the other's.
-fn bids_conflict(state: State, key: (Text, Text), other_key: (Text, Text)) -> Bool {
+fn bids_conflict(state: State, key: RowKey, other_key: RowKey) -> Bool {
   bid = owned_by(key.1, state.bids.get(key)) else return false
   other = owned_by(other_key.1, state.bids.get(other_key)) else return false
   bid.sponsor == other.sponsor
@@ -153,9 +161,7 @@ fn competitors_are_apart(before: State, after: State) -> Bool {
   })
 }
 
-fn slot_of(state: State, key: (Text, Text)) -> Slot? {
-  owned_by(key.1, state.placements.get(key))?.slot
-}
+fn slot_of(state: State, key: RowKey) -> Slot? { owned_by(key.1, state.placements.get(key))?.slot }
 
 fn slots_are_in_order(before: State, after: State) -> Bool {
   after.placements.all_changes(before.placements, (key, _, _) => {
@@ -189,15 +195,18 @@ fn invoices_match_slots(before: State, after: State) -> Bool {
   after.invoices.all_changes(before.invoices, (key, _, stored) => {
     invoice = owned_by(key.1, stored) else return false
     placement = owned_by(key.1, after.placements.get(key)) else return false
-    invoice.sponsor == placement.sponsor
-      and invoice.slot == placement.slot
-      and invoice.price == placement.price
-      and invoice.billed_clicks <= invoice.clicks
-      and invoice.total == invoice.price * invoice.billed_clicks
-      and invoice.total <= placement.budget
-      and (invoice.billed_clicks == invoice.clicks
-        or invoice.total + invoice.price > placement.budget)
+    invoice.is_right_for(placement)
   })
+}
+
+pub fn Invoice.is_right_for(self, placement: Placement) -> Bool {
+  @sponsor == placement.sponsor
+    and @slot == placement.slot
+    and @price == placement.price
+    and @billed_clicks <= @clicks
+    and @total == @price * @billed_clicks
+    and @total <= placement.budget
+    and (@billed_clicks == @clicks or @total + @price > placement.budget)
 }
 
 fn invoices_are_complete(before: State, after: State) -> Bool {
