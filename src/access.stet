@@ -7,6 +7,7 @@ import ./auction { ExpectedClicks }
 import ./bid { Bid }
 import ./estimates { History }
 import ./state { Invoice, Placement, RowKey, State, writer_role }
+import ./totals
 
 // The sponsor who is asking, who may read their own rows and no others.
 pub check Sponsor { reader: Reader }
@@ -56,17 +57,29 @@ pub fn unsealed_bids(state: State, issue_id: Str) -> List<(Text, Bid)> {
 // Returns every sponsor's record, by their id. It's worked out from the invoices each time, so a
 // corrected count replaces the old one. main.stet limits who may call this.
 pub fn click_history(state: State) -> History {
+  claim totals.has_counted(result, state.invoices.contents(), SpecMap())
+
   var history = History()
+  spec var left = state.invoices.contents()
   for row in state.invoices.all() {
+    invariant every other: RowKey { identical(left.get(other), _rest.rows_left().get(other)) }
+    invariant totals.has_counted(history, state.invoices.contents(), left)
+
     key = row.key()
-    Invoice { slot, clicks, .. } = opened(key, row.value())
+    stored = row.value()
+    Invoice { slot, clicks, .. } = opened(key, stored)
     history.add(key.1, slot, clicks)
+    proof totals.take_one(left, key, stored)
+    spec left = left.without(key)
   }
 
+  prove left.is_empty()
   history
 }
 
 pub fn Sponsor.expected_clicks(self, state: State) -> ExpectedClicks {
+  claim result.units == totals.estimate_for(state, @reader.owner)
+
   click_history(state).expected_clicks(@id())
 }
 

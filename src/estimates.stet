@@ -9,19 +9,32 @@ table exposure_of(slot: Slot) -> Int {
   3 => 40
 }
 
-// The total clicks and the total exposure of some ads.
-data Tally { clicks: Int = 0, exposure: Int = 0 }
+// Thousandths can't hold much more than this, which is 90 million ads with the largest count.
+const max_total_clicks = 9_000_000_000_000_000
+
+// The total clicks and the total exposure of some ads. No ad has more clicks for its exposure than
+// one with the largest count in the lowest slot, which is what keeps an estimate in range.
+pub type Tally { pub readonly clicks: Int = 0, pub readonly exposure: Int = 0 }
+  where clicks <= max_total_clicks and exposure <= max_total_clicks
+  claim 0 <= @clicks <= @exposure * 2_500_000
 
 fn Tally.add(edit self, slot: Slot, clicks: Clicks) {
-  @clicks += clicks
-  @exposure += exposure_of(slot)
+  self = Tally { clicks: @clicks + clicks, exposure: @exposure + exposure_of(slot) }
 }
 
-pub type History { overall: Tally = Tally {}, by_sponsor: Map<Text, Tally> = Map() }
+pub type History { pub readonly overall: Tally = Tally {}, by_sponsor: Map<Text, Tally> = Map() }
 
 pub fn History.new() -> History { History {} }
 
+pub fn History.tally_of(self, sponsor: Str) -> Tally { @by_sponsor.get(sponsor) else Tally {} }
+
 pub fn History.add(edit self, sponsor: Str, slot: Slot, clicks: Clicks) {
+  claim adds_ad(old @overall, @overall, slot, clicks)
+  claim adds_ad((old self).tally_of(sponsor), @tally_of(sponsor), slot, clicks)
+  claim every other: Text {
+    other == sponsor or @tally_of(other) == (old self).tally_of(other)
+  }
+
   @overall.add(slot, clicks)
   @by_sponsor.get_or_insert(sponsor, Tally {}).add(slot, clicks)
 }
@@ -29,7 +42,11 @@ pub fn History.add(edit self, sponsor: Str, slot: Slot, clicks: Clicks) {
 // Each sponsor is credited with one more ad, which had the top slot and did as well as the
 // newsletter's average. So a newcomer starts at the average, and one bad issue isn't fatal.
 pub fn History.expected_clicks(self, sponsor: Str) -> ExpectedClicks {
-  own = @by_sponsor.get(sponsor) else Tally {}
+  spec tally = @tally_of(sponsor)
+  claim never panics
+  claim result.units == estimate(tally.clicks, tally.exposure, @overall.clicks, @overall.exposure)
+
+  own = @tally_of(sponsor)
   in_top_slot(Thousandths(own.clicks) + @average(), own.exposure + exposure_of(1))
 }
 
@@ -43,4 +60,37 @@ fn History.average(self) -> ExpectedClicks {
 fn in_top_slot(clicks: Thousandths, exposure: Int) -> ExpectedClicks {
   clicks.mul_div(exposure_of(1), exposure, :ceiling)
     else panic("ads that were counted had exposure")
+}
+
+// The rest of this file defines the claims' terms, from NOTES.md. They share no code with the
+// above.
+
+// In hundredths.
+pub spec fn weight_of(slot: Slot) -> Int {
+  if slot == 1 { 100 } else if slot == 2 { 60 } else { 40 }
+}
+
+spec fn adds_ad(before: Tally, after: Tally, slot: Slot, clicks: Clicks) -> Bool {
+  after.clicks == before.clicks + clicks and after.exposure == before.exposure + weight_of(slot)
+}
+
+// In thousandths of a click.
+pub spec fn estimate(clicks: Int, weights: Int, all_clicks: Int, all_weights: Int) -> Int {
+  average = if all_clicks == 0 { 1000 } else { per_weight(all_clicks * 1000, all_weights) }
+  per_weight(clicks * 1000 + average, weights + 100)
+}
+
+spec fn per_weight(amount: Int, weights: Int) -> Int {
+  if weights > 0 { (amount * 100).ceil_div(weights) } else { 0 }
+}
+
+// A sponsor is never worse off for getting more clicks, or for getting them in a lower slot.
+pub proof fn doing_better_never_hurts(own: Tally, overall: Tally, extra: Clicks, lighter: Size) {
+  require lighter <= own.exposure, lighter < overall.exposure
+  claim estimate(own.clicks, own.exposure, overall.clicks, overall.exposure) <= estimate(
+    own.clicks + extra,
+    own.exposure - lighter,
+    overall.clicks + extra,
+    overall.exposure - lighter,
+  )
 }
