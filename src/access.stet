@@ -46,12 +46,19 @@ pub fn Sponsor.read<T: Copy + Owned>(self, stored: Private<T>?) -> T? {
   row.read(@reader)
 }
 
-// Returns an issue's bids, each with its sponsor's id. main.stet lets only the auction call this.
-pub fn unsealed_bids(state: State, issue_id: Str) -> List<(Text, Bid)> {
+// Returns all of an issue's bids. main.stet lets only the auction call this.
+pub fn unsealed_bids(state: State, issue_id: Str) -> List<(RowKey, Bid)> {
   require state.issues.get(issue_id) is some(issue) and issue.stage is not :open
 
+  claim every (key, bid) in result { key.0 == issue_id and state.bid(key) == bid }
+  claim every key: RowKey {
+    if key.0 == issue_id and state.bids.has(key) {
+      any row in result { row.0 == key }
+    }
+  }
+
   rows = state.bids.all().under(issue_id).to_list()
-  rows.map(((key, stored)) => (key.1, opened(key, stored)))
+  rows.map(((key, stored)) => (key, opened(key, stored)))
 }
 
 // Returns every sponsor's record, by their id. It's worked out from the invoices each time, so a

@@ -3,12 +3,12 @@ import error
 import json { Json }
 import server/http { Request, Response, SignedIn, Staff }
 import server/jobs
-import server/private_rows { Private }
 import server/saved_state { Tx }
 import server/verbs { Verbs }
 import ./access
-import ./auction { Entry, ExpectedClicks }
+import ./auction { ExpectedClicks }
 import ./money { Price }
+import ./placing
 import ./state { database, Issue, Placement, State }
 
 pub fn add_routes(edit router: http.Router<Text>) {
@@ -24,27 +24,7 @@ pub fn close(edit state: State, id: Str) {
   issue = error.found(state.issues.get(id))
   if issue.stage is not :open { fail error.conflict("it has already closed", code: "closed") }
   state.issues.put(id, Issue { ..issue, stage: :closed })
-
-  bids = access.unsealed_bids(state, id)
-  history = access.click_history(state)
-  entries = bids.map(((sponsor_id, bid)) => {
-    Entry { bid, expected_clicks: history.expected_clicks(sponsor_id) }
-  })
-
-  for at, winner in auction.run(entries, issue.reserve) {
-    Entry { bid, expected_clicks } = winner.entry
-    (sponsor_id, _) =
-      bids.first_where(((_, placed)) => placed == bid) else panic("a winner is one of the bids")
-    placement = Placement {
-      sponsor: bid.sponsor,
-      slot: at + 1,
-      price: winner.price,
-      budget: bid.budget,
-      expected_clicks,
-    }
-
-    state.placements.insert((id, sponsor_id), Private(sponsor_id, placement))
-  }
+  placing.give_out_slots(edit state, id, issue.reserve)
 }
 
 fn close_at_deadline(edit state: State, edit tx: Tx, id: Str) {

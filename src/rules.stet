@@ -37,18 +37,31 @@ pub State is saved_state.Stored {
     )
     proved require kept_bid_order
 
-    tx.guard_rule(
+    kept_final_slots = tx.keeps_rule(
       "slots are given out at closing, and are final",
       placements_are_final(before, after),
     )
+    proved require kept_final_slots
 
-    tx.guard_rule("a slot keeps to its bid and the reserve", placements_match_bids(before, after))
+    kept_prices =
+      tx.keeps_rule("a slot keeps to its bid and the reserve", placements_match_bids(before, after))
+    proved require kept_prices
 
-    tx.guard_rule("competitors never share an issue", competitors_are_apart(before, after))
+    kept_competitors =
+      tx.keeps_rule("competitors never share an issue", competitors_are_apart(before, after))
+    proved require kept_competitors
 
-    tx.guard_rule("slots are given out from the top, each once", slots_are_in_order(before, after))
+    kept_slot_order = tx.keeps_rule(
+      "slots are given out from the top, each once",
+      slots_are_in_order(before, after),
+    )
+    proved require kept_slot_order
 
-    tx.guard_rule("a slot stays empty only if no bid can fill it", slots_are_filled(before, after))
+    kept_slots_filled = tx.keeps_rule(
+      "a slot stays empty only if no bid can fill it",
+      slots_are_filled(before, after),
+    )
+    proved require kept_slots_filled
 
     kept_revisions = tx.keeps_rule(
       "only the writer makes or revises an invoice",
@@ -140,16 +153,18 @@ fn placements_match_bids(before: State, after: State) -> Bool {
     placement = owned_by(sponsor_id, stored) else return false
     bid = owned_by(sponsor_id, after.bids.get(key)) else return false
     issue = after.issues.get(issue_id) else return false
-    issue.reserve <= placement.price <= bid.price
-      and placement.budget == bid.budget
-      and placement.sponsor == bid.sponsor
+    placement.keeps_to(bid, issue.reserve)
   })
 }
 
+pub fn Placement.keeps_to(self, bid: Bid, reserve: Price) -> Bool {
+  reserve <= @price <= bid.price and @budget == bid.budget and @sponsor == bid.sponsor
+}
+
 // Whether the bids with these keys have the same sponsor, or either names the other's.
-fn bids_conflict(state: State, key: RowKey, other_key: RowKey) -> Bool {
-  bid = owned_by(key.1, state.bids.get(key)) else return false
-  other = owned_by(other_key.1, state.bids.get(other_key)) else return false
+pub fn bids_conflict(bids: Bids, key: RowKey, other_key: RowKey) -> Bool {
+  bid = owned_by(key.1, bids.get(key)) else return false
+  other = owned_by(other_key.1, bids.get(other_key)) else return false
   bid.sponsor == other.sponsor
     or bid.competitors.has(other.sponsor)
     or other.competitors.has(bid.sponsor)
@@ -157,30 +172,36 @@ fn bids_conflict(state: State, key: RowKey, other_key: RowKey) -> Bool {
 
 fn competitors_are_apart(before: State, after: State) -> Bool {
   after.placements.all_changes(before.placements, (key, _, _) => {
-    winners_of(after, key.0).all(other => other == key or not bids_conflict(after, key, other))
+    winners_of(after, key.0).all(other => other == key or not bids_conflict(after.bids, key, other))
   })
 }
 
 fn slot_of(state: State, key: RowKey) -> Slot? { owned_by(key.1, state.placements.get(key))?.slot }
 
 fn slots_are_in_order(before: State, after: State) -> Bool {
-  after.placements.all_changes(before.placements, (key, _, _) => {
-    slot = slot_of(after, key) else return false
-    winners = winners_of(after, key.0)
-    winners.all(other => other == key or slot_of(after, other) != slot)
-      and (slot == 1 or winners.any(other => slot_of(after, other) == slot - 1))
+  after.placements.all_changes(before.placements, (key, _, _) => is_in_order(after, key))
+}
+
+// No other winner has this one's slot, and the slot above it is taken.
+pub fn is_in_order(state: State, key: RowKey) -> Bool {
+  slot = slot_of(state, key) else return false
+  winners = winners_of(state, key.0)
+  winners.all(other => other == key or slot_of(state, other) != slot)
+    and (slot == 1 or winners.any(other => slot_of(state, other) == slot - 1))
+}
+
+fn slots_are_filled(before: State, after: State) -> Bool {
+  after.issues.all_changes(before.issues, (id, old_issue, new_issue) => {
+    old_issue?.stage != :open or new_issue?.stage == :open or is_filled(after, id)
   })
 }
 
 // A winner's bid conflicts with itself, so this treats it as it does an excluded one.
-fn slots_are_filled(before: State, after: State) -> Bool {
-  after.issues.all_changes(before.issues, (id, old_issue, new_issue) => {
-    if old_issue?.stage != :open or new_issue?.stage == :open { return true }
-    winners = winners_of(after, id)
-    if winners.any(winner => slot_of(after, winner) == slot_count) { return true }
-    bidders = after.bids.all().under(id).keys()
-    bidders.all(bidder => winners.any(winner => bids_conflict(after, winner, bidder)))
-  })
+pub fn is_filled(state: State, issue_id: Str) -> Bool {
+  winners = winners_of(state, issue_id)
+  if winners.any(winner => slot_of(state, winner) == slot_count) { return true }
+  bidders = state.bids.all().under(issue_id).keys()
+  bidders.all(bidder => winners.any(winner => bids_conflict(state.bids, winner, bidder)))
 }
 
 fn invoices_are_revised(before: State, after: State, tx: Tx) -> Bool {

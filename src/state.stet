@@ -62,6 +62,8 @@ pub InvoiceIndexes is store.Indexes<(Text, Text), Private<Invoice>> {
 // An issue's id and a sponsor's id.
 pub type RowKey = (Text, Text)
 
+pub type Bids = store.Table<RowKey, Private<Bid>>
+
 // A private row's key is its issue's id and its sponsor's id, and the sponsor is its owner. Any
 // module can count, save and remove those rows, but can only look inside one through access.stet.
 pub type State {
@@ -78,6 +80,8 @@ pub State is store.Tables
 pub const database = saved_state.Database<State>.new()
 
 // Claims read private rows through these. Each is none unless the key's sponsor has such a row.
+pub spec fn State.bid(self, key: RowKey) -> Bid? { owned_by(key.1, @bids.row(key)) }
+
 pub spec fn State.placement(self, key: RowKey) -> Placement? {
   owned_by(key.1, @placements.row(key))
 }
