@@ -108,22 +108,24 @@ fn Entry.score(self) -> Int { @bid.price.units * @expected_clicks.units }
 // slip can't change both.
 
 // Whether `rival` would rank above `entry`, had `entry` bid this many cents.
-spec fn beats_at(rival: Entry, entry: Entry, cents: Int) -> Bool {
+pub spec fn beats_at(rival: Entry, entry: Entry, cents: Int) -> Bool {
   theirs = rival.bid.price.units * rival.expected_clicks.units
   ours = cents * entry.expected_clicks.units
   if theirs == ours { rival.bid.sequence < entry.bid.sequence } else { theirs > ours }
 }
 
-spec fn beats(rival: Entry, entry: Entry) -> Bool { beats_at(rival, entry, entry.bid.price.units) }
+pub spec fn beats(rival: Entry, entry: Entry) -> Bool {
+  beats_at(rival, entry, entry.bid.price.units)
+}
 
-spec fn may_share_issue(a: Entry, b: Entry) -> Bool {
+pub spec fn may_share_issue(a: Entry, b: Entry) -> Bool {
   a.bid.sponsor != b.bid.sponsor
     and not a.bid.competitors.has(b.bid.sponsor)
     and not b.bid.competitors.has(a.bid.sponsor)
 }
 
 // An entry is a winner, or conflicts with a better one, or the slots all went to better ones.
-spec fn won_or_lost_fairly(entry: Entry, winners: [Winner]) -> Bool {
+pub spec fn won_or_lost_fairly(entry: Entry, winners: [Winner]) -> Bool {
   (any winner in winners {
     not may_share_issue(winner.entry, entry) and not beats(entry, winner.entry)
   }) or (winners.size == slot_count and every winner in winners { not beats(entry, winner.entry) })
@@ -131,7 +133,7 @@ spec fn won_or_lost_fairly(entry: Entry, winners: [Winner]) -> Bool {
 
 // Whether a bid of this many cents keeps the winner in position `at` ahead of the winners below it
 // and of the losers. A loser that conflicts with a winner is excluded, and doesn't count.
-spec fn keeps_rank(entries: [Entry], winners: [Winner], at: Int, cents: Int) -> Bool {
+pub spec fn keeps_rank(entries: [Entry], winners: [Winner], at: Int, cents: Int) -> Bool {
   winner = winners.get(at) else return false
   (every below in at + 1..winners.size { not beats_at(winners[below].entry, winner.entry, cents) })
     and every loser in entries {
@@ -139,7 +141,7 @@ spec fn keeps_rank(entries: [Entry], winners: [Winner], at: Int, cents: Int) -> 
     }
 }
 
-spec fn fits_beside(entry: Entry, winners: [Winner]) -> Bool {
+pub spec fn fits_beside(entry: Entry, winners: [Winner]) -> Bool {
   every winner in winners { may_share_issue(winner.entry, entry) }
 }
 

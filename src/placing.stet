@@ -5,21 +5,24 @@ import server/private_rows { Private }
 import ./access
 import ./auction { Entry, Slot, slot_count, Winner }
 import ./bid { Bid }
+import ./fairness { is_from_the_top, is_saved }
 import ./money { Price }
-import ./state { Bids, bids_conflict, is_filled, is_in_order, Placement, RowKey, State }
-
-// A slot, and the key of the bid that won it.
-data Award { key: RowKey, placement: Placement }
+import ./state { Award, Bids, bids_conflict, is_filled, is_in_order, Placement, RowKey, State }
+import ./totals
 
 pub fn give_out_slots(edit state: State, id: Str, reserve: Price) {
+  proved require state.issues.get(id)?.reserve == reserve
+
   awards = run_auction(state, id, reserve)
   save_awards(edit state, id, awards)
   proof saved_slots_are_in_order(state, id, awards)
   proof saved_slots_are_filled(state, id, awards)
+  proof saving_keeps_it_fair(old state, state, id, reserve, awards)
 }
 
 fn run_auction(state: State, id: Str, reserve: Price) -> List<Award> {
   claim is_from_the_top(id, result)
+  claim fairness.is_fair(state, id, reserve, result)
   claim fills_slots(state.bids, id, result)
   claim every award in result {
     state.bid(award.key) is some(bid) and award.placement.keeps_to(bid, reserve)
@@ -35,13 +38,17 @@ fn run_auction(state: State, id: Str, reserve: Price) -> List<Award> {
   history = access.click_history(state)
   entries = bids.map(((key, bid)) => Entry { bid, expected_clicks: history.expected_clicks(key.1) })
   winners = auction.run(entries, reserve)
-  List.filled_by(winners.size, at => award_for(bids, winners[at], at + 1))
+  awards = List.filled_by(winners.size, at => award_for(bids, entries, winners[at], at + 1))
+  prove are_entries(state, id, bids, entries)
+  prove are_winners(state, awards, winners)
+  proof ranking_carries_over(state, id, bids, entries, awards, winners)
+  proof prices_carry_over(state, id, bids, entries, awards, winners)
+  awards
 }
 
-fn award_for(bids: [(RowKey, Bid)], winner: Winner, slot: Slot) -> Award {
+fn award_for(bids: [(RowKey, Bid)], entries: [Entry], winner: Winner, slot: Slot) -> Award {
   Winner { entry: Entry { bid, expected_clicks }, price } = winner
-  (key, _) =
-    bids.first_where(((_, placed)) => placed == bid) else panic("a winner is one of the bids")
+  (key, _) = bids[entries.find(winner.entry) else panic("a winner is one of the entries")]
   placement = Placement { sponsor: bid.sponsor, slot, price, budget: bid.budget, expected_clicks }
   Award { key, placement }
 }

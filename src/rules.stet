@@ -80,6 +80,16 @@ pub State is saved_state.Stored {
       invoices_are_complete(before, after),
     )
     proved require kept_all_invoiced
+
+    // The best bids get the best slots, at the least prices that keep their ranks. This one is only
+    // proved, since to check it would be to run the auction twice. The `if` leaves out rules.tests.
+    if not tx.skips_proof {
+      proved require every id: Text {
+        if before.issues.row(id)?.stage == :open and after.issues.row(id)?.stage != :open {
+          fairness.has_fair_lineup(after, id)
+        }
+      }
+    }
   }
 }
 

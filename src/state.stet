@@ -7,6 +7,7 @@ import server/store
 import ./auction { ExpectedClicks, Slot, slot_count }
 import ./bid { Bid, SponsorName }
 import ./billing { Clicks }
+import ./fairness
 import ./money { Budget, Money, Price }
 
 // The role of the newsletter's writer. Every other member is a sponsor.
@@ -61,6 +62,9 @@ pub InvoiceIndexes is store.Indexes<(Text, Text), Private<Invoice>> {
 
 // An issue's id and a sponsor's id.
 pub type RowKey = (Text, Text)
+
+// A slot, and the key of the bid that won it.
+pub data Award { key: RowKey, placement: Placement }
 
 pub type Bids = store.Table<RowKey, Private<Bid>>
 

@@ -7,6 +7,7 @@ type Invoices = SpecMap<RowKey, Private<Invoice>>
 
 // A sponsor's expected clicks, in thousandths, if each saved invoice counts exactly once.
 pub spec fn estimate_for(state: State, sponsor_id: Text) -> Int {
+  opaque
   invoices = state.invoices.contents()
   estimates.estimate(
     clicks_in(invoices, sponsor_id),
