@@ -100,6 +100,7 @@ pub fn placements(_: http.Staff<Text>, state: State, issue_id: Str) -> List<(Row
   }
 
   claim result.all_distinct(row => row.0)
+    and result.size == state.placements.count_in(:under(issue_id))
 
   rows = state.placements.all().under(issue_id).to_list()
   rows

@@ -9,7 +9,7 @@ import ./access
 import ./auction { ExpectedClicks }
 import ./bid { Bid, Competitors }
 import ./money { Budget, Price }
-import ./state { database, Issue, max_bids_per_issue, State }
+import ./state { database, Issue, max_bids_per_issue, State, writer_role }
 
 pub fn add_routes(edit router: http.Router<Text>) {
   router.write("PUT /issues/:id/bid", place)
@@ -38,6 +38,15 @@ fn place(caller: SignedIn<Text>, request: Request, id: Str, terms: Terms) -> Res
 
 // Places or replaces the bid of the sponsor whom the change is for, and whose name this is.
 fn save_bid(edit state: State, tx: Tx, name: Str, id: Str, terms: Terms) {
+  // A bid is refused only for the reasons in NOTES.md, and otherwise it's saved as it was sent.
+  claim succeeds == may_bid(old state, tx, id, terms)
+  claim if succeeds {
+    state.bid((id, tx.user_id)) is some(saved)
+      and saved.sponsor == name
+      and terms
+        == Terms { price: saved.price, budget: saved.budget, competitors: saved.competitors }
+  }
+
   sponsor = access.sponsor_in(tx)
   issue = issue_taking_bids(state, id, tx.now)
   if terms.price < issue.reserve {
@@ -63,6 +72,15 @@ fn save_bid(edit state: State, tx: Tx, name: Str, id: Str, terms: Terms) {
   }
 
   state.bids.put(key, Private(sponsor.id(), bid))
+}
+
+spec fn may_bid(state: State, tx: Tx, id: Str, terms: Terms) -> Bool {
+  issue = state.issues.row(id) else return false
+  tx.role < writer_role
+    and issue.stage is :open
+    and tx.now < issue.closes_at
+    and issue.reserve <= terms.price <= terms.budget
+    and (state.bids.has((id, tx.user_id)) or state.bids.count_in(:under(id)) < 5_000)
 }
 
 fn show(caller: SignedIn<Text>, request: Request, id: Str) -> Terms {

@@ -21,6 +21,9 @@ pub fn add_routes(edit router: http.Router<Text>) {
 }
 
 pub fn close(edit state: State, id: Str) {
+  claim succeeds == ((old state).issues.row(id)?.stage == :open)
+  claim if succeeds { state.issues.row(id)?.stage == :closed }
+
   issue = error.found(state.issues.get(id))
   if issue.stage is not :open { fail error.conflict("it has already closed", code: "closed") }
   state.issues.put(id, Issue { ..issue, stage: :closed })

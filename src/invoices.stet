@@ -68,6 +68,8 @@ fn upload_clicks(writer: Staff<Text>, request: Request, id: Str, upload: Upload)
 }
 
 fn save_invoices(edit state: State, writer: Staff<Text>, id: Str, counts: [Clicks], now: Moment) {
+  claim succeeds == may_upload(old state, id, counts)
+
   // Each winner's invoice has the count that was uploaded for its slot, whatever it had before.
   claim if succeeds {
     every key: RowKey {
@@ -97,6 +99,11 @@ fn save_invoices(edit state: State, writer: Staff<Text>, id: Str, counts: [Click
   }
 
   _ = state.issues.update(id, issue => { issue.stage = :invoiced })
+}
+
+spec fn may_upload(state: State, id: Str, counts: [Clicks]) -> Bool {
+  issue = state.issues.row(id) else return false
+  issue.stage is not :open and counts.size == state.placements.count_in(:under(id))
 }
 
 spec fn has_its_count(state: State, key: RowKey, counts: [Clicks]) -> Bool {
