@@ -8,6 +8,7 @@ import server/scenarios {
   wait,
 }
 import server/two_worlds
+import ./state { Stage }
 
 fn with_server(scenario: fn()) {
   settings: List<Text> = ["WRITER_NAME=writer", "WRITER_PASSWORD=writer password"]
@@ -472,6 +473,15 @@ fn model_price(bids: [ModelBid], slot: Int) -> Int {
   panic("a winner's own bid keeps its rank")
 }
 
+fn model_total(price: Int, budget: Int, clicks: Int) -> Int {
+  var total = 0
+  for _ in 0..clicks {
+    if total + price <= budget { total += price }
+  }
+
+  total
+}
+
 fn amount(cents: Int) -> Text { "{cents / 100}.{(cents % 100).zero_pad(2)}" }
 
 test "the server agrees with a plain model over several issues" (rounds: Rounds) with scenarios {
@@ -508,11 +518,7 @@ test "the server agrees with a plain model over several issues" (rounds: Rounds)
       expect invoices.int_at("invoices.size") == winners.size
       for slot, winner in winners {
         (price, clicks) = (model_price(bids, slot), round.clicks[slot])
-        var total = 0
-        for _ in 0..clicks {
-          if total + price <= winner.budget { total += price }
-        }
-
+        total = model_total(price, winner.budget, clicks)
         expect invoices.text_at("invoices.{slot}.sponsor") == winner.company.name
         expect invoices.json_at("invoices.{slot}.price") == amount(price)
         expect invoices.json_at("invoices.{slot}.total") == amount(total)
@@ -520,6 +526,231 @@ test "the server agrees with a plain model over several issues" (rounds: Rounds)
       }
     }
   })
+}
+
+// The same model, with three issues on sale at once and their steps in any order.
+type Edition = spring | summer | autumn
+
+type Step =
+  | bid(Edition, Company, Offer)
+  | everyone_bids(Edition, [Offer; 6])
+  | withdraw(Edition, Company)
+  | close(Edition)
+  | upload(Edition, [Small; 3])
+  | pass_an_hour
+  | crash
+
+// `revision` is 0 until the slot has an invoice.
+data ModelSlot { winner: ModelBid, price: Int, clicks: Int = 0, revision: Int = 0 }
+
+data ModelIssue {
+  path: Text,
+  hours_left: Int,
+  stage: Stage = :open,
+  bids: List<ModelBid> = [],
+  slots: List<ModelSlot> = [],
+}
+
+data Model { writer: TestClient, sponsors: List<TestClient>, editions: List<ModelIssue> }
+
+// The editions close by themselves during the second, third and fourth hours.
+fn Model.new() -> Model {
+  (writer, sponsors) = (log_in("writer"), Company.all.map(company => sign_up(company.name)))
+  editions = [2, 3, 4].map(hours_left => {
+    opened = writer.post("/issues", issue_body("0.50", Clock.now() + 1h * hours_left - 30m))
+    ModelIssue { path: "/issues/{opened.text_at("id")}", hours_left }
+  })
+
+  Model { writer, sponsors, editions }
+}
+
+fn Model.ads(self) -> List<ModelAd> {
+  var ads = List<ModelAd>()
+  for issue in @editions.filter(issue => issue.stage is :invoiced) {
+    for at, slot in issue.slots {
+      ads.push(ModelAd {
+        company: slot.winner.company,
+        exposure: [100, 60, 40][at],
+        clicks: slot.clicks,
+      })
+    }
+  }
+
+  ads
+}
+
+fn ModelIssue.close(edit self, ads: [ModelAd]) {
+  if @stage is not :open { return }
+  ranked = @bids.map(placed => ModelBid { ..placed, estimate: model_estimate(ads, placed.company) })
+  for at, winner in model_winners(ranked) {
+    @slots.push(ModelSlot { winner, price: model_price(ranked, at) })
+  }
+
+  @stage = :closed
+}
+
+fn Model.bid(edit self, edition: Edition, company: Company, offer: Offer) {
+  edit issue = @editions[Int(edition)]
+  cents = 50 + offer.over_reserve * 7
+  budget = cents + offer.spare_budget * 40
+  names = if offer.avoids is some(rival) { "[\"{rival.name}\"]" } else { "[]" }
+  reply = bid(@sponsors[Int(company)], issue.path, amount(cents), amount(budget), names)
+  expect reply.status() == if issue.stage is :open { 200 } else { 409 }
+  if issue.stage is :open {
+    issue.bids.retain(placed => placed.company != company)
+    issue.bids.push(ModelBid { company, cents, budget, avoids: offer.avoids, estimate: 0 })
+  }
+}
+
+fn Model.withdraw(edit self, edition: Edition, company: Company) {
+  edit issue = @editions[Int(edition)]
+  has_bid = issue.bids.any(placed => placed.company == company)
+  status = @sponsors[Int(company)].delete("{issue.path}/bid").status()
+  expect status == if issue.stage is not :open { 409 } else if has_bid { 204 } else { 404 }
+  if issue.stage is :open { issue.bids.retain(placed => placed.company != company) }
+}
+
+fn Model.upload(edit self, edition: Edition, counts: [Small]) {
+  edit issue = @editions[Int(edition)]
+  reply = upload(@writer, issue.path, json.encode(copy counts[..issue.slots.size]))
+  expect reply.status() == if issue.stage is :open { 409 } else { 200 }
+  if issue.stage is :open { return }
+  issue.stage = :invoiced
+  for at, edit slot in issue.slots {
+    if slot.revision == 0 or slot.clicks != counts[at] { slot.revision += 1 }
+    slot.clicks = counts[at]
+  }
+}
+
+// Takes a step on both the server and the model.
+fn Model.take_step(edit self, step: Step) {
+  ads = @ads()
+  match step {
+    :bid(edition, company, offer) => @bid(edition, company, offer)
+    :everyone_bids(edition, offers) => for at, company in Company.all {
+      @bid(edition, company, offers[at])
+    }
+    :withdraw(edition, company) => @withdraw(edition, company)
+    :close(edition) => {
+      edit issue = @editions[Int(edition)]
+      expect @writer.post("{issue.path}/close", "").status()
+        == if issue.stage is :open { 200 } else { 409 }
+      issue.close(ads)
+    }
+    :upload(edition, counts) => @upload(edition, counts)
+    :pass_an_hour => {
+      move_clock(1h)
+      wait(15s)
+      for edit issue in @editions {
+        issue.hours_left -= 1
+        if issue.hours_left == 0 { issue.close(ads) }
+      }
+    }
+    :crash => {
+      power_loss()
+      start([])
+    }
+  }
+}
+
+fn thousandths(units: Int) -> Text { "{units / 1000}.{(units % 1000).zero_pad(3)}" }
+
+// Returns some fields of the object at `path`, which is empty or ends with a dot.
+fn fields(reply: Reply, path: Str, names: Str) -> Text {
+  names.words().map(name => reply.json_at("{path}{name}")).join(" ").replace("\"", "")
+}
+
+const slot_fields = "slot sponsor price expected_clicks"
+const invoice_fields = "slot sponsor price clicks billed_clicks total revision"
+
+fn ModelSlot.as_slot(self, at: Int) -> Text {
+  "{at + 1} {@winner.company.name} {amount(@price)} {thousandths(@winner.estimate)}"
+}
+
+fn ModelSlot.as_invoice(self, at: Int) -> Text {
+  total = model_total(@price, @winner.budget, @clicks)
+  charge = "{@clicks} {total / @price} {amount(total)}"
+  "{at + 1} {@winner.company.name} {amount(@price)} {charge} {@revision}"
+}
+
+fn Model.expect_writer_view(self, issue: ModelIssue) {
+  expect @writer.get(issue.path).text_at("stage") == issue.stage.name
+  if issue.stage is :open { return }
+  (lineup, billed) = (@writer.get("{issue.path}/lineup"), @writer.get("{issue.path}/invoices"))
+  expect lineup.int_at("slots.size") == issue.slots.size
+  expect billed.int_at("invoices.size") == issue.slots.count(slot => slot.revision > 0)
+  for at, slot in issue.slots {
+    expect fields(lineup, "slots.{at}.", slot_fields) == slot.as_slot(at)
+    if slot.revision > 0 {
+      expect fields(billed, "invoices.{at}.", invoice_fields) == slot.as_invoice(at)
+    }
+  }
+}
+
+fn Model.expect_sponsor_view(self, company: Company) {
+  sponsor = @sponsors[Int(company)]
+  expect sponsor.get("/estimate").json_at("expected_clicks")
+    == thousandths(model_estimate(@ads(), company))
+
+  var owed = List<Text>()
+  for issue in reverse @editions {
+    (shown, outcome) = (sponsor.get("{issue.path}/bid"), sponsor.get("{issue.path}/result"))
+    placed = issue.bids.first_where(other => other.company == company) else {
+      expect shown.status() == 404
+        and outcome.status() == if issue.stage is :open { 409 } else { 404 }
+      continue
+    }
+
+    expect fields(shown, "", "price budget") == "{amount(placed.cents)} {amount(placed.budget)}"
+    if issue.slots.find_where(slot => slot.winner.company == company) is some(at) {
+      expect fields(outcome, "", slot_fields) == issue.slots[at].as_slot(at)
+      if issue.stage is :invoiced { owed.push(issue.slots[at].as_invoice(at)) }
+    } else if issue.stage is not :open {
+      expect outcome.body == `{"outcome":"lost"}`
+    }
+  }
+
+  listed = sponsor.get("/invoices")
+  expect List.filled_by(
+    listed.int_at("items.size"),
+    at => fields(listed, "items.{at}.", invoice_fields),
+  ) == owed
+}
+
+fn expect_agreement(steps: [Step]) {
+  with_server(() => {
+    var model = Model()
+    for step in steps { model.take_step(step) }
+    for issue in model.editions { model.expect_writer_view(issue) }
+    for company in Company.all { model.expect_sponsor_view(company) }
+  })
+}
+
+test "the server agrees with the model when issues overlap" (steps: [Step; 30]) with scenarios {
+  set_time_limit(5m)
+  expect_agreement(steps)
+}
+
+fn offer(over_reserve: Small) -> Offer { Offer { over_reserve, spare_budget: 9, avoids: none } }
+
+test "late and corrected counts change only the auctions that are still to come" with scenarios {
+  offers = [offer(9), offer(8), offer(7), offer(6), offer(5), offer(4)]
+  steps: List<Step> = [
+    :everyone_bids(:spring, offers),
+    :everyone_bids(:summer, offers),
+    :everyone_bids(:autumn, offers),
+    :bid(:spring, :acme, offer(8)),
+    :withdraw(:summer, :globex),
+    :close(:spring),
+    :close(:summer),
+    :upload(:summer, [1, 5, 9]),
+    :upload(:spring, [9, 9, 0]),
+    :upload(:spring, [2, 9, 4]),
+    :crash,
+    :close(:autumn),
+    :upload(:summer, [9, 5, 0]),
+  ]
+  expect_agreement(steps[..each(5..=13)])
 }
 
 // This runs in two worlds, and Acme bids in only one. The others then try every route, and the test
