@@ -20,7 +20,7 @@ pub fn add_routes(edit router: http.Router<Text>) {
 
 // A sponsor sends these, and gets them back. `competitors` has no default, so that a revision can't
 // drop them by leaving them out.
-data Terms is Json { price: Price, budget: Budget, competitors: Competitors }
+pub data Terms is Json { price: Price, budget: Budget, competitors: Competitors }
 
 fn issue_taking_bids(state: State, id: Str, now: Moment) -> Issue {
   issue = error.found(state.issues.get(id))
@@ -84,11 +84,13 @@ spec fn may_bid(state: State, tx: Tx, id: Str, terms: Terms) -> Bool {
 }
 
 fn show(caller: SignedIn<Text>, request: Request, id: Str) -> Terms {
-  database.read(request, state => {
-    sponsor = access.sponsor_for(caller)
-    bid = error.found(sponsor.read(state.bids.get(sponsor.key(id))))
-    Terms { price: bid.price, budget: bid.budget, competitors: bid.competitors }
-  })
+  database.read(request, state => own_terms(caller, state, id))
+}
+
+pub fn own_terms(caller: SignedIn<Text>, state: State, id: Str) -> Terms {
+  sponsor = access.sponsor_for(caller)
+  bid = error.found(sponsor.read(state.bids.get(sponsor.key(id))))
+  Terms { price: bid.price, budget: bid.budget, competitors: bid.competitors }
 }
 
 fn withdraw(caller: SignedIn<Text>, request: Request, id: Str) -> Response {
@@ -101,10 +103,12 @@ fn withdraw(caller: SignedIn<Text>, request: Request, id: Str) -> Response {
   })
 }
 
-data Estimate is Json { expected_clicks: ExpectedClicks }
+pub data Estimate is Json { expected_clicks: ExpectedClicks }
 
 fn show_estimate(caller: SignedIn<Text>, request: Request) -> Estimate {
-  database.read(request, state => {
-    Estimate { expected_clicks: access.sponsor_for(caller).expected_clicks(state) }
-  })
+  database.read(request, state => own_estimate(caller, state))
+}
+
+pub fn own_estimate(caller: SignedIn<Text>, state: State) -> Estimate {
+  Estimate { expected_clicks: access.sponsor_for(caller).expected_clicks(state) }
 }

@@ -37,7 +37,7 @@ fn close_at_deadline(edit state: State, edit tx: Tx, id: Str) {
 }
 
 // The budget is left out, since it's part of the sealed bid.
-data SlotResponse is Json {
+pub data SlotResponse is Json {
   slot: Int,
   sponsor: Text,
   price: Price,
@@ -49,9 +49,10 @@ fn slot_response(placement: Placement) -> SlotResponse {
   SlotResponse { slot, sponsor, price, expected_clicks }
 }
 
-data Lineup is Json { slots: List<SlotResponse> }
+pub data Lineup is Json { slots: List<SlotResponse> }
 
-fn lineup(writer: Staff<Text>, state: State, id: Str) -> Lineup {
+pub fn lineup(writer: Staff<Text>, state: State, id: Str) -> Lineup {
+  refuse_if_open(state, id)
   Lineup {
     slots: access.placements(writer, state, id).map(((_, placement)) => slot_response(placement)),
   }
@@ -71,22 +72,21 @@ fn close_now(writer: Staff<Text>, request: Request, id: Str) -> Response {
 }
 
 fn show_lineup(writer: Staff<Text>, request: Request, id: Str) -> Lineup {
-  database.read(request, state => {
-    refuse_if_open(state, id)
-    lineup(writer, state, id)
-  })
+  database.read(request, state => lineup(writer, state, id))
 }
 
 // A loser isn't told why, since that could reveal who had named them as a competitor.
-type Outcome = won(SlotResponse) | lost
+pub type Outcome = won(SlotResponse) | lost
 Outcome is Json { tag = :member("outcome") }
 
 fn show_result(caller: SignedIn<Text>, request: Request, id: Str) -> Outcome {
-  database.read(request, state => {
-    sponsor = access.sponsor_for(caller)
-    refuse_if_open(state, id)
-    if not state.bids.has(sponsor.key(id)) { fail error.not_found() }
-    placement = sponsor.read(state.placements.get(sponsor.key(id))) else return Outcome.lost
-    Outcome.won(slot_response(placement))
-  })
+  database.read(request, state => own_result(caller, state, id))
+}
+
+pub fn own_result(caller: SignedIn<Text>, state: State, id: Str) -> Outcome {
+  sponsor = access.sponsor_for(caller)
+  refuse_if_open(state, id)
+  if not state.bids.has(sponsor.key(id)) { fail error.not_found() }
+  placement = sponsor.read(state.placements.get(sponsor.key(id))) else return :lost
+  :won(slot_response(placement))
 }

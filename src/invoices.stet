@@ -17,7 +17,7 @@ pub fn add_routes(edit router: http.Router<Text>) {
   router.read("GET /invoices", list_own)
 }
 
-data InvoiceResponse is Json {
+pub data InvoiceResponse is Json {
   issue: Text,
   sponsor: Text,
   slot: Int,
@@ -34,9 +34,10 @@ fn response_for(issue: Str, invoice: Invoice) -> InvoiceResponse {
   InvoiceResponse { issue, sponsor, slot, price, clicks, billed_clicks, total, revision, issued_at }
 }
 
-data IssueInvoices is Json { invoices: List<InvoiceResponse> }
+pub data IssueInvoices is Json { invoices: List<InvoiceResponse> }
 
-fn issue_invoices(writer: Staff<Text>, state: State, id: Str) -> IssueInvoices {
+pub fn issue_invoices(writer: Staff<Text>, state: State, id: Str) -> IssueInvoices {
+  closing.refuse_if_open(state, id)
   invoices = access.invoices(writer, state, id)
   IssueInvoices { invoices: invoices.map(invoice => response_for(id, invoice)) }
 }
@@ -122,21 +123,24 @@ spec fn is_kept_or_revised(before: State, after: State, id: Str, key: RowKey) ->
 }
 
 fn list_for_issue(writer: Staff<Text>, request: Request, id: Str) -> IssueInvoices {
-  database.read(request, state => {
-    closing.refuse_if_open(state, id)
-    issue_invoices(writer, state, id)
-  })
+  database.read(request, state => issue_invoices(writer, state, id))
+}
+
+fn list_own(caller: SignedIn<Text>, request: Request, wanted: Wanted) -> Listing<InvoiceResponse> {
+  database.read(request, state => own_invoices(caller, state, wanted))
 }
 
 // The newest issue's invoice comes first.
-fn list_own(caller: SignedIn<Text>, request: Request, wanted: Wanted) -> Listing<InvoiceResponse> {
-  database.read(request, state => {
-    sponsor = access.sponsor_for(caller)
-    rows = state.invoices.all_with_key(it => it.sponsor_id, sponsor.id()).reversed()
-    page = rows.page(wanted.from, wanted.limit, ((issue_id, _), stored) => {
-      response_for(issue_id, try sponsor.read(stored))
-    })
-
-    Listing { items: page.items, next: page.next }
+pub fn own_invoices(
+  caller: SignedIn<Text>,
+  state: State,
+  wanted: Wanted,
+) -> Listing<InvoiceResponse> {
+  sponsor = access.sponsor_for(caller)
+  rows = state.invoices.all_with_key(it => it.sponsor_id, sponsor.id()).reversed()
+  page = rows.page(wanted.from, wanted.limit, ((issue_id, _), stored) => {
+    response_for(issue_id, try sponsor.read(stored))
   })
+
+  Listing { items: page.items, next: page.next }
 }

@@ -5,7 +5,7 @@ import server/http { Created, Reply, Request, Response, SignedIn, Staff }
 import server/verbs { Verbs }
 import ./money { Price }
 import ./paging { Listing, Wanted }
-import ./state { database, Issue, Stage, Title }
+import ./state { State, database, Issue, Stage, Title }
 
 pub fn add_routes(edit router: http.Router<Text>) {
   router.write("POST /issues", create)
@@ -13,7 +13,7 @@ pub fn add_routes(edit router: http.Router<Text>) {
   router.read("GET /issues/:id", show)
 }
 
-data IssueResponse is Json {
+pub data IssueResponse is Json {
   id: Text,
   title: Text,
   reserve: Price,
@@ -41,15 +41,20 @@ fn create(writer: Staff<Text>, request: Request, new: NewIssue) -> Response {
   })
 }
 
-// The newest issue comes first.
 fn list(_: SignedIn<Text>, request: Request, wanted: Wanted) -> Listing<IssueResponse> {
-  database.read(request, state => {
-    newest_first = state.issues.all().reversed()
-    page = newest_first.page(wanted.from, wanted.limit, (id, issue) => response_for(id, issue))
-    Listing { items: page.items, next: page.next }
-  })
+  database.read(request, state => newest_first(state, wanted))
+}
+
+pub fn newest_first(state: State, wanted: Wanted) -> Listing<IssueResponse> {
+  rows = state.issues.all().reversed()
+  page = rows.page(wanted.from, wanted.limit, (id, issue) => response_for(id, issue))
+  Listing { items: page.items, next: page.next }
 }
 
 fn show(_: SignedIn<Text>, request: Request, id: Str) -> IssueResponse {
-  database.read(request, state => response_for(id, error.found(state.issues.get(id))))
+  database.read(request, state => find(state, id))
+}
+
+pub fn find(state: State, id: Str) -> IssueResponse {
+  response_for(id, error.found(state.issues.get(id)))
 }

@@ -25,6 +25,7 @@ import ./bids
 import ./closing
 import ./invoices
 import ./issues
+import ./privacy
 import ./state { database, writer_role }
 
 // These are the only ways to look inside a private row.

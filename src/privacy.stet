@@ -1,0 +1,84 @@
+// Proves that no GET depends on another sponsor's saved bid or slot. Nothing calls this code. What
+// closing and invoicing copy out of a bid is tested in main.tests and auction.tests.
+import error
+import server/http { SignedIn, Staff }
+import server/private_rows { Private }
+import ./bid { Bid }
+import ./bids
+import ./closing
+import ./invoices
+import ./issues
+import ./paging { Listing, Wanted }
+import ./state { Placement, RowKey, State }
+
+// Every GET route that reads the State, with its inputs. Add a case for each new one.
+pub type Get =
+  | issue_list(Wanted)
+  | issue(Text)
+  | own_terms(Text)
+  | own_estimate
+  | own_result(Text)
+  | own_invoices(Wanted)
+  | lineup(Staff<Text>, Text)
+  | issue_invoices(Staff<Text>, Text)
+
+type Reply =
+  | issue_list(Listing<issues.IssueResponse>)
+  | issue(issues.IssueResponse)
+  | own_terms(bids.Terms)
+  | own_estimate(bids.Estimate)
+  | own_result(closing.Outcome)
+  | own_invoices(Listing<invoices.InvoiceResponse>)
+  | lineup(closing.Lineup)
+  | issue_invoices(invoices.IssueInvoices)
+  | refused(error.Error)
+
+fn reply_to(caller: SignedIn<Text>, state: State, get: Get) -> Reply {
+  match get {
+    :issue_list(wanted) => Reply.issue_list(issues.newest_first(state, wanted))
+    :issue(id) => :issue(issues.find(state, id))
+    :own_terms(id) => :own_terms(bids.own_terms(caller, state, id))
+    :own_estimate => :own_estimate(bids.own_estimate(caller, state))
+    :own_result(id) => :own_result(closing.own_result(caller, state, id))
+    :own_invoices(wanted) => :own_invoices(invoices.own_invoices(caller, state, wanted))
+    :lineup(writer, id) => :lineup(closing.lineup(writer, state, id))
+    :issue_invoices(writer, id) => :issue_invoices(invoices.issue_invoices(writer, state, id))
+  } catch refusal {
+    :refused(refusal)
+  }
+}
+
+// Adding, changing or removing a saved bid changes no reply or refusal for anyone but its sponsor,
+// not even for the writer.
+pub fn bid_changes_no_reply(
+  edit state: State,
+  caller: SignedIn<Text>,
+  get: Get,
+  key: RowKey,
+  other: Bid?,
+) -> ProofOnly<Bool> fails nothing {
+  claim result
+
+  if key.1 == caller.id { return proof_only(true) }
+  before = reply_to(caller, state, get)
+  if other is some(bid) { state.bids.put(key, Private(key.1, bid)) } else { state.bids.remove(key) }
+  after = reply_to(caller, state, get)
+  proof_only(identical(before, after))
+}
+
+// The same goes for a winner's slot, with its price and its budget, except on the writer's routes.
+pub fn slot_changes_no_reply(
+  edit state: State,
+  caller: SignedIn<Text>,
+  get: Get,
+  key: RowKey,
+  other: Placement,
+) -> ProofOnly<Bool> fails nothing {
+  claim result
+
+  if key.1 == caller.id or get is :lineup(_, _) | :issue_invoices(_, _) { return proof_only(true) }
+  before = reply_to(caller, state, get)
+  state.placements.put(key, Private(key.1, other))
+  after = reply_to(caller, state, get)
+  proof_only(identical(before, after))
+}
