@@ -6,17 +6,34 @@
 3. **May naming a competitor lower your price?** It does, because an excluded bid never sets a price. Where that rule and "the least that would have kept its rank" disagree, as when the second-best bid is the winner's competitor, the first wins. A top bidder who names every other bidder appears alone and pays the reserve.
 4. **Should the writer approve sponsors?** Anyone may sign up and bid. Nothing checks that an account belongs to the company that it's named after, or that invoices get paid.
 5. **How much does position matter?** The second slot is taken to get 60% of the clicks of the first, and the third 40%.
+6. **Is it acceptable that prices and invoices give part of a bid away?** SPEC.md says that bids are private, but its prices are worked out from the bids below, and its totals stop at the budget. Those rules are kept, and "What stays secret" says what they reveal. Limiting corrections would stop the writer from finding a budget with a false count, but would also leave real mistakes in place, so there's no limit.
 
 ## Rules that must always hold
 1. I never pay more for a click than I bid, or less than the reserve.
 2. I never pay more for an issue than my budget.
 3. I never appear in an issue beside a competitor, whichever of us named the other.
 4. The best bids get the best slots, and I pay the least that would have kept my rank. A bid that was excluded by a conflict never sets my price.
-5. Nobody else sees or changes my bid, and once the issue closes, its bids, slots and prices are final.
+5. Nobody else changes my bid, or learns more of it than "What stays secret" allows. Once the issue closes, its bids, slots and prices are final.
 6. I get one invoice for an issue, and its clicks count once toward the estimates.
 
+### What stays secret
+Until an issue closes, nobody else can tell that I've bid, not even the writer. The one exception is that a sponsor who is refused by a full issue learns that it has 5,000 bids.
+
+After that, others learn of my bid only through who won, what the winners pay, and my invoice:
+
+| Part of my bid | Stays secret | Is given away |
+|-|-|-|
+| My price, if I won the top slot | From everyone | Only that it was enough to win that slot |
+| My price, if I came second or third, or was the runner-up (the best loser that wasn't excluded) | From all but the writer and the winner just above me | That winner's price shows my price times my estimate, to within a cent of its own price. If it pays the reserve, that's only an upper limit. The writer sees the winners' estimates, and can work out anyone's, but isn't told the runner-up's name |
+| My budget, if I won | From every other sponsor. From the writer too, as long as it covers the uploaded count | The writer sees how many of the clicks it covered, so a capped invoice shows it to within one click's price. The writer can always bring that about, by uploading a large count and then correcting it, which raises my invoice's `revision` |
+| My budget, if I lost | From everyone | |
+| The competitors that I named | From everyone, if they changed no winner and no price | Otherwise they can be guessed, as by a sponsor who loses with a high bid |
+| All of it, if I was excluded or ranked below the runner-up | From everyone, even that I bid | |
+
+Only the writer and I are shown my invoice. Its count goes into the newsletter's average, though, so a sponsor who watches its own estimate can work out the total of the others' clicks.
+
 ## Other rules
-- There's one newsletter. The writer can't bid, never sees a bid or a budget, and sees the winners only after closing.
+- There's one newsletter. The writer's account can't bid, and sees the winners only after closing.
 - A sponsor's name has 1 to 40 lower-case letters, digits or hyphens. An account can't be renamed or deleted.
 - A competitor is named by its account's name, which needn't be taken yet. So a misspelled name is accepted, and protects nobody.
 - An issue's title, reserve and deadline can't be changed. Bids are refused from the deadline on.

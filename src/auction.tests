@@ -140,3 +140,30 @@ test "bidding the price keeps the slot, and a cent less loses it" (offers: Offer
     }
   }
 }
+
+// All that the writer is shown of the outcome.
+fn shown(entries: [Entry]) -> List<(SponsorName, Price, ExpectedClicks)> {
+  run(entries, reserve)
+    .map(winner => (winner.entry.bid.sponsor, winner.price, winner.entry.expected_clicks))
+}
+
+fn with_bid(entries: [Entry], bid: Bid) -> List<Entry> {
+  entries.map(entry => if entry.bid.sponsor == bid.sponsor {
+    Entry { ..entry, bid }
+  } else {
+    entry
+  })
+}
+
+test "the outcome doesn't depend on any budget" (offers: Offers) {
+  entries = entries_for(offers)
+  for Entry { bid, .. } in entries {
+    expect shown(with_bid(entries, Bid { ..bid, budget: bid.price })) == shown(entries)
+  }
+}
+
+test "the outcome is the same however much higher the top bid is" (offers: Offers, other: Price) {
+  entries = entries_for(offers)
+  top = run(entries, reserve).first()?.entry.bid else return
+  expect shown(with_bid(entries, Bid { ..top, price: max(top.price, other) })) == shown(entries)
+}

@@ -767,6 +767,9 @@ test "until closing, not even the writer can tell that a sponsor has bid" with s
         outsiders: [globex, writer, anonymous()],
         () => bid(acme, issue, "2", avoids: `["globex"]`),
       )
+      for outsider in [globex, writer, anonymous()] {
+        for clicks in ["[]", "[1]", "[1,1]"] { _ = upload(outsider, issue, clicks) }
+      }
     },
     except: ["POST /issues/:id/close"],
   )
@@ -788,6 +791,117 @@ test "after closing, nobody can tell that there was an excluded bid" with scenar
     expect upload(globex, issue, "[10]").status() == 403
     expect upload(anonymous(), issue, "[10]").status() == 401
     expect upload(writer, issue, "[10]").status() == 200
+  })
+}
+
+data Sealed { price: Text, budget: Text = "1000", avoids: Text = "[]" }
+
+// Five sponsors bid 5, 4, 3, 2 and 1, the issue closes, and each winner gets 100 clicks. One of
+// them sends `first` or `second` instead, and only that one and those in `may_tell` may find out
+// which.
+fn expect_secret(
+  owner: Str,
+  first: Sealed,
+  second: Sealed,
+  may_tell: [Str] = [],
+  except: [Str] = [],
+) {
+  names = ["top", "second", "third", "runner-up", "last"]
+  two_worlds.run(with_server, worlds => {
+    (writer, sponsors) = (log_in("writer"), names.map(name => sign_up(name)))
+    issue = open_issue(writer)
+    everyone = sponsors + [writer, anonymous()]
+    for at, sponsor in sponsors {
+      if sponsor.name != owner {
+        expect bid(sponsor, issue, "{5 - at}").status() == 200
+        continue
+      }
+
+      placed = worlds.secretly_either(
+        owner: sponsor,
+        outsiders: everyone.filter(other => other.name != owner and not may_tell.has(other.name)),
+        () => bid(sponsor, issue, first.price, first.budget, first.avoids),
+        () => bid(sponsor, issue, second.price, second.budget, second.avoids),
+      )
+      expect placed.status() == 200
+    }
+
+    expect writer.post("{issue}/close", "").status() == 200
+
+    // two_worlds can't make up these writes, since most of them are refused whatever they hold.
+    for client in everyone {
+      _ = client.post("{issue}/close", "")
+      _ = bid(client, issue, "6")
+      _ = client.delete("{issue}/bid")
+      for clicks in ["[100]", "[100,100,100]"] { _ = upload(client, issue, clicks) }
+    }
+
+    expect column(writer.get("{issue}/invoices"), "invoices", "sponsor") == "top second third"
+  }, except)
+}
+
+test "nobody can tell how much the top winner bid" with scenarios {
+  set_time_limit(5m)
+  expect_secret("top", Sealed { price: "4" }, Sealed { price: "900" })
+}
+
+test "nobody can tell the terms of a bid that ranked below the runner-up" with scenarios {
+  set_time_limit(5m)
+  other = Sealed { price: "1.99", budget: "2", avoids: `["top"]` }
+  expect_secret("last", Sealed { price: "1" }, other)
+}
+
+test "nobody can tell a loser's budget" with scenarios {
+  set_time_limit(5m)
+  expect_secret("runner-up", Sealed { price: "2" }, Sealed { price: "2", budget: "2" })
+}
+
+test "nobody can tell that a winner named competitors who made no difference" with scenarios {
+  set_time_limit(5m)
+  expect_secret("second", Sealed { price: "4" }, Sealed { price: "4", avoids: `["last","absent"]` })
+}
+
+test "only the writer and the winner just above can tell a bid that set a price" with scenarios {
+  set_time_limit(5m)
+  (owner, price, above) =
+    each(("second", 4, "top"), ("third", 3, "second"), ("runner-up", 2, "third"))
+  expect_secret(owner, Sealed { price: "{price}" }, Sealed { price: "{price}.50" }, may_tell: [
+    "writer",
+    above,
+  ])
+}
+
+// The top winner pays 4.00. The first two budgets cover all of its clicks, and the others just 25.
+// Uploading a higher count would tell the first two apart.
+test "the writer can only tell how many of the uploaded clicks a winner's budget covers"
+    with scenarios {
+  set_time_limit(5m)
+  (budget, other) = each(("400", "5000"), ("100", "103.99"))
+  expect_secret(
+    "top",
+    Sealed { price: "5", budget },
+    Sealed { price: "5", budget: other },
+    except: ["PUT /issues/:id/clicks"],
+  )
+}
+
+test "no other sponsor can tell that a winner's budget ran out" with scenarios {
+  set_time_limit(5m)
+  expect_secret("top", Sealed { price: "5" }, Sealed { price: "5", budget: "5" }, may_tell: [
+    "writer",
+  ])
+}
+
+// NOTES.md warns of these, so it has to change if they do.
+test "prices give away the bids below, and a large count gives away a budget" with scenarios {
+  with_server(() => {
+    (writer, acme, globex) = (log_in("writer"), sign_up("acme"), sign_up("globex"))
+    issue = open_issue(writer)
+    _ = bid(acme, issue, "9", budget: "777")
+    _ = bid(globex, issue, "1.23", budget: "456")
+    expect writer.post("{issue}/close", "").json_at("slots.0.price") == "1.23"
+    expect acme.get("{issue}/result").json_at("price") == "1.23"
+    expect column(upload(writer, issue, "[99999,99999]"), "invoices", "total") == "776.13 456.00"
   })
 }
 
