@@ -24,7 +24,7 @@ After that, others learn of my bid only through who won, what the winners pay, a
 | Part of my bid | Stays secret | Is given away |
 |-|-|-|
 | My price, if I won the top slot | From everyone | Only that it was enough to win that slot |
-| My price, if I came second or third, or was the runner-up (the best loser that wasn't excluded) | From all but the writer and the winner just above me | That winner's price shows my price times my estimate, to within a cent of its own price. If it pays the reserve, that's only an upper limit. The writer sees the winners' estimates, and can work out anyone's, but isn't told the runner-up's name |
+| My price, if I came second or third, or was the runner-up (the best loser that wasn't excluded) | From all but the writer and the winner just above me | That winner's price is my price × my estimate ÷ its estimate, to within a cent. If it pays the reserve, that's only an upper limit. The writer sees the winners' estimates, and can work out anyone's, but isn't told the runner-up's name |
 | My budget, if I won | From every other sponsor. From the writer too, as long as it covers the uploaded count | The writer sees how many of the clicks it covered, so a capped invoice shows it to within one click's price. The writer can always bring that about, by uploading a large count and then correcting it, which raises my invoice's `revision` |
 | My budget, if I lost | From everyone | |
 | The competitors that I named | From everyone, if they changed no winner and no price | Otherwise they can be guessed, as by a sponsor who loses with a high bid |

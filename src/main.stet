@@ -1,14 +1,15 @@
 // A service that auctions the sponsor slots in a newsletter's issues.
 //
 // What must never happen, and what stops it. NOTES.md has the rules in a sponsor's words.
-// - An issue's terms change after it has opened. rules.stet refuses that.
-// - Someone reads another's bid. The claim below and those in access.stet rule that out.
-// - Someone changes another's bid, or any bid after closing. rules.stet refuses that.
-// - A price is over the bid, under the reserve or more than was needed, or competitors share an
-//   issue. The claims on `auction.run` rule that out, and rules.stet checks what's saved.
-// - An invoice is over its budget. The claims on `billing.charge` rule that out, and rules.stet
-//   checks what's saved.
-// - A sponsor is billed twice for an issue. An invoice's key is its issue and its sponsor.
+// - An issue's terms change after it has opened, or someone changes another's bid, or any bid after
+//   closing. rules.stet proves that no change does.
+// - A price is over the bid, under the reserve or more than was needed, competitors share an issue,
+//   or a slot goes to the wrong bid or to none. rules.stet proves that no closing does that.
+// - A winner's invoice is missing, over its budget or short. rules.stet proves that none is.
+// - A sponsor is billed twice for an issue, or its clicks count twice. An invoice's key is its
+//   issue and its sponsor, and `access.click_history` is proved to count each one once.
+// - Someone learns more of another's bid than NOTES.md allows. The claims below limit who opens
+//   one, privacy.stet proves that no GET depends on one, and two-world tests cover the rest.
 
 import cores
 import settings
