@@ -167,3 +167,8 @@ test "the outcome is the same however much higher the top bid is" (offers: Offer
   top = run(entries, reserve).first()?.entry.bid else return
   expect shown(with_bid(entries, Bid { ..top, price: max(top.price, other) })) == shown(entries)
 }
+
+test "the outcome is the same with only the winners and the runner-up" (offers: Offers) {
+  entries = entries_for(offers)
+  expect shown(shortlist(entries)) == shown(entries)
+}
