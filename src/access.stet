@@ -58,7 +58,7 @@ pub fn unsealed_bids(state: State, issue_id: Str) -> List<(RowKey, Bid)> {
   }
 
   rows = state.bids.all().under(issue_id).to_list()
-  rows.map(((key, stored)) => (key, opened(key, stored)))
+  rows.map(((key, stored)) => (key, opened(key.1, stored)))
 }
 
 // Returns every sponsor's record, by their id. It's worked out from the invoices each time, so a
@@ -72,10 +72,10 @@ pub fn click_history(state: State) -> History {
     invariant every other: RowKey { identical(left.get(other), _rest.rows_left().get(other)) }
     invariant totals.has_counted(history, state.invoices.contents(), left)
 
-    key = row.key()
     stored = row.value()
-    Invoice { slot, clicks, .. } = opened(key, stored)
-    history.add(key.1, slot, clicks)
+    Invoice { slot, clicks, .. } = opened(stored.owner, stored)
+    history.add(stored.owner, slot, clicks)
+    spec key = row.key()
     proof totals.take_one(left, key, stored)
     spec left = left.without(key)
   }
@@ -104,20 +104,21 @@ pub fn placements(_: http.Staff<Text>, state: State, issue_id: Str) -> List<(Row
 
   rows = state.placements.all().under(issue_id).to_list()
   rows
-    .map(((key, stored)) => (key, opened(key, stored)))
+    .map(((key, stored)) => (key, opened(key.1, stored)))
     .sorted_by(((_, placement)) => placement.slot)
 }
 
 // Returns an issue's invoices, from the top slot down.
 pub fn invoices(_: http.Staff<Text>, state: State, issue_id: Str) -> List<Invoice> {
   rows = state.invoices.all().under(issue_id).to_list()
-  rows.map(((key, stored)) => opened(key, stored)).sorted_by(invoice => invoice.slot)
+  rows.map(((key, stored)) => opened(key.1, stored)).sorted_by(invoice => invoice.slot)
 }
 
 pub fn invoice(_: http.Staff<Text>, state: State, key: RowKey) -> Invoice? {
-  opened(key, try state.invoices.get(key))
+  opened(key.1, try state.invoices.get(key))
 }
 
-fn opened<T: Copy + Owned>(key: RowKey, stored: Private<T>) -> T {
-  stored.read(private_rows.read_as(key.1)) else panic("a row belongs to the sponsor in its key")
+fn opened<T: Copy + Owned>(sponsor_id: Str, stored: Private<T>) -> T {
+  stored.read(private_rows.read_as(sponsor_id))
+    else panic("a row belongs to the sponsor in its key")
 }

@@ -19,15 +19,19 @@ pub spec fn estimate_for(state: State, sponsor_id: Text) -> Int {
 
 // These add up one sponsor's invoices, or everyone's if `whose` is none.
 spec fn clicks_in(invoices: Invoices, whose: Text?) -> Int {
-  invoices.entry_list().sum(row => clicks_on(counted(row.key, row.value, whose)))
+  invoices.entry_list().sum(row => clicks_on(counted(row.value, whose)))
 }
 
 spec fn weights_in(invoices: Invoices, whose: Text?) -> Int {
-  invoices.entry_list().sum(row => weight_on(counted(row.key, row.value, whose)))
+  invoices.entry_list().sum(row => weight_on(counted(row.value, whose)))
 }
 
-spec fn counted(key: RowKey, stored: Private<Invoice>, whose: Text?) -> Invoice? {
-  if whose is some(id) and id != key.1 { none } else { stored.read(private_rows.read_as(key.1)) }
+spec fn counted(stored: Private<Invoice>, whose: Text?) -> Invoice? {
+  if whose is some(id) and id != stored.owner {
+    none
+  } else {
+    stored.read(private_rows.read_as(stored.owner))
+  }
 }
 
 spec fn clicks_on(invoice: Invoice?) -> Int { invoice?.clicks else 0 }
@@ -52,11 +56,10 @@ pub proof fn take_one(invoices: Invoices, key: RowKey, stored: Private<Invoice>)
   require identical(invoices.get(key), some(stored))
 
   claim every whose: Text? {
-    clicks_in(invoices, whose) == clicks_in(others, whose) + clicks_on(counted(key, stored, whose))
+    clicks_in(invoices, whose) == clicks_in(others, whose) + clicks_on(counted(stored, whose))
   }
 
   claim every whose: Text? {
-    weights_in(invoices, whose)
-      == weights_in(others, whose) + weight_on(counted(key, stored, whose))
+    weights_in(invoices, whose) == weights_in(others, whose) + weight_on(counted(stored, whose))
   }
 }
