@@ -5,7 +5,7 @@ import server/access_test { Customer }
 import server/request_search
 import server/scenarios {
   Reply, TestClient, anonymous, as_user, becomes_true, day, kill, move_clock, power_loss, start,
-  wait,
+  stored_rows, wait,
 }
 import server/two_worlds
 import ./state { Stage }
@@ -185,6 +185,23 @@ test "bids are final at the deadline" with scenarios {
     expect bid(acme, issue, "3").status() == 409
     expect acme.delete("{issue}/bid").status() == 409
     expect acme.get("{issue}/bid").json_at("price") == "2.00"
+  })
+}
+
+fn with_key(client: TestClient, key: Str) -> TestClient {
+  client.with_header("idempotency-key", key)
+}
+
+test "sending a bid over and over takes no more room than sending it once" with scenarios {
+  with_server(() => {
+    (issue, acme) = (open_issue(log_in("writer")), sign_up("acme"))
+    expect bid(acme, issue, "2").status() == 200
+    rows = stored_rows().size
+    for number in 0..10 {
+      expect bid(with_key(acme, "key-{number}"), issue, "2").status() == 200
+    }
+
+    expect stored_rows().size == rows
   })
 }
 
