@@ -4,8 +4,8 @@ import tasks
 import server/access_test { Customer }
 import server/request_search
 import server/scenarios {
-  Reply, TestClient, anonymous, as_user, becomes_true, day, kill, move_clock, power_loss, start,
-  stored_rows, wait,
+  Reply, TestClient, anonymous, as_user, becomes_true, day, kill, move_clock, power_loss,
+  served_routes, start, stored_rows, wait,
 }
 import server/two_worlds
 import ./state { Stage }
@@ -922,6 +922,47 @@ test "prices give away the bids below, and a large count gives away a budget" wi
   })
 }
 
+const writer_routes: List<Text> = [
+  "POST /issues",
+  "POST /issues/:id/close",
+  "GET /issues/:id/lineup",
+  "PUT /issues/:id/clicks",
+  "GET /issues/:id/invoices",
+]
+
+// Anyone may sign up, so what an account stores mustn't grow with the requests that it sends.
+test "a sponsor's visit leaves no rows behind, whichever routes it writes to" with scenarios {
+  with_server(() => {
+    (issue, _) = (open_issue(log_in("writer")), sign_up("acme"))
+    visit: List<(Text, Text, Int)> = [
+      ("POST /join", credentials("acme"), 409),
+      ("POST /login", credentials("acme"), 200),
+      ("PUT /issues/:id/bid", `{"price":2,"budget":9,"competitors":[]}`, 200),
+      ("PUT /issues/:id/bid", `{"price":2,"budget":1,"competitors":[]}`, 400),
+      ("DELETE /issues/:id/bid", "", 204),
+      ("POST /logout", "", 204),
+    ]
+
+    // A new write has to join the visit, unless it's the writer's.
+    for (method, path) in served_routes() {
+      route = "{method} {path}"
+      expect method == "GET" or writer_routes.has(route) or visit.any(step => step.0 == route)
+    }
+
+    rows = stored_rows().size
+    var acme = anonymous()
+    for at, (route, body, status) in visit {
+      (method, pattern) = route.cut(' ')
+      path = (pattern else panic("a route has a path")).replace("/issues/:id", issue)
+      reply = with_key(acme, "key-{at}").call(method, path, body)
+      expect reply.status() == status
+      if path == "/login" { acme = as_user("acme").with_login(reply) }
+    }
+
+    expect stored_rows().size == rows
+  })
+}
+
 // Creates one sponsor. The tests below find each route by themselves.
 fn set_up_customer(name: Str) -> Customer {
   (sponsor, spare, writer) = (sign_up(name), log_in(name), log_in("writer"))
@@ -935,10 +976,7 @@ fn set_up_customer(name: Str) -> Customer {
     people: [sponsor],
     leavers: [(spare, spare.new_request("POST", "/logout", ""))],
     staff: [writer],
-    staff_only: [
-      "POST /issues", "/issues/:id/close", "/issues/:id/lineup", "/issues/:id/clicks",
-      "/issues/:id/invoices",
-    ],
+    staff_only: writer_routes,
   }
 }
 
