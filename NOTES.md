@@ -39,6 +39,7 @@ Only the writer and I are shown my invoice. Its count goes into the newsletter's
 - An issue's title, reserve and deadline can't be changed. Bids are refused from the deadline on.
 - A bid is refused if its price is under the reserve, or its budget doesn't cover one click at that price.
 - A tie goes to the earlier bid, so a later one pays enough to beat the tie. Replacing a bid makes it a new one.
+- If the writer repeats a write's `idempotency-key` header within a day, it gets the first reply. A sponsor's key is ignored, so a bid that's sent again replaces itself, and a second withdrawal gets 404.
 - Slots are filled from the best bid down. Of two competitors the lower is excluded, and an excluded bid excludes nobody. A slot with no eligible bid stays empty.
 - A loser that conflicts with any winner counts as excluded, even if it ranked below all three.
 - A loser isn't told whether it was outranked or excluded.

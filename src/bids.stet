@@ -3,6 +3,7 @@ import error
 import json { Json }
 import server/http { Request, Response, SignedIn }
 import server/private_rows { Private }
+import server/rules
 import server/saved_state { Tx }
 import server/verbs { Verbs }
 import ./access
@@ -28,8 +29,14 @@ fn issue_taking_bids(state: State, id: Str, now: Moment) -> Issue {
   issue
 }
 
+// The store would keep each idempotency key in memory for a day, so strangers could fill it by
+// sending their bids over and over. A bid needs no key, since a repeat only replaces it.
+fn without_key(caller: SignedIn<Text>) -> rules.Actor<Text> {
+  rules.caller(caller).ignore_idempotency_key()
+}
+
 fn place(caller: SignedIn<Text>, request: Request, id: Str, terms: Terms) -> Response {
-  database.write(request, caller, (state, tx) => {
+  database.write(request, without_key(caller), (state, tx) => {
     member = tx.members.get(tx.user_id) else panic("whoever is signed in is a member")
     save_bid(edit state, tx, member.name, id, terms)
     http.json_of(200, terms)
@@ -94,7 +101,7 @@ pub fn own_terms(caller: SignedIn<Text>, state: State, id: Str) -> Terms {
 }
 
 fn withdraw(caller: SignedIn<Text>, request: Request, id: Str) -> Response {
-  database.write(request, caller, (state, tx) => {
+  database.write(request, without_key(caller), (state, tx) => {
     key = access.sponsor_in(tx).key(id)
     _ = issue_taking_bids(state, id, tx.now)
     if not state.bids.has(key) { fail error.not_found() }

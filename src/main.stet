@@ -10,6 +10,8 @@
 //   issue and its sponsor, and `access.click_history` is proved to count each one once.
 // - Someone learns more of another's bid than NOTES.md allows. The claims below limit who opens
 //   one, privacy.stet proves that no GET depends on one, and two-world tests cover the rest.
+// - A sponsor fills the store by repeating a request. Its writes save no idempotency key, and
+//   main.tests checks that none of them leaves a row behind.
 
 import cores
 import settings

@@ -205,6 +205,17 @@ test "sending a bid over and over takes no more room than sending it once" with 
   })
 }
 
+test "the writer can retry under a key without opening a second issue" with scenarios {
+  with_server(() => {
+    (writer, body) = (log_in("writer"), issue_body("0.50", Clock.now() + day))
+    for _ in 0..2 {
+      expect with_key(writer, "spring").post("/issues", body).status() == 201
+    }
+
+    expect writer.get("/issues").int_at("items.size") == 1
+  })
+}
+
 // Returns one field of each item in a reply's list.
 fn column(reply: Reply, list: Str, field: Str) -> Text {
   List
