@@ -53,14 +53,14 @@ Amounts are JSON numbers in whole hundredths, all in one currency. `/sponsors`, 
 
 **Proved of the saved data,** for every route and job, including any that's added later (src/rules.stet):
 - An issue keeps its terms and never reopens. Only the writer opens one, or closes it early.
-- Only its sponsor changes a bid, and only before closing. A bid meets the reserve, a new or replaced one comes last in a tie, and an issue has at most 5,000.
+- Only its sponsor changes a bid, and only before closing. A bid has its account's name and meets the reserve, a new or replaced one comes last in a tie, and an issue has at most 5,000.
 - Closing gives out the slots from the top, each once, and they're then final. A bid only loses to three better winners, or to a better winner that it conflicts with, so no slot that could be sold stays empty.
 - The winners are in order of price times expected clicks, and none of them named another.
 - A price is between the reserve and the bid. It's the least that keeps the winner ahead of the winners below it and of the losers who conflict with no winner, so an excluded bid never sets it.
 - The estimates that a closing uses follow the formula in NOTES.md, with each saved invoice's clicks counted exactly once, at its slot's weight.
 - Only the writer makes or revises an invoice. An invoiced issue has one for each winner and nobody else. Each has its winner's slot and price, and bills as many of its clicks as the budget covers, and no more.
 
-These are also checked on every change, which isn't saved if it fails. The exceptions are the ranking, the least price and the estimates, which are proved but not checked again.
+These are also checked on every change, which isn't saved if it fails. The exceptions are a bid's name, the ranking, the least price and the estimates, which are proved but not checked again.
 
 **Also proved:**
 - The code that saves a bid, a closing or an upload refuses no valid one. A bid is saved with the terms that were sent, and each invoice gets the count that was sent for its slot.
@@ -70,7 +70,7 @@ These are also checked on every change, which isn't saved if it fails. The excep
 **Where the proofs stop.** They take the store library at its word. They're about each new change, and don't look over the data that's already there. They say nothing of a request that panics or runs out of time, which saves nothing. The auction, the charge and the estimate's formula are proved never to panic. The code around them does if it meets damaged rows, or if the clicks of all time add up to more than 9 × 10^15.
 
 **Only tested:**
-- Signing in, which gives a request its caller, role and name, and that the lineup and an issue's invoices are only for the writer.
+- Signing in, which gives a request its caller and role, and that the lineup and an issue's invoices are only for the writer.
 - Reading requests and sending replies, withdrawing a bid, and the pages of lists.
 - That an issue does close at its deadline, and that nothing acknowledged is lost in a crash.
 - The rest of the secrecy: replies to writes, other sponsors' invoices, and what closing and invoicing copy out of a bid. Prices and capped invoices do give part of a bid away. NOTES.md says which part, and for each of its cases a test runs the server with two different bids and compares what the others are sent. Nothing checks how long a reply takes. Whoever runs the server can read its data files, which aren't encrypted.

@@ -81,9 +81,18 @@ pub State is saved_state.Stored {
     )
     proved require kept_all_invoiced
 
-    // The best bids get the best slots, at the least prices that keep their ranks. This one is only
-    // proved, since to check it would be to run the auction twice. The `if` leaves out rules.tests.
+    // These two are only proved. The `if` leaves out rules.tests, which has no accounts.
     if not tx.skips_proof {
+      // Competitors are kept apart by name, so a bid under another name would slip past them.
+      proved require every key: RowKey {
+        if after.bid(key) is some(bid)
+            and not identical(after.bids.row(key), before.bids.row(key)) {
+          tx.members.get(tx.user_id)?.name == bid.sponsor
+        }
+      }
+
+      // The best bids get the best slots, at the least prices that keep their ranks. To check this
+      // would be to run the auction twice.
       proved require every id: Text {
         if before.issues.row(id)?.stage == :open and after.issues.row(id)?.stage != :open {
           fairness.has_fair_lineup(after, id)
