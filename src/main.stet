@@ -31,7 +31,10 @@ import ./issues
 import ./privacy
 import ./state { database, writer_role }
 
-// These are the only ways to look inside a private row.
+// These are the only ways to look inside a private row, short of testing a guess with `==`. Any
+// code can search an index, so nothing from inside a row may go into one.
+claim never uses private_rows.Private.read_for_index
+
 claim never uses private_rows.read_as except [
   access.sponsor_for,
   access.sponsor_in,
