@@ -60,9 +60,14 @@ test "a sponsor's name has one spelling and one owner" with scenarios {
 
 test "a token stops working once its sponsor logs out" with scenarios {
   with_server(() => {
-    acme = sign_up("acme")
+    (issue, acme) = (open_issue(log_in("writer")), sign_up("acme"))
+    expect bid(acme, issue, "2").status() == 200
     expect acme.post("/logout", "").status() == 204
-    expect acme.get("/invoices").status() == 401
+    for (method, path) in served_routes() {
+      if path is "/join" | "/login" | "/healthz" { continue }
+      expect acme.call(method, path.replace("/issues/:id", issue), "").status() == 401
+    }
+
     expect log_in("acme").get("/invoices").status() == 200
   })
 }
