@@ -17,13 +17,15 @@
 6. I get one invoice for an issue, and its clicks count once toward the estimates.
 
 ### What stays secret
+This is about what the service sends. Whoever runs the server can read every bid in its data files. Its log shows which account bid on which issue, and when, but none of the terms.
+
 Until an issue closes, nobody else can tell that I've bid, not even the writer. The one exception is that a sponsor who is refused by a full issue learns that it has 5,000 bids.
 
 After that, others learn of my bid only through who won, what the winners pay, and my invoice:
 
 | Part of my bid | Stays secret | Is given away |
 |-|-|-|
-| My price, if I won the top slot | From everyone | Only that it was enough to win that slot |
+| My price, if I won the top slot | From everyone, within these limits | It was enough to win that slot. It's also at most my budget, which the writer can find as below |
 | My price, if I came second or third, or was the runner-up (the best loser that wasn't excluded) | From all but the writer and the winner just above me | That winner's price is my price × my estimate ÷ its estimate, to within a cent. If it pays the reserve, that's only an upper limit. The writer sees the winners' estimates, and can work out anyone's, but isn't told the runner-up's name |
 | My budget, if I won | From every other sponsor. From the writer too, as long as it covers the uploaded count | The writer sees how many of the clicks it covered, so a capped invoice shows it to within one click's price. The writer can always bring that about, by uploading a large count and then correcting it, which raises my invoice's `revision` |
 | My budget, if I lost | From everyone | |

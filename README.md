@@ -65,14 +65,14 @@ These are also checked on every change, which isn't saved if it fails. The excep
 **Also proved:**
 - The code that saves a bid, a closing or an upload refuses no valid one. A bid is saved with the terms that were sent, and each invoice gets the count that was sent for its slot.
 - An estimate is always in the range that the auction needs. Getting more clicks, or getting them in a lower slot, never lowers a sponsor's estimate.
-- No reply or refusal to a GET of issues, bids, estimates, results, lineups or invoices depends on someone else's saved bid. None to a sponsor depends on another winner's saved slot, price or budget (src/privacy.stet).
+- The functions that answer a GET of issues, bids, estimates, results, lineups or invoices give the same reply or refusal whatever anyone else's saved bid is. For a sponsor, that also goes for another winner's saved slot, price and budget (src/privacy.stet).
 
 **Where the proofs stop.** They take the store library at its word. They're about each new change, and don't look over the data that's already there. They say nothing of a request that panics or runs out of time, which saves nothing. The auction, the charge and the estimate's formula are proved never to panic. The code around them does if it meets damaged rows, or if the clicks of all time add up to more than 9 × 10^15.
 
 **Only tested:**
 - Signing in, which gives a request its caller and role, and that the lineup and an issue's invoices are only for the writer.
 - Reading requests and sending replies, withdrawing a bid, and the pages of lists.
-- That an issue does close at its deadline, and that nothing acknowledged is lost in a crash.
-- The rest of the secrecy: replies to writes, other sponsors' invoices, and what closing and invoicing copy out of a bid. Prices and capped invoices do give part of a bid away. NOTES.md says which part, and for each of its cases a test runs the server with two different bids and compares what the others are sent. Nothing checks how long a reply takes. Whoever runs the server can read its data files, which aren't encrypted.
+- That an issue does close at its deadline, that nothing acknowledged is lost in a crash, and that a sponsor's repeated requests take no more room.
+- The rest of the secrecy: that a GET's handler adds nothing to the proved answer, the log, replies to writes, other sponsors' invoices, and what closing and invoicing copy out of a bid. Prices and capped invoices do give part of a bid away. NOTES.md says which part, and for each of its cases a test runs the server with two different bids and compares what the others are sent. Nothing checks how long a reply takes. Whoever runs the server can read its data files, which aren't encrypted.
 
 The tests compare the whole server with a plain model, over overlapping issues with replaced bids and late or corrected counts, and run it with races, crashes and disk faults. `PROGRAM=tmp/main PORT=8099 slow/full_issue.py` closes an issue of 5,000 bids after 3,650 earlier issues. That closing took under 0.1 s, and the server used about 120 MB.

@@ -9,7 +9,7 @@
 // - A sponsor is billed twice for an issue, or its clicks count twice. An invoice's key is its
 //   issue and its sponsor, and `access.click_history` is proved to count each one once.
 // - Someone learns more of another's bid than NOTES.md allows. The claims below limit who opens
-//   one, privacy.stet proves that no GET depends on one, and two-world tests cover the rest.
+//   one, privacy.stet proves that no GET's answer uses one, and two-world tests cover the rest.
 // - A sponsor fills the store by repeating a request. Its writes save no idempotency key, and
 //   main.tests checks that none of them leaves a row behind.
 

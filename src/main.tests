@@ -4,8 +4,8 @@ import tasks
 import server/access_test { Customer }
 import server/request_search
 import server/scenarios {
-  Reply, TestClient, anonymous, as_user, becomes_true, day, kill, move_clock, power_loss,
-  served_routes, start, stored_rows, wait,
+  Reply, TestClient, anonymous, as_user, becomes_true, checkpoint, day, kill, move_clock,
+  power_loss, served_routes, start, stored_rows, wait,
 }
 import server/two_worlds
 import ./state { Stage }
@@ -935,6 +935,41 @@ test "prices give away the bids below, and a large count gives away a budget" wi
     expect writer.post("{issue}/close", "").json_at("slots.0.price") == "1.23"
     expect acme.get("{issue}/result").json_at("price") == "1.23"
     expect column(upload(writer, issue, "[99999,99999]"), "invoices", "total") == "776.13 456.00"
+  })
+}
+
+test "a capped invoice puts an upper limit on the top bid" with scenarios {
+  with_server(() => {
+    (writer, acme) = (log_in("writer"), sign_up("acme"))
+    issue = open_issue(writer)
+    _ = bid(acme, issue, "9.01", budget: "9.01")
+    _ = writer.post("{issue}/close", "")
+
+    // The budget is under 9.50, so the price is too.
+    expect fields(upload(writer, issue, "[500]"), "invoices.0.", "price total") == "0.50 9.00"
+  })
+}
+
+test "the log shows who bid on an issue, but none of the terms" with scenarios {
+  with_server(() => {
+    (writer, joined) = (log_in("writer"), anonymous().post("/join", credentials("acme")))
+    (issue, acme) = (open_issue(writer), as_user("acme").with_login(joined))
+    since = checkpoint()
+    for (budget, rival, status) in [
+      ("8765.43", "secret-rival", 200),
+      ("765.43", "secret-rival", 400),
+      ("8765.43", "secret-rival!", 400),
+    ] {
+      expect bid(acme, issue, "4321.09", budget, "[\"{rival}\"]").status() == status
+    }
+
+    _ = writer.post("{issue}/close", "")
+    expect upload(writer, issue, "[99999]").status() == 200
+    wait(1m)
+    expect since.was_logged("/bid caller {joined.text_at("id")} on {issue.trim_prefix("/issues/")}")
+    for secret in ["4321.09", "765.43", "secret-rival"] {
+      expect since.places_reached(secret).is_empty()
+    }
   })
 }
 

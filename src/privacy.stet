@@ -1,5 +1,6 @@
-// Proves that no GET depends on another sponsor's saved bid or slot. Nothing calls this code. What
-// closing and invoicing copy out of a bid is tested in main.tests and auction.tests.
+// Proves that no function that answers a GET depends on another sponsor's saved bid or slot.
+// Nothing calls this code, and it doesn't see the handlers around those functions. They're tested
+// in main.tests. So is what closing and invoicing copy out of a bid, there and in auction.tests.
 import error
 import server/http { SignedIn, Staff }
 import server/private_rows { Private }
