@@ -1,12 +1,17 @@
 # Notes
 
 ## Open questions for the owner
-1. **Is a budget for one issue, or for all of them?** It's taken to be for one: each bid carries its own budget.
+1. **Is a budget for one issue, or for all of them?** It's taken to be for one: each bid carries its own budget, so two wins with a budget of 100 can cost 200.
 2. **Should a small budget lower a bid's rank?** SPEC.md ranks by price and expected clicks alone, so it doesn't. A sponsor can therefore take the top slot with a high price and a budget that pays for one click.
-3. **May naming a competitor lower your price?** It does, because an excluded bid never sets a price. Where that rule and "the least that would have kept its rank" disagree, as when the second-best bid is the winner's competitor, the first wins. A top bidder who names every other bidder appears alone and pays the reserve.
-4. **Should the writer approve sponsors?** Anyone may sign up and bid. Nothing checks that an account belongs to the company that it's named after, or that invoices get paid.
+3. **May naming a competitor lower your price?** It does, because an excluded bid never sets a price. Where that rule and "the least that would have kept its rank" disagree, as when the second-best bid is the winner's competitor, the first wins. A top bidder who names every other bidder appears alone and pays the reserve. With question 2, a budget of 9.01 can buy a whole issue ahead of four budgets of 5,000. The alternatives are a minimum budget, or fewer competitors in a bid.
+4. **Should the writer approve sponsors?** Anyone may sign up and bid. Nothing checks that an account belongs to the company that it's named after, or that invoices get paid. Approval would stop each of these, and a different limit wouldn't:
+   - A competitor that I've named can appear beside me by signing up again under another name.
+   - Someone with 5,000 accounts can fill every issue with bids at the reserve, and all real bids are then refused. One address can make that many in about 8 hours. The writer can't remove an account or a bid.
+   - Bids are kept for good, so those accounts can also take about 20 MB of memory with each issue.
 5. **How much does position matter?** The second slot is taken to get 60% of the clicks of the first, and the third 40%.
 6. **Is it acceptable that prices and invoices give part of a bid away?** SPEC.md says that bids are private, but its prices are worked out from the bids below, and its totals stop at the budget. Those rules are kept, and "What stays secret" says what they reveal. Limiting corrections would stop the writer from finding a budget with a false count, but would also leave real mistakes in place, so there's no limit.
+7. **Is the fourth-best bid "excluded by a conflict" if it only conflicts with the third?** It's taken to be, though it would have lost anyway. With bids of 9, 8, 7 and 6, the third winner pays 6.00, but if it names the fourth it pays the reserve, at which it would have lost its slot. The alternative is to count the fourth as outranked, and charge 6.00.
+8. **How should a leaked or forgotten password be dealt with?** Nobody can change or reset one, and a new `WRITER_PASSWORD` is ignored. Starting with a new `WRITER_NAME` adds a writer, but the old one keeps every right, including to revise invoices. The alternative is a route to change a password, and to disable the earlier writers when one is added.
 
 ## Rules that must always hold
 1. I never pay more for a click than I bid, or less than the reserve.
