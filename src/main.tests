@@ -182,6 +182,17 @@ test "a bid that can't take part is refused" with scenarios {
   })
 }
 
+test "a stranger who joins can't bid, or win a slot" with scenarios {
+  with_server(() => {
+    writer = log_in("writer")
+    (issue, stranger) = (open_issue(writer), sign_up("stranger"))
+    refused = bid(stranger, issue, "0.50")
+    expect refused.status() == 403 and refused.text_at("error") == "not_approved"
+    expect stranger.get("{issue}/bid").status() == 404
+    expect writer.post("{issue}/close", "").body == `{"slots":[]}`
+  })
+}
+
 test "bids are final at the deadline" with scenarios {
   with_server(() => {
     (issue, acme) = (open_issue(log_in("writer")), sign_up("acme"))
