@@ -3,7 +3,7 @@
 import json { Json }
 import server/account
 import server/http { Anyone, NoLimit, Request, Response, SignedIn }
-import server/members
+import server/members { Member }
 import server/verbs { Verbs }
 import ./bid { SponsorName }
 import ./paging { Listing, Wanted }
@@ -38,18 +38,24 @@ fn log_out(caller: SignedIn<Text>, request: Request) -> Response {
   members.log_out(request, caller, database)
 }
 
-// Sponsors need this to find the names that their competitors go by. The writer is a member too, so
-// this reads one member at a time, and ends a page only at a sponsor that doesn't fit on it.
+// Sponsors need this to find the names that their competitors go by.
 fn list_sponsors(_: SignedIn<Text>, wanted: Wanted) -> Listing<Text> {
+  page = sponsors(wanted)
+  Listing { items: page.items.map(sponsor => sponsor.name), next: page.next }
+}
+
+// The writer is a member too, so this reads one member at a time, and ends a page only at a sponsor
+// that doesn't fit on it.
+pub fn sponsors(wanted: Wanted) -> Listing<Member> {
   everyone = database.members()
-  var names = List<Text>(), cursor = copy wanted.from
+  var items = List<Member>(), cursor = copy wanted.from
   loop {
     page = everyone.list(after: cursor, limit: 1)
     if page.items.first() is some(member) and member.role < writer_role {
-      if names.size == wanted.limit { return Listing { items: names, next: cursor } }
-      names.push(member.name)
+      if items.size == wanted.limit { return Listing { items, next: cursor } }
+      items.push(member)
     }
 
-    cursor = page.next else return Listing { items: names, next: none }
+    cursor = page.next else return Listing { items, next: none }
   }
 }

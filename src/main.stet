@@ -24,6 +24,7 @@ import server/private_rows
 import server/saved_state
 import ./access
 import ./accounts
+import ./approvals
 import ./bids
 import ./closing
 import ./invoices
@@ -51,6 +52,7 @@ claim never uses access.click_history except [closing.close, access.Sponsor.expe
 
 fn add_routes(edit router: http.Router<Text>) {
   accounts.add_routes(edit router)
+  approvals.add_routes(edit router)
   issues.add_routes(edit router)
   bids.add_routes(edit router)
   closing.add_routes(edit router)
@@ -85,6 +87,7 @@ fn main() {
   http_config.validate(host)
   with saved_state.Store = database.open() {
     add_writer()
+    approvals.approve_earlier_sponsors()
     cores.each(config.core_count(port), _ => {
       http.serve(
         host,

@@ -19,12 +19,23 @@ fn credentials(name: Str) -> Text {
   json.object().put("name", name).put("password", "{name} password").finish()
 }
 
-fn sign_up(name: Str) -> TestClient {
+fn join(name: Str) -> TestClient {
   as_user(name).with_login(anonymous().post("/join", credentials(name)))
 }
 
 fn log_in(name: Str) -> TestClient {
   as_user(name).with_login(anonymous().post("/login", credentials(name)))
+}
+
+fn set_approval(writer: TestClient, name: Str, approved: Bool) -> Reply {
+  writer.put("/sponsors/{name}/approval", "\{\"approved\":{approved}}")
+}
+
+// Returns a new sponsor, whom the writer has approved.
+fn sign_up(name: Str) -> TestClient {
+  sponsor = join(name)
+  expect set_approval(log_in("writer"), name, true).status() == 200
+  sponsor
 }
 
 fn issue_body(reserve: Str, closes_at: Moment) -> Text {
@@ -104,7 +115,7 @@ test "a writer takes up no room on a page of sponsors" with scenarios {
 
     // Starting with a new name adds a writer, so there's one first, one in the middle and one last.
     for at, names in [["a", "b"], ["c", "d"]] {
-      for name in names { _ = sign_up(name) }
+      for name in names { _ = join(name) }
       kill()
       start(["WRITER_NAME=writer-{at}", "WRITER_PASSWORD=writer-{at} password"])
       _ = open_issue(log_in("writer-{at}"))
@@ -185,7 +196,7 @@ test "a bid that can't take part is refused" with scenarios {
 test "a stranger who joins can't bid, or win a slot" with scenarios {
   with_server(() => {
     writer = log_in("writer")
-    (issue, stranger) = (open_issue(writer), sign_up("stranger"))
+    (issue, stranger) = (open_issue(writer), join("stranger"))
     refused = bid(stranger, issue, "0.50")
     expect refused.status() == 403 and refused.text_at("error") == "not_approved"
     expect stranger.get("{issue}/bid").status() == 404
@@ -238,6 +249,13 @@ fn column(reply: Reply, list: Str, field: Str) -> Text {
     .filled_by(reply.int_at("{list}.size"), at => reply.json_at("{list}.{at}.{field}"))
     .join(" ")
     .replace("\"", "")
+}
+
+// Returns a lineup's sponsors and what they pay.
+fn prices(lineup: Reply) -> Text {
+  List
+    .filled_by(lineup.int_at("slots.size"), at => fields(lineup, "slots.{at}.", "sponsor price"))
+    .join(", ")
 }
 
 test "closing gives out the slots, and each sponsor sees how it did" with scenarios {
@@ -436,6 +454,47 @@ test "a corrected count replaces the old one in the estimates" with scenarios {
     issue = sold_issue(writer, acme, globex)
     for clicks in ["[10000,220]", "[100,220]", "[100,220]"] { _ = upload(writer, issue, clicks) }
     expect acme.get("/estimate").json_at("expected_clicks") == "150.000"
+  })
+}
+
+test "only the writer approves a sponsor, who starts unapproved" with scenarios {
+  with_server(() => {
+    (writer, a) = (log_in("writer"), join("a"))
+    expect set_approval(a, "a", true).status() == 403
+    expect a.get("/approvals").status() == 403
+    start([])
+    expect writer.get("/approvals").json_at("items") == `[{"name":"a","approved":false}]`
+    expect a.get("/sponsors").json_at("items") == `["a"]`
+    for name in ["nobody", "writer", "A"] {
+      for approved in [true, false] { expect set_approval(writer, name, approved).status() == 404 }
+    }
+
+    expect writer.put("/sponsors/a/approval", `{}`).status() == 400
+    for approved in [false, true, false, true] {
+      first = set_approval(writer, "a", approved)
+      expect first.status() == 200 and fields(first, "", "name approved") == "a {approved}"
+      rows = stored_rows("approved")
+      again = set_approval(writer, "a", approved)
+      expect again.status() == 200 and again.body == first.body and stored_rows("approved") == rows
+      expect column(writer.get("/approvals"), "items", "approved") == "{approved}"
+    }
+
+    power_loss()
+    start([])
+    expect writer.get("/approvals").json_at("items") == `[{"name":"a","approved":true}]`
+    expect bid(a, open_issue(writer), "9").status() == 200
+  })
+}
+
+test "approvals are listed in the order and pages of the sponsors" with scenarios {
+  with_server(() => {
+    (writer, _, _, _) = (log_in("writer"), sign_up("c"), join("a"), sign_up("b"))
+    for limit in 1..=4 {
+      (listed, names) = (pages(writer, "/approvals", limit), pages(writer, "/sponsors", limit))
+      expect listed.map(page => page.json_at("next")) == names.map(page => page.json_at("next"))
+      expect listed.map(page => column(page, "items", "name")).join(" ") == "c a b"
+      expect listed.map(page => column(page, "items", "approved")).join(" ") == "true false true"
+    }
   })
 }
 
@@ -990,6 +1049,8 @@ const writer_routes: List<Text> = [
   "GET /issues/:id/lineup",
   "PUT /issues/:id/clicks",
   "GET /issues/:id/invoices",
+  "PUT /sponsors/:name/approval",
+  "GET /approvals",
 ]
 
 // Anyone may sign up, so what an account stores mustn't grow with the requests that it sends.

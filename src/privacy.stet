@@ -3,7 +3,9 @@
 // in main.tests. So is what closing and invoicing copy out of a bid, there and in auction.tests.
 import error
 import server/http { SignedIn, Staff }
+import server/members { Member }
 import server/private_rows { Private }
+import ./approvals
 import ./bid { Bid }
 import ./bids
 import ./closing
@@ -22,6 +24,7 @@ pub type Get =
   | own_invoices(Wanted)
   | lineup(Staff<Text>, Text)
   | issue_invoices(Staff<Text>, Text)
+  | approvals(Staff<Text>, Listing<Member>)
 
 type Reply =
   | issue_list(Listing<issues.IssueResponse>)
@@ -32,6 +35,7 @@ type Reply =
   | own_invoices(Listing<invoices.InvoiceResponse>)
   | lineup(closing.Lineup)
   | issue_invoices(invoices.IssueInvoices)
+  | approvals(Listing<approvals.Approval>)
   | refused(error.Error)
 
 fn reply_to(caller: SignedIn<Text>, state: State, get: Get) -> Reply {
@@ -44,6 +48,7 @@ fn reply_to(caller: SignedIn<Text>, state: State, get: Get) -> Reply {
     :own_invoices(wanted) => :own_invoices(invoices.own_invoices(caller, state, wanted))
     :lineup(writer, id) => :lineup(closing.lineup(writer, state, id))
     :issue_invoices(writer, id) => :issue_invoices(invoices.issue_invoices(writer, state, id))
+    :approvals(writer, sponsors) => :approvals(approvals.approvals_of(writer, state, sponsors))
   } catch refusal {
     :refused(refusal)
   }

@@ -7,7 +7,21 @@ pub State is saved_state.Stored {
 
   fn rules(before: State, after: State, edit tx: Tx) {
     // A new table won't compile until it's listed here, and given a rule.
-    State { issues: _, bids: _, placements: _, invoices: _, bids_placed: _ } = after
+    State {
+      issues: _,
+      bids: _,
+      placements: _,
+      invoices: _,
+      bids_placed: _,
+      approved: _,
+      has_approvals: _,
+    } = after
+
+    kept_approvals = tx.keeps_rule(
+      "only the writer changes who is approved",
+      approvals_are_by_writer(before, after, tx),
+    )
+    proved require kept_approvals
 
     kept_issue_terms = tx.keeps_rule(
       "the writer opens an issue, which keeps its terms and never reopens",
@@ -116,6 +130,12 @@ fn winners_of(state: State, issue_id: Str) -> List<RowKey> {
   }
 
   state.placements.all().under(issue_id).keys()
+}
+
+// The exception is the one change that brings in approvals, as the server starts.
+fn approvals_are_by_writer(before: State, after: State, tx: Tx) -> Bool {
+  if before.has_approvals != after.has_approvals { return after.has_approvals and tx.user_id == "" }
+  after.approved.all_changes(before.approved, (_, _, _) => tx.role >= writer_role)
 }
 
 fn issues_move_forward(before: State, after: State, tx: Tx) -> Bool {

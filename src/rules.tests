@@ -23,6 +23,27 @@ fn with_open_issue() -> State {
 
 const early = deadline - 1ms
 
+test "only the writer changes who is approved" {
+  var before = State { has_approvals: true }
+  before.approved.put("globex", ())
+  member = each("writer", "acme", "globex", "")
+  is_writer = member == "writer"
+  expect is_allowed(before, member, early, state => state.approved.put("acme", ())) == is_writer
+  expect is_allowed(before, member, early, state => state.approved.remove("globex")) == is_writer
+}
+
+test "only the server brings in approvals, and only once" {
+  member = each("writer", "acme", "")
+  is_brought_in = is_allowed(State {}, member, early, state => {
+    state.has_approvals = true
+    state.approved.put("acme", ())
+  })
+
+  expect is_brought_in == (member == "")
+  upgraded = State { has_approvals: true }
+  expect not is_allowed(upgraded, member, early, state => { state.has_approvals = false })
+}
+
 test "only the writer opens an issue" {
   expect is_allowed(State {}, "writer", early, state => state.issues.insert("spring", spring))
   expect not is_allowed(State {}, "acme", early, state => state.issues.insert("spring", spring))

@@ -77,6 +77,12 @@ pub type State {
   pub invoices: store.Table<(Text, Text), Private<Invoice>, store.InMemory, InvoiceIndexes> =
     store.Table(),
   pub bids_placed: Int = 0,  // the latest bid's sequence
+
+  // The ids of the sponsors who may bid, and whose bids count at closing.
+  pub approved: store.Table<Text, ()> = store.Table(),
+
+  // This is false in data from before there were approvals, until its sponsors have been given one.
+  pub has_approvals: Bool = false,
 }
 
 pub State is store.Tables
