@@ -84,6 +84,7 @@ fn save_bid(edit state: State, tx: Tx, name: Str, id: Str, terms: Terms) {
 spec fn may_bid(state: State, tx: Tx, id: Str, terms: Terms) -> Bool {
   issue = state.issues.row(id) else return false
   tx.role < writer_role
+    and state.approved.has(tx.user_id)
     and issue.stage is :open
     and tx.now < issue.closes_at
     and issue.reserve <= terms.price <= terms.budget

@@ -1,7 +1,8 @@
 import server/saved_state
 
-// Returns the refusal's code, or none if the bid was saved.
+// Returns the code that an approved sponsor's bid is refused with, or none if it was saved.
 fn refusal(edit state: State, name: Str, id: Str) -> Text? {
+  state.approved.put(name, ())
   terms = Terms { price: 1, budget: 10, competitors: [] }
   save_bid(edit state, saved_state.fake_tx(name, Moment.epoch()), name, id, terms) catch refused {
     return "{refused.code}"

@@ -29,7 +29,8 @@ pub spec fn is_from_the_top(id: Str, awards: [Award]) -> Bool {
 }
 
 pub spec fn is_fair(state: State, id: Str, reserve: Price, awards: [Award]) -> Bool {
-  shows_estimates(state, awards)
+  (every award in awards { counts_in(state, id, award.key) })
+    and shows_estimates(state, awards)
     and is_ranked(state, awards)
     and has_best_bids(state, id, awards)
     and has_least_prices(state, id, reserve, awards)
@@ -47,10 +48,16 @@ pub spec fn is_ranked(state: State, awards: [Award]) -> Bool {
   }
 }
 
-// Each bid has won, or conflicts with a better one that has, or the slots all went to better ones.
+// A bid only counts if its sponsor is approved.
+pub spec fn counts_in(state: State, id: Str, key: RowKey) -> Bool {
+  key.0 == id and state.bids.has(key) and state.approved.has(key.1)
+}
+
+// Each bid that counts has won, or conflicts with a better one that has, or the slots all went to
+// better ones.
 pub spec fn has_best_bids(state: State, id: Str, awards: [Award]) -> Bool {
   every key: RowKey {
-    if key.0 == id and state.bids.has(key) {
+    if counts_in(state, id, key) {
       (any award in awards {
         bids_conflict(state.bids, award.key, key) and not beats(state, key, award.key)
       })
@@ -74,7 +81,7 @@ pub spec fn keeps_rank(state: State, id: Str, awards: [Award], at: Int, cents: I
   winner = awards.get(at) else return false
   (every below in at + 1..awards.size { not beats_at(state, awards[below].key, winner.key, cents) })
     and every key: RowKey {
-      if key.0 == id and fits_beside(state, key, awards) {
+      if counts_in(state, id, key) and fits_beside(state, key, awards) {
         not beats_at(state, key, winner.key, cents)
       }
     }

@@ -498,6 +498,61 @@ test "approvals are listed in the order and pages of the sponsors" with scenario
   })
 }
 
+// Opens an issue, and places these bids in order. Each is a price and the competitors that it
+// names.
+fn issue_with_bids(writer: TestClient, bids: [(TestClient, Str, Str)]) -> Text {
+  issue = open_issue(writer)
+  for (sponsor, price, avoids) in bids {
+    expect bid(sponsor, issue, price, "5000", avoids).status() == 200
+  }
+
+  issue
+}
+
+test "a bid counts only if its sponsor is approved at closing" with scenarios {
+  with_server(() => {
+    (writer, a, b, c, d) =
+      (log_in("writer"), sign_up("a"), sign_up("b"), sign_up("c"), sign_up("d"))
+    issue =
+      issue_with_bids(writer, [(a, "9", `["b"]`), (b, "8", "[]"), (c, "7", "[]"), (d, "6", "[]")])
+    expect set_approval(writer, "a", false).status() == 200
+    expect a.get("{issue}/bid").json_at("price") == "9.00"
+    expect prices(writer.post("{issue}/close", "")) == "b 7.00, c 6.00, d 0.50"
+    expect a.get("{issue}/result").body == `{"outcome":"lost"}`
+
+    expect set_approval(writer, "b", false).status() == 200
+    expect column(upload(writer, issue, "[100,60,40]"), "invoices", "total")
+      == "700.00 360.00 20.00"
+  })
+}
+
+test "a bid keeps its place in a tie if approval comes back" with scenarios {
+  with_server(() => {
+    writer = log_in("writer")
+    issue = issue_with_bids(writer, [(sign_up("a"), "5", "[]"), (sign_up("b"), "5", "[]")])
+    for approved in [false, true] { expect set_approval(writer, "a", approved).status() == 200 }
+    expect prices(writer.post("{issue}/close", "")) == "a 5.00, b 0.50"
+  })
+}
+
+test "a bid that races with the loss of approval never wins" with scenarios {
+  with_server(() => {
+    (writer, acme) = (log_in("writer"), sign_up("acme"))
+    issue = open_issue(writer)
+    statuses = simulate(only: [], () => tasks.map_index(2, at => {
+      if at == 0 {
+        bid(acme, issue, "2").status()
+      } else {
+        set_approval(writer, "acme", false).status()
+      }
+    }))
+
+    is_saved = acme.get("{issue}/bid").status() == 200
+    expect statuses == [if is_saved { 200 } else { 403 }, 200]
+    expect prices(writer.post("{issue}/close", "")) == ""
+  })
+}
+
 // This runs many times, each with a different fault inside `simulate`, such as a crash, a power
 // loss or a full disk. A client that got no reply can't tell if its request was saved, so it tries
 // again.
@@ -638,6 +693,7 @@ type Step =
   | bid(Edition, Company, Offer)
   | everyone_bids(Edition, [Offer; 6])
   | withdraw(Edition, Company)
+  | set_approval(Company, Bool)
   | close(Edition)
   | upload(Edition, [Small; 3])
   | pass_an_hour
@@ -654,7 +710,12 @@ data ModelIssue {
   slots: List<ModelSlot> = [],
 }
 
-data Model { writer: TestClient, sponsors: List<TestClient>, editions: List<ModelIssue> }
+data Model {
+  writer: TestClient,
+  sponsors: List<TestClient>,
+  editions: List<ModelIssue>,
+  unapproved: List<Company> = [],
+}
 
 // The editions close by themselves during the second, third and fourth hours.
 fn Model.new() -> Model {
@@ -682,9 +743,11 @@ fn Model.ads(self) -> List<ModelAd> {
   ads
 }
 
-fn ModelIssue.close(edit self, ads: [ModelAd]) {
+fn ModelIssue.close(edit self, ads: [ModelAd], unapproved: [Company]) {
   if @stage is not :open { return }
-  ranked = @bids.map(placed => ModelBid { ..placed, estimate: model_estimate(ads, placed.company) })
+  counted = @bids.filter(placed => not unapproved.has(placed.company))
+  ranked =
+    counted.map(placed => ModelBid { ..placed, estimate: model_estimate(ads, placed.company) })
   for at, winner in model_winners(ranked) {
     @slots.push(ModelSlot { winner, price: model_price(ranked, at) })
   }
@@ -698,6 +761,11 @@ fn Model.bid(edit self, edition: Edition, company: Company, offer: Offer) {
   budget = cents + offer.spare_budget * 40
   names = if offer.avoids is some(rival) { "[\"{rival.name}\"]" } else { "[]" }
   reply = bid(@sponsors[Int(company)], issue.path, amount(cents), amount(budget), names)
+  if @unapproved.has(company) {
+    expect reply.status() == 403 and reply.text_at("error") == "not_approved"
+    return
+  }
+
   expect reply.status() == if issue.stage is :open { 200 } else { 409 }
   if issue.stage is :open {
     issue.bids.retain(placed => placed.company != company)
@@ -734,11 +802,16 @@ fn Model.take_step(edit self, step: Step) {
       @bid(edition, company, offers[at])
     }
     :withdraw(edition, company) => @withdraw(edition, company)
+    :set_approval(company, approved) => {
+      expect set_approval(@writer, company.name, approved).status() == 200
+      @unapproved.retain(other => other != company)
+      if not approved { @unapproved.push(company) }
+    }
     :close(edition) => {
       edit issue = @editions[Int(edition)]
       expect @writer.post("{issue.path}/close", "").status()
         == if issue.stage is :open { 200 } else { 409 }
-      issue.close(ads)
+      issue.close(ads, @unapproved)
     }
     :upload(edition, counts) => @upload(edition, counts)
     :pass_an_hour => {
@@ -746,7 +819,7 @@ fn Model.take_step(edit self, step: Step) {
       wait(15s)
       for edit issue in @editions {
         issue.hours_left -= 1
-        if issue.hours_left == 0 { issue.close(ads) }
+        if issue.hours_left == 0 { issue.close(ads, @unapproved) }
       }
     }
     :crash => {
@@ -894,6 +967,23 @@ test "after closing, nobody can tell that there was an excluded bid" with scenar
     expect upload(globex, issue, "[10]").status() == 403
     expect upload(anonymous(), issue, "[10]").status() == 401
     expect upload(writer, issue, "[10]").status() == 200
+  })
+}
+
+test "nobody can tell that a sponsor who lost its approval had bid" with scenarios {
+  two_worlds.run(with_server, worlds => {
+    (writer, acme, globex) = (log_in("writer"), sign_up("acme"), sign_up("globex"))
+    issue = open_issue(writer)
+    _ = worlds.secretly(
+      owner: acme,
+      outsiders: [globex, writer, anonymous()],
+      () => bid(acme, issue, "9", avoids: `["globex"]`),
+    )
+    _ = bid(globex, issue, "3")
+    expect set_approval(writer, "acme", false).status() == 200
+    expect writer.get("/approvals").status() == 200
+    expect prices(writer.post("{issue}/close", "")) == "globex 0.50"
+    for outsider in [globex, writer, anonymous()] { _ = upload(outsider, issue, "[10]") }
   })
 }
 

@@ -35,6 +35,12 @@ pub State is saved_state.Stored {
     )
     proved require kept_bid_owner
 
+    kept_strangers_out = tx.keeps_rule(
+      "only an approved sponsor places a bid or wins a slot",
+      sponsors_are_approved(before, after),
+    )
+    proved require kept_strangers_out
+
     kept_bid_terms = tx.keeps_rule(
       "a bid belongs to its sponsor, and meets the reserve",
       bids_are_valid(before, after),
@@ -72,7 +78,7 @@ pub State is saved_state.Stored {
     proved require kept_slot_order
 
     kept_slots_filled = tx.keeps_rule(
-      "a slot stays empty only if no bid can fill it",
+      "a slot stays empty only if no approved sponsor's bid can fill it",
       slots_are_filled(before, after),
     )
     proved require kept_slots_filled
@@ -158,6 +164,13 @@ fn bids_change_in_time(before: State, after: State, tx: Tx) -> Bool {
   })
 }
 
+fn sponsors_are_approved(before: State, after: State) -> Bool {
+  after.bids.all_changes(
+    before.bids,
+    (key, _, stored) => stored is none or after.approved.has(key.1),
+  ) and after.placements.all_changes(before.placements, (key, _, _) => after.approved.has(key.1))
+}
+
 fn bids_are_valid(before: State, after: State) -> Bool {
   after.bids.all_changes(before.bids, ((issue_id, sponsor_id), _, stored) => {
     if stored is none { return true }
@@ -240,7 +253,10 @@ pub fn is_filled(state: State, issue_id: Str) -> Bool {
   winners = winners_of(state, issue_id)
   if winners.any(winner => slot_of(state, winner) == slot_count) { return true }
   bidders = state.bids.all().under(issue_id).keys()
-  bidders.all(bidder => winners.any(winner => bids_conflict(state.bids, winner, bidder)))
+  bidders.all(bidder => {
+    not state.approved.has(bidder.1)
+      or winners.any(winner => bids_conflict(state.bids, winner, bidder))
+  })
 }
 
 fn invoices_are_revised(before: State, after: State, tx: Tx) -> Bool {

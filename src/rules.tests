@@ -18,6 +18,7 @@ fn is_allowed(before: State, member: Str, now: Moment, make_edit: fn(edit State)
 fn with_open_issue() -> State {
   var state = State {}
   state.issues.insert("spring", spring)
+  for sponsor in ["acme", "globex", "a", "b", "c", "d"] { state.approved.put(sponsor, ()) }
   state
 }
 
@@ -213,6 +214,16 @@ test "a slot stays empty only if no bid can fill it" {
 
   // An excluded bid excludes nobody else.
   expect not may_close_with([a, Bid { ..b, competitors: ["a", "c"] }, c], slots([1]))
+}
+
+test "only an approved sponsor places a bid or wins a slot" {
+  var before = with_bids([acme_bid])
+  for sponsor in ["acme", "globex"] { before.approved.remove(sponsor) }
+  expect not may_bid(before, globex_bid)
+  expect not may_bid(before, Bid { ..acme_bid, sequence: 2 })
+  expect is_allowed(before, "acme", early, state => state.bids.remove(("spring", "acme")))
+  expect not is_allowed(before, "writer", early, state => close_with(edit state, [acme_slot]))
+  expect is_allowed(before, "writer", early, state => close_with(edit state, []))
 }
 
 const acme_invoice = Invoice {
