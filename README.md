@@ -1,6 +1,6 @@
 # Newsletter sponsor slot auction
 
-An HTTP service that sells the three sponsor slots in each issue of a newsletter. Sponsors make sealed bids for a price per click. At closing, bids are ranked by price times expected clicks, and each winner pays the least that would have kept its rank. The writer then uploads the click counts, which produce the invoices and update the estimates.
+An HTTP service that sells the three sponsor slots in each issue of a newsletter. Sponsors whom the writer has approved make sealed bids for a price per click. At closing, bids are ranked by price times expected clicks, and each winner pays the least that would have kept its rank. The writer then uploads the click counts, which produce the invoices and update the estimates.
 
 ## Running it
 
@@ -8,6 +8,8 @@ An HTTP service that sells the three sponsor slots in each issue of a newsletter
     WRITER_NAME=writer WRITER_PASSWORD='a long password' tmp/main
 
 The first start creates the writer's account from those two settings. `HOST` and `PORT` default to 127.0.0.1 and 8080, `DATA` is the folder for the data (data/ by default), and `HOSTS` lists the public names that the server answers to.
+
+Sponsors in data from before there were approvals start approved, so look over `/approvals` after upgrading. An earlier build won't start on the upgraded data.
 
 This sells one issue from another shell:
 
@@ -17,6 +19,7 @@ This sells one issue from another shell:
     as() { curl -s -w '\n' -H "Authorization: Bearer $1" -X $2 $api$3 ${4:+--json} ${4:+"$4"}; }
 
     writer=$(token login writer) acme=$(token join acme) globex=$(token join globex) hooli=$(token join hooli)
+    for name in acme globex hooli; do as $writer PUT /sponsors/$name/approval '{"approved":true}'; done
     id=$(as $writer POST /issues '{"title":"Spring","reserve":0.50,"closes_at":"2099-01-01T00:00:00Z"}' | field id)
     as $acme   PUT /issues/$id/bid '{"price":3,"budget":100,"competitors":["globex"]}'
     as $globex PUT /issues/$id/bid '{"price":2,"budget":100,"competitors":[]}'
@@ -31,12 +34,14 @@ Globex is excluded, so Hooli's bid sets Acme's price at 1.00, and Hooli pays the
 
 | Route | Who | What it does |
 |-|-|-|
-| `POST /join`, `POST /login` | anyone | Takes a `name` and a `password`, and returns a bearer `token`. Joining makes you a sponsor |
+| `POST /join`, `POST /login` | anyone | Takes a `name` and a `password`, and returns a bearer `token`. Joining makes you a sponsor, who starts unapproved |
 | `POST /logout` | signed in | Ends the session |
 | `GET /sponsors` | signed in | Lists the sponsors' names, for naming competitors |
+| `PUT /sponsors/:name/approval` | writer | Takes `approved`, which is true or false, and returns it with the `name`. A bid counts only if its sponsor is approved at closing |
+| `GET /approvals` | writer | Lists each sponsor's `name` and `approved`, in the order of `/sponsors` |
 | `GET /issues`, `GET /issues/:id` | signed in | Shows issues, newest first. The `stage` is `open`, `closed` or `invoiced` |
 | `POST /issues` | writer | Opens an issue with a `title`, a `reserve` per click and a `closes_at`, when it closes by itself |
-| `PUT /issues/:id/bid` | sponsor | Places or replaces your bid: a `price` per click, a `budget` for this issue, and `competitors` |
+| `PUT /issues/:id/bid` | sponsor | Places or replaces your bid: a `price` per click, a `budget` for this issue, and `competitors`. Without approval, it gets 403 `not_approved` |
 | `GET`, `DELETE /issues/:id/bid` | sponsor | Shows or withdraws your bid |
 | `GET /estimate` | sponsor | Shows your expected clicks in the top slot |
 | `POST /issues/:id/close` | writer | Closes the issue before its deadline, and returns the lineup |
@@ -47,7 +52,7 @@ Globex is excluded, so Hooli's bid sets Acme's price at 1.00, and Hooli pays the
 | `GET /invoices` | sponsor | Lists your invoices, newest issue first |
 | `GET /healthz` | anyone | Says whether the server is ready |
 
-Amounts are JSON numbers in whole hundredths, all in one currency. `/sponsors`, `/issues` and `/invoices` return pages of `items`: pass `limit` (up to 200), and `from` with the previous page's `next`, until that's null. A refusal has an `error` code and a `message`. NOTES.md has the finer rules, such as ties, limits and how clicks are estimated.
+Amounts are JSON numbers in whole hundredths, all in one currency. `/sponsors`, `/approvals`, `/issues` and `/invoices` return pages of `items`: pass `limit` (up to 200), and `from` with the previous page's `next`, until that's null. A refusal has an `error` code and a `message`. NOTES.md has the finer rules, such as ties, limits and how clicks are estimated.
 
 ## What's proved, and what isn't
 

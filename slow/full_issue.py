@@ -54,6 +54,12 @@ def run(pool):
     writer = call("POST", "/login", {"name": "writer", "password": PASSWORD})["token"]
     sponsors = list(pool.map(join, range(MAX_BIDS + 1)))
 
+    def approve(number):
+        call("PUT", f"/sponsors/{name(number)}/approval", {"approved": True}, writer)
+
+    list(pool.map(approve, range(MAX_BIDS + 1)))
+    timed("/approvals", "GET", "/approvals?limit=200", None, writer)
+
     # Everyone does as well as their slot predicts, so the estimates stay equal.
     def sell_earlier_issue(number):
         issue = open_issue(writer)

@@ -6,6 +6,7 @@ import server/saved_state { Tx }
 import ./auction { ExpectedClicks }
 import ./bid { Bid }
 import ./estimates { History }
+import ./fairness { counts_in }
 import ./state { Invoice, Placement, RowKey, State, writer_role }
 import ./totals
 
@@ -35,6 +36,12 @@ fn refuse_writer(role: Int) {
 
 pub fn Sponsor.id(self) -> Str { @reader.owner }
 
+pub fn Sponsor.refuse_if_unapproved(self, state: State) {
+  if not state.approved.has(@id()) {
+    fail error.forbidden("you need the writer's approval to bid", code: "not_approved")
+  }
+}
+
 // The key of the sponsor's row for an issue.
 pub fn Sponsor.key(self, issue_id: Str) -> RowKey { (issue_id, @id()) }
 
@@ -46,18 +53,19 @@ pub fn Sponsor.read<T: Copy + Owned>(self, stored: Private<T>?) -> T? {
   row.read(@reader)
 }
 
-// Returns all of an issue's bids. main.stet lets only the auction call this.
+// Returns an issue's bids from the sponsors who are approved. The others stay sealed. main.stet
+// lets only the auction call this.
 pub fn unsealed_bids(state: State, issue_id: Str) -> List<(RowKey, Bid)> {
   require state.issues.get(issue_id) is some(issue) and issue.stage is not :open
 
-  claim every (key, bid) in result { key.0 == issue_id and state.bid(key) == bid }
+  claim every (key, bid) in result { counts_in(state, issue_id, key) and state.bid(key) == bid }
   claim every key: RowKey {
-    if key.0 == issue_id and state.bids.has(key) {
+    if counts_in(state, issue_id, key) {
       any row in result { row.0 == key }
     }
   }
 
-  rows = state.bids.all().under(issue_id).to_list()
+  rows = state.bids.all().under(issue_id).to_list().filter(((key, _)) => state.approved.has(key.1))
   rows.map(((key, stored)) => (key, opened(key.1, stored)))
 }
 

@@ -55,6 +55,7 @@ fn save_bid(edit state: State, tx: Tx, name: Str, id: Str, terms: Terms) {
   }
 
   sponsor = access.sponsor_in(tx)
+  sponsor.refuse_if_unapproved(state)
   issue = issue_taking_bids(state, id, tx.now)
   if terms.price < issue.reserve {
     fail error.bad_request("the price is under the issue's reserve", code: "under_reserve")

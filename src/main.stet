@@ -3,6 +3,8 @@
 // What must never happen, and what stops it. NOTES.md has the rules in a sponsor's words.
 // - An issue's terms change after it has opened, or someone changes another's bid, or any bid after
 //   closing. rules.stet proves that no change does.
+// - Anyone but the writer changes who is approved, or an unapproved sponsor bids, wins, excludes a
+//   bid or sets a price. rules.stet proves that no change does.
 // - A price is over the bid, under the reserve or more than was needed, competitors share an issue,
 //   or a slot goes to the wrong bid or to none. rules.stet proves that no closing does that.
 // - A winner's invoice is missing, over its budget or short. rules.stet proves that none is.

@@ -979,8 +979,10 @@ test "nobody can tell that a sponsor who lost its approval had bid" with scenari
       outsiders: [globex, writer, anonymous()],
       () => bid(acme, issue, "9", avoids: `["globex"]`),
     )
-    _ = bid(globex, issue, "3")
     expect set_approval(writer, "acme", false).status() == 200
+    _ = bid(globex, issue, "3")
+    expect globex.delete("{issue}/bid").status() == 204
+    _ = bid(globex, issue, "3")
     expect writer.get("/approvals").status() == 200
     expect prices(writer.post("{issue}/close", "")) == "globex 0.50"
     for outsider in [globex, writer, anonymous()] { _ = upload(outsider, issue, "[10]") }
@@ -1114,6 +1116,7 @@ test "the log shows who bid on an issue, but none of the terms" with scenarios {
   with_server(() => {
     (writer, joined) = (log_in("writer"), anonymous().post("/join", credentials("acme")))
     (issue, acme) = (open_issue(writer), as_user("acme").with_login(joined))
+    _ = set_approval(writer, "acme", true)
     since = checkpoint()
     for (budget, rival, status) in [
       ("8765.43", "secret-rival", 200),

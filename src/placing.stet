@@ -5,9 +5,9 @@ import server/private_rows { Private }
 import ./access
 import ./auction { Entry, Slot, slot_count, Winner }
 import ./bid { Bid }
-import ./fairness { is_from_the_top, is_saved }
+import ./fairness { counts_in, is_from_the_top, is_saved }
 import ./money { Price }
-import ./state { Award, Bids, bids_conflict, is_filled, is_in_order, Placement, RowKey, State }
+import ./state { Award, bids_conflict, is_filled, is_in_order, Placement, RowKey, State }
 import ./totals
 
 pub fn give_out_slots(edit state: State, id: Str, reserve: Price) {
@@ -23,7 +23,7 @@ pub fn give_out_slots(edit state: State, id: Str, reserve: Price) {
 fn run_auction(state: State, id: Str, reserve: Price) -> List<Award> {
   claim is_from_the_top(id, result)
   claim fairness.is_fair(state, id, reserve, result)
-  claim fills_slots(state.bids, id, result)
+  claim fills_slots(state, id, result)
   claim every award in result {
     state.bid(award.key) is some(bid) and award.placement.keeps_to(bid, reserve)
   }

@@ -1,10 +1,10 @@
 // The terms and lemmas that take the auction's claims as far as the rules on saved data.
 part of placing
 
-spec fn fills_slots(bids: Bids, id: Str, awards: [Award]) -> Bool {
+spec fn fills_slots(state: State, id: Str, awards: [Award]) -> Bool {
   awards.size == slot_count or every key: RowKey {
-    if key.0 == id and bids.has(key) {
-      any award in awards { bids_conflict(bids, award.key, key) }
+    if counts_in(state, id, key) {
+      any award in awards { bids_conflict(state.bids, award.key, key) }
     }
   }
 }
@@ -20,7 +20,7 @@ proof fn saved_slots_are_in_order(state: State, id: Str, awards: [Award]) {
 
 proof fn saved_slots_are_filled(state: State, id: Str, awards: [Award]) {
   require is_saved(state, id, awards), is_from_the_top(id, awards)
-  require fills_slots(state.bids, id, awards)
+  require fills_slots(state, id, awards)
   claim is_filled(state, id)
 
   if awards.size == slot_count { prove state.placement(awards[2].key)?.slot == slot_count }
@@ -34,10 +34,10 @@ spec fn stands_for(state: State, key: RowKey, entry: Entry) -> Bool {
 spec fn are_entries(state: State, id: Str, bids: [(RowKey, Bid)], entries: [Entry]) -> Bool {
   bids.size == entries.size
     and (every i in 0..bids.size {
-      bids[i].0.0 == id and stands_for(state, bids[i].0, entries[i])
+      counts_in(state, id, bids[i].0) and stands_for(state, bids[i].0, entries[i])
     })
     and every key: RowKey {
-      if key.0 == id and state.bids.has(key) {
+      if counts_in(state, id, key) {
         any i in 0..bids.size { bids[i].0 == key }
       }
     }
@@ -108,6 +108,7 @@ proof fn saving_keeps_it_fair(
   awards: List<Award>,
 ) {
   require identical(before.bids, after.bids), identical(before.invoices, after.invoices)
+  require identical(before.approved, after.approved)
   require after.issues.get(id)?.reserve == reserve, fairness.is_fair(before, id, reserve, awards)
   require is_saved(after, id, awards), is_from_the_top(id, awards)
   claim fairness.has_fair_lineup(after, id)

@@ -54,7 +54,9 @@ fn main() {
 
   competitors = List.filled_by(50, number => longest_name(100 + number))
   terms = json.encode(Terms { price: 10_000, budget: 100_000_000, competitors })
-  for sponsor in sponsors {
+  approval = web.Request { method: "PUT", body: :json(`{"approved":true}`) }
+  for number, sponsor in sponsors {
+    _ = writer.request("/sponsors/{longest_name(number)}/approval", approval)
     _ = sponsor.request("/issues/{id}/bid", web.Request { method: "PUT", body: :json(terms) })
   }
 
