@@ -553,6 +553,20 @@ test "a bid that races with the loss of approval never wins" with scenarios {
   })
 }
 
+test "the third winner pays enough to beat a competitor whom it outranked" with scenarios {
+  with_server(() => {
+    (writer, a, b, c, d) =
+      (log_in("writer"), sign_up("a"), sign_up("b"), sign_up("c"), sign_up("d"))
+    issue =
+      issue_with_bids(writer, [(a, "9", "[]"), (b, "8", "[]"), (c, "7", `["d"]`), (d, "6", "[]")])
+    expect prices(writer.post("{issue}/close", "")) == "a 8.00, b 7.00, c 6.00"
+
+    d_first =
+      issue_with_bids(writer, [(d, "6", "[]"), (a, "9", "[]"), (b, "8", "[]"), (c, "7", `["d"]`)])
+    expect prices(writer.post("{d_first}/close", "")) == "a 8.00, b 7.00, c 6.01"
+  })
+}
+
 // This runs many times, each with a different fault inside `simulate`, such as a crash, a power
 // loss or a full disk. A client that got no reply can't tell if its request was saved, so it tries
 // again.
