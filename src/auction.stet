@@ -132,17 +132,21 @@ pub spec fn won_or_lost_fairly(entry: Entry, winners: [Winner]) -> Bool {
 }
 
 // Whether a bid of this many cents keeps the winner in position `at` ahead of the winners below it
-// and of the losers. A loser that conflicts with a winner is excluded, and doesn't count.
+// and of the losers that weren't excluded.
 pub spec fn keeps_rank(entries: [Entry], winners: [Winner], at: Int, cents: Int) -> Bool {
   winner = winners.get(at) else return false
   (every below in at + 1..winners.size { not beats_at(winners[below].entry, winner.entry, cents) })
     and every loser in entries {
-      if fits_beside(loser, winners) { not beats_at(loser, winner.entry, cents) }
+      if was_outranked(loser, winners) { not beats_at(loser, winner.entry, cents) }
     }
 }
 
-pub spec fn fits_beside(entry: Entry, winners: [Winner]) -> Bool {
-  every winner in winners { may_share_issue(winner.entry, entry) }
+// The entry didn't win, and conflicts with no winner, unless that has the last slot.
+pub spec fn was_outranked(entry: Entry, winners: [Winner]) -> Bool {
+  every at, winner in winners {
+    winner.entry.bid.sponsor != entry.bid.sponsor
+      and (at == slot_count - 1 or may_share_issue(winner.entry, entry))
+  }
 }
 
 // The entries are in order of rank, and no two of them conflict.

@@ -71,7 +71,7 @@ test "a bid that's excluded sets no price, for its competitor or anyone above" {
   expect prices(entries) == "a 8.00, b 2.00, d 0.50"
 }
 
-test "a fourth bid that conflicts with any winner doesn't set the last price" {
+test "a fourth bid sets the last price, unless it conflicts with one of the top two" {
   rival: SponsorName = each("a", "b", "c")
   entries = [
     entry("a", 9),
@@ -80,7 +80,8 @@ test "a fourth bid that conflicts with any winner doesn't set the last price" {
     entry("d", 6, avoids: [rival]),
     entry("e", 1),
   ]
-  expect prices(entries) == "a 8.00, b 7.00, c 1.00"
+  last_price = if rival == "c" { "6.00" } else { "1.00" }
+  expect prices(entries) == "a 8.00, b 7.00, c {last_price}"
 }
 
 test "the largest prices and estimates don't overflow" {
@@ -107,11 +108,11 @@ fn entries_for(offers: Offers) -> List<Entry> {
   })
 }
 
-// Removes each bid that lost and conflicts with a winner.
+// Removes each bid that lost and conflicts with one of the top two winners.
 fn without_excluded(entries: [Entry], winners: [Winner]) -> List<Entry> {
   entries.filter(entry => {
     winners.any(winner => winner.entry == entry)
-      or not winners.any(winner => winner.entry.bid.conflicts_with(entry.bid))
+      or not winners.first_items(2).any(winner => winner.entry.bid.conflicts_with(entry.bid))
   })
 }
 
@@ -139,6 +140,14 @@ test "bidding the price keeps the slot, and a cent less loses it" (offers: Offer
       expect slot_at(eligible, winner, winner.price - 0.01) != slot
     }
   }
+}
+
+// This replays all of the bids, so it doesn't rest on any idea of which were excluded.
+test "the third price keeps that slot against every bid, and a cent less doesn't" (offers: Offers) {
+  entries = entries_for(offers)
+  third = run(entries, reserve).get(2) else return
+  expect slot_at(entries, third, third.price) == 2
+  if third.price > reserve { expect slot_at(entries, third, third.price - 0.01) is none }
 }
 
 // All that the writer is shown of the outcome.

@@ -76,19 +76,23 @@ pub spec fn has_least_prices(state: State, id: Str, reserve: Price, awards: [Awa
   }
 }
 
-// A loser that conflicts with a winner is excluded, and doesn't count.
+// So many cents keep a winner ahead of those below it, and of the losers that weren't excluded.
 pub spec fn keeps_rank(state: State, id: Str, awards: [Award], at: Int, cents: Int) -> Bool {
   winner = awards.get(at) else return false
   (every below in at + 1..awards.size { not beats_at(state, awards[below].key, winner.key, cents) })
     and every key: RowKey {
-      if counts_in(state, id, key) and fits_beside(state, key, awards) {
+      if counts_in(state, id, key) and was_outranked(state, key, awards) {
         not beats_at(state, key, winner.key, cents)
       }
     }
 }
 
-pub spec fn fits_beside(state: State, key: RowKey, awards: [Award]) -> Bool {
-  every award in awards { not bids_conflict(state.bids, award.key, key) }
+// The bid didn't win, and conflicts with no winner, unless that has the last slot.
+pub spec fn was_outranked(state: State, key: RowKey, awards: [Award]) -> Bool {
+  every at, award in awards {
+    state.bid(award.key)?.sponsor != state.bid(key)?.sponsor
+      and (at == slot_count - 1 or not bids_conflict(state.bids, award.key, key))
+  }
 }
 
 // Whether the rival's bid would rank above this one, had this one offered so many cents.

@@ -567,6 +567,23 @@ test "the third winner pays enough to beat a competitor whom it outranked" with 
   })
 }
 
+test "a competitor of one of the top two still sets no price" with scenarios {
+  with_server(() => {
+    (writer, a, b, c) = (log_in("writer"), sign_up("a"), sign_up("b"), sign_up("c"))
+    full = issue_with_bids(writer, [
+      (a, "9", `["d"]`),
+      (b, "8", "[]"),
+      (c, "7", "[]"),
+      (sign_up("d"), "6", "[]"),
+      (sign_up("e"), "5", `["c"]`),
+    ])
+    expect prices(writer.post("{full}/close", "")) == "a 8.00, b 7.00, c 5.00"
+
+    short = issue_with_bids(writer, [(a, "9", "[]"), (b, "8", `["c"]`), (c, "7", "[]")])
+    expect prices(writer.post("{short}/close", "")) == "a 8.00, b 0.50"
+  })
+}
+
 // This runs many times, each with a different fault inside `simulate`, such as a crash, a power
 // loss or a full disk. A client that got no reply can't tell if its request was saved, so it tries
 // again.
@@ -634,7 +651,8 @@ fn model_winners(bids: [ModelBid]) -> List<ModelBid> {
 fn model_price(bids: [ModelBid], slot: Int) -> Int {
   winners = model_winners(bids)
   eligible = bids.filter(
-    other => winners.has(other) or not winners.any(winner => model_clashes(winner, other))
+    other => winners.has(other)
+      or not winners.first_items(2).any(winner => model_clashes(winner, other))
   )
   for cents in 50..=winners[slot].cents {
     lowered = ModelBid { ..winners[slot], cents }

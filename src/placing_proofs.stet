@@ -96,7 +96,7 @@ proof fn prices_carry_over(
   }
 
   prove every i in 0..bids.size {
-    fairness.fits_beside(state, bids[i].0, awards) == auction.fits_beside(entries[i], winners)
+    fairness.was_outranked(state, bids[i].0, awards) == auction.was_outranked(entries[i], winners)
   }
 }
 
