@@ -3,14 +3,13 @@
 ## Open questions for the owner
 1. **Should an unapproved sponsor's bid still take up one of an issue's 5,000 places?** It does, though that can get a real bid refused. Freeing its place would show the writer who had bid on a full issue, against rule 5, and could overfill the issue when approval came back. So if strangers filled an issue before there were approvals, the writer has to take theirs away and open a new issue.
 2. **Should an unapproved sponsor's earlier clicks leave the newsletter's average?** They stay, by rule 6 and since its invoices stand. So its bid has no effect on an auction, but its earlier ads still count toward everyone's estimates.
-7. **Is the fourth-best bid "excluded by a conflict" if it only conflicts with the third?** It's taken to be, though it would have lost anyway. With bids of 9, 8, 7 and 6, the third winner pays 6.00, but if it names the fourth it pays the reserve, at which it would have lost its slot. The alternative is to count the fourth as outranked, and charge 6.00.
 8. **How should a leaked or forgotten password be dealt with?** Nobody can change or reset one, and a new `WRITER_PASSWORD` is ignored. Starting with a new `WRITER_NAME` adds a writer, but the old one keeps every right, including to revise invoices. The alternative is a route to change a password, and to disable the earlier writers when one is added.
 
 ## Rules that must always hold
 1. I never pay more for a click than I bid, or less than the reserve.
 2. I never pay more for an issue than my budget.
 3. I never appear in an issue beside a competitor, whichever of us named the other.
-4. The best bids get the best slots, and I pay the least that would have kept my rank. A bid that was excluded by a conflict never sets my price.
+4. The best bids get the best slots, and I pay the least that would have kept my rank, among the bids that count and weren't excluded. A bid that was excluded by a conflict never sets my price.
 5. Nobody else changes my bid, or learns more of it than "What stays secret" allows. Once the issue closes, its bids, slots and prices are final.
 6. I get one invoice for an issue, and its clicks count once toward the estimates.
 7. Only the writer changes who is approved. If I'm not approved, I can't bid, and if I'm not approved at closing, my bid wins nothing, excludes nobody and sets no price.
@@ -25,10 +24,10 @@ After that, others learn of my bid only through who won, what the winners pay, a
 | Part of my bid | Stays secret | Is given away |
 |-|-|-|
 | My price, if I won the top slot | From everyone, within these limits | It was enough to win that slot. It's also at most my budget, which the writer can find as below |
-| My price, if I came second or third, or was the runner-up (the best loser that wasn't excluded) | From all but the writer and the winner just above me | That winner's price is my price × my estimate ÷ its estimate, to within a cent. If it pays the reserve, that's only an upper limit. The writer sees the winners' estimates, and can work out anyone's, but isn't told the runner-up's name. It knows who was approved, though, and can narrow that down before closing |
+| My price, if I came second or third, or was the runner-up (the best loser whose bid counted, and conflicts with neither of the top two) | From all but the writer and the winner just above me. For the runner-up that's the third winner, even if one of us named the other | That winner's price is my price × my estimate ÷ its estimate, to within a cent. If it pays the reserve, that's only an upper limit. The writer sees the winners' estimates, and can work out anyone's, but isn't told the runner-up's name. It knows who was approved, though, and can narrow that down before closing |
 | My budget, if I won | From every other sponsor. From the writer too, as long as it covers the uploaded count | The writer sees how many of the clicks it covered, so a capped invoice shows it to within one click's price. The writer can always bring that about, by uploading a large count and then correcting it, which raises my invoice's `revision` |
 | My budget, if I lost | From everyone | |
-| The competitors that I named | From everyone, if they changed no winner and no price | Otherwise they can be guessed, as by a sponsor who loses with a high bid |
+| The competitors that I named | From everyone, if they changed no winner and no price, as when the third winner names the runner-up | Otherwise they can be guessed, as by a sponsor who loses with a high bid |
 | All of it, if I was unapproved, excluded or ranked below the runner-up | From everyone, even that I bid | |
 
 Only the writer and I are shown my invoice. Its count goes into the newsletter's average, though, so a sponsor who watches its own estimate can work out the total of the others' clicks.
@@ -45,8 +44,8 @@ Only the writer and I are shown my invoice. Its count goes into the newsletter's
 - A budget doesn't affect rank, even if it pays for only one click.
 - A tie goes to the earlier bid, so a later one pays enough to beat the tie. Replacing a bid makes it a new one.
 - If the writer repeats a write's `idempotency-key` header within a day, it gets the first reply. A sponsor's key is ignored, so a bid that's sent again replaces itself, and a second withdrawal gets 404.
-- Slots are filled from the best bid down. Of two competitors the lower is excluded, and an excluded bid excludes nobody. A slot with no eligible bid stays empty.
-- A loser that conflicts with any winner counts as excluded, even if it ranked below all three.
+- Slots are filled from the best bid down. A winner's competitors can't win, and a loser excludes nobody. A slot with no eligible bid stays empty.
+- A loser that conflicts with either of the top two winners counts as excluded, even if it ranked below all three. One that conflicts with the third winner and no other was outranked, so it can set the third's price.
 - Naming a competitor may lower a price, since an excluded bid sets none. A top bidder who names every other bidder appears alone, and pays the reserve.
 - A loser isn't told whether it was outranked or excluded.
 - Only whole clicks are billed, at the full price. Clicks past the budget are free, and still count toward the estimates.

@@ -61,7 +61,7 @@ Amounts are JSON numbers in whole hundredths, all in one currency. `/sponsors`, 
 - Only its sponsor changes a bid, and only before closing. A bid has its account's name and meets the reserve, a new or replaced one comes last in a tie, and an issue has at most 5,000.
 - Closing gives out the slots from the top, each once, and they're then final. A bid only loses to three better winners, or to a better winner that it conflicts with, so no slot that could be sold stays empty.
 - The winners are in order of price times expected clicks, and none of them named another.
-- A price is between the reserve and the bid. It's the least that keeps the winner ahead of the winners below it and of the losers who conflict with no winner, so an excluded bid never sets it.
+- A price is between the reserve and the bid. It's the least that keeps the winner ahead of the winners below it and of the losers who conflict with neither of the top two, so an excluded bid never sets it.
 - The estimates that a closing uses follow the formula in NOTES.md, with each saved invoice's clicks counted exactly once, at its slot's weight.
 - Only the writer makes or revises an invoice. An invoiced issue has one for each winner and nobody else. Each has its winner's slot and price, and bills as many of its clicks as the budget covers, and no more.
 

@@ -54,7 +54,7 @@ pub fn run(entries: [Entry], reserve: Price) -> List<Winner> {
 }
 
 // Returns the winners in order, and then the runner-up if there is one. Going down the ranking, it
-// passes over each bid that conflicts with one that it has already taken.
+// passes over each bid that's excluded by one that it has already taken.
 fn shortlist(entries: [Entry]) -> List<Entry> {
   claim result.size <= slot_count + 1
   claim every taken in result { entries.has(taken) }
@@ -73,10 +73,17 @@ fn shortlist(entries: [Entry]) -> List<Entry> {
     invariant every i in 0..at { is_accounted_for(ranking[i], taken) }
 
     if taken.size > slot_count { break }
-    if not taken.any(other => other.bid.conflicts_with(entry.bid)) { taken.push(entry) }
+    if not is_excluded(entry.bid, taken) { taken.push(entry) }
   }
 
   taken
+}
+
+// A competitor of the last slot's winner would have lost anyway, so that winner doesn't exclude it.
+// No sponsor is its own runner-up, though.
+fn is_excluded(bid: Bid, taken: [Entry]) -> Bool {
+  taken.first_items(slot_count - 1).any(other => other.bid.conflicts_with(bid))
+    or taken.any(other => other.bid.sponsor == bid.sponsor)
 }
 
 // Only the next bid on the shortlist sets a price, so one that was excluded never does.
@@ -143,26 +150,28 @@ pub spec fn keeps_rank(entries: [Entry], winners: [Winner], at: Int, cents: Int)
 
 // The entry didn't win, and conflicts with no winner, unless that has the last slot.
 pub spec fn was_outranked(entry: Entry, winners: [Winner]) -> Bool {
-  every at, winner in winners {
-    winner.entry.bid.sponsor != entry.bid.sponsor
-      and (at == slot_count - 1 or may_share_issue(winner.entry, entry))
-  }
+  every at, winner in winners { may_follow(at, winner.entry, entry) }
 }
 
-// The entries are in order of rank, and no two of them conflict.
+// Whether `lower` may come after the entry in position `at` of the shortlist.
+pub spec fn may_follow(at: Int, higher: Entry, lower: Entry) -> Bool {
+  higher.bid.sponsor != lower.bid.sponsor
+    and (at >= slot_count - 1 or may_share_issue(higher, lower))
+}
+
+// The entries are in order of rank, and only the last winner and the runner-up may be competitors.
 spec fn is_lineup(taken: [Entry]) -> Bool {
   every j in 0..taken.size {
     every i in 0..j {
-      may_share_issue(taken[i], taken[j]) and not beats(taken[j], taken[i])
+      may_follow(i, taken[i], taken[j]) and not beats(taken[j], taken[i])
     }
   }
 }
 
 // An entry is on the list, or conflicts with a better one that is, or ranks below a full list.
 spec fn is_accounted_for(entry: Entry, taken: [Entry]) -> Bool {
-  (any other in taken {
-    not may_share_issue(other, entry) and not beats(entry, other)
-  }) or (taken.size > slot_count and every other in taken { not beats(entry, other) })
+  (any at, other in taken { not may_follow(at, other, entry) and not beats(entry, other) })
+    or (taken.size > slot_count and every other in taken { not beats(entry, other) })
 }
 
 spec fn is_least_price(taken: [Entry], at: Int, reserve: Price, price: Price) -> Bool {

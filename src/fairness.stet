@@ -89,10 +89,12 @@ pub spec fn keeps_rank(state: State, id: Str, awards: [Award], at: Int, cents: I
 
 // The bid didn't win, and conflicts with no winner, unless that has the last slot.
 pub spec fn was_outranked(state: State, key: RowKey, awards: [Award]) -> Bool {
-  every at, award in awards {
-    state.bid(award.key)?.sponsor != state.bid(key)?.sponsor
-      and (at == slot_count - 1 or not bids_conflict(state.bids, award.key, key))
-  }
+  every at, award in awards { may_follow(state, at, award.key, key) }
+}
+
+pub spec fn may_follow(state: State, at: Int, winner_key: RowKey, key: RowKey) -> Bool {
+  state.bid(winner_key)?.sponsor != state.bid(key)?.sponsor
+    and (at >= slot_count - 1 or not bids_conflict(state.bids, winner_key, key))
 }
 
 // Whether the rival's bid would rank above this one, had this one offered so many cents.

@@ -1088,6 +1088,12 @@ test "nobody can tell that a winner named competitors who made no difference" wi
   expect_secret("second", Sealed { price: "4" }, Sealed { price: "4", avoids: `["last","absent"]` })
 }
 
+test "nobody can tell that the third winner or the runner-up named the other" with scenarios {
+  set_time_limit(5m)
+  (owner, price, avoids) = each(("third", "3", `["runner-up"]`), ("runner-up", "2", `["third"]`))
+  expect_secret(owner, Sealed { price }, Sealed { price, avoids })
+}
+
 test "only the writer and the winner just above can tell a bid that set a price" with scenarios {
   set_time_limit(5m)
   (owner, price, above) =

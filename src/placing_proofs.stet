@@ -61,6 +61,10 @@ proof fn pair_carries_over(
 
   claim bids_conflict(state.bids, key, other_key) != auction.may_share_issue(entry, other)
   claim fairness.beats(state, key, other_key) == auction.beats(entry, other)
+  claim every at: Int {
+    fairness.may_follow(state, at, key, other_key) == auction.may_follow(at, entry, other)
+  }
+
   claim every cents: Int {
     fairness.beats_at(state, key, other_key, cents) == auction.beats_at(entry, other, cents)
   }
@@ -112,6 +116,12 @@ proof fn saving_keeps_it_fair(
   require after.issues.get(id)?.reserve == reserve, fairness.is_fair(before, id, reserve, awards)
   require is_saved(after, id, awards), is_from_the_top(id, awards)
   claim fairness.has_fair_lineup(after, id)
+
+  // The same bids count, and the same ones were outranked.
+  prove every key: RowKey { counts_in(after, id, key) == counts_in(before, id, key) }
+  prove every key: RowKey {
+    fairness.was_outranked(after, key, awards) == fairness.was_outranked(before, key, awards)
+  }
 
   prove fairness.is_fair(after, id, reserve, awards)
 }
