@@ -83,6 +83,63 @@ test "a token stops working once its sponsor logs out" with scenarios {
   })
 }
 
+fn try_login(name: Str, password: Str) -> Reply {
+  anonymous().post("/login", json.object().put("name", name).put("password", password).finish())
+}
+
+fn passwords(old_password: Str, new_password: Str) -> Text {
+  json.object().put("old_password", old_password).put("new_password", new_password).finish()
+}
+
+test "a new password ends the old one, and every earlier token" with scenarios {
+  with_server(() => {
+    tokens = [sign_up("a"), log_in("a")]
+    wrong = tokens[0].post("/password", passwords("not the password", "a new password"))
+    expect wrong.status() == 403 and wrong.text_at("error") == "bad_password"
+    for weak in ["x", "", "password", "ab".repeat(2_049)] {
+      expect tokens[0].post("/password", passwords("a password", weak)).status() == 400
+    }
+
+    expect tokens[0].post("/password", `{"new_password":"a new password"}`).status() == 400
+    for token in tokens { expect token.get("/issues").status() == 200 }
+
+    changed = tokens[0].post("/password", passwords("a password", "a new password"))
+    expect changed.status() == 200
+    if each(false, true) {
+      power_loss()
+      start([])
+    }
+
+    for token in tokens { expect token.get("/issues").status() == 401 }
+    expect try_login("a", "a password").status() == 401
+    expect try_login("a", "a new password").status() == 200
+    expect bid(as_user("a").with_login(changed), open_issue(log_in("writer")), "9").status() == 200
+  })
+}
+
+fn start_with_writer(name: Str) {
+  start(["WRITER_NAME={name}", "WRITER_PASSWORD={name} password"])
+}
+
+test "a new writer replaces the old one for good" with scenarios {
+  with_server(() => {
+    (writer, a) = (log_in("writer"), sign_up("a"))
+    issue = open_issue(writer)
+    start_with_writer("editor")
+    editor = log_in("editor")
+    expect editor.post("{issue}/close", "").status() == 200
+    for next_name in ["writer", "a", "Writer", "", "editor"] {
+      expect upload(writer, issue, "[]").status() == 401
+      expect try_login("writer", "writer password").status() == 403
+      expect upload(a, issue, "[]").status() == 403
+      expect upload(editor, issue, "[]").status() == 200
+      expect editor.get("/sponsors").json_at("items") == `["a"]`
+      expect set_approval(editor, "writer", true).status() == 404
+      start_with_writer(next_name)
+    }
+  })
+}
+
 test "sponsors can look up each other's names" with scenarios {
   with_server(() => {
     (acme, _) = (sign_up("acme"), sign_up("globex"))
