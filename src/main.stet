@@ -52,6 +52,12 @@ claim never uses private_rows.read_as except [
 claim never uses access.unsealed_bids except [closing.close]
 claim never uses access.click_history except [closing.close, access.Sponsor.expected_clicks]
 
+// A reset would open a sponsor's sealed bids, and the rest could bring a replaced writer back.
+claim never uses members.set_password
+claim never uses members.enable
+claim never uses members.set_role
+claim never uses members.remove_account
+
 fn add_routes(edit router: http.Router<Text>) {
   accounts.add_routes(edit router)
   approvals.add_routes(edit router)

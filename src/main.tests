@@ -140,6 +140,87 @@ test "a new writer replaces the old one for good" with scenarios {
   })
 }
 
+// A plain model of who can get in, which remembers every password and token that there has been.
+type Person = writer | editor | deputy | acme
+
+type AccountStep =
+  | log_in(Person)
+  | change_password(Person, Bool)  // whether they know the old one
+  | start_as(Person, Bool)         // whether WRITER_PASSWORD is valid
+  | crash
+
+// Only the last password works, and only the tokens that were got with it.
+data ModelAccount { passwords: List<Text>, tokens: List<(TestClient, Text)> = [] }
+
+data Accounts { writer: Person, known: Map<Person, ModelAccount> }
+
+fn Accounts.password_of(self, person: Person) -> Text? {
+  if person != @writer and person is not :acme { return none }
+  try (try @known.get(person)).passwords.last()
+}
+
+fn Accounts.keep_token(edit self, person: Person, password: Str, reply: Reply) -> TestClient {
+  client = as_user(person.name).with_login(reply)
+  edit account = @known.get_or_insert(person, ModelAccount { passwords: [] })
+  account.passwords.push_unique(password)
+  account.tokens.push((client, password))
+  client
+}
+
+fn Accounts.log_in(edit self, person: Person, password: Str) -> TestClient {
+  @keep_token(person, password, try_login(person.name, password))
+}
+
+fn Accounts.take_step(edit self, step: AccountStep, unused_password: Str) {
+  match step {
+    :log_in(person) => _ = @log_in(person, @password_of(person) else return)
+    :change_password(person, knows_it) => {
+      password = @password_of(person) else return
+      sent = passwords(if knows_it { password } else { "a wrong guess" }, unused_password)
+      reply = @log_in(person, password).post("/password", sent)
+      expect reply.status() == if knows_it { 200 } else { 403 }
+      if knows_it { _ = @keep_token(person, unused_password, reply) }
+    }
+    :start_as(person, is_valid) => {
+      password = if is_valid { unused_password } else { "x" }
+      start(["WRITER_NAME={person.name}", "WRITER_PASSWORD={password}"])
+      if is_valid and not @known.has(person) {
+        @writer = person
+        _ = @log_in(person, password)
+      } else {
+        expect try_login(person.name, password).status() == 401
+      }
+    }
+    :crash => {
+      power_loss()
+      start([])
+    }
+  }
+}
+
+test "only current passwords, tokens and writers ever work" (steps: [AccountStep; 8])
+    with scenarios {
+  set_time_limit(5m)
+  with_server(() => {
+    _ = join("acme")
+    var model = Accounts { writer: :writer, known: Map() }
+    for person in [Person.writer, :acme] { _ = model.log_in(person, "{person.name} password") }
+    for at, step in steps { model.take_step(step, "the password of step {at}") }
+    for person, account in model.known {
+      current = model.password_of(person)
+      for (client, password) in account.tokens {
+        expect client.get("/issues").status() == if password == current { 200 } else { 401 }
+      }
+
+      for password in account.passwords {
+        refusal = if password == account.passwords.last() { 403 } else { 401 }
+        expect try_login(person.name, password).status()
+          == if password == current { 200 } else { refusal }
+      }
+    }
+  })
+}
+
 test "sponsors can look up each other's names" with scenarios {
   with_server(() => {
     (acme, _) = (sign_up("acme"), sign_up("globex"))
