@@ -3,7 +3,7 @@
 ## Open questions for the owner
 1. **Should an unapproved sponsor's bid still take up one of an issue's 5,000 places?** It does, though that can get a real bid refused. Freeing its place would show the writer who had bid on a full issue, against rule 5, and could overfill the issue when approval came back. So if strangers filled an issue before there were approvals, the writer has to take theirs away and open a new issue.
 2. **Should an unapproved sponsor's earlier clicks leave the newsletter's average?** They stay, by rule 6 and since its invoices stand. So its bid has no effect on an auction, but its earlier ads still count toward everyone's estimates.
-8. **How should a leaked or forgotten password be dealt with?** Nobody can change or reset one, and a new `WRITER_PASSWORD` is ignored. Starting with a new `WRITER_NAME` adds a writer, but the old one keeps every right, including to revise invoices. The alternative is a route to change a password, and to disable the earlier writers when one is added.
+3. **May someone choose a password that they've had before?** They may, since the ticket only refuses what `/join` would. So a replaced password does work again if whoever holds the current one chooses it again. Choosing the current one only ends the earlier tokens.
 
 ## Rules that must always hold
 1. I never pay more for a click than I bid, or less than the reserve.
@@ -13,6 +13,7 @@
 5. Nobody else changes my bid, or learns more of it than "What stays secret" allows. Once the issue closes, its bids, slots and prices are final.
 6. I get one invoice for an issue, and its clicks count once toward the estimates.
 7. Only the writer changes who is approved. If I'm not approved, I can't bid, and if I'm not approved at closing, my bid wins nothing, excludes nobody and sets no price.
+8. A replaced password or writer never works again, even after a restart, and nor do its tokens (but see question 3). Nobody can reset my password.
 
 ### What stays secret
 This is about what the service sends. Whoever runs the server can read every bid in its data files. Its log shows which account bid on which issue, and when, but none of the terms.
@@ -34,6 +35,7 @@ Only the writer and I are shown my invoice. Its count goes into the newsletter's
 
 ## Other rules
 - There's one newsletter. The writer's account can't bid, and sees the winners only after closing.
+- A replaced writer's tokens get 401, and its login gets 403 `shut_out`. Its name stays taken.
 - A sponsor's name has 1 to 40 lower-case letters, digits or hyphens. An account can't be renamed or deleted.
 - A sponsor who loses approval keeps its bids, and can read or withdraw them. It keeps its place in a tie if approval comes back before closing, and otherwise gets any loser's result. Closed issues and their invoices aren't affected.
 - An unapproved sponsor's well-formed bid gets `not_approved` ahead of any other refusal.

@@ -30,12 +30,21 @@ This sells one issue from another shell:
 
 Globex is excluded, so Hooli's bid sets Acme's price at 1.00, and Hooli pays the reserve. Acme's budget covers 100 of its 120 clicks, and the rest are free.
 
+## Leaked and lost passwords
+
+Anyone who still knows their password can change it with `POST /password`. **Nobody can reset a sponsor's password,** not even the writer, since that would open its sealed bids. A sponsor who is locked out has to join under a new name, and the writer should take the old account's approval away.
+
+**A writer who is locked out** restarts the server with a `WRITER_NAME` that no account has, and a valid `WRITER_PASSWORD`. That replaces the writer, and every earlier writer's logins and tokens are refused for good. If the password isn't one that `/join` would take, the server logs a warning and keeps the old writer, so check that you can log in.
+
+Starting with a name that's taken, or with none, changes no account, whatever `WRITER_PASSWORD` is. So if an earlier build left you with several writers, they all keep their rights until you start with a new name.
+
 ## Routes
 
 | Route | Who | What it does |
 |-|-|-|
 | `POST /join`, `POST /login` | anyone | Takes a `name` and a `password`, and returns a bearer `token`. Joining makes you a sponsor, who starts unapproved |
 | `POST /logout` | signed in | Ends the session |
+| `POST /password` | signed in | Takes `old_password` and `new_password`, ends all of your tokens, and returns a fresh `token`. A wrong old password gets 403 `bad_password` |
 | `GET /sponsors` | signed in | Lists the sponsors' names, for naming competitors |
 | `PUT /sponsors/:name/approval` | writer | Takes `approved`, which is true or false, and returns it with the `name`. A bid counts only if its sponsor is approved at closing |
 | `GET /approvals` | writer | Lists each sponsor's `name` and `approved`, in the order of `/sponsors` |

@@ -1,5 +1,5 @@
-// Signing up and logging in. Accounts can't be renamed or deleted, because invoices and other
-// sponsors' lists of competitors refer to them by name.
+// Signing up, logging in and changing a password. Accounts can't be renamed or deleted, because
+// invoices and other sponsors' lists of competitors refer to them by name.
 import json { Json }
 import server/account
 import server/http { Anyone, NoLimit, Request, Response, SignedIn }
@@ -17,6 +17,7 @@ pub fn add_routes(edit router: http.Router<Text>) {
   router.with(members.slow, group => {
     group.write("POST /join", join)
     group.write("POST /login", log_in)
+    group.write("POST /password", change_password)
   })
 }
 
@@ -36,6 +37,16 @@ fn log_in(_: Anyone<NoLimit>, request: Request) -> Response {
 
 fn log_out(caller: SignedIn<Text>, request: Request) -> Response {
   members.log_out(request, caller, database)
+}
+
+data PasswordChange is Json { old_password: account.Password, new_password: account.Password }
+
+// This ends all of the account's sessions, and adds a new one's token to the response.
+fn change_password(caller: SignedIn<Text>, request: Request, change: PasswordChange) -> Response {
+  PasswordChange { old_password, new_password } = change
+  members.new_password(request, caller, old_password, new_password, database, (_, member) => {
+    member.to_response()
+  })
 }
 
 // Sponsors need this to find the names that their competitors go by.

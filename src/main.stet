@@ -12,6 +12,8 @@
 //   issue and its sponsor, and `access.click_history` is proved to count each one once.
 // - Someone learns more of another's bid than NOTES.md allows. The claims below limit who opens
 //   one, privacy.stet proves that no GET's answer uses one, and two-world tests cover the rest.
+// - A replaced password or writer works again, or a password is reset. The claims below rule out
+//   the calls that would do it, and main.tests tries every password and token that there has been.
 // - A sponsor fills the store by repeating a request. Its writes save no idempotency key, and
 //   main.tests checks that none of them leaves a row behind.
 
@@ -57,6 +59,7 @@ claim never uses members.set_password
 claim never uses members.enable
 claim never uses members.set_role
 claim never uses members.remove_account
+claim never uses members.allowed_by_app except [disable_other_writers]
 
 fn add_routes(edit router: http.Router<Text>) {
   accounts.add_routes(edit router)
@@ -72,11 +75,28 @@ fn sign_in(request: http.SignInRequest) -> auth.SignIn<Text> {
   members.identify_caller(request, database.members())
 }
 
-// The first start has to add the writer, before a sponsor can sign up and take that name.
+// The first start has to add the writer, before a sponsor can sign up and take that name. A later
+// start with a new name replaces the writer, in one change, so that a crash can't leave both.
 fn add_writer() {
-  members.add_admin_from_env("WRITER_NAME", "WRITER_PASSWORD", database, role: writer_role)
+  members.add_admin_from_env_with(
+    "WRITER_NAME",
+    "WRITER_PASSWORD",
+    database,
+    role: writer_role,
+    (draft, writer) => { disable_other_writers(edit draft.tx, writer.id) },
+  )
+
   if database.members().list(limit: 1).items.is_empty() {
     fail settings.invalid("WRITER_NAME", "it has to be set the first time that the server starts")
+  }
+}
+
+// They keep their names and roles, so that nobody takes a name again or lists one as a sponsor.
+fn disable_other_writers(edit tx: saved_state.Tx, writer_id: Str) {
+  for member in tx.members.list().items {
+    if member.role >= writer_role and member.id != writer_id {
+      members.disable(edit tx, member.id, members.allowed_by_app(), database)
+    }
   }
 }
 

@@ -117,6 +117,27 @@ test "a new password ends the old one, and every earlier token" with scenarios {
   })
 }
 
+test "of two changes of password only one works, and a login that races with them ends"
+    with scenarios {
+  with_server(() => {
+    (tokens, wanted) = ([join("a"), log_in("a")], ["the owner's choice", "a thief's choice"])
+    replies = simulate(only: [], () => tasks.map_index(3, at => {
+      if at == 2 { return try_login("a", "a password") }
+      tokens[at].post("/password", passwords("a password", wanted[at]))
+    }))
+
+    expect replies[..2].count(reply => reply.status() == 200) == 1
+    for at, password in wanted {
+      expect try_login("a", password).status()
+        == if replies[at].status() == 200 { 200 } else { 401 }
+    }
+
+    if replies[2].status() == 200 {
+      expect as_user("a").with_login(replies[2]).get("/issues").status() == 401
+    }
+  })
+}
+
 fn start_with_writer(name: Str) {
   start(["WRITER_NAME={name}", "WRITER_PASSWORD={name} password"])
 }
@@ -137,6 +158,16 @@ test "a new writer replaces the old one for good" with scenarios {
       expect set_approval(editor, "writer", true).status() == 404
       start_with_writer(next_name)
     }
+  })
+}
+
+test "whatever fails as a writer is replaced, there's then exactly one" with scenarios {
+  set_time_limit(5m)
+  with_server(() => {
+    writer = log_in("writer")
+    simulate(() => start_with_writer("editor"))
+    is_replaced = try_login("editor", "editor password").status() == 200
+    expect writer.get("/approvals").status() == if is_replaced { 401 } else { 200 }
   })
 }
 
@@ -248,15 +279,16 @@ fn sponsor_pages(client: TestClient, limit: Int) -> Text {
 
 test "a writer takes up no room on a page of sponsors" with scenarios {
   with_server(() => {
-    writer = log_in("writer")
+    var writer = log_in("writer")
     expect sponsor_pages(writer, 1) == "[]"
 
-    // Starting with a new name adds a writer, so there's one first, one in the middle and one last.
+    // A replaced writer's account is kept, so there's one first, one in the middle and one last.
     for at, names in [["a", "b"], ["c", "d"]] {
       for name in names { _ = join(name) }
       kill()
       start(["WRITER_NAME=writer-{at}", "WRITER_PASSWORD=writer-{at} password"])
-      _ = open_issue(log_in("writer-{at}"))
+      writer = log_in("writer-{at}")
+      _ = open_issue(writer)
     }
 
     expect sponsor_pages(writer, 1) == `["a"] ["b"] ["c"] ["d"]`
@@ -1325,13 +1357,15 @@ const writer_routes: List<Text> = [
 // Anyone may sign up, so what an account stores mustn't grow with the requests that it sends.
 test "a sponsor's visit leaves no rows behind, whichever routes it writes to" with scenarios {
   with_server(() => {
-    (issue, _) = (open_issue(log_in("writer")), sign_up("acme"))
+    issue = open_issue(log_in("writer"))
+    _ = sign_up("acme").post("/logout", "")
     visit: List<(Text, Text, Int)> = [
       ("POST /join", credentials("acme"), 409),
       ("POST /login", credentials("acme"), 200),
       ("PUT /issues/:id/bid", `{"price":2,"budget":9,"competitors":[]}`, 200),
       ("PUT /issues/:id/bid", `{"price":2,"budget":1,"competitors":[]}`, 400),
       ("DELETE /issues/:id/bid", "", 204),
+      ("POST /password", passwords("acme password", "a new password"), 200),
       ("POST /logout", "", 204),
     ]
 
@@ -1348,7 +1382,7 @@ test "a sponsor's visit leaves no rows behind, whichever routes it writes to" wi
       path = (pattern else panic("a route has a path")).replace("/issues/:id", issue)
       reply = with_key(acme, "key-{at}").call(method, path, body)
       expect reply.status() == status
-      if path == "/login" { acme = as_user("acme").with_login(reply) }
+      if path is "/login" | "/password" { acme = as_user("acme").with_login(reply) }
     }
 
     expect stored_rows().size == rows
@@ -1357,7 +1391,10 @@ test "a sponsor's visit leaves no rows behind, whichever routes it writes to" wi
 
 // Creates one sponsor. The tests below find each route by themselves.
 fn set_up_customer(name: Str) -> Customer {
-  (sponsor, spare, writer) = (sign_up(name), log_in(name), log_in("writer"))
+  password = "{name} new password"
+  changed = sign_up(name).post("/password", passwords("{name} password", password))
+  sponsor = as_user(name).with_login(changed)
+  (spare, writer) = (as_user(name).with_login(try_login(name, password)), log_in("writer"))
   _ = bid(sponsor, open_issue(writer), "2", avoids: "[\"rival-of-{name}\"]")
   closed = open_issue(writer)
   _ = bid(sponsor, closed, "2")

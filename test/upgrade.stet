@@ -95,5 +95,16 @@ fn main() {
   stop(server)
   server = start("writer")
   check_equal(approvals(writer), "a false, b true, c true, d true, e false")
+
+  // Both of the earlier writers stay until there's a new one.
+  earlier = [client("/login", "founder"), writer]
+  stop(server)
+  server = start("editor@example.com")
+  for api in earlier {
+    :response(reply) = api.send("/approvals", web.Request {}) else panic("there was no reply")
+    check_equal("{reply.status}", "401")
+  }
+
+  _ = approvals(client("/login", "editor@example.com"))
   stop(server)
 }
