@@ -67,6 +67,7 @@ Amounts are JSON numbers in whole hundredths, all in one currency. `/sponsors`, 
 
 **Proved of the saved data,** for every route and job, including any that's added later (src/rules.stet):
 - An issue keeps its terms and never reopens. Only the writer opens one, or closes it early.
+- Only the writer changes who is approved, apart from the one change that upgrades older data. An unapproved sponsor can't place a bid. If it's unapproved at closing, its bid wins nothing, excludes nobody and sets no price, and the lines below on slots and prices leave that bid out.
 - Only its sponsor changes a bid, and only before closing. A bid has its account's name and meets the reserve, a new or replaced one comes last in a tie, and an issue has at most 5,000.
 - Closing gives out the slots from the top, each once, and they're then final. A bid only loses to three better winners, or to a better winner that it conflicts with, so no slot that could be sold stays empty.
 - The winners are in order of price times expected clicks, and none of them named another.
@@ -79,14 +80,16 @@ These are also checked on every change, which isn't saved if it fails. The excep
 **Also proved:**
 - The code that saves a bid, a closing or an upload refuses no valid one. A bid is saved with the terms that were sent, and each invoice gets the count that was sent for its slot.
 - An estimate is always in the range that the auction needs. Getting more clicks, or getting them in a lower slot, never lowers a sponsor's estimate.
-- The functions that answer a GET of issues, bids, estimates, results, lineups or invoices give the same reply or refusal whatever anyone else's saved bid is. For a sponsor, that also goes for another winner's saved slot, price and budget (src/privacy.stet).
+- The functions that answer a GET of issues, bids, estimates, results, lineups, invoices or approvals give the same reply or refusal whatever anyone else's saved bid is. For a sponsor, that also goes for another winner's saved slot, price and budget (src/privacy.stet).
 
 **Where the proofs stop.** They take the store library at its word. They're about each new change, and don't look over the data that's already there. They say nothing of a request that panics or runs out of time, which saves nothing. The auction, the charge and the estimate's formula are proved never to panic. The code around them does if it meets damaged rows, or if the clicks of all time add up to more than 9 × 10^15.
 
 **Only tested:**
-- Signing in, which gives a request its caller and role, and that the lineup and an issue's invoices are only for the writer.
+- Signing in, which gives a request its caller and role, and that the lineup, the approvals and an issue's invoices are only for the writer.
+- That an approval goes to the sponsor who was named, and that the upgrade approves the earlier sponsors.
+- That a replaced password or writer, and its tokens, stop working, even after a crash. The compiler does check that no code calls the library's functions to reset a password, change a role, or enable or remove an account.
 - Reading requests and sending replies, withdrawing a bid, and the pages of lists.
 - That an issue does close at its deadline, that nothing acknowledged is lost in a crash, and that a sponsor's repeated requests take no more room.
 - The rest of the secrecy: that a GET's handler adds nothing to the proved answer, the log, replies to writes, other sponsors' invoices, and what closing and invoicing copy out of a bid. Prices and capped invoices do give part of a bid away. NOTES.md says which part, and for each of its cases a test runs the server with two different bids and compares what the others are sent. Nothing checks how long a reply takes. Whoever runs the server can read its data files, which aren't encrypted.
 
-The tests compare the whole server with a plain model, over overlapping issues with replaced bids and late or corrected counts, and run it with races, crashes and disk faults. `PROGRAM=tmp/main PORT=8099 slow/full_issue.py` closes an issue of 5,000 bids after 3,650 earlier issues. That closing took under 0.1 s, and the server used about 120 MB.
+The tests compare the whole server with a plain model, over overlapping issues with replaced bids, changing approvals and late or corrected counts, and run it with races, crashes and disk faults. `PROGRAM=tmp/main PORT=8099 slow/full_issue.py` closes an issue of 5,000 bids after 3,650 earlier issues. That closing took under 0.1 s, and the server used about 120 MB.

@@ -23,6 +23,10 @@ test "an issue takes 5,000 bids, and then only replacements until one is withdra
   expect refusal(edit state, "s0", "spring") is none
   expect refusal(edit state, "late", "spring-2") is none
 
+  // Otherwise the writer could find out who had bid, by taking approvals away.
+  state.approved.remove("s0")
+  expect refusal(edit state, "late", "spring") == "too_many_bids"
+
   state.bids.remove(("spring", "s0"))
   expect refusal(edit state, "late", "spring") is none
   expect refusal(edit state, "s0", "spring") == "too_many_bids"

@@ -705,6 +705,16 @@ test "a bid keeps its place in a tie if approval comes back" with scenarios {
   })
 }
 
+test "a sponsor who loses approval keeps its invoice, and its clicks still count" with scenarios {
+  with_server(() => {
+    (writer, acme, globex) = (log_in("writer"), sign_up("acme"), sign_up("globex"))
+    _ = upload(writer, sold_issue(writer, acme, globex), "[100,220]")
+    expect set_approval(writer, "globex", false).status() == 200
+    expect column(globex.get("/invoices"), "items", "total") == "110.00"
+    expect acme.get("/estimate").json_at("expected_clicks") == "150.000"
+  })
+}
+
 test "a bid that races with the loss of approval never wins" with scenarios {
   with_server(() => {
     (writer, acme) = (log_in("writer"), sign_up("acme"))
