@@ -13,6 +13,12 @@ import ./totals
 pub fn give_out_slots(edit state: State, id: Str, reserve: Price) {
   proved require state.issues.get(id)?.reserve == reserve
 
+  claim fairness.has_fair_lineup(state, id)
+  claim is_filled(state, id)
+  claim every key: RowKey {
+    if key.0 == id and state.placements.has(key) { is_in_order(state, key) }
+  }
+
   awards = run_auction(state, id, reserve)
   save_awards(edit state, id, awards)
   proof saved_slots_are_in_order(state, id, awards)

@@ -123,5 +123,15 @@ proof fn saving_keeps_it_fair(
     fairness.was_outranked(after, key, awards) == fairness.was_outranked(before, key, awards)
   }
 
+  prove every key: RowKey {
+    every other: RowKey {
+      every cents: Int {
+        fairness.beats_at(after, key, other, cents) == fairness.beats_at(before, key, other, cents)
+      }
+    }
+  }
+
+  prove fairness.has_best_bids(after, id, awards)
+  prove fairness.has_least_prices(after, id, reserve, awards)
   prove fairness.is_fair(after, id, reserve, awards)
 }
