@@ -2,6 +2,7 @@
 """Fills one issue with the most bids that it takes, each as large as it can be, and closes it after
 a long history. PROGRAM is the built server, and PORT is a free port."""
 import http.client
+import itertools
 import json
 import os
 import subprocess
@@ -14,9 +15,12 @@ EARLIER_ISSUES = 3_650  # Ten years of a daily newsletter.
 PASSWORD = "a long password"
 PORT = int(os.environ["PORT"])
 
+# One address would run out of sign-ups, and of ports to connect from.
+SOURCES = itertools.cycle([f"127.0.0.{number}" for number in range(2, 202)])
 
-def call(method, path, body=None, token=None, expect=200, source="127.0.0.1"):
-    connection = http.client.HTTPConnection("127.0.0.1", PORT, 60, (source, 0))
+
+def call(method, path, body=None, token=None, expect=200):
+    connection = http.client.HTTPConnection("127.0.0.1", PORT, 60, (next(SOURCES), 0))
     headers = {"Content-Type": "application/json"}
     if token:
         headers["Authorization"] = f"Bearer {token}"
@@ -40,9 +44,8 @@ def name(number):
 
 
 def join(number):
-    # Sign-ups are limited for each address, so these come from many loopback addresses.
     login = {"name": name(number), "password": PASSWORD}
-    return call("POST", "/join", login, expect=201, source=f"127.0.0.{2 + number % 200}")["token"]
+    return call("POST", "/join", login, expect=201)["token"]
 
 
 def open_issue(writer):
