@@ -29,7 +29,7 @@ After that, others learn of my bid only through who won, what the winners pay, a
 | My budget, if I won | From every other sponsor. From the writer too, as long as it covers the uploaded count | The writer sees how many of the clicks it covered, so a capped invoice shows it to within one click's price. The writer can always bring that about, by uploading a large count and then correcting it, which raises my invoice's `revision` |
 | My budget, if I lost | From everyone | |
 | The competitors that I named | From everyone, if they changed no winner and no price, as when the third winner names the runner-up | Otherwise they can be guessed, as by a sponsor who loses with a high bid |
-| All of it, if I was unapproved, excluded or ranked below the runner-up | From everyone, even that I bid | |
+| All of it, if I was unapproved at closing, excluded or ranked below the runner-up | From everyone, even that I bid | |
 
 Only the writer and I are shown my invoice. Its count goes into the newsletter's average, though, so a sponsor who watches its own estimate can work out the total of the others' clicks.
 
