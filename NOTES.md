@@ -1,9 +1,7 @@
 # Notes
 
 ## Open questions for the owner
-1. **Should an unapproved sponsor's bid still take up one of an issue's 5,000 places?** It does, though that can get a real bid refused. Freeing its place would show the writer who had bid on a full issue, against rule 5, and could overfill the issue when approval came back. So if strangers filled an issue before there were approvals, the writer has to take theirs away and open a new issue.
-2. **Should an unapproved sponsor's earlier clicks leave the newsletter's average?** They stay, by rule 6 and since its invoices stand. So its bid has no effect on an auction, but its earlier ads still count toward everyone's estimates.
-3. **May someone choose a password that they've had before?** They may, since the ticket only refuses what `/join` would. So a replaced password does work again if whoever holds the current one chooses it again. Choosing the current one only ends the earlier tokens.
+1. **Should a count that's uploaded after an issue's deadline, but before it has closed, change what a campaign has available for it?** It does, as it already changes that issue's estimates. The ticket only rules out setting and pausing. The gap is usually a moment, as just after a restart.
 
 ## Rules that must always hold
 1. I never pay more for a click than I bid, or less than the reserve.
@@ -13,10 +11,13 @@
 5. Nobody else changes my bid, or learns more of it than "What stays secret" allows. Once the issue closes, its bids, slots and prices are final.
 6. I get one invoice for an issue, and its clicks count once toward the estimates.
 7. Only the writer changes who is approved. If I'm not approved, I can't bid, and if I'm not approved at closing, my bid wins nothing, excludes nobody and sets no price.
-8. A replaced password or writer never works again, even after a restart, and nor do its tokens (but see question 3). Nobody can reset my password.
+8. A replaced password or writer never works again, even after a restart, and nor do its tokens. The one exception is a password that whoever holds the current one chooses again. Nobody can reset my password.
+9. My campaign's invoices and holds never add up to more than its total budget, in whatever order issues are closed, invoiced and corrected.
+10. Only I set or pause my campaign, and the bids that it makes have my terms and every protection of a bid placed by hand.
+11. Setting or pausing my campaign from an issue's deadline on has no effect on that issue. Issues that are due close in order of deadline, then of opening, even after downtime.
 
 ### What stays secret
-This is about what the service sends. Whoever runs the server can read every bid in its data files. Its log shows which account bid on which issue, and when, but none of the terms.
+This is about what the service sends. Whoever runs the server can read every bid and campaign in its data files. Its log shows which account bid on which issue, or set or paused a campaign, and when, but none of the terms.
 
 Until an issue closes, nobody else can tell that I've bid, not even the writer. The one exception is that a sponsor who is refused by a full issue learns that it has 5,000 bids.
 
@@ -33,19 +34,24 @@ After that, others learn of my bid only through who won, what the winners pay, a
 
 Only the writer and I are shown my invoice. Its count goes into the newsletter's average, though, so a sponsor who watches its own estimate can work out the total of the others' clicks.
 
+No route shows anyone else my campaign, or that it exists, and the table goes for each bid that it makes. Over several issues, though, the writer can narrow down its terms from the reserves that it meets and from capped invoices. That includes its total budget, since a correction upward stops at what's available. The owner accepts that.
+
 ## Other rules
 - There's one newsletter. The writer's account can't bid, and sees the winners only after closing.
 - A replaced writer's tokens get 401, and its login gets 403 `shut_out`. Its name stays taken.
+- Someone may choose a password that they've had before. Choosing the current one only ends the earlier tokens.
 - A sponsor's name has 1 to 40 lower-case letters, digits or hyphens. An account can't be renamed or deleted.
 - A sponsor who loses approval keeps its bids, and can read or withdraw them. It keeps its place in a tie if approval comes back before closing, and otherwise gets any loser's result. Closed issues and their invoices aren't affected.
-- An unapproved sponsor's well-formed bid gets `not_approved` ahead of any other refusal.
+- An unapproved sponsor's bid still takes up one of an issue's 5,000 places, since freeing it would show the writer who had bid.
+- An unapproved sponsor's earlier clicks stay in the newsletter's average.
+- An unapproved sponsor's well-formed bid or campaign gets `not_approved` ahead of any other refusal.
 - A competitor is named by its account's name, which needn't be taken yet. So a misspelled name is accepted, and protects nobody.
 - An issue's title, reserve and deadline can't be changed. Bids are refused from the deadline on.
 - A bid is refused if its price is under the reserve, or its budget doesn't cover one click at that price.
-- A budget is for one issue, so two wins with a budget of 100 can cost 200.
+- A bid's budget is for one issue, so two wins with a budget of 100 can cost 200.
 - A budget doesn't affect rank, even if it pays for only one click.
 - A tie goes to the earlier bid, so a later one pays enough to beat the tie. Replacing a bid makes it a new one.
-- If the writer repeats a write's `idempotency-key` header within a day, it gets the first reply. A sponsor's key is ignored, so a bid that's sent again replaces itself, and a second withdrawal gets 404.
+- If the writer repeats a write's `idempotency-key` header within a day, it gets the first reply. A sponsor's key is ignored, so a bid or a campaign that's sent again replaces itself, and a second withdrawal gets 404.
 - Slots are filled from the best bid down. A winner's competitors can't win, and a loser excludes nobody. A slot with no eligible bid stays empty.
 - A loser that conflicts with either of the top two winners counts as excluded, even if it ranked below all three. One that conflicts with the third winner and no other was outranked, so it can set the third's price.
 - Naming a competitor may lower a price, since an excluded bid sets none. A top bidder who names every other bidder appears alone, and pays the reserve.
@@ -54,4 +60,16 @@ Only the writer and I are shown my invoice. Its count goes into the newsletter's
 - A winner gets an invoice even for no clicks. A corrected count replaces that invoice with its next `revision`, and changes later auctions but no earlier one.
 - Expected clicks are (the sponsor's clicks + the newsletter's average) ÷ (the weights of the slots that it had + 1), rounded up to a thousandth. The weights are 1, 0.6 and 0.4. The average is everyone's clicks ÷ everyone's weights, or 1 until an ad has been clicked. All counts uploaded before closing are used, however old.
 - A newcomer's estimate is that average, so any sponsor can learn it, and a sponsor with a poor record could start again under a new name.
-- A price is 0.01 to 10,000, a budget at most 100,000,000 and a count at most 100,000,000. A title has up to 200 characters, a bid names up to 50 competitors, and an issue takes up to 5,000 bids.
+- A price is 0.01 to 10,000, a budget or a total budget at most 100,000,000 and a count at most 100,000,000. A title has up to 200 characters, a bid names up to 50 competitors, and an issue takes up to 5,000 bids placed by hand. Campaigns don't count toward that.
+
+### Campaigns
+- A sponsor has at most one campaign, which can't be deleted. Setting it replaces its terms and ends any pause, and what's spent and held carries over.
+- Setting it is refused, in this order, with 403 `not_approved`, 400 `budget_too_small` if either budget is under the price, or 409 `already_committed` if the total budget is under spent plus held. Reading and pausing need no approval.
+- Whenever an issue closes, each campaign becomes its sponsor's bid on it, with the lesser of its budget and what's available. The sponsor sees that bid from then on, and later changes to the campaign leave it alone.
+- A campaign sits out if it's paused, its sponsor is unapproved, its price is under the reserve, or what's available is under its price. It then makes no bid, so the sponsor's bid and result get 404.
+- A bid placed by hand, unless withdrawn, takes the campaign's place for that issue, competitors included. It never counts toward the campaign's money.
+- In a tie, a campaign counts as placed when it was last set.
+- A win holds its bid's whole budget until the clicks are uploaded. The invoice's total is then spent, and the rest is available again. Losing holds nothing.
+- A correction to a higher count than the last bills as many whole clicks as fit both that bid's budget and the invoice's present total plus what's available. One to a lower count bills the lesser of the new count and the clicks already billed. Repeating a slot's count changes nothing, even if more is now available.
+- Pausing or losing approval doesn't affect wins already made, or their billing.
+- An issue that the writer closes early comes after any that are due.
