@@ -31,7 +31,7 @@ fn issue_taking_bids(state: State, id: Str, now: Moment) -> Issue {
 
 // The store would keep each idempotency key in memory for a day, so strangers could fill it by
 // sending their bids over and over. A bid needs no key, since a repeat only replaces it.
-fn without_key(caller: SignedIn<Text>) -> rules.Actor<Text> {
+pub fn without_key(caller: SignedIn<Text>) -> rules.Actor<Text> {
   rules.caller(caller).ignore_idempotency_key()
 }
 

@@ -30,6 +30,7 @@ import ./access
 import ./accounts
 import ./approvals
 import ./bids
+import ./campaigns
 import ./closing
 import ./invoices
 import ./issues
@@ -66,6 +67,7 @@ fn add_routes(edit router: http.Router<Text>) {
   approvals.add_routes(edit router)
   issues.add_routes(edit router)
   bids.add_routes(edit router)
+  campaigns.add_routes(edit router)
   closing.add_routes(edit router)
   invoices.add_routes(edit router)
   router.health("/healthz", () => true)

@@ -792,6 +792,74 @@ test "whatever fails, an acknowledged bid takes part and each winner gets one in
   })
 }
 
+// The terms are written price/budget/total budget.
+fn campaign_body(terms: Str, avoids: Str = "[]") -> Text {
+  [price, budget, total] = terms.split('/').list() else panic("a campaign has three amounts")
+  "\{\"price\":{price},\"budget\":{budget},\"competitors\":{avoids},\"total_budget\":{total}}"
+}
+
+fn set_campaign(sponsor: TestClient, terms: Str, avoids: Str = "[]") -> Reply {
+  sponsor.put("/campaign", campaign_body(terms, avoids))
+}
+
+fn pause(sponsor: TestClient) -> Reply { sponsor.post("/campaign/pause", "") }
+
+fn funds(sponsor: TestClient) -> Text {
+  fields(sponsor.get("/campaign"), "", "spent held available")
+}
+
+fn refusal(reply: Reply) -> Text { "{reply.status()} {reply.text_at("error")}" }
+
+test "a sponsor sets, pauses and resumes a campaign" with scenarios {
+  with_server(() => {
+    a = sign_up("a")
+    expect a.get("/campaign").status() == 404 and pause(a).status() == 404
+
+    set = set_campaign(a, "3/100/250", avoids: `["b"]`)
+    expect set.status() == 200 and set.body == a.get("/campaign").body
+    expect set.body
+      == `{"price":3.00,"budget":100.00,"competitors":["b"],"total_budget":250.00,`
+        + `"paused":false,"spent":0.00,"held":0.00,"available":250.00}`
+    for _ in 0..2 {
+      paused = pause(a)
+      expect paused.status() == 200 and paused.body == set.body.replace("false", "true")
+      expect a.get("/campaign").body == paused.body
+    }
+
+    expect fields(set_campaign(a, "4/80/50"), "", "price budget competitors total_budget paused")
+      == "4.00 80.00 [] 50.00 false"
+    expect funds(a) == "0.00 0.00 50.00"
+  })
+}
+
+test "a campaign that's refused changes nothing" with scenarios {
+  with_server(() => {
+    (writer, a) = (log_in("writer"), sign_up("a"))
+    expect set_campaign(a, "3/3/3").status() == 200
+    paused = pause(a)
+    for terms in ["3/2.99/250", "3/100/2.99"] {
+      expect refusal(set_campaign(a, terms)) == "400 budget_too_small"
+    }
+
+    for terms in ["3/100/0", "3/100/50.001", "3/100/100000000.01"] {
+      expect set_campaign(a, terms).status() == 400
+    }
+
+    expect a.put("/campaign", `{"price":3,"budget":100,"competitors":[]}`).status() == 400
+    expect a.put("/campaign", `{"price":3,"budget":100,"total_budget":250}`).status() == 400
+    for reply in [set_campaign(writer, "3/100/50"), pause(writer), writer.get("/campaign")] {
+      expect refusal(reply) == "403 not_sponsor"
+    }
+
+    _ = set_approval(writer, "a", false)
+    for terms in ["3/100/50", "3/2.99/250"] {
+      expect refusal(set_campaign(a, terms)) == "403 not_approved"
+    }
+
+    expect a.get("/campaign").body == paused.body
+  })
+}
+
 // A plain model of the whole service, which counts in cents and shares no code with it. Its ranges
 // are small, so that ties, conflicts and spent budgets are common.
 type Company = acme | globex | hooli | initech | umbrella | wonka
@@ -1368,13 +1436,17 @@ const writer_routes: List<Text> = [
 test "a sponsor's visit leaves no rows behind, whichever routes it writes to" with scenarios {
   with_server(() => {
     issue = open_issue(log_in("writer"))
-    _ = sign_up("acme").post("/logout", "")
+    first_visit = sign_up("acme")
+    _ = set_campaign(first_visit, "1/1/1")  // It has one row for good, which later ones replace.
+    _ = first_visit.post("/logout", "")
     visit: List<(Text, Text, Int)> = [
       ("POST /join", credentials("acme"), 409),
       ("POST /login", credentials("acme"), 200),
       ("PUT /issues/:id/bid", `{"price":2,"budget":9,"competitors":[]}`, 200),
       ("PUT /issues/:id/bid", `{"price":2,"budget":1,"competitors":[]}`, 400),
       ("DELETE /issues/:id/bid", "", 204),
+      ("PUT /campaign", campaign_body("3/100/250"), 200),
+      ("POST /campaign/pause", "", 200),
       ("POST /password", passwords("acme password", "a new password"), 200),
       ("POST /logout", "", 204),
     ]
@@ -1411,6 +1483,8 @@ fn set_up_customer(name: Str) -> Customer {
   _ = bid(sign_up("partner-of-{name}"), closed, "1")
   _ = writer.post("{closed}/close", "")
   _ = upload(writer, closed, "[7,3]")
+  _ = set_campaign(sponsor, "3/100/250", avoids: "[\"rival-of-{name}\"]")
+  _ = pause(sponsor)
   Customer {
     people: [sponsor],
     leavers: [(spare, spare.new_request("POST", "/logout", ""))],

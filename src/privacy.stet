@@ -1,6 +1,7 @@
-// Proves that no function that answers a GET depends on another sponsor's saved bid or slot.
-// Nothing calls this code, and it doesn't see the handlers around those functions. They're tested
-// in main.tests. So is what closing and invoicing copy out of a bid, there and in auction.tests.
+// Proves that no function that answers a GET depends on another sponsor's saved bid, slot or
+// campaign. Nothing calls this code, and it doesn't see the handlers around those functions.
+// They're tested in main.tests. So is what closing and invoicing copy out of a bid, there and in
+// auction.tests.
 import error
 import server/http { SignedIn, Staff }
 import server/members { Member }
@@ -8,6 +9,8 @@ import server/private_rows { Private }
 import ./approvals
 import ./bid { Bid }
 import ./bids
+import ./campaign { Campaign }
+import ./campaigns
 import ./closing
 import ./invoices
 import ./issues
@@ -20,6 +23,7 @@ pub type Get =
   | issue(Text)
   | own_terms(Text)
   | own_estimate
+  | own_campaign
   | own_result(Text)
   | own_invoices(Wanted)
   | lineup(Staff<Text>, Text)
@@ -31,6 +35,7 @@ type Reply =
   | issue(issues.IssueResponse)
   | own_terms(bids.Terms)
   | own_estimate(bids.Estimate)
+  | own_campaign(campaigns.CampaignResponse)
   | own_result(closing.Outcome)
   | own_invoices(Listing<invoices.InvoiceResponse>)
   | lineup(closing.Lineup)
@@ -44,6 +49,7 @@ fn reply_to(caller: SignedIn<Text>, state: State, get: Get) -> Reply {
     :issue(id) => :issue(issues.find(state, id))
     :own_terms(id) => :own_terms(bids.own_terms(caller, state, id))
     :own_estimate => :own_estimate(bids.own_estimate(caller, state))
+    :own_campaign => :own_campaign(campaigns.own_campaign(caller, state))
     :own_result(id) => :own_result(closing.own_result(caller, state, id))
     :own_invoices(wanted) => :own_invoices(invoices.own_invoices(caller, state, wanted))
     :lineup(writer, id) => :lineup(closing.lineup(writer, state, id))
@@ -68,6 +74,23 @@ pub fn bid_changes_no_reply(
   if key.1 == caller.id { return proof_only(true) }
   before = reply_to(caller, state, get)
   if other is some(bid) { state.bids.put(key, Private(key.1, bid)) } else { state.bids.remove(key) }
+  after = reply_to(caller, state, get)
+  proof_only(identical(before, after))
+}
+
+// The same goes for a campaign, with its terms and its money.
+pub fn campaign_changes_no_reply(
+  edit state: State,
+  caller: SignedIn<Text>,
+  get: Get,
+  sponsor_id: Text,
+  other: Campaign,
+) -> ProofOnly<Bool> fails nothing {
+  claim result
+
+  if sponsor_id == caller.id { return proof_only(true) }
+  before = reply_to(caller, state, get)
+  state.campaigns.put(sponsor_id, Private(sponsor_id, other))
   after = reply_to(caller, state, get)
   proof_only(identical(before, after))
 }

@@ -15,6 +15,7 @@ pub State is saved_state.Stored {
       bids_placed: _,
       approved: _,
       has_approvals: _,
+      campaigns: _,
     } = after
 
     kept_approvals = tx.keeps_rule(
@@ -100,6 +101,12 @@ pub State is saved_state.Stored {
       invoices_are_complete(before, after),
     )
     proved require kept_all_invoiced
+
+    kept_campaign_owner = tx.keeps_rule(
+      "only its sponsor sets or pauses a campaign",
+      campaigns_are_set_by_sponsor(before, after, tx),
+    )
+    proved require kept_campaign_owner
 
     // These two are only proved. The `if` leaves out rules.tests, which has no accounts.
     if not tx.skips_proof {
@@ -292,5 +299,24 @@ fn invoices_are_complete(before: State, after: State) -> Bool {
 
   has_every_invoice and after.invoices.all_changes(before.invoices, ((issue_id, _), _, _) => {
     after.issues.get(issue_id)?.stage == :invoiced
+  })
+}
+
+fn has_same_terms(was: Campaign, campaign: Campaign) -> Bool {
+  campaign.bid == was.bid and campaign.total_budget == was.total_budget
+}
+
+fn campaigns_are_set_by_sponsor(before: State, after: State, tx: Tx) -> Bool {
+  after.campaigns.all_changes(before.campaigns, (sponsor_id, old_row, new_row) => {
+    campaign = owned_by(sponsor_id, new_row) else return false
+    if owned_by(sponsor_id, old_row) is some(was) and has_same_terms(was, campaign) {
+      if campaign.paused == was.paused { return true }
+      if campaign.paused { return sponsor_id == tx.user_id }
+    }
+
+    // Setting it takes approval, and puts it last in a tie.
+    sponsor_id == tx.user_id
+      and after.approved.has(sponsor_id)
+      and before.bids_placed < campaign.bid.sequence <= after.bids_placed
   })
 }

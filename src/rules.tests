@@ -301,3 +301,48 @@ test "an issue's winners are all invoiced together" {
 
   expect is_saved == (stage is :invoiced)
 }
+
+const acme_campaign = Campaign {
+  bid: acme_bid,
+  total_budget: 250,
+  paused: false,
+  spent: 0,
+  held: 0,
+}
+
+fn put_campaign(edit state: State, campaign: Campaign) {
+  state.bids_placed = campaign.bid.sequence
+  state.campaigns.put("acme", Private("acme", campaign))
+}
+
+fn with_campaign(campaign: Campaign) -> State {
+  var state = with_open_issue()
+  put_campaign(edit state, campaign)
+  state
+}
+
+fn may_save(before: State, member: Str, campaign: Campaign, now: Moment = early) -> Bool {
+  is_allowed(before, member, now, state => put_campaign(edit state, campaign))
+}
+
+const paused_campaign = Campaign { ..acme_campaign, paused: true }
+const reset_campaign = Campaign { ..acme_campaign, bid: Bid { ..acme_bid, sequence: 2 } }
+
+test "only its sponsor sets or pauses a campaign, and nobody removes it" {
+  (member, running) = (each("acme", "globex", "writer", ""), with_campaign(acme_campaign))
+  is_its_sponsor = member == "acme"
+  expect may_save(with_open_issue(), member, acme_campaign) == is_its_sponsor
+  expect may_save(running, member, reset_campaign) == is_its_sponsor
+  expect may_save(running, member, paused_campaign) == is_its_sponsor
+  expect not is_allowed(running, member, early, state => state.campaigns.remove("acme"))
+}
+
+test "setting a campaign takes approval and a new place in a tie, and pausing takes neither" {
+  var running = with_campaign(acme_campaign)
+  expect not may_save(running, "acme", Campaign { ..acme_campaign, total_budget: 251 })
+  expect not may_save(with_campaign(paused_campaign), "acme", acme_campaign)
+
+  running.approved.remove("acme")
+  expect not may_save(running, "acme", reset_campaign)
+  expect may_save(running, "acme", paused_campaign)
+}

@@ -7,6 +7,7 @@ import server/store
 import ./auction { ExpectedClicks, Slot, slot_count }
 import ./bid { Bid, SponsorName }
 import ./billing { Clicks }
+import ./campaign { Campaign }
 import ./fairness
 import ./money { Budget, Money, Price }
 
@@ -76,13 +77,16 @@ pub type State {
   pub placements: store.Table<(Text, Text), Private<Placement>> = store.Table(),
   pub invoices: store.Table<(Text, Text), Private<Invoice>, store.InMemory, InvoiceIndexes> =
     store.Table(),
-  pub bids_placed: Int = 0,  // the latest bid's sequence
+  pub bids_placed: Int = 0,  // the sequence of the latest bid or campaign
 
   // The ids of the sponsors who may bid, and whose bids count at closing.
   pub approved: store.Table<Text, ()> = store.Table(),
 
   // This is false in data from before there were approvals, until its sponsors have been given one.
   pub has_approvals: Bool = false,
+
+  // A campaign's key is just its sponsor's id.
+  pub campaigns: store.Table<Text, Private<Campaign>> = store.Table(),
 }
 
 pub State is store.Tables
@@ -97,3 +101,7 @@ pub spec fn State.placement(self, key: RowKey) -> Placement? {
 }
 
 pub spec fn State.invoice(self, key: RowKey) -> Invoice? { owned_by(key.1, @invoices.row(key)) }
+
+pub spec fn State.campaign(self, sponsor_id: Text) -> Campaign? {
+  owned_by(sponsor_id, @campaigns.row(sponsor_id))
+}

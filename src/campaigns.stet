@@ -1,0 +1,92 @@
+// The routes for a sponsor's own campaign.
+import error
+import json { Json }
+import server/http { Request, Response, SignedIn }
+import server/private_rows { Private }
+import server/saved_state { Tx }
+import server/verbs { Verbs }
+import ./access
+import ./bid { Bid, Competitors }
+import ./bids { without_key }
+import ./campaign { Campaign }
+import ./money { Budget, Money, Price }
+import ./state { database, State }
+
+pub fn add_routes(edit router: http.Router<Text>) {
+  router.write("PUT /campaign", set)
+  router.write("POST /campaign/pause", pause)
+  router.read("GET /campaign", show)
+}
+
+data Terms is Json { price: Price, budget: Budget, competitors: Competitors, total_budget: Budget }
+
+pub data CampaignResponse is Json {
+  price: Price,
+  budget: Budget,
+  competitors: Competitors,
+  total_budget: Budget,
+  paused: Bool,
+  spent: Money,
+  held: Money,
+  available: Money,
+}
+
+fn response_for(campaign: Campaign) -> CampaignResponse {
+  Campaign { bid, total_budget, paused, spent, held } = campaign
+  Bid { price, budget, competitors, .. } = bid
+  available = campaign.available()
+  CampaignResponse { price, budget, competitors, total_budget, paused, spent, held, available }
+}
+
+fn set(caller: SignedIn<Text>, request: Request, terms: Terms) -> Response {
+  database.write(request, without_key(caller), (state, tx) => {
+    member = tx.members.get(tx.user_id) else panic("whoever is signed in is a member")
+    http.json_of(200, response_for(save_terms(edit state, tx, member.name, terms)))
+  })
+}
+
+// Sets the campaign of the sponsor whom the change is for, and whose name this is.
+fn save_terms(edit state: State, tx: Tx, name: Str, terms: Terms) -> Campaign {
+  sponsor = access.sponsor_in(tx)
+  sponsor.refuse_if_unapproved(state)
+  Terms { price, budget, competitors, total_budget } = terms
+  if budget < price or total_budget < price {
+    fail error.bad_request("each budget has to cover one click", code: "budget_too_small")
+  }
+
+  previous = sponsor.read(state.campaigns.get(sponsor.id()))
+  spent: Money = previous?.spent else 0
+  held: Money = previous?.held else 0
+  if total_budget < spent + held {
+    fail error.conflict("more than that is already spent or held", code: "already_committed")
+  }
+
+  state.bids_placed += 1
+  bid = Bid { sponsor: name, price, budget, competitors, sequence: state.bids_placed }
+  campaign = Campaign { bid, total_budget, paused: false, spent, held }
+  state.campaigns.put(sponsor.id(), Private(sponsor.id(), campaign))
+  campaign
+}
+
+fn pause(caller: SignedIn<Text>, request: Request) -> Response {
+  database.write(request, without_key(caller), (state, tx) => {
+    http.json_of(200, response_for(save_pause(edit state, tx)))
+  })
+}
+
+fn save_pause(edit state: State, tx: Tx) -> Campaign {
+  sponsor = access.sponsor_in(tx)
+  var campaign = error.found(sponsor.read(state.campaigns.get(sponsor.id())))
+  campaign.paused = true
+  state.campaigns.put(sponsor.id(), Private(sponsor.id(), campaign))
+  campaign
+}
+
+fn show(caller: SignedIn<Text>, request: Request) -> CampaignResponse {
+  database.read(request, state => own_campaign(caller, state))
+}
+
+pub fn own_campaign(caller: SignedIn<Text>, state: State) -> CampaignResponse {
+  sponsor = access.sponsor_for(caller)
+  response_for(error.found(sponsor.read(state.campaigns.get(sponsor.id()))))
+}
