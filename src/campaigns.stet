@@ -9,6 +9,7 @@ import ./access
 import ./bid { Bid, Competitors }
 import ./bids { without_key }
 import ./campaign { Campaign }
+import ./closing { closing_due_issues, refuse_if_due }
 import ./money { Budget, Money, Price }
 import ./state { database, State }
 
@@ -39,10 +40,11 @@ fn response_for(campaign: Campaign) -> CampaignResponse {
 }
 
 fn set(caller: SignedIn<Text>, request: Request, terms: Terms) -> Response {
-  database.write(request, without_key(caller), (state, tx) => {
+  closing_due_issues(() => database.write(request, without_key(caller), (state, tx) => {
+    refuse_if_due(state, edit tx)
     member = tx.members.get(tx.user_id) else panic("whoever is signed in is a member")
     http.json_of(200, response_for(save_terms(edit state, tx, member.name, terms)))
-  })
+  }))
 }
 
 // Sets the campaign of the sponsor whom the change is for, and whose name this is.
@@ -69,9 +71,10 @@ fn save_terms(edit state: State, tx: Tx, name: Str, terms: Terms) -> Campaign {
 }
 
 fn pause(caller: SignedIn<Text>, request: Request) -> Response {
-  database.write(request, without_key(caller), (state, tx) => {
+  closing_due_issues(() => database.write(request, without_key(caller), (state, tx) => {
+    refuse_if_due(state, edit tx)
     http.json_of(200, response_for(save_pause(edit state, tx)))
-  })
+  }))
 }
 
 fn save_pause(edit state: State, tx: Tx) -> Campaign {

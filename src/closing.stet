@@ -3,6 +3,7 @@ import error
 import json { Json }
 import server/http { Request, Response, SignedIn, Staff }
 import server/jobs
+import server/rules
 import server/saved_state { Tx }
 import server/verbs { Verbs }
 import ./access
@@ -30,10 +31,35 @@ pub fn close(edit state: State, id: Str) {
   placing.give_out_slots(edit state, id, issue.reserve)
 }
 
+// The job may come to issues out of order, as when a step has failed. It tries a refused one again.
 fn close_at_deadline(edit state: State, edit tx: Tx, id: Str) {
   require state.issues.get(id) is some(issue) and issue.closes_at <= tx.now
 
+  refuse_if_due(state, edit tx, unless_first: id)
   close(edit state, id)
+}
+
+// Refuses a change that has to wait until the issues that are due have closed.
+pub fn refuse_if_due(state: State, edit tx: Tx, unless_first: Str? = none) {
+  if state.first_due(tx.now) is some(first) and unless_first != first {
+    tx.rollback()  // so that the request may write again
+    fail error.conflict("another issue has to close first", code: "issue_due")
+  }
+}
+
+// Closes an issue each time that `refuse_if_due` refuses the write, and tries again. Each gets a
+// change of its own, since a backlog could be too much for one.
+pub fn closing_due_issues(write: fn() -> Response fails error.Error) -> Response {
+  loop {
+    return write() catch refusal {
+      if refusal.code != "issue_due" { fail refusal }
+      database.change(rules.no_caller(), (state, tx) => {
+        if state.first_due(tx.now) is some(id) { close(edit state, id) }
+      })
+
+      continue
+    }
+  }
 }
 
 // The budget is left out, since it's part of the sealed bid.
@@ -65,10 +91,11 @@ pub fn refuse_if_open(state: State, id: Str) {
 }
 
 fn close_now(writer: Staff<Text>, request: Request, id: Str) -> Response {
-  database.write(request, writer, (state, _) => {
+  closing_due_issues(() => database.write(request, writer, (state, tx) => {
+    refuse_if_due(state, edit tx, unless_first: id)
     close(edit state, id)
     http.json_of(200, lineup(writer, state, id))
-  })
+  }))
 }
 
 fn show_lineup(writer: Staff<Text>, request: Request, id: Str) -> Lineup {

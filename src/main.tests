@@ -860,6 +860,32 @@ test "a campaign that's refused changes nothing" with scenarios {
   })
 }
 
+fn issue_closing_at(writer: TestClient, closes_at: Moment, reserve: Str = "0.50") -> Text {
+  "/issues/{writer.post("/issues", issue_body(reserve, closes_at)).text_at("id")}"
+}
+
+// Moving the clock doesn't wake the job, so the issues are due but still open.
+test "the issues that are due close before a campaign changes, or another issue closes"
+    with scenarios {
+  with_server(() => {
+    (writer, a) = (log_in("writer"), sign_up("a"))
+    (due, later) =
+      ([open_issue(writer), open_issue(writer)], issue_closing_at(writer, Clock.now() + day * 2))
+    _ = set_campaign(a, "3/100/250")
+    move_clock(day)
+    for issue in due { expect a.get(issue).text_at("stage") == "open" }
+
+    reply = match each(0..3) {
+      0 => set_campaign(a, "4/100/250")
+      1 => pause(a)
+      else => with_key(writer, "close").post("{later}/close", "")
+    }
+
+    expect reply.status() == 200
+    for issue in due { expect a.get(issue).text_at("stage") == "closed" }
+  })
+}
+
 // A plain model of the whole service, which counts in cents and shares no code with it. Its ranges
 // are small, so that ties, conflicts and spent budgets are common.
 type Company = acme | globex | hooli | initech | umbrella | wonka

@@ -30,6 +30,12 @@ pub State is saved_state.Stored {
     )
     proved require kept_issue_terms
 
+    kept_closing_order = tx.keeps_rule(
+      "issues that are due close first, in order",
+      issues_close_in_order(before, after, tx),
+    )
+    proved require kept_closing_order
+
     kept_bid_owner = tx.keeps_rule(
       "only its sponsor changes a bid, and only before closing",
       bids_change_in_time(before, after, tx),
@@ -103,7 +109,7 @@ pub State is saved_state.Stored {
     proved require kept_all_invoiced
 
     kept_campaign_owner = tx.keeps_rule(
-      "only its sponsor sets or pauses a campaign",
+      "only its sponsor sets or pauses a campaign, and not while an issue is due",
       campaigns_are_set_by_sponsor(before, after, tx),
     )
     proved require kept_campaign_owner
@@ -161,6 +167,14 @@ fn issues_move_forward(before: State, after: State, tx: Tx) -> Bool {
       (:closed, :invoiced) => is_writer
       (old_stage, new_stage) => old_stage == new_stage
     }
+  })
+}
+
+fn issues_close_in_order(before: State, after: State, tx: Tx) -> Bool {
+  after.issues.all_changes(before.issues, (id, old_issue, _) => {
+    if old_issue?.stage != :open { return true }
+    first = before.first_due(tx.now) else return true
+    first == id
   })
 }
 
@@ -306,16 +320,20 @@ fn has_same_terms(was: Campaign, campaign: Campaign) -> Bool {
   campaign.bid == was.bid and campaign.total_budget == was.total_budget
 }
 
+fn may_change_campaign(before: State, tx: Tx, sponsor_id: Str) -> Bool {
+  sponsor_id == tx.user_id and before.first_due(tx.now) is none
+}
+
 fn campaigns_are_set_by_sponsor(before: State, after: State, tx: Tx) -> Bool {
   after.campaigns.all_changes(before.campaigns, (sponsor_id, old_row, new_row) => {
     campaign = owned_by(sponsor_id, new_row) else return false
     if owned_by(sponsor_id, old_row) is some(was) and has_same_terms(was, campaign) {
       if campaign.paused == was.paused { return true }
-      if campaign.paused { return sponsor_id == tx.user_id }
+      if campaign.paused { return may_change_campaign(before, tx, sponsor_id) }
     }
 
     // Setting it takes approval, and puts it last in a tie.
-    sponsor_id == tx.user_id
+    may_change_campaign(before, tx, sponsor_id)
       and after.approved.has(sponsor_id)
       and before.bids_placed < campaign.bid.sequence <= after.bids_placed
   })

@@ -346,3 +346,26 @@ test "setting a campaign takes approval and a new place in a tie, and pausing ta
   expect not may_save(running, "acme", reset_campaign)
   expect may_save(running, "acme", paused_campaign)
 }
+
+test "a campaign isn't set or paused while an issue is due" {
+  var running = with_campaign(acme_campaign)
+  changed = each(reset_campaign, paused_campaign)
+  expect not may_save(running, "acme", changed, now: deadline)
+
+  close_with(edit running, [])
+  expect may_save(running, "acme", changed, now: deadline)
+}
+
+test "issues that are due close first, in order" {
+  (other, closes_at, now, may_close) = each(
+    ("summer", early, deadline, false),
+    ("summer", early, early, false),
+    ("summer", early, early - 1ms, true),
+    ("summer", deadline, deadline, true),
+    ("autumn", deadline, deadline, false),
+    ("autumn", deadline + 1us, deadline + 1h, true),
+  )
+  var before = with_open_issue()
+  before.issues.insert(other, Issue { ..spring, closes_at })
+  expect is_allowed(before, "writer", now, state => close_with(edit state, [])) == may_close
+}

@@ -93,6 +93,27 @@ pub State is store.Tables
 
 pub const database = saved_state.Database<State>.new()
 
+// The id of the next issue to close, among the open ones whose deadlines have passed. Ids sort in
+// order of opening.
+pub fn State.first_due(self, now: Moment) -> Text? {
+  claim if result is some(id) { @due_since(id, now) is not none }
+  claim every other: Text {
+    if @due_since(other, now) is some(later) {
+      result is some(id)
+        and @due_since(id, now) is some(first)
+        and (first < later or (first == later and id <= other))
+    }
+  }
+
+  due = @issues.all_by(it => it.closes.index).through(now).keys()
+  try due.first()
+}
+
+spec fn State.due_since(self, id: Text, now: Moment) -> Moment? {
+  issue = try @issues.row(id)
+  if issue.stage is :open and issue.closes_at <= now { issue.closes_at } else { none }
+}
+
 // Claims read private rows through these. Each is none unless the key's sponsor has such a row.
 pub spec fn State.bid(self, key: RowKey) -> Bid? { owned_by(key.1, @bids.row(key)) }
 
