@@ -5,6 +5,7 @@ import server/private_rows { Private, Reader }
 import server/saved_state { Tx }
 import ./auction { ExpectedClicks }
 import ./bid { Bid }
+import ./campaign { Campaign }
 import ./estimates { History }
 import ./fairness { counts_in }
 import ./state { Invoice, Placement, RowKey, State, writer_role }
@@ -67,6 +68,11 @@ pub fn unsealed_bids(state: State, issue_id: Str) -> List<(RowKey, Bid)> {
 
   rows = state.bids.all().under(issue_id).to_list().filter(((key, _)) => state.approved.has(key.1))
   rows.map(((key, stored)) => (key, opened(key.1, stored)))
+}
+
+// main.stet lets only closing and invoicing call this.
+pub fn campaign(state: State, sponsor_id: Str) -> Campaign {
+  opened(sponsor_id, state.campaigns.get(sponsor_id) else panic("a campaign is never removed"))
 }
 
 // Returns every sponsor's record, by their id. It's worked out from the invoices each time, so a

@@ -17,6 +17,7 @@ pub data Bid {
   budget: Budget,
   competitors: Competitors,
   sequence: Int,  // A bid that was placed later has a higher one.
+  from_campaign: Bool = false,
 } where price <= budget
 
 // It's enough for one of the two to name the other. A sponsor can't appear beside itself either.

@@ -1,6 +1,6 @@
 // A sponsor's standing bid on every issue, with a total budget across them.
 import ./bid { Bid }
-import ./money { Budget, Money }
+import ./money { Budget, Money, Price }
 
 pub data Campaign {
   bid: Bid,  // Its budget is the most for one issue.
@@ -11,3 +11,11 @@ pub data Campaign {
 } where 0 <= spent <= total_budget and 0 <= held <= total_budget - spent
 
 pub fn Campaign.available(self) -> Money { @total_budget - @spent - @held }
+
+// Returns none if the campaign sits out an issue with this reserve.
+pub fn Campaign.next_bid(self, reserve: Price) -> Bid? {
+  claim never panics
+
+  if @paused or @bid.price < reserve or @available() < @bid.price { return none }
+  Bid { ..@bid, budget: min(@bid.budget, @available()), from_campaign: true }
+}

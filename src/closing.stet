@@ -8,6 +8,7 @@ import server/saved_state { Tx }
 import server/verbs { Verbs }
 import ./access
 import ./auction { ExpectedClicks }
+import ./funding
 import ./money { Price }
 import ./placing
 import ./state { database, Issue, Placement, State }
@@ -28,6 +29,7 @@ pub fn close(edit state: State, id: Str) {
   issue = error.found(state.issues.get(id))
   if issue.stage is not :open { fail error.conflict("it has already closed", code: "closed") }
   state.issues.put(id, Issue { ..issue, stage: :closed })
+  funding.place_bids(edit state, id, issue.reserve)
   placing.give_out_slots(edit state, id, issue.reserve)
 }
 

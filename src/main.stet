@@ -45,6 +45,7 @@ claim never uses private_rows.read_as except [
   access.sponsor_for,
   access.sponsor_in,
   access.unsealed_bids,
+  access.campaign,
   access.click_history,
   access.placements,
   access.invoices,
@@ -53,6 +54,7 @@ claim never uses private_rows.read_as except [
 ]
 
 claim never uses access.unsealed_bids except [closing.close]
+claim never uses access.campaign except [closing.close]
 claim never uses access.click_history except [closing.close, access.Sponsor.expected_clicks]
 
 // A reset would open a sponsor's sealed bids, and the rest could bring a replaced writer back.

@@ -808,6 +808,12 @@ fn funds(sponsor: TestClient) -> Text {
   fields(sponsor.get("/campaign"), "", "spent held available")
 }
 
+fn own_bid(sponsor: TestClient, issue: Str) -> Text {
+  fields(sponsor.get("{issue}/bid"), "", "price budget")
+}
+
+fn close(writer: TestClient, issue: Str) -> Text { prices(writer.post("{issue}/close", "")) }
+
 fn refusal(reply: Reply) -> Text { "{reply.status()} {reply.text_at("error")}" }
 
 test "a sponsor sets, pauses and resumes a campaign" with scenarios {
@@ -882,7 +888,82 @@ test "the issues that are due close before a campaign changes, or another issue 
     }
 
     expect reply.status() == 200
-    for issue in due { expect a.get(issue).text_at("stage") == "closed" }
+    for issue in due {
+      expect a.get(issue).text_at("stage") == "closed" and own_bid(a, issue) == "3.00 100.00"
+    }
+  })
+}
+
+test "a campaign that sits out wins nothing, excludes nobody and sets no price" with scenarios {
+  with_server(() => {
+    writer = log_in("writer")
+    [a, b, c, d, e, f] =
+      "a b c d e f".words().map(name => sign_up(name)) else panic("there are six")
+    issue = issue_closing_at(writer, Clock.now() + day, reserve: "1")
+    _ = set_campaign(a, "9/100/250", avoids: `["e"]`)
+    _ = pause(a)
+    _ = set_campaign(b, "8/100/250")
+    _ = set_approval(writer, "b", false)
+    _ = set_campaign(c, "0.75/100/250")
+    _ = set_campaign(d, "2/100/250", avoids: `["f"]`)
+    _ = bid(e, issue, "1.50", "5000")
+    _ = set_campaign(f, "1.80/100/250")
+    expect close(writer, issue) == "d 1.50, e 1.00"
+    for sponsor in [a, b, c] {
+      for path in ["bid", "result"] { expect sponsor.get("{issue}/{path}").status() == 404 }
+    }
+
+    expect f.get("{issue}/result").body == `{"outcome":"lost"}` and funds(f) == "0.00 0.00 250.00"
+    expect d.get("{issue}/bid").body == `{"price":2.00,"budget":100.00,"competitors":["f"]}`
+    expect b.get("/campaign").status() == 200 and pause(b).json_at("paused") == "true"
+  })
+}
+
+test "setting a campaign again gives up its place in a tie, and keeps its bids and holds"
+    with scenarios {
+  with_server(() => {
+    (writer, a, b) = (log_in("writer"), sign_up("a"), sign_up("b"))
+    _ = set_campaign(a, "5/100/250")
+    (x, y) = (issue_with_bids(writer, [(b, "5", "[]")]), issue_with_bids(writer, [(b, "5", "[]")]))
+    expect close(writer, x) == "a 5.00, b 0.50"
+
+    _ = pause(a)
+    _ = set_campaign(a, "5/80/250")
+    expect close(writer, y) == "b 5.00, a 0.50"
+    expect own_bid(a, x) == "5.00 100.00" and funds(a) == "0.00 180.00 70.00"
+    expect refusal(set_campaign(a, "5/80/179.99")) == "409 already_committed"
+    expect refusal(set_campaign(a, "5/80/4.99")) == "400 budget_too_small"
+    expect funds(a) == "0.00 180.00 70.00"
+    expect set_campaign(a, "5/80/180").status() == 200 and funds(a) == "0.00 180.00 0.00"
+  })
+}
+
+test "after downtime, a campaign's money goes to the issue with the earlier deadline"
+    with scenarios {
+  with_server(() => {
+    (writer, a) = (log_in("writer"), sign_up("a"))
+    _ = set_campaign(a, "3/100/102")
+    (x, y) = (open_issue(writer), issue_closing_at(writer, Clock.now() + 1h))
+    kill()
+    move_clock(day * 2)
+    start([])
+    expect becomes_true(1s, () => a.get(x).text_at("stage") == "closed")
+    expect prices(writer.get("{y}/lineup")) == "a 0.50" and prices(writer.get("{x}/lineup")) == ""
+    expect funds(a) == "0.00 100.00 2.00"
+  })
+}
+
+test "a campaign meets due issues in order of deadline and then of opening, whoever closes them"
+    with scenarios {
+  with_server(() => {
+    (writer, a, deadline) = (log_in("writer"), sign_up("a"), Moment.from_ms(Clock.now().ms()) + 1h)
+    _ = set_campaign(a, "3/100/250")
+    due = [2us, 2us, 2us, 1us].map(offset => issue_closing_at(writer, deadline + offset))
+    move_clock(day)
+    if each(true, false) { expect close(writer, due[2]) == "" } else { start([]) }
+    wait(1s)
+    expect own_bid(a, due[3]) == "3.00 100.00" and own_bid(a, due[0]) == "3.00 100.00"
+    expect own_bid(a, due[1]) == "3.00 50.00" and a.get("{due[2]}/result").status() == 404
   })
 }
 

@@ -6,6 +6,7 @@ import ./access
 import ./auction { Entry, Slot, slot_count, Winner }
 import ./bid { Bid }
 import ./fairness { counts_in, is_from_the_top, is_saved }
+import ./funding
 import ./money { Price }
 import ./state { Award, bids_conflict, is_filled, is_in_order, Placement, RowKey, State }
 import ./totals
@@ -55,7 +56,8 @@ fn run_auction(state: State, id: Str, reserve: Price) -> List<Award> {
 fn award_for(bids: [(RowKey, Bid)], entries: [Entry], winner: Winner, slot: Slot) -> Award {
   Winner { entry: Entry { bid, expected_clicks }, price } = winner
   (key, _) = bids[entries.find(winner.entry) else panic("a winner is one of the entries")]
-  placement = Placement { sponsor: bid.sponsor, slot, price, budget: bid.budget, expected_clicks }
+  Bid { sponsor, budget, from_campaign, .. } = bid
+  placement = Placement { sponsor, slot, price, budget, expected_clicks, from_campaign }
   Award { key, placement }
 }
 
@@ -75,6 +77,7 @@ fn save_awards(edit state: State, id: Str, awards: [Award]) {
         or any i in 0..done { awards[i].key == key }
     }
 
+    funding.hold_budget(edit state, award)
     state.placements.insert(award.key, Private(award.key.1, award.placement))
   }
 }

@@ -37,7 +37,7 @@ pub State is saved_state.Stored {
     proved require kept_closing_order
 
     kept_bid_owner = tx.keeps_rule(
-      "only its sponsor changes a bid, and only before closing",
+      "only its sponsor changes a bid before closing, and only its campaign adds one at closing",
       bids_change_in_time(before, after, tx),
     )
     proved require kept_bid_owner
@@ -54,8 +54,10 @@ pub State is saved_state.Stored {
     )
     proved require kept_bid_terms
 
-    kept_bid_limit =
-      tx.keeps_rule("an issue never has too many bids", bids_are_within_limit(before, after))
+    kept_bid_limit = tx.keeps_rule(
+      "an issue never has too many bids placed by hand",
+      bids_are_within_limit(before, after),
+    )
     proved require kept_bid_limit
 
     kept_bid_order = tx.keeps_rule(
@@ -113,6 +115,12 @@ pub State is saved_state.Stored {
       campaigns_are_set_by_sponsor(before, after, tx),
     )
     proved require kept_campaign_owner
+
+    kept_campaigns_bidding = tx.keeps_rule(
+      "a campaign bids on each issue that closes, unless it sits out",
+      campaigns_all_bid(before, after),
+    )
+    proved require kept_campaigns_bidding
 
     // These two are only proved. The `if` leaves out rules.tests, which has no accounts.
     if not tx.skips_proof {
@@ -178,10 +186,40 @@ fn issues_close_in_order(before: State, after: State, tx: Tx) -> Bool {
   })
 }
 
+fn is_closing(before: State, after: State, issue_id: Str) -> Bool {
+  before.issues.get(issue_id)?.stage == :open and after.issues.get(issue_id)?.stage == :closed
+}
+
 fn bids_change_in_time(before: State, after: State, tx: Tx) -> Bool {
-  after.bids.all_changes(before.bids, ((issue_id, sponsor_id), _, _) => {
+  after.bids.all_changes(before.bids, (key, _, stored) => {
+    (issue_id, sponsor_id) = key
     issue = after.issues.get(issue_id) else return false
-    sponsor_id == tx.user_id and issue.takes_bids(tx.now)
+    bid = owned_by(sponsor_id, stored)
+    if is_closing(before, after, issue_id) {
+      return bid is not none and bid == campaign_bid(before, key, issue.reserve)
+    }
+
+    sponsor_id == tx.user_id and issue.takes_bids(tx.now) and bid?.from_campaign != true
+  })
+}
+
+// The bid that a sponsor's campaign has to make as an issue closes, if any. This shares no code
+// with the closing, so that one slip can't change both.
+pub fn campaign_bid(state: State, key: RowKey, reserve: Price) -> Bid? {
+  Campaign { bid, total_budget, paused, spent, held } =
+    try owned_by(key.1, state.campaigns.get(key.1))
+  if paused or state.bids.has(key) or not state.approved.has(key.1) { return none }
+  budget = min(bid.budget, total_budget - spent - held)
+  if reserve <= bid.price <= budget { Bid { ..bid, budget, from_campaign: true } } else { none }
+}
+
+fn campaigns_all_bid(before: State, after: State) -> Bool {
+  after.issues.all_changes(before.issues, (id, old_issue, _) => {
+    issue = old_issue else return true
+    not is_closing(before, after, id) or before.campaigns.all().keys().all(sponsor_id => {
+      after.bids.has((id, sponsor_id))
+        or campaign_bid(before, (id, sponsor_id), issue.reserve) is none
+    })
   })
 }
 
@@ -202,7 +240,9 @@ fn bids_are_valid(before: State, after: State) -> Bool {
 
 fn bids_are_within_limit(before: State, after: State) -> Bool {
   after.bids.all_changes(before.bids, ((issue_id, _), old_row, _) => {
-    old_row is not none or after.bids.count_under(issue_id) <= max_bids_per_issue
+    old_row is not none
+      or is_closing(before, after, issue_id)
+      or after.bids.count_under(issue_id) <= max_bids_per_issue
   })
 }
 
@@ -210,13 +250,13 @@ fn bids_are_in_sequence(before: State, after: State) -> Bool {
   after.bids_placed >= before.bids_placed
     and after.bids.all_changes(before.bids, (key, _, stored) => {
       bid = owned_by(key.1, stored) else return true
-      before.bids_placed < bid.sequence <= after.bids_placed
+      is_closing(before, after, key.0) or before.bids_placed < bid.sequence <= after.bids_placed
     })
 }
 
 fn placements_are_final(before: State, after: State) -> Bool {
   after.placements.all_changes(before.placements, ((issue_id, _), _, _) => {
-    before.issues.get(issue_id)?.stage == :open and after.issues.get(issue_id)?.stage == :closed
+    is_closing(before, after, issue_id)
   })
 }
 
@@ -231,7 +271,10 @@ fn placements_match_bids(before: State, after: State) -> Bool {
 }
 
 pub fn Placement.keeps_to(self, bid: Bid, reserve: Price) -> Bool {
-  reserve <= @price <= bid.price and @budget == bid.budget and @sponsor == bid.sponsor
+  reserve <= @price <= bid.price
+    and @budget == bid.budget
+    and @sponsor == bid.sponsor
+    and @from_campaign == bid.from_campaign
 }
 
 // Whether the bids with these keys have the same sponsor, or either names the other's.

@@ -369,3 +369,72 @@ test "issues that are due close first, in order" {
   before.issues.insert(other, Issue { ..spring, closes_at })
   expect is_allowed(before, "writer", now, state => close_with(edit state, [])) == may_close
 }
+
+const campaign_made = Bid { ..acme_bid, from_campaign: true }
+
+// Whether closing may add this bid, and give it the top slot.
+fn may_close_adding(before: State, bid: Bid) -> Bool {
+  is_allowed(before, "writer", early, state => {
+    state.bids.put(("spring", "acme"), Private("acme", bid))
+    won = Placement {
+      ..acme_slot,
+      price: bid.price,
+      budget: bid.budget,
+      from_campaign: bid.from_campaign,
+    }
+
+    close_with(edit state, [won])
+  })
+}
+
+test "a campaign's bid has its terms and what's available, and is made only at closing" {
+  running = with_campaign(acme_campaign)
+  expect may_close_adding(running, campaign_made)
+  expect not may_close_adding(
+    running,
+    each(
+      acme_bid,
+      Bid { ..campaign_made, price: 2.01 },
+      Bid { ..campaign_made, budget: 99 },
+      Bid { ..campaign_made, competitors: ["a"] },
+      Bid { ..campaign_made, sequence: 0 },
+    ),
+  )
+
+  running_low = with_campaign(Campaign { ..acme_campaign, spent: 120, held: 100 })
+  expect may_close_adding(running_low, Bid { ..campaign_made, budget: 30 })
+  expect not may_close_adding(running_low, campaign_made)
+  expect not may_bid(running, Bid { ..campaign_made, sequence: 2 })
+  expect not may_close_with([acme_bid], [Placement { ..acme_slot, from_campaign: true }])
+}
+
+test "a campaign bids on each issue that closes, unless it sits out" {
+  var before = with_campaign(acme_campaign)
+  expect not is_allowed(before, "writer", early, state => close_with(edit state, []))
+
+  match each(0..4) {
+    0 => before.approved.remove("acme")
+    1 => put_campaign(edit before, paused_campaign)
+    2 => put_campaign(edit before, Campaign { ..acme_campaign, spent: 148.01, held: 100 })
+    else => before.campaigns.remove("acme")
+  }
+
+  expect is_allowed(before, "writer", early, state => close_with(edit state, []))
+  expect not may_close_adding(before, campaign_made)
+}
+
+test "closing neither replaces nor removes a bid that was placed by hand" {
+  var before = with_campaign(acme_campaign)
+  put_bid(edit before, acme_bid)
+  expect not may_close_adding(before, campaign_made)
+  expect not is_allowed(before, "writer", early, state => {
+    state.bids.remove(("spring", "acme"))
+    close_with(edit state, [])
+  })
+}
+
+test "a campaign bids on a full issue" {
+  var full = with_bids(List.filled_by(5_000, number => Bid { ..acme_bid, sponsor: "s{number}" }))
+  put_campaign(edit full, acme_campaign)
+  expect may_close_adding(full, campaign_made)
+}

@@ -14,7 +14,8 @@ import ./money { Budget, Money, Price }
 // The role of the newsletter's writer. Every other member is a sponsor.
 pub const writer_role = 1
 
-// This bounds the work of closing an issue, which other writes wait for.
+// This bounds the work of closing an issue, which other writes wait for. It only counts bids that
+// are placed by hand, so each approved sponsor's campaign may add one.
 pub const max_bids_per_issue = 5_000
 
 pub type Title = Text where 1 <= it.char_count() <= 200
@@ -40,6 +41,7 @@ pub data Placement {
   price: Price,
   budget: Budget,
   expected_clicks: ExpectedClicks,
+  from_campaign: Bool = false,
 }
 
 pub data Invoice {
