@@ -7,9 +7,10 @@ import server/verbs { Verbs }
 import ./access
 import ./billing { Clicks }
 import ./closing
+import ./funding
 import ./money { Money, Price }
 import ./paging { Listing, Wanted }
-import ./state { RowKey, database, Invoice, Placement, State }
+import ./state { Award, RowKey, database, Invoice, most_to_bill, State }
 
 pub fn add_routes(edit router: http.Router<Text>) {
   router.write("PUT /issues/:id/clicks", upload_clicks)
@@ -43,19 +44,25 @@ pub fn issue_invoices(writer: Staff<Text>, state: State, id: Str) -> IssueInvoic
 }
 
 // A corrected count gets a new revision of the sponsor's invoice. The same count changes nothing.
-fn invoice_for(placement: Placement, clicks: Clicks, previous: Invoice?, now: Moment) -> Invoice {
-  if previous is some(invoice) and invoice.clicks == clicks { return invoice }
-  charge = billing.charge(placement.price, placement.budget, clicks)
-  Invoice {
+fn save_invoice(edit state: State, writer: Staff<Text>, award: Award, clicks: Clicks, now: Moment) {
+  Award { key, placement } = award
+  previous = access.invoice(writer, state, key)
+  if previous?.clicks == clicks { return }
+  limit = funding.billing_limit(state, award, previous, clicks)
+  charge = billing.charge(placement.price, limit, clicks)
+  invoice = Invoice {
     sponsor: placement.sponsor,
     slot: placement.slot,
     price: placement.price,
     clicks,
     billed_clicks: charge.billed_clicks,
     total: charge.total,
-    revision: if previous is some(invoice) { invoice.revision + 1 } else { 1 },
+    revision: (previous?.revision else 0) + 1,
     issued_at: now,
   }
+
+  state.invoices.put(key, Private(key.1, invoice))
+  funding.spend(edit state, award, previous, charge.total)
 }
 
 // There's a count for each slot that was sold, from the top down.
@@ -68,7 +75,13 @@ fn upload_clicks(writer: Staff<Text>, request: Request, id: Str, upload: Upload)
   })
 }
 
-fn save_invoices(edit state: State, writer: Staff<Text>, id: Str, counts: [Clicks], now: Moment) {
+pub fn save_invoices(
+  edit state: State,
+  writer: Staff<Text>,
+  id: Str,
+  counts: [Clicks],
+  now: Moment,
+) {
   claim succeeds == may_upload(old state, id, counts)
 
   // Each winner's invoice has the count that was uploaded for its slot, whatever it had before.
@@ -94,9 +107,7 @@ fn save_invoices(edit state: State, writer: Staff<Text>, id: Str, counts: [Click
 
     invariant every other: RowKey { is_kept_or_revised(old state, state, id, other) }
 
-    previous = access.invoice(writer, state, key)
-    invoice = invoice_for(placement, counts[placement.slot - 1], previous, now)
-    state.invoices.put(key, Private(key.1, invoice))
+    save_invoice(edit state, writer, Award { key, placement }, counts[placement.slot - 1], now)
   }
 
   _ = state.issues.update(id, issue => { issue.stage = :invoiced })
@@ -119,7 +130,7 @@ spec fn is_kept_or_revised(before: State, after: State, id: Str, key: RowKey) ->
   placement = after.placement(key) else return false
   key.0 == id
     and invoice.revision == (before.invoice(key)?.revision else 0) + 1
-    and invoice.is_right_for(placement)
+    and invoice.is_right_for(placement, most_to_bill(before, key, placement, invoice.clicks))
 }
 
 fn list_for_issue(writer: Staff<Text>, request: Request, id: Str) -> IssueInvoices {

@@ -54,7 +54,7 @@ claim never uses private_rows.read_as except [
 ]
 
 claim never uses access.unsealed_bids except [closing.close]
-claim never uses access.campaign except [closing.close]
+claim never uses access.campaign except [closing.close, invoices.save_invoices]
 claim never uses access.click_history except [closing.close, access.Sponsor.expected_clicks]
 
 // A reset would open a sponsor's sealed bids, and the rest could bring a replaced writer back.

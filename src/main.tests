@@ -967,6 +967,109 @@ test "a campaign meets due issues in order of deadline and then of opening, whoe
   })
 }
 
+// Returns the top slot's billed clicks, total and revision.
+fn bill(writer: TestClient, issue: Str, clicks: Str) -> Text {
+  fields(upload(writer, issue, clicks), "invoices.0.", "billed_clicks total revision")
+}
+
+fn every_get(client: TestClient, issue: Str) -> List<Text> {
+  served_routes()
+    .filter(((method, _)) => method == "GET")
+    .map(((_, path)) => client.get(path.replace("/issues/:id", issue)))
+    .map(reply => if reply.status() == 200 { reply.body } else { refusal(reply) })
+}
+
+test "a campaign bids unseen at closing, holds its budget, and spends its invoice" with scenarios {
+  with_server(() => {
+    (writer, a, b) = (log_in("writer"), sign_up("a"), sign_up("b"))
+    issue = issue_with_bids(writer, [(b, "2", "[]")])
+    seen = every_get(b, issue) + every_get(writer, issue)
+    _ = set_campaign(a, "3/100/250")
+    expect funds(a) == "0.00 0.00 250.00" and a.get("{issue}/bid").status() == 404
+    expect every_get(b, issue) + every_get(writer, issue) == seen
+
+    expect close(writer, issue) == "a 2.01, b 0.50"
+    expect own_bid(a, issue) == "3.00 100.00" and funds(a) == "0.00 100.00 150.00"
+    expect bill(writer, issue, "[30,18]") == "30 60.30 1" and funds(a) == "60.30 0.00 189.70"
+    power_loss()
+    start([])
+    expect funds(a) == "60.30 0.00 189.70"
+  })
+}
+
+test "a campaign bids what's left of its total budget, and then sits out" with scenarios {
+  with_server(() => {
+    (writer, a, b) = (log_in("writer"), sign_up("a"), sign_up("b"))
+    _ = set_campaign(a, "3/100/250")
+    sold = List.filled_by(4, _ => issue_with_bids(writer, [(b, "2", "[]")]))
+    for issue in sold[..3] { expect close(writer, issue) == "a 2.00, b 0.50" }
+    expect sold[..3].map(issue => own_bid(a, issue)) == ["3.00 100.00", "3.00 100.00", "3.00 50.00"]
+    expect close(writer, sold[3]) == "b 0.50" and a.get("{sold[3]}/result").status() == 404
+    expect sold[..3].map(issue => bill(writer, issue, "[200,120]"))
+      == ["50 100.00 1", "50 100.00 1", "25 50.00 1"]
+    expect funds(a) == "250.00 0.00 0.00"
+  })
+}
+
+test "a campaign's corrections stop at what's available" with scenarios {
+  with_server(() => {
+    (writer, a, b) = (log_in("writer"), sign_up("a"), sign_up("b"))
+    _ = set_campaign(a, "3/100/150")
+    (x, y) = (issue_with_bids(writer, [(b, "2", "[]")]), issue_with_bids(writer, [(b, "2", "[]")]))
+    _ = close(writer, x)
+    expect bill(writer, x, "[10,6]") == "10 20.00 1"
+    expect close(writer, y) == "a 2.00, b 0.50" and funds(a) == "20.00 100.00 30.00"
+    expect bill(writer, x, "[50,30]") == "25 50.00 2"
+    expect bill(writer, y, "[10,6]") == "10 20.00 1" and funds(a) == "70.00 0.00 80.00"
+    for clicks in ["[50,30]", "[50,31]"] {
+      expect bill(writer, x, clicks) == "25 50.00 2" and funds(a) == "70.00 0.00 80.00"
+    }
+
+    expect bill(writer, x, "[49,30]") == "25 50.00 3"
+    expect bill(writer, x, "[60,30]") == "50 100.00 4" and funds(a) == "120.00 0.00 30.00"
+    expect bill(writer, x, "[5,30]") == "5 10.00 5" and funds(a) == "30.00 0.00 120.00"
+  })
+}
+
+test "a correction is free if the invoice was for nothing and nothing is available" with scenarios {
+  with_server(() => {
+    (writer, a) = (log_in("writer"), sign_up("a"))
+    _ = set_campaign(a, "3/100/100")
+    (x, y) = (open_issue(writer), open_issue(writer))
+    expect close(writer, x) == "a 0.50" and bill(writer, x, "[0]") == "0 0.00 1"
+    expect close(writer, y) == "a 0.50" and bill(writer, x, "[9]") == "0 0.00 2"
+    expect funds(a) == "0.00 100.00 0.00"
+  })
+}
+
+test "a bid by hand takes the campaign's place, and none of its money" with scenarios {
+  with_server(() => {
+    (writer, a, b) = (log_in("writer"), sign_up("a"), sign_up("b"))
+    _ = set_campaign(a, "9/100/250", avoids: `["b"]`)
+    x = issue_with_bids(writer, [(a, "3", "[]"), (b, "2", "[]")])
+    y = issue_with_bids(writer, [(a, "3", "[]"), (b, "2", "[]")])
+    expect a.delete("{y}/bid").status() == 204
+    expect close(writer, x) == "a 2.00, b 0.50"
+    expect bill(writer, x, "[200,120]") == "200 400.00 1" and funds(a) == "0.00 0.00 250.00"
+    expect close(writer, y) == "a 0.50" and funds(a) == "0.00 100.00 150.00"
+  })
+}
+
+test "a win is billed as it was made, after new terms, a pause and the loss of approval"
+    with scenarios {
+  with_server(() => {
+    (writer, a) = (log_in("writer"), sign_up("a"))
+    _ = set_campaign(a, "3/100/250")
+    issue = open_issue(writer)
+    _ = close(writer, issue)
+    _ = set_campaign(a, "1/1/250")
+    _ = pause(a)
+    _ = set_approval(writer, "a", false)
+    expect bill(writer, issue, "[10]") == "10 5.00 1"
+    expect bill(writer, issue, "[999]") == "200 100.00 2" and funds(a) == "100.00 0.00 150.00"
+  })
+}
+
 // A plain model of the whole service, which counts in cents and shares no code with it. Its ranges
 // are small, so that ties, conflicts and spent budgets are common.
 type Company = acme | globex | hooli | initech | umbrella | wonka

@@ -335,18 +335,31 @@ fn invoices_match_slots(before: State, after: State) -> Bool {
   after.invoices.all_changes(before.invoices, (key, _, stored) => {
     invoice = owned_by(key.1, stored) else return false
     placement = owned_by(key.1, after.placements.get(key)) else return false
-    invoice.is_right_for(placement)
+    invoice.is_right_for(placement, most_to_bill(before, key, placement, invoice.clicks))
   })
 }
 
-pub fn Invoice.is_right_for(self, placement: Placement) -> Bool {
+// This is the bid's budget, except when a campaign's invoice is corrected.
+pub fn most_to_bill(before: State, key: RowKey, placement: Placement, clicks: Clicks) -> Money {
+  previous = owned_by(key.1, before.invoices.get(key)) else return placement.budget
+  if not placement.from_campaign { return placement.budget }
+  campaign = owned_by(key.1, before.campaigns.get(key.1)) else return 0
+  available = campaign.total_budget - campaign.spent - campaign.held
+  min(
+    placement.budget,
+    if clicks > previous.clicks { previous.total + available } else { previous.total },
+  )
+}
+
+pub fn Invoice.is_right_for(self, placement: Placement, limit: Money) -> Bool {
   @sponsor == placement.sponsor
     and @slot == placement.slot
     and @price == placement.price
     and @billed_clicks <= @clicks
     and @total == @price * @billed_clicks
     and @total <= placement.budget
-    and (@billed_clicks == @clicks or @total + @price > placement.budget)
+    and @total <= limit
+    and (@billed_clicks == @clicks or @total + @price > limit)
 }
 
 fn invoices_are_complete(before: State, after: State) -> Bool {

@@ -438,3 +438,23 @@ test "a campaign bids on a full issue" {
   put_campaign(edit full, acme_campaign)
   expect may_close_adding(full, campaign_made)
 }
+
+// The invoice bills 20 of its 50 clicks, at 1.00 each and with a budget of 100.
+test "a campaign's corrected invoice grows only with its count, as far as both budgets go" {
+  (available, clicks, right) =
+    each((30, 60, 50), (200, 150, 100), (0, 51, 20), (30, 49, 20), (30, 5, 5))
+  var before = with_campaign(Campaign { ..acme_campaign, spent: 20, held: Money(230 - available) })
+  close_with(edit before, [Placement { ..acme_slot, from_campaign: true }])
+  put_invoice(edit before, Invoice { ..acme_invoice, clicks: 50, billed_clicks: 20, total: 20 })
+  for billed_clicks in right - 1..=right + 1 {
+    revised = Invoice {
+      ..acme_invoice,
+      clicks,
+      billed_clicks,
+      total: Money(billed_clicks),
+      revision: 2,
+    }
+
+    expect may_invoice(before, "writer", revised) == (billed_clicks == right)
+  }
+}
