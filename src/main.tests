@@ -1070,6 +1070,46 @@ test "a win is billed as it was made, after new terms, a pause and the loss of a
   })
 }
 
+// Each of the three wants the 80.00 that's available.
+test "a closing, a correction and a lower total that race never overspend a campaign"
+    with scenarios {
+  with_server(() => {
+    (writer, a) = (log_in("writer"), sign_up("a"))
+    (x, y) = (open_issue(writer), open_issue(writer))
+    _ = set_campaign(a, "3/100/100")
+    _ = close(writer, x)
+    _ = upload(writer, x, "[40]")
+    replies = simulate(only: [], () => tasks.map_index(3, at => match at {
+      0 => writer.post("{y}/close", "")
+      1 => upload(writer, x, "[999]")
+      else => set_campaign(a, "3/100/20")
+    }))
+
+    billed = replies[1].json_at("invoices.0.total")
+    expect "{prices(replies[0])}; {billed}; {replies[2].status()}; {funds(a)}" is "a 0.50; 20.00; 409; 20.00 80.00 0.00"
+      | "; 100.00; 409; 100.00 0.00 0.00" | "; 20.00; 200; 20.00 0.00 0.00"
+  })
+}
+
+test "whatever fails, due issues close in order with the campaigns as they were" with scenarios {
+  set_time_limit(5m)
+  with_server(() => {
+    (writer, a, b) = (log_in("writer"), sign_up("a"), sign_up("b"))
+    _ = set_campaign(a, "3/100/150")
+    (x, y) = (open_issue(writer), issue_closing_at(writer, Clock.now() + 1h))
+    move_clock(day)
+    simulate(() => {
+      _ = tasks.map_index(2, at => if at == 0 { pause(a) } else { set_campaign(b, "9/100/250") })
+      _ = upload(writer, y, "[200]")
+    })
+
+    expect becomes_true(2m, () => a.get(x).text_at("stage") == "closed")
+    for issue in [x, y] { expect prices(writer.get("{issue}/lineup")) == "a 0.50" }
+    expect own_bid(a, y) == "3.00 100.00" and own_bid(a, x) == "3.00 50.00"
+    expect bill(writer, y, "[200]") == "200 100.00 1" and funds(a) == "100.00 50.00 0.00"
+  })
+}
+
 // A plain model of the whole service, which counts in cents and shares no code with it. Its ranges
 // are small, so that ties, conflicts and spent budgets are common.
 type Company = acme | globex | hooli | initech | umbrella | wonka
@@ -1078,7 +1118,16 @@ data Offer { over_reserve: Small, spare_budget: Small, avoids: Company? }
 data Round { offers: [Offer?; 6], clicks: [Small; 3], crashes: Bool }
 type Rounds = List<Round> where it.size <= 4
 
-data ModelBid { company: Company, cents: Int, budget: Int, avoids: Company?, estimate: Int }
+data ModelBid {
+  company: Company,
+  cents: Int,
+  budget: Int,
+  avoids: Company?,
+  estimate: Int,
+  turn: Int = 0,
+  is_standing: Bool = false,
+}
+
 data ModelAd { company: Company, exposure: Int, clicks: Int }
 
 // In thousandths of a click.
@@ -1183,6 +1232,8 @@ type Step =
   | bid(Edition, Company, Offer)
   | everyone_bids(Edition, [Offer; 6])
   | withdraw(Edition, Company)
+  | set_campaign(Company, Offer, total: Small)
+  | pause(Company)
   | set_approval(Company, Bool)
   | close(Edition)
   | upload(Edition, [Small; 3])
@@ -1190,7 +1241,9 @@ type Step =
   | crash
 
 // `revision` is 0 until the slot has an invoice.
-data ModelSlot { winner: ModelBid, price: Int, clicks: Int = 0, revision: Int = 0 }
+data ModelSlot { winner: ModelBid, price: Int, clicks: Int = 0, total: Int = 0, revision: Int = 0 }
+
+data ModelCampaign { terms: ModelBid, total: Int, paused: Bool = false }
 
 data ModelIssue {
   path: Text,
@@ -1205,6 +1258,8 @@ data Model {
   sponsors: List<TestClient>,
   editions: List<ModelIssue>,
   unapproved: List<Company> = [],
+  standing: Map<Company, ModelCampaign> = Map(),
+  turns: Int = 0,
 }
 
 // The editions close by themselves during the second, third and fourth hours.
@@ -1233,24 +1288,84 @@ fn Model.ads(self) -> List<ModelAd> {
   ads
 }
 
-fn ModelIssue.close(edit self, ads: [ModelAd], unapproved: [Company]) {
-  if @stage is not :open { return }
-  counted = @bids.filter(placed => not unapproved.has(placed.company))
+// What a campaign has spent and holds. The model keeps no totals, and adds up its wins each time.
+fn Model.committed(self, company: Company) -> (Int, Int) {
+  wins = @editions.flat_map(
+    issue => issue.slots.filter(slot => slot.winner.company == company and slot.winner.is_standing)
+  )
+  (
+    wins.sum(win => win.total),
+    wins.sum(win => if win.revision == 0 { win.winner.budget } else { 0 }),
+  )
+}
+
+fn Model.available(self, company: Company) -> Int {
+  (spent, held) = @committed(company)
+  (@standing.get(company)?.total else 0) - spent - held
+}
+
+fn Model.close(edit self, edition: Edition) {
+  var issue = @editions[Int(edition)]
+  if issue.stage is not :open { return }
+  for company, campaign in @standing {
+    available = @available(company)
+    if campaign.paused or @unapproved.has(company) or campaign.terms.cents < 50 { continue }
+    if available < campaign.terms.cents or issue.bids.any(placed => placed.company == company) {
+      continue
+    }
+
+    issue.bids.push(ModelBid { ..campaign.terms, budget: min(campaign.terms.budget, available) })
+  }
+
+  ads = @ads()
+  counted = issue.bids
+    .filter(placed => not @unapproved.has(placed.company))
+    .sorted_by(placed => placed.turn)
   ranked =
     counted.map(placed => ModelBid { ..placed, estimate: model_estimate(ads, placed.company) })
   for at, winner in model_winners(ranked) {
-    @slots.push(ModelSlot { winner, price: model_price(ranked, at) })
+    issue.slots.push(ModelSlot { winner, price: model_price(ranked, at) })
   }
 
-  @stage = :closed
+  issue.stage = :closed
+  @editions[Int(edition)] = issue
+}
+
+fn Model.next_bid(edit self, company: Company, offer: Offer) -> ModelBid {
+  @turns += 1
+  cents = 50 + offer.over_reserve * 7
+  budget = cents + offer.spare_budget * 40
+  ModelBid { company, cents, budget, avoids: offer.avoids, estimate: 0, turn: @turns }
+}
+
+fn Offer.names(self) -> Text {
+  if @avoids is some(rival) { "[\"{rival.name}\"]" } else { "[]" }
+}
+
+// A campaign's price is a step lower than a bid's, so that it may be under the reserve.
+fn Model.set_campaign(edit self, company: Company, offer: Offer, total: Int) {
+  by_hand = @next_bid(company, offer)
+  terms = ModelBid { ..by_hand, cents: by_hand.cents - 7, is_standing: true }
+  amounts = "{amount(terms.cents)}/{amount(terms.budget)}/{amount(total)}"
+  reply = set_campaign(@sponsors[Int(company)], amounts, offer.names())
+  (spent, held) = @committed(company)
+  if @unapproved.has(company) {
+    expect refusal(reply) == "403 not_approved"
+  } else if total < terms.cents {
+    expect refusal(reply) == "400 budget_too_small"
+  } else if total < spent + held {
+    expect refusal(reply) == "409 already_committed"
+  } else {
+    expect reply.status() == 200
+    @standing[company] = ModelCampaign { terms, total }
+  }
 }
 
 fn Model.bid(edit self, edition: Edition, company: Company, offer: Offer) {
+  new = @next_bid(company, offer)
   edit issue = @editions[Int(edition)]
-  cents = 50 + offer.over_reserve * 7
-  budget = cents + offer.spare_budget * 40
-  names = if offer.avoids is some(rival) { "[\"{rival.name}\"]" } else { "[]" }
-  reply = bid(@sponsors[Int(company)], issue.path, amount(cents), amount(budget), names)
+  reply =
+    bid(@sponsors[Int(company)], issue.path, amount(new.cents), amount(new.budget), offer.names())
   if @unapproved.has(company) {
     expect reply.status() == 403 and reply.text_at("error") == "not_approved"
     return
@@ -1259,7 +1374,7 @@ fn Model.bid(edit self, edition: Edition, company: Company, offer: Offer) {
   expect reply.status() == if issue.stage is :open { 200 } else { 409 }
   if issue.stage is :open {
     issue.bids.retain(placed => placed.company != company)
-    issue.bids.push(ModelBid { company, cents, budget, avoids: offer.avoids, estimate: 0 })
+    issue.bids.push(new)
   }
 }
 
@@ -1272,44 +1387,61 @@ fn Model.withdraw(edit self, edition: Edition, company: Company) {
 }
 
 fn Model.upload(edit self, edition: Edition, counts: [Small]) {
+  available = Company.all.map(company => @available(company))
   edit issue = @editions[Int(edition)]
   reply = upload(@writer, issue.path, json.encode(copy counts[..issue.slots.size]))
   expect reply.status() == if issue.stage is :open { 409 } else { 200 }
   if issue.stage is :open { return }
   issue.stage = :invoiced
-  for at, edit slot in issue.slots {
-    if slot.revision == 0 or slot.clicks != counts[at] { slot.revision += 1 }
-    slot.clicks = counts[at]
+  for at, edit slot in issue.slots { slot.bill(counts[at], available[Int(slot.winner.company)]) }
+}
+
+fn ModelSlot.bill(edit self, clicks: Int, available: Int) {
+  if @revision > 0 and clicks == @clicks { return }
+  @total = if @revision == 0 or not @winner.is_standing {
+    model_total(@price, @winner.budget, clicks)
+  } else if clicks > @clicks {
+    model_total(@price, min(@winner.budget, @total + available), clicks)
+  } else {
+    min(clicks, @total / @price) * @price
   }
+
+  @clicks = clicks
+  @revision += 1
 }
 
 // Takes a step on both the server and the model.
 fn Model.take_step(edit self, step: Step) {
-  ads = @ads()
   match step {
     :bid(edition, company, offer) => @bid(edition, company, offer)
     :everyone_bids(edition, offers) => for at, company in Company.all {
       @bid(edition, company, offers[at])
     }
     :withdraw(edition, company) => @withdraw(edition, company)
+    :set_campaign(company, offer, total) => @set_campaign(company, offer, 57 + total * 50)
+    :pause(company) => {
+      expect pause(@sponsors[Int(company)]).status()
+        == if @standing.has(company) { 200 } else { 404 }
+      if edit @standing.get(company) is some(campaign) { campaign.paused = true }
+    }
     :set_approval(company, approved) => {
       expect set_approval(@writer, company.name, approved).status() == 200
       @unapproved.retain(other => other != company)
       if not approved { @unapproved.push(company) }
     }
     :close(edition) => {
-      edit issue = @editions[Int(edition)]
+      issue = @editions[Int(edition)]
       expect @writer.post("{issue.path}/close", "").status()
         == if issue.stage is :open { 200 } else { 409 }
-      issue.close(ads, @unapproved)
+      @close(edition)
     }
     :upload(edition, counts) => @upload(edition, counts)
     :pass_an_hour => {
       move_clock(1h)
       wait(15s)
-      for edit issue in @editions {
-        issue.hours_left -= 1
-        if issue.hours_left == 0 { issue.close(ads, @unapproved) }
+      for at, edition in Edition.all {
+        @editions[at].hours_left -= 1
+        if @editions[at].hours_left == 0 { @close(edition) }
       }
     }
     :crash => {
@@ -1334,8 +1466,7 @@ fn ModelSlot.as_slot(self, at: Int) -> Text {
 }
 
 fn ModelSlot.as_invoice(self, at: Int) -> Text {
-  total = model_total(@price, @winner.budget, @clicks)
-  charge = "{@clicks} {total / @price} {amount(total)}"
+  charge = "{@clicks} {@total / @price} {amount(@total)}"
   "{at + 1} {@winner.company.name} {amount(@price)} {charge} {@revision}"
 }
 
@@ -1357,6 +1488,13 @@ fn Model.expect_sponsor_view(self, company: Company) {
   sponsor = @sponsors[Int(company)]
   expect sponsor.get("/estimate").json_at("expected_clicks")
     == thousandths(model_estimate(@ads(), company))
+
+  if @standing.get(company) is some(campaign) {
+    ((spent, held), available) = (@committed(company), @available(company))
+    expect available >= 0
+    expect fields(sponsor.get("/campaign"), "", "paused spent held available")
+      == "{campaign.paused} {amount(spent)} {amount(held)} {amount(available)}"
+  }
 
   var owed = List<Text>()
   for issue in reverse @editions {
@@ -1394,6 +1532,25 @@ fn expect_agreement(steps: [Step]) {
 
 test "the server agrees with the model when issues overlap" (steps: [Step; 30]) with scenarios {
   set_time_limit(5m)
+  expect_agreement(steps)
+}
+
+// Random steps seldom correct a campaign that's short of money, so these rounds do little else.
+data CampaignRound { closes: Edition, uploads: [(Edition, [Small; 3]); 3], other: Step }
+
+test "the server agrees with the model when campaigns run short" (
+  terms: [(Offer, Small); 3],
+  rounds: [CampaignRound; 6],
+) with scenarios {
+  set_time_limit(5m)
+  var steps = List<Step>()
+  for at, (offered, total) in terms { steps.push(:set_campaign(Company.all[at], offered, total)) }
+  for round in rounds {
+    steps.push(:close(round.closes))
+    for (edition, counts) in round.uploads { steps.push(:upload(edition, counts)) }
+    steps.push(round.other)
+  }
+
   expect_agreement(steps)
 }
 
