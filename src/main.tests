@@ -1636,6 +1636,44 @@ test "nobody can tell that a sponsor who lost its approval had bid" with scenari
   })
 }
 
+// Acme sets a campaign in one world. In the other, it bids the same by hand, or does nothing.
+fn expect_secret_campaign(price: Str, or_bids_by_hand: Bool) {
+  two_worlds.run(with_server, worlds => {
+    (writer, acme, globex) = (log_in("writer"), sign_up("acme"), sign_up("globex"))
+    issue = open_issue(writer)
+    _ = bid(globex, issue, "3")
+    _ = worlds.secretly_either(
+      owner: acme,
+      outsiders: [globex, writer, anonymous()],
+      () => set_campaign(acme, "{price}/100/250", `["globex"]`),
+      () => if or_bids_by_hand {
+        bid(acme, issue, price, "100", `["globex"]`)
+      } else {
+        acme.get(issue)
+      },
+    )
+    expect globex.delete("{issue}/bid").status() == 204
+    _ = bid(globex, issue, "3")
+    expect close(writer, issue) == if or_bids_by_hand { "acme 0.50" } else { "globex 0.50" }
+    for outsider in [globex, writer, anonymous()] {
+      for clicks in ["[10]", "[999]", "[5]"] { _ = upload(outsider, issue, clicks) }
+    }
+
+    // two_worlds goes on to close new issues, which the campaign would rightly win.
+    _ = worlds.secretly(owner: acme, outsiders: [globex, writer, anonymous()], () => pause(acme))
+  })
+}
+
+test "nobody can tell that there's a campaign, if it's excluded" with scenarios {
+  set_time_limit(5m)
+  expect_secret_campaign("2", or_bids_by_hand: false)
+}
+
+test "nobody can tell a campaign's win from a bid by hand, while its money lasts" with scenarios {
+  set_time_limit(5m)
+  expect_secret_campaign("4", or_bids_by_hand: true)
+}
+
 data Sealed { price: Text, budget: Text = "1000", avoids: Text = "[]" }
 
 // Five sponsors bid 5, 4, 3, 2 and 1, the issue closes, and each winner gets 100 clicks. One of
@@ -1765,6 +1803,18 @@ test "a capped invoice puts an upper limit on the top bid" with scenarios {
   })
 }
 
+test "capped invoices give away a campaign's total budget" with scenarios {
+  with_server(() => {
+    (writer, acme) = (log_in("writer"), sign_up("acme"))
+    _ = set_campaign(acme, "3/100/177.77")
+    for total in ["100.00", "77.50"] {
+      issue = open_issue(writer)
+      _ = close(writer, issue)
+      expect column(upload(writer, issue, "[999]"), "invoices", "total") == total
+    }
+  })
+}
+
 test "the log shows who bid on an issue, but none of the terms" with scenarios {
   with_server(() => {
     (writer, joined) = (log_in("writer"), anonymous().post("/join", credentials("acme")))
@@ -1777,6 +1827,7 @@ test "the log shows who bid on an issue, but none of the terms" with scenarios {
       ("8765.43", "secret-rival!", 400),
     ] {
       expect bid(acme, issue, "4321.09", budget, "[\"{rival}\"]").status() == status
+      expect set_campaign(acme, "4321.09/{budget}/{budget}", "[\"{rival}\"]").status() == status
     }
 
     _ = writer.post("{issue}/close", "")
