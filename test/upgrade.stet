@@ -1,5 +1,5 @@
-// Starts the built server on data that the last build without approvals wrote. A scene can't, since
-// it doesn't check real password hashes.
+// Starts the built server on data that earlier builds wrote. A scene can't, since it doesn't check
+// real password hashes.
 import exec
 import io
 import json { Json }
@@ -9,7 +9,11 @@ import web
 // Only the files' padding is left out. The data has the writers `founder` and `writer`, and the
 // sponsors a to d. In its closed issue they bid 9, 8, 7 and 6, and c named d. In its open one, a
 // has bid 9 and b 8.
-const old_data = embed "before_approvals/"
+const before_approvals = embed "before_approvals/"
+
+// The sponsors a and b bid 3 and 2 on three issues. The first is invoiced, with 200 and 120 clicks,
+// the second is closed and the third is open.
+const before_campaigns = embed "before_campaigns/"
 
 type Money = Decimal(2)
 
@@ -23,6 +27,7 @@ data Slot { sponsor: Text, price: Money }
 data Lineup is Json { slots: List<Slot> }
 data Invoice { total: Money }
 data Invoices is Json { invoices: List<Invoice> }
+data Funds is Json { spent: Money, held: Money, available: Money }
 
 // Starts the server, and waits until it says that it's ready.
 fn start(writer: Str) -> exec.Child {
@@ -71,9 +76,22 @@ fn check_equal(actual: Str, expected: Str) {
   if actual != expected { panic("expected {expected}, but got {actual}") }
 }
 
+fn totals(billed: Invoices) -> Text { billed.invoices.map(invoice => "{invoice.total}").join(" ") }
+
+fn check_status(api: web.Client, path: Url, request: web.Request, expected: Int) {
+  :response(reply) = api.send(path, request) else panic("there was no reply")
+  check_equal("{reply.status}", "{expected}")
+}
+
 fn main() {
   io.make_folders("data")
-  for (name, contents) in old_data { io.save("data/{name}", contents) }
+  bring_in_approvals()
+  for name in io.list_names("data") { io.remove("data/{name}") }
+  bring_in_campaigns()
+}
+
+fn bring_in_approvals() {
+  for (name, contents) in before_approvals { io.save("data/{name}", contents) }
 
   var server = start("writer")
   writer = client("/login", "writer")
@@ -87,7 +105,7 @@ fn main() {
   )
   billed =
     put(writer, "/issues/{closed.id}/clicks", `{"clicks":[100,60,40]}`).parse_json<Invoices>()
-  check_equal(billed.invoices.map(invoice => "{invoice.total}").join(" "), "800.00 420.00 20.00")
+  check_equal(totals(billed), "800.00 420.00 20.00")
 
   // A later start approves nobody.
   _ = put(writer, "/sponsors/a/approval", `{"approved":false}`)
@@ -100,11 +118,33 @@ fn main() {
   earlier = [client("/login", "founder"), writer]
   stop(server)
   server = start("editor@example.com")
-  for api in earlier {
-    :response(reply) = api.send("/approvals", web.Request {}) else panic("there was no reply")
-    check_equal("{reply.status}", "401")
-  }
+  for api in earlier { check_status(api, "/approvals", web.Request {}, 401) }
 
   _ = approvals(client("/login", "editor@example.com"))
+  stop(server)
+}
+
+fn bring_in_campaigns() {
+  for (name, contents) in before_campaigns { io.save("data/{name}", contents) }
+
+  server = start("writer")
+  (writer, a) = (client("/login", "writer"), client("/login", "a"))
+  [open, closed, invoiced] =
+    writer.get_json<Issues>("/issues").items else panic("there are three issues")
+  check_equal(totals(writer.get_json<Invoices>("/issues/{invoiced.id}/invoices")), "400.00 60.00")
+  check_status(a, "/campaign", web.Request {}, 404)
+  check_status(a, "/campaign/pause", web.Request { method: "POST" }, 404)
+
+  // No earlier bid, win or invoice counts toward the campaign's money.
+  untouched = Funds { spent: 0, held: 0, available: 50 }
+  set = put(a, "/campaign", `{"price":3,"budget":100,"competitors":[],"total_budget":50}`)
+  if set.parse_json<Funds>() != untouched { panic("a new campaign has used money") }
+  check_equal(prices(writer.post_json<Lineup>("/issues/{open.id}/close", `{}`)), "a 2.00, b 0.50")
+  for issue in [open, closed, invoiced] {
+    billed = put(writer, "/issues/{issue.id}/clicks", `{"clicks":[300,180]}`)
+    check_equal(totals(billed.parse_json<Invoices>()), "600.00 90.00")
+  }
+
+  if a.get_json<Funds>("/campaign") != untouched { panic("a bid by hand used a campaign's money") }
   stop(server)
 }
