@@ -1,6 +1,7 @@
 #!/usr/bin/env python3
 """Fills one issue with the most bids that it takes, each as large as it can be, and closes it after
-a long history. PROGRAM is the built server, and PORT is a free port."""
+a long history, with as many campaigns again. Then a backlog of issues comes due for the campaigns.
+PROGRAM is the built server, and PORT is a free port."""
 import http.client
 import itertools
 import json
@@ -11,6 +12,8 @@ import time
 from concurrent.futures import ThreadPoolExecutor
 
 MAX_BIDS = 5_000
+CAMPAIGNS = 5_000  # Only the number of approved sponsors limits these.
+BACKLOG = 13
 EARLIER_ISSUES = 3_650  # Ten years of a daily newsletter.
 PASSWORD = "a long password"
 PORT = int(os.environ["PORT"])
@@ -48,19 +51,19 @@ def join(number):
     return call("POST", "/join", login, expect=201)["token"]
 
 
-def open_issue(writer):
-    issue = {"title": "Issue", "reserve": 0.5, "closes_at": "2999-01-01T00:00:00Z"}
+def open_issue(writer, closes_at="2999-01-01T00:00:00Z"):
+    issue = {"title": "Issue", "reserve": 0.5, "closes_at": closes_at}
     return "/issues/" + call("POST", "/issues", issue, writer, 201)["id"]
 
 
 def run(pool):
     writer = call("POST", "/login", {"name": "writer", "password": PASSWORD})["token"]
-    sponsors = list(pool.map(join, range(MAX_BIDS + 1)))
+    sponsors = list(pool.map(join, range(MAX_BIDS + CAMPAIGNS)))
 
     def approve(number):
         call("PUT", f"/sponsors/{name(number)}/approval", {"approved": True}, writer)
 
-    list(pool.map(approve, range(MAX_BIDS + 1)))
+    list(pool.map(approve, range(MAX_BIDS + CAMPAIGNS)))
     timed("/approvals", "GET", "/approvals?limit=200", None, writer)
 
     # Everyone does as well as their slot predicts, so the estimates stay equal.
@@ -77,12 +80,20 @@ def run(pool):
 
     # All but the three lowest bidders name the highest, so the auction has to look at every bid.
     def place_bid(number, expect=200):
-        competitors = [name(MAX_BIDS + 1 + other) for other in range(50)]
+        competitors = [name(MAX_BIDS + CAMPAIGNS + other) for other in range(50)]
         if 3 <= number < MAX_BIDS - 1:
             competitors[-1] = name(MAX_BIDS - 1)
         terms = {"price": number + 1, "budget": 100_000_000, "competitors": competitors}
         return call("PUT", f"{issue}/bid", terms, sponsors[number], expect)
 
+    # The campaigns all name the highest bidder too, and take none of the issue's places.
+    def set_campaign(number):
+        competitors = [name(other) for other in range(MAX_BIDS - 50, MAX_BIDS)]
+        terms = {"price": 9, "budget": 100, "competitors": competitors, "total_budget": 100}
+        call("PUT", "/campaign", terms, sponsors[number])
+
+    for number in range(MAX_BIDS, MAX_BIDS + CAMPAIGNS):
+        set_campaign(number)
     list(pool.map(place_bid, range(MAX_BIDS)))
     assert place_bid(MAX_BIDS, expect=409)["error"] == "too_many_bids"
     place_bid(MAX_BIDS - 1)  # A full issue still takes revisions.
@@ -94,6 +105,20 @@ def run(pool):
     timed("upload", "PUT", f"{issue}/clicks", {"clicks": [1, 2, 3]}, writer)
     for path in ["/issues", "/sponsors", "/invoices"]:
         timed(path, "GET", f"{path}?limit=200", None, sponsors[1])
+    assert call("GET", f"{issue}/result", None, sponsors[-1]) == {"outcome": "lost"}
+
+    # A campaign can afford one win, so each issue goes to the next three in the tie.
+    deadline = int(time.time()) + 3
+    closes_at = time.strftime("%Y-%m-%dT%H:%M:%SZ", time.gmtime(deadline))
+    backlog = [open_issue(writer, closes_at) for _ in range(BACKLOG)]
+    time.sleep(deadline - time.time())
+    last_winner = sponsors[MAX_BIDS + 3 * BACKLOG - 1]
+    timed("pause behind a backlog", "POST", "/campaign/pause", None, last_winner)
+    lineups = [call("GET", f"{due}/lineup", None, writer) for due in backlog]
+    winners = [slot["sponsor"] for lineup in lineups for slot in lineup["slots"]]
+    assert winners == [name(MAX_BIDS + at) for at in range(3 * BACKLOG)], winners
+    timed("campaigns' upload", "PUT", f"{backlog[0]}/clicks", {"clicks": [100_000_000] * 3}, writer)
+    assert timed("/campaign", "GET", "/campaign", None, sponsors[MAX_BIDS])["spent"] == 99
 
 
 with tempfile.TemporaryDirectory() as data, ThreadPoolExecutor(4) as pool:
