@@ -15,6 +15,7 @@ pub fn Campaign.available(self) -> Money { @total_budget - @spent - @held }
 // Returns none if the campaign sits out an issue with this reserve.
 pub fn Campaign.next_bid(self, reserve: Price) -> Bid? {
   claim never panics
+  claim if result is some(bid) { @spent + @held + bid.budget <= @total_budget }
 
   if @paused or @bid.price < reserve or @available() < @bid.price { return none }
   Bid { ..@bid, budget: min(@bid.budget, @available()), from_campaign: true }

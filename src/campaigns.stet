@@ -10,8 +10,9 @@ import ./bid { Bid, Competitors }
 import ./bids { without_key }
 import ./campaign { Campaign }
 import ./closing { closing_due_issues, refuse_if_due }
+import ./ledger { adds_up, books_of }
 import ./money { Budget, Money, Price }
-import ./state { database, State }
+import ./state { database, State, writer_role }
 
 pub fn add_routes(edit router: http.Router<Text>) {
   router.write("PUT /campaign", set)
@@ -49,6 +50,14 @@ fn set(caller: SignedIn<Text>, request: Request, terms: Terms) -> Response {
 
 // Sets the campaign of the sponsor whom the change is for, and whose name this is.
 fn save_terms(edit state: State, tx: Tx, name: Str, terms: Terms) -> Campaign {
+  // It's refused only for the reasons in NOTES.md, and otherwise it's saved as it was sent.
+  claim succeeds == may_set(old state, tx, terms)
+  claim if succeeds {
+    state.campaign(tx.user_id) == result and not result.paused and terms_of(result) == terms
+  }
+
+  claim if adds_up(books_of(old state)) { adds_up(books_of(state)) }
+
   sponsor = access.sponsor_in(tx)
   sponsor.refuse_if_unapproved(state)
   Terms { price, budget, competitors, total_budget } = terms
@@ -67,7 +76,24 @@ fn save_terms(edit state: State, tx: Tx, name: Str, terms: Terms) -> Campaign {
   bid = Bid { sponsor: name, price, budget, competitors, sequence: state.bids_placed }
   campaign = Campaign { bid, total_budget, paused: false, spent, held }
   state.campaigns.put(sponsor.id(), Private(sponsor.id(), campaign))
+  proof ledger.still_adds_up(books_of(old state), books_of(state), ("", tx.user_id))
   campaign
+}
+
+spec fn may_set(state: State, tx: Tx, terms: Terms) -> Bool {
+  tx.role < writer_role
+    and state.approved.has(tx.user_id)
+    and terms.price <= min(terms.budget, terms.total_budget)
+    and if state.campaign(tx.user_id) is some(was) {
+      was.spent + was.held <= terms.total_budget
+    } else {
+      true
+    }
+}
+
+spec fn terms_of(campaign: Campaign) -> Terms {
+  Bid { price, budget, competitors, .. } = campaign.bid
+  Terms { price, budget, competitors, total_budget: campaign.total_budget }
 }
 
 fn pause(caller: SignedIn<Text>, request: Request) -> Response {
@@ -78,10 +104,15 @@ fn pause(caller: SignedIn<Text>, request: Request) -> Response {
 }
 
 fn save_pause(edit state: State, tx: Tx) -> Campaign {
+  claim succeeds == (tx.role < writer_role and (old state).campaign(tx.user_id) is not none)
+  claim if succeeds { state.campaign(tx.user_id) == result and result.paused }
+  claim if adds_up(books_of(old state)) { adds_up(books_of(state)) }
+
   sponsor = access.sponsor_in(tx)
   var campaign = error.found(sponsor.read(state.campaigns.get(sponsor.id())))
   campaign.paused = true
   state.campaigns.put(sponsor.id(), Private(sponsor.id(), campaign))
+  proof ledger.still_adds_up(books_of(old state), books_of(state), ("", tx.user_id))
   campaign
 }
 

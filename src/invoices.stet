@@ -8,6 +8,7 @@ import ./access
 import ./billing { Clicks }
 import ./closing
 import ./funding
+import ./ledger { adds_up, books_of }
 import ./money { Money, Price }
 import ./paging { Listing, Wanted }
 import ./state { Award, RowKey, database, Invoice, most_to_bill, State }
@@ -45,8 +46,18 @@ pub fn issue_invoices(writer: Staff<Text>, state: State, id: Str) -> IssueInvoic
 
 // A corrected count gets a new revision of the sponsor's invoice. The same count changes nothing.
 fn save_invoice(edit state: State, writer: Staff<Text>, award: Award, clicks: Clicks, now: Moment) {
+  proved require state.placement(award.key) == award.placement
+
+  claim state.invoice(award.key)?.clicks == clicks
+  claim is_kept_or_revised(old state, state, award.key.0, award.key)
+  claim state.invoices.differs_only_at((old state).invoices, award.key)
+  claim state.campaigns.differs_only_at((old state).campaigns, award.key.1)
+  claim funding.only_money_moved(old state, state)
+  claim if adds_up(books_of(old state)) { adds_up(books_of(state)) }
+
   Award { key, placement } = award
   previous = access.invoice(writer, state, key)
+  prove previous == state.invoice(key)
   if previous?.clicks == clicks { return }
   limit = funding.billing_limit(state, award, previous, clicks)
   charge = billing.charge(placement.price, limit, clicks)
@@ -63,6 +74,9 @@ fn save_invoice(edit state: State, writer: Staff<Text>, award: Award, clicks: Cl
 
   state.invoices.put(key, Private(key.1, invoice))
   funding.spend(edit state, award, previous, charge.total)
+  prove state.invoice(key)?.total == charge.total
+  proof ledger.invoicing_moves_together(old state, state, key)
+  proof ledger.still_adds_up(books_of(old state), books_of(state), key)
 }
 
 // There's a count for each slot that was sold, from the top down.
@@ -92,6 +106,8 @@ pub fn save_invoices(
   }
 
   claim every key: RowKey { is_kept_or_revised(old state, state, id, key) }
+  claim funding.only_money_moved(old state, state)
+  claim if adds_up(books_of(old state)) { adds_up(books_of(state)) }
 
   closing.refuse_if_open(state, id)
   placements = access.placements(writer, state, id)
@@ -101,11 +117,11 @@ pub fn save_invoices(
 
   for done, (key, placement) in placements {
     invariant every i in 0..done { has_its_count(state, placements[i].0, counts) }
-    invariant every i in done..placements.size {
-      state.invoices.row(placements[i].0) == (old state).invoices.row(placements[i].0)
-    }
+    invariant every i in done..placements.size { is_untouched(old state, state, placements[i].0) }
 
     invariant every other: RowKey { is_kept_or_revised(old state, state, id, other) }
+    invariant funding.only_money_moved(old state, state)
+    invariant if adds_up(books_of(old state)) { adds_up(books_of(state)) }
 
     save_invoice(edit state, writer, Award { key, placement }, counts[placement.slot - 1], now)
   }
@@ -121,6 +137,11 @@ spec fn may_upload(state: State, id: Str, counts: [Clicks]) -> Bool {
 spec fn has_its_count(state: State, key: RowKey, counts: [Clicks]) -> Bool {
   placement = state.placement(key) else return false
   state.invoice(key) is some(invoice) and counts.get(placement.slot - 1) == invoice.clicks
+}
+
+spec fn is_untouched(before: State, after: State, key: RowKey) -> Bool {
+  identical(after.invoices.row(key), before.invoices.row(key))
+    and identical(after.campaigns.row(key.1), before.campaigns.row(key.1))
 }
 
 // The row is as it was, or else it's the next revision of a correct invoice for this issue.

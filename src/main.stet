@@ -10,8 +10,15 @@
 // - A winner's invoice is missing, over its budget or short. rules.stet proves that none is.
 // - A sponsor is billed twice for an issue, or its clicks count twice. An invoice's key is its
 //   issue and its sponsor, and `access.click_history` is proved to count each one once.
-// - Someone learns more of another's bid than NOTES.md allows. The claims below limit who opens
-//   one, privacy.stet proves that no GET's answer uses one, and two-world tests cover the rest.
+// - Someone else sets or pauses a campaign, or its bid has other terms. rules.stet proves that no
+//   change does. That bid is saved like any other, so the rest of this list covers it.
+// - A campaign's invoices and holds pass its total budget. Campaign's type keeps its totals within
+//   that, and rules.stet proves that they're what its wins add up to (ledger.stet).
+// - A campaign changes between an issue's deadline and its closing, or due issues close out of
+//   order. rules.stet proves that no change does.
+// - Someone learns more of another's bid or campaign than NOTES.md allows. The claims below limit
+//   who opens one, privacy.stet proves that no GET's answer uses one, and two-world tests cover the
+//   rest.
 // - A replaced password or writer works again, or a password is reset. The claims below rule out
 //   the calls that would do it, and main.tests tries every password and token that there has been.
 // - A sponsor fills the store by repeating a request. Its writes save no idempotency key, and

@@ -7,6 +7,7 @@ import ./auction { Entry, Slot, slot_count, Winner }
 import ./bid { Bid }
 import ./fairness { counts_in, is_from_the_top, is_saved }
 import ./funding
+import ./ledger { adds_up, books_of }
 import ./money { Price }
 import ./state { Award, bids_conflict, is_filled, is_in_order, Placement, RowKey, State }
 import ./totals
@@ -16,6 +17,8 @@ pub fn give_out_slots(edit state: State, id: Str, reserve: Price) {
 
   claim fairness.has_fair_lineup(state, id)
   claim is_filled(state, id)
+  claim funding.only_money_moved(old state, state)
+  claim if adds_up(books_of(old state)) { adds_up(books_of(state)) }
   claim every key: RowKey {
     if key.0 == id and state.placements.has(key) { is_in_order(state, key) }
   }
@@ -65,19 +68,33 @@ fn save_awards(edit state: State, id: Str, awards: [Award]) {
   require state.placements.all().under(id).keys().is_empty()
 
   claim is_saved(state, id, awards)
+  claim funding.only_money_moved(old state, state)
+  claim if adds_up(books_of(old state)) { adds_up(books_of(state)) }
   claim every key: RowKey {
     identical(state.placements.row(key), (old state).placements.row(key))
       or any award in awards { award.key == key }
   }
 
   for done, award in awards {
+    invariant funding.only_money_moved(old state, state)
+    invariant if adds_up(books_of(old state)) { adds_up(books_of(state)) }
     invariant every i in 0..done { state.placement(awards[i].key) == awards[i].placement }
     invariant every key: RowKey {
       identical(state.placements.row(key), (old state).placements.row(key))
         or any i in 0..done { awards[i].key == key }
     }
 
-    funding.hold_budget(edit state, award)
-    state.placements.insert(award.key, Private(award.key.1, award.placement))
+    save_award(edit state, award)
   }
+}
+
+fn save_award(edit state: State, award: Award) {
+  require not state.invoices.has(award.key)
+
+  claim funding.only_money_moved(old state, state)
+  claim if adds_up(books_of(old state)) { adds_up(books_of(state)) }
+
+  funding.hold_budget(edit state, award)
+  state.placements.insert(award.key, Private(award.key.1, award.placement))
+  proof ledger.still_adds_up(books_of(old state), books_of(state), award.key)
 }

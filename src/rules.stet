@@ -122,15 +122,27 @@ pub State is saved_state.Stored {
     )
     proved require kept_campaigns_bidding
 
-    // These two are only proved. The `if` leaves out rules.tests, which has no accounts.
+    // These are only proved. The `if` leaves out rules.tests, which has no accounts.
     if not tx.skips_proof {
       // Competitors are kept apart by name, so a bid under another name would slip past them.
       proved require every key: RowKey {
         if after.bid(key) is some(bid)
+            and not bid.from_campaign
             and not identical(after.bids.row(key), before.bids.row(key)) {
           tx.members.get(tx.user_id)?.name == bid.sponsor
         }
       }
+
+      // A campaign's bids get their name from it.
+      proved require every sponsor_id: Text {
+        if after.campaign(sponsor_id) is some(campaign)
+            and before.campaign(sponsor_id)?.bid.sponsor != campaign.bid.sponsor {
+          tx.members.get(tx.user_id)?.name == campaign.bid.sponsor
+        }
+      }
+
+      // What a campaign has spent and holds is what its invoices and other wins add up to.
+      proved require if adds_up(books_of(before)) { adds_up(books_of(after)) }
 
       // The best bids get the best slots, at the least prices that keep their ranks. To check this
       // would be to run the auction twice.
@@ -372,7 +384,7 @@ fn invoices_are_complete(before: State, after: State) -> Bool {
   })
 }
 
-fn has_same_terms(was: Campaign, campaign: Campaign) -> Bool {
+pub fn has_same_terms(was: Campaign, campaign: Campaign) -> Bool {
   campaign.bid == was.bid and campaign.total_budget == was.total_budget
 }
 

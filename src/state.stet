@@ -9,6 +9,7 @@ import ./bid { Bid, SponsorName }
 import ./billing { Clicks }
 import ./campaign { Campaign }
 import ./fairness
+import ./ledger { adds_up, books_of }
 import ./money { Budget, Money, Price }
 
 // The role of the newsletter's writer. Every other member is a sponsor.
@@ -107,8 +108,16 @@ pub fn State.first_due(self, now: Moment) -> Text? {
     }
   }
 
-  due = @issues.all_by(it => it.closes.index).through(now).keys()
-  try due.first()
+  due = @issues.all_by(it => it.closes.index).through(now).to_list()
+  prove every (id, issue) in due { @due_since(id, now) == issue.closes_at }
+  prove every other: Text {
+    if @due_since(other, now) is not none {
+      any row in due { row.0 == other }
+    }
+  }
+
+  (id, _) = try due.min_by(((id, issue)) => (issue.closes_at, id[..]))
+  id
 }
 
 spec fn State.due_since(self, id: Text, now: Moment) -> Moment? {
