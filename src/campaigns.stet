@@ -76,6 +76,8 @@ fn save_terms(edit state: State, tx: Tx, name: Str, terms: Terms) -> Campaign {
   bid = Bid { sponsor: name, price, budget, competitors, sequence: state.bids_placed }
   campaign = Campaign { bid, total_budget, paused: false, spent, held }
   state.campaigns.put(sponsor.id(), Private(sponsor.id(), campaign))
+
+  // No money moves, so any issue's id will do.
   proof ledger.still_adds_up(books_of(old state), books_of(state), ("", tx.user_id))
   campaign
 }
@@ -112,6 +114,8 @@ fn save_pause(edit state: State, tx: Tx) -> Campaign {
   var campaign = error.found(sponsor.read(state.campaigns.get(sponsor.id())))
   campaign.paused = true
   state.campaigns.put(sponsor.id(), Private(sponsor.id(), campaign))
+
+  // No money moves, so any issue's id will do.
   proof ledger.still_adds_up(books_of(old state), books_of(state), ("", tx.user_id))
   campaign
 }

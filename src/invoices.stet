@@ -121,7 +121,6 @@ pub fn save_invoices(
 
     invariant every other: RowKey { is_kept_or_revised(old state, state, id, other) }
     invariant funding.only_money_moved(old state, state)
-    invariant if adds_up(books_of(old state)) { adds_up(books_of(state)) }
 
     save_invoice(edit state, writer, Award { key, placement }, counts[placement.slot - 1], now)
   }

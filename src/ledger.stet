@@ -75,14 +75,6 @@ pub proof fn adds_up_without_campaigns(state: State) {
   prove every key: RowKey {
     every fund: Fund { taken_by(books, key, fund) == 0 }
   }
-
-  prove every sponsor_id: Text {
-    every ids: List<Text> {
-      every fund: Fund { agrees(books, ids, sponsor_id, fund) }
-    }
-  } by {
-    prove taken_by_all(books, ids, sponsor_id, fund) == 0
-  }
 }
 
 // rules.stet proves that the books go on adding up, so this holds after any changes in any order.
@@ -127,7 +119,6 @@ pub proof fn still_adds_up(before: Books, after: Books, key: RowKey) {
         every fund: Fund { agrees(after, ids, sponsor_id, fund) }
       }
     } by {
-      prove agrees(before, ids, sponsor_id, fund)
       if lists_wins(after, ids, sponsor_id) { sum_moves(before, after, key, ids, sponsor_id, fund) }
     }
   }

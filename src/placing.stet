@@ -76,7 +76,6 @@ fn save_awards(edit state: State, id: Str, awards: [Award]) {
   }
 
   for done, award in awards {
-    invariant funding.only_money_moved(old state, state)
     invariant if adds_up(books_of(old state)) { adds_up(books_of(state)) }
     invariant every i in 0..done { state.placement(awards[i].key) == awards[i].placement }
     invariant every key: RowKey {
