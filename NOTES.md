@@ -2,6 +2,7 @@
 
 ## Open questions for the owner
 1. **Should a count that's uploaded after an issue's deadline, but before it has closed, change what a campaign has available for it?** It does, as it already changes that issue's estimates. The ticket only rules out setting and pausing. The gap is usually a moment, as just after a restart.
+2. **Should the number of campaigns have a limit?** It has none, since the ticket gives none, so only the writer's approvals bound it. Each campaign's bid is saved on every issue. With 50 competitors each, 5,000 campaigns close beside a full issue in half a second, but 20,000 went over a request's memory limit. A due issue that can't close would hold up later issues and all changes to campaigns, by rule 11, until the writer took some approvals away.
 
 ## Rules that must always hold
 1. I never pay more for a click than I bid, or less than the reserve.
