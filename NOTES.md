@@ -47,7 +47,7 @@ No route shows anyone else my campaign, or that it exists, and the table goes fo
 - An unapproved sponsor's earlier clicks stay in the newsletter's average.
 - An unapproved sponsor's well-formed bid or campaign gets `not_approved` ahead of any other refusal.
 - A competitor is named by its account's name, which needn't be taken yet. So a misspelled name is accepted, and protects nobody.
-- An issue's title, reserve and deadline can't be changed. Bids are refused from the deadline on.
+- An issue's title, reserve and deadline can't be changed. Bids are refused from the deadline on. That's by the server's clock, so setting it back lets bids and changes to campaigns count for an issue that hasn't closed yet.
 - A bid is refused if its price is under the reserve, or its budget doesn't cover one click at that price.
 - A bid's budget is for one issue, so two wins with a budget of 100 can cost 200.
 - A budget doesn't affect rank, even if it pays for only one click.

@@ -1098,7 +1098,9 @@ test "whatever fails, due issues close in order with the campaigns as they were"
     _ = set_campaign(a, "3/100/150")
     (x, y) = (open_issue(writer), issue_closing_at(writer, Clock.now() + 1h))
     move_clock(day)
-    simulate(() => {
+
+    // A date that jumps back to before a deadline looks just like a request that came in time.
+    simulate(except: [:clock_jump], () => {
       _ = tasks.map_index(2, at => if at == 0 { pause(a) } else { set_campaign(b, "9/100/250") })
       _ = upload(writer, y, "[200]")
     })
