@@ -1,11 +1,11 @@
 # Notes
 
 ## Open questions for the owner
-1. **Should a count that's uploaded after an issue's deadline, but before it has closed, change what a campaign has available for it?** It does, as it already changes that issue's estimates. The ticket only rules out setting and pausing. The gap is usually a moment, as just after a restart.
-2. **Should the number of campaigns have a limit?** It has none, since the ticket gives none, so only the writer's approvals bound it. Each campaign's bid is saved on every issue. With 50 competitors each, 5,000 campaigns close beside a full issue in half a second, but 20,000 went over a request's memory limit. A due issue that can't close would hold up later issues and all changes to campaigns, by rule 11, until the writer took some approvals away.
+1. **What should become of a bid that a raised reserve leaves behind?** The ticket says that bids keep their terms and nobody has to bid again, but by rule 1 no price fits a bid that's under the reserve. So it's kept, and doesn't count unless the reserve comes back down or its sponsor bids higher. Refusing the change, or counting such bids in the reply, would tell the writer about sealed bids. The sponsor isn't told, and has to compare its bid with the issue's reserve.
+2. **Should a campaign step in for its sponsor's bid by hand, if that's under the reserve at closing?** It doesn't, even if its own price is enough, since a bid by hand takes its place unless it's withdrawn. Stepping in would spend more for a click than the sponsor chose for that issue, and replace a bid that has to keep its terms.
 
 ## Rules that must always hold
-1. I never pay more for a click than I bid, or less than the reserve.
+1. I never pay more for a click than I bid, or less than the reserve that the issue has at closing. If my bid is under that, it wins nothing, excludes nobody and sets no price.
 2. I never pay more for an issue than my budget.
 3. I never appear in an issue beside a competitor, whichever of us named the other.
 4. The best bids get the best slots, and I pay the least that would have kept my rank, among the bids that count and weren't excluded. A bid that was excluded by a conflict never sets my price.
@@ -16,6 +16,7 @@
 9. My campaign's invoices and holds never add up to more than its total budget, in whatever order issues are closed, invoiced and corrected.
 10. Only I set or pause my campaign, and the bids that it makes have my terms and every protection of a bid placed by hand.
 11. Setting or pausing my campaign from an issue's deadline on has no effect on that issue. Issues that are due close in order of deadline, then of opening, even after downtime.
+12. Only the writer changes an issue's reserve, and only while that issue takes bids. A change that was acknowledged survives a restart, and changes no other issue and no bid.
 
 ### What stays secret
 This is about what the service sends. Whoever runs the server can read every bid and campaign in its data files. Its log shows which account bid on which issue, or set or paused a campaign, and when, but none of the terms.
@@ -31,7 +32,7 @@ After that, others learn of my bid only through who won, what the winners pay, a
 | My budget, if I won | From every other sponsor. From the writer too, as long as it covers the uploaded count | The writer sees how many of the clicks it covered, so a capped invoice shows it to within one click's price. The writer can always bring that about, by uploading a large count and then correcting it, which raises my invoice's `revision` |
 | My budget, if I lost | From everyone | |
 | The competitors that I named | From everyone, if they changed no winner and no price, as when the third winner names the runner-up | Otherwise they can be guessed, as by a sponsor who loses with a high bid |
-| All of it, if I was unapproved at closing, excluded or ranked below the runner-up | From everyone, even that I bid | |
+| All of it, if I was unapproved or under the reserve at closing, excluded or ranked below the runner-up | From everyone, even that I bid | |
 
 Only the writer and I are shown my invoice. Its count goes into the newsletter's average, though, so a sponsor who watches its own estimate can work out the total of the others' clicks.
 
@@ -47,8 +48,10 @@ No route shows anyone else my campaign, or that it exists, and the table goes fo
 - An unapproved sponsor's earlier clicks stay in the newsletter's average.
 - An unapproved sponsor's well-formed bid or campaign gets `not_approved` ahead of any other refusal.
 - A competitor is named by its account's name, which needn't be taken yet. So a misspelled name is accepted, and protects nobody.
-- An issue's title, reserve and deadline can't be changed. Bids are refused from the deadline on. That's by the server's clock, so setting it back lets bids and changes to campaigns count for an issue that hasn't closed yet.
-- A bid is refused if its price is under the reserve, or its budget doesn't cover one click at that price.
+- An issue's title and deadline can't be changed. Bids and changes to the reserve are refused from the deadline on. That's by the server's clock, so setting it back lets those and changes to campaigns count for an issue that hasn't closed yet.
+- The reserve may go up or down, any number of times, whatever has been bid. Sending the present reserve changes nothing, and like any other gets 409 `closed` once bidding has ended.
+- A bid that's under a raised reserve can still be read, replaced or withdrawn, and takes up one of the issue's 5,000 places. It keeps its place in a tie if the reserve comes back down before closing, and otherwise gets any loser's result.
+- A bid is refused if its price is under the present reserve, or its budget doesn't cover one click at that price. Any earlier bid then stays.
 - A bid's budget is for one issue, so two wins with a budget of 100 can cost 200.
 - A budget doesn't affect rank, even if it pays for only one click.
 - A tie goes to the earlier bid, so a later one pays enough to beat the tie. Replacing a bid makes it a new one.
@@ -64,13 +67,16 @@ No route shows anyone else my campaign, or that it exists, and the table goes fo
 - A price is 0.01 to 10,000, a budget or a total budget at most 100,000,000 and a count at most 100,000,000. A title has up to 200 characters, a bid names up to 50 competitors, and an issue takes up to 5,000 bids placed by hand. Campaigns don't count toward that.
 
 ### Campaigns
+- The number of campaigns has no limit, so only the writer's approvals bound it. README.md says how many are known to work.
 - A sponsor has at most one campaign, which can't be deleted. Setting it replaces its terms and ends any pause, and what's spent and held carries over.
 - Setting it is refused, in this order, with 403 `not_approved`, 400 `budget_too_small` if either budget is under the price, or 409 `already_committed` if the total budget is under spent plus held. Reading and pausing need no approval.
 - Whenever an issue closes, each campaign becomes its sponsor's bid on it, with the lesser of its budget and what's available. The sponsor sees that bid from then on, and later changes to the campaign leave it alone.
-- A campaign sits out if it's paused, its sponsor is unapproved, its price is under the reserve, or what's available is under its price. It then makes no bid, so the sponsor's bid and result get 404.
-- A bid placed by hand, unless withdrawn, takes the campaign's place for that issue, competitors included. It never counts toward the campaign's money.
+- A count that's uploaded before an issue has closed changes what's available for it, even after its deadline.
+- A campaign sits out if it's paused, its sponsor is unapproved, its price is under the reserve at closing, or what's available is under its price. It then makes no bid, so the sponsor's bid and result get 404.
+- A bid placed by hand, unless withdrawn, takes the campaign's place for that issue, competitors included, even if it's under the reserve by closing. It never counts toward the campaign's money.
 - In a tie, a campaign counts as placed when it was last set.
 - A win holds its bid's whole budget until the clicks are uploaded. The invoice's total is then spent, and the rest is available again. Losing holds nothing.
 - A correction to a higher count than the last bills as many whole clicks as fit both that bid's budget and the invoice's present total plus what's available. One to a lower count bills the lesser of the new count and the clicks already billed. Repeating a slot's count changes nothing, even if more is now available.
+- One issue's reserve can decide whether a campaign wins it and what it's billed, and so what it has available for later issues.
 - Pausing or losing approval doesn't affect wins already made, or their billing.
 - An issue that the writer closes early comes after any that are due.
