@@ -8,6 +8,7 @@ import ./bid { Bid }
 import ./campaign { Campaign }
 import ./estimates { History }
 import ./fairness { counts_in }
+import ./money { Price }
 import ./state { Invoice, Placement, RowKey, State, writer_role }
 import ./totals
 
@@ -54,10 +55,11 @@ pub fn Sponsor.read<T: Copy + Owned>(self, stored: Private<T>?) -> T? {
   row.read(@reader)
 }
 
-// Returns an issue's bids from the sponsors who are approved. The others stay sealed. main.stet
-// lets only the auction call this.
-pub fn unsealed_bids(state: State, issue_id: Str) -> List<(RowKey, Bid)> {
+// Returns an issue's bids that meet its reserve, from the sponsors who are approved. The others
+// stay sealed. main.stet lets only the auction call this.
+pub fn unsealed_bids(state: State, issue_id: Str, reserve: Price) -> List<(RowKey, Bid)> {
   require state.issues.get(issue_id) is some(issue) and issue.stage is not :open
+  proved require state.issues.get(issue_id)?.reserve == reserve
 
   claim every (key, bid) in result { counts_in(state, issue_id, key) and state.bid(key) == bid }
   claim every key: RowKey {
@@ -67,7 +69,9 @@ pub fn unsealed_bids(state: State, issue_id: Str) -> List<(RowKey, Bid)> {
   }
 
   rows = state.bids.all().under(issue_id).to_list().filter(((key, _)) => state.approved.has(key.1))
-  rows.map(((key, stored)) => (key, opened(key.1, stored)))
+  rows
+    .map(((key, stored)) => (key, opened(key.1, stored)))
+    .filter(((_, bid)) => bid.price >= reserve)
 }
 
 // main.stet lets only closing and invoicing call this.

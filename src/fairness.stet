@@ -48,9 +48,11 @@ pub spec fn is_ranked(state: State, awards: [Award]) -> Bool {
   }
 }
 
-// A bid only counts if its sponsor is approved.
+// A bid only counts if its sponsor is approved, and it meets the reserve that the issue has now.
 pub spec fn counts_in(state: State, id: Str, key: RowKey) -> Bool {
-  key.0 == id and state.bids.has(key) and state.approved.has(key.1)
+  issue = state.issues.row(id) else return false
+  bid = state.bid(key) else return false
+  key.0 == id and state.approved.has(key.1) and bid.price >= issue.reserve
 }
 
 // Each bid that counts has won, or conflicts with a better one that has, or the slots all went to

@@ -44,7 +44,7 @@ fn run_auction(state: State, id: Str, reserve: Price) -> List<Award> {
     }
   }
 
-  bids = access.unsealed_bids(state, id)
+  bids = access.unsealed_bids(state, id, reserve)
   history = access.click_history(state)
   entries = bids.map(((key, bid)) => Entry { bid, expected_clicks: history.expected_clicks(key.1) })
   winners = auction.run(entries, reserve)

@@ -87,7 +87,7 @@ pub State is saved_state.Stored {
     proved require kept_slot_order
 
     kept_slots_filled = tx.keeps_rule(
-      "a slot stays empty only if no approved sponsor's bid can fill it",
+      "a slot stays empty only if no bid that counts can fill it",
       slots_are_filled(before, after),
     )
     proved require kept_slots_filled
@@ -331,8 +331,14 @@ pub fn is_filled(state: State, issue_id: Str) -> Bool {
   bidders = state.bids.all().under(issue_id).keys()
   bidders.all(bidder => {
     not state.approved.has(bidder.1)
+      or is_under_reserve(state, bidder)
       or winners.any(winner => bids_conflict(state.bids, winner, bidder))
   })
+}
+
+fn is_under_reserve(state: State, key: RowKey) -> Bool {
+  bid = owned_by(key.1, state.bids.get(key)) else return false
+  state.issues.get(key.0) is some(issue) and bid.price < issue.reserve
 }
 
 fn invoices_are_revised(before: State, after: State, tx: Tx) -> Bool {

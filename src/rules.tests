@@ -216,6 +216,13 @@ test "a slot stays empty only if no bid can fill it" {
   expect not may_close_with([a, Bid { ..b, competitors: ["a", "c"] }, c], slots([1]))
 }
 
+test "a bid that's under the reserve at closing leaves its slot empty" {
+  (under, at_reserve) = (Bid { ..acme_bid, price: 0.49 }, Bid { ..acme_bid, price: 0.50 })
+  expect may_close_with([under], [])
+  expect not may_close_with([at_reserve], [])
+  expect not may_close_with([under], [Placement { ..acme_slot, price: each(0.49, 0.50) }])
+}
+
 test "only an approved sponsor places a bid or wins a slot" {
   var before = with_bids([acme_bid])
   for sponsor in ["acme", "globex"] { before.approved.remove(sponsor) }
