@@ -9,8 +9,9 @@ import server/verbs { Verbs }
 import ./access
 import ./auction { ExpectedClicks }
 import ./bid { Bid, Competitors }
+import ./issues { issue_taking_bids }
 import ./money { Budget, Price }
-import ./state { database, Issue, max_bids_per_issue, State, writer_role }
+import ./state { database, max_bids_per_issue, State, writer_role }
 
 pub fn add_routes(edit router: http.Router<Text>) {
   router.write("PUT /issues/:id/bid", place)
@@ -22,12 +23,6 @@ pub fn add_routes(edit router: http.Router<Text>) {
 // A sponsor sends these, and gets them back. `competitors` has no default, so that a revision can't
 // drop them by leaving them out.
 pub data Terms is Json { price: Price, budget: Budget, competitors: Competitors }
-
-fn issue_taking_bids(state: State, id: Str, now: Moment) -> Issue {
-  issue = error.found(state.issues.get(id))
-  if not issue.takes_bids(now) { fail error.conflict("bidding has closed", code: "closed") }
-  issue
-}
 
 // The store would keep each idempotency key in memory for a day, so strangers could fill it by
 // sending their bids over and over. A bid needs no key, since a repeat only replaces it.

@@ -1,4 +1,5 @@
 import server/saved_state
+import ./state { Issue }
 
 // Returns the code that an approved sponsor's bid is refused with, or none if it was saved.
 fn refusal(edit state: State, name: Str, id: Str) -> Text? {

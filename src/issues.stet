@@ -11,6 +11,7 @@ pub fn add_routes(edit router: http.Router<Text>) {
   router.write("POST /issues", create)
   router.read("GET /issues", list)
   router.read("GET /issues/:id", show)
+  router.write("PUT /issues/:id/reserve", change_reserve)
 }
 
 pub data IssueResponse is Json {
@@ -57,4 +58,26 @@ fn show(_: SignedIn<Text>, request: Request, id: Str) -> IssueResponse {
 
 pub fn find(state: State, id: Str) -> IssueResponse {
   response_for(id, error.found(state.issues.get(id)))
+}
+
+pub fn issue_taking_bids(state: State, id: Str, now: Moment) -> Issue {
+  issue = error.found(state.issues.get(id))
+  if not issue.takes_bids(now) { fail error.conflict("bidding has closed", code: "closed") }
+  issue
+}
+
+data NewReserve is Json { reserve: Price }
+
+fn change_reserve(writer: Staff<Text>, request: Request, id: Str, new: NewReserve) -> Response {
+  database.write(request, writer, (state, tx) => {
+    save_reserve(edit state, tx.now, id, new.reserve)
+    http.json_of(200, find(state, id))
+  })
+}
+
+// This doesn't look at the bids, since a refusal or a warning would give them away. Closing passes
+// over any that are under the reserve by then.
+fn save_reserve(edit state: State, now: Moment, id: Str, reserve: Price) {
+  issue = issue_taking_bids(state, id, now)
+  state.issues.put(id, Issue { ..issue, reserve })
 }

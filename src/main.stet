@@ -1,8 +1,11 @@
 // A service that auctions the sponsor slots in a newsletter's issues.
 //
 // What must never happen, and what stops it. NOTES.md has the rules in a sponsor's words.
-// - An issue's terms change after it has opened, or someone changes another's bid, or any bid after
+// - An issue's title or deadline changes, or someone changes another's bid, or any bid after
 //   closing. rules.stet proves that no change does.
+// - Anyone but the writer changes a reserve, or it changes once bidding has ended, or a bid that's
+//   under it at closing wins, excludes a bid or sets a price. rules.stet proves that no change
+//   does.
 // - Anyone but the writer changes who is approved, or an unapproved sponsor bids, wins, excludes a
 //   bid or sets a price. rules.stet proves that no change does.
 // - A price is over the bid, under the reserve or more than was needed, competitors share an issue,

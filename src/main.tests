@@ -1112,6 +1112,123 @@ test "whatever fails, due issues close in order with the campaigns as they were"
   })
 }
 
+fn set_reserve(client: TestClient, issue: Str, reserve: Str) -> Reply {
+  client.put("{issue}/reserve", "\{\"reserve\":{reserve}}")
+}
+
+test "a raised reserve outlasts a restart, and sets the last winner's price" with scenarios {
+  with_server(() => {
+    (writer, a, b) = (log_in("writer"), sign_up("a"), sign_up("b"))
+    issue = issue_closing_at(writer, Clock.now() + day, reserve: "0.05")
+    for (sponsor, price) in [(a, "3"), (b, "2")] { _ = bid(sponsor, issue, price, "5000") }
+    opened = writer.get(issue)
+    changed = set_reserve(writer, issue, "1.50")
+    expect changed.status() == 200 and fields(changed, "", "reserve stage") == "1.50 open"
+    expect fields(changed, "", "id title closes_at") == fields(opened, "", "id title closes_at")
+
+    power_loss()
+    start([])
+    expect a.get(issue).body == changed.body and a.get("/issues").json_at("items.0") == changed.body
+    expect close(writer, issue) == "a 2.00, b 1.50"
+    expect column(upload(writer, issue, "[100,60]"), "invoices", "total") == "200.00 90.00"
+  })
+}
+
+test "a lowered reserve lets in a bid and a campaign" with scenarios {
+  with_server(() => {
+    (writer, a, b) = (log_in("writer"), sign_up("a"), sign_up("b"))
+    issue = issue_closing_at(writer, Clock.now() + day, reserve: "1.00")
+    _ = set_campaign(a, "0.80/100/250")
+    expect refusal(bid(b, issue, "0.60", "5000")) == "400 under_reserve"
+    expect set_reserve(writer, issue, "0.50").status() == 200
+    expect bid(b, issue, "0.60", "5000").status() == 200
+    expect close(writer, issue) == "a 0.60, b 0.50" and funds(a) == "0.00 100.00 150.00"
+  })
+}
+
+test "a bid is checked against the latest reserve, and repeating that changes nothing"
+    with scenarios {
+  with_server(() => {
+    (writer, a) = (log_in("writer"), sign_up("a"))
+    issue = open_issue(writer)
+    for reserve in ["2.00", "1.00"] { expect set_reserve(writer, issue, reserve).status() == 200 }
+    rows = stored_rows()
+    expect set_reserve(writer, issue, "1.00").status() == 200 and stored_rows() == rows
+    expect refusal(bid(a, issue, "0.99", "5000")) == "400 under_reserve"
+    expect bid(a, issue, "1.00", "5000").status() == 200
+    expect close(writer, issue) == "a 1.00"
+  })
+}
+
+test "a new reserve leaves ties and other issues as they were" with scenarios {
+  with_server(() => {
+    (writer, a, b) = (log_in("writer"), sign_up("a"), sign_up("b"))
+    (x, y) = (open_issue(writer), open_issue(writer))
+    for sponsor in [a, b] {
+      for issue in [x, y] { _ = bid(sponsor, issue, "2", "5000") }
+    }
+
+    expect set_reserve(writer, x, "1.00").status() == 200
+    expect close(writer, x) == "a 2.00, b 1.00" and close(writer, y) == "a 2.00, b 0.50"
+  })
+}
+
+test "a reserve that's refused changes nothing" with scenarios {
+  with_server(() => {
+    (writer, a) = (log_in("writer"), sign_up("a"))
+    issue = open_issue(writer)
+    for reserve in ["0", "0.505", "10000.01"] {
+      expect set_reserve(writer, issue, reserve).status() == 400
+    }
+
+    for body in [`{}`, `{"reserve":1,"title":"Summer"}`] {
+      expect writer.put("{issue}/reserve", body).status() == 400
+    }
+
+    expect set_reserve(a, issue, "1.00").status() == 403
+    expect set_reserve(anonymous(), issue, "1.00").status() == 401
+    expect set_reserve(writer, "/issues/unknown", "1.00").status() == 404
+    expect a.get(issue).json_at("reserve") == "0.50"
+    for limit in ["0.01", "10000.00"] {
+      expect set_reserve(writer, issue, limit).json_at("reserve") == limit
+    }
+  })
+}
+
+test "a reserve is final once its issue has closed, or its deadline has passed" with scenarios {
+  with_server(() => {
+    (writer, a) = (log_in("writer"), sign_up("a"))
+    (x, y) = (issue_with_bids(writer, [(a, "3", "[]")]), issue_with_bids(writer, [(a, "3", "[]")]))
+    _ = close(writer, x)
+    expect refusal(set_reserve(writer, x, "1.00")) == "409 closed"
+    kill()
+    move_clock(day)
+    start([])
+    for issue in [x, y] {
+      expect refusal(set_reserve(writer, issue, "1.00")) == "409 closed"
+    }
+
+    expect becomes_true(1s, () => a.get(y).text_at("stage") == "closed")
+    for issue in [x, y] { expect prices(writer.get("{issue}/lineup")) == "a 0.50" }
+  })
+}
+
+// Moving the clock doesn't wake the job, so the first issue is due but still open.
+test "a due issue's reserve is final, and it doesn't hold up a change to another's" with scenarios {
+  with_server(() => {
+    writer = log_in("writer")
+    (due, later) = (open_issue(writer), issue_closing_at(writer, Clock.now() + day * 2))
+    move_clock(day)
+    for reserve in ["1.00", "0.50"] {
+      expect refusal(set_reserve(writer, due, reserve)) == "409 closed"
+    }
+
+    expect writer.get(due).text_at("stage") == "open"
+    expect set_reserve(writer, later, "1.00").status() == 200
+    expect writer.get(due).json_at("reserve") == "0.50"
+  })
+}
+
 // A plain model of the whole service, which counts in cents and shares no code with it. Its ranges
 // are small, so that ties, conflicts and spent budgets are common.
 type Company = acme | globex | hooli | initech | umbrella | wonka
@@ -1844,6 +1961,7 @@ test "the log shows who bid on an issue, but none of the terms" with scenarios {
 
 const writer_routes: List<Text> = [
   "POST /issues",
+  "PUT /issues/:id/reserve",
   "POST /issues/:id/close",
   "GET /issues/:id/lineup",
   "PUT /issues/:id/clicks",

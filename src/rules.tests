@@ -50,11 +50,29 @@ test "only the writer opens an issue" {
   expect not is_allowed(State {}, "acme", early, state => state.issues.insert("spring", spring))
 }
 
-test "an issue's terms never change" {
+test "an issue's title and deadline never change" {
   before = with_open_issue()
-  changed = each(Issue { ..spring, reserve: 0.51 }, Issue { ..spring, closes_at: deadline + 1h })
+  changed = each(Issue { ..spring, title: "Summer" }, Issue { ..spring, closes_at: deadline + 1h })
   expect not is_allowed(before, "writer", early, state => state.issues.put("spring", changed))
   expect not is_allowed(before, "writer", early, state => state.issues.remove("spring"))
+}
+
+fn may_change_reserve(before: State, member: Str, now: Moment, stage: Stage = :open) -> Bool {
+  changed = Issue { ..spring, reserve: each(0.49, 0.51), stage }
+  is_allowed(before, member, now, state => state.issues.put("spring", changed))
+}
+
+test "only the writer changes a reserve, and only before the deadline" {
+  (member, now) = (each("writer", "acme", ""), each(early, deadline))
+  expect may_change_reserve(with_open_issue(), member, now) == (member == "writer" and now == early)
+}
+
+test "a reserve doesn't change as its issue closes, or afterward" {
+  (was, stage): (Stage, Stage) =
+    each((:open, :closed), (:closed, :closed), (:closed, :invoiced), (:invoiced, :invoiced))
+  var before = State {}
+  before.issues.insert("spring", Issue { ..spring, stage: was })
+  expect not may_change_reserve(before, "writer", early, stage)
 }
 
 const acme_bid = Bid { sponsor: "acme", price: 2, budget: 100, competitors: [], sequence: 1 }
