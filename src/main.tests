@@ -1229,6 +1229,86 @@ test "a due issue's reserve is final, and it doesn't hold up a change to another
   })
 }
 
+test "a bid under a raised reserve wins nothing, excludes nobody and sets no price" with scenarios {
+  with_server(() => {
+    (writer, a, b) = (log_in("writer"), sign_up("a"), sign_up("b"))
+    _ = upload(writer, sold_issue(writer, a, b), "[100,220]")
+
+    // With its better estimate, b's 1.99 would outrank a's 2.00, or else set its price.
+    (price, avoids) = each(("2", "[]"), ("2", `["a"]`), ("9", "[]"))
+    issue = issue_with_bids(writer, [(a, price, "[]"), (b, "1.99", avoids)])
+    expect set_reserve(writer, issue, "2").status() == 200
+    expect refusal(bid(b, issue, "1.99", "70")) == "400 under_reserve"
+    if each(true, false) { _ = writer.post("{issue}/close", "") } else { wait(day + 1s) }
+    expect prices(writer.get("{issue}/lineup")) == "a 2.00"
+    expect own_bid(b, issue) == "1.99 5000.00"
+    expect b.get("{issue}/result").body == `{"outcome":"lost"}`
+  })
+}
+
+test "a bid keeps its place in a tie if the reserve comes back down" with scenarios {
+  with_server(() => {
+    writer = log_in("writer")
+    issue = issue_with_bids(writer, [(sign_up("a"), "2", "[]"), (sign_up("b"), "2", "[]")])
+    for reserve in ["15", "1.50"] { expect set_reserve(writer, issue, reserve).status() == 200 }
+    expect close(writer, issue) == "a 2.00, b 1.50"
+  })
+}
+
+test "a bid under a raised reserve takes its campaign's place, until it's withdrawn"
+    with scenarios {
+  with_server(() => {
+    (writer, a, b) = (log_in("writer"), sign_up("a"), sign_up("b"))
+    _ = set_campaign(a, "3/100/250")
+    _ = set_campaign(b, "1.99/100/250")
+    (x, y) = (issue_with_bids(writer, [(a, "1", "[]")]), issue_with_bids(writer, [(a, "1", "[]")]))
+    for issue in [x, y] { _ = set_reserve(writer, issue, "2") }
+    expect a.delete("{y}/bid").status() == 204
+    expect close(writer, x) == "" and own_bid(a, x) == "1.00 5000.00"
+    expect close(writer, y) == "a 2.00" and funds(a) == "0.00 100.00 150.00"
+    expect b.get("{y}/bid").status() == 404 and funds(b) == "0.00 0.00 250.00"
+  })
+}
+
+test "a new reserve that races with a bid and a closing is either used or refused" with scenarios {
+  with_server(() => {
+    (writer, a, b) = (log_in("writer"), sign_up("a"), sign_up("b"))
+    issue = issue_with_bids(writer, [(a, "3", "[]")])
+    replies = simulate(only: [], () => tasks.map_index(3, at => match at {
+      0 => set_reserve(writer, issue, "2")
+      1 => bid(b, issue, "1")
+      else => writer.post("{issue}/close", "")
+    }))
+
+    (changed, placed) = (replies[0].status(), replies[1].status())
+    expect b.get("{issue}/bid").status() == if placed == 200 { 200 } else { 404 }
+    sold = "{a.get(issue).json_at("reserve")}; {prices(replies[2])}"
+    expect match (changed, placed) {
+      (200, 200 | 400 | 409) => sold == "2.00; a 2.00"
+      (409, 200) => sold == "0.50; a 1.00, b 0.50"
+      (409, 409) => sold == "0.50; a 0.50"
+      else => false
+    }
+  })
+}
+
+test "whatever fails, an acknowledged reserve is the one that closing uses" with scenarios {
+  set_time_limit(5m)
+  with_server(() => {
+    (writer, a) = (log_in("writer"), sign_up("a"))
+    (x, y) = (issue_with_bids(writer, [(a, "3", "[]")]), issue_with_bids(writer, [(a, "3", "[]")]))
+    changed = simulate(() => set_reserve(writer, x, "2"))
+    power_loss()
+    start([])
+    reserve = a.get(x).json_at("reserve")
+    if changed.end is :status(200) { expect reserve == "2.00" }
+    if changed.end is :status(400..=499) { expect reserve == "0.50" }
+    for issue in [x, y] { _ = writer.post("{issue}/close", "") }
+    expect prices(writer.get("{x}/lineup")) == "a {reserve}"
+    expect prices(writer.get("{y}/lineup")) == "a 0.50"
+  })
+}
+
 // A plain model of the whole service, which counts in cents and shares no code with it. Its ranges
 // are small, so that ties, conflicts and spent budgets are common.
 type Company = acme | globex | hooli | initech | umbrella | wonka
@@ -1711,6 +1791,7 @@ test "until closing, not even the writer can tell that a sponsor has bid" with s
       )
       for outsider in [globex, writer, anonymous()] {
         for clicks in ["[]", "[1]", "[1,1]"] { _ = upload(outsider, issue, clicks) }
+        for reserve in ["2", "2.01", "0.50"] { _ = set_reserve(outsider, issue, reserve) }
       }
     },
     except: ["POST /issues/:id/close"],
@@ -1733,6 +1814,25 @@ test "after closing, nobody can tell that there was an excluded bid" with scenar
     expect upload(globex, issue, "[10]").status() == 403
     expect upload(anonymous(), issue, "[10]").status() == 401
     expect upload(writer, issue, "[10]").status() == 200
+    for outsider in [globex, writer, anonymous()] { _ = set_reserve(outsider, issue, "2.01") }
+  })
+}
+
+test "nobody can tell that there was a bid under a raised reserve" with scenarios {
+  two_worlds.run(with_server, worlds => {
+    (writer, acme, globex) = (log_in("writer"), sign_up("acme"), sign_up("globex"))
+    issue = open_issue(writer)
+    _ = worlds.secretly(
+      owner: acme,
+      outsiders: [globex, writer, anonymous()],
+      () => bid(acme, issue, "2", avoids: `["globex"]`),
+    )
+    for outsider in [globex, writer, anonymous()] { _ = set_reserve(outsider, issue, "2.01") }
+    _ = bid(globex, issue, "3")
+    expect globex.delete("{issue}/bid").status() == 204
+    _ = bid(globex, issue, "3")
+    expect close(writer, issue) == "globex 2.01"
+    for outsider in [globex, writer, anonymous()] { _ = upload(outsider, issue, "[10]") }
   })
 }
 
@@ -1751,7 +1851,10 @@ test "nobody can tell that a sponsor who lost its approval had bid" with scenari
     _ = bid(globex, issue, "3")
     expect writer.get("/approvals").status() == 200
     expect prices(writer.post("{issue}/close", "")) == "globex 0.50"
-    for outsider in [globex, writer, anonymous()] { _ = upload(outsider, issue, "[10]") }
+    for outsider in [globex, writer, anonymous()] {
+      _ = upload(outsider, issue, "[10]")
+      _ = set_reserve(outsider, issue, "9.01")
+    }
   })
 }
 
@@ -1773,6 +1876,10 @@ fn expect_secret_campaign(price: Str, or_bids_by_hand: Bool) {
     )
     expect globex.delete("{issue}/bid").status() == 204
     _ = bid(globex, issue, "3")
+    for outsider in [globex, writer, anonymous()] {
+      for reserve in ["4.01", "0.50"] { _ = set_reserve(outsider, issue, reserve) }
+    }
+
     expect close(writer, issue) == if or_bids_by_hand { "acme 0.50" } else { "globex 0.50" }
     for outsider in [globex, writer, anonymous()] {
       for clicks in ["[10]", "[999]", "[5]"] { _ = upload(outsider, issue, clicks) }
@@ -1832,6 +1939,7 @@ fn expect_secret(
       _ = client.post("{issue}/close", "")
       _ = bid(client, issue, "6")
       _ = client.delete("{issue}/bid")
+      _ = set_reserve(client, issue, "6")
       for clicks in ["[100]", "[100,100,100]"] { _ = upload(client, issue, clicks) }
     }
 
