@@ -1354,13 +1354,13 @@ fn model_winners(bids: [ModelBid]) -> List<ModelBid> {
 }
 
 // Replays the auction without the excluded bids, at each price from the reserve up.
-fn model_price(bids: [ModelBid], slot: Int) -> Int {
+fn model_price(bids: [ModelBid], slot: Int, reserve: Int) -> Int {
   winners = model_winners(bids)
   eligible = bids.filter(
     other => winners.has(other)
       or not winners.first_items(2).any(winner => model_clashes(winner, other))
   )
-  for cents in 50..=winners[slot].cents {
+  for cents in reserve..=winners[slot].cents {
     lowered = ModelBid { ..winners[slot], cents }
     replayed = eligible.map(other => if other == winners[slot] { lowered } else { other })
     if model_winners(replayed).get(slot) == lowered { return cents }
@@ -1413,7 +1413,7 @@ test "the server agrees with a plain model over several issues" (rounds: Rounds)
       invoices = upload(writer, issue, json.encode(copy round.clicks[..winners.size]))
       expect invoices.int_at("invoices.size") == winners.size
       for slot, winner in winners {
-        (price, clicks) = (model_price(bids, slot), round.clicks[slot])
+        (price, clicks) = (model_price(bids, slot, reserve: 50), round.clicks[slot])
         total = model_total(price, winner.budget, clicks)
         expect invoices.text_at("invoices.{slot}.sponsor") == winner.company.name
         expect invoices.json_at("invoices.{slot}.price") == amount(price)
@@ -1434,6 +1434,7 @@ type Step =
   | set_campaign(Company, Offer, total: Small)
   | pause(Company)
   | set_approval(Company, Bool)
+  | set_reserve(Edition, Small)
   | close(Edition)
   | upload(Edition, [Small; 3])
   | pass_an_hour
@@ -1447,6 +1448,7 @@ data ModelCampaign { terms: ModelBid, total: Int, paused: Bool = false }
 data ModelIssue {
   path: Text,
   hours_left: Int,
+  reserve: Int = 50,
   stage: Stage = :open,
   bids: List<ModelBid> = [],
   slots: List<ModelSlot> = [],
@@ -1508,7 +1510,10 @@ fn Model.close(edit self, edition: Edition) {
   if issue.stage is not :open { return }
   for company, campaign in @standing {
     available = @available(company)
-    if campaign.paused or @unapproved.has(company) or campaign.terms.cents < 50 { continue }
+    if campaign.paused or @unapproved.has(company) or campaign.terms.cents < issue.reserve {
+      continue
+    }
+
     if available < campaign.terms.cents or issue.bids.any(placed => placed.company == company) {
       continue
     }
@@ -1518,12 +1523,12 @@ fn Model.close(edit self, edition: Edition) {
 
   ads = @ads()
   counted = issue.bids
-    .filter(placed => not @unapproved.has(placed.company))
+    .filter(placed => not @unapproved.has(placed.company) and placed.cents >= issue.reserve)
     .sorted_by(placed => placed.turn)
   ranked =
     counted.map(placed => ModelBid { ..placed, estimate: model_estimate(ads, placed.company) })
   for at, winner in model_winners(ranked) {
-    issue.slots.push(ModelSlot { winner, price: model_price(ranked, at) })
+    issue.slots.push(ModelSlot { winner, price: model_price(ranked, at, issue.reserve) })
   }
 
   issue.stage = :closed
@@ -1570,8 +1575,12 @@ fn Model.bid(edit self, edition: Edition, company: Company, offer: Offer) {
     return
   }
 
-  expect reply.status() == if issue.stage is :open { 200 } else { 409 }
-  if issue.stage is :open {
+  if issue.stage is not :open {
+    expect refusal(reply) == "409 closed"
+  } else if new.cents < issue.reserve {
+    expect refusal(reply) == "400 under_reserve"
+  } else {
+    expect reply.status() == 200
     issue.bids.retain(placed => placed.company != company)
     issue.bids.push(new)
   }
@@ -1583,6 +1592,13 @@ fn Model.withdraw(edit self, edition: Edition, company: Company) {
   status = @sponsors[Int(company)].delete("{issue.path}/bid").status()
   expect status == if issue.stage is not :open { 409 } else if has_bid { 204 } else { 404 }
   if issue.stage is :open { issue.bids.retain(placed => placed.company != company) }
+}
+
+fn Model.set_reserve(edit self, edition: Edition, cents: Int) {
+  edit issue = @editions[Int(edition)]
+  status = set_reserve(@writer, issue.path, amount(cents)).status()
+  expect status == if issue.stage is :open { 200 } else { 409 }
+  if issue.stage is :open { issue.reserve = cents }
 }
 
 fn Model.upload(edit self, edition: Edition, counts: [Small]) {
@@ -1628,6 +1644,7 @@ fn Model.take_step(edit self, step: Step) {
       @unapproved.retain(other => other != company)
       if not approved { @unapproved.push(company) }
     }
+    :set_reserve(edition, level) => @set_reserve(edition, 43 + level * 7)
     :close(edition) => {
       issue = @editions[Int(edition)]
       expect @writer.post("{issue.path}/close", "").status()
@@ -1670,7 +1687,8 @@ fn ModelSlot.as_invoice(self, at: Int) -> Text {
 }
 
 fn Model.expect_writer_view(self, issue: ModelIssue) {
-  expect @writer.get(issue.path).text_at("stage") == issue.stage.name
+  expect fields(@writer.get(issue.path), "", "stage reserve")
+    == "{issue.stage.name} {amount(issue.reserve)}"
   if issue.stage is :open { return }
   (lineup, billed) = (@writer.get("{issue.path}/lineup"), @writer.get("{issue.path}/invoices"))
   expect lineup.int_at("slots.size") == issue.slots.size
