@@ -98,6 +98,11 @@ def run(pool):
     assert place_bid(MAX_BIDS, expect=409)["error"] == "too_many_bids"
     place_bid(MAX_BIDS - 1)  # A full issue still takes revisions.
 
+    # The highest reserve is over every bid, and they all count again once it has come down.
+    timed("reserve", "PUT", f"{issue}/reserve", {"reserve": 10_000}, writer)
+    assert place_bid(MAX_BIDS - 1, expect=400)["error"] == "under_reserve"
+    call("PUT", f"{issue}/reserve", {"reserve": 0.75}, writer)
+
     assert timed("estimate", "GET", "/estimate", None, sponsors[0])["expected_clicks"] == 100
     slots = timed("close", "POST", f"{issue}/close", None, writer)["slots"]
     assert [slot["sponsor"] for slot in slots] == [name(MAX_BIDS - 1), name(2), name(1)], slots

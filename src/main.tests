@@ -967,6 +967,21 @@ test "a campaign meets due issues in order of deadline and then of opening, whoe
   })
 }
 
+// Moving the clock doesn't wake the job, so the second issue is due but still open.
+test "a count that's uploaded before a due issue has closed frees money for it" with scenarios {
+  with_server(() => {
+    (writer, a) = (log_in("writer"), sign_up("a"))
+    _ = set_campaign(a, "3/100/100")
+    (x, y) = (open_issue(writer), open_issue(writer))
+    _ = close(writer, x)
+    move_clock(day)
+    expect a.get(y).text_at("stage") == "open"
+    expect bill(writer, x, "[40]") == "40 20.00 1"
+    expect becomes_true(15s, () => a.get(y).text_at("stage") == "closed")
+    expect own_bid(a, y) == "3.00 80.00"
+  })
+}
+
 // Returns the top slot's billed clicks, total and revision.
 fn bill(writer: TestClient, issue: Str, clicks: Str) -> Text {
   fields(upload(writer, issue, clicks), "invoices.0.", "billed_clicks total revision")

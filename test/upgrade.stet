@@ -15,6 +15,9 @@ const before_approvals = embed "before_approvals/"
 // the second is closed and the third is open.
 const before_campaigns = embed "before_campaigns/"
 
+// One open issue has a reserve of 0.50, and a's bid of 3.
+const before_reserves = embed "before_reserves/"
+
 type Money = Decimal(2)
 
 data Login is Json { name: Text, password: Text }
@@ -86,8 +89,14 @@ fn check_status(api: web.Client, path: Url, request: web.Request, expected: Int)
 fn main() {
   io.make_folders("data")
   bring_in_approvals()
-  for name in io.list_names("data") { io.remove("data/{name}") }
+  clear_data()
   bring_in_campaigns()
+  clear_data()
+  change_earlier_reserve()
+}
+
+fn clear_data() {
+  for name in io.list_names("data") { io.remove("data/{name}") }
 }
 
 fn bring_in_approvals() {
@@ -146,5 +155,16 @@ fn bring_in_campaigns() {
   }
 
   if a.get_json<Funds>("/campaign") != untouched { panic("a bid by hand used a campaign's money") }
+  stop(server)
+}
+
+fn change_earlier_reserve() {
+  for (name, contents) in before_reserves { io.save("data/{name}", contents) }
+
+  server = start("writer")
+  writer = client("/login", "writer")
+  [open] = writer.get_json<Issues>("/issues").items else panic("there's one issue")
+  check_equal("{put(writer, "/issues/{open.id}/reserve", `{"reserve":0.75}`).status}", "200")
+  check_equal(prices(writer.post_json<Lineup>("/issues/{open.id}/close", `{}`)), "a 0.75")
   stop(server)
 }
