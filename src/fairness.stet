@@ -1,7 +1,7 @@
 // What makes a lineup fair, in terms of the saved bids and invoices. Only claims use this.
 import ./auction { slot_count }
 import ./money { Price }
-import ./state { Award, bids_conflict, RowKey, State }
+import ./state { Award, bids_conflict, is_under_reserve, RowKey, State }
 import ./totals { estimate_for }
 
 // The issue's placements are a fair lineup.
@@ -50,9 +50,10 @@ pub spec fn is_ranked(state: State, awards: [Award]) -> Bool {
 
 // A bid only counts if its sponsor is approved, and it meets the reserve that the issue has now.
 pub spec fn counts_in(state: State, id: Str, key: RowKey) -> Bool {
-  issue = state.issues.row(id) else return false
-  bid = state.bid(key) else return false
-  key.0 == id and state.approved.has(key.1) and bid.price >= issue.reserve
+  key.0 == id
+    and state.bids.has(key)
+    and state.approved.has(key.1)
+    and not is_under_reserve(state, key)
 }
 
 // Each bid that counts has won, or conflicts with a better one that has, or the slots all went to

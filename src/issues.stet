@@ -78,6 +78,19 @@ fn change_reserve(writer: Staff<Text>, request: Request, id: Str, new: NewReserv
 // This doesn't look at the bids, since a refusal or a warning would give them away. Closing passes
 // over any that are under the reserve by then.
 fn save_reserve(edit state: State, now: Moment, id: Str, reserve: Price) {
+  // It's refused only if the issue doesn't take bids, and nothing but that one reserve changes.
+  claim succeeds
+    == ((old state).issues.row(id) is some(was) and was.stage is :open and now < was.closes_at)
+  claim if succeeds {
+    (old state).issues.row(id) is some(was) and state.issues.row(id) == Issue { ..was, reserve }
+  }
+
+  claim every other: Text {
+    if fails or other != id { state.issues.row(other) == (old state).issues.row(other) }
+  }
+
+  claim identical(state, State { ..old state, issues: state.issues })
+
   issue = issue_taking_bids(state, id, now)
   state.issues.put(id, Issue { ..issue, reserve })
 }

@@ -31,6 +31,8 @@ pub fn give_out_slots(edit state: State, id: Str, reserve: Price) {
 }
 
 fn run_auction(state: State, id: Str, reserve: Price) -> List<Award> {
+  proved require state.issues.get(id)?.reserve == reserve
+
   claim is_from_the_top(id, result)
   claim fairness.is_fair(state, id, reserve, result)
   claim fills_slots(state, id, result)

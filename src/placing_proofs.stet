@@ -112,7 +112,7 @@ proof fn saving_keeps_it_fair(
   awards: List<Award>,
 ) {
   require identical(before.bids, after.bids), identical(before.invoices, after.invoices)
-  require identical(before.approved, after.approved)
+  require identical(before.approved, after.approved), identical(before.issues, after.issues)
   require after.issues.get(id)?.reserve == reserve, fairness.is_fair(before, id, reserve, awards)
   require is_saved(after, id, awards), is_from_the_top(id, awards)
   claim fairness.has_fair_lineup(after, id)

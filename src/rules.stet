@@ -352,7 +352,7 @@ pub fn is_filled(state: State, issue_id: Str) -> Bool {
   })
 }
 
-fn is_under_reserve(state: State, key: RowKey) -> Bool {
+pub fn is_under_reserve(state: State, key: RowKey) -> Bool {
   bid = owned_by(key.1, state.bids.get(key)) else return false
   state.issues.get(key.0) is some(issue) and bid.price < issue.reserve
 }
