@@ -9,7 +9,7 @@ An HTTP service that sells the three sponsor slots in each issue of a newsletter
 
 The first start creates the writer's account from those two settings. `HOST` and `PORT` default to 127.0.0.1 and 8080, `DATA` is the folder for the data (data/ by default), and `HOSTS` lists the public names that the server answers to.
 
-Sponsors in data from before there were approvals start approved, so look over `/approvals` after upgrading. Data from before there were campaigns opens with none. An earlier build won't start on the upgraded data.
+Sponsors in data from before there were approvals start approved, so look over `/approvals` after upgrading. Data from before there were campaigns opens with none. An earlier build won't start on the upgraded data. A build from before reserves could change can't close an issue whose reserve has been raised past a bid.
 
 This sells one issue from another shell:
 
@@ -30,6 +30,15 @@ This sells one issue from another shell:
 
 Globex is excluded, so Hooli's bid sets Acme's price at 1.00, and Hooli pays the reserve. Acme's budget covers 100 of its 120 clicks, and the rest are free.
 
+## Changing a reserve
+
+While an issue takes bids, the writer can move its reserve up or down:
+
+    id=$(as $writer POST /issues '{"title":"Winter","reserve":0.15,"closes_at":"2099-01-01T00:00:00Z"}' | field id)
+    as $writer PUT /issues/$id/reserve '{"reserve":1.50}'
+
+Closing uses the reserve that the issue has by then. Bids keep their terms and their places in a tie, but **a bid that's under the reserve at closing loses,** and excludes nobody and sets no price. Bids are sealed, so the writer isn't told whether a raise has passed any, and their sponsors get no warning.
+
 ## Campaigns
 
 A campaign is one standing bid, with a total budget across issues. Going on from above, Hooli offers up to 100 an issue, and 150 in all:
@@ -44,6 +53,8 @@ A campaign is one standing bid, with a total budget across issues. Going on from
     as $hooli  POST /campaign/pause
 
 It wins both issues at the reserve. Summer holds 100 until its clicks are uploaded, so the bid on Autumn has a budget of just 50. Autumn's invoice comes to 20, which leaves 20 `spent`, 100 `held` and 30 `available`. A bid placed by hand takes the campaign's place for that issue, and uses none of its money.
+
+**The number of campaigns has no limit,** but closing saves a bid for each. With 50 competitors each, 5,000 campaigns are known to work, even beside a full issue. With 20,000, closing by hand failed with 413 `over_memory`, and saved nothing. The writer then takes approvals away with `PUT /sponsors/:name/approval` until few enough campaigns bid, and closes the issue again. Those sponsors' bids by hand don't count either, and approvals can be given back afterward. In one trial, an issue with 20,000 did close by itself at its deadline. A due issue that couldn't would hold up later issues and all changes to campaigns, until approvals were taken away.
 
 ## Leaked and lost passwords
 
@@ -65,6 +76,7 @@ Starting with a name that's taken, or with none, changes no account, whatever `W
 | `GET /approvals` | writer | Lists each sponsor's `name` and `approved`, in the order of `/sponsors` |
 | `GET /issues`, `GET /issues/:id` | signed in | Shows issues, newest first. The `stage` is `open`, `closed` or `invoiced` |
 | `POST /issues` | writer | Opens an issue with a `title`, a `reserve` per click and a `closes_at`, when it closes by itself |
+| `PUT /issues/:id/reserve` | writer | Takes a new `reserve`, and returns the issue. From its deadline on, or once it has closed, it gets 409 `closed` |
 | `PUT /issues/:id/bid` | sponsor | Places or replaces your bid: a `price` per click, a `budget` for this issue, and `competitors`. Without approval, it gets 403 `not_approved` |
 | `GET`, `DELETE /issues/:id/bid` | sponsor | Shows or withdraws your bid. Your campaign's bid is shown once the issue has closed |
 | `PUT /campaign` | sponsor | Sets or replaces your campaign, and ends any pause. It takes a bid's three terms and a `total_budget`, which can't be under what's spent and held |
@@ -83,14 +95,15 @@ Amounts are JSON numbers in whole hundredths, all in one currency. `/sponsors`, 
 ## What's proved, and what isn't
 
 **Proved of the saved data,** for every route and job, including any that's added later (src/rules.stet):
-- An issue keeps its terms and never reopens. Only the writer opens one, or closes it early. Issues that are due close before any other, in order of deadline and then of opening.
+- An issue keeps its title and deadline, and never reopens. Only the writer opens one, or closes it early. Issues that are due close before any other, in order of deadline and then of opening.
+- Only the writer changes an issue's reserve, and only while that issue takes bids. A bid that's under the reserve at closing wins nothing, excludes nobody and sets no price, and the lines below on slots and prices leave that bid out.
 - Only the writer changes who is approved, apart from the one change that upgrades older data. An unapproved sponsor can't place a bid or set a campaign. If it's unapproved at closing, its bid wins nothing, excludes nobody and sets no price, and the lines below on slots and prices leave that bid out.
-- Only its sponsor changes a bid, and only before closing. A bid has its account's name and meets the reserve, a new or replaced bid or campaign comes last in a tie, and an issue has at most 5,000 placed by hand.
+- Only its sponsor changes a bid, and only before closing. A bid has its account's name and meets the reserve when it's placed, a new or replaced bid or campaign comes last in a tie, and an issue has at most 5,000 placed by hand.
 - Only its sponsor sets or pauses a campaign, and never between an issue's deadline and its closing.
 - Closing adds a bid for each campaign that doesn't sit out, unless its sponsor bid by hand, and changes no other. That bid has the campaign's terms and place in a tie, with the lesser of its budget and what's available. The lines below cover it like any bid.
 - Closing gives out the slots from the top, each once, and they're then final. A bid only loses to three better winners, or to a better winner that it conflicts with, so no slot that could be sold stays empty.
 - The winners are in order of price times expected clicks, and none of them named another.
-- A price is between the reserve and the bid. It's the least that keeps the winner ahead of the winners below it and of the losers who conflict with neither of the top two, so an excluded bid never sets it.
+- A price is between the reserve at closing and the bid. It's the least that keeps the winner ahead of the winners below it and of the losers who conflict with neither of the top two, so an excluded bid never sets it.
 - The estimates that a closing uses follow the formula in NOTES.md, with each saved invoice's clicks counted exactly once, at its slot's weight.
 - Only the writer makes or revises an invoice. An invoiced issue has one for each winner and nobody else. Each has its winner's slot and price, and bills as many of its clicks as the budget covers, and no more. When a campaign's invoice is corrected, it also stops at its previous total, plus what's available if the count went up.
 - A campaign's `spent` is the sum of its invoices, and its `held` is the sum of the budgets of its wins that have none yet. Nothing is saved unless the two together are within its total budget.
@@ -99,6 +112,7 @@ These are also checked on every change, which isn't saved if it fails. The excep
 
 **Also proved:**
 - The code that saves a bid, a campaign, a pause, a closing or an upload refuses no valid one. A bid or a campaign is saved with the terms that were sent, and each invoice gets the count that was sent for its slot.
+- The code that saves a reserve refuses it only if the issue is unknown or no longer takes bids. It saves the amount that it's given, and changes no other issue, bid or campaign.
 - An estimate is always in the range that the auction needs. Getting more clicks, or getting them in a lower slot, never lowers a sponsor's estimate.
 - The functions that answer a GET of issues, bids, campaigns, estimates, results, lineups, invoices or approvals give the same reply or refusal whatever anyone else's saved bid or campaign is. For a sponsor, that also goes for another winner's saved slot, price and budget (src/privacy.stet).
 
@@ -113,6 +127,6 @@ These are also checked on every change, which isn't saved if it fails. The excep
 - That an issue does close at its deadline, that a request which finds issues due closes them and goes on, that nothing acknowledged is lost in a crash, and that a sponsor's repeated requests take no more room.
 - The rest of the secrecy: that a GET's handler adds nothing to the proved answer, the log, replies to writes, other sponsors' invoices, and what closing and invoicing copy out of a bid. Prices and capped invoices do give part of a bid away. NOTES.md says which part, and for each of its cases a test runs the server with two different bids and compares what the others are sent. Nothing checks how long a reply takes. Whoever runs the server can read its data files, which aren't encrypted.
 
-The tests compare the whole server with a plain model, over overlapping issues with replaced bids, campaigns that run short, changing approvals and late or corrected counts, and run it with races, crashes and disk faults. `PROGRAM=tmp/main PORT=8099 slow/full_issue.py` closes an issue of 5,000 bids and 5,000 campaigns, each naming 50 competitors, after 3,650 earlier issues. That closing took 0.5 s. Another 13 issues that came due together took 4 s, which a pause had to wait for, and the server used about 470 MB. NOTES.md asks about larger numbers of campaigns.
+The tests compare the whole server with a plain model, over overlapping issues with replaced bids, campaigns that run short, changing approvals and reserves, and late or corrected counts, and run it with races, crashes and disk faults. `PROGRAM=tmp/main PORT=8099 slow/full_issue.py` closes an issue of 5,000 bids and 5,000 campaigns, each naming 50 competitors, after 3,650 earlier issues. That closing took 0.5 s. Another 13 issues that came due together took 4 s, which a pause had to wait for, and the server used about 470 MB.
 
 In a backlog that heavy, the log may say that closing "is stuck" because "another issue has to close first". The job came to an issue out of turn, and tries it again by itself.
