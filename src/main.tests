@@ -1316,8 +1316,12 @@ test "whatever fails, an acknowledged reserve is the one that closing uses" with
     power_loss()
     start([])
     reserve = a.get(x).json_at("reserve")
-    if changed.end is :status(200) { expect reserve == "2.00" }
-    if changed.end is :status(400..=499) { expect reserve == "0.50" }
+    expect match changed.end {
+      :status(200) => reserve == "2.00"
+      :status(400..=499) => reserve == "0.50"
+      else => reserve is "0.50" | "2.00"
+    }
+
     for issue in [x, y] { _ = writer.post("{issue}/close", "") }
     expect prices(writer.get("{x}/lineup")) == "a {reserve}"
     expect prices(writer.get("{y}/lineup")) == "a 0.50"
