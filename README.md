@@ -94,35 +94,42 @@ Amounts are JSON numbers in whole hundredths, all in one currency. `/sponsors`, 
 
 ## What's proved, and what isn't
 
+A bid *counts* if, at closing, its sponsor is approved and its price meets the issue's reserve. Two bids *conflict* if either names the other's sponsor as a competitor.
+
 **Proved of the saved data,** for every route and job, including any that's added later (src/rules.stet):
-- An issue keeps its title and deadline, and never reopens. Only the writer opens one, or closes it early. Issues that are due close before any other, in order of deadline and then of opening.
-- Only the writer changes an issue's reserve, and only while that issue takes bids. A bid that's under the reserve at closing wins nothing, excludes nobody and sets no price, and the lines below on slots and prices leave that bid out.
-- Only the writer changes who is approved, apart from the one change that upgrades older data. An unapproved sponsor can't place a bid or set a campaign. If it's unapproved at closing, its bid wins nothing, excludes nobody and sets no price, and the lines below on slots and prices leave that bid out.
-- Only its sponsor changes a bid, and only before closing. A bid has its account's name and meets the reserve when it's placed, a new or replaced bid or campaign comes last in a tie, and an issue has at most 5,000 placed by hand.
+- An issue keeps its title and deadline, and never reopens. Only the writer opens one, or closes it early. Issues whose deadlines have passed close before any other, in order of deadline and then of opening.
+- Only the writer changes an issue's reserve, and only while that issue takes bids.
+- Only the writer changes who is approved, apart from the one change that upgrades older data. An unapproved sponsor can't place a bid or set a campaign.
+- Only its sponsor changes a bid, and only while the issue takes bids. A bid is saved under its sponsor's own name, and meets the reserve when it's placed. An issue has at most 5,000 placed by hand.
+- A bid or a campaign that's new, or has new terms, comes last in a tie.
 - Only its sponsor sets or pauses a campaign, and never between an issue's deadline and its closing.
-- Closing adds a bid for each campaign that doesn't sit out, unless its sponsor bid by hand, and changes no other. That bid has the campaign's terms and place in a tie, with the lesser of its budget and what's available. The lines below cover it like any bid.
-- Closing gives out the slots from the top, each once, and they're then final. A bid only loses to three better winners, or to a better winner that it conflicts with, so no slot that could be sold stays empty.
-- The winners are in order of price times expected clicks, and none of them named another.
-- A price is between the reserve at closing and the bid. It's the least that keeps the winner ahead of the winners below it and of the losers who conflict with neither of the top two, so an excluded bid never sets it.
-- The estimates that a closing uses follow the formula in NOTES.md, with each saved invoice's clicks counted exactly once, at its slot's weight.
-- Only the writer makes or revises an invoice. An invoiced issue has one for each winner and nobody else. Each has its winner's slot and price, and bills as many of its clicks as the budget covers, and no more. When a campaign's invoice is corrected, it also stops at its previous total, plus what's available if the count went up.
-- A campaign's `spent` is the sum of its invoices, and its `held` is the sum of the budgets of its wins that have none yet. Nothing is saved unless the two together are within its total budget.
+- At closing, each campaign bids unless it's paused, its sponsor is unapproved or has bid by hand, its price is under the reserve, or it has too little available for one click at that price. Its bid has the campaign's terms and place in a tie, with the lesser of its budget and what's available, and is treated like any other. Closing changes no other bid.
+- A bid that doesn't count wins nothing, excludes nobody and sets no price.
+- Closing gives out the slots from the top, each once, and they're then final. The winners are in order of price times expected clicks, and no two of them conflict.
+- A bid that counts only loses to three better winners, or to a better winner that it conflicts with. So a slot stays empty only if every such loser conflicts with a winner.
+- A winner's price is between the reserve at closing and its bid. It's the least such price that keeps it ahead of the winners below it, and of the losers whose bids count. A loser that conflicts with either of the top two winners is left out, and never sets a price. One that conflicts only with the third can set the third's.
+- The estimates that a closing uses follow the formula in NOTES.md, with each invoice's clicks counted exactly once, at its slot's weight.
+- Only the writer makes or revises an invoice. An invoiced issue has one for each winner and nobody else. Each has its winner's slot and price, and bills as many of its clicks as the budget covers, and no more. A campaign's corrected invoice is also capped at its previous total, plus what the campaign has available if the count went up.
+- A campaign's `spent` is the sum of its invoices, and its `held` is the sum of the budgets of its wins that have none yet.
 
 These are also checked on every change, which isn't saved if it fails. The exceptions are a bid's name, the ranking, the least price, the estimates and a campaign's two sums, which are proved but not checked again.
 
-**Also proved:**
-- The code that saves a bid, a campaign, a pause, a closing or an upload refuses no valid one. A bid or a campaign is saved with the terms that were sent, and each invoice gets the count that was sent for its slot.
-- The code that saves a reserve refuses it only if the issue is unknown or no longer takes bids. It saves the amount that it's given, and changes no other issue, bid or campaign.
-- An estimate is always in the range that the auction needs. Getting more clicks, or getting them in a lower slot, never lowers a sponsor's estimate.
-- The functions that answer a GET of issues, bids, campaigns, estimates, results, lineups, invoices or approvals give the same reply or refusal whatever anyone else's saved bid or campaign is. For a sponsor, that also goes for another winner's saved slot, price and budget (src/privacy.stet).
+**Checked on every change:** a campaign's `spent` and `held` together stay within its total budget. A change that would pass it isn't saved.
 
-**Where the proofs stop.** They take the store library at its word. They're about each new change, and don't look over the data that's already there. They say nothing of a request that panics or runs out of time, which saves nothing. The auction, the charge and the estimate's formula are proved never to panic. The code around them does if it meets damaged rows, or if the clicks of all time add up to more than 9 × 10^15.
+**Also proved:**
+- The code that saves a bid, a campaign, a pause, a closing or an upload refuses no valid one, within the limits below. A bid or a campaign is saved with the terms that were sent, and each invoice gets the count that was sent for its slot.
+- The code that saves a reserve refuses it only if the issue is unknown or no longer takes bids. It saves the amount that it's given, and changes no other issue, bid or campaign.
+- An estimate is never zero, or too large to rank with. Had a sponsor's ad got more clicks, or the same clicks in a lower slot, that sponsor's estimate would be no lower. A further ad that does poorly can still lower it.
+- Reading issues, bids, campaigns, estimates, results, lineups, invoices or approvals gives the same reply or refusal whatever anyone else's saved bid or campaign is. For a sponsor, that also goes for another winner's saved slot, price and budget (src/privacy.stet). This is proved of the functions that work out those replies. Closing and invoicing still give part of a bid away, as the last line under "Only tested" says.
+
+**Where the proofs stop.** They take the store library and the server's clock at their word. They're about each new change, and don't look over the data that's already there. They say nothing of a request that panics, or runs out of time or memory, which saves nothing. So a valid closing can still fail if there are too many campaigns. The auction, the charge and the estimate's formula are proved never to panic. The code around them does if it meets damaged rows, or if the clicks of all time add up to more than 9 × 10^15.
 
 **Only tested:**
 - Signing in, which gives a request its caller and role, and that the lineup, the approvals and an issue's invoices are only for the writer.
 - That an approval goes to the sponsor who was named, and that the upgrade approves the earlier sponsors.
 - That a replaced password or writer, and its tokens, stop working, even after a crash. The compiler does check that no code calls the library's functions to reset a password, change a role, or enable or remove an account.
 - Reading requests and sending replies, withdrawing a bid, and the pages of lists.
+- That sending the same bid again gives up its place in a tie.
 - That repeating a count leaves its invoice alone, and that no closing or upload is stopped by the check on a campaign's total budget.
 - That an issue does close at its deadline, that a request which finds issues due closes them and goes on, that nothing acknowledged is lost in a crash, and that a sponsor's repeated requests take no more room.
 - The rest of the secrecy: that a GET's handler adds nothing to the proved answer, the log, replies to writes, other sponsors' invoices, and what closing and invoicing copy out of a bid. Prices and capped invoices do give part of a bid away. NOTES.md says which part, and for each of its cases a test runs the server with two different bids and compares what the others are sent. Nothing checks how long a reply takes. Whoever runs the server can read its data files, which aren't encrypted.
