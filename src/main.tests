@@ -5,7 +5,7 @@ import server/access_test { Customer }
 import server/request_search
 import server/scenarios {
   Reply, TestClient, anonymous, as_user, becomes_true, checkpoint, day, kill, move_clock,
-  power_loss, served_routes, start, stored_rows, wait,
+  power_loss, served_routes, set_disk_fault, start, stored_rows, wait,
 }
 import server/two_worlds
 import ./state { Stage }
@@ -1124,6 +1124,31 @@ test "whatever fails, due issues close in order with the campaigns as they were"
     for issue in [x, y] { expect prices(writer.get("{issue}/lineup")) == "a 0.50" }
     expect own_bid(a, y) == "3.00 100.00" and own_bid(a, x) == "3.00 50.00"
     expect bill(writer, y, "[200]") == "200 100.00 1" and funds(a) == "100.00 50.00 0.00"
+  })
+}
+
+fn has_closed(client: TestClient, issue: Str) -> Bool {
+  client.get(issue).text_at("stage") == "closed"
+}
+
+test "after a full disk, the overdue issues all close as soon as the first does" with scenarios {
+  with_server(() => {
+    (writer, a, first_deadline) = (log_in("writer"), sign_up("a"), Clock.now() + 1m)
+    _ = set_campaign(a, "3/100/150")
+    due = List.filled_by(13, at => issue_closing_at(writer, first_deadline + 10s * at))
+    set_disk_fault(:full)
+    wait(1m + 120s + 100s)
+    expect not has_closed(a, due[0])
+
+    set_disk_fault(:ok)
+    expect becomes_true(1m, () => has_closed(a, due[0]))
+    expect becomes_true(2s, () => due.all(issue => has_closed(a, issue)))
+    for at, issue in due {
+      expect prices(writer.get("{issue}/lineup")) == if at < 2 { "a 0.50" } else { "" }
+    }
+
+    expect own_bid(a, due[0]) == "3.00 100.00" and own_bid(a, due[1]) == "3.00 50.00"
+    expect funds(a) == "0.00 150.00 0.00"
   })
 }
 
