@@ -2,6 +2,7 @@
 """Fills one issue with the most bids that it takes, each as large as it can be, and closes it after
 a long history, with as many campaigns again. Then a backlog of issues comes due for the campaigns.
 PROGRAM is the built server, and PORT is a free port."""
+import contextlib
 import http.client
 import itertools
 import json
@@ -126,7 +127,8 @@ def run(pool):
     assert timed("/campaign", "GET", "/campaign", None, sponsors[MAX_BIDS])["spent"] == 99
 
 
-with tempfile.TemporaryDirectory() as data, ThreadPoolExecutor(4) as pool:
+@contextlib.contextmanager
+def serving(data):
     settings = {"DATA": data, "WRITER_NAME": "writer", "WRITER_PASSWORD": PASSWORD}
     server = subprocess.Popen(
         [os.environ["PROGRAM"]],
@@ -136,7 +138,12 @@ with tempfile.TemporaryDirectory() as data, ThreadPoolExecutor(4) as pool:
     )
     try:
         assert server.stdout.readline(), "the server didn't start"
-        run(pool)
+        yield
     finally:
         server.terminate()
         server.wait()
+
+
+if __name__ == "__main__":
+    with tempfile.TemporaryDirectory() as data, ThreadPoolExecutor(4) as pool, serving(data):
+        run(pool)

@@ -1152,6 +1152,47 @@ test "after a full disk, the overdue issues all close as soon as the first does"
   })
 }
 
+// The ways that an issue can be left open past its deadline.
+type Holdup = full_disk | downtime | clock_jump
+
+// The issues open in any order of deadline, and may share one. The campaign's money runs short at
+// the one that closes last.
+test "however a backlog arose, it closes in order, and none waits once the first has closed" (
+  deadlines: [Small; 6],
+  overdue: Small,
+) with scenarios {
+  set_time_limit(5m)
+  (holdup, writer_closes_first) = (each(Holdup.all), each(false, true))
+  with_server(() => {
+    (writer, a, soon) = (log_in("writer"), sign_up("a"), Clock.now() + 1m)
+    _ = set_campaign(a, "3/100/550")
+    opened = deadlines.map(offset => (offset, issue_closing_at(writer, soon + 7s * offset)))
+    due = opened.sorted_by(((offset, _)) => offset).map(((_, issue)) => issue)
+    later = open_issue(writer)
+    length = 125s + 13s * overdue
+    match holdup {
+      :full_disk => {
+        set_disk_fault(:full)
+        wait(length)
+        set_disk_fault(:ok)
+      }
+      :downtime => {
+        kill()
+        wait(length)
+        start([])
+      }
+      :clock_jump => move_clock(length)
+    }
+
+    if writer_closes_first { _ = writer.post("{due[0]}/close", "") }
+    expect becomes_true(11s, () => has_closed(a, due[0]))
+    expect becomes_true(1s, () => due.all(issue => has_closed(a, issue)))
+    expect due.map(issue => own_bid(a, issue))
+      == List<Text>.filled(5, "3.00 100.00") + ["3.00 50.00"]
+    expect not has_closed(a, later)
+  })
+}
+
 fn set_reserve(client: TestClient, issue: Str, reserve: Str) -> Reply {
   client.put("{issue}/reserve", "\{\"reserve\":{reserve}}")
 }
