@@ -15,7 +15,7 @@
 8. A replaced password or writer never works again, even after a restart, and nor do its tokens. The one exception is a password that whoever holds the current one chooses again. Nobody can reset my password.
 9. My campaign's invoices and holds never add up to more than its total budget, in whatever order issues are closed, invoiced and corrected.
 10. Only I set or pause my campaign, and the bids that it makes have my terms and every protection of a bid placed by hand.
-11. Setting or pausing my campaign from an issue's deadline on has no effect on that issue. Issues that are due close in order of deadline, then of opening, even after downtime.
+11. Setting or pausing my campaign from an issue's deadline on has no effect on that issue. Issues that are due close by themselves, in order of deadline and then of opening, even after downtime. None waits idle behind one that has closed, whoever closed it.
 12. Only the writer changes an issue's reserve, and only while that issue takes bids. A change that was acknowledged survives a restart, and changes no other issue and no bid.
 
 ### What stays secret

@@ -30,6 +30,10 @@ This sells one issue from another shell:
 
 Globex is excluded, so Hooli's bid sets Acme's price at 1.00, and Hooli pays the reserve. Acme's budget covers 100 of its 120 clicks, and the rest are free.
 
+## Overdue issues
+
+An issue that can't close at its deadline, as when the disk is full, stays `open` but takes no bids. The server logs why, and tries again after 1, 2, 4 and 8 s, and then every 10 s. **So once writes work again, the first overdue issue waits at most 10 s** before its closing begins. After downtime it doesn't wait at all. The rest follow it at once, in order of deadline and then of opening, and need no request.
+
 ## Changing a reserve
 
 While an issue takes bids, the writer can move its reserve up or down:
@@ -135,5 +139,3 @@ These are also checked on every change, which isn't saved if it fails. The excep
 - The rest of the secrecy: that a GET's handler adds nothing to the proved answer, the log, replies to writes, other sponsors' invoices, and what closing and invoicing copy out of a bid. Prices and capped invoices do give part of a bid away. NOTES.md says which part, and for each of its cases a test runs the server with two different bids and compares what the others are sent. Nothing checks how long a reply takes. Whoever runs the server can read its data files, which aren't encrypted.
 
 The tests compare the whole server with a plain model, over overlapping issues with replaced bids, campaigns that run short, changing approvals and reserves, and late or corrected counts, and run it with races, crashes and disk faults. `PROGRAM=tmp/main PORT=8099 slow/full_issue.py` closes an issue of 5,000 bids and 5,000 campaigns, each naming 50 competitors, after 3,650 earlier issues. That closing took 0.5 s. Another 13 issues that came due together took 4 s, which a pause had to wait for, and the server used about 470 MB.
-
-In a backlog that heavy, the log may say that closing "is stuck" because "another issue has to close first". The job came to an issue out of turn, and tries it again by itself.

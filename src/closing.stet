@@ -2,7 +2,6 @@
 import error
 import json { Json }
 import server/http { Request, Response, SignedIn, Staff }
-import server/jobs
 import server/rules
 import server/saved_state { Tx }
 import server/verbs { Verbs }
@@ -17,9 +16,6 @@ pub fn add_routes(edit router: http.Router<Text>) {
   router.write("POST /issues/:id/close", close_now)
   router.read("GET /issues/:id/lineup", show_lineup)
   router.read("GET /issues/:id/result", show_result)
-  router.background(() => {
-    jobs.when_due(database, state => state.issues.times(it => it.closes), close_at_deadline)
-  })
 }
 
 pub fn close(edit state: State, id: Str) {
@@ -33,12 +29,11 @@ pub fn close(edit state: State, id: Str) {
   placing.give_out_slots(edit state, id, issue.reserve)
 }
 
-// The job may come to issues out of order, as when a step has failed. It tries a refused one again.
-fn close_at_deadline(edit state: State, edit tx: Tx, id: Str) {
-  require state.issues.get(id) is some(issue) and issue.closes_at <= tx.now
-
-  refuse_if_due(state, edit tx, unless_first: id)
-  close(edit state, id)
+// Each issue gets a change of its own, since a backlog could be too much for one.
+pub fn close_first_due() {
+  database.change(rules.no_caller(), (state, tx) => {
+    if state.first_due(tx.now) is some(id) { close(edit state, id) }
+  })
 }
 
 // Refuses a change that has to wait until the issues that are due have closed.
@@ -49,16 +44,12 @@ pub fn refuse_if_due(state: State, edit tx: Tx, unless_first: Str? = none) {
   }
 }
 
-// Closes an issue each time that `refuse_if_due` refuses the write, and tries again. Each gets a
-// change of its own, since a backlog could be too much for one.
+// Closes an issue each time that `refuse_if_due` refuses the write, and tries again.
 pub fn closing_due_issues(write: fn() -> Response fails error.Error) -> Response {
   loop {
     return write() catch refusal {
       if refusal.code != "issue_due" { fail refusal }
-      database.change(rules.no_caller(), (state, tx) => {
-        if state.first_due(tx.now) is some(id) { close(edit state, id) }
-      })
-
+      close_first_due()
       continue
     }
   }

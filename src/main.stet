@@ -19,6 +19,8 @@
 //   that, and rules.stet proves that they're what its wins add up to (ledger.stet).
 // - A campaign changes between an issue's deadline and its closing, or due issues close out of
 //   order. rules.stet proves that no change does.
+// - A due issue waits behind one that has closed. deadlines.stet only ever waits for the first in
+//   line, and main.tests draws backlogs of every kind.
 // - Someone learns more of another's bid or campaign than NOTES.md allows. The claims below limit
 //   who opens one, privacy.stet proves that no GET's answer uses one, and two-world tests cover the
 //   rest.
@@ -42,6 +44,7 @@ import ./approvals
 import ./bids
 import ./campaigns
 import ./closing
+import ./deadlines
 import ./invoices
 import ./issues
 import ./privacy
@@ -82,6 +85,7 @@ fn add_routes(edit router: http.Router<Text>) {
   campaigns.add_routes(edit router)
   closing.add_routes(edit router)
   invoices.add_routes(edit router)
+  router.background(() => deadlines.close_issues())
   router.health("/healthz", () => true)
 }
 

@@ -472,6 +472,21 @@ test "an issue closes by itself at its deadline" with scenarios {
   })
 }
 
+test "a new issue closes on time, whether the job was waiting for a later one or for none"
+    with scenarios {
+  with_server(() => {
+    writer = log_in("writer")
+    if each(true, false) { _ = open_issue(writer) }
+    wait(1s)
+    issue = issue_closing_at(writer, Clock.now() + 2s)
+    wait(1.9s)
+    expect not has_closed(writer, issue)
+
+    wait(200ms)
+    expect has_closed(writer, issue)
+  })
+}
+
 // A change's time is in whole milliseconds, and a deadline needn't be.
 test "an issue closes at a deadline that falls between two milliseconds" with scenarios {
   with_server(() => {
@@ -1190,6 +1205,21 @@ test "however a backlog arose, it closes in order, and none waits once the first
     expect due.map(issue => own_bid(a, issue))
       == List<Text>.filled(5, "3.00 100.00") + ["3.00 50.00"]
     expect not has_closed(a, later)
+  })
+}
+
+test "whatever fails as the job closes a backlog, it finishes with no request" with scenarios {
+  set_time_limit(5m)
+  with_server(() => {
+    (writer, a, deadline) = (log_in("writer"), sign_up("a"), Clock.now() + 5s)
+    _ = set_campaign(a, "3/100/150")
+    due = List.filled_by(3, _ => issue_closing_at(writer, deadline))
+
+    // After a date that jumps back, the issues would rightly stay open.
+    simulate(except: [:clock_jump], () => wait(6s))
+    expect becomes_true(11s, () => due.all(issue => has_closed(a, issue)))
+    expect own_bid(a, due[0]) == "3.00 100.00" and own_bid(a, due[1]) == "3.00 50.00"
+    expect funds(a) == "0.00 150.00 0.00"
   })
 }
 

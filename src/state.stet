@@ -27,7 +27,7 @@ pub data Issue { title: Title, reserve: Price, closes_at: Moment, stage: Stage =
 
 pub fn Issue.takes_bids(self, now: Moment) -> Bool { @stage is :open and now < @closes_at }
 
-pub data IssueIndexes { closes: store.Due }
+pub data IssueIndexes { closes: store.Index<Moment> }
 
 pub IssueIndexes is store.Indexes<Text, Issue> {
   fn add_keys(edit self, _id: Text, issue: Issue) {
@@ -108,7 +108,7 @@ pub fn State.first_due(self, now: Moment) -> Text? {
     }
   }
 
-  due = @issues.all_by(it => it.closes.index).through(now).to_list()
+  due = @issues.all_by(it => it.closes).through(now).to_list()
   prove every (id, issue) in due { @due_since(id, now) == issue.closes_at }
   prove every other: Text {
     if @due_since(other, now) is not none {
