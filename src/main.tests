@@ -5,7 +5,7 @@ import server/access_test { Customer }
 import server/request_search
 import server/scenarios {
   Reply, TestClient, anonymous, as_user, becomes_true, checkpoint, day, kill, move_clock,
-  power_loss, served_routes, set_disk_fault, start, stored_rows, wait,
+  power_loss, program_is_running, served_routes, set_disk_fault, start, stored_rows, wait,
 }
 import server/two_worlds
 import ./state { Stage }
@@ -158,6 +158,36 @@ test "a new writer replaces the old one for good" with scenarios {
       expect set_approval(editor, "writer", true).status() == 404
       start_with_writer(next_name)
     }
+  })
+}
+
+// Expects a start with these settings to fail before it serves, and returns its last log line.
+fn refused_start(name: Str, password: Str) -> Text {
+  kill()
+  since = checkpoint()
+  start(["WRITER_NAME={name}", "WRITER_PASSWORD={password}"])
+  expect not program_is_running() and since.exit_codes() == [2]
+  expect not since.was_logged("listening")
+  expect password.is_empty() or since.places_reached(password).is_empty()
+  since.log_lines().last() else panic("it said nothing")
+}
+
+test "the server doesn't start with a name that it can't make the writer's" with scenarios {
+  with_server(() => {
+    (writer, editor) = (log_in("writer"), join("editor"))
+    expect refused_start("editor", "a valid password").contains("WRITER_NAME: a sponsor has")
+    expect refused_start("chief", "short").contains("WRITER_PASSWORD: it has to be 8 to")
+
+    start(["WRITER_NAME=writer", "WRITER_PASSWORD=short"])
+    expect writer.get("/approvals").json_at("items") == `[{"name":"editor","approved":false}]`
+    expect editor.get("/approvals").status() == 403
+
+    start_with_writer("chief")
+    expect refused_start("writer", "writer password")
+      .contains("WRITER_NAME: that writer was replaced")
+    start(["WRITER_NAME="])
+    expect log_in("chief").get("/approvals").status() == 200
+    expect writer.get("/approvals").status() == 401 and editor.get("/approvals").status() == 403
   })
 }
 
