@@ -5,7 +5,8 @@ import server/access_test { Customer }
 import server/request_search
 import server/scenarios {
   Reply, TestClient, anonymous, as_user, becomes_true, checkpoint, day, kill, move_clock,
-  power_loss, program_is_running, served_routes, set_disk_fault, start, stored_rows, wait,
+  power_loss, program_is_running, send_sigterm, served_routes, set_disk_fault, start, stored_rows,
+  wait,
 }
 import server/two_worlds
 import ./state { Stage }
@@ -149,14 +150,19 @@ test "a new writer replaces the old one for good" with scenarios {
     start_with_writer("editor")
     editor = log_in("editor")
     expect editor.post("{issue}/close", "").status() == 200
-    for next_name in ["writer", "a", "Writer", "", "editor"] {
+    for next_name in ["writer", "a", "A", "Writer", "", "Editor", "editor"] {
       expect upload(writer, issue, "[]").status() == 401
       expect try_login("writer", "writer password").status() == 403
       expect upload(a, issue, "[]").status() == 403
       expect upload(editor, issue, "[]").status() == 200
       expect editor.get("/sponsors").json_at("items") == `["a"]`
       expect set_approval(editor, "writer", true).status() == 404
-      start_with_writer(next_name)
+      if next_name is "" | "editor" | "Editor" {
+        start_with_writer(next_name)
+      } else {
+        expect refused_start(next_name, "{next_name} password").contains("WRITER_NAME")
+        start(["WRITER_NAME="])
+      }
     }
   })
 }
@@ -191,13 +197,49 @@ test "the server doesn't start with a name that it can't make the writer's" with
   })
 }
 
-test "whatever fails as a writer is replaced, there's then exactly one" with scenarios {
+test "a new writer who can't be added stops the start, which says why" with scenarios {
+  (name, password, reason) = each(
+    ("chief", "", "WRITER_PASSWORD: it isn't set"),
+    ("chief", "iloveyou", "WRITER_PASSWORD: it's one of the most common"),
+    ("chief", "ab".repeat(2_049), "WRITER_PASSWORD: it has to be 8 to"),
+    ("chief", "a valid password\n", "WRITER_PASSWORD: it contains a line break"),
+    (" ", "a valid password", "WRITER_NAME: "),
+    ("a".repeat(400), "a valid password", "WRITER_NAME: "),
+  )
+  with_server(() => {
+    writer = log_in("writer")
+    rows = stored_rows()
+    expect refused_start(name, password).contains(reason)
+    start(["WRITER_NAME="])
+    expect stored_rows() == rows and writer.get("/approvals").status() == 200
+
+    start_with_writer("chief")
+    expect log_in("chief").get("/approvals").status() == 200
+  })
+}
+
+test "the server doesn't start if the disk has no room for the new writer" with scenarios {
+  with_server(() => {
+    writer = log_in("writer")
+    send_sigterm()
+    set_disk_fault(:full)
+    start_with_writer("chief")
+    expect not program_is_running()
+
+    set_disk_fault(:ok)
+    start(["WRITER_NAME="])
+    expect writer.get("/approvals").status() == 200
+  })
+}
+
+test "whatever fails as a writer is replaced, a server that's up has only the new one"
+    with scenarios {
   set_time_limit(5m)
   with_server(() => {
     writer = log_in("writer")
     simulate(() => start_with_writer("editor"))
-    is_replaced = try_login("editor", "editor password").status() == 200
-    expect writer.get("/approvals").status() == if is_replaced { 401 } else { 200 }
+    expect try_login("editor", "editor password").status() == 200
+    expect writer.get("/approvals").status() == 401
   })
 }
 
@@ -243,9 +285,17 @@ fn Accounts.take_step(edit self, step: AccountStep, unused_password: Str) {
       if knows_it { _ = @keep_token(person, unused_password, reply) }
     }
     :start_as(person, is_valid) => {
-      password = if is_valid { unused_password } else { "x" }
-      start(["WRITER_NAME={person.name}", "WRITER_PASSWORD={password}"])
-      if is_valid and not @known.has(person) {
+      password = if is_valid { unused_password } else { "x-y-z" }
+      is_new = not @known.has(person)
+      if person == @writer or (is_new and is_valid) {
+        start(["WRITER_NAME={person.name}", "WRITER_PASSWORD={password}"])
+      } else {
+        wrong = if is_new { "WRITER_PASSWORD" } else { "WRITER_NAME" }
+        expect refused_start(person.name, password).contains(wrong)
+        start(["WRITER_NAME="])
+      }
+
+      if is_new and is_valid {
         @writer = person
         _ = @log_in(person, password)
       } else {
