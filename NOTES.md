@@ -17,6 +17,7 @@
 10. Only I set or pause my campaign, and the bids that it makes have my terms and every protection of a bid placed by hand.
 11. Setting or pausing my campaign from an issue's deadline on has no effect on that issue. Issues that are due close by themselves, in order of deadline and then of opening, even after downtime. None waits idle behind one that has closed, whoever closed it.
 12. Only the writer changes an issue's reserve, and only while that issue takes bids. A change that was acknowledged survives a restart, and changes no other issue and no bid.
+13. If the server starts with a `WRITER_NAME`, that name is a present writer's.
 
 ### What stays secret
 This is about what the service sends. Whoever runs the server can read every bid and campaign in its data files. Its log shows which account bid on which issue, or set or paused a campaign, and when, but none of the terms.
@@ -41,6 +42,7 @@ No route shows anyone else my campaign, or that it exists, and the table goes fo
 ## Other rules
 - There's one newsletter. The writer's account can't bid, and sees the winners only after closing.
 - A replaced writer's tokens get 401, and its login gets 403 `shut_out`. Its name stays taken.
+- `WRITER_NAME` is matched with the accounts' names whatever its case, and an empty one counts as none.
 - Someone may choose a password that they've had before. Choosing the current one only ends the earlier tokens.
 - A sponsor's name has 1 to 40 lower-case letters, digits or hyphens. An account can't be renamed or deleted.
 - A sponsor who loses approval keeps its bids, and can read or withdraw them. It keeps its place in a tie if approval comes back before closing, and otherwise gets any loser's result. Closed issues and their invoices aren't affected.

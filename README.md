@@ -64,9 +64,11 @@ It wins both issues at the reserve. Summer holds 100 until its clicks are upload
 
 Anyone who still knows their password can change it with `POST /password`. **Nobody can reset a sponsor's password,** not even the writer, since that would open its sealed bids. A sponsor who is locked out has to join under a new name, and the writer should take the old account's approval away.
 
-**A writer who is locked out** restarts the server with a `WRITER_NAME` that no account has, and a valid `WRITER_PASSWORD`. That replaces the writer, and every earlier writer's logins and tokens are refused for good. If the password isn't one that `/join` would take, the server logs a warning and keeps the old writer, so check that you can log in.
+**A writer who is locked out** restarts the server with a `WRITER_NAME` that no account has, and a valid `WRITER_PASSWORD`. That replaces the writer, and every earlier writer's logins and tokens are refused for good.
 
-Starting with a name that's taken, or with none, changes no account, whatever `WRITER_PASSWORD` is. So if an earlier build left you with several writers, they all keep their rights until you start with a new name.
+**If the server starts with a `WRITER_NAME`, that name is a present writer's.** A start fails if it's a sponsor's name, a replaced writer's, or a new one whose `WRITER_PASSWORD` is missing or invalid, or whose account can't be saved. It exits with 2 before serving anything, says which setting is wrong and why, and changes no account. A valid password has at least 8 characters, at most 4,096 bytes and no control character, and isn't blank, very common or a password hash.
+
+Starting with a present writer's name, or with none, changes no account, whatever `WRITER_PASSWORD` is. So if an earlier build left you with several writers, they all keep their rights until you start with a new name.
 
 ## Routes
 

@@ -26,12 +26,15 @@
 //   rest.
 // - A replaced password or writer works again, or a password is reset. The claims below rule out
 //   the calls that would do it, and main.tests tries every password and token that there has been.
+// - The server runs with a WRITER_NAME that isn't a present writer's. `set_up_writer` looks the
+//   name up before anything is served, and main.tests tries every kind of start.
 // - A sponsor fills the store by repeating a request. Its writes save no idempotency key, and
 //   main.tests checks that none of them leaves a row behind.
 
 import cores
 import settings
 import system
+import server/account
 import server/auth
 import server/config
 import server/http
@@ -93,9 +96,33 @@ fn sign_in(request: http.SignInRequest) -> auth.SignIn<Text> {
   members.identify_caller(request, database.members())
 }
 
-// The first start has to add the writer, before a sponsor can sign up and take that name. A later
-// start with a new name replaces the writer, in one change, so that a crash can't leave both.
+// The first start has to add the writer, before a sponsor can sign up and take that name. Any start
+// with a name fails unless it's then a present writer's.
+fn set_up_writer() {
+  name = settings.text("WRITER_NAME") else {
+    if not database.members().list(limit: 1).items.is_empty() { return }
+    fail settings.invalid("WRITER_NAME", "it has to be set the first time that the server starts")
+  }
+
+  if database.members().by_name(name) is none { add_writer() }
+  member = database.members().by_name(name) else fail settings.invalid(
+    "WRITER_NAME",
+    "its account couldn't be added, as the log says above",
+  )
+
+  if member.role < writer_role {
+    fail settings.invalid("WRITER_NAME", "a sponsor has that name")
+  }
+
+  if member.disabled {
+    fail settings.invalid("WRITER_NAME", "that writer was replaced for good")
+  }
+}
+
+// This replaces any earlier writer in the same change, so that a crash can't leave both.
 fn add_writer() {
+  // This fails for a bad password, where the next call would only log a warning.
+  _ = account.hash_env_password("WRITER_PASSWORD", account.PasswordRules {})
   members.add_admin_from_env_with(
     "WRITER_NAME",
     "WRITER_PASSWORD",
@@ -103,10 +130,6 @@ fn add_writer() {
     role: writer_role,
     (draft, writer) => { disable_other_writers(edit draft.tx, writer.id) },
   )
-
-  if database.members().list(limit: 1).items.is_empty() {
-    fail settings.invalid("WRITER_NAME", "it has to be set the first time that the server starts")
-  }
 }
 
 // They keep their names and roles, so that nobody takes a name again or lists one as a sponsor.
@@ -132,7 +155,7 @@ fn main() {
   // Check the settings first, since opening the data may upgrade it, and that can't be undone.
   http_config.validate(host)
   with saved_state.Store = database.open() {
-    add_writer()
+    set_up_writer()
     approvals.approve_earlier_sponsors()
     cores.each(config.core_count(port), _ => {
       http.serve(

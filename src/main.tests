@@ -169,7 +169,7 @@ test "a new writer replaces the old one for good" with scenarios {
 
 // Expects a start with these settings to fail before it serves, and returns its last log line.
 fn refused_start(name: Str, password: Str) -> Text {
-  kill()
+  if program_is_running() { kill() }
   since = checkpoint()
   start(["WRITER_NAME={name}", "WRITER_PASSWORD={password}"])
   expect not program_is_running() and since.exit_codes() == [2]
@@ -203,6 +203,7 @@ test "a new writer who can't be added stops the start, which says why" with scen
     ("chief", "iloveyou", "WRITER_PASSWORD: it's one of the most common"),
     ("chief", "ab".repeat(2_049), "WRITER_PASSWORD: it has to be 8 to"),
     ("chief", "a valid password\n", "WRITER_PASSWORD: it contains a line break"),
+    ("chief", " ".repeat(9), "WRITER_PASSWORD: it contains only spaces"),
     (" ", "a valid password", "WRITER_NAME: "),
     ("a".repeat(400), "a valid password", "WRITER_NAME: "),
   )
@@ -223,8 +224,7 @@ test "the server doesn't start if the disk has no room for the new writer" with 
     writer = log_in("writer")
     send_sigterm()
     set_disk_fault(:full)
-    start_with_writer("chief")
-    expect not program_is_running()
+    expect refused_start("chief", "chief password").contains("WRITER_NAME: its account couldn't")
 
     set_disk_fault(:ok)
     start(["WRITER_NAME="])
