@@ -1141,6 +1141,60 @@ test "a campaign's corrections stop at what's available" with scenarios {
   })
 }
 
+test "a count that's sent again is billed from what has become available" with scenarios {
+  with_server(() => {
+    (writer, a) = (log_in("writer"), sign_up("a"))
+    _ = set_campaign(a, "3/100/100")
+    (x, y) = (open_issue(writer), open_issue(writer))
+    expect close(writer, x) == "a 0.50" and bill(writer, x, "[2]") == "2 1.00 1"
+    expect close(writer, y) == "a 0.50" and funds(a) == "1.00 99.00 0.00"
+    expect bill(writer, x, "[200]") == "2 1.00 2"
+    expect_no_change(() => upload(writer, x, "[200]"))
+    expect bill(writer, y, "[10]") == "10 5.00 1" and funds(a) == "6.00 0.00 94.00"
+
+    expect bill(writer, x, "[200]") == "190 95.00 3" and funds(a) == "100.00 0.00 0.00"
+    expect a.get("/estimate").json_at("expected_clicks") == "105.000"
+    expect_no_change(() => upload(writer, x, "[200]"))
+  })
+}
+
+fn expect_no_change(request: fn() -> Reply) {
+  wait(1m)
+  rows = stored_rows()
+  expect request().status() == 200 and stored_rows() == rows
+}
+
+test "a count that's sent again is billed, whether or not another slot's is corrected"
+    with scenarios {
+  with_server(() => {
+    (writer, a, b) = (log_in("writer"), sign_up("a"), sign_up("b"))
+    _ = set_campaign(a, "3/100/150")
+    (x, y) = (issue_with_bids(writer, [(b, "2", "[]")]), issue_with_bids(writer, [(b, "2", "[]")]))
+    _ = close(writer, x)
+    _ = upload(writer, x, "[10,6]")
+    expect close(writer, y) == "a 2.00, b 0.50"
+    corrected = upload(with_key(writer, "correction"), x, "[50,30]")
+    expect fields(corrected, "invoices.0.", "billed_clicks total revision") == "25 50.00 2"
+    expect fields(corrected, "invoices.1.", "total revision") == "15.00 2"
+    _ = upload(writer, y, "[10,6]")
+
+    // A repeated key still gets the first reply.
+    expect upload(with_key(writer, "correction"), x, "[50,30]").body == corrected.body
+    expect funds(a) == "70.00 0.00 80.00"
+
+    wait(1m)
+    second_count = each(30, 31)
+    again = upload(writer, x, "[50,{second_count}]")
+    expect fields(again, "invoices.0.", "billed_clicks total revision") == "50 100.00 3"
+    expect funds(a) == "120.00 0.00 30.00"
+    if second_count == 30 {
+      expect again.json_at("invoices.1") == corrected.json_at("invoices.1")
+    } else {
+      expect fields(again, "invoices.1.", "total revision") == "15.50 3"
+    }
+  })
+}
+
 test "a correction is free if the invoice was for nothing and nothing is available" with scenarios {
   with_server(() => {
     (writer, a) = (log_in("writer"), sign_up("a"))
