@@ -49,6 +49,7 @@ fn save_invoice(edit state: State, writer: Staff<Text>, award: Award, clicks: Cl
   proved require state.placement(award.key) == award.placement
 
   claim state.invoice(award.key)?.clicks == clicks
+  claim leaves_nothing_to_collect(old state, state, award.key)
   claim is_kept_or_revised(old state, state, award.key.0, award.key)
   claim state.invoices.differs_only_at((old state).invoices, award.key)
   claim state.campaigns.differs_only_at((old state).campaigns, award.key.1)
@@ -105,6 +106,14 @@ pub fn save_invoices(
     }
   }
 
+  claim if succeeds {
+    every key: RowKey {
+      if key.0 == id and state.placements.has(key) {
+        leaves_nothing_to_collect(old state, state, key)
+      }
+    }
+  }
+
   claim every key: RowKey { is_kept_or_revised(old state, state, id, key) }
   claim funding.only_money_moved(old state, state)
   claim if adds_up(books_of(old state)) { adds_up(books_of(state)) }
@@ -117,6 +126,7 @@ pub fn save_invoices(
 
   for done, (key, placement) in placements {
     invariant every i in 0..done { has_its_count(state, placements[i].0, counts) }
+    invariant every i in 0..done { leaves_nothing_to_collect(old state, state, placements[i].0) }
     invariant every i in done..placements.size { is_untouched(old state, state, placements[i].0) }
 
     invariant every other: RowKey { is_kept_or_revised(old state, state, id, other) }
@@ -136,6 +146,19 @@ spec fn may_upload(state: State, id: Str, counts: [Clicks]) -> Bool {
 spec fn has_its_count(state: State, key: RowKey, counts: [Clicks]) -> Bool {
   placement = state.placement(key) else return false
   state.invoice(key) is some(invoice) and counts.get(placement.slot - 1) == invoice.clicks
+}
+
+// Unless its count went down, a click is only left unbilled if the bid's budget or the campaign's
+// money is too little for it. This goes for an invoice that the upload leaves alone too.
+spec fn leaves_nothing_to_collect(before: State, after: State, key: RowKey) -> Bool {
+  placement = after.placement(key) else return false
+  invoice = after.invoice(key) else return false
+  if before.invoice(key) is some(was) and invoice.clicks < was.clicks { return true }
+  invoice.total.units >= placement.price.units * invoice.clicks
+    or invoice.total + placement.price > placement.budget
+    or (placement.from_campaign
+      and after.campaign(key.1) is some(campaign)
+      and campaign.spent + campaign.held + placement.price > campaign.total_budget)
 }
 
 spec fn is_untouched(before: State, after: State, key: RowKey) -> Bool {

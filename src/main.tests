@@ -1686,11 +1686,18 @@ type Step =
   | set_reserve(Edition, Small)
   | close(Edition)
   | upload(Edition, [Small; 3])
+  | send_again(Edition)
   | pass_an_hour
   | crash
 
 // `revision` is 0 until the slot has an invoice.
-data ModelSlot { winner: ModelBid, price: Int, clicks: Int = 0, total: Int = 0, revision: Int = 0 }
+data ModelSlot {
+  winner: ModelBid,
+  price: Int,
+  clicks: Small = 0,
+  total: Int = 0,
+  revision: Int = 0,
+}
 
 data ModelCampaign { terms: ModelBid, total: Int, paused: Bool = false }
 
@@ -1860,16 +1867,22 @@ fn Model.upload(edit self, edition: Edition, counts: [Small]) {
   for at, edit slot in issue.slots { slot.bill(counts[at], available[Int(slot.winner.company)]) }
 }
 
+fn Model.send_again(edit self, edition: Edition) {
+  counts = @editions[Int(edition)].slots.map(slot => slot.clicks)
+  @upload(edition, counts)
+}
+
 fn ModelSlot.bill(edit self, clicks: Int, available: Int) {
-  if @revision > 0 and clicks == @clicks { return }
-  @total = if @revision == 0 or not @winner.is_standing {
+  total = if @revision == 0 or not @winner.is_standing {
     model_total(@price, @winner.budget, clicks)
-  } else if clicks > @clicks {
+  } else if clicks >= @clicks {
     model_total(@price, min(@winner.budget, @total + available), clicks)
   } else {
     min(clicks, @total / @price) * @price
   }
 
+  if @revision > 0 and clicks == @clicks and total <= @total { return }
+  @total = total
   @clicks = clicks
   @revision += 1
 }
@@ -1901,6 +1914,7 @@ fn Model.take_step(edit self, step: Step) {
       @close(edition)
     }
     :upload(edition, counts) => @upload(edition, counts)
+    :send_again(edition) => @send_again(edition)
     :pass_an_hour => {
       move_clock(1h)
       wait(15s)
@@ -2017,6 +2031,30 @@ test "the server agrees with the model when campaigns run short" (
     steps.push(round.other)
   }
 
+  expect_agreement(steps)
+}
+
+// Spring's counts are raised while summer holds most of the money, which its low counts then free.
+test "the server agrees with the model when counts are sent again" (
+  terms: [(Offer, Small); 3],
+  raised: [Small; 3],
+  low: [Small; 3],
+  others: [Step; 2],
+) with scenarios {
+  set_time_limit(5m)
+  var steps = List<Step>()
+  for at, (offered, total) in terms {
+    steps.push(:set_campaign(Company.all[at], Offer { ..offered, spare_budget: 9 }, total))
+  }
+
+  steps.append([
+    :close(:spring),
+    :upload(:spring, [0, 0, 0]),
+    :close(:summer),
+    :upload(:spring, raised),
+    :upload(:summer, [low[0] / 3, low[1] / 3, low[2] / 3]),
+  ])
+  for other in others { steps.append([:send_again(:spring), other]) }
   expect_agreement(steps)
 }
 
