@@ -10,10 +10,10 @@
 3. I never appear in an issue beside a competitor, whichever of us named the other.
 4. The best bids get the best slots, and I pay the least that would have kept my rank, among the bids that count and weren't excluded. A bid that was excluded by a conflict never sets my price.
 5. Nobody else changes my bid, or learns more of it than "What stays secret" allows. Once the issue closes, its bids, slots and prices are final.
-6. I get one invoice for an issue, and its clicks count once toward the estimates.
+6. I get one invoice for an issue. However often counts are sent, it stays within its clicks and budget, and its clicks count once toward the estimates.
 7. Only the writer changes who is approved. If I'm not approved, I can't bid, and if I'm not approved at closing, my bid wins nothing, excludes nobody and sets no price.
 8. A replaced password or writer never works again, even after a restart, and nor do its tokens. The one exception is a password that whoever holds the current one chooses again. Nobody can reset my password.
-9. My campaign's invoices and holds never add up to more than its total budget, in whatever order issues are closed, invoiced and corrected.
+9. My campaign's invoices and holds never add up to more than its total budget, in whatever order issues are closed, invoiced and corrected, and however often counts are sent.
 10. Only I set or pause my campaign, and the bids that it makes have my terms and every protection of a bid placed by hand.
 11. Setting or pausing my campaign from an issue's deadline on has no effect on that issue. Issues that are due close by themselves, in order of deadline and then of opening, even after downtime. None waits idle behind one that has closed, whoever closed it.
 12. Only the writer changes an issue's reserve, and only while that issue takes bids. A change that was acknowledged survives a restart, and changes no other issue and no bid.
@@ -37,7 +37,7 @@ After that, others learn of my bid only through who won, what the winners pay, a
 
 Only the writer and I are shown my invoice. Its count goes into the newsletter's average, though, so a sponsor who watches its own estimate can work out the total of the others' clicks.
 
-No route shows anyone else my campaign, or that it exists, and the table goes for each bid that it makes. Over several issues, though, the writer can narrow down its terms from the reserves that it meets and from capped invoices. That includes its total budget, since a correction upward stops at what's available. The owner accepts that.
+No route shows anyone else my campaign, or that it exists, and the table goes for each bid that it makes. Over several issues, though, the writer can narrow down its terms from the reserves that it meets and from capped invoices. That includes its total budget, since a count that's raised or sent again is billed only as far as what's available. The owner accepts that.
 
 ## Other rules
 - There's one newsletter. The writer's account can't bid, and sees the winners only after closing.
@@ -78,7 +78,8 @@ No route shows anyone else my campaign, or that it exists, and the table goes fo
 - A bid placed by hand, unless withdrawn, takes the campaign's place for that issue, competitors included, even if it's under the reserve by closing. It never counts toward the campaign's money.
 - In a tie, a campaign counts as placed when it was last set.
 - A win holds its bid's whole budget until the clicks are uploaded. The invoice's total is then spent, and the rest is available again. Losing holds nothing.
-- A correction to a higher count than the last bills as many whole clicks as fit both that bid's budget and the invoice's present total plus what's available. One to a lower count bills the lesser of the new count and the clicks already billed. Repeating a slot's count changes nothing, even if more is now available.
+- A count that's higher than the slot's last, or the same, bills as many whole clicks as fit both that bid's budget and the invoice's present total plus what's available. A lower one bills the lesser of the new count and the clicks already billed.
+- The same count gets the invoice's next `revision` only if it bills more clicks, and otherwise leaves it untouched. So correcting one slot may also bill another, whose count is sent again beside it.
 - One issue's reserve can decide whether a campaign wins it and what it's billed, and so what it has available for later issues.
 - Pausing or losing approval doesn't affect wins already made, or their billing.
 - An issue that the writer closes early comes after any that are due.

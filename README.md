@@ -58,6 +58,8 @@ A campaign is one standing bid, with a total budget across issues. Going on from
 
 It wins both issues at the reserve. Summer holds 100 until its clicks are uploaded, so the bid on Autumn has a budget of just 50. Autumn's invoice comes to 20, which leaves 20 `spent`, 100 `held` and 30 `available`. A bid placed by hand takes the campaign's place for that issue, and uses none of its money.
 
+A count that's corrected upward is billed only as far as the campaign has money available. Once more is, **send the same counts again** to bill the rest, up to the bid's budget. Use a new `idempotency-key`, if any.
+
 **The number of campaigns has no limit,** but closing saves a bid for each. With 50 competitors each, 5,000 campaigns are known to work, even beside a full issue. With 20,000, closing by hand failed with 413 `over_memory`, and saved nothing. The writer then takes approvals away with `PUT /sponsors/:name/approval` until few enough campaigns bid, and closes the issue again. Those sponsors' bids by hand don't count either, and approvals can be given back afterward. In one trial, an issue with 20,000 did close by itself at its deadline. A due issue that couldn't would hold up later issues and all changes to campaigns, until approvals were taken away.
 
 ## Leaked and lost passwords
@@ -91,7 +93,7 @@ Starting with a present writer's name, or with none, changes no account, whateve
 | `POST /issues/:id/close` | writer | Closes the issue before its deadline, and returns the lineup |
 | `GET /issues/:id/lineup` | writer | Shows who won each slot, and at what price |
 | `GET /issues/:id/result` | sponsor | Shows whether you won, and if so your slot and price |
-| `PUT /issues/:id/clicks` | writer | Takes `clicks`, with a count for each sold slot from the top down, and returns the invoices. Send it again to correct a count |
+| `PUT /issues/:id/clicks` | writer | Takes `clicks`, with a count for each sold slot from the top down, and returns the invoices. Send it again to correct a count, or to bill clicks that a campaign was short of money for |
 | `GET /issues/:id/invoices` | writer | Shows an issue's invoices |
 | `GET /invoices` | sponsor | Lists your invoices, newest issue first |
 | `GET /healthz` | anyone | Says whether the server is ready |
@@ -115,7 +117,7 @@ A bid *counts* if, at closing, its sponsor is approved and its price meets the i
 - A bid that counts only loses to three better winners, or to a better winner that it conflicts with. So a slot stays empty only if every such loser conflicts with a winner.
 - A winner's price is between the reserve at closing and its bid. It's the least such price that keeps it ahead of the winners below it, and of the losers whose bids count. A loser that conflicts with either of the top two winners is left out, and never sets a price. One that conflicts only with the third can set the third's.
 - The estimates that a closing uses follow the formula in NOTES.md, with each invoice's clicks counted exactly once, at its slot's weight.
-- Only the writer makes or revises an invoice. An invoiced issue has one for each winner and nobody else. Each has its winner's slot and price, and bills as many of its clicks as the budget covers, and no more. A campaign's corrected invoice is also capped at its previous total, plus what the campaign has available if the count went up.
+- Only the writer makes or revises an invoice. An invoiced issue has one for each winner and nobody else. Each has its winner's slot and price, and bills as many of its clicks as the budget covers, and no more. A campaign's revised invoice is also capped at its previous total, plus what the campaign has available unless the count went down. A revision always has another count or a higher total, so a repeated count that bills nothing more leaves its invoice alone.
 - A campaign's `spent` is the sum of its invoices, and its `held` is the sum of the budgets of its wins that have none yet.
 
 These are also checked on every change, which isn't saved if it fails. The exceptions are a bid's name, the ranking, the least price, the estimates and a campaign's two sums, which are proved but not checked again.
@@ -124,6 +126,7 @@ These are also checked on every change, which isn't saved if it fails. The excep
 
 **Also proved:**
 - The code that saves a bid, a campaign, a pause, a closing or an upload refuses no valid one, within the limits below. A bid or a campaign is saved with the terms that were sent, and each invoice gets the count that was sent for its slot.
+- After an upload, a winner whose count didn't go down has an unbilled click only if its bid's budget, or what its campaign has available, is too little for one more.
 - The code that saves a reserve refuses it only if the issue is unknown or no longer takes bids. It saves the amount that it's given, and changes no other issue, bid or campaign.
 - An estimate is never zero, or too large to rank with. Had a sponsor's ad got more clicks, or the same clicks in a lower slot, that sponsor's estimate would be no lower. A further ad that does poorly can still lower it.
 - Reading issues, bids, campaigns, estimates, results, lineups, invoices or approvals gives the same reply or refusal whatever anyone else's saved bid or campaign is. For a sponsor, that also goes for another winner's saved slot, price and budget (src/privacy.stet). This is proved of the functions that work out those replies. Closing and invoicing still give part of a bid away, as the last line under "Only tested" says.
@@ -136,7 +139,7 @@ These are also checked on every change, which isn't saved if it fails. The excep
 - That a replaced password or writer, and its tokens, stop working, even after a crash. The compiler does check that no code calls the library's functions to reset a password, change a role, or enable or remove an account.
 - Reading requests and sending replies, withdrawing a bid, and the pages of lists.
 - That sending the same bid again gives up its place in a tie.
-- That repeating a count leaves its invoice alone, and that no closing or upload is stopped by the check on a campaign's total budget.
+- That no closing or upload is stopped by the check on a campaign's total budget.
 - That an issue does close at its deadline, that a request which finds issues due closes them and goes on, that nothing acknowledged is lost in a crash, and that a sponsor's repeated requests take no more room.
 - The rest of the secrecy: that a GET's handler adds nothing to the proved answer, the log, replies to writes, other sponsors' invoices, and what closing and invoicing copy out of a bid. Prices and capped invoices do give part of a bid away. NOTES.md says which part, and for each of its cases a test runs the server with two different bids and compares what the others are sent. Nothing checks how long a reply takes. Whoever runs the server can read its data files, which aren't encrypted.
 

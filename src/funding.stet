@@ -58,8 +58,7 @@ pub fn hold_budget(edit state: State, award: Award) {
   state.campaigns.put(sponsor_id, Private(sponsor_id, Campaign { ..campaign, held }))
 }
 
-// The most that a slot's next invoice may come to, for a count that differs from the previous
-// one's.
+// The most that a slot's next invoice may come to.
 pub fn billing_limit(state: State, award: Award, previous: Invoice?, clicks: Clicks) -> Money {
   proved require previous == state.invoice(award.key)
   claim result == most_to_bill(state, award.key, award.placement, clicks)
@@ -68,7 +67,7 @@ pub fn billing_limit(state: State, award: Award, previous: Invoice?, clicks: Cli
   if not placement.from_campaign { return placement.budget }
   invoice = previous else return placement.budget  // It's all still held.
   campaign = access.campaign(state, sponsor_id)
-  extra = if clicks > invoice.clicks { campaign.available() } else { 0 }
+  extra = if clicks >= invoice.clicks { campaign.available() } else { 0 }
   min(placement.budget, invoice.total + extra)
 }
 

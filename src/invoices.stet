@@ -44,7 +44,8 @@ pub fn issue_invoices(writer: Staff<Text>, state: State, id: Str) -> IssueInvoic
   IssueInvoices { invoices: invoices.map(invoice => response_for(id, invoice)) }
 }
 
-// A corrected count gets a new revision of the sponsor's invoice. The same count changes nothing.
+// A corrected count gets a new revision of the sponsor's invoice. The same count only gets one if
+// more of its clicks can now be billed.
 fn save_invoice(edit state: State, writer: Staff<Text>, award: Award, clicks: Clicks, now: Moment) {
   proved require state.placement(award.key) == award.placement
 
@@ -59,9 +60,9 @@ fn save_invoice(edit state: State, writer: Staff<Text>, award: Award, clicks: Cl
   Award { key, placement } = award
   previous = access.invoice(writer, state, key)
   prove previous == state.invoice(key)
-  if previous?.clicks == clicks { return }
   limit = funding.billing_limit(state, award, previous, clicks)
   charge = billing.charge(placement.price, limit, clicks)
+  if previous is some(was) and clicks == was.clicks and charge.total <= was.total { return }
   invoice = Invoice {
     sponsor: placement.sponsor,
     slot: placement.slot,
@@ -172,7 +173,7 @@ spec fn is_kept_or_revised(before: State, after: State, id: Str, key: RowKey) ->
   invoice = after.invoice(key) else return false
   placement = after.placement(key) else return false
   key.0 == id
-    and invoice.revision == (before.invoice(key)?.revision else 0) + 1
+    and invoice.follows(before.invoice(key))
     and invoice.is_right_for(placement, most_to_bill(before, key, placement, invoice.clicks))
 }
 

@@ -10,7 +10,8 @@
 //   bid or sets a price. rules.stet proves that no change does.
 // - A price is over the bid, under the reserve or more than was needed, competitors share an issue,
 //   or a slot goes to the wrong bid or to none. rules.stet proves that no closing does that.
-// - A winner's invoice is missing, over its budget or short. rules.stet proves that none is.
+// - A winner's invoice is missing, over its budget or short. rules.stet proves that none is, and
+//   `invoices.save_invoices` that a count that's sent again bills all that it can.
 // - A sponsor is billed twice for an issue, or its clicks count twice. An invoice's key is its
 //   issue and its sponsor, and `access.click_history` is proved to count each one once.
 // - Someone else sets or pauses a campaign, or its bid has other terms. rules.stet proves that no

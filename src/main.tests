@@ -1131,10 +1131,6 @@ test "a campaign's corrections stop at what's available" with scenarios {
     expect close(writer, y) == "a 2.00, b 0.50" and funds(a) == "20.00 100.00 30.00"
     expect bill(writer, x, "[50,30]") == "25 50.00 2"
     expect bill(writer, y, "[10,6]") == "10 20.00 1" and funds(a) == "70.00 0.00 80.00"
-    for clicks in ["[50,30]", "[50,31]"] {
-      expect bill(writer, x, clicks) == "25 50.00 2" and funds(a) == "70.00 0.00 80.00"
-    }
-
     expect bill(writer, x, "[49,30]") == "25 50.00 3"
     expect bill(writer, x, "[60,30]") == "50 100.00 4" and funds(a) == "120.00 0.00 30.00"
     expect bill(writer, x, "[5,30]") == "5 10.00 5" and funds(a) == "30.00 0.00 120.00"
@@ -1192,6 +1188,28 @@ test "a count that's sent again is billed, whether or not another slot's is corr
     } else {
       expect fields(again, "invoices.1.", "total revision") == "15.50 3"
     }
+  })
+}
+
+test "counts that are sent again at once share what's available, and bill it only once"
+    with scenarios {
+  with_server(() => {
+    (writer, a) = (log_in("writer"), sign_up("a"))
+    _ = set_campaign(a, "3/100/100")
+    [x, y, z] = List.filled_by(3, _ => open_issue(writer)) else panic("there are three")
+    for issue in [x, y] {
+      expect close(writer, issue) == "a 0.50" and bill(writer, issue, "[0]") == "0 0.00 1"
+    }
+
+    _ = close(writer, z)
+    for issue in [x, y] { expect bill(writer, issue, "[150]") == "0 0.00 2" }
+    _ = upload(writer, z, "[0]")
+
+    _ = simulate(only: [], () => tasks.map([x, y, x, y], issue => upload(writer, issue, "[150]")))
+    expect [x, y].map(issue => bill(writer, issue, "[150]")).sorted()
+      == ["150 75.00 3", "50 25.00 3"]
+    expect funds(a) == "100.00 0.00 0.00"
+    expect a.get("/estimate").json_at("expected_clicks") == "100.000"
   })
 }
 

@@ -99,7 +99,7 @@ pub State is saved_state.Stored {
     proved require kept_slots_filled
 
     kept_revisions = tx.keeps_rule(
-      "only the writer makes or revises an invoice",
+      "only the writer makes an invoice, or revises it for another count or a higher total",
       invoices_are_revised(before, after, tx),
     )
     proved require kept_revisions
@@ -360,9 +360,14 @@ pub fn is_under_reserve(state: State, key: RowKey) -> Bool {
 fn invoices_are_revised(before: State, after: State, tx: Tx) -> Bool {
   after.invoices.all_changes(before.invoices, ((_, sponsor_id), old_row, new_row) => {
     invoice = owned_by(sponsor_id, new_row) else return false
-    old_revision = owned_by(sponsor_id, old_row)?.revision else 0
-    tx.role >= writer_role and invoice.revision == old_revision + 1
+    tx.role >= writer_role and invoice.follows(owned_by(sponsor_id, old_row))
   })
+}
+
+// It's the first revision, or else it's the next, and has another count or a higher total.
+pub fn Invoice.follows(self, previous: Invoice?) -> Bool {
+  was = previous else return @revision == 1
+  was.revision.checked_add(1) == @revision and (@clicks != was.clicks or @total > was.total)
 }
 
 fn invoices_match_slots(before: State, after: State) -> Bool {
@@ -373,7 +378,7 @@ fn invoices_match_slots(before: State, after: State) -> Bool {
   })
 }
 
-// This is the bid's budget, except when a campaign's invoice is corrected.
+// This is the bid's budget, except when a campaign's count is corrected or sent again.
 pub fn most_to_bill(before: State, key: RowKey, placement: Placement, clicks: Clicks) -> Money {
   previous = owned_by(key.1, before.invoices.get(key)) else return placement.budget
   if not placement.from_campaign { return placement.budget }
@@ -381,7 +386,7 @@ pub fn most_to_bill(before: State, key: RowKey, placement: Placement, clicks: Cl
   available = campaign.total_budget - campaign.spent - campaign.held
   min(
     placement.budget,
-    if clicks > previous.clicks { previous.total + available } else { previous.total },
+    if clicks >= previous.clicks { previous.total + available } else { previous.total },
   )
 }
 

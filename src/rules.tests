@@ -281,6 +281,7 @@ test "only the writer makes or revises an invoice" {
   expect may_invoice(invoiced, "writer", revised)
   expect not may_invoice(invoiced, "acme", revised)
   expect not may_invoice(invoiced, "writer", Invoice { ..revised, revision: 1 })
+  expect not may_invoice(invoiced, "writer", Invoice { ..acme_invoice, revision: 2 })
   expect not is_allowed(
     invoiced,
     "writer",
@@ -465,9 +466,16 @@ test "a campaign bids on a full issue" {
 }
 
 // The invoice bills 20 of its 50 clicks, at 1.00 each and with a budget of 100.
-test "a campaign's corrected invoice grows only with its count, as far as both budgets go" {
-  (available, clicks, right) =
-    each((30, 60, 50), (200, 150, 100), (0, 51, 20), (30, 49, 20), (30, 5, 5))
+test "a campaign's invoice grows as far as both budgets go, unless its count went down" {
+  (available, clicks, right) = each(
+    (30, 60, 50),
+    (200, 150, 100),
+    (0, 51, 20),
+    (9, 50, 29),
+    (99, 50, 50),
+    (30, 49, 20),
+    (30, 5, 5),
+  )
   var before = with_campaign(Campaign { ..acme_campaign, spent: 20, held: Money(230 - available) })
   close_with(edit before, [Placement { ..acme_slot, from_campaign: true }])
   put_invoice(edit before, Invoice { ..acme_invoice, clicks: 50, billed_clicks: 20, total: 20 })
