@@ -810,6 +810,30 @@ test "a sponsor who loses approval keeps its invoice, and its clicks still count
   })
 }
 
+test "only approved sponsors are shown the sponsors' names, or an estimate" with scenarios {
+  with_server(() => {
+    (writer, a) = (log_in("writer"), sign_up("a"))
+    issue = issue_with_bids(writer, [(a, "1", "[]")])
+    expect close(writer, issue) == "a 0.50" and bill(writer, issue, "[137]") == "137 68.50 1"
+    x = join("x")
+    for path in ["/sponsors", "/estimate"] { expect refusal(x.get(path)) == "403 not_approved" }
+    expect x.get("/issues").status() == 200
+    expect writer.get("/sponsors").json_at("items") == `["a","x"]`
+
+    _ = set_approval(writer, "x", true)
+    expect x.get("/sponsors").json_at("items") == `["a","x"]`
+    expect x.get("/estimate").json_at("expected_clicks") == "137.000"
+
+    _ = set_approval(writer, "a", false)
+    for path in ["/sponsors", "/estimate"] { expect refusal(a.get(path)) == "403 not_approved" }
+    expect own_bid(a, issue) == "1.00 5000.00"
+    expect a.get("{issue}/result").text_at("outcome") == "won"
+    expect column(a.get("/invoices"), "items", "total") == "68.50"
+    expect writer.get("/sponsors").json_at("items") == `["a","x"]`
+    expect refusal(writer.get("/estimate")) == "403 not_sponsor"
+  })
+}
+
 test "a bid that races with the loss of approval never wins" with scenarios {
   with_server(() => {
     (writer, acme) = (log_in("writer"), sign_up("acme"))
