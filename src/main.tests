@@ -1113,6 +1113,28 @@ fn every_get(client: TestClient, issue: Str) -> List<Text> {
     .map(reply => if reply.status() == 200 { reply.body } else { refusal(reply) })
 }
 
+// This tries every GET that there is, so it covers any that's added later.
+test "an unapproved sponsor is shown nothing of who has joined, or of others' clicks" (
+  counts: [Small; 2],
+) with scenarios {
+  with_server(() => {
+    (writer, a, b) = (log_in("writer"), sign_up("a"), sign_up("b"))
+    issue = sold_issue(writer, a, b)
+    _ = upload(writer, issue, "[10,10]")
+    _ = set_approval(writer, "b", false)
+    outsiders = [b, join("stranger")]
+    seen = outsiders.map(outsider => every_get(outsider, issue))
+
+    for count in counts {
+      _ = upload(writer, issue, "[{count},10]")
+      expect outsiders.map(outsider => every_get(outsider, issue)) == seen
+    }
+
+    _ = sign_up("newcomer")
+    expect outsiders.map(outsider => every_get(outsider, issue)) == seen
+  })
+}
+
 test "a campaign bids unseen at closing, holds its budget, and spends its invoice" with scenarios {
   with_server(() => {
     (writer, a, b) = (log_in("writer"), sign_up("a"), sign_up("b"))
@@ -2008,8 +2030,12 @@ fn Model.expect_writer_view(self, issue: ModelIssue) {
 
 fn Model.expect_sponsor_view(self, company: Company) {
   sponsor = @sponsors[Int(company)]
-  expect sponsor.get("/estimate").json_at("expected_clicks")
-    == thousandths(model_estimate(@ads(), company))
+  estimate = sponsor.get("/estimate")
+  if @unapproved.has(company) {
+    expect refusal(estimate) == "403 not_approved"
+  } else {
+    expect estimate.json_at("expected_clicks") == thousandths(model_estimate(@ads(), company))
+  }
 
   if @standing.get(company) is some(campaign) {
     ((spent, held), available) = (@committed(company), @available(company))

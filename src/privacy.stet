@@ -15,7 +15,7 @@ import ./closing
 import ./invoices
 import ./issues
 import ./paging { Listing, Wanted }
-import ./state { Placement, RowKey, State }
+import ./state { Invoice, Placement, RowKey, State }
 
 // Every GET route that reads the State, with its inputs. Add a case for each new one.
 pub type Get =
@@ -108,6 +108,24 @@ pub fn slot_changes_no_reply(
   if key.1 == caller.id or get is :lineup(_, _) | :issue_invoices(_, _) { return proof_only(true) }
   before = reply_to(caller, state, get)
   state.placements.put(key, Private(key.1, other))
+  after = reply_to(caller, state, get)
+  proof_only(identical(before, after))
+}
+
+// The same goes for an invoice, with its clicks, unless the caller is an approved sponsor.
+pub fn invoice_changes_no_reply(
+  edit state: State,
+  caller: SignedIn<Text>,
+  get: Get,
+  key: RowKey,
+  other: Invoice,
+) -> ProofOnly<Bool> fails nothing {
+  claim result
+
+  if key.1 == caller.id or state.approved.has(caller.id) { return proof_only(true) }
+  if get is :issue_invoices(_, _) { return proof_only(true) }
+  before = reply_to(caller, state, get)
+  state.invoices.put(key, Private(key.1, other))
   after = reply_to(caller, state, get)
   proof_only(identical(before, after))
 }
