@@ -18,6 +18,7 @@
 11. Setting or pausing my campaign from an issue's deadline on has no effect on that issue. Issues that are due close by themselves, in order of deadline and then of opening, even after downtime. None waits idle behind one that has closed, whoever closed it.
 12. Only the writer changes an issue's reserve, and only while that issue takes bids. A change that was acknowledged survives a restart, and changes no other issue and no bid.
 13. If the server starts with a `WRITER_NAME`, that name is a present writer's.
+14. While a sponsor is unapproved, it gets neither the list of sponsors nor its estimate, which would give away my clicks.
 
 ### What stays secret
 This is about what the service sends. Whoever runs the server can read every bid and campaign in its data files. Its log shows which account bid on which issue, or set or paused a campaign, and when, but none of the terms.
@@ -35,7 +36,7 @@ After that, others learn of my bid only through who won, what the winners pay, a
 | The competitors that I named | From everyone, if they changed no winner and no price, as when the third winner names the runner-up | Otherwise they can be guessed, as by a sponsor who loses with a high bid |
 | All of it, if I was unapproved or under the reserve at closing, excluded or ranked below the runner-up | From everyone, even that I bid | |
 
-Only the writer and I are shown my invoice. Its count goes into the newsletter's average, though, so a sponsor who watches its own estimate can work out the total of the others' clicks.
+Only the writer and I are shown my invoice. Its count goes into the newsletter's average, though, so an approved sponsor who watches its own estimate can work out the total of the others' clicks.
 
 No route shows anyone else my campaign, or that it exists, and the table goes for each bid that it makes. Over several issues, though, the writer can narrow down its terms from the reserves that it meets and from capped invoices. That includes its total budget, since a count that's raised or sent again is billed only as far as what's available. The owner accepts that.
 
@@ -46,6 +47,8 @@ No route shows anyone else my campaign, or that it exists, and the table goes fo
 - Someone may choose a password that they've had before. Choosing the current one only ends the earlier tokens.
 - A sponsor's name has 1 to 40 lower-case letters, digits or hyphens. An account can't be renamed or deleted.
 - A sponsor who loses approval keeps its bids, and can read or withdraw them. It keeps its place in a tie if approval comes back before closing, and otherwise gets any loser's result. Closed issues and their invoices aren't affected.
+- An unapproved sponsor can still read the issues, and its own bids, results, invoices and campaign. A win's result keeps the estimate that it was ranked with.
+- Anyone can tell that a name is taken, by trying to join with it.
 - An unapproved sponsor's bid still takes up one of an issue's 5,000 places, since freeing it would show the writer who had bid.
 - An unapproved sponsor's earlier clicks stay in the newsletter's average.
 - An unapproved sponsor's well-formed bid or campaign gets `not_approved` ahead of any other refusal.
@@ -65,7 +68,7 @@ No route shows anyone else my campaign, or that it exists, and the table goes fo
 - Only whole clicks are billed, at the full price. Clicks past the budget are free, and still count toward the estimates.
 - A winner gets an invoice even for no clicks. A corrected count replaces that invoice with its next `revision`, and changes later auctions but no earlier one.
 - Expected clicks are (the sponsor's clicks + the newsletter's average) ÷ (the weights of the slots that it had + 1), rounded up to a thousandth. The weights are 1, 0.6 and 0.4. The average is everyone's clicks ÷ everyone's weights, or 1 until an ad has been clicked. All counts uploaded before closing are used, however old.
-- A newcomer's estimate is that average, so any sponsor can learn it, and a sponsor with a poor record could start again under a new name.
+- A newcomer's estimate is that average, so any approved sponsor can learn it, and a sponsor with a poor record could start again under a new name.
 - A price is 0.01 to 10,000, a budget or a total budget at most 100,000,000 and a count at most 100,000,000. A title has up to 200 characters, a bid names up to 50 competitors, and an issue takes up to 5,000 bids placed by hand. Campaigns don't count toward that.
 
 ### Campaigns

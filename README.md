@@ -79,7 +79,7 @@ Starting with a present writer's name, or with none, changes no account, whateve
 | `POST /join`, `POST /login` | anyone | Takes a `name` and a `password`, and returns a bearer `token`. Joining makes you a sponsor, who starts unapproved |
 | `POST /logout` | signed in | Ends the session |
 | `POST /password` | signed in | Takes `old_password` and `new_password`, ends all of your tokens, and returns a fresh `token`. A wrong old password gets 403 `bad_password` |
-| `GET /sponsors` | signed in | Lists the sponsors' names, for naming competitors |
+| `GET /sponsors` | signed in | Lists the sponsors' names, for naming competitors. An unapproved sponsor gets 403 `not_approved` |
 | `PUT /sponsors/:name/approval` | writer | Takes `approved`, which is true or false, and returns it with the `name`. A bid counts only if its sponsor is approved at closing |
 | `GET /approvals` | writer | Lists each sponsor's `name` and `approved`, in the order of `/sponsors` |
 | `GET /issues`, `GET /issues/:id` | signed in | Shows issues, newest first. The `stage` is `open`, `closed` or `invoiced` |
@@ -89,7 +89,7 @@ Starting with a present writer's name, or with none, changes no account, whateve
 | `GET`, `DELETE /issues/:id/bid` | sponsor | Shows or withdraws your bid. Your campaign's bid is shown once the issue has closed |
 | `PUT /campaign` | sponsor | Sets or replaces your campaign, and ends any pause. It takes a bid's three terms and a `total_budget`, which can't be under what's spent and held |
 | `GET /campaign`, `POST /campaign/pause` | sponsor | Shows or pauses your campaign. Like the `PUT`, they return its terms, `paused`, `spent`, `held` and `available` |
-| `GET /estimate` | sponsor | Shows your expected clicks in the top slot |
+| `GET /estimate` | sponsor | Shows your expected clicks in the top slot. Without approval, it gets 403 `not_approved` |
 | `POST /issues/:id/close` | writer | Closes the issue before its deadline, and returns the lineup |
 | `GET /issues/:id/lineup` | writer | Shows who won each slot, and at what price |
 | `GET /issues/:id/result` | sponsor | Shows whether you won, and if so your slot and price |
@@ -129,7 +129,8 @@ These are also checked on every change, which isn't saved if it fails. The excep
 - After an upload, a winner whose count didn't go down has an unbilled click only if its bid's budget, or what its campaign has available, is too little for one more.
 - The code that saves a reserve refuses it only if the issue is unknown or no longer takes bids. It saves the amount that it's given, and changes no other issue, bid or campaign.
 - An estimate is never zero, or too large to rank with. Had a sponsor's ad got more clicks, or the same clicks in a lower slot, that sponsor's estimate would be no lower. A further ad that does poorly can still lower it.
-- Reading issues, bids, campaigns, estimates, results, lineups, invoices or approvals gives the same reply or refusal whatever anyone else's saved bid or campaign is. For a sponsor, that also goes for another winner's saved slot, price and budget (src/privacy.stet). This is proved of the functions that work out those replies. Closing and invoicing still give part of a bid away, as the last line under "Only tested" says.
+- The code that gives out the sponsors' names refuses just the unapproved sponsors, and so does the code that gives a sponsor its estimate.
+- Reading the sponsors' names, issues, bids, campaigns, estimates, results, lineups, invoices or approvals gives the same reply or refusal whatever anyone else's saved bid or campaign is. For a sponsor, that also goes for another winner's saved slot, price and budget. For an unapproved sponsor, it goes for anyone else's invoice too, except that the list of its own invoices is only tested (src/privacy.stet). This is proved of the functions that work out those replies. Closing and invoicing still give part of a bid away, as the last line under "Only tested" says.
 
 **Where the proofs stop.** They take the store library and the server's clock at their word. They're about each new change, and don't look over the data that's already there. They say nothing of a request that panics, or runs out of time or memory, which saves nothing. So a valid closing can still fail if there are too many campaigns. The auction, the charge and the estimate's formula are proved never to panic. The code around them does if it meets damaged rows, or if the clicks of all time add up to more than 9 × 10^15.
 
@@ -141,6 +142,6 @@ These are also checked on every change, which isn't saved if it fails. The excep
 - That sending the same bid again gives up its place in a tie.
 - That no closing or upload is stopped by the check on a campaign's total budget.
 - That an issue does close at its deadline, that a request which finds issues due closes them and goes on, that nothing acknowledged is lost in a crash, and that a sponsor's repeated requests take no more room.
-- The rest of the secrecy: that a GET's handler adds nothing to the proved answer, the log, replies to writes, other sponsors' invoices, and what closing and invoicing copy out of a bid. Prices and capped invoices do give part of a bid away. NOTES.md says which part, and for each of its cases a test runs the server with two different bids and compares what the others are sent. Nothing checks how long a reply takes. Whoever runs the server can read its data files, which aren't encrypted.
+- The rest of the secrecy: that a GET's handler adds nothing to the proved answer, the log, replies to writes, that no sponsor is shown another's invoice, that no other route shows an unapproved sponsor the others' names, and what closing and invoicing copy out of a bid. Prices and capped invoices do give part of a bid away. NOTES.md says which part, and for each of its cases a test runs the server with two different bids and compares what the others are sent. Nothing checks how long a reply takes. Whoever runs the server can read its data files, which aren't encrypted.
 
 The tests compare the whole server with a plain model, over overlapping issues with replaced bids, campaigns that run short, changing approvals and reserves, and late or corrected counts, and run it with races, crashes and disk faults. `PROGRAM=tmp/main PORT=8099 slow/full_issue.py` closes an issue of 5,000 bids and 5,000 campaigns, each naming 50 competitors, after 3,650 earlier issues. That closing took 0.5 s. Another 13 issues that came due together took 4 s, which a pause had to wait for, and the server used about 470 MB.

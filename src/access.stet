@@ -1,6 +1,7 @@
 // Who may see what. Handlers look inside private rows only through these functions.
 import error
 import server/http
+import server/members { Member }
 import server/private_rows { Private, Reader }
 import server/saved_state { Tx }
 import ./auction { ExpectedClicks }
@@ -38,10 +39,21 @@ fn refuse_writer(role: Int) {
 
 pub fn Sponsor.id(self) -> Str { @reader.owner }
 
-pub fn Sponsor.refuse_if_unapproved(self, state: State) {
+pub fn Sponsor.refuse_if_unapproved(self, state: State, to: Literal = "bid") {
   if not state.approved.has(@id()) {
-    fail error.forbidden("you need the writer's approval to bid", code: "not_approved")
+    fail error.forbidden("you need the writer's approval to {to}", code: "not_approved")
   }
+}
+
+// Anyone can join, so only the writer and approved sponsors are told who else has.
+pub fn sponsor_names(caller: http.SignedIn<Text>, state: State, sponsors: [Member]) -> List<Text> {
+  claim succeeds == (caller.role >= writer_role or state.approved.has(caller.id))
+
+  if caller.role < writer_role {
+    sponsor_for(caller).refuse_if_unapproved(state, to: "see that")
+  }
+
+  sponsors.map(sponsor => sponsor.name)
 }
 
 // The key of the sponsor's row for an issue.
@@ -102,9 +114,12 @@ pub fn click_history(state: State) -> History {
   history
 }
 
+// This takes approval, since the average in it gives away the others' clicks.
 pub fn Sponsor.expected_clicks(self, state: State) -> ExpectedClicks {
-  claim result.units == totals.estimate_for(state, @reader.owner)
+  claim succeeds == state.approved.has(@reader.owner)
+  claim if succeeds { result.units == totals.estimate_for(state, @reader.owner) }
 
+  @refuse_if_unapproved(state, to: "see that")
   click_history(state).expected_clicks(@id())
 }
 

@@ -5,6 +5,7 @@ import server/account
 import server/http { Anyone, NoLimit, Request, Response, SignedIn }
 import server/members { Member }
 import server/verbs { Verbs }
+import ./access
 import ./bid { SponsorName }
 import ./paging { Listing, Wanted }
 import ./state { database, writer_role }
@@ -50,9 +51,10 @@ fn change_password(caller: SignedIn<Text>, request: Request, change: PasswordCha
 }
 
 // Sponsors need this to find the names that their competitors go by.
-fn list_sponsors(_: SignedIn<Text>, wanted: Wanted) -> Listing<Text> {
+fn list_sponsors(caller: SignedIn<Text>, request: Request, wanted: Wanted) -> Listing<Text> {
   page = sponsors(wanted)
-  Listing { items: page.items.map(sponsor => sponsor.name), next: page.next }
+  names = database.read(request, state => access.sponsor_names(caller, state, page.items))
+  Listing { items: names, next: page.next }
 }
 
 // The writer is a member too, so this reads one member at a time, and ends a page only at a sponsor

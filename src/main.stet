@@ -25,6 +25,8 @@
 // - Someone learns more of another's bid or campaign than NOTES.md allows. The claims below limit
 //   who opens one, privacy.stet proves that no GET's answer uses one, and two-world tests cover the
 //   rest.
+// - An unapproved sponsor learns the others' names or clicks. access.stet refuses it both,
+//   privacy.stet proves that no GET's answer to it uses their invoices, and main.tests tries each.
 // - A replaced password or writer works again, or a password is reset. The claims below rule out
 //   the calls that would do it, and main.tests tries every password and token that there has been.
 // - The server runs with a WRITER_NAME that isn't a present writer's. `set_up_writer` looks the

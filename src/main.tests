@@ -729,7 +729,7 @@ test "only the writer approves a sponsor, who starts unapproved" with scenarios 
     expect a.get("/approvals").status() == 403
     start([])
     expect writer.get("/approvals").json_at("items") == `[{"name":"a","approved":false}]`
-    expect a.get("/sponsors").json_at("items") == `["a"]`
+    expect writer.get("/sponsors").json_at("items") == `["a"]`
     for name in ["nobody", "writer", "A"] {
       for approved in [true, false] { expect set_approval(writer, name, approved).status() == 404 }
     }

@@ -1,11 +1,12 @@
 // Proves that no function that answers a GET depends on another sponsor's saved bid, slot or
-// campaign. Nothing calls this code, and it doesn't see the handlers around those functions.
-// They're tested in main.tests. So is what closing and invoicing copy out of a bid, there and in
-// auction.tests.
+// campaign, or for an unapproved caller, on another's invoice. Nothing calls this code, and it
+// doesn't see the handlers around those functions. They're tested in main.tests. So is what closing
+// and invoicing copy out of a bid, there and in auction.tests.
 import error
 import server/http { SignedIn, Staff }
 import server/members { Member }
 import server/private_rows { Private }
+import ./access
 import ./approvals
 import ./bid { Bid }
 import ./bids
@@ -19,6 +20,7 @@ import ./state { Invoice, Placement, RowKey, State }
 
 // Every GET route that reads the State, with its inputs. Add a case for each new one.
 pub type Get =
+  | sponsor_names(List<Member>)
   | issue_list(Wanted)
   | issue(Text)
   | own_terms(Text)
@@ -31,6 +33,7 @@ pub type Get =
   | approvals(Staff<Text>, Listing<Member>)
 
 type Reply =
+  | sponsor_names(List<Text>)
   | issue_list(Listing<issues.IssueResponse>)
   | issue(issues.IssueResponse)
   | own_terms(bids.Terms)
@@ -45,7 +48,8 @@ type Reply =
 
 fn reply_to(caller: SignedIn<Text>, state: State, get: Get) -> Reply {
   match get {
-    :issue_list(wanted) => Reply.issue_list(issues.newest_first(state, wanted))
+    :sponsor_names(sponsors) => Reply.sponsor_names(access.sponsor_names(caller, state, sponsors))
+    :issue_list(wanted) => :issue_list(issues.newest_first(state, wanted))
     :issue(id) => :issue(issues.find(state, id))
     :own_terms(id) => :own_terms(bids.own_terms(caller, state, id))
     :own_estimate => :own_estimate(bids.own_estimate(caller, state))
@@ -112,7 +116,8 @@ pub fn slot_changes_no_reply(
   proof_only(identical(before, after))
 }
 
-// The same goes for an invoice, with its clicks, unless the caller is an approved sponsor.
+// The same goes for an invoice, with its clicks, unless the caller is an approved sponsor. The
+// list of its own invoices is only tested, since a proof can't follow a walk of the changed table.
 pub fn invoice_changes_no_reply(
   edit state: State,
   caller: SignedIn<Text>,
@@ -123,7 +128,7 @@ pub fn invoice_changes_no_reply(
   claim result
 
   if key.1 == caller.id or state.approved.has(caller.id) { return proof_only(true) }
-  if get is :issue_invoices(_, _) { return proof_only(true) }
+  if get is :issue_invoices(_, _) | :own_invoices(_) { return proof_only(true) }
   before = reply_to(caller, state, get)
   state.invoices.put(key, Private(key.1, other))
   after = reply_to(caller, state, get)
