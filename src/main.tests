@@ -401,6 +401,37 @@ test "an issue needs a reserve in whole cents and a deadline in the future" with
   })
 }
 
+// The title is written as JSON.
+fn open_titled(writer: TestClient, title: Str) -> Reply {
+  writer.post("/issues", issue_body("0.50", Clock.now() + day).replace(`"Spring"`, title))
+}
+
+test "a blank or unprintable title is refused like an empty one" with scenarios {
+  with_server(() => {
+    writer = log_in("writer")
+    empty = open_titled(writer, `""`)
+    expect empty.status() == 400
+    for title in [
+      `"   "`,
+      `"\u00a0\u3000"`,
+      `"a\nb"`,
+      `"a\tb"`,
+      `"a\u0000b"`,
+      `"\u001b[2J"`,
+      `"a\u0085"`,
+    ] {
+      expect refusal(open_titled(writer, title)) == refusal(empty)
+    }
+
+    expect writer.get("/issues").int_at("items.size") == 0
+    for title in [" Spring ", "Été 🌞"] {
+      opened = open_titled(writer, json.quote(title))
+      expect opened.status() == 201
+      expect writer.get("/issues/{opened.text_at("id")}").text_at("title") == title
+    }
+  })
+}
+
 test "issues are listed in pages, newest first, and survive a crash" with scenarios {
   with_server(() => {
     (writer, acme) = (log_in("writer"), sign_up("acme"))
