@@ -432,6 +432,43 @@ test "a blank or unprintable title is refused like an empty one" with scenarios 
   })
 }
 
+// Unicode's White_Space.
+fn is_white(code: Int) -> Bool {
+  code is 9..=13 | 0x20 | 0x85 | 0xa0 | 0x1680 | 0x2000..=0x200a | 0x2028 | 0x2029 | 0x202f | 0x205f
+    | 0x3000
+}
+
+fn is_control(code: Int) -> Bool { code is 0..=0x1f | 0x7f..=0x9f }
+
+// These ranges have all of both kinds, with their neighbors and the characters that have no width.
+const odd_ranges = [
+  (0, 0xa1),
+  (0x167f, 0x1681),
+  (0x1fff, 0x2061),
+  (0x2fff, 0x3001),
+  (0xfeff, 0xfeff),
+]
+
+test "a title is saved as it was sent, unless it's all white space or has a control character"
+    with scenarios {
+  with_server(() => {
+    writer = log_in("writer")
+    (first, last) = each(odd_ranges)
+    for code in first..=last {
+      odd = Char.of(u32(code)) else panic("it's a character")
+      for (title, is_blank) in [
+        ("{odd}", is_white(code)),
+        (" {odd} ", is_white(code)),
+        ("a{odd}", false),
+      ] {
+        opened = open_titled(writer, json.quote(title))
+        expect opened.status() == if is_blank or is_control(code) { 400 } else { 201 }
+        if opened.status() == 201 { expect opened.text_at("title") == title }
+      }
+    }
+  })
+}
+
 test "issues are listed in pages, newest first, and survive a crash" with scenarios {
   with_server(() => {
     (writer, acme) = (log_in("writer"), sign_up("acme"))

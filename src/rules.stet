@@ -30,6 +30,10 @@ pub State is saved_state.Stored {
     )
     proved require kept_issue_terms
 
+    kept_titles =
+      tx.keeps_rule("a new issue has a readable title", new_titles_are_readable(before, after))
+    proved require kept_titles
+
     kept_reserves = tx.keeps_rule(
       "only the writer changes a reserve, and only while its issue takes bids",
       reserves_change_in_time(before, after, tx),
@@ -195,6 +199,10 @@ fn issues_move_forward(before: State, after: State, tx: Tx) -> Bool {
         (old_stage, new_stage) => old_stage == new_stage
       }
   })
+}
+
+fn new_titles_are_readable(before: State, after: State) -> Bool {
+  after.issues.all_new_values(before.issues, issue => issue.title, title => is_readable(title))
 }
 
 fn reserves_change_in_time(before: State, after: State, tx: Tx) -> Bool {

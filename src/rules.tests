@@ -57,6 +57,16 @@ test "an issue's title and deadline never change" {
   expect not is_allowed(before, "writer", early, state => state.issues.remove("spring"))
 }
 
+test "a new issue needs a readable title, and one that's already saved doesn't" {
+  odd = Issue { ..spring, title: each("   ", "a\nb") }
+  expect not is_allowed(State {}, "writer", early, state => state.issues.insert("spring", odd))
+
+  var before = State {}
+  before.issues.insert("spring", odd)
+  changed = each(Issue { ..odd, reserve: 0.75 }, Issue { ..odd, stage: :closed })
+  expect is_allowed(before, "writer", early, state => state.issues.put("spring", changed))
+}
+
 fn may_change_reserve(before: State, member: Str, now: Moment, stage: Stage = :open) -> Bool {
   changed = Issue { ..spring, reserve: each(0.49, 0.51), stage }
   is_allowed(before, member, now, state => state.issues.put("spring", changed))

@@ -1,6 +1,7 @@
 // The stored data. rules.stet says how it may change.
 part rules
 
+import unicode
 import server/private_rows { Private }
 import server/saved_state { Tx }
 import server/store
@@ -19,7 +20,13 @@ pub const writer_role = 1
 // are placed by hand, so each approved sponsor's campaign may add one.
 pub const max_bids_per_issue = 5_000
 
+// A saved title needn't be readable, since earlier builds took any text.
 pub type Title = Text where 1 <= it.char_count() <= 200
+
+// This doesn't use `is_blank`, which also counts characters that only have no width.
+pub fn is_readable(title: Str) -> Bool {
+  not unicode.trim(title).is_empty() and not title.has_controls()
+}
 
 pub type Stage = open | closed | invoiced
 
