@@ -53,6 +53,7 @@ No route shows anyone else my campaign, or that it exists, and the table goes fo
 - An unapproved sponsor's earlier clicks stay in the newsletter's average.
 - An unapproved sponsor's well-formed bid or campaign gets `not_approved` ahead of any other refusal.
 - A competitor is named by its account's name, which needn't be taken yet. So a misspelled name is accepted, and protects nobody.
+- A title gets 400 if it's empty, is all Unicode white space, or has a control character (U+0000 to U+001F, or U+007F to U+009F). Any other is saved exactly as sent, even one that only has characters with no width. An issue that's already saved keeps its title, and works whatever that is.
 - An issue's title and deadline can't be changed. Bids and changes to the reserve are refused from the deadline on. That's by the server's clock, so setting it back lets those and changes to campaigns count for an issue that hasn't closed yet.
 - The reserve may go up or down, any number of times, whatever has been bid. Sending the present reserve changes nothing, and like any other gets 409 `closed` once bidding has ended.
 - A bid that's under a raised reserve can still be read, replaced or withdrawn, and takes up one of the issue's 5,000 places. It keeps its place in a tie if the reserve comes back down before closing, and otherwise gets any loser's result.

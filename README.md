@@ -83,7 +83,7 @@ Starting with a present writer's name, or with none, changes no account, whateve
 | `PUT /sponsors/:name/approval` | writer | Takes `approved`, which is true or false, and returns it with the `name`. A bid counts only if its sponsor is approved at closing |
 | `GET /approvals` | writer | Lists each sponsor's `name` and `approved`, in the order of `/sponsors` |
 | `GET /issues`, `GET /issues/:id` | signed in | Shows issues, newest first. The `stage` is `open`, `closed` or `invoiced` |
-| `POST /issues` | writer | Opens an issue with a `title`, a `reserve` per click and a `closes_at`, when it closes by itself |
+| `POST /issues` | writer | Opens an issue with a `title`, a `reserve` per click and a `closes_at`, when it closes by itself. A title that's all white space, or has a control character, gets 400 |
 | `PUT /issues/:id/reserve` | writer | Takes a new `reserve`, and returns the issue. From its deadline on, or once it has closed, it gets 409 `closed` |
 | `PUT /issues/:id/bid` | sponsor | Places or replaces your bid: a `price` per click, a `budget` for this issue, and `competitors`. Without approval, it gets 403 `not_approved` |
 | `GET`, `DELETE /issues/:id/bid` | sponsor | Shows or withdraws your bid. Your campaign's bid is shown once the issue has closed |
@@ -105,6 +105,7 @@ Amounts are JSON numbers in whole hundredths, all in one currency. `/sponsors`, 
 A bid *counts* if, at closing, its sponsor is approved and its price meets the issue's reserve. Two bids *conflict* if either names the other's sponsor as a competitor.
 
 **Proved of the saved data,** for every route and job, including any that's added later (src/rules.stet):
+- A new issue's title isn't all white space, and has no control character.
 - An issue keeps its title and deadline, and never reopens. Only the writer opens one, or closes it early. Issues whose deadlines have passed close before any other, in order of deadline and then of opening.
 - Only the writer changes an issue's reserve, and only while that issue takes bids.
 - Only the writer changes who is approved, apart from the one change that upgrades older data. An unapproved sponsor can't place a bid or set a campaign.

@@ -5,7 +5,7 @@ import server/http { Created, Reply, Request, Response, SignedIn, Staff }
 import server/verbs { Verbs }
 import ./money { Price }
 import ./paging { Listing, Wanted }
-import ./state { State, database, Issue, Stage, Title }
+import ./state { State, database, is_readable, Issue, Stage, Title }
 
 pub fn add_routes(edit router: http.Router<Text>) {
   router.write("POST /issues", create)
@@ -27,7 +27,9 @@ fn response_for(id: Str, issue: Issue) -> IssueResponse {
   IssueResponse { id, title, reserve, closes_at, stage }
 }
 
-data NewIssue is Json { title: Title, reserve: Price, closes_at: Moment }
+type NewTitle = Title where is_readable(it), "can't be blank or have a control character"
+
+data NewIssue is Json { title: NewTitle, reserve: Price, closes_at: Moment }
 
 fn create(writer: Staff<Text>, request: Request, new: NewIssue) -> Response {
   database.write(request, writer, (state, tx) => {

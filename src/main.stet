@@ -3,6 +3,7 @@
 // What must never happen, and what stops it. NOTES.md has the rules in a sponsor's words.
 // - An issue's title or deadline changes, or someone changes another's bid, or any bid after
 //   closing. rules.stet proves that no change does.
+// - A new issue's title is blank or has a control character. rules.stet proves that none does.
 // - Anyone but the writer changes a reserve, or it changes once bidding has ended, or a bid that's
 //   under it at closing wins, excludes a bid or sets a price. rules.stet proves that no change
 //   does.

@@ -18,13 +18,16 @@ const before_campaigns = embed "before_campaigns/"
 // One open issue has a reserve of 0.50, and a's bid of 3.
 const before_reserves = embed "before_reserves/"
 
+// Two open issues have the titles "   " and "a\nb", and each has a's bid of 3.
+const before_titles = embed "before_titles/"
+
 type Money = Decimal(2)
 
 data Login is Json { name: Text, password: Text }
 data Session is Json { token: Text }
 data Approval { name: Text, approved: Bool }
 data Approvals is Json { items: List<Approval> }
-data Issue { id: Text }
+data Issue { id: Text, title: Text }
 data Issues is Json { items: List<Issue> }
 data Slot { sponsor: Text, price: Money }
 data Lineup is Json { slots: List<Slot> }
@@ -93,6 +96,8 @@ fn main() {
   bring_in_campaigns()
   clear_data()
   change_earlier_reserve()
+  clear_data()
+  sell_oddly_titled_issues()
 }
 
 fn clear_data() {
@@ -166,5 +171,22 @@ fn change_earlier_reserve() {
   [open] = writer.get_json<Issues>("/issues").items else panic("there's one issue")
   check_equal("{put(writer, "/issues/{open.id}/reserve", `{"reserve":0.75}`).status}", "200")
   check_equal(prices(writer.post_json<Lineup>("/issues/{open.id}/close", `{}`)), "a 0.75")
+  stop(server)
+}
+
+fn sell_oddly_titled_issues() {
+  for (name, contents) in before_titles { io.save("data/{name}", contents) }
+
+  server = start("writer")
+  writer = client("/login", "writer")
+  for issue in writer.get_json<Issues>("/issues").items {
+    check_equal("{put(writer, "/issues/{issue.id}/reserve", `{"reserve":0.75}`).status}", "200")
+    check_equal(prices(writer.post_json<Lineup>("/issues/{issue.id}/close", `{}`)), "a 0.75")
+    billed = put(writer, "/issues/{issue.id}/clicks", `{"clicks":[100]}`)
+    check_equal(totals(billed.parse_json<Invoices>()), "75.00")
+  }
+
+  titles = writer.get_json<Issues>("/issues").items.map(issue => issue.title)
+  check_equal(titles.join("|"), "a\nb|   ")
   stop(server)
 }
