@@ -1,8 +1,7 @@
 # Notes
 
 ## Open questions for the owner
-1. **What should become of a bid that a raised reserve leaves behind?** The ticket says that bids keep their terms and nobody has to bid again, but by rule 1 no price fits a bid that's under the reserve. So it's kept, and doesn't count unless the reserve comes back down or its sponsor bids higher. Refusing the change, or counting such bids in the reply, would tell the writer about sealed bids. The sponsor isn't told, and has to compare its bid with the issue's reserve.
-2. **Should a campaign step in for its sponsor's bid by hand, if that's under the reserve at closing?** It doesn't, even if its own price is enough, since a bid by hand takes its place unless it's withdrawn. Stepping in would spend more for a click than the sponsor chose for that issue, and replace a bid that has to keep its terms.
+None.
 
 ## Rules that must always hold
 1. I never pay more for a click than I bid, or less than the reserve that the issue has at closing. If my bid is under that, it wins nothing, excludes nobody and sets no price.
@@ -56,7 +55,7 @@ No route shows anyone else my campaign, or that it exists, and the table goes fo
 - A title gets 400 if it's empty, is all Unicode white space, or has a control character (U+0000 to U+001F, or U+007F to U+009F). Any other is saved exactly as sent, even one that only has characters with no width. An issue that's already saved keeps its title, and works whatever that is.
 - An issue's title and deadline can't be changed. Bids and changes to the reserve are refused from the deadline on. That's by the server's clock, so setting it back lets those and changes to campaigns count for an issue that hasn't closed yet.
 - The reserve may go up or down, any number of times, whatever has been bid. Sending the present reserve changes nothing, and like any other gets 409 `closed` once bidding has ended.
-- A bid that's under a raised reserve can still be read, replaced or withdrawn, and takes up one of the issue's 5,000 places. It keeps its place in a tie if the reserve comes back down before closing, and otherwise gets any loser's result.
+- A bid that's under a raised reserve is kept, and doesn't count. Neither its sponsor nor the writer is told. It can still be read, replaced or withdrawn, and takes up one of the issue's 5,000 places. It keeps its place in a tie if the reserve comes back down before closing, and otherwise gets any loser's result.
 - A bid is refused if its price is under the present reserve, or its budget doesn't cover one click at that price. Any earlier bid then stays.
 - A bid's budget is for one issue, so two wins with a budget of 100 can cost 200.
 - A budget doesn't affect rank, even if it pays for only one click.
@@ -79,7 +78,7 @@ No route shows anyone else my campaign, or that it exists, and the table goes fo
 - Whenever an issue closes, each campaign becomes its sponsor's bid on it, with the lesser of its budget and what's available. The sponsor sees that bid from then on, and later changes to the campaign leave it alone.
 - A count that's uploaded before an issue has closed changes what's available for it, even after its deadline.
 - A campaign sits out if it's paused, its sponsor is unapproved, its price is under the reserve at closing, or what's available is under its price. It then makes no bid, so the sponsor's bid and result get 404.
-- A bid placed by hand, unless withdrawn, takes the campaign's place for that issue, competitors included, even if it's under the reserve by closing. It never counts toward the campaign's money.
+- A bid placed by hand, unless withdrawn, takes the campaign's place for that issue, competitors included, even if it's under the reserve by closing. The campaign doesn't step in then, though its own price may be enough. A bid by hand never counts toward the campaign's money.
 - In a tie, a campaign counts as placed when it was last set.
 - A win holds its bid's whole budget until the clicks are uploaded. The invoice's total is then spent, and the rest is available again. Losing holds nothing.
 - A count that's higher than the slot's last, or the same, bills as many whole clicks as fit both that bid's budget and the invoice's present total plus what's available. A lower one bills the lesser of the new count and the clicks already billed.
