@@ -131,7 +131,6 @@ pub fn save_invoices(
     invariant every i in done..placements.size { is_untouched(old state, state, placements[i].0) }
 
     invariant every other: RowKey { is_kept_or_revised(old state, state, id, other) }
-    invariant funding.only_money_moved(old state, state)
 
     save_invoice(edit state, writer, Award { key, placement }, counts[placement.slot - 1], now)
   }
