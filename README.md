@@ -9,7 +9,7 @@ An HTTP service that sells the three sponsor slots in each issue of a newsletter
 
 The first start creates the writer's account from those two settings. `HOST` and `PORT` default to 127.0.0.1 and 8080, `DATA` is the folder for the data (data/ by default), and `HOSTS` lists the public names that the server answers to.
 
-Sponsors in data from before there were approvals start approved, so look over `/approvals` after upgrading. Data from before there were campaigns opens with none. An earlier build won't start on the upgraded data. A build from before reserves could change can't close an issue whose reserve has been raised past a bid.
+Sponsors in data from before there were approvals start approved, so look over `/approvals` after upgrading. Data from before there were campaigns opens with none. An earlier build may not start on the upgraded data. A build from before reserves could change can't close an issue whose reserve has been raised past a bid.
 
 This sells one issue from another shell:
 
@@ -139,10 +139,11 @@ These are also checked on every change, which isn't saved if it fails. The excep
 - Signing in, which gives a request its caller and role, and that the lineup, the approvals and an issue's invoices are only for the writer.
 - That an approval goes to the sponsor who was named, and that the upgrade approves the earlier sponsors.
 - That a replaced password or writer, and its tokens, stop working, even after a crash. The compiler does check that no code calls the library's functions to reset a password, change a role, or enable or remove an account.
+- That the server starts only if `WRITER_NAME` is unset or a present writer's.
 - Reading requests and sending replies, withdrawing a bid, and the pages of lists.
 - That sending the same bid again gives up its place in a tie.
 - That no closing or upload is stopped by the check on a campaign's total budget.
-- That an issue does close at its deadline, that a request which finds issues due closes them and goes on, that nothing acknowledged is lost in a crash, and that a sponsor's repeated requests take no more room.
+- That an issue does close at its deadline, that a backlog closes with no wait once its first has, that a request which finds issues due closes them and goes on, that nothing acknowledged is lost in a crash, and that a sponsor's repeated requests take no more room.
 - The rest of the secrecy: that a GET's handler adds nothing to the proved answer, the log, replies to writes, that no sponsor is shown another's invoice, that no other route shows an unapproved sponsor the others' names, and what closing and invoicing copy out of a bid. Prices and capped invoices do give part of a bid away. NOTES.md says which part, and for each of its cases a test runs the server with two different bids and compares what the others are sent. Nothing checks how long a reply takes. Whoever runs the server can read its data files, which aren't encrypted.
 
-The tests compare the whole server with a plain model, over overlapping issues with replaced bids, campaigns that run short, changing approvals and reserves, and late or corrected counts, and run it with races, crashes and disk faults. `PROGRAM=tmp/main PORT=8099 slow/full_issue.py` closes an issue of 5,000 bids and 5,000 campaigns, each naming 50 competitors, after 3,650 earlier issues. That closing took 0.5 s. Another 13 issues that came due together took 4 s, which a pause had to wait for, and the server used about 470 MB.
+The tests compare the whole server with a plain model, over overlapping issues with replaced bids, campaigns that run short, changing approvals and reserves, and late or corrected counts, and run it with races, crashes and disk faults. `PROGRAM=tmp/main PORT=8099 slow/full_issue.py` closes an issue of 5,000 bids and 5,000 campaigns, each naming 50 competitors, after 3,650 earlier issues. That closing took 0.5 s. Another 13 issues that came due together took 4 s, which a pause had to wait for, and the server used about 470 MB. slow/backlog.py has 52 issues come due for 5,000 such campaigns while the server is down. They closed by themselves in 14 s, against 16 s when a pause closed them.

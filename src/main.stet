@@ -3,7 +3,7 @@
 // What must never happen, and what stops it. NOTES.md has the rules in a sponsor's words.
 // - An issue's title or deadline changes, or someone changes another's bid, or any bid after
 //   closing. rules.stet proves that no change does.
-// - A new issue's title is blank or has a control character. rules.stet proves that none does.
+// - A new issue's title is blank or has a control character. rules.stet rules that out.
 // - Anyone but the writer changes a reserve, or it changes once bidding has ended, or a bid that's
 //   under it at closing wins, excludes a bid or sets a price. rules.stet proves that no change
 //   does.
@@ -26,8 +26,8 @@
 // - Someone learns more of another's bid or campaign than NOTES.md allows. The claims below limit
 //   who opens one, privacy.stet proves that no GET's answer uses one, and two-world tests cover the
 //   rest.
-// - An unapproved sponsor learns the others' names or clicks. access.stet refuses it both,
-//   privacy.stet proves that no GET's answer to it uses their invoices, and main.tests tries each.
+// - An unapproved sponsor learns the others' names or clicks. access.stet is proved to refuse it
+//   the list and its estimate, and main.tests tries every GET as one.
 // - A replaced password or writer works again, or a password is reset. The claims below rule out
 //   the calls that would do it, and main.tests tries every password and token that there has been.
 // - The server runs with a WRITER_NAME that isn't a present writer's. `set_up_writer` looks the

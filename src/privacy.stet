@@ -1,7 +1,7 @@
 // Proves that no function that answers a GET depends on another sponsor's saved bid, slot or
-// campaign, or for an unapproved caller, on another's invoice. Nothing calls this code, and it
-// doesn't see the handlers around those functions. They're tested in main.tests. So is what closing
-// and invoicing copy out of a bid, there and in auction.tests.
+// campaign. Nothing calls this code, and it doesn't see the handlers around those functions.
+// They're tested in main.tests. So is what closing and invoicing copy out of a bid, there and in
+// auction.tests.
 import error
 import server/http { SignedIn, Staff }
 import server/members { Member }
