@@ -146,4 +146,4 @@ These are also checked on every change, which isn't saved if it fails. The excep
 - That an issue does close at its deadline, that a backlog closes with no wait once its first has, that a request which finds issues due closes them and goes on, that nothing acknowledged is lost in a crash, and that a sponsor's repeated requests take no more room.
 - The rest of the secrecy: that a GET's handler adds nothing to the proved answer, the log, replies to writes, that no sponsor is shown another's invoice, that no other route shows an unapproved sponsor the others' names, and what closing and invoicing copy out of a bid. Prices and capped invoices do give part of a bid away. NOTES.md says which part, and for each of its cases a test runs the server with two different bids and compares what the others are sent. Nothing checks how long a reply takes. Whoever runs the server can read its data files, which aren't encrypted.
 
-The tests compare the whole server with a plain model, over overlapping issues with replaced bids, campaigns that run short, changing approvals and reserves, and late or corrected counts, and run it with races, crashes and disk faults. `PROGRAM=tmp/main PORT=8099 slow/full_issue.py` closes an issue of 5,000 bids and 5,000 campaigns, each naming 50 competitors, after 3,650 earlier issues. That closing took 0.5 s. Another 13 issues that came due together took 4 s, which a pause had to wait for, and the server used about 470 MB. slow/backlog.py has 52 issues come due for 5,000 such campaigns while the server is down. They closed by themselves in 14 s, against 16 s when a pause closed them.
+The tests compare the whole server with a plain model, over overlapping issues with replaced bids, campaigns that run short, changing approvals and reserves, and late or corrected counts, and run it with races, crashes and disk faults. `PROGRAM=tmp/main PORT=8099 slow/full_issue.py` closes an issue of 5,000 bids and 5,000 campaigns, each naming 50 competitors, after 3,650 earlier issues. That closing took 0.5 s. Another 13 issues that came due together took 4 s, which a pause had to wait for, and the server used about 470 MB. slow/backlog.py has 52 issues come due for 5,000 such campaigns while the server is down. In two runs they closed by themselves in 13 and 14 s, against 11 and 16 s when a pause closed them.
