@@ -1,23 +1,20 @@
 # Notes
 
-## Open questions for the owner
-None.
-
 ## Rules that must always hold
-1. I never pay more for a click than I bid, or less than the reserve that the issue has at closing. If my bid is under that, it wins nothing, excludes nobody and sets no price.
+1. I never pay more for a click than I bid, or less than the reserve that the issue has at closing.
 2. I never pay more for an issue than my budget.
 3. I never appear in an issue beside a competitor, whichever of us named the other.
-4. The best bids get the best slots, and I pay the least that would have kept my rank, among the bids that count and weren't excluded. A bid that was excluded by a conflict never sets my price.
-5. Nobody else changes my bid, or learns more of it than "What stays secret" allows. Once the issue closes, its bids, slots and prices are final.
-6. I get one invoice for an issue. However often counts are sent, it stays within its clicks and budget, and its clicks count once toward the estimates.
-7. Only the writer changes who is approved. If I'm not approved, I can't bid, and if I'm not approved at closing, my bid wins nothing, excludes nobody and sets no price.
-8. A replaced password or writer never works again, even after a restart, and nor do its tokens. The one exception is a password that whoever holds the current one chooses again. Nobody can reset my password.
+4. My bid counts only if, at closing, I'm approved and it meets the reserve. Otherwise it wins nothing, excludes nobody and sets no price.
+5. The best bids get the best slots, and I pay the least that would have kept my rank, among the bids that count and weren't excluded. A bid that was excluded by a conflict never sets my price.
+6. Nobody else changes my bid, or learns more of it than "What stays secret" allows. Once the issue closes, its bids, slots and prices are final.
+7. I get one invoice for an issue. However often counts are sent, it stays within its clicks and budget, and its clicks count once toward the estimates.
+8. Only I set or pause my campaign, and doing so from an issue's deadline on has no effect on that issue. The bids that it makes have my terms and every protection of a bid placed by hand.
 9. My campaign's invoices and holds never add up to more than its total budget, in whatever order issues are closed, invoiced and corrected, and however often counts are sent.
-10. Only I set or pause my campaign, and the bids that it makes have my terms and every protection of a bid placed by hand.
-11. Setting or pausing my campaign from an issue's deadline on has no effect on that issue. Issues that are due close by themselves, in order of deadline and then of opening, even after downtime. None waits idle behind one that has closed, whoever closed it.
-12. Only the writer changes an issue's reserve, and only while that issue takes bids. A change that was acknowledged survives a restart, and changes no other issue and no bid.
-13. If the server starts with a `WRITER_NAME`, that name is a present writer's.
-14. While a sponsor is unapproved, it gets neither the list of sponsors nor its estimate, which would give away my clicks.
+10. Issues that are due close by themselves, in order of deadline and then of opening, even after downtime. None waits idle behind one that has closed, whoever closed it.
+11. Only the writer changes an issue's reserve, and only while that issue takes bids. A change that was acknowledged survives a restart, and changes no other issue and no bid.
+12. Only the writer changes who is approved. While I'm not, I can't bid, and I get neither the list of sponsors nor my estimate, which would give away the others' clicks.
+13. A replaced password or writer never works again, even after a restart, and nor do its tokens. The one exception is a password that whoever holds the current one chooses again. Nobody can reset my password.
+14. If the server starts with a `WRITER_NAME`, that name is a present writer's.
 
 ### What stays secret
 This is about what the service sends. Whoever runs the server can read every bid and campaign in its data files. Its log shows which account bid on which issue, or set or paused a campaign, and when, but none of the terms.
@@ -40,49 +37,46 @@ Only the writer and I are shown my invoice. Its count goes into the newsletter's
 No route shows anyone else my campaign, or that it exists, and the table goes for each bid that it makes. Over several issues, though, the writer can narrow down its terms from the reserves that it meets and from capped invoices. That includes its total budget, since a count that's raised or sent again is billed only as far as what's available. The owner accepts that.
 
 ## Other rules
+
+### Accounts and approval
 - There's one newsletter. The writer's account can't bid, and sees the winners only after closing.
-- A replaced writer's tokens get 401, and its login gets 403 `shut_out`. Its name stays taken.
 - `WRITER_NAME` is matched with the accounts' names whatever its case, and an empty one counts as none.
-- Someone may choose a password that they've had before. Choosing the current one only ends the earlier tokens.
-- A sponsor's name has 1 to 40 lower-case letters, digits or hyphens. An account can't be renamed or deleted.
-- A sponsor who loses approval keeps its bids, and can read or withdraw them. It keeps its place in a tie if approval comes back before closing, and otherwise gets any loser's result. Closed issues and their invoices aren't affected.
-- An unapproved sponsor can still read the issues, and its own bids, results, invoices and campaign. A win's result keeps the estimate that it was ranked with.
-- Anyone can tell that a name is taken, by trying to join with it.
-- An unapproved sponsor's bid still takes up one of an issue's 5,000 places, since freeing it would show the writer who had bid.
-- An unapproved sponsor's earlier clicks stay in the newsletter's average.
-- An unapproved sponsor's well-formed bid or campaign gets `not_approved` ahead of any other refusal.
-- A competitor is named by its account's name, which needn't be taken yet. So a misspelled name is accepted, and protects nobody.
-- A title gets 400 if it's empty, is all Unicode white space, or has a control character (U+0000 to U+001F, or U+007F to U+009F). Any other is saved exactly as sent, even one that only has characters with no width. An issue that's already saved keeps its title, and works whatever that is.
-- An issue's title and deadline can't be changed. Bids and changes to the reserve are refused from the deadline on. That's by the server's clock, so setting it back lets those and changes to campaigns count for an issue that hasn't closed yet.
-- The reserve may go up or down, any number of times, whatever has been bid. Sending the present reserve changes nothing, and like any other gets 409 `closed` once bidding has ended.
-- A bid that's under a raised reserve is kept, and doesn't count. Neither its sponsor nor the writer is told. It can still be read, replaced or withdrawn, and takes up one of the issue's 5,000 places. It keeps its place in a tie if the reserve comes back down before closing, and otherwise gets any loser's result.
-- A bid is refused if its price is under the present reserve, or its budget doesn't cover one click at that price. Any earlier bid then stays.
-- A bid's budget is for one issue, so two wins with a budget of 100 can cost 200.
-- A budget doesn't affect rank, even if it pays for only one click.
-- A tie goes to the earlier bid, so a later one pays enough to beat the tie. Replacing a bid makes it a new one.
+- A replaced writer's tokens get 401, and its login gets 403 `shut_out`. Its name stays taken.
+- Changing a password to the current one only ends the earlier tokens.
+- A sponsor's name has 1 to 40 lower-case letters, digits or hyphens, and anyone can tell that one is taken by trying to join with it. An account can't be renamed or deleted.
+- An unapproved sponsor can read the issues, and its own bids, results, invoices and campaign. It can also withdraw a bid and pause its campaign. A well-formed bid or campaign that it sends gets `not_approved` ahead of any other refusal.
 - If the writer repeats a write's `idempotency-key` header within a day, it gets the first reply. A sponsor's key is ignored, so a bid or a campaign that's sent again replaces itself, and a second withdrawal gets 404.
+
+### Issues
+- A title has 1 to 200 characters, and is saved exactly as sent. White space is whatever Unicode calls that, and the control characters are U+0000 to U+001F and U+007F to U+009F. So a title that only has characters with no width is accepted.
+- Bids and changes to the reserve are refused from the deadline on, even a reserve that's the same as the present one. That's by the server's clock, so setting it back lets those and changes to campaigns count for an issue that hasn't closed yet.
+- An issue that the writer closes early comes after any that are due.
+
+### Bids
+- A price is 0.01 to 10,000, and a budget or a total budget is at most 100,000,000. A bid names up to 50 competitors, and an issue takes up to 5,000 bids placed by hand. Campaigns don't count toward that.
+- A bid is refused if its price is under the present reserve, or its budget doesn't cover one click at that price. Any earlier bid then stays.
+- A bid's budget is for one issue, so two wins with a budget of 100 can cost 200. It doesn't affect rank, even if it pays for only one click.
+- A competitor is named by its account's name, which needn't be taken yet. So a misspelled name is accepted, and protects nobody.
+- A bid is kept if its sponsor loses approval, or the reserve is raised past it. It can still be read, withdrawn, or replaced by a valid one. It takes up one of the issue's 5,000 places, since freeing that would show the writer who had bid. If it counts again by closing, it keeps its place in a tie, and otherwise it gets any loser's result.
+
+### The auction
 - Slots are filled from the best bid down. A winner's competitors can't win, and a loser excludes nobody. A slot with no eligible bid stays empty.
-- A loser that conflicts with either of the top two winners counts as excluded, even if it ranked below all three. One that conflicts with the third winner and no other was outranked, so it can set the third's price.
+- A tie goes to the earlier bid, so a later one pays enough to beat the tie. Replacing a bid makes it a new one, and a campaign counts as placed when it was last set.
+- A loser that conflicts with either of the top two winners counts as excluded, even if it ranked below all three. One that conflicts with the third winner and no other was outranked, so it can set the third's price. A loser isn't told which it was.
 - Naming a competitor may lower a price, since an excluded bid sets none. A top bidder who names every other bidder appears alone, and pays the reserve.
-- A loser isn't told whether it was outranked or excluded.
-- Only whole clicks are billed, at the full price. Clicks past the budget are free, and still count toward the estimates.
-- A winner gets an invoice even for no clicks. A corrected count replaces that invoice with its next `revision`, and changes later auctions but no earlier one.
-- Expected clicks are (the sponsor's clicks + the newsletter's average) ÷ (the weights of the slots that it had + 1), rounded up to a thousandth. The weights are 1, 0.6 and 0.4. The average is everyone's clicks ÷ everyone's weights, or 1 until an ad has been clicked. All counts uploaded before closing are used, however old.
+- Expected clicks are (the sponsor's clicks + the newsletter's average) ÷ (the weights of the slots that it had + 1), rounded up to a thousandth. The weights are 1, 0.6 and 0.4. The average is everyone's clicks ÷ everyone's weights, or 1 until an ad has been clicked. All counts uploaded before closing are used, however old, and even if their sponsor has since lost approval. A win's result keeps the estimate that it was ranked with.
 - A newcomer's estimate is that average, so any approved sponsor can learn it, and a sponsor with a poor record could start again under a new name.
-- A price is 0.01 to 10,000, a budget or a total budget at most 100,000,000 and a count at most 100,000,000. A title has up to 200 characters, a bid names up to 50 competitors, and an issue takes up to 5,000 bids placed by hand. Campaigns don't count toward that.
+
+### Invoices
+- A count is at most 100,000,000. Only whole clicks are billed, at the full price. Clicks past the budget are free, and still count toward the estimates.
+- A winner gets an invoice even for no clicks. It's billed on the terms that it won with, even if it has since lost approval, or changed or paused its campaign.
+- Each upload bills every slot afresh, so correcting one may also bill another. An invoice gets its next `revision` if its count has changed or it now bills more clicks, and is otherwise untouched.
+- For a campaign's win, a count that's the same as the slot's last, or higher, bills as many clicks as fit both that bid's budget and the invoice's present total plus what's available. A lower one bills the lesser of the new count and the clicks already billed.
 
 ### Campaigns
-- The number of campaigns has no limit, so only the writer's approvals bound it. README.md says how many are known to work.
-- A sponsor has at most one campaign, which can't be deleted. Setting it replaces its terms and ends any pause, and what's spent and held carries over.
-- Setting it is refused, in this order, with 403 `not_approved`, 400 `budget_too_small` if either budget is under the price, or 409 `already_committed` if the total budget is under spent plus held. Reading and pausing need no approval.
-- Whenever an issue closes, each campaign becomes its sponsor's bid on it, with the lesser of its budget and what's available. The sponsor sees that bid from then on, and later changes to the campaign leave it alone.
-- A count that's uploaded before an issue has closed changes what's available for it, even after its deadline.
+- A sponsor has at most one campaign, which can't be deleted. What's spent and held carries over when it's set again.
+- Setting it is refused, in this order, with 403 `not_approved`, 400 `budget_too_small` if either budget is under the price, or 409 `already_committed` if the total budget is under spent plus held.
+- A campaign's bid on an issue has the lesser of its budget and what's available as that issue closes, even if a count that was uploaded after the deadline has changed that. Later changes to the campaign leave the bid alone.
 - A campaign sits out if it's paused, its sponsor is unapproved, its price is under the reserve at closing, or what's available is under its price. It then makes no bid, so the sponsor's bid and result get 404.
-- A bid placed by hand, unless withdrawn, takes the campaign's place for that issue, competitors included, even if it's under the reserve by closing. The campaign doesn't step in then, though its own price may be enough. A bid by hand never counts toward the campaign's money.
-- In a tie, a campaign counts as placed when it was last set.
+- Unless it's withdrawn, a bid placed by hand replaces all of the campaign's terms for that issue, competitors included. The campaign doesn't step in if that bid is under the reserve by closing, though its own price may be enough.
 - A win holds its bid's whole budget until the clicks are uploaded. The invoice's total is then spent, and the rest is available again. Losing holds nothing.
-- A count that's higher than the slot's last, or the same, bills as many whole clicks as fit both that bid's budget and the invoice's present total plus what's available. A lower one bills the lesser of the new count and the clicks already billed.
-- The same count gets the invoice's next `revision` only if it bills more clicks, and otherwise leaves it untouched. So correcting one slot may also bill another, whose count is sent again beside it.
-- One issue's reserve can decide whether a campaign wins it and what it's billed, and so what it has available for later issues.
-- Pausing or losing approval doesn't affect wins already made, or their billing.
-- An issue that the writer closes early comes after any that are due.
