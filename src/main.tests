@@ -9,54 +9,13 @@ import server/scenarios {
   wait,
 }
 import server/two_worlds
+import ./scenes/helpers {
+  Small, bid, bill, campaign_body, close, column, credentials, fields, funds, has_closed,
+  issue_body, issue_closing_at, issue_with_bids, join, log_in, open_issue, open_titled, own_bid,
+  pages, passwords, pause, prices, refusal, set_approval, set_campaign, set_reserve, sign_up,
+  sold_issue, try_login, upload, with_key, with_server,
+}
 import ./state { Stage }
-
-fn with_server(scenario: fn()) {
-  settings: List<Text> = ["WRITER_NAME=writer", "WRITER_PASSWORD=writer password"]
-  scenarios.run(main, settings: settings, scenario)
-}
-
-fn credentials(name: Str) -> Text {
-  json.object().put("name", name).put("password", "{name} password").finish()
-}
-
-fn join(name: Str) -> TestClient {
-  as_user(name).with_login(anonymous().post("/join", credentials(name)))
-}
-
-fn log_in(name: Str) -> TestClient {
-  as_user(name).with_login(anonymous().post("/login", credentials(name)))
-}
-
-fn set_approval(writer: TestClient, name: Str, approved: Bool) -> Reply {
-  writer.put("/sponsors/{name}/approval", "\{\"approved\":{approved}}")
-}
-
-// Returns a new sponsor, whom the writer has approved.
-fn sign_up(name: Str) -> TestClient {
-  sponsor = join(name)
-  expect set_approval(log_in("writer"), name, true).status() == 200
-  sponsor
-}
-
-fn issue_body(reserve: Str, closes_at: Moment) -> Text {
-  "\{\"title\":\"Spring\",\"reserve\":{reserve},\"closes_at\":\"{closes_at}\"}"
-}
-
-// Opens an issue that has a reserve of 0.50 and closes in a day, and returns its path.
-fn open_issue(writer: TestClient) -> Text {
-  "/issues/{writer.post("/issues", issue_body("0.50", Clock.now() + day)).text_at("id")}"
-}
-
-fn bid(
-  sponsor: TestClient,
-  issue: Str,
-  price: Str,
-  budget: Str = "1000",
-  avoids: Str = "[]",
-) -> Reply {
-  sponsor.put("{issue}/bid", "\{\"price\":{price},\"budget\":{budget},\"competitors\":{avoids}}")
-}
 
 test "a sponsor's name has one spelling and one owner" with scenarios {
   with_server(() => {
@@ -82,14 +41,6 @@ test "a token stops working once its sponsor logs out" with scenarios {
 
     expect log_in("acme").get("/invoices").status() == 200
   })
-}
-
-fn try_login(name: Str, password: Str) -> Reply {
-  anonymous().post("/login", json.object().put("name", name).put("password", password).finish())
-}
-
-fn passwords(old_password: Str, new_password: Str) -> Text {
-  json.object().put("old_password", old_password).put("new_password", new_password).finish()
 }
 
 test "a new password ends the old one, and every earlier token" with scenarios {
@@ -340,19 +291,6 @@ test "sponsors can look up each other's names" with scenarios {
   })
 }
 
-// Follows a list to its end, and returns each of its pages.
-fn pages(client: TestClient, path: Str, limit: Int) -> List<Reply> {
-  var replies = List<Reply>(), cursor = ""
-  for _ in 0..10 {
-    reply = client.get("{path}?limit={limit}&from={cursor}")
-    replies.push(reply)
-    if reply.json_at("next") == "null" { return replies }
-    cursor = reply.text_at("next")
-  }
-
-  panic("the list doesn't end")
-}
-
 fn sponsor_pages(client: TestClient, limit: Int) -> Text {
   pages(client, "/sponsors", limit).map(page => page.json_at("items")).join(" ")
 }
@@ -399,11 +337,6 @@ test "an issue needs a reserve in whole cents and a deadline in the future" with
     late = writer.post("/issues", issue_body("0.50", Clock.now() - 1ms))
     expect late.status() == 400 and late.text_at("error") == "closes_in_past"
   })
-}
-
-// The title is written as JSON.
-fn open_titled(writer: TestClient, title: Str) -> Reply {
-  writer.post("/issues", issue_body("0.50", Clock.now() + day).replace(`"Spring"`, title))
 }
 
 test "a blank or unprintable title is refused like an empty one" with scenarios {
@@ -533,10 +466,6 @@ test "bids are final at the deadline" with scenarios {
   })
 }
 
-fn with_key(client: TestClient, key: Str) -> TestClient {
-  client.with_header("idempotency-key", key)
-}
-
 test "sending a bid over and over takes no more room than sending it once" with scenarios {
   with_server(() => {
     (issue, acme) = (open_issue(log_in("writer")), sign_up("acme"))
@@ -559,21 +488,6 @@ test "the writer can retry under a key without opening a second issue" with scen
 
     expect writer.get("/issues").int_at("items.size") == 1
   })
-}
-
-// Returns one field of each item in a reply's list.
-fn column(reply: Reply, list: Str, field: Str) -> Text {
-  List
-    .filled_by(reply.int_at("{list}.size"), at => reply.json_at("{list}.{at}.{field}"))
-    .join(" ")
-    .replace("\"", "")
-}
-
-// Returns a lineup's sponsors and what they pay.
-fn prices(lineup: Reply) -> Text {
-  List
-    .filled_by(lineup.int_at("slots.size"), at => fields(lineup, "slots.{at}.", "sponsor price"))
-    .join(", ")
 }
 
 test "closing gives out the slots, and each sponsor sees how it did" with scenarios {
@@ -690,19 +604,6 @@ test "a bid that races with closing is either counted or refused" with scenarios
 
     expect statuses[2..].sorted() == [200, 409]
   })
-}
-
-fn upload(writer: TestClient, issue: Str, clicks: Str) -> Reply {
-  writer.put("{issue}/clicks", "\{\"clicks\":{clicks}}")
-}
-
-// Acme wins the top slot at 1.50 with a budget of 100, and Globex the second at 0.50.
-fn sold_issue(writer: TestClient, acme: TestClient, globex: TestClient) -> Text {
-  issue = open_issue(writer)
-  _ = bid(acme, issue, "2", budget: "100")
-  _ = bid(globex, issue, "1.50")
-  _ = writer.post("{issue}/close", "")
-  issue
 }
 
 test "click counts become invoices, which stop at the budget" with scenarios {
@@ -829,17 +730,6 @@ test "approvals are listed in the order and pages of the sponsors" with scenario
       expect listed.map(page => column(page, "items", "approved")).join(" ") == "true false true"
     }
   })
-}
-
-// Opens an issue, and places these bids in order. Each is a price and the competitors that it
-// names.
-fn issue_with_bids(writer: TestClient, bids: [(TestClient, Str, Str)]) -> Text {
-  issue = open_issue(writer)
-  for (sponsor, price, avoids) in bids {
-    expect bid(sponsor, issue, price, "5000", avoids).status() == 200
-  }
-
-  issue
 }
 
 test "a bid counts only if its sponsor is approved at closing" with scenarios {
@@ -979,30 +869,6 @@ test "whatever fails, an acknowledged bid takes part and each winner gets one in
   })
 }
 
-// The terms are written price/budget/total budget.
-fn campaign_body(terms: Str, avoids: Str = "[]") -> Text {
-  [price, budget, total] = terms.split('/').list() else panic("a campaign has three amounts")
-  "\{\"price\":{price},\"budget\":{budget},\"competitors\":{avoids},\"total_budget\":{total}}"
-}
-
-fn set_campaign(sponsor: TestClient, terms: Str, avoids: Str = "[]") -> Reply {
-  sponsor.put("/campaign", campaign_body(terms, avoids))
-}
-
-fn pause(sponsor: TestClient) -> Reply { sponsor.post("/campaign/pause", "") }
-
-fn funds(sponsor: TestClient) -> Text {
-  fields(sponsor.get("/campaign"), "", "spent held available")
-}
-
-fn own_bid(sponsor: TestClient, issue: Str) -> Text {
-  fields(sponsor.get("{issue}/bid"), "", "price budget")
-}
-
-fn close(writer: TestClient, issue: Str) -> Text { prices(writer.post("{issue}/close", "")) }
-
-fn refusal(reply: Reply) -> Text { "{reply.status()} {reply.text_at("error")}" }
-
 test "a sponsor sets, pauses and resumes a campaign" with scenarios {
   with_server(() => {
     a = sign_up("a")
@@ -1051,10 +917,6 @@ test "a campaign that's refused changes nothing" with scenarios {
 
     expect a.get("/campaign").body == paused.body
   })
-}
-
-fn issue_closing_at(writer: TestClient, closes_at: Moment, reserve: Str = "0.50") -> Text {
-  "/issues/{writer.post("/issues", issue_body(reserve, closes_at)).text_at("id")}"
 }
 
 // Moving the clock doesn't wake the job, so the issues are due but still open.
@@ -1167,11 +1029,6 @@ test "a count that's uploaded before a due issue has closed frees money for it" 
     expect becomes_true(15s, () => a.get(y).text_at("stage") == "closed")
     expect own_bid(a, y) == "3.00 80.00"
   })
-}
-
-// Returns the top slot's billed clicks, total and revision.
-fn bill(writer: TestClient, issue: Str, clicks: Str) -> Text {
-  fields(upload(writer, issue, clicks), "invoices.0.", "billed_clicks total revision")
 }
 
 fn every_get(client: TestClient, issue: Str) -> List<Text> {
@@ -1408,10 +1265,6 @@ test "whatever fails, due issues close in order with the campaigns as they were"
   })
 }
 
-fn has_closed(client: TestClient, issue: Str) -> Bool {
-  client.get(issue).text_at("stage") == "closed"
-}
-
 test "after a full disk, the overdue issues all close as soon as the first does" with scenarios {
   with_server(() => {
     (writer, a, first_deadline) = (log_in("writer"), sign_up("a"), Clock.now() + 1m)
@@ -1487,10 +1340,6 @@ test "whatever fails as the job closes a backlog, it finishes with no request" w
     expect own_bid(a, due[0]) == "3.00 100.00" and own_bid(a, due[1]) == "3.00 50.00"
     expect funds(a) == "0.00 150.00 0.00"
   })
-}
-
-fn set_reserve(client: TestClient, issue: Str, reserve: Str) -> Reply {
-  client.put("{issue}/reserve", "\{\"reserve\":{reserve}}")
 }
 
 test "a raised reserve outlasts a restart, and sets the last winner's price" with scenarios {
@@ -1693,7 +1542,6 @@ test "whatever fails, an acknowledged reserve is the one that closing uses" with
 // A plain model of the whole service, which counts in cents and shares no code with it. Its ranges
 // are small, so that ties, conflicts and spent budgets are common.
 type Company = acme | globex | hooli | initech | umbrella | wonka
-type Small = Int where 0 <= it <= 9
 data Offer { over_reserve: Small, spare_budget: Small, avoids: Company? }
 data Round { offers: [Offer?; 6], clicks: [Small; 3], crashes: Bool }
 type Rounds = List<Round> where it.size <= 4
@@ -2063,11 +1911,6 @@ fn Model.take_step(edit self, step: Step) {
 }
 
 fn thousandths(units: Int) -> Text { "{units / 1000}.{(units % 1000).zero_pad(3)}" }
-
-// Returns some fields of the object at `path`, which is empty or ends with a dot.
-fn fields(reply: Reply, path: Str, names: Str) -> Text {
-  names.words().map(name => reply.json_at("{path}{name}")).join(" ").replace("\"", "")
-}
 
 const slot_fields = "slot sponsor price expected_clicks"
 const invoice_fields = "slot sponsor price clicks billed_clicks total revision"
