@@ -10,28 +10,29 @@ import server/scenarios {
 }
 import server/two_worlds
 import ./scenes/helpers {
-  Small, bid, bill, campaign_body, close, column, credentials, fields, funds, has_closed,
-  issue_body, issue_closing_at, issue_with_bids, join, log_in, open_issue, open_titled, own_bid,
-  pages, passwords, pause, prices, refusal, set_approval, set_campaign, set_reserve, sign_up,
-  sold_issue, try_login, upload, with_key, with_server,
+  Small, bid, bill, campaign_body, change_password, close, column, credentials, estimate, fields,
+  funds, has_closed, issue_with_bids, join_approved, join_unapproved, lineup, listed, log_in,
+  open_issue, own_bid, pages, password_body, pause, prices, refusal, set_approval, set_campaign,
+  set_reserve, sold_issue, stage, try_close, try_join, try_log_in, try_open_issue, upload, with_key,
+  with_server, withdraw,
 }
 import ./state { Stage }
 
 test "a sponsor's name has one spelling and one owner" with scenarios {
   with_server(() => {
     for name in ["", "Acme", "acme inc", "acmé", "a".repeat(41)] {
-      expect anonymous().post("/join", credentials(name)).status() == 400
+      expect try_join(name).status() == 400
     }
 
-    expect anonymous().post("/join", credentials("acme-2")).status() == 201
-    expect anonymous().post("/join", credentials("acme-2")).status() == 409
-    expect anonymous().post("/join", credentials("writer")).status() == 409
+    expect try_join("acme-2").status() == 201
+    expect try_join("acme-2").status() == 409
+    expect try_join("writer").status() == 409
   })
 }
 
 test "a token stops working once its sponsor logs out" with scenarios {
   with_server(() => {
-    (issue, acme) = (open_issue(log_in("writer")), sign_up("acme"))
+    (issue, acme) = (open_issue(log_in("writer")), join_approved("acme"))
     expect bid(acme, issue, "2").status() == 200
     expect acme.post("/logout", "").status() == 204
     for (method, path) in served_routes() {
@@ -45,17 +46,17 @@ test "a token stops working once its sponsor logs out" with scenarios {
 
 test "a new password ends the old one, and every earlier token" with scenarios {
   with_server(() => {
-    tokens = [sign_up("a"), log_in("a")]
-    wrong = tokens[0].post("/password", passwords("not the password", "a new password"))
-    expect wrong.status() == 403 and wrong.text_at("error") == "bad_password"
+    tokens = [join_approved("a"), log_in("a")]
+    wrong = change_password(tokens[0], "not the password", "a new password")
+    expect refusal(wrong) == "403 bad_password"
     for weak in ["x", "", "password", "ab".repeat(2_049)] {
-      expect tokens[0].post("/password", passwords("a password", weak)).status() == 400
+      expect change_password(tokens[0], "a password", weak).status() == 400
     }
 
     expect tokens[0].post("/password", `{"new_password":"a new password"}`).status() == 400
     for token in tokens { expect token.get("/issues").status() == 200 }
 
-    changed = tokens[0].post("/password", passwords("a password", "a new password"))
+    changed = change_password(tokens[0], "a password", "a new password")
     expect changed.status() == 200
     if each(false, true) {
       power_loss()
@@ -63,8 +64,8 @@ test "a new password ends the old one, and every earlier token" with scenarios {
     }
 
     for token in tokens { expect token.get("/issues").status() == 401 }
-    expect try_login("a", "a password").status() == 401
-    expect try_login("a", "a new password").status() == 200
+    expect try_log_in("a", "a password").status() == 401
+    expect try_log_in("a", "a new password").status() == 200
     expect bid(as_user("a").with_login(changed), open_issue(log_in("writer")), "9").status() == 200
   })
 }
@@ -72,15 +73,16 @@ test "a new password ends the old one, and every earlier token" with scenarios {
 test "of two changes of password only one works, and a login that races with them ends"
     with scenarios {
   with_server(() => {
-    (tokens, wanted) = ([join("a"), log_in("a")], ["the owner's choice", "a thief's choice"])
+    (tokens, wanted) =
+      ([join_unapproved("a"), log_in("a")], ["the owner's choice", "a thief's choice"])
     replies = simulate(only: [], () => tasks.map_index(3, at => {
-      if at == 2 { return try_login("a", "a password") }
-      tokens[at].post("/password", passwords("a password", wanted[at]))
+      if at == 2 { return try_log_in("a", "a password") }
+      change_password(tokens[at], "a password", wanted[at])
     }))
 
     expect replies[..2].count(reply => reply.status() == 200) == 1
     for at, password in wanted {
-      expect try_login("a", password).status()
+      expect try_log_in("a", password).status()
         == if replies[at].status() == 200 { 200 } else { 401 }
     }
 
@@ -96,14 +98,14 @@ fn start_with_writer(name: Str) {
 
 test "a new writer replaces the old one for good" with scenarios {
   with_server(() => {
-    (writer, a) = (log_in("writer"), sign_up("a"))
+    (writer, a) = (log_in("writer"), join_approved("a"))
     issue = open_issue(writer)
     start_with_writer("editor")
     editor = log_in("editor")
-    expect editor.post("{issue}/close", "").status() == 200
+    expect try_close(editor, issue).status() == 200
     for next_name in ["writer", "a", "A", "Writer", "", "Editor", "editor"] {
       expect upload(writer, issue, "[]").status() == 401
-      expect try_login("writer", "writer password").status() == 403
+      expect try_log_in("writer", "writer password").status() == 403
       expect upload(a, issue, "[]").status() == 403
       expect upload(editor, issue, "[]").status() == 200
       expect editor.get("/sponsors").json_at("items") == `["a"]`
@@ -131,7 +133,7 @@ fn refused_start(name: Str, password: Str) -> Text {
 
 test "the server doesn't start with a name that it can't make the writer's" with scenarios {
   with_server(() => {
-    (writer, editor) = (log_in("writer"), join("editor"))
+    (writer, editor) = (log_in("writer"), join_unapproved("editor"))
     expect refused_start("editor", "a valid password").contains("WRITER_NAME: a sponsor has")
     expect refused_start("chief", "short").contains("WRITER_PASSWORD: it has to be 8 to")
 
@@ -189,7 +191,7 @@ test "whatever fails as a writer is replaced, a server that's up has only the ne
   with_server(() => {
     writer = log_in("writer")
     simulate(() => start_with_writer("editor"))
-    expect try_login("editor", "editor password").status() == 200
+    expect try_log_in("editor", "editor password").status() == 200
     expect writer.get("/approvals").status() == 401
   })
 }
@@ -222,7 +224,7 @@ fn Accounts.keep_token(edit self, person: Person, password: Str, reply: Reply) -
 }
 
 fn Accounts.log_in(edit self, person: Person, password: Str) -> TestClient {
-  @keep_token(person, password, try_login(person.name, password))
+  @keep_token(person, password, try_log_in(person.name, password))
 }
 
 fn Accounts.take_step(edit self, step: AccountStep, unused_password: Str) {
@@ -230,8 +232,8 @@ fn Accounts.take_step(edit self, step: AccountStep, unused_password: Str) {
     :log_in(person) => _ = @log_in(person, @password_of(person) else return)
     :change_password(person, knows_it) => {
       password = @password_of(person) else return
-      sent = passwords(if knows_it { password } else { "a wrong guess" }, unused_password)
-      reply = @log_in(person, password).post("/password", sent)
+      sent = if knows_it { password } else { "a wrong guess" }
+      reply = change_password(@log_in(person, password), sent, unused_password)
       expect reply.status() == if knows_it { 200 } else { 403 }
       if knows_it { _ = @keep_token(person, unused_password, reply) }
     }
@@ -250,7 +252,7 @@ fn Accounts.take_step(edit self, step: AccountStep, unused_password: Str) {
         @writer = person
         _ = @log_in(person, password)
       } else {
-        expect try_login(person.name, password).status() == 401
+        expect try_log_in(person.name, password).status() == 401
       }
     }
     :crash => {
@@ -264,7 +266,7 @@ test "only current passwords, tokens and writers ever work" (steps: [AccountStep
     with scenarios {
   set_time_limit(5m)
   with_server(() => {
-    _ = join("acme")
+    _ = join_unapproved("acme")
     var model = Accounts { writer: :writer, known: Map() }
     for person in [Person.writer, :acme] { _ = model.log_in(person, "{person.name} password") }
     for at, step in steps { model.take_step(step, "the password of step {at}") }
@@ -276,7 +278,7 @@ test "only current passwords, tokens and writers ever work" (steps: [AccountStep
 
       for password in account.passwords {
         refusal = if password == account.passwords.last() { 403 } else { 401 }
-        expect try_login(person.name, password).status()
+        expect try_log_in(person.name, password).status()
           == if password == current { 200 } else { refusal }
       }
     }
@@ -285,7 +287,7 @@ test "only current passwords, tokens and writers ever work" (steps: [AccountStep
 
 test "sponsors can look up each other's names" with scenarios {
   with_server(() => {
-    (acme, _) = (sign_up("acme"), sign_up("globex"))
+    (acme, _) = (join_approved("acme"), join_approved("globex"))
     expect acme.get("/sponsors").json_at("items") == `["acme","globex"]`
     expect anonymous().get("/sponsors").status() == 401
   })
@@ -302,7 +304,7 @@ test "a writer takes up no room on a page of sponsors" with scenarios {
 
     // A replaced writer's account is kept, so there's one first, one in the middle and one last.
     for at, names in [["a", "b"], ["c", "d"]] {
-      for name in names { _ = join(name) }
+      for name in names { _ = join_unapproved(name) }
       kill()
       start(["WRITER_NAME=writer-{at}", "WRITER_PASSWORD=writer-{at} password"])
       writer = log_in("writer-{at}")
@@ -318,11 +320,10 @@ test "a writer takes up no room on a page of sponsors" with scenarios {
 
 test "only the writer opens an issue" with scenarios {
   with_server(() => {
-    body = issue_body("0.50", Clock.now() + day)
-    expect anonymous().post("/issues", body).status() == 401
-    expect sign_up("acme").post("/issues", body).status() == 403
+    expect try_open_issue(anonymous()).status() == 401
+    expect try_open_issue(join_approved("acme")).status() == 403
 
-    opened = log_in("writer").post("/issues", body)
+    opened = try_open_issue(log_in("writer"))
     expect opened.status() == 201 and opened.json_at("reserve") == "0.50"
   })
 }
@@ -331,18 +332,18 @@ test "an issue needs a reserve in whole cents and a deadline in the future" with
   with_server(() => {
     writer = log_in("writer")
     for reserve in ["0", "-1", "0.005", "10000.01"] {
-      expect writer.post("/issues", issue_body(reserve, Clock.now() + day)).status() == 400
+      expect try_open_issue(writer, reserve: reserve).status() == 400
     }
 
-    late = writer.post("/issues", issue_body("0.50", Clock.now() - 1ms))
-    expect late.status() == 400 and late.text_at("error") == "closes_in_past"
+    late = try_open_issue(writer, Clock.now() - 1ms)
+    expect refusal(late) == "400 closes_in_past"
   })
 }
 
 test "a blank or unprintable title is refused like an empty one" with scenarios {
   with_server(() => {
     writer = log_in("writer")
-    empty = open_titled(writer, `""`)
+    empty = try_open_issue(writer, title_json: `""`)
     expect empty.status() == 400
     for title in [
       `"   "`,
@@ -353,12 +354,12 @@ test "a blank or unprintable title is refused like an empty one" with scenarios 
       `"\u001b[2J"`,
       `"a\u0085"`,
     ] {
-      expect refusal(open_titled(writer, title)) == refusal(empty)
+      expect refusal(try_open_issue(writer, title_json: title)) == refusal(empty)
     }
 
     expect writer.get("/issues").int_at("items.size") == 0
     for title in [" Spring ", "Été 🌞"] {
-      opened = open_titled(writer, json.quote(title))
+      opened = try_open_issue(writer, title_json: json.quote(title))
       expect opened.status() == 201
       expect writer.get("/issues/{opened.text_at("id")}").text_at("title") == title
     }
@@ -394,7 +395,7 @@ test "a title is saved as it was sent, unless it's all white space or has a cont
         (" {odd} ", is_white(code)),
         ("a{odd}", false),
       ] {
-        opened = open_titled(writer, json.quote(title))
+        opened = try_open_issue(writer, title_json: json.quote(title))
         expect opened.status() == if is_blank or is_control(code) { 400 } else { 201 }
         if opened.status() == 201 { expect opened.text_at("title") == title }
       }
@@ -404,7 +405,7 @@ test "a title is saved as it was sent, unless it's all white space or has a cont
 
 test "issues are listed in pages, newest first, and survive a crash" with scenarios {
   with_server(() => {
-    (writer, acme) = (log_in("writer"), sign_up("acme"))
+    (writer, acme) = (log_in("writer"), join_approved("acme"))
     (older, newer) = (open_issue(writer), open_issue(writer))
     kill()
     start([])
@@ -418,24 +419,24 @@ test "issues are listed in pages, newest first, and survive a crash" with scenar
 
 test "a sponsor places, revises and withdraws a bid" with scenarios {
   with_server(() => {
-    (issue, acme) = (open_issue(log_in("writer")), sign_up("acme"))
+    (issue, acme) = (open_issue(log_in("writer")), join_approved("acme"))
     expect acme.get("{issue}/bid").status() == 404
     expect bid(acme, issue, "2").status() == 200
     expect bid(acme, issue, "1.5", budget: "80", avoids: `["globex"]`).status() == 200
     expect acme.get("{issue}/bid").body == `{"price":1.50,"budget":80.00,"competitors":["globex"]}`
 
-    expect acme.delete("{issue}/bid").status() == 204
+    expect withdraw(acme, issue).status() == 204
     expect acme.get("{issue}/bid").status() == 404
-    expect acme.delete("{issue}/bid").status() == 404
+    expect withdraw(acme, issue).status() == 404
   })
 }
 
 test "a bid that can't take part is refused" with scenarios {
   with_server(() => {
-    (writer, acme) = (log_in("writer"), sign_up("acme"))
+    (writer, acme) = (log_in("writer"), join_approved("acme"))
     issue = open_issue(writer)
-    expect bid(acme, issue, "0.49").text_at("error") == "under_reserve"
-    expect bid(acme, issue, "2", budget: "1.99").text_at("error") == "budget_too_small"
+    expect refusal(bid(acme, issue, "0.49")) == "400 under_reserve"
+    expect refusal(bid(acme, issue, "2", budget: "1.99")) == "400 budget_too_small"
     expect bid(acme, issue, "2", avoids: `["Globex"]`).status() == 400
     expect acme.put("{issue}/bid", `{"price":2,"budget":10}`).status() == 400
     expect bid(acme, "/issues/unknown", "2").status() == 404
@@ -447,28 +448,28 @@ test "a bid that can't take part is refused" with scenarios {
 test "a stranger who joins can't bid, or win a slot" with scenarios {
   with_server(() => {
     writer = log_in("writer")
-    (issue, stranger) = (open_issue(writer), join("stranger"))
+    (issue, stranger) = (open_issue(writer), join_unapproved("stranger"))
     refused = bid(stranger, issue, "0.50")
-    expect refused.status() == 403 and refused.text_at("error") == "not_approved"
+    expect refusal(refused) == "403 not_approved"
     expect stranger.get("{issue}/bid").status() == 404
-    expect writer.post("{issue}/close", "").body == `{"slots":[]}`
+    expect try_close(writer, issue).body == `{"slots":[]}`
   })
 }
 
 test "bids are final at the deadline" with scenarios {
   with_server(() => {
-    (issue, acme) = (open_issue(log_in("writer")), sign_up("acme"))
+    (issue, acme) = (open_issue(log_in("writer")), join_approved("acme"))
     expect bid(acme, issue, "2").status() == 200
     move_clock(day)
     expect bid(acme, issue, "3").status() == 409
-    expect acme.delete("{issue}/bid").status() == 409
+    expect withdraw(acme, issue).status() == 409
     expect acme.get("{issue}/bid").json_at("price") == "2.00"
   })
 }
 
 test "sending a bid over and over takes no more room than sending it once" with scenarios {
   with_server(() => {
-    (issue, acme) = (open_issue(log_in("writer")), sign_up("acme"))
+    (issue, acme) = (open_issue(log_in("writer")), join_approved("acme"))
     expect bid(acme, issue, "2").status() == 200
     rows = stored_rows().size
     for number in 0..10 {
@@ -481,9 +482,9 @@ test "sending a bid over and over takes no more room than sending it once" with 
 
 test "the writer can retry under a key without opening a second issue" with scenarios {
   with_server(() => {
-    (writer, body) = (log_in("writer"), issue_body("0.50", Clock.now() + day))
+    (writer, closes_at) = (log_in("writer"), Clock.now() + day)
     for _ in 0..2 {
-      expect with_key(writer, "spring").post("/issues", body).status() == 201
+      expect try_open_issue(with_key(writer, "spring"), closes_at).status() == 201
     }
 
     expect writer.get("/issues").int_at("items.size") == 1
@@ -494,39 +495,42 @@ test "closing gives out the slots, and each sponsor sees how it did" with scenar
   with_server(() => {
     writer = log_in("writer")
     issue = open_issue(writer)
-    (acme, globex, hooli, initech) =
-      (sign_up("acme"), sign_up("globex"), sign_up("hooli"), sign_up("initech"))
+    (acme, globex, hooli, initech) = (
+      join_approved("acme"),
+      join_approved("globex"),
+      join_approved("hooli"),
+      join_approved("initech"),
+    )
     _ = bid(initech, issue, "1")
     _ = bid(hooli, issue, "2")
     _ = bid(globex, issue, "3")
     _ = bid(acme, issue, "4", avoids: `["globex"]`)
-    expect writer.get("{issue}/lineup").text_at("error") == "still_open"
-    expect acme.get("{issue}/result").text_at("error") == "still_open"
-    expect acme.post("{issue}/close", "").status() == 403
+    expect refusal(writer.get("{issue}/lineup")) == "409 still_open"
+    expect refusal(acme.get("{issue}/result")) == "409 still_open"
+    expect try_close(acme, issue).status() == 403
 
-    lineup = writer.post("{issue}/close", "")
-    expect column(lineup, "slots", "sponsor") == "acme hooli initech"
-    expect column(lineup, "slots", "price") == "2.01 1.01 0.50"
-    expect writer.get("{issue}/lineup").body == lineup.body
-    expect acme.get(issue).text_at("stage") == "closed"
+    closed = try_close(writer, issue)
+    expect prices(closed) == "acme 2.01, hooli 1.01, initech 0.50"
+    expect writer.get("{issue}/lineup").body == closed.body
+    expect has_closed(acme, issue)
     expect hooli.get("{issue}/result").body
       == `{"outcome":"won","slot":2,"sponsor":"hooli","price":1.01,"expected_clicks":1.000}`
     expect globex.get("{issue}/result").body == `{"outcome":"lost"}`
-    expect sign_up("umbrella").get("{issue}/result").status() == 404
+    expect join_approved("umbrella").get("{issue}/result").status() == 404
 
-    expect writer.post("{issue}/close", "").status() == 409
+    expect try_close(writer, issue).status() == 409
     expect bid(globex, issue, "9").status() == 409
   })
 }
 
 test "an issue closes by itself at its deadline" with scenarios {
   with_server(() => {
-    (writer, acme) = (log_in("writer"), sign_up("acme"))
+    (writer, acme) = (log_in("writer"), join_approved("acme"))
     (issue, unsold) = (open_issue(writer), open_issue(writer))
     _ = bid(acme, issue, "2")
     move_clock(day - 1m)
     wait(50s)
-    expect acme.get(issue).text_at("stage") == "open"
+    expect stage(acme, issue) == "open"
 
     wait(15s)
     expect acme.get("{issue}/result").text_at("outcome") == "won"
@@ -540,7 +544,7 @@ test "a new issue closes on time, whether the job was waiting for a later one or
     writer = log_in("writer")
     if each(true, false) { _ = open_issue(writer) }
     wait(1s)
-    issue = issue_closing_at(writer, Clock.now() + 2s)
+    issue = open_issue(writer, Clock.now() + 2s)
     wait(1.9s)
     expect not has_closed(writer, issue)
 
@@ -554,20 +558,20 @@ test "an issue closes at a deadline that falls between two milliseconds" with sc
   with_server(() => {
     writer = log_in("writer")
     closes_at = Moment.from_ms(Clock.now().ms()) + 10s + 500us
-    id = writer.post("/issues", issue_body("0.50", closes_at)).text_at("id")
+    issue = open_issue(writer, closes_at)
     wait(11s)
-    expect writer.get("/issues/{id}").text_at("stage") == "closed"
+    expect has_closed(writer, issue)
   })
 }
 
 test "an issue whose deadline passed while the server was down closes for good" with scenarios {
   with_server(() => {
-    (issue, acme) = (open_issue(log_in("writer")), sign_up("acme"))
+    (issue, acme) = (open_issue(log_in("writer")), join_approved("acme"))
     _ = bid(acme, issue, "2")
     power_loss()
     move_clock(day * 2)
     start([])
-    expect becomes_true(5s, () => acme.get(issue).text_at("stage") == "closed")
+    expect becomes_true(5s, () => has_closed(acme, issue))
     expect acme.get("{issue}/result").text_at("outcome") == "won"
 
     move_clock(day * -2)
@@ -577,29 +581,29 @@ test "an issue whose deadline passed while the server was down closes for good" 
 
 test "revising a bid gives up its place in a tie" with scenarios {
   with_server(() => {
-    (writer, acme, globex) = (log_in("writer"), sign_up("acme"), sign_up("globex"))
+    (writer, acme, globex) = (log_in("writer"), join_approved("acme"), join_approved("globex"))
     issue = open_issue(writer)
     for sponsor in [acme, globex, acme] { _ = bid(sponsor, issue, "2") }
-    expect column(writer.post("{issue}/close", ""), "slots", "sponsor") == "globex acme"
+    expect close(writer, issue) == "globex 2.00, acme 0.50"
   })
 }
 
 // `simulate` runs this many times, with the server's tasks in a different order each time.
 test "a bid that races with closing is either counted or refused" with scenarios {
   with_server(() => {
-    (writer, sponsors) = (log_in("writer"), [sign_up("acme"), sign_up("globex")])
+    (writer, sponsors) = (log_in("writer"), [join_approved("acme"), join_approved("globex")])
     issue = open_issue(writer)
     statuses = simulate(only: [], () => tasks.map_index(4, at => {
       if at < 2 {
         bid(sponsors[at], issue, "2").status()
       } else {
-        writer.post("{issue}/close", "").status()
+        try_close(writer, issue).status()
       }
     }))
 
-    lineup = writer.get("{issue}/lineup")
+    winners = lineup(writer, issue)
     for at, sponsor in sponsors {
-      expect statuses[at] == if lineup.contains(sponsor.name) { 200 } else { 409 }
+      expect statuses[at] == if winners.contains(sponsor.name) { 200 } else { 409 }
     }
 
     expect statuses[2..].sorted() == [200, 409]
@@ -608,7 +612,7 @@ test "a bid that races with closing is either counted or refused" with scenarios
 
 test "click counts become invoices, which stop at the budget" with scenarios {
   with_server(() => {
-    (writer, acme, globex) = (log_in("writer"), sign_up("acme"), sign_up("globex"))
+    (writer, acme, globex) = (log_in("writer"), join_approved("acme"), join_approved("globex"))
     issue = sold_issue(writer, acme, globex)
     expect acme.get("/invoices").int_at("items.size") == 0
 
@@ -618,18 +622,18 @@ test "click counts become invoices, which stop at the budget" with scenarios {
     expect column(invoices, "invoices", "total") == "99.00 15.00"
     expect writer.get("{issue}/invoices").body == invoices.body
     expect acme.get("/invoices").json_at("items") == "[{invoices.json_at("invoices.0")}]"
-    expect acme.get(issue).text_at("stage") == "invoiced"
+    expect stage(acme, issue) == "invoiced"
   })
 }
 
 test "a sponsor's invoices are listed in pages, newest issue first" with scenarios {
   with_server(() => {
-    (writer, acme, globex) = (log_in("writer"), sign_up("acme"), sign_up("globex"))
+    (writer, acme, globex) = (log_in("writer"), join_approved("acme"), join_approved("globex"))
     sold = List.filled_by(3, _ => sold_issue(writer, acme, globex))
     for at in [1, 2, 0] { _ = upload(writer, sold[at], "[1{at},2{at}]") }
     for (limit, expected) in [(1, "12, 11, 10"), (2, "12 11, 10"), (3, "12 11 10")] {
-      listed = pages(acme, "/invoices", limit).map(page => column(page, "items", "clicks"))
-      expect listed.join(", ") == expected
+      shown = pages(acme, "/invoices", limit).map(page => column(page, "items", "clicks"))
+      expect shown.join(", ") == expected
     }
 
     // Another sponsor's cursor doesn't lead to their invoices.
@@ -640,21 +644,21 @@ test "a sponsor's invoices are listed in pages, newest issue first" with scenari
 
 test "an upload needs a closed issue and a count for each slot" with scenarios {
   with_server(() => {
-    (writer, acme, globex) = (log_in("writer"), sign_up("acme"), sign_up("globex"))
+    (writer, acme, globex) = (log_in("writer"), join_approved("acme"), join_approved("globex"))
     issue = sold_issue(writer, acme, globex)
     for clicks in ["[]", "[1]", "[1,2,3]", "[1,-1]", "[1,100000001]"] {
       expect upload(writer, issue, clicks).status() == 400
     }
 
     expect upload(acme, issue, "[0,0]").status() == 403
-    expect upload(writer, open_issue(writer), "[]").text_at("error") == "still_open"
+    expect refusal(upload(writer, open_issue(writer), "[]")) == "409 still_open"
     expect writer.get("{issue}/invoices").int_at("invoices.size") == 0
   })
 }
 
 test "a corrected count revises its invoice, and a repeated one changes nothing" with scenarios {
   with_server(() => {
-    (writer, acme, globex) = (log_in("writer"), sign_up("acme"), sign_up("globex"))
+    (writer, acme, globex) = (log_in("writer"), join_approved("acme"), join_approved("globex"))
     issue = sold_issue(writer, acme, globex)
     first = upload(writer, issue, "[10,300]")
     wait(1m)
@@ -667,33 +671,31 @@ test "a corrected count revises its invoice, and a repeated one changes nothing"
 
 test "clicks in one issue change the ranking of the next" with scenarios {
   with_server(() => {
-    (writer, acme, globex) = (log_in("writer"), sign_up("acme"), sign_up("globex"))
+    (writer, acme, globex) = (log_in("writer"), join_approved("acme"), join_approved("globex"))
     _ = upload(writer, sold_issue(writer, acme, globex), "[100,220]")
 
     // The average is 320 / 1.6. Clicks that were over Acme's budget count too.
-    expect sign_up("hooli").get("/estimate").json_at("expected_clicks") == "200.000"
-    expect acme.get("/estimate").json_at("expected_clicks") == "150.000"
-    expect globex.get("/estimate").json_at("expected_clicks") == "262.500"
+    expect estimate(join_approved("hooli")) == "200.000"
+    expect estimate(acme) == "150.000"
+    expect estimate(globex) == "262.500"
 
     // The bids are the same, but 1.50 * 262.5 is more than 2.00 * 150.
-    lineup = writer.get("{sold_issue(writer, acme, globex)}/lineup")
-    expect column(lineup, "slots", "sponsor") == "globex acme"
-    expect column(lineup, "slots", "price") == "1.15 0.50"
+    expect lineup(writer, sold_issue(writer, acme, globex)) == "globex 1.15, acme 0.50"
   })
 }
 
 test "a corrected count replaces the old one in the estimates" with scenarios {
   with_server(() => {
-    (writer, acme, globex) = (log_in("writer"), sign_up("acme"), sign_up("globex"))
+    (writer, acme, globex) = (log_in("writer"), join_approved("acme"), join_approved("globex"))
     issue = sold_issue(writer, acme, globex)
     for clicks in ["[10000,220]", "[100,220]", "[100,220]"] { _ = upload(writer, issue, clicks) }
-    expect acme.get("/estimate").json_at("expected_clicks") == "150.000"
+    expect estimate(acme) == "150.000"
   })
 }
 
 test "only the writer approves a sponsor, who starts unapproved" with scenarios {
   with_server(() => {
-    (writer, a) = (log_in("writer"), join("a"))
+    (writer, a) = (log_in("writer"), join_unapproved("a"))
     expect set_approval(a, "a", true).status() == 403
     expect a.get("/approvals").status() == 403
     start([])
@@ -722,25 +724,31 @@ test "only the writer approves a sponsor, who starts unapproved" with scenarios 
 
 test "approvals are listed in the order and pages of the sponsors" with scenarios {
   with_server(() => {
-    (writer, _, _, _) = (log_in("writer"), sign_up("c"), join("a"), sign_up("b"))
+    (writer, _, _, _) =
+      (log_in("writer"), join_approved("c"), join_unapproved("a"), join_approved("b"))
     for limit in 1..=4 {
-      (listed, names) = (pages(writer, "/approvals", limit), pages(writer, "/sponsors", limit))
-      expect listed.map(page => page.json_at("next")) == names.map(page => page.json_at("next"))
-      expect listed.map(page => column(page, "items", "name")).join(" ") == "c a b"
-      expect listed.map(page => column(page, "items", "approved")).join(" ") == "true false true"
+      (shown, names) = (pages(writer, "/approvals", limit), pages(writer, "/sponsors", limit))
+      expect shown.map(page => page.json_at("next")) == names.map(page => page.json_at("next"))
+      expect shown.map(page => column(page, "items", "name")).join(" ") == "c a b"
+      expect shown.map(page => column(page, "items", "approved")).join(" ") == "true false true"
     }
   })
 }
 
 test "a bid counts only if its sponsor is approved at closing" with scenarios {
   with_server(() => {
-    (writer, a, b, c, d) =
-      (log_in("writer"), sign_up("a"), sign_up("b"), sign_up("c"), sign_up("d"))
+    (writer, a, b, c, d) = (
+      log_in("writer"),
+      join_approved("a"),
+      join_approved("b"),
+      join_approved("c"),
+      join_approved("d"),
+    )
     issue =
       issue_with_bids(writer, [(a, "9", `["b"]`), (b, "8", "[]"), (c, "7", "[]"), (d, "6", "[]")])
     expect set_approval(writer, "a", false).status() == 200
     expect a.get("{issue}/bid").json_at("price") == "9.00"
-    expect prices(writer.post("{issue}/close", "")) == "b 7.00, c 6.00, d 0.50"
+    expect close(writer, issue) == "b 7.00, c 6.00, d 0.50"
     expect a.get("{issue}/result").body == `{"outcome":"lost"}`
 
     expect set_approval(writer, "b", false).status() == 200
@@ -752,35 +760,36 @@ test "a bid counts only if its sponsor is approved at closing" with scenarios {
 test "a bid keeps its place in a tie if approval comes back" with scenarios {
   with_server(() => {
     writer = log_in("writer")
-    issue = issue_with_bids(writer, [(sign_up("a"), "5", "[]"), (sign_up("b"), "5", "[]")])
+    issue =
+      issue_with_bids(writer, [(join_approved("a"), "5", "[]"), (join_approved("b"), "5", "[]")])
     for approved in [false, true] { expect set_approval(writer, "a", approved).status() == 200 }
-    expect prices(writer.post("{issue}/close", "")) == "a 5.00, b 0.50"
+    expect close(writer, issue) == "a 5.00, b 0.50"
   })
 }
 
 test "a sponsor who loses approval keeps its invoice, and its clicks still count" with scenarios {
   with_server(() => {
-    (writer, acme, globex) = (log_in("writer"), sign_up("acme"), sign_up("globex"))
+    (writer, acme, globex) = (log_in("writer"), join_approved("acme"), join_approved("globex"))
     _ = upload(writer, sold_issue(writer, acme, globex), "[100,220]")
     expect set_approval(writer, "globex", false).status() == 200
     expect column(globex.get("/invoices"), "items", "total") == "110.00"
-    expect acme.get("/estimate").json_at("expected_clicks") == "150.000"
+    expect estimate(acme) == "150.000"
   })
 }
 
 test "only approved sponsors are shown the sponsors' names, or an estimate" with scenarios {
   with_server(() => {
-    (writer, a) = (log_in("writer"), sign_up("a"))
+    (writer, a) = (log_in("writer"), join_approved("a"))
     issue = issue_with_bids(writer, [(a, "1", "[]")])
     expect close(writer, issue) == "a 0.50" and bill(writer, issue, "[137]") == "137 68.50 1"
-    x = join("x")
+    x = join_unapproved("x")
     for path in ["/sponsors", "/estimate"] { expect refusal(x.get(path)) == "403 not_approved" }
     expect x.get("/issues").status() == 200
     expect writer.get("/sponsors").json_at("items") == `["a","x"]`
 
     _ = set_approval(writer, "x", true)
     expect x.get("/sponsors").json_at("items") == `["a","x"]`
-    expect x.get("/estimate").json_at("expected_clicks") == "137.000"
+    expect estimate(x) == "137.000"
 
     _ = set_approval(writer, "a", false)
     for path in ["/sponsors", "/estimate"] { expect refusal(a.get(path)) == "403 not_approved" }
@@ -794,7 +803,7 @@ test "only approved sponsors are shown the sponsors' names, or an estimate" with
 
 test "a bid that races with the loss of approval never wins" with scenarios {
   with_server(() => {
-    (writer, acme) = (log_in("writer"), sign_up("acme"))
+    (writer, acme) = (log_in("writer"), join_approved("acme"))
     issue = open_issue(writer)
     statuses = simulate(only: [], () => tasks.map_index(2, at => {
       if at == 0 {
@@ -806,38 +815,44 @@ test "a bid that races with the loss of approval never wins" with scenarios {
 
     is_saved = acme.get("{issue}/bid").status() == 200
     expect statuses == [if is_saved { 200 } else { 403 }, 200]
-    expect prices(writer.post("{issue}/close", "")) == ""
+    expect close(writer, issue) == ""
   })
 }
 
 test "the third winner pays enough to beat a competitor whom it outranked" with scenarios {
   with_server(() => {
-    (writer, a, b, c, d) =
-      (log_in("writer"), sign_up("a"), sign_up("b"), sign_up("c"), sign_up("d"))
+    (writer, a, b, c, d) = (
+      log_in("writer"),
+      join_approved("a"),
+      join_approved("b"),
+      join_approved("c"),
+      join_approved("d"),
+    )
     issue =
       issue_with_bids(writer, [(a, "9", "[]"), (b, "8", "[]"), (c, "7", `["d"]`), (d, "6", "[]")])
-    expect prices(writer.post("{issue}/close", "")) == "a 8.00, b 7.00, c 6.00"
+    expect close(writer, issue) == "a 8.00, b 7.00, c 6.00"
 
     d_first =
       issue_with_bids(writer, [(d, "6", "[]"), (a, "9", "[]"), (b, "8", "[]"), (c, "7", `["d"]`)])
-    expect prices(writer.post("{d_first}/close", "")) == "a 8.00, b 7.00, c 6.01"
+    expect close(writer, d_first) == "a 8.00, b 7.00, c 6.01"
   })
 }
 
 test "a competitor of one of the top two still sets no price" with scenarios {
   with_server(() => {
-    (writer, a, b, c) = (log_in("writer"), sign_up("a"), sign_up("b"), sign_up("c"))
+    (writer, a, b, c) =
+      (log_in("writer"), join_approved("a"), join_approved("b"), join_approved("c"))
     full = issue_with_bids(writer, [
       (a, "9", `["d"]`),
       (b, "8", "[]"),
       (c, "7", "[]"),
-      (sign_up("d"), "6", "[]"),
-      (sign_up("e"), "5", `["c"]`),
+      (join_approved("d"), "6", "[]"),
+      (join_approved("e"), "5", `["c"]`),
     ])
-    expect prices(writer.post("{full}/close", "")) == "a 8.00, b 7.00, c 5.00"
+    expect close(writer, full) == "a 8.00, b 7.00, c 5.00"
 
     short = issue_with_bids(writer, [(a, "9", "[]"), (b, "8", `["c"]`), (c, "7", "[]")])
-    expect prices(writer.post("{short}/close", "")) == "a 8.00, b 0.50"
+    expect close(writer, short) == "a 8.00, b 0.50"
   })
 }
 
@@ -848,30 +863,30 @@ test "whatever fails, an acknowledged bid takes part and each winner gets one in
     with scenarios {
   set_time_limit(5m)
   with_server(() => {
-    (writer, acme, globex) = (log_in("writer"), sign_up("acme"), sign_up("globex"))
+    (writer, acme, globex) = (log_in("writer"), join_approved("acme"), join_approved("globex"))
     issue = open_issue(writer)
     _ = bid(globex, issue, "1.50")
     placed = simulate(() => {
       reply = bid(acme, issue, "2")
-      _ = writer.post("{issue}/close", "")
+      _ = try_close(writer, issue)
       _ = upload(writer, issue, "[10,6]")
       reply
     })
 
-    _ = writer.post("{issue}/close", "")
+    _ = try_close(writer, issue)
     has_bid = acme.get("{issue}/bid").status() == 200
     if placed.end is :status(200) { expect has_bid }
 
     invoices = upload(writer, issue, if has_bid { "[10,6]" } else { "[10]" })
     expect column(invoices, "invoices", "total") == if has_bid { "15.10 3.00" } else { "5.00" }
     expect column(globex.get("/invoices"), "items", "revision") == "1"
-    expect globex.get("/estimate").json_at("expected_clicks") == "10.000"
+    expect estimate(globex) == "10.000"
   })
 }
 
 test "a sponsor sets, pauses and resumes a campaign" with scenarios {
   with_server(() => {
-    a = sign_up("a")
+    a = join_approved("a")
     expect a.get("/campaign").status() == 404 and pause(a).status() == 404
 
     set = set_campaign(a, "3/100/250", avoids: `["b"]`)
@@ -893,7 +908,7 @@ test "a sponsor sets, pauses and resumes a campaign" with scenarios {
 
 test "a campaign that's refused changes nothing" with scenarios {
   with_server(() => {
-    (writer, a) = (log_in("writer"), sign_up("a"))
+    (writer, a) = (log_in("writer"), join_approved("a"))
     expect set_campaign(a, "3/3/3").status() == 200
     paused = pause(a)
     for terms in ["3/2.99/250", "3/100/2.99"] {
@@ -923,22 +938,22 @@ test "a campaign that's refused changes nothing" with scenarios {
 test "the issues that are due close before a campaign changes, or another issue closes"
     with scenarios {
   with_server(() => {
-    (writer, a) = (log_in("writer"), sign_up("a"))
+    (writer, a) = (log_in("writer"), join_approved("a"))
     (due, later) =
-      ([open_issue(writer), open_issue(writer)], issue_closing_at(writer, Clock.now() + day * 2))
+      ([open_issue(writer), open_issue(writer)], open_issue(writer, Clock.now() + day * 2))
     _ = set_campaign(a, "3/100/250")
     move_clock(day)
-    for issue in due { expect a.get(issue).text_at("stage") == "open" }
+    for issue in due { expect stage(a, issue) == "open" }
 
     reply = match each(0..3) {
       0 => set_campaign(a, "4/100/250")
       1 => pause(a)
-      else => with_key(writer, "close").post("{later}/close", "")
+      else => try_close(with_key(writer, "close"), later)
     }
 
     expect reply.status() == 200
     for issue in due {
-      expect a.get(issue).text_at("stage") == "closed" and own_bid(a, issue) == "3.00 100.00"
+      expect has_closed(a, issue) and own_bid(a, issue) == "3.00 100.00"
     }
   })
 }
@@ -947,8 +962,8 @@ test "a campaign that sits out wins nothing, excludes nobody and sets no price" 
   with_server(() => {
     writer = log_in("writer")
     [a, b, c, d, e, f] =
-      "a b c d e f".words().map(name => sign_up(name)) else panic("there are six")
-    issue = issue_closing_at(writer, Clock.now() + day, reserve: "1")
+      "a b c d e f".words().map(name => join_approved(name)) else panic("there are six")
+    issue = open_issue(writer, reserve: "1")
     _ = set_campaign(a, "9/100/250", avoids: `["e"]`)
     _ = pause(a)
     _ = set_campaign(b, "8/100/250")
@@ -971,7 +986,7 @@ test "a campaign that sits out wins nothing, excludes nobody and sets no price" 
 test "setting a campaign again gives up its place in a tie, and keeps its bids and holds"
     with scenarios {
   with_server(() => {
-    (writer, a, b) = (log_in("writer"), sign_up("a"), sign_up("b"))
+    (writer, a, b) = (log_in("writer"), join_approved("a"), join_approved("b"))
     _ = set_campaign(a, "5/100/250")
     (x, y) = (issue_with_bids(writer, [(b, "5", "[]")]), issue_with_bids(writer, [(b, "5", "[]")]))
     expect close(writer, x) == "a 5.00, b 0.50"
@@ -990,14 +1005,14 @@ test "setting a campaign again gives up its place in a tie, and keeps its bids a
 test "after downtime, a campaign's money goes to the issue with the earlier deadline"
     with scenarios {
   with_server(() => {
-    (writer, a) = (log_in("writer"), sign_up("a"))
+    (writer, a) = (log_in("writer"), join_approved("a"))
     _ = set_campaign(a, "3/100/102")
-    (x, y) = (open_issue(writer), issue_closing_at(writer, Clock.now() + 1h))
+    (x, y) = (open_issue(writer), open_issue(writer, Clock.now() + 1h))
     kill()
     move_clock(day * 2)
     start([])
-    expect becomes_true(1s, () => a.get(x).text_at("stage") == "closed")
-    expect prices(writer.get("{y}/lineup")) == "a 0.50" and prices(writer.get("{x}/lineup")) == ""
+    expect becomes_true(1s, () => has_closed(a, x))
+    expect lineup(writer, y) == "a 0.50" and lineup(writer, x) == ""
     expect funds(a) == "0.00 100.00 2.00"
   })
 }
@@ -1005,9 +1020,10 @@ test "after downtime, a campaign's money goes to the issue with the earlier dead
 test "a campaign meets due issues in order of deadline and then of opening, whoever closes them"
     with scenarios {
   with_server(() => {
-    (writer, a, deadline) = (log_in("writer"), sign_up("a"), Moment.from_ms(Clock.now().ms()) + 1h)
+    (writer, a, deadline) =
+      (log_in("writer"), join_approved("a"), Moment.from_ms(Clock.now().ms()) + 1h)
     _ = set_campaign(a, "3/100/250")
-    due = [2us, 2us, 2us, 1us].map(offset => issue_closing_at(writer, deadline + offset))
+    due = [2us, 2us, 2us, 1us].map(offset => open_issue(writer, deadline + offset))
     move_clock(day)
     if each(true, false) { expect close(writer, due[2]) == "" } else { start([]) }
     wait(1s)
@@ -1019,14 +1035,14 @@ test "a campaign meets due issues in order of deadline and then of opening, whoe
 // Moving the clock doesn't wake the job, so the second issue is due but still open.
 test "a count that's uploaded before a due issue has closed frees money for it" with scenarios {
   with_server(() => {
-    (writer, a) = (log_in("writer"), sign_up("a"))
+    (writer, a) = (log_in("writer"), join_approved("a"))
     _ = set_campaign(a, "3/100/100")
     (x, y) = (open_issue(writer), open_issue(writer))
     _ = close(writer, x)
     move_clock(day)
-    expect a.get(y).text_at("stage") == "open"
+    expect stage(a, y) == "open"
     expect bill(writer, x, "[40]") == "40 20.00 1"
-    expect becomes_true(15s, () => a.get(y).text_at("stage") == "closed")
+    expect becomes_true(15s, () => has_closed(a, y))
     expect own_bid(a, y) == "3.00 80.00"
   })
 }
@@ -1043,11 +1059,11 @@ test "an unapproved sponsor is shown nothing of who has joined, or of others' cl
   counts: [Small; 2],
 ) with scenarios {
   with_server(() => {
-    (writer, a, b) = (log_in("writer"), sign_up("a"), sign_up("b"))
+    (writer, a, b) = (log_in("writer"), join_approved("a"), join_approved("b"))
     issue = sold_issue(writer, a, b)
     _ = upload(writer, issue, "[10,10]")
     _ = set_approval(writer, "b", false)
-    outsiders = [b, join("stranger")]
+    outsiders = [b, join_unapproved("stranger")]
     seen = outsiders.map(outsider => every_get(outsider, issue))
 
     for count in counts {
@@ -1055,14 +1071,14 @@ test "an unapproved sponsor is shown nothing of who has joined, or of others' cl
       expect outsiders.map(outsider => every_get(outsider, issue)) == seen
     }
 
-    _ = sign_up("newcomer")
+    _ = join_approved("newcomer")
     expect outsiders.map(outsider => every_get(outsider, issue)) == seen
   })
 }
 
 test "a campaign bids unseen at closing, holds its budget, and spends its invoice" with scenarios {
   with_server(() => {
-    (writer, a, b) = (log_in("writer"), sign_up("a"), sign_up("b"))
+    (writer, a, b) = (log_in("writer"), join_approved("a"), join_approved("b"))
     issue = issue_with_bids(writer, [(b, "2", "[]")])
     seen = every_get(b, issue) + every_get(writer, issue)
     _ = set_campaign(a, "3/100/250")
@@ -1080,7 +1096,7 @@ test "a campaign bids unseen at closing, holds its budget, and spends its invoic
 
 test "a campaign bids what's left of its total budget, and then sits out" with scenarios {
   with_server(() => {
-    (writer, a, b) = (log_in("writer"), sign_up("a"), sign_up("b"))
+    (writer, a, b) = (log_in("writer"), join_approved("a"), join_approved("b"))
     _ = set_campaign(a, "3/100/250")
     sold = List.filled_by(4, _ => issue_with_bids(writer, [(b, "2", "[]")]))
     for issue in sold[..3] { expect close(writer, issue) == "a 2.00, b 0.50" }
@@ -1094,7 +1110,7 @@ test "a campaign bids what's left of its total budget, and then sits out" with s
 
 test "a campaign's corrections stop at what's available" with scenarios {
   with_server(() => {
-    (writer, a, b) = (log_in("writer"), sign_up("a"), sign_up("b"))
+    (writer, a, b) = (log_in("writer"), join_approved("a"), join_approved("b"))
     _ = set_campaign(a, "3/100/150")
     (x, y) = (issue_with_bids(writer, [(b, "2", "[]")]), issue_with_bids(writer, [(b, "2", "[]")]))
     _ = close(writer, x)
@@ -1110,7 +1126,7 @@ test "a campaign's corrections stop at what's available" with scenarios {
 
 test "a count that's sent again is billed from what has become available" with scenarios {
   with_server(() => {
-    (writer, a) = (log_in("writer"), sign_up("a"))
+    (writer, a) = (log_in("writer"), join_approved("a"))
     _ = set_campaign(a, "3/100/100")
     (x, y) = (open_issue(writer), open_issue(writer))
     expect close(writer, x) == "a 0.50" and bill(writer, x, "[2]") == "2 1.00 1"
@@ -1120,7 +1136,7 @@ test "a count that's sent again is billed from what has become available" with s
     expect bill(writer, y, "[10]") == "10 5.00 1" and funds(a) == "6.00 0.00 94.00"
 
     expect bill(writer, x, "[200]") == "190 95.00 3" and funds(a) == "100.00 0.00 0.00"
-    expect a.get("/estimate").json_at("expected_clicks") == "105.000"
+    expect estimate(a) == "105.000"
     expect_no_change(() => upload(writer, x, "[200]"))
   })
 }
@@ -1134,7 +1150,7 @@ fn expect_no_change(request: fn() -> Reply) {
 test "a count that's sent again is billed, whether or not another slot's is corrected"
     with scenarios {
   with_server(() => {
-    (writer, a, b) = (log_in("writer"), sign_up("a"), sign_up("b"))
+    (writer, a, b) = (log_in("writer"), join_approved("a"), join_approved("b"))
     _ = set_campaign(a, "3/100/150")
     (x, y) = (issue_with_bids(writer, [(b, "2", "[]")]), issue_with_bids(writer, [(b, "2", "[]")]))
     _ = close(writer, x)
@@ -1165,7 +1181,7 @@ test "a count that's sent again is billed, whether or not another slot's is corr
 test "counts that are sent again at once share what's available, and bill it only once"
     with scenarios {
   with_server(() => {
-    (writer, a) = (log_in("writer"), sign_up("a"))
+    (writer, a) = (log_in("writer"), join_approved("a"))
     _ = set_campaign(a, "3/100/100")
     [x, y, z] = List.filled_by(3, _ => open_issue(writer)) else panic("there are three")
     for issue in [x, y] {
@@ -1180,13 +1196,13 @@ test "counts that are sent again at once share what's available, and bill it onl
     expect [x, y].map(issue => bill(writer, issue, "[150]")).sorted()
       == ["150 75.00 3", "50 25.00 3"]
     expect funds(a) == "100.00 0.00 0.00"
-    expect a.get("/estimate").json_at("expected_clicks") == "100.000"
+    expect estimate(a) == "100.000"
   })
 }
 
 test "a correction is free if the invoice was for nothing and nothing is available" with scenarios {
   with_server(() => {
-    (writer, a) = (log_in("writer"), sign_up("a"))
+    (writer, a) = (log_in("writer"), join_approved("a"))
     _ = set_campaign(a, "3/100/100")
     (x, y) = (open_issue(writer), open_issue(writer))
     expect close(writer, x) == "a 0.50" and bill(writer, x, "[0]") == "0 0.00 1"
@@ -1197,11 +1213,11 @@ test "a correction is free if the invoice was for nothing and nothing is availab
 
 test "a bid by hand takes the campaign's place, and none of its money" with scenarios {
   with_server(() => {
-    (writer, a, b) = (log_in("writer"), sign_up("a"), sign_up("b"))
+    (writer, a, b) = (log_in("writer"), join_approved("a"), join_approved("b"))
     _ = set_campaign(a, "9/100/250", avoids: `["b"]`)
     x = issue_with_bids(writer, [(a, "3", "[]"), (b, "2", "[]")])
     y = issue_with_bids(writer, [(a, "3", "[]"), (b, "2", "[]")])
-    expect a.delete("{y}/bid").status() == 204
+    expect withdraw(a, y).status() == 204
     expect close(writer, x) == "a 2.00, b 0.50"
     expect bill(writer, x, "[200,120]") == "200 400.00 1" and funds(a) == "0.00 0.00 250.00"
     expect close(writer, y) == "a 0.50" and funds(a) == "0.00 100.00 150.00"
@@ -1211,7 +1227,7 @@ test "a bid by hand takes the campaign's place, and none of its money" with scen
 test "a win is billed as it was made, after new terms, a pause and the loss of approval"
     with scenarios {
   with_server(() => {
-    (writer, a) = (log_in("writer"), sign_up("a"))
+    (writer, a) = (log_in("writer"), join_approved("a"))
     _ = set_campaign(a, "3/100/250")
     issue = open_issue(writer)
     _ = close(writer, issue)
@@ -1227,13 +1243,13 @@ test "a win is billed as it was made, after new terms, a pause and the loss of a
 test "a closing, a correction and a lower total that race never overspend a campaign"
     with scenarios {
   with_server(() => {
-    (writer, a) = (log_in("writer"), sign_up("a"))
+    (writer, a) = (log_in("writer"), join_approved("a"))
     (x, y) = (open_issue(writer), open_issue(writer))
     _ = set_campaign(a, "3/100/100")
     _ = close(writer, x)
     _ = upload(writer, x, "[40]")
     replies = simulate(only: [], () => tasks.map_index(3, at => match at {
-      0 => writer.post("{y}/close", "")
+      0 => try_close(writer, y)
       1 => upload(writer, x, "[999]")
       else => set_campaign(a, "3/100/20")
     }))
@@ -1247,9 +1263,9 @@ test "a closing, a correction and a lower total that race never overspend a camp
 test "whatever fails, due issues close in order with the campaigns as they were" with scenarios {
   set_time_limit(5m)
   with_server(() => {
-    (writer, a, b) = (log_in("writer"), sign_up("a"), sign_up("b"))
+    (writer, a, b) = (log_in("writer"), join_approved("a"), join_approved("b"))
     _ = set_campaign(a, "3/100/150")
-    (x, y) = (open_issue(writer), issue_closing_at(writer, Clock.now() + 1h))
+    (x, y) = (open_issue(writer), open_issue(writer, Clock.now() + 1h))
     move_clock(day)
 
     // A date that jumps back to before a deadline looks just like a request that came in time.
@@ -1258,8 +1274,8 @@ test "whatever fails, due issues close in order with the campaigns as they were"
       _ = upload(writer, y, "[200]")
     })
 
-    expect becomes_true(2m, () => a.get(x).text_at("stage") == "closed")
-    for issue in [x, y] { expect prices(writer.get("{issue}/lineup")) == "a 0.50" }
+    expect becomes_true(2m, () => has_closed(a, x))
+    for issue in [x, y] { expect lineup(writer, issue) == "a 0.50" }
     expect own_bid(a, y) == "3.00 100.00" and own_bid(a, x) == "3.00 50.00"
     expect bill(writer, y, "[200]") == "200 100.00 1" and funds(a) == "100.00 50.00 0.00"
   })
@@ -1267,9 +1283,9 @@ test "whatever fails, due issues close in order with the campaigns as they were"
 
 test "after a full disk, the overdue issues all close as soon as the first does" with scenarios {
   with_server(() => {
-    (writer, a, first_deadline) = (log_in("writer"), sign_up("a"), Clock.now() + 1m)
+    (writer, a, first_deadline) = (log_in("writer"), join_approved("a"), Clock.now() + 1m)
     _ = set_campaign(a, "3/100/150")
-    due = List.filled_by(13, at => issue_closing_at(writer, first_deadline + 10s * at))
+    due = List.filled_by(13, at => open_issue(writer, first_deadline + 10s * at))
     set_disk_fault(:full)
     wait(1m + 120s + 100s)
     expect not has_closed(a, due[0])
@@ -1278,7 +1294,7 @@ test "after a full disk, the overdue issues all close as soon as the first does"
     expect becomes_true(1m, () => has_closed(a, due[0]))
     expect becomes_true(2s, () => due.all(issue => has_closed(a, issue)))
     for at, issue in due {
-      expect prices(writer.get("{issue}/lineup")) == if at < 2 { "a 0.50" } else { "" }
+      expect lineup(writer, issue) == if at < 2 { "a 0.50" } else { "" }
     }
 
     expect own_bid(a, due[0]) == "3.00 100.00" and own_bid(a, due[1]) == "3.00 50.00"
@@ -1298,9 +1314,9 @@ test "however a backlog arose, it closes in order, and none waits once the first
   set_time_limit(5m)
   (holdup, writer_closes_first) = (each(Holdup.all), each(false, true))
   with_server(() => {
-    (writer, a, soon) = (log_in("writer"), sign_up("a"), Clock.now() + 1m)
+    (writer, a, soon) = (log_in("writer"), join_approved("a"), Clock.now() + 1m)
     _ = set_campaign(a, "3/100/550")
-    opened = deadlines.map(offset => (offset, issue_closing_at(writer, soon + 7s * offset)))
+    opened = deadlines.map(offset => (offset, open_issue(writer, soon + 7s * offset)))
     due = opened.sorted_by(((offset, _)) => offset).map(((_, issue)) => issue)
     later = open_issue(writer)
     length = 125s + 13s * overdue
@@ -1318,7 +1334,7 @@ test "however a backlog arose, it closes in order, and none waits once the first
       :clock_jump => move_clock(length)
     }
 
-    if writer_closes_first { _ = writer.post("{due[0]}/close", "") }
+    if writer_closes_first { _ = try_close(writer, due[0]) }
     expect becomes_true(11s, () => has_closed(a, due[0]))
     expect becomes_true(1s, () => due.all(issue => has_closed(a, issue)))
     expect due.map(issue => own_bid(a, issue))
@@ -1330,9 +1346,9 @@ test "however a backlog arose, it closes in order, and none waits once the first
 test "whatever fails as the job closes a backlog, it finishes with no request" with scenarios {
   set_time_limit(5m)
   with_server(() => {
-    (writer, a, deadline) = (log_in("writer"), sign_up("a"), Clock.now() + 5s)
+    (writer, a, deadline) = (log_in("writer"), join_approved("a"), Clock.now() + 5s)
     _ = set_campaign(a, "3/100/150")
-    due = List.filled_by(3, _ => issue_closing_at(writer, deadline))
+    due = List.filled_by(3, _ => open_issue(writer, deadline))
 
     // After a date that jumps back, the issues would rightly stay open.
     simulate(except: [:clock_jump], () => wait(6s))
@@ -1344,8 +1360,8 @@ test "whatever fails as the job closes a backlog, it finishes with no request" w
 
 test "a raised reserve outlasts a restart, and sets the last winner's price" with scenarios {
   with_server(() => {
-    (writer, a, b) = (log_in("writer"), sign_up("a"), sign_up("b"))
-    issue = issue_closing_at(writer, Clock.now() + day, reserve: "0.05")
+    (writer, a, b) = (log_in("writer"), join_approved("a"), join_approved("b"))
+    issue = open_issue(writer, reserve: "0.05")
     for (sponsor, price) in [(a, "3"), (b, "2")] { _ = bid(sponsor, issue, price, "5000") }
     opened = writer.get(issue)
     changed = set_reserve(writer, issue, "1.50")
@@ -1362,8 +1378,8 @@ test "a raised reserve outlasts a restart, and sets the last winner's price" wit
 
 test "a lowered reserve lets in a bid and a campaign" with scenarios {
   with_server(() => {
-    (writer, a, b) = (log_in("writer"), sign_up("a"), sign_up("b"))
-    issue = issue_closing_at(writer, Clock.now() + day, reserve: "1.00")
+    (writer, a, b) = (log_in("writer"), join_approved("a"), join_approved("b"))
+    issue = open_issue(writer, reserve: "1.00")
     _ = set_campaign(a, "0.80/100/250")
     expect refusal(bid(b, issue, "0.60", "5000")) == "400 under_reserve"
     expect set_reserve(writer, issue, "0.50").status() == 200
@@ -1375,7 +1391,7 @@ test "a lowered reserve lets in a bid and a campaign" with scenarios {
 test "a bid is checked against the latest reserve, and repeating that changes nothing"
     with scenarios {
   with_server(() => {
-    (writer, a) = (log_in("writer"), sign_up("a"))
+    (writer, a) = (log_in("writer"), join_approved("a"))
     issue = open_issue(writer)
     for reserve in ["2.00", "1.00"] { expect set_reserve(writer, issue, reserve).status() == 200 }
     rows = stored_rows()
@@ -1388,7 +1404,7 @@ test "a bid is checked against the latest reserve, and repeating that changes no
 
 test "a new reserve leaves ties and other issues as they were" with scenarios {
   with_server(() => {
-    (writer, a, b) = (log_in("writer"), sign_up("a"), sign_up("b"))
+    (writer, a, b) = (log_in("writer"), join_approved("a"), join_approved("b"))
     (x, y) = (open_issue(writer), open_issue(writer))
     for sponsor in [a, b] {
       for issue in [x, y] { _ = bid(sponsor, issue, "2", "5000") }
@@ -1401,7 +1417,7 @@ test "a new reserve leaves ties and other issues as they were" with scenarios {
 
 test "a reserve that's refused changes nothing" with scenarios {
   with_server(() => {
-    (writer, a) = (log_in("writer"), sign_up("a"))
+    (writer, a) = (log_in("writer"), join_approved("a"))
     issue = open_issue(writer)
     for reserve in ["0", "0.505", "10000.01"] {
       expect set_reserve(writer, issue, reserve).status() == 400
@@ -1423,7 +1439,7 @@ test "a reserve that's refused changes nothing" with scenarios {
 
 test "a reserve is final once its issue has closed, or its deadline has passed" with scenarios {
   with_server(() => {
-    (writer, a) = (log_in("writer"), sign_up("a"))
+    (writer, a) = (log_in("writer"), join_approved("a"))
     (x, y) = (issue_with_bids(writer, [(a, "3", "[]")]), issue_with_bids(writer, [(a, "3", "[]")]))
     _ = close(writer, x)
     expect refusal(set_reserve(writer, x, "1.00")) == "409 closed"
@@ -1434,8 +1450,8 @@ test "a reserve is final once its issue has closed, or its deadline has passed" 
       expect refusal(set_reserve(writer, issue, "1.00")) == "409 closed"
     }
 
-    expect becomes_true(1s, () => a.get(y).text_at("stage") == "closed")
-    for issue in [x, y] { expect prices(writer.get("{issue}/lineup")) == "a 0.50" }
+    expect becomes_true(1s, () => has_closed(a, y))
+    for issue in [x, y] { expect lineup(writer, issue) == "a 0.50" }
   })
 }
 
@@ -1443,13 +1459,13 @@ test "a reserve is final once its issue has closed, or its deadline has passed" 
 test "a due issue's reserve is final, and it doesn't hold up a change to another's" with scenarios {
   with_server(() => {
     writer = log_in("writer")
-    (due, later) = (open_issue(writer), issue_closing_at(writer, Clock.now() + day * 2))
+    (due, later) = (open_issue(writer), open_issue(writer, Clock.now() + day * 2))
     move_clock(day)
     for reserve in ["1.00", "0.50"] {
       expect refusal(set_reserve(writer, due, reserve)) == "409 closed"
     }
 
-    expect writer.get(due).text_at("stage") == "open"
+    expect stage(writer, due) == "open"
     expect set_reserve(writer, later, "1.00").status() == 200
     expect writer.get(due).json_at("reserve") == "0.50"
   })
@@ -1457,7 +1473,7 @@ test "a due issue's reserve is final, and it doesn't hold up a change to another
 
 test "a bid under a raised reserve wins nothing, excludes nobody and sets no price" with scenarios {
   with_server(() => {
-    (writer, a, b) = (log_in("writer"), sign_up("a"), sign_up("b"))
+    (writer, a, b) = (log_in("writer"), join_approved("a"), join_approved("b"))
     _ = upload(writer, sold_issue(writer, a, b), "[100,220]")
 
     // With its better estimate, b's 1.99 would outrank a's 2.00, or else set its price.
@@ -1465,8 +1481,8 @@ test "a bid under a raised reserve wins nothing, excludes nobody and sets no pri
     issue = issue_with_bids(writer, [(a, price, "[]"), (b, "1.99", avoids)])
     expect set_reserve(writer, issue, "2").status() == 200
     expect refusal(bid(b, issue, "1.99", "70")) == "400 under_reserve"
-    if each(true, false) { _ = writer.post("{issue}/close", "") } else { wait(day + 1s) }
-    expect prices(writer.get("{issue}/lineup")) == "a 2.00"
+    if each(true, false) { _ = close(writer, issue) } else { wait(day + 1s) }
+    expect lineup(writer, issue) == "a 2.00"
     expect own_bid(b, issue) == "1.99 5000.00"
     expect b.get("{issue}/result").body == `{"outcome":"lost"}`
   })
@@ -1475,7 +1491,8 @@ test "a bid under a raised reserve wins nothing, excludes nobody and sets no pri
 test "a bid keeps its place in a tie if the reserve comes back down" with scenarios {
   with_server(() => {
     writer = log_in("writer")
-    issue = issue_with_bids(writer, [(sign_up("a"), "2", "[]"), (sign_up("b"), "2", "[]")])
+    issue =
+      issue_with_bids(writer, [(join_approved("a"), "2", "[]"), (join_approved("b"), "2", "[]")])
     for reserve in ["15", "1.50"] { expect set_reserve(writer, issue, reserve).status() == 200 }
     expect close(writer, issue) == "a 2.00, b 1.50"
   })
@@ -1484,12 +1501,12 @@ test "a bid keeps its place in a tie if the reserve comes back down" with scenar
 test "a bid under a raised reserve takes its campaign's place, until it's withdrawn"
     with scenarios {
   with_server(() => {
-    (writer, a, b) = (log_in("writer"), sign_up("a"), sign_up("b"))
+    (writer, a, b) = (log_in("writer"), join_approved("a"), join_approved("b"))
     _ = set_campaign(a, "3/100/250")
     _ = set_campaign(b, "1.99/100/250")
     (x, y) = (issue_with_bids(writer, [(a, "1", "[]")]), issue_with_bids(writer, [(a, "1", "[]")]))
     for issue in [x, y] { _ = set_reserve(writer, issue, "2") }
-    expect a.delete("{y}/bid").status() == 204
+    expect withdraw(a, y).status() == 204
     expect close(writer, x) == "" and own_bid(a, x) == "1.00 5000.00"
     expect close(writer, y) == "a 2.00" and funds(a) == "0.00 100.00 150.00"
     expect b.get("{y}/bid").status() == 404 and funds(b) == "0.00 0.00 250.00"
@@ -1498,12 +1515,12 @@ test "a bid under a raised reserve takes its campaign's place, until it's withdr
 
 test "a new reserve that races with a bid and a closing is either used or refused" with scenarios {
   with_server(() => {
-    (writer, a, b) = (log_in("writer"), sign_up("a"), sign_up("b"))
+    (writer, a, b) = (log_in("writer"), join_approved("a"), join_approved("b"))
     issue = issue_with_bids(writer, [(a, "3", "[]")])
     replies = simulate(only: [], () => tasks.map_index(3, at => match at {
       0 => set_reserve(writer, issue, "2")
       1 => bid(b, issue, "1")
-      else => writer.post("{issue}/close", "")
+      else => try_close(writer, issue)
     }))
 
     (changed, placed) = (replies[0].status(), replies[1].status())
@@ -1521,7 +1538,7 @@ test "a new reserve that races with a bid and a closing is either used or refuse
 test "whatever fails, an acknowledged reserve is the one that closing uses" with scenarios {
   set_time_limit(5m)
   with_server(() => {
-    (writer, a) = (log_in("writer"), sign_up("a"))
+    (writer, a) = (log_in("writer"), join_approved("a"))
     (x, y) = (issue_with_bids(writer, [(a, "3", "[]")]), issue_with_bids(writer, [(a, "3", "[]")]))
     changed = simulate(() => set_reserve(writer, x, "2"))
     power_loss()
@@ -1533,9 +1550,9 @@ test "whatever fails, an acknowledged reserve is the one that closing uses" with
       else => reserve is "0.50" | "2.00"
     }
 
-    for issue in [x, y] { _ = writer.post("{issue}/close", "") }
-    expect prices(writer.get("{x}/lineup")) == "a {reserve}"
-    expect prices(writer.get("{y}/lineup")) == "a 0.50"
+    for issue in [x, y] { _ = try_close(writer, issue) }
+    expect lineup(writer, x) == "a {reserve}"
+    expect lineup(writer, y) == "a 0.50"
   })
 }
 
@@ -1612,7 +1629,7 @@ fn amount(cents: Int) -> Text { "{cents / 100}.{(cents % 100).zero_pad(2)}" }
 test "the server agrees with a plain model over several issues" (rounds: Rounds) with scenarios {
   set_time_limit(5m)
   with_server(() => {
-    (writer, sponsors) = (log_in("writer"), Company.all.map(company => sign_up(company.name)))
+    (writer, sponsors) = (log_in("writer"), Company.all.map(company => join_approved(company.name)))
     var ads = List<ModelAd>()
     for round in rounds {
       issue = open_issue(writer)
@@ -1632,7 +1649,7 @@ test "the server agrees with a plain model over several issues" (rounds: Rounds)
         })
       }
 
-      expect writer.post("{issue}/close", "").status() == 200
+      expect try_close(writer, issue).status() == 200
       if round.crashes {
         power_loss()
         start([])
@@ -1701,10 +1718,9 @@ data Model {
 
 // The editions close by themselves during the second, third and fourth hours.
 fn Model.new() -> Model {
-  (writer, sponsors) = (log_in("writer"), Company.all.map(company => sign_up(company.name)))
+  (writer, sponsors) = (log_in("writer"), Company.all.map(company => join_approved(company.name)))
   editions = [2, 3, 4].map(hours_left => {
-    opened = writer.post("/issues", issue_body("0.50", Clock.now() + 1h * hours_left - 30m))
-    ModelIssue { path: "/issues/{opened.text_at("id")}", hours_left }
+    ModelIssue { path: open_issue(writer, Clock.now() + 1h * hours_left - 30m), hours_left }
   })
 
   Model { writer, sponsors, editions }
@@ -1807,7 +1823,7 @@ fn Model.bid(edit self, edition: Edition, company: Company, offer: Offer) {
   reply =
     bid(@sponsors[Int(company)], issue.path, amount(new.cents), amount(new.budget), offer.names())
   if @unapproved.has(company) {
-    expect reply.status() == 403 and reply.text_at("error") == "not_approved"
+    expect refusal(reply) == "403 not_approved"
     return
   }
 
@@ -1825,7 +1841,7 @@ fn Model.bid(edit self, edition: Edition, company: Company, offer: Offer) {
 fn Model.withdraw(edit self, edition: Edition, company: Company) {
   edit issue = @editions[Int(edition)]
   has_bid = issue.bids.any(placed => placed.company == company)
-  status = @sponsors[Int(company)].delete("{issue.path}/bid").status()
+  status = withdraw(@sponsors[Int(company)], issue.path).status()
   expect status == if issue.stage is not :open { 409 } else if has_bid { 204 } else { 404 }
   if issue.stage is :open { issue.bids.retain(placed => placed.company != company) }
 }
@@ -1889,8 +1905,7 @@ fn Model.take_step(edit self, step: Step) {
     :set_reserve(edition, level) => @set_reserve(edition, 43 + level * 7)
     :close(edition) => {
       issue = @editions[Int(edition)]
-      expect @writer.post("{issue.path}/close", "").status()
-        == if issue.stage is :open { 200 } else { 409 }
+      expect try_close(@writer, issue.path).status() == if issue.stage is :open { 200 } else { 409 }
       @close(edition)
     }
     :upload(edition, counts) => @upload(edition, counts)
@@ -1928,11 +1943,11 @@ fn Model.expect_writer_view(self, issue: ModelIssue) {
   expect fields(@writer.get(issue.path), "", "stage reserve")
     == "{issue.stage.name} {amount(issue.reserve)}"
   if issue.stage is :open { return }
-  (lineup, billed) = (@writer.get("{issue.path}/lineup"), @writer.get("{issue.path}/invoices"))
-  expect lineup.int_at("slots.size") == issue.slots.size
+  (shown, billed) = (@writer.get("{issue.path}/lineup"), @writer.get("{issue.path}/invoices"))
+  expect shown.int_at("slots.size") == issue.slots.size
   expect billed.int_at("invoices.size") == issue.slots.count(slot => slot.revision > 0)
   for at, slot in issue.slots {
-    expect fields(lineup, "slots.{at}.", slot_fields) == slot.as_slot(at)
+    expect fields(shown, "slots.{at}.", slot_fields) == slot.as_slot(at)
     if slot.revision > 0 {
       expect fields(billed, "invoices.{at}.", invoice_fields) == slot.as_invoice(at)
     }
@@ -1941,11 +1956,10 @@ fn Model.expect_writer_view(self, issue: ModelIssue) {
 
 fn Model.expect_sponsor_view(self, company: Company) {
   sponsor = @sponsors[Int(company)]
-  estimate = sponsor.get("/estimate")
   if @unapproved.has(company) {
-    expect refusal(estimate) == "403 not_approved"
+    expect refusal(sponsor.get("/estimate")) == "403 not_approved"
   } else {
-    expect estimate.json_at("expected_clicks") == thousandths(model_estimate(@ads(), company))
+    expect estimate(sponsor) == thousandths(model_estimate(@ads(), company))
   }
 
   if @standing.get(company) is some(campaign) {
@@ -1973,11 +1987,7 @@ fn Model.expect_sponsor_view(self, company: Company) {
     }
   }
 
-  listed = sponsor.get("/invoices")
-  expect List.filled_by(
-    listed.int_at("items.size"),
-    at => fields(listed, "items.{at}.", invoice_fields),
-  ) == owed
+  expect listed(sponsor.get("/invoices"), "items", invoice_fields) == owed
 }
 
 fn expect_agreement(steps: [Step]) {
@@ -2065,7 +2075,7 @@ test "until closing, not even the writer can tell that a sponsor has bid" with s
   two_worlds.run(
     with_server,
     worlds => {
-      (writer, acme, globex) = (log_in("writer"), sign_up("acme"), sign_up("globex"))
+      (writer, acme, globex) = (log_in("writer"), join_approved("acme"), join_approved("globex"))
       issue = open_issue(writer)
       _ = bid(globex, issue, "1")
       _ = worlds.secretly(
@@ -2084,7 +2094,7 @@ test "until closing, not even the writer can tell that a sponsor has bid" with s
 
 test "after closing, nobody can tell that there was an excluded bid" with scenarios {
   two_worlds.run(with_server, worlds => {
-    (writer, acme, globex) = (log_in("writer"), sign_up("acme"), sign_up("globex"))
+    (writer, acme, globex) = (log_in("writer"), join_approved("acme"), join_approved("globex"))
     issue = open_issue(writer)
     _ = bid(globex, issue, "3")
     _ = worlds.secretly(
@@ -2092,9 +2102,9 @@ test "after closing, nobody can tell that there was an excluded bid" with scenar
       outsiders: [globex, writer, anonymous()],
       () => bid(acme, issue, "2", avoids: `["globex"]`),
     )
-    expect globex.delete("{issue}/bid").status() == 204
+    expect withdraw(globex, issue).status() == 204
     _ = bid(globex, issue, "3")
-    expect writer.post("{issue}/close", "").status() == 200
+    expect try_close(writer, issue).status() == 200
     expect upload(globex, issue, "[10]").status() == 403
     expect upload(anonymous(), issue, "[10]").status() == 401
     expect upload(writer, issue, "[10]").status() == 200
@@ -2104,7 +2114,7 @@ test "after closing, nobody can tell that there was an excluded bid" with scenar
 
 test "nobody can tell that there was a bid under a raised reserve" with scenarios {
   two_worlds.run(with_server, worlds => {
-    (writer, acme, globex) = (log_in("writer"), sign_up("acme"), sign_up("globex"))
+    (writer, acme, globex) = (log_in("writer"), join_approved("acme"), join_approved("globex"))
     issue = open_issue(writer)
     _ = worlds.secretly(
       owner: acme,
@@ -2113,7 +2123,7 @@ test "nobody can tell that there was a bid under a raised reserve" with scenario
     )
     for outsider in [globex, writer, anonymous()] { _ = set_reserve(outsider, issue, "2.01") }
     _ = bid(globex, issue, "3")
-    expect globex.delete("{issue}/bid").status() == 204
+    expect withdraw(globex, issue).status() == 204
     _ = bid(globex, issue, "3")
     expect close(writer, issue) == "globex 2.01"
     for outsider in [globex, writer, anonymous()] { _ = upload(outsider, issue, "[10]") }
@@ -2122,7 +2132,7 @@ test "nobody can tell that there was a bid under a raised reserve" with scenario
 
 test "nobody can tell that a sponsor who lost its approval had bid" with scenarios {
   two_worlds.run(with_server, worlds => {
-    (writer, acme, globex) = (log_in("writer"), sign_up("acme"), sign_up("globex"))
+    (writer, acme, globex) = (log_in("writer"), join_approved("acme"), join_approved("globex"))
     issue = open_issue(writer)
     _ = worlds.secretly(
       owner: acme,
@@ -2131,10 +2141,10 @@ test "nobody can tell that a sponsor who lost its approval had bid" with scenari
     )
     expect set_approval(writer, "acme", false).status() == 200
     _ = bid(globex, issue, "3")
-    expect globex.delete("{issue}/bid").status() == 204
+    expect withdraw(globex, issue).status() == 204
     _ = bid(globex, issue, "3")
     expect writer.get("/approvals").status() == 200
-    expect prices(writer.post("{issue}/close", "")) == "globex 0.50"
+    expect close(writer, issue) == "globex 0.50"
     for outsider in [globex, writer, anonymous()] {
       _ = upload(outsider, issue, "[10]")
       _ = set_reserve(outsider, issue, "9.01")
@@ -2145,7 +2155,7 @@ test "nobody can tell that a sponsor who lost its approval had bid" with scenari
 // Acme sets a campaign in one world. In the other, it bids the same by hand, or does nothing.
 fn expect_secret_campaign(price: Str, or_bids_by_hand: Bool) {
   two_worlds.run(with_server, worlds => {
-    (writer, acme, globex) = (log_in("writer"), sign_up("acme"), sign_up("globex"))
+    (writer, acme, globex) = (log_in("writer"), join_approved("acme"), join_approved("globex"))
     issue = open_issue(writer)
     _ = bid(globex, issue, "3")
     _ = worlds.secretly_either(
@@ -2158,7 +2168,7 @@ fn expect_secret_campaign(price: Str, or_bids_by_hand: Bool) {
         acme.get(issue)
       },
     )
-    expect globex.delete("{issue}/bid").status() == 204
+    expect withdraw(globex, issue).status() == 204
     _ = bid(globex, issue, "3")
     for outsider in [globex, writer, anonymous()] {
       for reserve in ["4.01", "0.50"] { _ = set_reserve(outsider, issue, reserve) }
@@ -2198,7 +2208,7 @@ fn expect_secret(
 ) {
   names = ["top", "second", "third", "runner-up", "last"]
   two_worlds.run(with_server, worlds => {
-    (writer, sponsors) = (log_in("writer"), names.map(name => sign_up(name)))
+    (writer, sponsors) = (log_in("writer"), names.map(name => join_approved(name)))
     issue = open_issue(writer)
     everyone = sponsors + [writer, anonymous()]
     for at, sponsor in sponsors {
@@ -2216,13 +2226,13 @@ fn expect_secret(
       expect placed.status() == 200
     }
 
-    expect writer.post("{issue}/close", "").status() == 200
+    expect try_close(writer, issue).status() == 200
 
     // two_worlds can't make up these writes, since most of them are refused whatever they hold.
     for client in everyone {
-      _ = client.post("{issue}/close", "")
+      _ = try_close(client, issue)
       _ = bid(client, issue, "6")
-      _ = client.delete("{issue}/bid")
+      _ = withdraw(client, issue)
       _ = set_reserve(client, issue, "6")
       for clicks in ["[100]", "[100,100,100]"] { _ = upload(client, issue, clicks) }
     }
@@ -2292,11 +2302,11 @@ test "no other sponsor can tell that a winner's budget ran out" with scenarios {
 // NOTES.md warns of these, so it has to change if they do.
 test "prices give away the bids below, and a large count gives away a budget" with scenarios {
   with_server(() => {
-    (writer, acme, globex) = (log_in("writer"), sign_up("acme"), sign_up("globex"))
+    (writer, acme, globex) = (log_in("writer"), join_approved("acme"), join_approved("globex"))
     issue = open_issue(writer)
     _ = bid(acme, issue, "9", budget: "777")
     _ = bid(globex, issue, "1.23", budget: "456")
-    expect writer.post("{issue}/close", "").json_at("slots.0.price") == "1.23"
+    expect try_close(writer, issue).json_at("slots.0.price") == "1.23"
     expect acme.get("{issue}/result").json_at("price") == "1.23"
     expect column(upload(writer, issue, "[99999,99999]"), "invoices", "total") == "776.13 456.00"
   })
@@ -2304,10 +2314,10 @@ test "prices give away the bids below, and a large count gives away a budget" wi
 
 test "a capped invoice puts an upper limit on the top bid" with scenarios {
   with_server(() => {
-    (writer, acme) = (log_in("writer"), sign_up("acme"))
+    (writer, acme) = (log_in("writer"), join_approved("acme"))
     issue = open_issue(writer)
     _ = bid(acme, issue, "9.01", budget: "9.01")
-    _ = writer.post("{issue}/close", "")
+    _ = close(writer, issue)
 
     // The budget is under 9.50, so the price is too.
     expect fields(upload(writer, issue, "[500]"), "invoices.0.", "price total") == "0.50 9.00"
@@ -2316,7 +2326,7 @@ test "a capped invoice puts an upper limit on the top bid" with scenarios {
 
 test "capped invoices give away a campaign's total budget" with scenarios {
   with_server(() => {
-    (writer, acme) = (log_in("writer"), sign_up("acme"))
+    (writer, acme) = (log_in("writer"), join_approved("acme"))
     _ = set_campaign(acme, "3/100/177.77")
     for total in ["100.00", "77.50"] {
       issue = open_issue(writer)
@@ -2328,7 +2338,7 @@ test "capped invoices give away a campaign's total budget" with scenarios {
 
 test "the log shows who bid on an issue, but none of the terms" with scenarios {
   with_server(() => {
-    (writer, joined) = (log_in("writer"), anonymous().post("/join", credentials("acme")))
+    (writer, joined) = (log_in("writer"), try_join("acme"))
     (issue, acme) = (open_issue(writer), as_user("acme").with_login(joined))
     _ = set_approval(writer, "acme", true)
     since = checkpoint()
@@ -2341,7 +2351,7 @@ test "the log shows who bid on an issue, but none of the terms" with scenarios {
       expect set_campaign(acme, "4321.09/{budget}/{budget}", "[\"{rival}\"]").status() == status
     }
 
-    _ = writer.post("{issue}/close", "")
+    _ = close(writer, issue)
     expect upload(writer, issue, "[99999]").status() == 200
     wait(1m)
     expect since.was_logged("/bid caller {joined.text_at("id")} on {issue.trim_prefix("/issues/")}")
@@ -2366,7 +2376,7 @@ const writer_routes: List<Text> = [
 test "a sponsor's visit leaves no rows behind, whichever routes it writes to" with scenarios {
   with_server(() => {
     issue = open_issue(log_in("writer"))
-    first_visit = sign_up("acme")
+    first_visit = join_approved("acme")
     _ = set_campaign(first_visit, "1/1/1")  // It has one row for good, which later ones replace.
     _ = first_visit.post("/logout", "")
     visit: List<(Text, Text, Int)> = [
@@ -2377,7 +2387,7 @@ test "a sponsor's visit leaves no rows behind, whichever routes it writes to" wi
       ("DELETE /issues/:id/bid", "", 204),
       ("PUT /campaign", campaign_body("3/100/250"), 200),
       ("POST /campaign/pause", "", 200),
-      ("POST /password", passwords("acme password", "a new password"), 200),
+      ("POST /password", password_body("acme password", "a new password"), 200),
       ("POST /logout", "", 204),
     ]
 
@@ -2404,14 +2414,14 @@ test "a sponsor's visit leaves no rows behind, whichever routes it writes to" wi
 // Creates one sponsor. The tests below find each route by themselves.
 fn set_up_customer(name: Str) -> Customer {
   password = "{name} new password"
-  changed = sign_up(name).post("/password", passwords("{name} password", password))
+  changed = change_password(join_approved(name), "{name} password", password)
   sponsor = as_user(name).with_login(changed)
-  (spare, writer) = (as_user(name).with_login(try_login(name, password)), log_in("writer"))
+  (spare, writer) = (as_user(name).with_login(try_log_in(name, password)), log_in("writer"))
   _ = bid(sponsor, open_issue(writer), "2", avoids: "[\"rival-of-{name}\"]")
   closed = open_issue(writer)
   _ = bid(sponsor, closed, "2")
-  _ = bid(sign_up("partner-of-{name}"), closed, "1")
-  _ = writer.post("{closed}/close", "")
+  _ = bid(join_approved("partner-of-{name}"), closed, "1")
+  _ = close(writer, closed)
   _ = upload(writer, closed, "[7,3]")
   _ = set_campaign(sponsor, "3/100/250", avoids: "[\"rival-of-{name}\"]")
   _ = pause(sponsor)

@@ -1,5 +1,8 @@
 // The steps that the scenes share. A scene runs the real server on a simulated network, disk and
-// clock.
+// clock. An issue is named by its path, and amounts and lists are written as JSON.
+//
+// A step that returns a Reply leaves it to the scene to check. The others fail the scene if they're
+// refused, and some have a `try_` version that doesn't.
 import json
 import server/scenarios { Reply, TestClient, anonymous, as_user, day }
 import ../main
@@ -9,6 +12,7 @@ pub fn with_server(scenario: fn()) {
   scenarios.run(main.main, settings: settings, scenario)
 }
 
+// Generated numbers come from this range, so that two are often the same.
 pub type Small = Int where 0 <= it <= 9
 
 // Reading replies.
@@ -20,20 +24,15 @@ pub fn fields(reply: Reply, path: Str, names: Str) -> Text {
   names.words().map(name => reply.json_at("{path}{name}")).join(" ").replace("\"", "")
 }
 
-// Returns one field of each item in a reply's list.
-pub fn column(reply: Reply, list: Str, field: Str) -> Text {
-  List
-    .filled_by(reply.int_at("{list}.size"), at => reply.json_at("{list}.{at}.{field}"))
-    .join(" ")
-    .replace("\"", "")
+// Returns some fields of each item in a reply's list.
+pub fn listed(reply: Reply, list: Str, names: Str) -> List<Text> {
+  List.filled_by(reply.int_at("{list}.size"), at => fields(reply, "{list}.{at}.", names))
 }
 
+pub fn column(reply: Reply, list: Str, field: Str) -> Text { listed(reply, list, field).join(" ") }
+
 // Returns a lineup's sponsors and what they pay.
-pub fn prices(lineup: Reply) -> Text {
-  List
-    .filled_by(lineup.int_at("slots.size"), at => fields(lineup, "slots.{at}.", "sponsor price"))
-    .join(", ")
-}
+pub fn prices(lineup: Reply) -> Text { listed(lineup, "slots", "sponsor price").join(", ") }
 
 // Follows a list to its end, and returns each of its pages.
 pub fn pages(client: TestClient, path: Str, limit: Int) -> List<Reply> {
@@ -48,72 +47,76 @@ pub fn pages(client: TestClient, path: Str, limit: Int) -> List<Reply> {
   panic("the list doesn't end")
 }
 
-// Accounts.
+// Accounts. Each one's first password is its name and " password".
 
 pub fn credentials(name: Str) -> Text {
   json.object().put("name", name).put("password", "{name} password").finish()
 }
 
-pub fn passwords(old_password: Str, new_password: Str) -> Text {
-  json.object().put("old_password", old_password).put("new_password", new_password).finish()
+pub fn try_join(name: Str) -> Reply { anonymous().post("/join", credentials(name)) }
+
+pub fn join_unapproved(name: Str) -> TestClient { as_user(name).with_login(try_join(name)) }
+
+pub fn join_approved(name: Str) -> TestClient {
+  sponsor = join_unapproved(name)
+  expect set_approval(log_in("writer"), name, true).status() == 200
+  sponsor
 }
 
-pub fn try_login(name: Str, password: Str) -> Reply {
+pub fn try_log_in(name: Str, password: Str) -> Reply {
   anonymous().post("/login", json.object().put("name", name).put("password", password).finish())
 }
 
 pub fn log_in(name: Str) -> TestClient {
-  as_user(name).with_login(anonymous().post("/login", credentials(name)))
+  as_user(name).with_login(try_log_in(name, "{name} password"))
+}
+
+pub fn password_body(old_password: Str, new_password: Str) -> Text {
+  json.object().put("old_password", old_password).put("new_password", new_password).finish()
+}
+
+pub fn change_password(client: TestClient, old_password: Str, new_password: Str) -> Reply {
+  client.post("/password", password_body(old_password, new_password))
 }
 
 pub fn set_approval(writer: TestClient, name: Str, approved: Bool) -> Reply {
   writer.put("/sponsors/{name}/approval", "\{\"approved\":{approved}}")
 }
 
-pub fn join(name: Str) -> TestClient {
-  as_user(name).with_login(anonymous().post("/join", credentials(name)))
-}
-
-// Returns a new sponsor, whom the writer has approved.
-pub fn sign_up(name: Str) -> TestClient {
-  sponsor = join(name)
-  expect set_approval(log_in("writer"), name, true).status() == 200
-  sponsor
-}
-
 pub fn with_key(client: TestClient, key: Str) -> TestClient {
   client.with_header("idempotency-key", key)
 }
 
-// Issues.
+// Issues. One closes in a day, unless it's given a deadline.
 
-pub fn issue_body(reserve: Str, closes_at: Moment) -> Text {
-  "\{\"title\":\"Spring\",\"reserve\":{reserve},\"closes_at\":\"{closes_at}\"}"
+pub fn try_open_issue(
+  client: TestClient,
+  closes_at: Moment? = none,
+  reserve: Str = "0.50",
+  title_json: Str = `"Spring"`,
+) -> Reply {
+  deadline = closes_at else (Clock.now() + day)
+  body = "\{\"title\":{title_json},\"reserve\":{reserve},\"closes_at\":\"{deadline}\"}"
+  client.post("/issues", body)
 }
 
-// The title is written as JSON.
-pub fn open_titled(writer: TestClient, title: Str) -> Reply {
-  writer.post("/issues", issue_body("0.50", Clock.now() + day).replace(`"Spring"`, title))
-}
-
-// Opens an issue that has a reserve of 0.50 and closes in a day, and returns its path.
-pub fn open_issue(writer: TestClient) -> Text {
-  "/issues/{writer.post("/issues", issue_body("0.50", Clock.now() + day)).text_at("id")}"
-}
-
-pub fn issue_closing_at(writer: TestClient, closes_at: Moment, reserve: Str = "0.50") -> Text {
-  "/issues/{writer.post("/issues", issue_body(reserve, closes_at)).text_at("id")}"
+pub fn open_issue(writer: TestClient, closes_at: Moment? = none, reserve: Str = "0.50") -> Text {
+  "/issues/{try_open_issue(writer, closes_at, reserve).text_at("id")}"
 }
 
 pub fn set_reserve(client: TestClient, issue: Str, reserve: Str) -> Reply {
   client.put("{issue}/reserve", "\{\"reserve\":{reserve}}")
 }
 
-pub fn has_closed(client: TestClient, issue: Str) -> Bool {
-  client.get(issue).text_at("stage") == "closed"
-}
+pub fn try_close(client: TestClient, issue: Str) -> Reply { client.post("{issue}/close", "") }
 
-pub fn close(writer: TestClient, issue: Str) -> Text { prices(writer.post("{issue}/close", "")) }
+// These two return the winners and what they pay.
+pub fn close(writer: TestClient, issue: Str) -> Text { prices(try_close(writer, issue)) }
+pub fn lineup(writer: TestClient, issue: Str) -> Text { prices(writer.get("{issue}/lineup")) }
+
+pub fn stage(client: TestClient, issue: Str) -> Text { client.get(issue).text_at("stage") }
+
+pub fn has_closed(client: TestClient, issue: Str) -> Bool { stage(client, issue) == "closed" }
 
 // Bids and campaigns.
 
@@ -127,12 +130,14 @@ pub fn bid(
   sponsor.put("{issue}/bid", "\{\"price\":{price},\"budget\":{budget},\"competitors\":{avoids}}")
 }
 
+pub fn withdraw(sponsor: TestClient, issue: Str) -> Reply { sponsor.delete("{issue}/bid") }
+
 pub fn own_bid(sponsor: TestClient, issue: Str) -> Text {
   fields(sponsor.get("{issue}/bid"), "", "price budget")
 }
 
-// Opens an issue, and places these bids in order. Each is a price and the competitors that it
-// names.
+// Opens an issue, and places these bids in order, with budgets of 5,000. Each is a price and the
+// competitors that it names.
 pub fn issue_with_bids(writer: TestClient, bids: [(TestClient, Str, Str)]) -> Text {
   issue = open_issue(writer)
   for (sponsor, price, avoids) in bids {
@@ -147,7 +152,7 @@ pub fn sold_issue(writer: TestClient, acme: TestClient, globex: TestClient) -> T
   issue = open_issue(writer)
   _ = bid(acme, issue, "2", budget: "100")
   _ = bid(globex, issue, "1.50")
-  _ = writer.post("{issue}/close", "")
+  _ = close(writer, issue)
   issue
 }
 
@@ -167,13 +172,15 @@ pub fn funds(sponsor: TestClient) -> Text {
   fields(sponsor.get("/campaign"), "", "spent held available")
 }
 
-// Invoices.
+// Invoices and estimates.
 
 pub fn upload(writer: TestClient, issue: Str, clicks: Str) -> Reply {
   writer.put("{issue}/clicks", "\{\"clicks\":{clicks}}")
 }
 
-// Returns the top slot's billed clicks, total and revision.
+// Uploads the counts, and returns the top slot's billed clicks, total and revision.
 pub fn bill(writer: TestClient, issue: Str, clicks: Str) -> Text {
   fields(upload(writer, issue, clicks), "invoices.0.", "billed_clicks total revision")
 }
+
+pub fn estimate(sponsor: TestClient) -> Text { sponsor.get("/estimate").json_at("expected_clicks") }
