@@ -4,7 +4,7 @@
 // A step that returns a Reply leaves it to the scene to check. The others fail the scene if they're
 // refused, and some have a `try_` version that doesn't.
 import json
-import server/scenarios { Reply, TestClient, anonymous, as_user, day }
+import server/scenarios { Reply, TestClient, anonymous, as_user, day, served_routes }
 import ../main
 
 pub fn with_server(scenario: fn()) {
@@ -45,6 +45,14 @@ pub fn pages(client: TestClient, path: Str, limit: Int) -> List<Reply> {
   }
 
   panic("the list doesn't end")
+}
+
+// Returns what the client is sent by each GET that there is.
+pub fn every_get(client: TestClient, issue: Str) -> List<Text> {
+  served_routes()
+    .filter(((method, _)) => method == "GET")
+    .map(((_, path)) => client.get(path.replace("/issues/:id", issue)))
+    .map(reply => if reply.status() == 200 { reply.body } else { refusal(reply) })
 }
 
 // Accounts. Each one's first password is its name and " password".
