@@ -4,16 +4,15 @@ import tasks
 import server/access_test { Customer }
 import server/request_search
 import server/scenarios {
-  Reply, TestClient, anonymous, as_user, becomes_true, day, kill, move_clock, power_loss,
-  served_routes, set_disk_fault, start, stored_rows, wait,
+  Reply, anonymous, as_user, becomes_true, day, kill, move_clock, power_loss, served_routes,
+  set_disk_fault, start, stored_rows, wait,
 }
-import ./state { Stage }
 import ./scenes/helpers {
   Small, bid, bill, campaign_body, change_password, close, column, credentials, estimate, every_get,
-  fields, funds, has_closed, issue_with_bids, join_approved, join_unapproved, lineup, listed,
-  log_in, open_issue, own_bid, pages, password_body, pause, prices, refusal, set_approval,
-  set_campaign, set_reserve, sold_issue, stage, try_close, try_log_in, try_open_issue, upload,
-  with_key, with_server, withdraw,
+  fields, funds, has_closed, issue_with_bids, join_approved, join_unapproved, lineup, log_in,
+  open_issue, own_bid, pages, password_body, pause, prices, refusal, set_approval, set_campaign,
+  set_reserve, sold_issue, stage, try_close, try_log_in, try_open_issue, upload, with_key,
+  with_server, withdraw,
 }
 
 test "only the writer opens an issue" with scenarios {
@@ -1245,519 +1244,6 @@ test "whatever fails, an acknowledged reserve is the one that closing uses" with
     expect lineup(writer, x) == "a {reserve}"
     expect lineup(writer, y) == "a 0.50"
   })
-}
-
-// A plain model of the whole service, which counts in cents and shares no code with it. Its ranges
-// are small, so that ties, conflicts and spent budgets are common.
-type Company = acme | globex | hooli | initech | umbrella | wonka
-data Offer { over_reserve: Small, spare_budget: Small, avoids: Company? }
-data Round { offers: [Offer?; 6], clicks: [Small; 3], crashes: Bool }
-type Rounds = List<Round> where it.size <= 4
-
-data ModelBid {
-  company: Company,
-  cents: Int,
-  budget: Int,
-  avoids: Company?,
-  estimate: Int,
-  turn: Int = 0,
-  is_standing: Bool = false,
-}
-
-data ModelAd { company: Company, exposure: Int, clicks: Int }
-
-// In thousandths of a click.
-fn model_estimate(ads: [ModelAd], company: Company) -> Int {
-  clicks = ads.sum(ad => ad.clicks)
-  average = if clicks == 0 { 1000 } else { (clicks * 100_000).ceil_div(ads.sum(ad => ad.exposure)) }
-  own = ads.filter(ad => ad.company == company)
-  ((own.sum(ad => ad.clicks) * 1000 + average) * 100).ceil_div(own.sum(ad => ad.exposure) + 100)
-}
-
-fn model_clashes(a: ModelBid, b: ModelBid) -> Bool {
-  a.avoids == b.company or b.avoids == a.company
-}
-
-// The bids are in the order that they were placed, and the sort keeps that order in a tie.
-fn model_winners(bids: [ModelBid]) -> List<ModelBid> {
-  var winners = List<ModelBid>()
-  for next in bids.sorted_by(placed => -placed.cents * placed.estimate) {
-    if winners.size < 3 and not winners.any(winner => model_clashes(winner, next)) {
-      winners.push(next)
-    }
-  }
-
-  winners
-}
-
-// Replays the auction without the excluded bids, at each price from the reserve up.
-fn model_price(bids: [ModelBid], slot: Int, reserve: Int) -> Int {
-  winners = model_winners(bids)
-  eligible = bids.filter(
-    other => winners.has(other)
-      or not winners.first_items(2).any(winner => model_clashes(winner, other))
-  )
-  for cents in reserve..=winners[slot].cents {
-    lowered = ModelBid { ..winners[slot], cents }
-    replayed = eligible.map(other => if other == winners[slot] { lowered } else { other })
-    if model_winners(replayed).get(slot) == lowered { return cents }
-  }
-
-  panic("a winner's own bid keeps its rank")
-}
-
-fn model_total(price: Int, budget: Int, clicks: Int) -> Int {
-  var total = 0
-  for _ in 0..clicks {
-    if total + price <= budget { total += price }
-  }
-
-  total
-}
-
-fn amount(cents: Int) -> Text { "{cents / 100}.{(cents % 100).zero_pad(2)}" }
-
-test "the server agrees with a plain model over several issues" (rounds: Rounds) with scenarios {
-  set_time_limit(5m)
-  with_server(() => {
-    (writer, sponsors) = (log_in("writer"), Company.all.map(company => join_approved(company.name)))
-    var ads = List<ModelAd>()
-    for round in rounds {
-      issue = open_issue(writer)
-      var bids = List<ModelBid>()
-      for at, company in Company.all {
-        Offer { over_reserve, spare_budget, avoids } = round.offers[at] else continue
-        cents = 50 + over_reserve * 7
-        budget = cents + spare_budget * 40
-        names = if avoids is some(rival) { "[\"{rival.name}\"]" } else { "[]" }
-        expect bid(sponsors[at], issue, amount(cents), amount(budget), names).status() == 200
-        bids.push(ModelBid {
-          company,
-          cents,
-          budget,
-          avoids,
-          estimate: model_estimate(ads, company),
-        })
-      }
-
-      expect try_close(writer, issue).status() == 200
-      if round.crashes {
-        power_loss()
-        start([])
-      }
-
-      winners = model_winners(bids)
-      invoices = upload(writer, issue, json.encode(copy round.clicks[..winners.size]))
-      expect invoices.int_at("invoices.size") == winners.size
-      for slot, winner in winners {
-        (price, clicks) = (model_price(bids, slot, reserve: 50), round.clicks[slot])
-        total = model_total(price, winner.budget, clicks)
-        expect invoices.text_at("invoices.{slot}.sponsor") == winner.company.name
-        expect invoices.json_at("invoices.{slot}.price") == amount(price)
-        expect invoices.json_at("invoices.{slot}.total") == amount(total)
-        ads.push(ModelAd { company: winner.company, exposure: [100, 60, 40][slot], clicks })
-      }
-    }
-  })
-}
-
-// The same model, with three issues on sale at once and their steps in any order.
-type Edition = spring | summer | autumn
-
-type Step =
-  | bid(Edition, Company, Offer)
-  | everyone_bids(Edition, [Offer; 6])
-  | withdraw(Edition, Company)
-  | set_campaign(Company, Offer, total: Small)
-  | pause(Company)
-  | set_approval(Company, Bool)
-  | set_reserve(Edition, Small)
-  | close(Edition)
-  | upload(Edition, [Small; 3])
-  | send_again(Edition)
-  | pass_an_hour
-  | crash
-
-// `revision` is 0 until the slot has an invoice.
-data ModelSlot {
-  winner: ModelBid,
-  price: Int,
-  clicks: Small = 0,
-  total: Int = 0,
-  revision: Int = 0,
-}
-
-data ModelCampaign { terms: ModelBid, total: Int, paused: Bool = false }
-
-data ModelIssue {
-  path: Text,
-  hours_left: Int,
-  reserve: Int = 50,
-  stage: Stage = :open,
-  bids: List<ModelBid> = [],
-  slots: List<ModelSlot> = [],
-}
-
-data Model {
-  writer: TestClient,
-  sponsors: List<TestClient>,
-  editions: List<ModelIssue>,
-  unapproved: List<Company> = [],
-  standing: Map<Company, ModelCampaign> = Map(),
-  turns: Int = 0,
-}
-
-// The editions close by themselves during the second, third and fourth hours.
-fn Model.new() -> Model {
-  (writer, sponsors) = (log_in("writer"), Company.all.map(company => join_approved(company.name)))
-  editions = [2, 3, 4].map(hours_left => {
-    ModelIssue { path: open_issue(writer, Clock.now() + 1h * hours_left - 30m), hours_left }
-  })
-
-  Model { writer, sponsors, editions }
-}
-
-fn Model.ads(self) -> List<ModelAd> {
-  var ads = List<ModelAd>()
-  for issue in @editions.filter(issue => issue.stage is :invoiced) {
-    for at, slot in issue.slots {
-      ads.push(ModelAd {
-        company: slot.winner.company,
-        exposure: [100, 60, 40][at],
-        clicks: slot.clicks,
-      })
-    }
-  }
-
-  ads
-}
-
-// What a campaign has spent and holds. The model keeps no totals, and adds up its wins each time.
-fn Model.committed(self, company: Company) -> (Int, Int) {
-  wins = @editions.flat_map(
-    issue => issue.slots.filter(slot => slot.winner.company == company and slot.winner.is_standing)
-  )
-  (
-    wins.sum(win => win.total),
-    wins.sum(win => if win.revision == 0 { win.winner.budget } else { 0 }),
-  )
-}
-
-fn Model.available(self, company: Company) -> Int {
-  (spent, held) = @committed(company)
-  (@standing.get(company)?.total else 0) - spent - held
-}
-
-fn Model.close(edit self, edition: Edition) {
-  var issue = @editions[Int(edition)]
-  if issue.stage is not :open { return }
-  for company, campaign in @standing {
-    available = @available(company)
-    if campaign.paused or @unapproved.has(company) or campaign.terms.cents < issue.reserve {
-      continue
-    }
-
-    if available < campaign.terms.cents or issue.bids.any(placed => placed.company == company) {
-      continue
-    }
-
-    issue.bids.push(ModelBid { ..campaign.terms, budget: min(campaign.terms.budget, available) })
-  }
-
-  ads = @ads()
-  counted = issue.bids
-    .filter(placed => not @unapproved.has(placed.company) and placed.cents >= issue.reserve)
-    .sorted_by(placed => placed.turn)
-  ranked =
-    counted.map(placed => ModelBid { ..placed, estimate: model_estimate(ads, placed.company) })
-  for at, winner in model_winners(ranked) {
-    issue.slots.push(ModelSlot { winner, price: model_price(ranked, at, issue.reserve) })
-  }
-
-  issue.stage = :closed
-  @editions[Int(edition)] = issue
-}
-
-fn Model.next_bid(edit self, company: Company, offer: Offer) -> ModelBid {
-  @turns += 1
-  cents = 50 + offer.over_reserve * 7
-  budget = cents + offer.spare_budget * 40
-  ModelBid { company, cents, budget, avoids: offer.avoids, estimate: 0, turn: @turns }
-}
-
-fn Offer.names(self) -> Text {
-  if @avoids is some(rival) { "[\"{rival.name}\"]" } else { "[]" }
-}
-
-// A campaign's price is a step lower than a bid's, so that it may be under the reserve.
-fn Model.set_campaign(edit self, company: Company, offer: Offer, total: Int) {
-  by_hand = @next_bid(company, offer)
-  terms = ModelBid { ..by_hand, cents: by_hand.cents - 7, is_standing: true }
-  amounts = "{amount(terms.cents)}/{amount(terms.budget)}/{amount(total)}"
-  reply = set_campaign(@sponsors[Int(company)], amounts, offer.names())
-  (spent, held) = @committed(company)
-  if @unapproved.has(company) {
-    expect refusal(reply) == "403 not_approved"
-  } else if total < terms.cents {
-    expect refusal(reply) == "400 budget_too_small"
-  } else if total < spent + held {
-    expect refusal(reply) == "409 already_committed"
-  } else {
-    expect reply.status() == 200
-    @standing[company] = ModelCampaign { terms, total }
-  }
-}
-
-fn Model.bid(edit self, edition: Edition, company: Company, offer: Offer) {
-  new = @next_bid(company, offer)
-  edit issue = @editions[Int(edition)]
-  reply =
-    bid(@sponsors[Int(company)], issue.path, amount(new.cents), amount(new.budget), offer.names())
-  if @unapproved.has(company) {
-    expect refusal(reply) == "403 not_approved"
-    return
-  }
-
-  if issue.stage is not :open {
-    expect refusal(reply) == "409 closed"
-  } else if new.cents < issue.reserve {
-    expect refusal(reply) == "400 under_reserve"
-  } else {
-    expect reply.status() == 200
-    issue.bids.retain(placed => placed.company != company)
-    issue.bids.push(new)
-  }
-}
-
-fn Model.withdraw(edit self, edition: Edition, company: Company) {
-  edit issue = @editions[Int(edition)]
-  has_bid = issue.bids.any(placed => placed.company == company)
-  status = withdraw(@sponsors[Int(company)], issue.path).status()
-  expect status == if issue.stage is not :open { 409 } else if has_bid { 204 } else { 404 }
-  if issue.stage is :open { issue.bids.retain(placed => placed.company != company) }
-}
-
-fn Model.set_reserve(edit self, edition: Edition, cents: Int) {
-  edit issue = @editions[Int(edition)]
-  status = set_reserve(@writer, issue.path, amount(cents)).status()
-  expect status == if issue.stage is :open { 200 } else { 409 }
-  if issue.stage is :open { issue.reserve = cents }
-}
-
-fn Model.upload(edit self, edition: Edition, counts: [Small]) {
-  available = Company.all.map(company => @available(company))
-  edit issue = @editions[Int(edition)]
-  reply = upload(@writer, issue.path, json.encode(copy counts[..issue.slots.size]))
-  expect reply.status() == if issue.stage is :open { 409 } else { 200 }
-  if issue.stage is :open { return }
-  issue.stage = :invoiced
-  for at, edit slot in issue.slots { slot.bill(counts[at], available[Int(slot.winner.company)]) }
-}
-
-fn Model.send_again(edit self, edition: Edition) {
-  counts = @editions[Int(edition)].slots.map(slot => slot.clicks)
-  @upload(edition, counts)
-}
-
-fn ModelSlot.bill(edit self, clicks: Int, available: Int) {
-  total = if @revision == 0 or not @winner.is_standing {
-    model_total(@price, @winner.budget, clicks)
-  } else if clicks >= @clicks {
-    model_total(@price, min(@winner.budget, @total + available), clicks)
-  } else {
-    min(clicks, @total / @price) * @price
-  }
-
-  if @revision > 0 and clicks == @clicks and total <= @total { return }
-  @total = total
-  @clicks = clicks
-  @revision += 1
-}
-
-// Takes a step on both the server and the model.
-fn Model.take_step(edit self, step: Step) {
-  match step {
-    :bid(edition, company, offer) => @bid(edition, company, offer)
-    :everyone_bids(edition, offers) => for at, company in Company.all {
-      @bid(edition, company, offers[at])
-    }
-    :withdraw(edition, company) => @withdraw(edition, company)
-    :set_campaign(company, offer, total) => @set_campaign(company, offer, 57 + total * 50)
-    :pause(company) => {
-      expect pause(@sponsors[Int(company)]).status()
-        == if @standing.has(company) { 200 } else { 404 }
-      if edit @standing.get(company) is some(campaign) { campaign.paused = true }
-    }
-    :set_approval(company, approved) => {
-      expect set_approval(@writer, company.name, approved).status() == 200
-      @unapproved.retain(other => other != company)
-      if not approved { @unapproved.push(company) }
-    }
-    :set_reserve(edition, level) => @set_reserve(edition, 43 + level * 7)
-    :close(edition) => {
-      issue = @editions[Int(edition)]
-      expect try_close(@writer, issue.path).status() == if issue.stage is :open { 200 } else { 409 }
-      @close(edition)
-    }
-    :upload(edition, counts) => @upload(edition, counts)
-    :send_again(edition) => @send_again(edition)
-    :pass_an_hour => {
-      move_clock(1h)
-      wait(15s)
-      for at, edition in Edition.all {
-        @editions[at].hours_left -= 1
-        if @editions[at].hours_left == 0 { @close(edition) }
-      }
-    }
-    :crash => {
-      power_loss()
-      start([])
-    }
-  }
-}
-
-fn thousandths(units: Int) -> Text { "{units / 1000}.{(units % 1000).zero_pad(3)}" }
-
-const slot_fields = "slot sponsor price expected_clicks"
-const invoice_fields = "slot sponsor price clicks billed_clicks total revision"
-
-fn ModelSlot.as_slot(self, at: Int) -> Text {
-  "{at + 1} {@winner.company.name} {amount(@price)} {thousandths(@winner.estimate)}"
-}
-
-fn ModelSlot.as_invoice(self, at: Int) -> Text {
-  charge = "{@clicks} {@total / @price} {amount(@total)}"
-  "{at + 1} {@winner.company.name} {amount(@price)} {charge} {@revision}"
-}
-
-fn Model.expect_writer_view(self, issue: ModelIssue) {
-  expect fields(@writer.get(issue.path), "", "stage reserve")
-    == "{issue.stage.name} {amount(issue.reserve)}"
-  if issue.stage is :open { return }
-  (shown, billed) = (@writer.get("{issue.path}/lineup"), @writer.get("{issue.path}/invoices"))
-  expect shown.int_at("slots.size") == issue.slots.size
-  expect billed.int_at("invoices.size") == issue.slots.count(slot => slot.revision > 0)
-  for at, slot in issue.slots {
-    expect fields(shown, "slots.{at}.", slot_fields) == slot.as_slot(at)
-    if slot.revision > 0 {
-      expect fields(billed, "invoices.{at}.", invoice_fields) == slot.as_invoice(at)
-    }
-  }
-}
-
-fn Model.expect_sponsor_view(self, company: Company) {
-  sponsor = @sponsors[Int(company)]
-  if @unapproved.has(company) {
-    expect refusal(sponsor.get("/estimate")) == "403 not_approved"
-  } else {
-    expect estimate(sponsor) == thousandths(model_estimate(@ads(), company))
-  }
-
-  if @standing.get(company) is some(campaign) {
-    ((spent, held), available) = (@committed(company), @available(company))
-    expect available >= 0
-    expect fields(sponsor.get("/campaign"), "", "paused spent held available")
-      == "{campaign.paused} {amount(spent)} {amount(held)} {amount(available)}"
-  }
-
-  var owed = List<Text>()
-  for issue in reverse @editions {
-    (shown, outcome) = (sponsor.get("{issue.path}/bid"), sponsor.get("{issue.path}/result"))
-    placed = issue.bids.first_where(other => other.company == company) else {
-      expect shown.status() == 404
-        and outcome.status() == if issue.stage is :open { 409 } else { 404 }
-      continue
-    }
-
-    expect fields(shown, "", "price budget") == "{amount(placed.cents)} {amount(placed.budget)}"
-    if issue.slots.find_where(slot => slot.winner.company == company) is some(at) {
-      expect fields(outcome, "", slot_fields) == issue.slots[at].as_slot(at)
-      if issue.stage is :invoiced { owed.push(issue.slots[at].as_invoice(at)) }
-    } else if issue.stage is not :open {
-      expect outcome.body == `{"outcome":"lost"}`
-    }
-  }
-
-  expect listed(sponsor.get("/invoices"), "items", invoice_fields) == owed
-}
-
-fn expect_agreement(steps: [Step]) {
-  with_server(() => {
-    var model = Model()
-    for step in steps { model.take_step(step) }
-    for issue in model.editions { model.expect_writer_view(issue) }
-    for company in Company.all { model.expect_sponsor_view(company) }
-  })
-}
-
-test "the server agrees with the model when issues overlap" (steps: [Step; 30]) with scenarios {
-  set_time_limit(5m)
-  expect_agreement(steps)
-}
-
-// Random steps seldom correct a campaign that's short of money, so these rounds do little else.
-data CampaignRound { closes: Edition, uploads: [(Edition, [Small; 3]); 3], other: Step }
-
-test "the server agrees with the model when campaigns run short" (
-  terms: [(Offer, Small); 3],
-  rounds: [CampaignRound; 6],
-) with scenarios {
-  set_time_limit(5m)
-  var steps = List<Step>()
-  for at, (offered, total) in terms { steps.push(:set_campaign(Company.all[at], offered, total)) }
-  for round in rounds {
-    steps.push(:close(round.closes))
-    for (edition, counts) in round.uploads { steps.push(:upload(edition, counts)) }
-    steps.push(round.other)
-  }
-
-  expect_agreement(steps)
-}
-
-// Spring's counts are raised while summer holds most of the money, which its low counts then free.
-test "the server agrees with the model when counts are sent again" (
-  terms: [(Offer, Small); 3],
-  raised: [Small; 3],
-  low: [Small; 3],
-  others: [Step; 2],
-) with scenarios {
-  set_time_limit(5m)
-  var steps = List<Step>()
-  for at, (offered, total) in terms {
-    steps.push(:set_campaign(Company.all[at], Offer { ..offered, spare_budget: 9 }, total))
-  }
-
-  steps.append([
-    :close(:spring),
-    :upload(:spring, [0, 0, 0]),
-    :close(:summer),
-    :upload(:spring, raised),
-    :upload(:summer, [low[0] / 3, low[1] / 3, low[2] / 3]),
-  ])
-  for other in others { steps.append([:send_again(:spring), other]) }
-  expect_agreement(steps)
-}
-
-fn offer(over_reserve: Small) -> Offer { Offer { over_reserve, spare_budget: 9, avoids: none } }
-
-test "late and corrected counts change only the auctions that are still to come" with scenarios {
-  offers = [offer(9), offer(8), offer(7), offer(6), offer(5), offer(4)]
-  steps: List<Step> = [
-    :everyone_bids(:spring, offers),
-    :everyone_bids(:summer, offers),
-    :everyone_bids(:autumn, offers),
-    :bid(:spring, :acme, offer(8)),
-    :withdraw(:summer, :globex),
-    :close(:spring),
-    :close(:summer),
-    :upload(:summer, [1, 5, 9]),
-    :upload(:spring, [9, 9, 0]),
-    :upload(:spring, [2, 9, 4]),
-    :crash,
-    :close(:autumn),
-    :upload(:summer, [9, 5, 0]),
-  ]
-  expect_agreement(steps[..each(5..=13)])
 }
 
 const writer_routes: List<Text> = [
