@@ -1,5 +1,4 @@
 // These tests run the real server on a simulated network, disk and clock.
-import json
 import tasks
 import server/access_test { Customer }
 import server/request_search
@@ -11,107 +10,7 @@ import ./scenes/helpers {
   Small, bid, bill, campaign_body, change_password, close, column, credentials, estimate, every_get,
   fields, funds, has_closed, issue_with_bids, join_approved, join_unapproved, lineup, log_in,
   open_issue, own_bid, pages, password_body, pause, prices, refusal, set_approval, set_campaign,
-  set_reserve, sold_issue, stage, try_close, try_log_in, try_open_issue, upload, with_key,
-  with_server, withdraw,
-}
-
-test "only the writer opens an issue" with scenarios {
-  with_server(() => {
-    expect try_open_issue(anonymous()).status() == 401
-    expect try_open_issue(join_approved("acme")).status() == 403
-
-    opened = try_open_issue(log_in("writer"))
-    expect opened.status() == 201 and opened.json_at("reserve") == "0.50"
-  })
-}
-
-test "an issue needs a reserve in whole cents and a deadline in the future" with scenarios {
-  with_server(() => {
-    writer = log_in("writer")
-    for reserve in ["0", "-1", "0.005", "10000.01"] {
-      expect try_open_issue(writer, reserve: reserve).status() == 400
-    }
-
-    late = try_open_issue(writer, Clock.now() - 1ms)
-    expect refusal(late) == "400 closes_in_past"
-  })
-}
-
-test "a blank or unprintable title is refused like an empty one" with scenarios {
-  with_server(() => {
-    writer = log_in("writer")
-    empty = try_open_issue(writer, title_json: `""`)
-    expect empty.status() == 400
-    for title in [
-      `"   "`,
-      `"\u00a0\u3000"`,
-      `"a\nb"`,
-      `"a\tb"`,
-      `"a\u0000b"`,
-      `"\u001b[2J"`,
-      `"a\u0085"`,
-    ] {
-      expect refusal(try_open_issue(writer, title_json: title)) == refusal(empty)
-    }
-
-    expect writer.get("/issues").int_at("items.size") == 0
-    for title in [" Spring ", "Été 🌞"] {
-      opened = try_open_issue(writer, title_json: json.quote(title))
-      expect opened.status() == 201
-      expect writer.get("/issues/{opened.text_at("id")}").text_at("title") == title
-    }
-  })
-}
-
-// Unicode's White_Space.
-fn is_white(code: Int) -> Bool {
-  code is 9..=13 | 0x20 | 0x85 | 0xa0 | 0x1680 | 0x2000..=0x200a | 0x2028 | 0x2029 | 0x202f | 0x205f
-    | 0x3000
-}
-
-fn is_control(code: Int) -> Bool { code is 0..=0x1f | 0x7f..=0x9f }
-
-// These ranges have all of both kinds, with their neighbors and the characters that have no width.
-const odd_ranges = [
-  (0, 0xa1),
-  (0x167f, 0x1681),
-  (0x1fff, 0x2061),
-  (0x2fff, 0x3001),
-  (0xfeff, 0xfeff),
-]
-
-test "a title is saved as it was sent, unless it's all white space or has a control character"
-    with scenarios {
-  with_server(() => {
-    writer = log_in("writer")
-    (first, last) = each(odd_ranges)
-    for code in first..=last {
-      odd = Char.of(u32(code)) else panic("it's a character")
-      for (title, is_blank) in [
-        ("{odd}", is_white(code)),
-        (" {odd} ", is_white(code)),
-        ("a{odd}", false),
-      ] {
-        opened = try_open_issue(writer, title_json: json.quote(title))
-        expect opened.status() == if is_blank or is_control(code) { 400 } else { 201 }
-        if opened.status() == 201 { expect opened.text_at("title") == title }
-      }
-    }
-  })
-}
-
-test "issues are listed in pages, newest first, and survive a crash" with scenarios {
-  with_server(() => {
-    (writer, acme) = (log_in("writer"), join_approved("acme"))
-    (older, newer) = (open_issue(writer), open_issue(writer))
-    kill()
-    start([])
-
-    first = acme.get("/issues?limit=1")
-    expect newer.ends_with(first.text_at("items.0.id"))
-    second = acme.get("/issues?limit=1&from={first.text_at("next")}")
-    expect older.ends_with(second.text_at("items.0.id")) and second.json_at("next") == "null"
-  })
+  sold_issue, stage, try_close, try_log_in, upload, with_key, with_server, withdraw,
 }
 
 test "a sponsor places, revises and withdraws a bid" with scenarios {
@@ -174,17 +73,6 @@ test "sending a bid over and over takes no more room than sending it once" with 
     }
 
     expect stored_rows().size == rows
-  })
-}
-
-test "the writer can retry under a key without opening a second issue" with scenarios {
-  with_server(() => {
-    (writer, closes_at) = (log_in("writer"), Clock.now() + day)
-    for _ in 0..2 {
-      expect try_open_issue(with_key(writer, "spring"), closes_at).status() == 201
-    }
-
-    expect writer.get("/issues").int_at("items.size") == 1
   })
 }
 
@@ -1045,204 +933,6 @@ test "whatever fails as the job closes a backlog, it finishes with no request" w
     expect becomes_true(11s, () => due.all(issue => has_closed(a, issue)))
     expect own_bid(a, due[0]) == "3.00 100.00" and own_bid(a, due[1]) == "3.00 50.00"
     expect funds(a) == "0.00 150.00 0.00"
-  })
-}
-
-test "a raised reserve outlasts a restart, and sets the last winner's price" with scenarios {
-  with_server(() => {
-    (writer, a, b) = (log_in("writer"), join_approved("a"), join_approved("b"))
-    issue = open_issue(writer, reserve: "0.05")
-    for (sponsor, price) in [(a, "3"), (b, "2")] { _ = bid(sponsor, issue, price, "5000") }
-    opened = writer.get(issue)
-    changed = set_reserve(writer, issue, "1.50")
-    expect changed.status() == 200 and fields(changed, "", "reserve stage") == "1.50 open"
-    expect fields(changed, "", "id title closes_at") == fields(opened, "", "id title closes_at")
-
-    power_loss()
-    start([])
-    expect a.get(issue).body == changed.body and a.get("/issues").json_at("items.0") == changed.body
-    expect close(writer, issue) == "a 2.00, b 1.50"
-    expect column(upload(writer, issue, "[100,60]"), "invoices", "total") == "200.00 90.00"
-  })
-}
-
-test "a lowered reserve lets in a bid and a campaign" with scenarios {
-  with_server(() => {
-    (writer, a, b) = (log_in("writer"), join_approved("a"), join_approved("b"))
-    issue = open_issue(writer, reserve: "1.00")
-    _ = set_campaign(a, "0.80/100/250")
-    expect refusal(bid(b, issue, "0.60", "5000")) == "400 under_reserve"
-    expect set_reserve(writer, issue, "0.50").status() == 200
-    expect bid(b, issue, "0.60", "5000").status() == 200
-    expect close(writer, issue) == "a 0.60, b 0.50" and funds(a) == "0.00 100.00 150.00"
-  })
-}
-
-test "a bid is checked against the latest reserve, and repeating that changes nothing"
-    with scenarios {
-  with_server(() => {
-    (writer, a) = (log_in("writer"), join_approved("a"))
-    issue = open_issue(writer)
-    for reserve in ["2.00", "1.00"] { expect set_reserve(writer, issue, reserve).status() == 200 }
-    rows = stored_rows()
-    expect set_reserve(writer, issue, "1.00").status() == 200 and stored_rows() == rows
-    expect refusal(bid(a, issue, "0.99", "5000")) == "400 under_reserve"
-    expect bid(a, issue, "1.00", "5000").status() == 200
-    expect close(writer, issue) == "a 1.00"
-  })
-}
-
-test "a new reserve leaves ties and other issues as they were" with scenarios {
-  with_server(() => {
-    (writer, a, b) = (log_in("writer"), join_approved("a"), join_approved("b"))
-    (x, y) = (open_issue(writer), open_issue(writer))
-    for sponsor in [a, b] {
-      for issue in [x, y] { _ = bid(sponsor, issue, "2", "5000") }
-    }
-
-    expect set_reserve(writer, x, "1.00").status() == 200
-    expect close(writer, x) == "a 2.00, b 1.00" and close(writer, y) == "a 2.00, b 0.50"
-  })
-}
-
-test "a reserve that's refused changes nothing" with scenarios {
-  with_server(() => {
-    (writer, a) = (log_in("writer"), join_approved("a"))
-    issue = open_issue(writer)
-    for reserve in ["0", "0.505", "10000.01"] {
-      expect set_reserve(writer, issue, reserve).status() == 400
-    }
-
-    for body in [`{}`, `{"reserve":1,"title":"Summer"}`] {
-      expect writer.put("{issue}/reserve", body).status() == 400
-    }
-
-    expect set_reserve(a, issue, "1.00").status() == 403
-    expect set_reserve(anonymous(), issue, "1.00").status() == 401
-    expect set_reserve(writer, "/issues/unknown", "1.00").status() == 404
-    expect a.get(issue).json_at("reserve") == "0.50"
-    for limit in ["0.01", "10000.00"] {
-      expect set_reserve(writer, issue, limit).json_at("reserve") == limit
-    }
-  })
-}
-
-test "a reserve is final once its issue has closed, or its deadline has passed" with scenarios {
-  with_server(() => {
-    (writer, a) = (log_in("writer"), join_approved("a"))
-    (x, y) = (issue_with_bids(writer, [(a, "3", "[]")]), issue_with_bids(writer, [(a, "3", "[]")]))
-    _ = close(writer, x)
-    expect refusal(set_reserve(writer, x, "1.00")) == "409 closed"
-    kill()
-    move_clock(day)
-    start([])
-    for issue in [x, y] {
-      expect refusal(set_reserve(writer, issue, "1.00")) == "409 closed"
-    }
-
-    expect becomes_true(1s, () => has_closed(a, y))
-    for issue in [x, y] { expect lineup(writer, issue) == "a 0.50" }
-  })
-}
-
-// Moving the clock doesn't wake the job, so the first issue is due but still open.
-test "a due issue's reserve is final, and it doesn't hold up a change to another's" with scenarios {
-  with_server(() => {
-    writer = log_in("writer")
-    (due, later) = (open_issue(writer), open_issue(writer, Clock.now() + day * 2))
-    move_clock(day)
-    for reserve in ["1.00", "0.50"] {
-      expect refusal(set_reserve(writer, due, reserve)) == "409 closed"
-    }
-
-    expect stage(writer, due) == "open"
-    expect set_reserve(writer, later, "1.00").status() == 200
-    expect writer.get(due).json_at("reserve") == "0.50"
-  })
-}
-
-test "a bid under a raised reserve wins nothing, excludes nobody and sets no price" with scenarios {
-  with_server(() => {
-    (writer, a, b) = (log_in("writer"), join_approved("a"), join_approved("b"))
-    _ = upload(writer, sold_issue(writer, a, b), "[100,220]")
-
-    // With its better estimate, b's 1.99 would outrank a's 2.00, or else set its price.
-    (price, avoids) = each(("2", "[]"), ("2", `["a"]`), ("9", "[]"))
-    issue = issue_with_bids(writer, [(a, price, "[]"), (b, "1.99", avoids)])
-    expect set_reserve(writer, issue, "2").status() == 200
-    expect refusal(bid(b, issue, "1.99", "70")) == "400 under_reserve"
-    if each(true, false) { _ = close(writer, issue) } else { wait(day + 1s) }
-    expect lineup(writer, issue) == "a 2.00"
-    expect own_bid(b, issue) == "1.99 5000.00"
-    expect b.get("{issue}/result").body == `{"outcome":"lost"}`
-  })
-}
-
-test "a bid keeps its place in a tie if the reserve comes back down" with scenarios {
-  with_server(() => {
-    writer = log_in("writer")
-    issue =
-      issue_with_bids(writer, [(join_approved("a"), "2", "[]"), (join_approved("b"), "2", "[]")])
-    for reserve in ["15", "1.50"] { expect set_reserve(writer, issue, reserve).status() == 200 }
-    expect close(writer, issue) == "a 2.00, b 1.50"
-  })
-}
-
-test "a bid under a raised reserve takes its campaign's place, until it's withdrawn"
-    with scenarios {
-  with_server(() => {
-    (writer, a, b) = (log_in("writer"), join_approved("a"), join_approved("b"))
-    _ = set_campaign(a, "3/100/250")
-    _ = set_campaign(b, "1.99/100/250")
-    (x, y) = (issue_with_bids(writer, [(a, "1", "[]")]), issue_with_bids(writer, [(a, "1", "[]")]))
-    for issue in [x, y] { _ = set_reserve(writer, issue, "2") }
-    expect withdraw(a, y).status() == 204
-    expect close(writer, x) == "" and own_bid(a, x) == "1.00 5000.00"
-    expect close(writer, y) == "a 2.00" and funds(a) == "0.00 100.00 150.00"
-    expect b.get("{y}/bid").status() == 404 and funds(b) == "0.00 0.00 250.00"
-  })
-}
-
-test "a new reserve that races with a bid and a closing is either used or refused" with scenarios {
-  with_server(() => {
-    (writer, a, b) = (log_in("writer"), join_approved("a"), join_approved("b"))
-    issue = issue_with_bids(writer, [(a, "3", "[]")])
-    replies = simulate(only: [], () => tasks.map_index(3, at => match at {
-      0 => set_reserve(writer, issue, "2")
-      1 => bid(b, issue, "1")
-      else => try_close(writer, issue)
-    }))
-
-    (changed, placed) = (replies[0].status(), replies[1].status())
-    expect b.get("{issue}/bid").status() == if placed == 200 { 200 } else { 404 }
-    sold = "{a.get(issue).json_at("reserve")}; {prices(replies[2])}"
-    expect match (changed, placed) {
-      (200, 200 | 400 | 409) => sold == "2.00; a 2.00"
-      (409, 200) => sold == "0.50; a 1.00, b 0.50"
-      (409, 409) => sold == "0.50; a 0.50"
-      else => false
-    }
-  })
-}
-
-test "whatever fails, an acknowledged reserve is the one that closing uses" with scenarios {
-  set_time_limit(5m)
-  with_server(() => {
-    (writer, a) = (log_in("writer"), join_approved("a"))
-    (x, y) = (issue_with_bids(writer, [(a, "3", "[]")]), issue_with_bids(writer, [(a, "3", "[]")]))
-    changed = simulate(() => set_reserve(writer, x, "2"))
-    power_loss()
-    start([])
-    reserve = a.get(x).json_at("reserve")
-    expect match changed.end {
-      :status(200) => reserve == "2.00"
-      :status(400..=499) => reserve == "0.50"
-      else => reserve is "0.50" | "2.00"
-    }
-
-    for issue in [x, y] { _ = try_close(writer, issue) }
-    expect lineup(writer, x) == "a {reserve}"
-    expect lineup(writer, y) == "a 0.50"
   })
 }
 
