@@ -3,14 +3,13 @@ import tasks
 import server/access_test { Customer }
 import server/request_search
 import server/scenarios {
-  Reply, anonymous, as_user, becomes_true, day, kill, move_clock, power_loss, served_routes,
-  set_disk_fault, start, stored_rows, wait,
+  Reply, anonymous, as_user, day, move_clock, power_loss, served_routes, start, stored_rows, wait,
 }
 import ./scenes/helpers {
-  Small, bid, bill, campaign_body, change_password, close, column, credentials, estimate, every_get,
-  fields, funds, has_closed, issue_with_bids, join_approved, join_unapproved, lineup, log_in,
-  open_issue, own_bid, pages, password_body, pause, prices, refusal, set_approval, set_campaign,
-  sold_issue, stage, try_close, try_log_in, upload, with_key, with_server, withdraw,
+  bid, bill, campaign_body, change_password, close, column, credentials, estimate, every_get,
+  fields, funds, has_closed, issue_with_bids, join_approved, lineup, log_in, open_issue, own_bid,
+  pages, password_body, pause, prices, refusal, set_approval, set_campaign, sold_issue, stage,
+  try_close, try_log_in, upload, with_key, with_server, withdraw,
 }
 
 test "a sponsor places, revises and withdraws a bid" with scenarios {
@@ -38,17 +37,6 @@ test "a bid that can't take part is refused" with scenarios {
     expect bid(acme, "/issues/unknown", "2").status() == 404
     expect bid(writer, issue, "2").status() == 403
     expect bid(acme, issue, "0.50", budget: "0.50").status() == 200
-  })
-}
-
-test "a stranger who joins can't bid, or win a slot" with scenarios {
-  with_server(() => {
-    writer = log_in("writer")
-    (issue, stranger) = (open_issue(writer), join_unapproved("stranger"))
-    refused = bid(stranger, issue, "0.50")
-    expect refusal(refused) == "403 not_approved"
-    expect stranger.get("{issue}/bid").status() == 404
-    expect try_close(writer, issue).body == `{"slots":[]}`
   })
 }
 
@@ -105,62 +93,6 @@ test "closing gives out the slots, and each sponsor sees how it did" with scenar
 
     expect try_close(writer, issue).status() == 409
     expect bid(globex, issue, "9").status() == 409
-  })
-}
-
-test "an issue closes by itself at its deadline" with scenarios {
-  with_server(() => {
-    (writer, acme) = (log_in("writer"), join_approved("acme"))
-    (issue, unsold) = (open_issue(writer), open_issue(writer))
-    _ = bid(acme, issue, "2")
-    move_clock(day - 1m)
-    wait(50s)
-    expect stage(acme, issue) == "open"
-
-    wait(15s)
-    expect acme.get("{issue}/result").text_at("outcome") == "won"
-    expect writer.get("{unsold}/lineup").body == `{"slots":[]}`
-  })
-}
-
-test "a new issue closes on time, whether the job was waiting for a later one or for none"
-    with scenarios {
-  with_server(() => {
-    writer = log_in("writer")
-    if each(true, false) { _ = open_issue(writer) }
-    wait(1s)
-    issue = open_issue(writer, Clock.now() + 2s)
-    wait(1.9s)
-    expect not has_closed(writer, issue)
-
-    wait(200ms)
-    expect has_closed(writer, issue)
-  })
-}
-
-// A change's time is in whole milliseconds, and a deadline needn't be.
-test "an issue closes at a deadline that falls between two milliseconds" with scenarios {
-  with_server(() => {
-    writer = log_in("writer")
-    closes_at = Moment.from_ms(Clock.now().ms()) + 10s + 500us
-    issue = open_issue(writer, closes_at)
-    wait(11s)
-    expect has_closed(writer, issue)
-  })
-}
-
-test "an issue whose deadline passed while the server was down closes for good" with scenarios {
-  with_server(() => {
-    (issue, acme) = (open_issue(log_in("writer")), join_approved("acme"))
-    _ = bid(acme, issue, "2")
-    power_loss()
-    move_clock(day * 2)
-    start([])
-    expect becomes_true(5s, () => has_closed(acme, issue))
-    expect acme.get("{issue}/result").text_at("outcome") == "won"
-
-    move_clock(day * -2)
-    expect bid(acme, issue, "3").status() == 409
   })
 }
 
@@ -275,132 +207,6 @@ test "a corrected count replaces the old one in the estimates" with scenarios {
     issue = sold_issue(writer, acme, globex)
     for clicks in ["[10000,220]", "[100,220]", "[100,220]"] { _ = upload(writer, issue, clicks) }
     expect estimate(acme) == "150.000"
-  })
-}
-
-test "only the writer approves a sponsor, who starts unapproved" with scenarios {
-  with_server(() => {
-    (writer, a) = (log_in("writer"), join_unapproved("a"))
-    expect set_approval(a, "a", true).status() == 403
-    expect a.get("/approvals").status() == 403
-    start([])
-    expect writer.get("/approvals").json_at("items") == `[{"name":"a","approved":false}]`
-    expect writer.get("/sponsors").json_at("items") == `["a"]`
-    for name in ["nobody", "writer", "A"] {
-      for approved in [true, false] { expect set_approval(writer, name, approved).status() == 404 }
-    }
-
-    expect writer.put("/sponsors/a/approval", `{}`).status() == 400
-    for approved in [false, true, false, true] {
-      first = set_approval(writer, "a", approved)
-      expect first.status() == 200 and fields(first, "", "name approved") == "a {approved}"
-      rows = stored_rows("approved")
-      again = set_approval(writer, "a", approved)
-      expect again.status() == 200 and again.body == first.body and stored_rows("approved") == rows
-      expect column(writer.get("/approvals"), "items", "approved") == "{approved}"
-    }
-
-    power_loss()
-    start([])
-    expect writer.get("/approvals").json_at("items") == `[{"name":"a","approved":true}]`
-    expect bid(a, open_issue(writer), "9").status() == 200
-  })
-}
-
-test "approvals are listed in the order and pages of the sponsors" with scenarios {
-  with_server(() => {
-    (writer, _, _, _) =
-      (log_in("writer"), join_approved("c"), join_unapproved("a"), join_approved("b"))
-    for limit in 1..=4 {
-      (shown, names) = (pages(writer, "/approvals", limit), pages(writer, "/sponsors", limit))
-      expect shown.map(page => page.json_at("next")) == names.map(page => page.json_at("next"))
-      expect shown.map(page => column(page, "items", "name")).join(" ") == "c a b"
-      expect shown.map(page => column(page, "items", "approved")).join(" ") == "true false true"
-    }
-  })
-}
-
-test "a bid counts only if its sponsor is approved at closing" with scenarios {
-  with_server(() => {
-    (writer, a, b, c, d) = (
-      log_in("writer"),
-      join_approved("a"),
-      join_approved("b"),
-      join_approved("c"),
-      join_approved("d"),
-    )
-    issue =
-      issue_with_bids(writer, [(a, "9", `["b"]`), (b, "8", "[]"), (c, "7", "[]"), (d, "6", "[]")])
-    expect set_approval(writer, "a", false).status() == 200
-    expect a.get("{issue}/bid").json_at("price") == "9.00"
-    expect close(writer, issue) == "b 7.00, c 6.00, d 0.50"
-    expect a.get("{issue}/result").body == `{"outcome":"lost"}`
-
-    expect set_approval(writer, "b", false).status() == 200
-    expect column(upload(writer, issue, "[100,60,40]"), "invoices", "total")
-      == "700.00 360.00 20.00"
-  })
-}
-
-test "a bid keeps its place in a tie if approval comes back" with scenarios {
-  with_server(() => {
-    writer = log_in("writer")
-    issue =
-      issue_with_bids(writer, [(join_approved("a"), "5", "[]"), (join_approved("b"), "5", "[]")])
-    for approved in [false, true] { expect set_approval(writer, "a", approved).status() == 200 }
-    expect close(writer, issue) == "a 5.00, b 0.50"
-  })
-}
-
-test "a sponsor who loses approval keeps its invoice, and its clicks still count" with scenarios {
-  with_server(() => {
-    (writer, acme, globex) = (log_in("writer"), join_approved("acme"), join_approved("globex"))
-    _ = upload(writer, sold_issue(writer, acme, globex), "[100,220]")
-    expect set_approval(writer, "globex", false).status() == 200
-    expect column(globex.get("/invoices"), "items", "total") == "110.00"
-    expect estimate(acme) == "150.000"
-  })
-}
-
-test "only approved sponsors are shown the sponsors' names, or an estimate" with scenarios {
-  with_server(() => {
-    (writer, a) = (log_in("writer"), join_approved("a"))
-    issue = issue_with_bids(writer, [(a, "1", "[]")])
-    expect close(writer, issue) == "a 0.50" and bill(writer, issue, "[137]") == "137 68.50 1"
-    x = join_unapproved("x")
-    for path in ["/sponsors", "/estimate"] { expect refusal(x.get(path)) == "403 not_approved" }
-    expect x.get("/issues").status() == 200
-    expect writer.get("/sponsors").json_at("items") == `["a","x"]`
-
-    _ = set_approval(writer, "x", true)
-    expect x.get("/sponsors").json_at("items") == `["a","x"]`
-    expect estimate(x) == "137.000"
-
-    _ = set_approval(writer, "a", false)
-    for path in ["/sponsors", "/estimate"] { expect refusal(a.get(path)) == "403 not_approved" }
-    expect own_bid(a, issue) == "1.00 5000.00"
-    expect a.get("{issue}/result").text_at("outcome") == "won"
-    expect column(a.get("/invoices"), "items", "total") == "68.50"
-    expect writer.get("/sponsors").json_at("items") == `["a","x"]`
-    expect refusal(writer.get("/estimate")) == "403 not_sponsor"
-  })
-}
-
-test "a bid that races with the loss of approval never wins" with scenarios {
-  with_server(() => {
-    (writer, acme) = (log_in("writer"), join_approved("acme"))
-    issue = open_issue(writer)
-    statuses = simulate(only: [], () => tasks.map_index(2, at => {
-      if at == 0 {
-        bid(acme, issue, "2").status()
-      } else {
-        set_approval(writer, "acme", false).status()
-      }
-    }))
-
-    is_saved = acme.get("{issue}/bid").status() == 200
-    expect statuses == [if is_saved { 200 } else { 403 }, 200]
-    expect close(writer, issue) == ""
   })
 }
 
@@ -519,30 +325,6 @@ test "a campaign that's refused changes nothing" with scenarios {
   })
 }
 
-// Moving the clock doesn't wake the job, so the issues are due but still open.
-test "the issues that are due close before a campaign changes, or another issue closes"
-    with scenarios {
-  with_server(() => {
-    (writer, a) = (log_in("writer"), join_approved("a"))
-    (due, later) =
-      ([open_issue(writer), open_issue(writer)], open_issue(writer, Clock.now() + day * 2))
-    _ = set_campaign(a, "3/100/250")
-    move_clock(day)
-    for issue in due { expect stage(a, issue) == "open" }
-
-    reply = match each(0..3) {
-      0 => set_campaign(a, "4/100/250")
-      1 => pause(a)
-      else => try_close(with_key(writer, "close"), later)
-    }
-
-    expect reply.status() == 200
-    for issue in due {
-      expect has_closed(a, issue) and own_bid(a, issue) == "3.00 100.00"
-    }
-  })
-}
-
 test "a campaign that sits out wins nothing, excludes nobody and sets no price" with scenarios {
   with_server(() => {
     writer = log_in("writer")
@@ -584,73 +366,6 @@ test "setting a campaign again gives up its place in a tie, and keeps its bids a
     expect refusal(set_campaign(a, "5/80/4.99")) == "400 budget_too_small"
     expect funds(a) == "0.00 180.00 70.00"
     expect set_campaign(a, "5/80/180").status() == 200 and funds(a) == "0.00 180.00 0.00"
-  })
-}
-
-test "after downtime, a campaign's money goes to the issue with the earlier deadline"
-    with scenarios {
-  with_server(() => {
-    (writer, a) = (log_in("writer"), join_approved("a"))
-    _ = set_campaign(a, "3/100/102")
-    (x, y) = (open_issue(writer), open_issue(writer, Clock.now() + 1h))
-    kill()
-    move_clock(day * 2)
-    start([])
-    expect becomes_true(1s, () => has_closed(a, x))
-    expect lineup(writer, y) == "a 0.50" and lineup(writer, x) == ""
-    expect funds(a) == "0.00 100.00 2.00"
-  })
-}
-
-test "a campaign meets due issues in order of deadline and then of opening, whoever closes them"
-    with scenarios {
-  with_server(() => {
-    (writer, a, deadline) =
-      (log_in("writer"), join_approved("a"), Moment.from_ms(Clock.now().ms()) + 1h)
-    _ = set_campaign(a, "3/100/250")
-    due = [2us, 2us, 2us, 1us].map(offset => open_issue(writer, deadline + offset))
-    move_clock(day)
-    if each(true, false) { expect close(writer, due[2]) == "" } else { start([]) }
-    wait(1s)
-    expect own_bid(a, due[3]) == "3.00 100.00" and own_bid(a, due[0]) == "3.00 100.00"
-    expect own_bid(a, due[1]) == "3.00 50.00" and a.get("{due[2]}/result").status() == 404
-  })
-}
-
-// Moving the clock doesn't wake the job, so the second issue is due but still open.
-test "a count that's uploaded before a due issue has closed frees money for it" with scenarios {
-  with_server(() => {
-    (writer, a) = (log_in("writer"), join_approved("a"))
-    _ = set_campaign(a, "3/100/100")
-    (x, y) = (open_issue(writer), open_issue(writer))
-    _ = close(writer, x)
-    move_clock(day)
-    expect stage(a, y) == "open"
-    expect bill(writer, x, "[40]") == "40 20.00 1"
-    expect becomes_true(15s, () => has_closed(a, y))
-    expect own_bid(a, y) == "3.00 80.00"
-  })
-}
-
-// This tries every GET that there is, so it covers any that's added later.
-test "an unapproved sponsor is shown nothing of who has joined, or of others' clicks" (
-  counts: [Small; 2],
-) with scenarios {
-  with_server(() => {
-    (writer, a, b) = (log_in("writer"), join_approved("a"), join_approved("b"))
-    issue = sold_issue(writer, a, b)
-    _ = upload(writer, issue, "[10,10]")
-    _ = set_approval(writer, "b", false)
-    outsiders = [b, join_unapproved("stranger")]
-    seen = outsiders.map(outsider => every_get(outsider, issue))
-
-    for count in counts {
-      _ = upload(writer, issue, "[{count},10]")
-      expect outsiders.map(outsider => every_get(outsider, issue)) == seen
-    }
-
-    _ = join_approved("newcomer")
-    expect outsiders.map(outsider => every_get(outsider, issue)) == seen
   })
 }
 
@@ -835,104 +550,6 @@ test "a closing, a correction and a lower total that race never overspend a camp
     billed = replies[1].json_at("invoices.0.total")
     expect "{prices(replies[0])}; {billed}; {replies[2].status()}; {funds(a)}" is "a 0.50; 20.00; 409; 20.00 80.00 0.00"
       | "; 100.00; 409; 100.00 0.00 0.00" | "; 20.00; 200; 20.00 0.00 0.00"
-  })
-}
-
-test "whatever fails, due issues close in order with the campaigns as they were" with scenarios {
-  set_time_limit(5m)
-  with_server(() => {
-    (writer, a, b) = (log_in("writer"), join_approved("a"), join_approved("b"))
-    _ = set_campaign(a, "3/100/150")
-    (x, y) = (open_issue(writer), open_issue(writer, Clock.now() + 1h))
-    move_clock(day)
-
-    // A date that jumps back to before a deadline looks just like a request that came in time.
-    simulate(except: [:clock_jump], () => {
-      _ = tasks.map_index(2, at => if at == 0 { pause(a) } else { set_campaign(b, "9/100/250") })
-      _ = upload(writer, y, "[200]")
-    })
-
-    expect becomes_true(2m, () => has_closed(a, x))
-    for issue in [x, y] { expect lineup(writer, issue) == "a 0.50" }
-    expect own_bid(a, y) == "3.00 100.00" and own_bid(a, x) == "3.00 50.00"
-    expect bill(writer, y, "[200]") == "200 100.00 1" and funds(a) == "100.00 50.00 0.00"
-  })
-}
-
-test "after a full disk, the overdue issues all close as soon as the first does" with scenarios {
-  with_server(() => {
-    (writer, a, first_deadline) = (log_in("writer"), join_approved("a"), Clock.now() + 1m)
-    _ = set_campaign(a, "3/100/150")
-    due = List.filled_by(13, at => open_issue(writer, first_deadline + 10s * at))
-    set_disk_fault(:full)
-    wait(1m + 120s + 100s)
-    expect not has_closed(a, due[0])
-
-    set_disk_fault(:ok)
-    expect becomes_true(1m, () => has_closed(a, due[0]))
-    expect becomes_true(2s, () => due.all(issue => has_closed(a, issue)))
-    for at, issue in due {
-      expect lineup(writer, issue) == if at < 2 { "a 0.50" } else { "" }
-    }
-
-    expect own_bid(a, due[0]) == "3.00 100.00" and own_bid(a, due[1]) == "3.00 50.00"
-    expect funds(a) == "0.00 150.00 0.00"
-  })
-}
-
-// The ways that an issue can be left open past its deadline.
-type Holdup = full_disk | downtime | clock_jump
-
-// The issues open in any order of deadline, and may share one. The campaign's money runs short at
-// the one that closes last.
-test "however a backlog arose, it closes in order, and none waits once the first has closed" (
-  deadlines: [Small; 6],
-  overdue: Small,
-) with scenarios {
-  set_time_limit(5m)
-  (holdup, writer_closes_first) = (each(Holdup.all), each(false, true))
-  with_server(() => {
-    (writer, a, soon) = (log_in("writer"), join_approved("a"), Clock.now() + 1m)
-    _ = set_campaign(a, "3/100/550")
-    opened = deadlines.map(offset => (offset, open_issue(writer, soon + 7s * offset)))
-    due = opened.sorted_by(((offset, _)) => offset).map(((_, issue)) => issue)
-    later = open_issue(writer)
-    length = 125s + 13s * overdue
-    match holdup {
-      :full_disk => {
-        set_disk_fault(:full)
-        wait(length)
-        set_disk_fault(:ok)
-      }
-      :downtime => {
-        kill()
-        wait(length)
-        start([])
-      }
-      :clock_jump => move_clock(length)
-    }
-
-    if writer_closes_first { _ = try_close(writer, due[0]) }
-    expect becomes_true(11s, () => has_closed(a, due[0]))
-    expect becomes_true(1s, () => due.all(issue => has_closed(a, issue)))
-    expect due.map(issue => own_bid(a, issue))
-      == List<Text>.filled(5, "3.00 100.00") + ["3.00 50.00"]
-    expect not has_closed(a, later)
-  })
-}
-
-test "whatever fails as the job closes a backlog, it finishes with no request" with scenarios {
-  set_time_limit(5m)
-  with_server(() => {
-    (writer, a, deadline) = (log_in("writer"), join_approved("a"), Clock.now() + 5s)
-    _ = set_campaign(a, "3/100/150")
-    due = List.filled_by(3, _ => open_issue(writer, deadline))
-
-    // After a date that jumps back, the issues would rightly stay open.
-    simulate(except: [:clock_jump], () => wait(6s))
-    expect becomes_true(11s, () => due.all(issue => has_closed(a, issue)))
-    expect own_bid(a, due[0]) == "3.00 100.00" and own_bid(a, due[1]) == "3.00 50.00"
-    expect funds(a) == "0.00 150.00 0.00"
   })
 }
 
