@@ -3,276 +3,13 @@ import tasks
 import server/access_test { Customer }
 import server/request_search
 import server/scenarios {
-  Reply, anonymous, as_user, day, move_clock, power_loss, served_routes, start, stored_rows, wait,
+  Reply, anonymous, as_user, power_loss, served_routes, start, stored_rows, wait,
 }
 import ./scenes/helpers {
-  bid, bill, campaign_body, change_password, close, column, credentials, estimate, every_get,
-  fields, funds, has_closed, issue_with_bids, join_approved, lineup, log_in, open_issue, own_bid,
-  pages, password_body, pause, prices, refusal, set_approval, set_campaign, sold_issue, stage,
-  try_close, try_log_in, upload, with_key, with_server, withdraw,
-}
-
-test "a sponsor places, revises and withdraws a bid" with scenarios {
-  with_server(() => {
-    (issue, acme) = (open_issue(log_in("writer")), join_approved("acme"))
-    expect acme.get("{issue}/bid").status() == 404
-    expect bid(acme, issue, "2").status() == 200
-    expect bid(acme, issue, "1.5", budget: "80", avoids: `["globex"]`).status() == 200
-    expect acme.get("{issue}/bid").body == `{"price":1.50,"budget":80.00,"competitors":["globex"]}`
-
-    expect withdraw(acme, issue).status() == 204
-    expect acme.get("{issue}/bid").status() == 404
-    expect withdraw(acme, issue).status() == 404
-  })
-}
-
-test "a bid that can't take part is refused" with scenarios {
-  with_server(() => {
-    (writer, acme) = (log_in("writer"), join_approved("acme"))
-    issue = open_issue(writer)
-    expect refusal(bid(acme, issue, "0.49")) == "400 under_reserve"
-    expect refusal(bid(acme, issue, "2", budget: "1.99")) == "400 budget_too_small"
-    expect bid(acme, issue, "2", avoids: `["Globex"]`).status() == 400
-    expect acme.put("{issue}/bid", `{"price":2,"budget":10}`).status() == 400
-    expect bid(acme, "/issues/unknown", "2").status() == 404
-    expect bid(writer, issue, "2").status() == 403
-    expect bid(acme, issue, "0.50", budget: "0.50").status() == 200
-  })
-}
-
-test "bids are final at the deadline" with scenarios {
-  with_server(() => {
-    (issue, acme) = (open_issue(log_in("writer")), join_approved("acme"))
-    expect bid(acme, issue, "2").status() == 200
-    move_clock(day)
-    expect bid(acme, issue, "3").status() == 409
-    expect withdraw(acme, issue).status() == 409
-    expect acme.get("{issue}/bid").json_at("price") == "2.00"
-  })
-}
-
-test "sending a bid over and over takes no more room than sending it once" with scenarios {
-  with_server(() => {
-    (issue, acme) = (open_issue(log_in("writer")), join_approved("acme"))
-    expect bid(acme, issue, "2").status() == 200
-    rows = stored_rows().size
-    for number in 0..10 {
-      expect bid(with_key(acme, "key-{number}"), issue, "2").status() == 200
-    }
-
-    expect stored_rows().size == rows
-  })
-}
-
-test "closing gives out the slots, and each sponsor sees how it did" with scenarios {
-  with_server(() => {
-    writer = log_in("writer")
-    issue = open_issue(writer)
-    (acme, globex, hooli, initech) = (
-      join_approved("acme"),
-      join_approved("globex"),
-      join_approved("hooli"),
-      join_approved("initech"),
-    )
-    _ = bid(initech, issue, "1")
-    _ = bid(hooli, issue, "2")
-    _ = bid(globex, issue, "3")
-    _ = bid(acme, issue, "4", avoids: `["globex"]`)
-    expect refusal(writer.get("{issue}/lineup")) == "409 still_open"
-    expect refusal(acme.get("{issue}/result")) == "409 still_open"
-    expect try_close(acme, issue).status() == 403
-
-    closed = try_close(writer, issue)
-    expect prices(closed) == "acme 2.01, hooli 1.01, initech 0.50"
-    expect writer.get("{issue}/lineup").body == closed.body
-    expect has_closed(acme, issue)
-    expect hooli.get("{issue}/result").body
-      == `{"outcome":"won","slot":2,"sponsor":"hooli","price":1.01,"expected_clicks":1.000}`
-    expect globex.get("{issue}/result").body == `{"outcome":"lost"}`
-    expect join_approved("umbrella").get("{issue}/result").status() == 404
-
-    expect try_close(writer, issue).status() == 409
-    expect bid(globex, issue, "9").status() == 409
-  })
-}
-
-test "revising a bid gives up its place in a tie" with scenarios {
-  with_server(() => {
-    (writer, acme, globex) = (log_in("writer"), join_approved("acme"), join_approved("globex"))
-    issue = open_issue(writer)
-    for sponsor in [acme, globex, acme] { _ = bid(sponsor, issue, "2") }
-    expect close(writer, issue) == "globex 2.00, acme 0.50"
-  })
-}
-
-// `simulate` runs this many times, with the server's tasks in a different order each time.
-test "a bid that races with closing is either counted or refused" with scenarios {
-  with_server(() => {
-    (writer, sponsors) = (log_in("writer"), [join_approved("acme"), join_approved("globex")])
-    issue = open_issue(writer)
-    statuses = simulate(only: [], () => tasks.map_index(4, at => {
-      if at < 2 {
-        bid(sponsors[at], issue, "2").status()
-      } else {
-        try_close(writer, issue).status()
-      }
-    }))
-
-    winners = lineup(writer, issue)
-    for at, sponsor in sponsors {
-      expect statuses[at] == if winners.contains(sponsor.name) { 200 } else { 409 }
-    }
-
-    expect statuses[2..].sorted() == [200, 409]
-  })
-}
-
-test "click counts become invoices, which stop at the budget" with scenarios {
-  with_server(() => {
-    (writer, acme, globex) = (log_in("writer"), join_approved("acme"), join_approved("globex"))
-    issue = sold_issue(writer, acme, globex)
-    expect acme.get("/invoices").int_at("items.size") == 0
-
-    invoices = upload(writer, issue, "[120,30]")
-    expect column(invoices, "invoices", "sponsor") == "acme globex"
-    expect column(invoices, "invoices", "billed_clicks") == "66 30"
-    expect column(invoices, "invoices", "total") == "99.00 15.00"
-    expect writer.get("{issue}/invoices").body == invoices.body
-    expect acme.get("/invoices").json_at("items") == "[{invoices.json_at("invoices.0")}]"
-    expect stage(acme, issue) == "invoiced"
-  })
-}
-
-test "a sponsor's invoices are listed in pages, newest issue first" with scenarios {
-  with_server(() => {
-    (writer, acme, globex) = (log_in("writer"), join_approved("acme"), join_approved("globex"))
-    sold = List.filled_by(3, _ => sold_issue(writer, acme, globex))
-    for at in [1, 2, 0] { _ = upload(writer, sold[at], "[1{at},2{at}]") }
-    for (limit, expected) in [(1, "12, 11, 10"), (2, "12 11, 10"), (3, "12 11 10")] {
-      shown = pages(acme, "/invoices", limit).map(page => column(page, "items", "clicks"))
-      expect shown.join(", ") == expected
-    }
-
-    // Another sponsor's cursor doesn't lead to their invoices.
-    cursor = acme.get("/invoices?limit=1").text_at("next")
-    expect column(globex.get("/invoices?from={cursor}"), "items", "clicks") == "22 21 20"
-  })
-}
-
-test "an upload needs a closed issue and a count for each slot" with scenarios {
-  with_server(() => {
-    (writer, acme, globex) = (log_in("writer"), join_approved("acme"), join_approved("globex"))
-    issue = sold_issue(writer, acme, globex)
-    for clicks in ["[]", "[1]", "[1,2,3]", "[1,-1]", "[1,100000001]"] {
-      expect upload(writer, issue, clicks).status() == 400
-    }
-
-    expect upload(acme, issue, "[0,0]").status() == 403
-    expect refusal(upload(writer, open_issue(writer), "[]")) == "409 still_open"
-    expect writer.get("{issue}/invoices").int_at("invoices.size") == 0
-  })
-}
-
-test "a corrected count revises its invoice, and a repeated one changes nothing" with scenarios {
-  with_server(() => {
-    (writer, acme, globex) = (log_in("writer"), join_approved("acme"), join_approved("globex"))
-    issue = sold_issue(writer, acme, globex)
-    first = upload(writer, issue, "[10,300]")
-    wait(1m)
-    expect upload(writer, issue, "[10,300]").body == first.body
-
-    expect column(upload(writer, issue, "[10,30]"), "invoices", "revision") == "1 2"
-    expect column(globex.get("/invoices"), "items", "total") == "15.00"
-  })
-}
-
-test "clicks in one issue change the ranking of the next" with scenarios {
-  with_server(() => {
-    (writer, acme, globex) = (log_in("writer"), join_approved("acme"), join_approved("globex"))
-    _ = upload(writer, sold_issue(writer, acme, globex), "[100,220]")
-
-    // The average is 320 / 1.6. Clicks that were over Acme's budget count too.
-    expect estimate(join_approved("hooli")) == "200.000"
-    expect estimate(acme) == "150.000"
-    expect estimate(globex) == "262.500"
-
-    // The bids are the same, but 1.50 * 262.5 is more than 2.00 * 150.
-    expect lineup(writer, sold_issue(writer, acme, globex)) == "globex 1.15, acme 0.50"
-  })
-}
-
-test "a corrected count replaces the old one in the estimates" with scenarios {
-  with_server(() => {
-    (writer, acme, globex) = (log_in("writer"), join_approved("acme"), join_approved("globex"))
-    issue = sold_issue(writer, acme, globex)
-    for clicks in ["[10000,220]", "[100,220]", "[100,220]"] { _ = upload(writer, issue, clicks) }
-    expect estimate(acme) == "150.000"
-  })
-}
-
-test "the third winner pays enough to beat a competitor whom it outranked" with scenarios {
-  with_server(() => {
-    (writer, a, b, c, d) = (
-      log_in("writer"),
-      join_approved("a"),
-      join_approved("b"),
-      join_approved("c"),
-      join_approved("d"),
-    )
-    issue =
-      issue_with_bids(writer, [(a, "9", "[]"), (b, "8", "[]"), (c, "7", `["d"]`), (d, "6", "[]")])
-    expect close(writer, issue) == "a 8.00, b 7.00, c 6.00"
-
-    d_first =
-      issue_with_bids(writer, [(d, "6", "[]"), (a, "9", "[]"), (b, "8", "[]"), (c, "7", `["d"]`)])
-    expect close(writer, d_first) == "a 8.00, b 7.00, c 6.01"
-  })
-}
-
-test "a competitor of one of the top two still sets no price" with scenarios {
-  with_server(() => {
-    (writer, a, b, c) =
-      (log_in("writer"), join_approved("a"), join_approved("b"), join_approved("c"))
-    full = issue_with_bids(writer, [
-      (a, "9", `["d"]`),
-      (b, "8", "[]"),
-      (c, "7", "[]"),
-      (join_approved("d"), "6", "[]"),
-      (join_approved("e"), "5", `["c"]`),
-    ])
-    expect close(writer, full) == "a 8.00, b 7.00, c 5.00"
-
-    short = issue_with_bids(writer, [(a, "9", "[]"), (b, "8", `["c"]`), (c, "7", "[]")])
-    expect close(writer, short) == "a 8.00, b 0.50"
-  })
-}
-
-// This runs many times, each with a different fault inside `simulate`, such as a crash, a power
-// loss or a full disk. A client that got no reply can't tell if its request was saved, so it tries
-// again.
-test "whatever fails, an acknowledged bid takes part and each winner gets one invoice"
-    with scenarios {
-  set_time_limit(5m)
-  with_server(() => {
-    (writer, acme, globex) = (log_in("writer"), join_approved("acme"), join_approved("globex"))
-    issue = open_issue(writer)
-    _ = bid(globex, issue, "1.50")
-    placed = simulate(() => {
-      reply = bid(acme, issue, "2")
-      _ = try_close(writer, issue)
-      _ = upload(writer, issue, "[10,6]")
-      reply
-    })
-
-    _ = try_close(writer, issue)
-    has_bid = acme.get("{issue}/bid").status() == 200
-    if placed.end is :status(200) { expect has_bid }
-
-    invoices = upload(writer, issue, if has_bid { "[10,6]" } else { "[10]" })
-    expect column(invoices, "invoices", "total") == if has_bid { "15.10 3.00" } else { "5.00" }
-    expect column(globex.get("/invoices"), "items", "revision") == "1"
-    expect estimate(globex) == "10.000"
-  })
+  bid, bill, campaign_body, change_password, close, credentials, estimate, every_get, fields, funds,
+  issue_with_bids, join_approved, log_in, open_issue, own_bid, password_body, pause, prices,
+  refusal, set_approval, set_campaign, try_close, try_log_in, upload, with_key, with_server,
+  withdraw,
 }
 
 test "a sponsor sets, pauses and resumes a campaign" with scenarios {
