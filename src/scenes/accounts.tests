@@ -60,6 +60,19 @@ test "a new password ends the old one, and every earlier token" {
   })
 }
 
+test "logging out ends one token, and choosing the same password again ends the rest" {
+  with_server(() => {
+    (first, second) = (join_approved("a"), log_in("a"))
+    expect first.post("/logout", "").status() == 204
+    expect first.get("/issues").status() == 401 and second.get("/issues").status() == 200
+
+    changed = change_password(second, "a password", "a password")
+    expect changed.status() == 200 and second.get("/issues").status() == 401
+    expect as_user("a").with_login(changed).get("/issues").status() == 200
+    expect try_log_in("a", "a password").status() == 200
+  })
+}
+
 test "of two changes of password only one works, and a login that races with them ends" {
   with_server(() => {
     (tokens, wanted) =

@@ -1,7 +1,9 @@
 // Placing, revising and withdrawing a bid by hand.
+import json
 import server/scenarios { day, move_clock, stored_rows }
 import ./helpers {
-  bid, close, join_approved, log_in, open_issue, refusal, with_key, with_server, withdraw,
+  bid, close, join_approved, log_in, open_issue, own_bid, refusal, set_approval, with_key,
+  with_server, withdraw,
 }
 
 with scenarios
@@ -31,6 +33,21 @@ test "a bid that can't take part is refused" {
     expect bid(acme, "/issues/unknown", "2").status() == 404
     expect bid(writer, issue, "2").status() == 403
     expect bid(acme, issue, "0.50", budget: "0.50").status() == 200
+  })
+}
+
+test "a bid names up to 50 competitors, who may be its own sponsor or join later" {
+  with_server(() => {
+    (writer, a) = (log_in("writer"), join_approved("a"))
+    issue = open_issue(writer)
+    fifty = List.filled_by(48, number => "unused-{number}") + ["a", "b"]
+    expect bid(a, issue, "3", "100", json.encode(fifty)).status() == 200
+    expect bid(a, issue, "4", "100", json.encode(fifty + ["one-more"])).status() == 400
+    expect own_bid(a, issue) == "3.00 100.00"
+
+    expect bid(join_approved("b"), issue, "2", "100").status() == 200
+    expect bid(join_approved("c"), issue, "1", "100").status() == 200
+    expect close(writer, issue) == "a 1.00, c 0.50"
   })
 }
 
@@ -64,5 +81,19 @@ test "sending a bid over and over takes no more room than sending it once" {
     }
 
     expect stored_rows().size == rows
+  })
+}
+
+test "a sponsor's idempotency key is ignored" {
+  with_server(() => {
+    (writer, a) = (log_in("writer"), with_key(join_approved("a"), "the-same-key"))
+    issue = open_issue(writer)
+    for price in ["2", "3"] { expect bid(a, issue, price, "100").status() == 200 }
+    expect own_bid(a, issue) == "3.00 100.00"
+
+    expect set_approval(writer, "a", false).status() == 200
+    for status in [204, 404] { expect withdraw(a, issue).status() == status }
+    expect set_approval(writer, "a", true).status() == 200
+    expect close(writer, issue) == "" and a.get("{issue}/result").status() == 404
   })
 }

@@ -1,8 +1,8 @@
 // Uploading counts, and the invoices and estimates that come of them.
 import server/scenarios { wait }
 import ./helpers {
-  bid, column, estimate, join_approved, lineup, log_in, open_issue, pages, refusal, sold_issue,
-  stage, try_close, upload, with_server,
+  bid, bill, close, column, estimate, join_approved, lineup, log_in, open_issue, pages, refusal,
+  sold_issue, stage, try_close, upload, with_server,
 }
 
 with scenarios
@@ -87,6 +87,26 @@ test "a corrected count replaces the old one in the estimates" {
     issue = sold_issue(writer, acme, globex)
     for clicks in ["[10000,220]", "[100,220]", "[100,220]"] { _ = upload(writer, issue, clicks) }
     expect estimate(acme) == "150.000"
+  })
+}
+
+test "an unsold issue is invoiced with no counts, and an ad with no clicks lowers an estimate" {
+  with_server(() => {
+    (writer, a, b) = (log_in("writer"), join_approved("a"), join_approved("b"))
+    x = open_issue(writer)
+    expect close(writer, x) == ""
+    uploaded = upload(writer, x, "[]")
+    expect uploaded.status() == 200 and uploaded.body == `{"invoices":[]}`
+    expect stage(writer, x) == "invoiced"
+
+    y = open_issue(writer)
+    _ = bid(a, y, "3", "100")
+    expect close(writer, y) == "a 0.50" and bill(writer, y, "[0]") == "0 0.00 1"
+    expect estimate(a) == "0.500" and estimate(b) == "1.000"
+
+    z = open_issue(writer)
+    for (sponsor, price) in [(a, "3"), (b, "2")] { _ = bid(sponsor, z, price, "100") }
+    expect close(writer, z) == "b 1.51, a 0.50"
   })
 }
 

@@ -2,7 +2,7 @@
 import json
 import server/scenarios { anonymous, day, kill, start }
 import ./helpers {
-  join_approved, log_in, open_issue, refusal, try_open_issue, with_key, with_server,
+  join_approved, listed, log_in, open_issue, refusal, try_open_issue, with_key, with_server,
 }
 
 with scenarios
@@ -113,5 +113,19 @@ test "issues are listed in pages, newest first, and survive a crash" {
     expect newer.ends_with(first.text_at("items.0.id"))
     second = acme.get("/issues?limit=1&from={first.text_at("next")}")
     expect older.ends_with(second.text_at("items.0.id")) and second.json_at("next") == "null"
+  })
+}
+
+test "a page has 50 issues, unless it's asked for 1 to 200" {
+  with_server(() => {
+    writer = log_in("writer")
+    newest_first = List.filled_by(51, _ => try_open_issue(writer).text_at("id")).reversed()
+    first = writer.get("/issues")
+    expect listed(first, "items", "id") == newest_first[..50]
+    last = writer.get("/issues?from={first.text_at("next")}")
+    expect listed(last, "items", "id") == newest_first[50..] and last.json_at("next") == "null"
+
+    expect listed(writer.get("/issues?limit=200"), "items", "id") == newest_first
+    for limit in [0, 201] { expect writer.get("/issues?limit={limit}").status() == 400 }
   })
 }

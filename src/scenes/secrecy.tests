@@ -2,8 +2,8 @@
 import server/scenarios { anonymous, as_user, checkpoint, wait }
 import server/two_worlds
 import ./helpers {
-  bid, close, column, fields, join_approved, log_in, open_issue, pause, set_approval, set_campaign,
-  set_reserve, try_close, try_join, upload, with_server, withdraw,
+  bid, bill, close, column, fields, funds, join_approved, log_in, open_issue, pause, set_approval,
+  set_campaign, set_reserve, try_close, try_join, upload, with_server, withdraw,
 }
 
 with scenarios
@@ -271,6 +271,21 @@ test "capped invoices give away a campaign's total budget" {
       _ = close(writer, issue)
       expect column(upload(writer, issue, "[999]"), "invoices", "total") == total
     }
+  })
+}
+
+// README.md warns of this. The writer could hold b's account.
+test "one high bid gives away a campaign's price, which the next reserve can then charge" {
+  with_server(() => {
+    (writer, a, b) = (log_in("writer"), join_approved("a"), join_approved("b"))
+    _ = set_campaign(a, "7.43/100/1000")
+    x = open_issue(writer)
+    _ = bid(b, x, "10000", "10000")
+    expect close(writer, x) == "b 7.44, a 0.50"
+
+    y = open_issue(writer, reserve: "7.43")
+    expect close(writer, y) == "a 7.43"
+    expect bill(writer, y, "[20]") == "13 96.59 1" and funds(a) == "96.59 100.00 803.41"
   })
 }
 

@@ -3,6 +3,7 @@ import server/scenarios {
   Reply, TestClient, as_user, checkpoint, kill, power_loss, program_is_running, send_sigterm,
   set_disk_fault, start, stored_rows,
 }
+import ../main
 import ./helpers {
   change_password, join_approved, join_unapproved, log_in, open_issue, set_approval, try_close,
   try_log_in, upload, with_server,
@@ -23,6 +24,18 @@ fn refused_start(name: Str, password: Str) -> Text {
   expect not since.was_logged("listening")
   expect password.is_empty() or since.places_reached(password).is_empty()
   since.log_lines().last() else panic("it said nothing")
+}
+
+test "the first start needs a writer's name, and a later one with it still works" {
+  scenarios.run(main.main, autostart: false, () => {
+    since = checkpoint()
+    start([])
+    expect not program_is_running() and since.exit_codes() == [2]
+    expect since.was_logged("WRITER_NAME") and not since.was_logged("listening")
+
+    start_with_writer("writer")
+    expect log_in("writer").get("/approvals").status() == 200
+  })
 }
 
 test "a new writer replaces the old one for good" {
