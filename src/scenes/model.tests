@@ -15,10 +15,6 @@ type Company = acme | globex | hooli | initech | umbrella | wonka
 
 data Offer { over_reserve: Small, spare_budget: Small, avoids: Company? }
 
-data Round { offers: [Offer?; 6], clicks: [Small; 3], crashes: Bool }
-
-type Rounds = List<Round> where it.size <= 4
-
 data ModelBid {
   company: Company,
   cents: Int,
@@ -82,54 +78,11 @@ fn model_total(price: Int, budget: Int, clicks: Int) -> Int {
 
 fn amount(cents: Int) -> Text { "{cents / 100}.{(cents % 100).zero_pad(2)}" }
 
-test "the server agrees with a plain model over several issues" (rounds: Rounds) {
-  set_time_limit(5m)
-  with_server(() => {
-    (writer, sponsors) = (log_in("writer"), Company.all.map(company => join_approved(company.name)))
-    var ads = List<ModelAd>()
-    for round in rounds {
-      issue = open_issue(writer)
-      var bids = List<ModelBid>()
-      for at, company in Company.all {
-        Offer { over_reserve, spare_budget, avoids } = round.offers[at] else continue
-        cents = 50 + over_reserve * 7
-        budget = cents + spare_budget * 40
-        names = if avoids is some(rival) { "[\"{rival.name}\"]" } else { "[]" }
-        expect bid(sponsors[at], issue, amount(cents), amount(budget), names).status() == 200
-        bids.push(ModelBid {
-          company,
-          cents,
-          budget,
-          avoids,
-          estimate: model_estimate(ads, company),
-        })
-      }
-
-      expect try_close(writer, issue).status() == 200
-      if round.crashes {
-        power_loss()
-        start([])
-      }
-
-      winners = model_winners(bids)
-      invoices = upload(writer, issue, json.encode(copy round.clicks[..winners.size]))
-      expect invoices.int_at("invoices.size") == winners.size
-      for slot, winner in winners {
-        (price, clicks) = (model_price(bids, slot, reserve: 50), round.clicks[slot])
-        total = model_total(price, winner.budget, clicks)
-        expect invoices.text_at("invoices.{slot}.sponsor") == winner.company.name
-        expect invoices.json_at("invoices.{slot}.price") == amount(price)
-        expect invoices.json_at("invoices.{slot}.total") == amount(total)
-        ads.push(ModelAd { company: winner.company, exposure: [100, 60, 40][slot], clicks })
-      }
-    }
-  })
-}
-
-// The same model, with three issues on sale at once and their steps in any order.
+// A step is about the latest issue to have been opened under its name.
 type Edition = spring | summer | autumn
 
 type Step =
+  | open(Edition)
   | bid(Edition, Company, Offer)
   | everyone_bids(Edition, [Offer; 6])
   | withdraw(Edition, Company)
@@ -155,6 +108,7 @@ data ModelSlot {
 data ModelCampaign { terms: ModelBid, total: Int, paused: Bool = false }
 
 data ModelIssue {
+  edition: Edition,
   path: Text,
   hours_left: Int,
   reserve: Int = 50,
@@ -166,20 +120,27 @@ data ModelIssue {
 data Model {
   writer: TestClient,
   sponsors: List<TestClient>,
-  editions: List<ModelIssue>,
+  editions: List<ModelIssue> = [],  // in order of opening
   unapproved: List<Company> = [],
   standing: Map<Company, ModelCampaign> = Map(),
   turns: Int = 0,
 }
 
-// The editions close by themselves during the second, third and fourth hours.
 fn Model.new() -> Model {
   (writer, sponsors) = (log_in("writer"), Company.all.map(company => join_approved(company.name)))
-  editions = [2, 3, 4].map(hours_left => {
-    ModelIssue { path: open_issue(writer, Clock.now() + 1h * hours_left - 30m), hours_left }
-  })
+  Model { writer, sponsors }
+}
 
-  Model { writer, sponsors, editions }
+// Spring, summer and autumn close by themselves in the middle of their second, third and fourth
+// hours, so that no step comes near a deadline.
+fn Model.open(edit self, edition: Edition) {
+  hours_left = 2 + Int(edition)
+  path = open_issue(@writer, Clock.now() + 1h * hours_left - 30m)
+  @editions.push(ModelIssue { edition, path, hours_left })
+}
+
+fn Model.position(self, edition: Edition) -> Int {
+  @editions.find_last_where(issue => issue.edition == edition) else panic("it hasn't been opened")
 }
 
 fn Model.ads(self) -> List<ModelAd> {
@@ -213,8 +174,8 @@ fn Model.available(self, company: Company) -> Int {
   (@standing.get(company)?.total else 0) - spent - held
 }
 
-fn Model.close(edit self, edition: Edition) {
-  var issue = @editions[Int(edition)]
+fn Model.close(edit self, position: Int) {
+  var issue = @editions[position]
   if issue.stage is not :open { return }
   for company, campaign in @standing {
     available = @available(company)
@@ -240,7 +201,7 @@ fn Model.close(edit self, edition: Edition) {
   }
 
   issue.stage = :closed
-  @editions[Int(edition)] = issue
+  @editions[position] = issue
 }
 
 fn Model.next_bid(edit self, company: Company, offer: Offer) -> ModelBid {
@@ -275,7 +236,7 @@ fn Model.set_campaign(edit self, company: Company, offer: Offer, total: Int) {
 
 fn Model.bid(edit self, edition: Edition, company: Company, offer: Offer) {
   new = @next_bid(company, offer)
-  edit issue = @editions[Int(edition)]
+  edit issue = @editions[@position(edition)]
   reply =
     bid(@sponsors[Int(company)], issue.path, amount(new.cents), amount(new.budget), offer.names())
   if @unapproved.has(company) {
@@ -295,7 +256,7 @@ fn Model.bid(edit self, edition: Edition, company: Company, offer: Offer) {
 }
 
 fn Model.withdraw(edit self, edition: Edition, company: Company) {
-  edit issue = @editions[Int(edition)]
+  edit issue = @editions[@position(edition)]
   has_bid = issue.bids.any(placed => placed.company == company)
   status = withdraw(@sponsors[Int(company)], issue.path).status()
   expect status == if issue.stage is not :open { 409 } else if has_bid { 204 } else { 404 }
@@ -303,7 +264,7 @@ fn Model.withdraw(edit self, edition: Edition, company: Company) {
 }
 
 fn Model.set_reserve(edit self, edition: Edition, cents: Int) {
-  edit issue = @editions[Int(edition)]
+  edit issue = @editions[@position(edition)]
   status = set_reserve(@writer, issue.path, amount(cents)).status()
   expect status == if issue.stage is :open { 200 } else { 409 }
   if issue.stage is :open { issue.reserve = cents }
@@ -311,16 +272,17 @@ fn Model.set_reserve(edit self, edition: Edition, cents: Int) {
 
 fn Model.upload(edit self, edition: Edition, counts: [Small]) {
   available = Company.all.map(company => @available(company))
-  edit issue = @editions[Int(edition)]
+  edit issue = @editions[@position(edition)]
   reply = upload(@writer, issue.path, json.encode(copy counts[..issue.slots.size]))
   expect reply.status() == if issue.stage is :open { 409 } else { 200 }
   if issue.stage is :open { return }
   issue.stage = :invoiced
   for at, edit slot in issue.slots { slot.bill(counts[at], available[Int(slot.winner.company)]) }
+  expect listed(reply, "invoices", invoice_fields) == issue.invoices()
 }
 
 fn Model.send_again(edit self, edition: Edition) {
-  counts = @editions[Int(edition)].slots.map(slot => slot.clicks)
+  counts = @editions[@position(edition)].slots.map(slot => slot.clicks)
   @upload(edition, counts)
 }
 
@@ -342,6 +304,7 @@ fn ModelSlot.bill(edit self, clicks: Int, available: Int) {
 // Takes a step on both the server and the model.
 fn Model.take_step(edit self, step: Step) {
   match step {
+    :open(edition) => @open(edition)
     :bid(edition, company, offer) => @bid(edition, company, offer)
     :everyone_bids(edition, offers) => for at, company in Company.all {
       @bid(edition, company, offers[at])
@@ -360,18 +323,18 @@ fn Model.take_step(edit self, step: Step) {
     }
     :set_reserve(edition, level) => @set_reserve(edition, 43 + level * 7)
     :close(edition) => {
-      issue = @editions[Int(edition)]
+      issue = @editions[@position(edition)]
       expect try_close(@writer, issue.path).status() == if issue.stage is :open { 200 } else { 409 }
-      @close(edition)
+      @close(@position(edition))
     }
     :upload(edition, counts) => @upload(edition, counts)
     :send_again(edition) => @send_again(edition)
     :pass_an_hour => {
       move_clock(1h)
       wait(15s)
-      for at, edition in Edition.all {
+      for at in 0..@editions.size {
         @editions[at].hours_left -= 1
-        if @editions[at].hours_left == 0 { @close(edition) }
+        if @editions[at].hours_left == 0 { @close(at) }
       }
     }
     :crash => {
@@ -396,19 +359,19 @@ fn ModelSlot.as_invoice(self, at: Int) -> Text {
   "{at + 1} {@winner.company.name} {amount(@price)} {charge} {@revision}"
 }
 
+fn ModelIssue.invoices(self) -> List<Text> {
+  if @stage is not :invoiced { return [] }
+  List.filled_by(@slots.size, at => @slots[at].as_invoice(at))
+}
+
 fn Model.expect_writer_view(self, issue: ModelIssue) {
   expect fields(@writer.get(issue.path), "", "stage reserve")
     == "{issue.stage.name} {amount(issue.reserve)}"
   if issue.stage is :open { return }
-  (shown, billed) = (@writer.get("{issue.path}/lineup"), @writer.get("{issue.path}/invoices"))
-  expect shown.int_at("slots.size") == issue.slots.size
-  expect billed.int_at("invoices.size") == issue.slots.count(slot => slot.revision > 0)
-  for at, slot in issue.slots {
-    expect fields(shown, "slots.{at}.", slot_fields) == slot.as_slot(at)
-    if slot.revision > 0 {
-      expect fields(billed, "invoices.{at}.", invoice_fields) == slot.as_invoice(at)
-    }
-  }
+  expect listed(@writer.get("{issue.path}/lineup"), "slots", slot_fields)
+    == List.filled_by(issue.slots.size, at => issue.slots[at].as_slot(at))
+  expect listed(@writer.get("{issue.path}/invoices"), "invoices", invoice_fields)
+    == issue.invoices()
 }
 
 fn Model.expect_sponsor_view(self, company: Company) {
@@ -456,20 +419,47 @@ fn expect_agreement(steps: [Step]) {
   })
 }
 
-test "the server agrees with the model when issues overlap" (steps: [Step; 30]) {
+data Round { offers: [Offer?; 6], clicks: [Small; 3], crashes: Bool }
+type Rounds = List<Round> where it.size <= 4
+
+// Each issue is opened, sold and invoiced before the next, so that the estimates build up.
+test "the server agrees with a plain model over several issues" (rounds: Rounds) {
   set_time_limit(5m)
+  var steps = List<Step>()
+  for round in rounds {
+    steps.push(:open(:spring))
+    for at, company in Company.all {
+      if round.offers[at] is some(offered) { steps.push(:bid(:spring, company, offered)) }
+    }
+
+    steps.push(:close(:spring))
+    if round.crashes { steps.push(:crash) }
+    steps.push(:upload(:spring, round.clicks))
+  }
+
   expect_agreement(steps)
 }
 
+// The other runs begin with three issues on sale at once.
+const open_all: List<Step> = [:open(:spring), :open(:summer), :open(:autumn)]
+
+// They open no more, so that their steps often return to an issue that has been invoiced.
+type LaterStep = Step where it is not :open(_)
+
+test "the server agrees with the model when issues overlap" (steps: [LaterStep; 30]) {
+  set_time_limit(5m)
+  expect_agreement(open_all + steps)
+}
+
 // Random steps seldom correct a campaign that's short of money, so these rounds do little else.
-data CampaignRound { closes: Edition, uploads: [(Edition, [Small; 3]); 3], other: Step }
+data CampaignRound { closes: Edition, uploads: [(Edition, [Small; 3]); 3], other: LaterStep }
 
 test "the server agrees with the model when campaigns run short" (
   terms: [(Offer, Small); 3],
   rounds: [CampaignRound; 6],
 ) {
   set_time_limit(5m)
-  var steps = List<Step>()
+  var steps = copy open_all
   for at, (offered, total) in terms { steps.push(:set_campaign(Company.all[at], offered, total)) }
   for round in rounds {
     steps.push(:close(round.closes))
@@ -485,10 +475,10 @@ test "the server agrees with the model when counts are sent again" (
   terms: [(Offer, Small); 3],
   raised: [Small; 3],
   low: [Small; 3],
-  others: [Step; 2],
+  others: [LaterStep; 2],
 ) {
   set_time_limit(5m)
-  var steps = List<Step>()
+  var steps = copy open_all
   for at, (offered, total) in terms {
     steps.push(:set_campaign(Company.all[at], Offer { ..offered, spare_budget: 9 }, total))
   }
@@ -523,5 +513,5 @@ test "late and corrected counts change only the auctions that are still to come"
     :close(:autumn),
     :upload(:summer, [9, 5, 0]),
   ]
-  expect_agreement(steps[..each(5..=13)])
+  expect_agreement(open_all + steps[..each(5..=13)])
 }
