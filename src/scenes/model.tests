@@ -1,4 +1,5 @@
-// Compares the server with a plain model of the whole service.
+// A plain model of the whole service, which counts in cents and shares no code with it.
+// `expect_agreement` takes the same steps on both, and then compares what each caller sees.
 import json
 import server/scenarios { TestClient, move_clock, power_loss, start, wait }
 import ../state { Stage }
@@ -9,11 +10,34 @@ import ./helpers {
 
 with scenarios
 
-// A plain model of the whole service, which counts in cents and shares no code with it. Its ranges
-// are small, so that ties, conflicts and spent budgets are common.
+// There are twice as many sponsors as slots, so an issue can have both a runner-up and excluded
+// bids.
 type Company = acme | globex | hooli | initech | umbrella | wonka
 
-data Offer { over_reserve: Small, spare_budget: Small, avoids: Company? }
+// Steps draw a level from 0 to 9 for each amount, and these turn it into cents. There are so few,
+// and so close together, that ties, conflicts and spent budgets are common.
+const opening_reserve = 50
+
+// Bids go from the opening reserve to about twice that, so an estimate can change their order. They
+// aren't round, so a budget seldom divides into whole clicks.
+fn bid_price(level: Int) -> Int { opening_reserve + level * 7 }
+
+// A campaign's price and a new reserve begin a level lower, so that either may be under the opening
+// reserve. Bids, campaigns and reserves often meet exactly.
+fn lower_price(level: Small) -> Int { bid_price(level - 1) }
+
+// A budget covers from 1 to about 9 clicks, and a count is up to 9, so it often runs out.
+fn budget_for(offer: Offer) -> Int { bid_price(offer.price_level) + offer.spare_budget * 40 }
+
+// The least is under most campaigns' prices, and is refused. The most is just over the largest
+// budget for one issue, so a second win is often short of money.
+fn total_budget(level: Small) -> Int { bid_price(1) + level * 50 }
+
+data Offer { price_level: Small, spare_budget: Small, avoids: Company? }
+
+fn Offer.names(self) -> Text {
+  if @avoids is some(rival) { "[\"{rival.name}\"]" } else { "[]" }
+}
 
 data ModelBid {
   company: Company,
@@ -21,18 +45,19 @@ data ModelBid {
   budget: Int,
   avoids: Company?,
   estimate: Int,
-  turn: Int = 0,
-  is_standing: Bool = false,
+  place_in_tie: Int,  // The lower one wins.
+  from_campaign: Bool = false,
 }
 
-data ModelAd { company: Company, exposure: Int, clicks: Int }
+// The weight is that of its slot, in hundredths.
+data ModelAd { company: Company, weight: Int, clicks: Int }
 
 // In thousandths of a click.
 fn model_estimate(ads: [ModelAd], company: Company) -> Int {
   clicks = ads.sum(ad => ad.clicks)
-  average = if clicks == 0 { 1000 } else { (clicks * 100_000).ceil_div(ads.sum(ad => ad.exposure)) }
+  average = if clicks == 0 { 1000 } else { (clicks * 100_000).ceil_div(ads.sum(ad => ad.weight)) }
   own = ads.filter(ad => ad.company == company)
-  ((own.sum(ad => ad.clicks) * 1000 + average) * 100).ceil_div(own.sum(ad => ad.exposure) + 100)
+  ((own.sum(ad => ad.clicks) * 1000 + average) * 100).ceil_div(own.sum(ad => ad.weight) + 100)
 }
 
 fn model_clashes(a: ModelBid, b: ModelBid) -> Bool {
@@ -79,20 +104,20 @@ fn model_total(price: Int, budget: Int, clicks: Int) -> Int {
 fn amount(cents: Int) -> Text { "{cents / 100}.{(cents % 100).zero_pad(2)}" }
 
 // A step is about the latest issue to have been opened under its name.
-type Edition = spring | summer | autumn
+type IssueName = spring | summer | autumn
 
 type Step =
-  | open(Edition)
-  | bid(Edition, Company, Offer)
-  | everyone_bids(Edition, [Offer; 6])
-  | withdraw(Edition, Company)
+  | open(IssueName)
+  | bid(IssueName, Company, Offer)
+  | everyone_bids(IssueName, [Offer; 6])
+  | withdraw(IssueName, Company)
   | set_campaign(Company, Offer, total: Small)
   | pause(Company)
   | set_approval(Company, Bool)
-  | set_reserve(Edition, Small)
-  | close(Edition)
-  | upload(Edition, [Small; 3])
-  | send_again(Edition)
+  | set_reserve(IssueName, Small)
+  | close(IssueName)
+  | upload(IssueName, [Small; 3])
+  | send_again(IssueName)
   | pass_an_hour
   | crash
 
@@ -108,10 +133,10 @@ data ModelSlot {
 data ModelCampaign { terms: ModelBid, total: Int, paused: Bool = false }
 
 data ModelIssue {
-  edition: Edition,
+  name: IssueName,
   path: Text,
   hours_left: Int,
-  reserve: Int = 50,
+  reserve: Int = opening_reserve,
   stage: Stage = :open,
   bids: List<ModelBid> = [],
   slots: List<ModelSlot> = [],
@@ -120,10 +145,10 @@ data ModelIssue {
 data Model {
   writer: TestClient,
   sponsors: List<TestClient>,
-  editions: List<ModelIssue> = [],  // in order of opening
+  issues: List<ModelIssue> = [],  // in order of opening
   unapproved: List<Company> = [],
-  standing: Map<Company, ModelCampaign> = Map(),
-  turns: Int = 0,
+  campaigns: Map<Company, ModelCampaign> = Map(),
+  bids_placed: Int = 0,
 }
 
 fn Model.new() -> Model {
@@ -133,23 +158,23 @@ fn Model.new() -> Model {
 
 // Spring, summer and autumn close by themselves in the middle of their second, third and fourth
 // hours, so that no step comes near a deadline.
-fn Model.open(edit self, edition: Edition) {
-  hours_left = 2 + Int(edition)
-  path = open_issue(@writer, Clock.now() + 1h * hours_left - 30m)
-  @editions.push(ModelIssue { edition, path, hours_left })
+fn Model.open(edit self, name: IssueName) {
+  hours_left = 2 + Int(name)
+  path = open_issue(@writer, Clock.now() + 1h * hours_left - 30m, amount(opening_reserve))
+  @issues.push(ModelIssue { name, path, hours_left })
 }
 
-fn Model.position(self, edition: Edition) -> Int {
-  @editions.find_last_where(issue => issue.edition == edition) else panic("it hasn't been opened")
+fn Model.position(self, name: IssueName) -> Int {
+  @issues.find_last_where(issue => issue.name == name) else panic("it hasn't been opened")
 }
 
 fn Model.ads(self) -> List<ModelAd> {
   var ads = List<ModelAd>()
-  for issue in @editions.filter(issue => issue.stage is :invoiced) {
+  for issue in @issues.filter(issue => issue.stage is :invoiced) {
     for at, slot in issue.slots {
       ads.push(ModelAd {
         company: slot.winner.company,
-        exposure: [100, 60, 40][at],
+        weight: [100, 60, 40][at],
         clicks: slot.clicks,
       })
     }
@@ -160,8 +185,10 @@ fn Model.ads(self) -> List<ModelAd> {
 
 // What a campaign has spent and holds. The model keeps no totals, and adds up its wins each time.
 fn Model.committed(self, company: Company) -> (Int, Int) {
-  wins = @editions.flat_map(
-    issue => issue.slots.filter(slot => slot.winner.company == company and slot.winner.is_standing)
+  wins = @issues.flat_map(
+    issue => issue.slots.filter(
+      slot => slot.winner.company == company and slot.winner.from_campaign
+    )
   )
   (
     wins.sum(win => win.total),
@@ -171,13 +198,13 @@ fn Model.committed(self, company: Company) -> (Int, Int) {
 
 fn Model.available(self, company: Company) -> Int {
   (spent, held) = @committed(company)
-  (@standing.get(company)?.total else 0) - spent - held
+  (@campaigns.get(company)?.total else 0) - spent - held
 }
 
 fn Model.close(edit self, position: Int) {
-  var issue = @editions[position]
+  var issue = @issues[position]
   if issue.stage is not :open { return }
-  for company, campaign in @standing {
+  for company, campaign in @campaigns {
     available = @available(company)
     if campaign.paused or @unapproved.has(company) or campaign.terms.cents < issue.reserve {
       continue
@@ -193,7 +220,7 @@ fn Model.close(edit self, position: Int) {
   ads = @ads()
   counted = issue.bids
     .filter(placed => not @unapproved.has(placed.company) and placed.cents >= issue.reserve)
-    .sorted_by(placed => placed.turn)
+    .sorted_by(placed => placed.place_in_tie)
   ranked =
     counted.map(placed => ModelBid { ..placed, estimate: model_estimate(ads, placed.company) })
   for at, winner in model_winners(ranked) {
@@ -201,24 +228,18 @@ fn Model.close(edit self, position: Int) {
   }
 
   issue.stage = :closed
-  @editions[position] = issue
+  @issues[position] = issue
 }
 
 fn Model.next_bid(edit self, company: Company, offer: Offer) -> ModelBid {
-  @turns += 1
-  cents = 50 + offer.over_reserve * 7
-  budget = cents + offer.spare_budget * 40
-  ModelBid { company, cents, budget, avoids: offer.avoids, estimate: 0, turn: @turns }
+  @bids_placed += 1
+  (cents, budget) = (bid_price(offer.price_level), budget_for(offer))
+  ModelBid { company, cents, budget, avoids: offer.avoids, estimate: 0, place_in_tie: @bids_placed }
 }
 
-fn Offer.names(self) -> Text {
-  if @avoids is some(rival) { "[\"{rival.name}\"]" } else { "[]" }
-}
-
-// A campaign's price is a step lower than a bid's, so that it may be under the reserve.
 fn Model.set_campaign(edit self, company: Company, offer: Offer, total: Int) {
   by_hand = @next_bid(company, offer)
-  terms = ModelBid { ..by_hand, cents: by_hand.cents - 7, is_standing: true }
+  terms = ModelBid { ..by_hand, cents: lower_price(offer.price_level), from_campaign: true }
   amounts = "{amount(terms.cents)}/{amount(terms.budget)}/{amount(total)}"
   reply = set_campaign(@sponsors[Int(company)], amounts, offer.names())
   (spent, held) = @committed(company)
@@ -230,13 +251,13 @@ fn Model.set_campaign(edit self, company: Company, offer: Offer, total: Int) {
     expect refusal(reply) == "409 already_committed"
   } else {
     expect reply.status() == 200
-    @standing[company] = ModelCampaign { terms, total }
+    @campaigns[company] = ModelCampaign { terms, total }
   }
 }
 
-fn Model.bid(edit self, edition: Edition, company: Company, offer: Offer) {
+fn Model.bid(edit self, name: IssueName, company: Company, offer: Offer) {
   new = @next_bid(company, offer)
-  edit issue = @editions[@position(edition)]
+  edit issue = @issues[@position(name)]
   reply =
     bid(@sponsors[Int(company)], issue.path, amount(new.cents), amount(new.budget), offer.names())
   if @unapproved.has(company) {
@@ -255,24 +276,24 @@ fn Model.bid(edit self, edition: Edition, company: Company, offer: Offer) {
   }
 }
 
-fn Model.withdraw(edit self, edition: Edition, company: Company) {
-  edit issue = @editions[@position(edition)]
+fn Model.withdraw(edit self, name: IssueName, company: Company) {
+  edit issue = @issues[@position(name)]
   has_bid = issue.bids.any(placed => placed.company == company)
   status = withdraw(@sponsors[Int(company)], issue.path).status()
   expect status == if issue.stage is not :open { 409 } else if has_bid { 204 } else { 404 }
   if issue.stage is :open { issue.bids.retain(placed => placed.company != company) }
 }
 
-fn Model.set_reserve(edit self, edition: Edition, cents: Int) {
-  edit issue = @editions[@position(edition)]
+fn Model.set_reserve(edit self, name: IssueName, cents: Int) {
+  edit issue = @issues[@position(name)]
   status = set_reserve(@writer, issue.path, amount(cents)).status()
   expect status == if issue.stage is :open { 200 } else { 409 }
   if issue.stage is :open { issue.reserve = cents }
 }
 
-fn Model.upload(edit self, edition: Edition, counts: [Small]) {
+fn Model.upload(edit self, name: IssueName, counts: [Small]) {
   available = Company.all.map(company => @available(company))
-  edit issue = @editions[@position(edition)]
+  edit issue = @issues[@position(name)]
   reply = upload(@writer, issue.path, json.encode(copy counts[..issue.slots.size]))
   expect reply.status() == if issue.stage is :open { 409 } else { 200 }
   if issue.stage is :open { return }
@@ -281,13 +302,13 @@ fn Model.upload(edit self, edition: Edition, counts: [Small]) {
   expect listed(reply, "invoices", invoice_fields) == issue.invoices()
 }
 
-fn Model.send_again(edit self, edition: Edition) {
-  counts = @editions[@position(edition)].slots.map(slot => slot.clicks)
-  @upload(edition, counts)
+fn Model.send_again(edit self, name: IssueName) {
+  counts = @issues[@position(name)].slots.map(slot => slot.clicks)
+  @upload(name, counts)
 }
 
 fn ModelSlot.bill(edit self, clicks: Int, available: Int) {
-  total = if @revision == 0 or not @winner.is_standing {
+  total = if @revision == 0 or not @winner.from_campaign {
     model_total(@price, @winner.budget, clicks)
   } else if clicks >= @clicks {
     model_total(@price, min(@winner.budget, @total + available), clicks)
@@ -304,37 +325,37 @@ fn ModelSlot.bill(edit self, clicks: Int, available: Int) {
 // Takes a step on both the server and the model.
 fn Model.take_step(edit self, step: Step) {
   match step {
-    :open(edition) => @open(edition)
-    :bid(edition, company, offer) => @bid(edition, company, offer)
-    :everyone_bids(edition, offers) => for at, company in Company.all {
-      @bid(edition, company, offers[at])
+    :open(name) => @open(name)
+    :bid(name, company, offer) => @bid(name, company, offer)
+    :everyone_bids(name, offers) => for at, company in Company.all {
+      @bid(name, company, offers[at])
     }
-    :withdraw(edition, company) => @withdraw(edition, company)
-    :set_campaign(company, offer, total) => @set_campaign(company, offer, 57 + total * 50)
+    :withdraw(name, company) => @withdraw(name, company)
+    :set_campaign(company, offer, total) => @set_campaign(company, offer, total_budget(total))
     :pause(company) => {
       expect pause(@sponsors[Int(company)]).status()
-        == if @standing.has(company) { 200 } else { 404 }
-      if edit @standing.get(company) is some(campaign) { campaign.paused = true }
+        == if @campaigns.has(company) { 200 } else { 404 }
+      if edit @campaigns.get(company) is some(campaign) { campaign.paused = true }
     }
     :set_approval(company, approved) => {
       expect set_approval(@writer, company.name, approved).status() == 200
       @unapproved.retain(other => other != company)
       if not approved { @unapproved.push(company) }
     }
-    :set_reserve(edition, level) => @set_reserve(edition, 43 + level * 7)
-    :close(edition) => {
-      issue = @editions[@position(edition)]
+    :set_reserve(name, level) => @set_reserve(name, lower_price(level))
+    :close(name) => {
+      issue = @issues[@position(name)]
       expect try_close(@writer, issue.path).status() == if issue.stage is :open { 200 } else { 409 }
-      @close(@position(edition))
+      @close(@position(name))
     }
-    :upload(edition, counts) => @upload(edition, counts)
-    :send_again(edition) => @send_again(edition)
+    :upload(name, counts) => @upload(name, counts)
+    :send_again(name) => @send_again(name)
     :pass_an_hour => {
       move_clock(1h)
       wait(15s)
-      for at in 0..@editions.size {
-        @editions[at].hours_left -= 1
-        if @editions[at].hours_left == 0 { @close(at) }
+      for at in 0..@issues.size {
+        @issues[at].hours_left -= 1
+        if @issues[at].hours_left == 0 { @close(at) }
       }
     }
     :crash => {
@@ -382,7 +403,7 @@ fn Model.expect_sponsor_view(self, company: Company) {
     expect estimate(sponsor) == thousandths(model_estimate(@ads(), company))
   }
 
-  if @standing.get(company) is some(campaign) {
+  if @campaigns.get(company) is some(campaign) {
     ((spent, held), available) = (@committed(company), @available(company))
     expect available >= 0
     expect fields(sponsor.get("/campaign"), "", "paused spent held available")
@@ -390,7 +411,7 @@ fn Model.expect_sponsor_view(self, company: Company) {
   }
 
   var owed = List<Text>()
-  for issue in reverse @editions {
+  for issue in reverse @issues {
     (shown, outcome) = (sponsor.get("{issue.path}/bid"), sponsor.get("{issue.path}/result"))
     placed = issue.bids.first_where(other => other.company == company) else {
       expect shown.status() == 404
@@ -414,7 +435,7 @@ fn expect_agreement(steps: [Step]) {
   with_server(() => {
     var model = Model()
     for step in steps { model.take_step(step) }
-    for issue in model.editions { model.expect_writer_view(issue) }
+    for issue in model.issues { model.expect_writer_view(issue) }
     for company in Company.all { model.expect_sponsor_view(company) }
   })
 }
@@ -452,7 +473,7 @@ test "the server agrees with the model when issues overlap" (steps: [LaterStep; 
 }
 
 // Random steps seldom correct a campaign that's short of money, so these rounds do little else.
-data CampaignRound { closes: Edition, uploads: [(Edition, [Small; 3]); 3], other: LaterStep }
+data CampaignRound { closes: IssueName, uploads: [(IssueName, [Small; 3]); 3], other: LaterStep }
 
 test "the server agrees with the model when campaigns run short" (
   terms: [(Offer, Small); 3],
@@ -463,7 +484,7 @@ test "the server agrees with the model when campaigns run short" (
   for at, (offered, total) in terms { steps.push(:set_campaign(Company.all[at], offered, total)) }
   for round in rounds {
     steps.push(:close(round.closes))
-    for (edition, counts) in round.uploads { steps.push(:upload(edition, counts)) }
+    for (name, counts) in round.uploads { steps.push(:upload(name, counts)) }
     steps.push(round.other)
   }
 
@@ -494,7 +515,7 @@ test "the server agrees with the model when counts are sent again" (
   expect_agreement(steps)
 }
 
-fn offer(over_reserve: Small) -> Offer { Offer { over_reserve, spare_budget: 9, avoids: none } }
+fn offer(price_level: Small) -> Offer { Offer { price_level, spare_budget: 9, avoids: none } }
 
 test "late and corrected counts change only the auctions that are still to come" {
   offers = [offer(9), offer(8), offer(7), offer(6), offer(5), offer(4)]
