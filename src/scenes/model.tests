@@ -8,11 +8,9 @@ import ./helpers {
   set_approval, set_campaign, set_reserve, try_close, upload, with_server, withdraw,
 }
 
-with scenarios
-
 // There are twice as many sponsors as slots, so an issue can have both a runner-up and excluded
 // bids.
-type Company = acme | globex | hooli | initech | umbrella | wonka
+pub type Company = acme | globex | hooli | initech | umbrella | wonka
 
 // Steps draw a level from 0 to 9 for each amount, and these turn it into cents. There are so few,
 // and so close together, that ties, conflicts and spent budgets are common.
@@ -26,14 +24,14 @@ fn bid_price(level: Int) -> Int { opening_reserve + level * 7 }
 // reserve. Bids, campaigns and reserves often meet exactly.
 fn lower_price(level: Small) -> Int { bid_price(level - 1) }
 
-// A budget covers from 1 to about 9 clicks, and a count is up to 9, so it often runs out.
+// A budget covers from 1 to 8 clicks, and a count is up to 9, so it often runs out.
 fn budget_for(offer: Offer) -> Int { bid_price(offer.price_level) + offer.spare_budget * 40 }
 
-// The least is under most campaigns' prices, and is refused. The most is just over the largest
+// The least is under most campaigns' prices, to be refused. The most is just over the largest
 // budget for one issue, so a second win is often short of money.
 fn total_budget(level: Small) -> Int { bid_price(1) + level * 50 }
 
-data Offer { price_level: Small, spare_budget: Small, avoids: Company? }
+pub data Offer { price_level: Small, spare_budget: Small, avoids: Company? }
 
 fn Offer.names(self) -> Text {
   if @avoids is some(rival) { "[\"{rival.name}\"]" } else { "[]" }
@@ -104,9 +102,9 @@ fn model_total(price: Int, budget: Int, clicks: Int) -> Int {
 fn amount(cents: Int) -> Text { "{cents / 100}.{(cents % 100).zero_pad(2)}" }
 
 // A step is about the latest issue to have been opened under its name.
-type IssueName = spring | summer | autumn
+pub type IssueName = spring | summer | autumn
 
-type Step =
+pub type Step =
   | open(IssueName)
   | bid(IssueName, Company, Offer)
   | everyone_bids(IssueName, [Offer; 6])
@@ -431,108 +429,11 @@ fn Model.expect_sponsor_view(self, company: Company) {
   expect listed(sponsor.get("/invoices"), "items", invoice_fields) == owed
 }
 
-fn expect_agreement(steps: [Step]) {
+pub fn expect_agreement(steps: [Step]) {
   with_server(() => {
     var model = Model()
     for step in steps { model.take_step(step) }
     for issue in model.issues { model.expect_writer_view(issue) }
     for company in Company.all { model.expect_sponsor_view(company) }
   })
-}
-
-data Round { offers: [Offer?; 6], clicks: [Small; 3], crashes: Bool }
-type Rounds = List<Round> where it.size <= 4
-
-// Each issue is opened, sold and invoiced before the next, so that the estimates build up.
-test "the server agrees with a plain model over several issues" (rounds: Rounds) {
-  set_time_limit(5m)
-  var steps = List<Step>()
-  for round in rounds {
-    steps.push(:open(:spring))
-    for at, company in Company.all {
-      if round.offers[at] is some(offered) { steps.push(:bid(:spring, company, offered)) }
-    }
-
-    steps.push(:close(:spring))
-    if round.crashes { steps.push(:crash) }
-    steps.push(:upload(:spring, round.clicks))
-  }
-
-  expect_agreement(steps)
-}
-
-// The other runs begin with three issues on sale at once.
-const open_all: List<Step> = [:open(:spring), :open(:summer), :open(:autumn)]
-
-// They open no more, so that their steps often return to an issue that has been invoiced.
-type LaterStep = Step where it is not :open(_)
-
-test "the server agrees with the model when issues overlap" (steps: [LaterStep; 30]) {
-  set_time_limit(5m)
-  expect_agreement(open_all + steps)
-}
-
-// Random steps seldom correct a campaign that's short of money, so these rounds do little else.
-data CampaignRound { closes: IssueName, uploads: [(IssueName, [Small; 3]); 3], other: LaterStep }
-
-test "the server agrees with the model when campaigns run short" (
-  terms: [(Offer, Small); 3],
-  rounds: [CampaignRound; 6],
-) {
-  set_time_limit(5m)
-  var steps = copy open_all
-  for at, (offered, total) in terms { steps.push(:set_campaign(Company.all[at], offered, total)) }
-  for round in rounds {
-    steps.push(:close(round.closes))
-    for (name, counts) in round.uploads { steps.push(:upload(name, counts)) }
-    steps.push(round.other)
-  }
-
-  expect_agreement(steps)
-}
-
-// Spring's counts are raised while summer holds most of the money, which its low counts then free.
-test "the server agrees with the model when counts are sent again" (
-  terms: [(Offer, Small); 3],
-  raised: [Small; 3],
-  low: [Small; 3],
-  others: [LaterStep; 2],
-) {
-  set_time_limit(5m)
-  var steps = copy open_all
-  for at, (offered, total) in terms {
-    steps.push(:set_campaign(Company.all[at], Offer { ..offered, spare_budget: 9 }, total))
-  }
-
-  steps.append([
-    :close(:spring),
-    :upload(:spring, [0, 0, 0]),
-    :close(:summer),
-    :upload(:spring, raised),
-    :upload(:summer, [low[0] / 3, low[1] / 3, low[2] / 3]),
-  ])
-  for other in others { steps.append([:send_again(:spring), other]) }
-  expect_agreement(steps)
-}
-
-fn offer(price_level: Small) -> Offer { Offer { price_level, spare_budget: 9, avoids: none } }
-
-test "late and corrected counts change only the auctions that are still to come" {
-  offers = [offer(9), offer(8), offer(7), offer(6), offer(5), offer(4)]
-  steps: List<Step> = [
-    :everyone_bids(:spring, offers),
-    :everyone_bids(:summer, offers),
-    :everyone_bids(:autumn, offers),
-    :bid(:spring, :acme, offer(8)),
-    :withdraw(:summer, :globex),
-    :close(:spring),
-    :close(:summer),
-    :upload(:summer, [1, 5, 9]),
-    :upload(:spring, [9, 9, 0]),
-    :upload(:spring, [2, 9, 4]),
-    :crash,
-    :close(:autumn),
-    :upload(:summer, [9, 5, 0]),
-  ]
-  expect_agreement(open_all + steps[..each(5..=13)])
 }
