@@ -165,22 +165,6 @@ pub State is saved_state.Stored {
   }
 }
 
-// Returns none if there's no row, or it isn't this sponsor's.
-fn owned_by<T: Copy + Owned>(sponsor_id: Str, stored: Private<T>?) -> T? {
-  row = try stored
-  row.read(private_rows.read_as(sponsor_id))
-}
-
-// The keys of an issue's placements, which are also those of its winners' bids and invoices.
-fn winners_of(state: State, issue_id: Str) -> List<RowKey> {
-  claim every key in result { key.0 == issue_id and state.placements.has(key) }
-  claim every key: RowKey {
-    if key.0 == issue_id and state.placements.has(key) { result.has(key) }
-  }
-
-  state.placements.all().under(issue_id).keys()
-}
-
 // The exception is the one change that brings in approvals, as the server starts.
 fn approvals_are_by_writer(before: State, after: State, tx: Tx) -> Bool {
   if before.has_approvals != after.has_approvals { return after.has_approvals and tx.user_id == "" }
@@ -237,16 +221,6 @@ fn bids_change_in_time(before: State, after: State, tx: Tx) -> Bool {
 
     sponsor_id == tx.user_id and issue.takes_bids(tx.now) and bid?.from_campaign != true
   })
-}
-
-// The bid that a sponsor's campaign has to make as an issue closes, if any. This shares no code
-// with the closing, so that one slip can't change both.
-pub fn campaign_bid(state: State, key: RowKey, reserve: Price) -> Bid? {
-  Campaign { bid, total_budget, paused, spent, held } =
-    try owned_by(key.1, state.campaigns.get(key.1))
-  if paused or state.bids.has(key) or not state.approved.has(key.1) { return none }
-  budget = min(bid.budget, total_budget - spent - held)
-  if reserve <= bid.price <= budget { Bid { ..bid, budget, from_campaign: true } } else { none }
 }
 
 fn campaigns_all_bid(before: State, after: State) -> Bool {
@@ -306,40 +280,14 @@ fn placements_match_bids(before: State, after: State) -> Bool {
   })
 }
 
-pub fn Placement.keeps_to(self, bid: Bid, reserve: Price) -> Bool {
-  reserve <= @price <= bid.price
-    and @budget == bid.budget
-    and @sponsor == bid.sponsor
-    and @from_campaign == bid.from_campaign
-}
-
-// Whether the bids with these keys have the same sponsor, or either names the other's.
-pub fn bids_conflict(bids: Bids, key: RowKey, other_key: RowKey) -> Bool {
-  bid = owned_by(key.1, bids.get(key)) else return false
-  other = owned_by(other_key.1, bids.get(other_key)) else return false
-  bid.sponsor == other.sponsor
-    or bid.competitors.has(other.sponsor)
-    or other.competitors.has(bid.sponsor)
-}
-
 fn competitors_are_apart(before: State, after: State) -> Bool {
   after.placements.all_changes(before.placements, (key, _, _) => {
     winners_of(after, key.0).all(other => other == key or not bids_conflict(after.bids, key, other))
   })
 }
 
-fn slot_of(state: State, key: RowKey) -> Slot? { owned_by(key.1, state.placements.get(key))?.slot }
-
 fn slots_are_in_order(before: State, after: State) -> Bool {
   after.placements.all_changes(before.placements, (key, _, _) => is_in_order(after, key))
-}
-
-// No other winner has this one's slot, and the slot above it is taken.
-pub fn is_in_order(state: State, key: RowKey) -> Bool {
-  slot = slot_of(state, key) else return false
-  winners = winners_of(state, key.0)
-  winners.all(other => other == key or slot_of(state, other) != slot)
-    and (slot == 1 or winners.any(other => slot_of(state, other) == slot - 1))
 }
 
 fn slots_are_filled(before: State, after: State) -> Bool {
@@ -348,34 +296,11 @@ fn slots_are_filled(before: State, after: State) -> Bool {
   })
 }
 
-// A winner's bid conflicts with itself, so this treats it as it does an excluded one.
-pub fn is_filled(state: State, issue_id: Str) -> Bool {
-  winners = winners_of(state, issue_id)
-  if winners.any(winner => slot_of(state, winner) == slot_count) { return true }
-  bidders = state.bids.all().under(issue_id).keys()
-  bidders.all(bidder => {
-    not state.approved.has(bidder.1)
-      or is_under_reserve(state, bidder)
-      or winners.any(winner => bids_conflict(state.bids, winner, bidder))
-  })
-}
-
-pub fn is_under_reserve(state: State, key: RowKey) -> Bool {
-  bid = owned_by(key.1, state.bids.get(key)) else return false
-  state.issues.get(key.0) is some(issue) and bid.price < issue.reserve
-}
-
 fn invoices_are_revised(before: State, after: State, tx: Tx) -> Bool {
   after.invoices.all_changes(before.invoices, ((_, sponsor_id), old_row, new_row) => {
     invoice = owned_by(sponsor_id, new_row) else return false
     tx.role >= writer_role and invoice.follows(owned_by(sponsor_id, old_row))
   })
-}
-
-// It's the first revision, or else it's the next, and has another count or a higher total.
-pub fn Invoice.follows(self, previous: Invoice?) -> Bool {
-  was = previous else return @revision == 1
-  was.revision.checked_add(1) == @revision and (@clicks != was.clicks or @total > was.total)
 }
 
 fn invoices_match_slots(before: State, after: State) -> Bool {
@@ -386,29 +311,6 @@ fn invoices_match_slots(before: State, after: State) -> Bool {
   })
 }
 
-// This is the bid's budget, except when a campaign's count is corrected or sent again.
-pub fn most_to_bill(before: State, key: RowKey, placement: Placement, clicks: Clicks) -> Money {
-  previous = owned_by(key.1, before.invoices.get(key)) else return placement.budget
-  if not placement.from_campaign { return placement.budget }
-  campaign = owned_by(key.1, before.campaigns.get(key.1)) else return 0
-  available = campaign.total_budget - campaign.spent - campaign.held
-  min(
-    placement.budget,
-    if clicks >= previous.clicks { previous.total + available } else { previous.total },
-  )
-}
-
-pub fn Invoice.is_right_for(self, placement: Placement, limit: Money) -> Bool {
-  @sponsor == placement.sponsor
-    and @slot == placement.slot
-    and @price == placement.price
-    and @billed_clicks <= @clicks
-    and @total == @price * @billed_clicks
-    and @total <= placement.budget
-    and @total <= limit
-    and (@billed_clicks == @clicks or @total + @price > limit)
-}
-
 fn invoices_are_complete(before: State, after: State) -> Bool {
   has_every_invoice = after.issues.all_changes(before.issues, (id, _, issue) => {
     issue?.stage != :invoiced or winners_of(after, id).all(key => after.invoices.has(key))
@@ -417,10 +319,6 @@ fn invoices_are_complete(before: State, after: State) -> Bool {
   has_every_invoice and after.invoices.all_changes(before.invoices, ((issue_id, _), _, _) => {
     after.issues.get(issue_id)?.stage == :invoiced
   })
-}
-
-pub fn has_same_terms(was: Campaign, campaign: Campaign) -> Bool {
-  campaign.bid == was.bid and campaign.total_budget == was.total_budget
 }
 
 fn may_change_campaign(before: State, tx: Tx, sponsor_id: Str) -> Bool {

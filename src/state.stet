@@ -1,5 +1,5 @@
 // The stored data. rules.stet says how it may change.
-part rules
+part rules, rules/terms
 
 import unicode
 import server/private_rows { Private }
