@@ -1,5 +1,6 @@
 // The stored data. rules.stet says how it may change.
 part rules, rules/terms
+part rules/approvals, rules/issues, rules/bids, rules/slots, rules/invoices, rules/campaigns
 
 import unicode
 import server/private_rows { Private }

@@ -8,6 +8,10 @@ fn owned_by<T: Copy + Owned>(sponsor_id: Str, stored: Private<T>?) -> T? {
   row.read(private_rows.read_as(sponsor_id))
 }
 
+fn is_closing(before: State, after: State, issue_id: Str) -> Bool {
+  before.issues.get(issue_id)?.stage == :open and after.issues.get(issue_id)?.stage == :closed
+}
+
 // The keys of an issue's placements, which are also those of its winners' bids and invoices.
 fn winners_of(state: State, issue_id: Str) -> List<RowKey> {
   claim every key in result { key.0 == issue_id and state.placements.has(key) }
