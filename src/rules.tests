@@ -180,6 +180,13 @@ test "only the writer closes an issue early" {
   expect is_allowed(with_open_issue(), "", deadline, state => close_with(edit state, []))
 }
 
+test "an open issue can't skip its closing" {
+  (open, now) = (with_open_issue(), each(early, deadline))
+  invoiced = Issue { ..spring, stage: :invoiced }
+  expect not is_allowed(open, "writer", now, state => state.issues.put("spring", invoiced))
+  expect not is_allowed(open, "writer", now, state => state.issues.remove("spring"))
+}
+
 test "closing is final" {
   closed = with_closed_issue()
   expect not is_allowed(closed, "writer", early, state => state.issues.put("spring", spring))

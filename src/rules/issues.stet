@@ -53,8 +53,8 @@ fn reserves_change_in_time(before: State, after: State, tx: Tx) -> Bool {
 }
 
 fn issues_close_in_order(before: State, after: State, tx: Tx) -> Bool {
-  after.issues.all_changes(before.issues, (id, old_issue, new_issue) => {
-    if old_issue?.stage != :open or new_issue?.stage == :open { return true }
+  after.issues.all_changes(before.issues, (id, _, _) => {
+    if not is_closing(before, after, id) { return true }
     first = before.first_due(tx.now) else return true
     first == id
   })

@@ -30,9 +30,7 @@ fn keep_slot_rules(before: State, after: State, edit tx: Tx) {
     // The best bids get the best slots, at the least prices that keep their ranks. To check this
     // would be to run the auction twice.
     proved require every id: Text {
-      if before.issues.row(id)?.stage == :open and after.issues.row(id)?.stage != :open {
-        fairness.has_fair_lineup(after, id)
-      }
+      if is_closing(before, after, id) { fairness.has_fair_lineup(after, id) }
     }
   }
 }
@@ -64,7 +62,7 @@ fn slots_are_in_order(before: State, after: State) -> Bool {
 }
 
 fn slots_are_filled(before: State, after: State) -> Bool {
-  after.issues.all_changes(before.issues, (id, old_issue, new_issue) => {
-    old_issue?.stage != :open or new_issue?.stage == :open or is_filled(after, id)
+  after.issues.all_changes(before.issues, (id, _, _) => {
+    not is_closing(before, after, id) or is_filled(after, id)
   })
 }

@@ -8,6 +8,7 @@ fn owned_by<T: Copy + Owned>(sponsor_id: Str, stored: Private<T>?) -> T? {
   row.read(private_rows.read_as(sponsor_id))
 }
 
+// `issues_move_forward` lets an issue stop being open in no other way.
 fn is_closing(before: State, after: State, issue_id: Str) -> Bool {
   before.issues.get(issue_id)?.stage == :open and after.issues.get(issue_id)?.stage == :closed
 }
