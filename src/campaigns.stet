@@ -9,7 +9,7 @@ import ./access
 import ./bid { Bid, Competitors }
 import ./bids { without_key }
 import ./campaign { Campaign }
-import ./closing { closing_due_issues, refuse_if_due }
+import ./deadlines
 import ./ledger { adds_up, books_of }
 import ./money { Budget, Money, Price }
 import ./state { database, State, writer_role }
@@ -41,11 +41,10 @@ fn response_for(campaign: Campaign) -> CampaignResponse {
 }
 
 fn set(caller: SignedIn<Text>, request: Request, terms: Terms) -> Response {
-  closing_due_issues(() => database.write(request, without_key(caller), (state, tx) => {
-    refuse_if_due(state, edit tx)
+  deadlines.write_after_due_issues(request, without_key(caller), (state, tx) => {
     member = tx.members.get(tx.user_id) else panic("whoever is signed in is a member")
     http.json_of(200, response_for(save_terms(edit state, tx, member.name, terms)))
-  }))
+  })
 }
 
 // Sets the campaign of the sponsor whom the change is for, and whose name this is.
@@ -99,10 +98,9 @@ spec fn terms_of(campaign: Campaign) -> Terms {
 }
 
 fn pause(caller: SignedIn<Text>, request: Request) -> Response {
-  closing_due_issues(() => database.write(request, without_key(caller), (state, tx) => {
-    refuse_if_due(state, edit tx)
+  deadlines.write_after_due_issues(request, without_key(caller), (state, tx) => {
     http.json_of(200, response_for(save_pause(edit state, tx)))
-  }))
+  })
 }
 
 fn save_pause(edit state: State, tx: Tx) -> Campaign {

@@ -1,9 +1,8 @@
 // Closing an issue, which runs its auction, and the routes that show how that came out.
+// deadlines.stet decides when an issue closes.
 import error
 import json { Json }
-import server/http { Request, Response, SignedIn, Staff }
-import server/rules
-import server/saved_state { Tx }
+import server/http { Request, SignedIn, Staff }
 import server/verbs { Verbs }
 import ./access
 import ./auction { ExpectedClicks }
@@ -13,7 +12,6 @@ import ./placing
 import ./state { database, Issue, Placement, State }
 
 pub fn add_routes(edit router: http.Router<Text>) {
-  router.write("POST /issues/:id/close", close_now)
   router.read("GET /issues/:id/lineup", show_lineup)
   router.read("GET /issues/:id/result", show_result)
 }
@@ -27,32 +25,6 @@ pub fn close(edit state: State, id: Str) {
   state.issues.put(id, Issue { ..issue, stage: :closed })
   funding.place_bids(edit state, id, issue.reserve)
   placing.give_out_slots(edit state, id, issue.reserve)
-}
-
-// Each issue gets a change of its own, since a backlog could be too much for one.
-pub fn close_first_due() {
-  database.change(rules.no_caller(), (state, tx) => {
-    if state.first_due(tx.now) is some(id) { close(edit state, id) }
-  })
-}
-
-// Refuses a change that has to wait until the issues that are due have closed.
-pub fn refuse_if_due(state: State, edit tx: Tx, unless_first: Str? = none) {
-  if state.first_due(tx.now) is some(first) and unless_first != first {
-    tx.rollback()  // so that the request may write again
-    fail error.conflict("another issue has to close first", code: "issue_due")
-  }
-}
-
-// Closes an issue each time that `refuse_if_due` refuses the write, and tries again.
-pub fn closing_due_issues(write: fn() -> Response fails error.Error) -> Response {
-  loop {
-    return write() catch refusal {
-      if refusal.code != "issue_due" { fail refusal }
-      close_first_due()
-      continue
-    }
-  }
 }
 
 // The budget is left out, since it's part of the sealed bid.
@@ -81,14 +53,6 @@ pub fn refuse_if_open(state: State, id: Str) {
   if error.found(state.issues.get(id)).stage is :open {
     fail error.conflict("it hasn't closed yet", code: "still_open")
   }
-}
-
-fn close_now(writer: Staff<Text>, request: Request, id: Str) -> Response {
-  closing_due_issues(() => database.write(request, writer, (state, tx) => {
-    refuse_if_due(state, edit tx, unless_first: id)
-    close(edit state, id)
-    http.json_of(200, lineup(writer, state, id))
-  }))
 }
 
 fn show_lineup(writer: Staff<Text>, request: Request, id: Str) -> Lineup {

@@ -1,9 +1,63 @@
-// The job that closes issues at their deadlines. `jobs.when_due` doesn't suit it, because that
-// retries each row on a timer of its own, and these have to close in order with no wait between.
+// When issues close. Those whose deadlines have passed close first, in order. A job does that on
+// time, and a write that has to come after them closes any that the job hasn't reached.
 import backoff
+import error
 import tasks
+import server/http { Request, Response, Staff }
+import server/rules
+import server/saved_state { Author, Edit }
+import server/verbs { Verbs }
 import ./closing
 import ./state { database, State }
+
+pub fn add_routes(edit router: http.Router<Text>) {
+  router.write("POST /issues/:id/close", close_now)
+  router.background(() => close_on_time())
+}
+
+// Each issue gets a change of its own, since a backlog could be too much for one.
+fn close_first_due() {
+  database.change(rules.no_caller(), (state, tx) => {
+    if state.first_due(tx.now) is some(id) { closing.close(edit state, id) }
+  })
+}
+
+// This is like `database.write`, but it first closes every issue that's due.
+pub fn write_after_due_issues(
+  request: Request,
+  by: any Author,
+  change: Edit<State, Response>,
+) -> Response {
+  write_when_ready(request, by, (state, tx) => {
+    if state.first_due(tx.now) is none { change(edit state, edit tx) } else { none }
+  })
+}
+
+// The issue may itself be due, so this only waits for those that are ahead of it.
+fn close_now(writer: Staff<Text>, request: Request, id: Str) -> Response {
+  write_when_ready(request, writer, (state, tx) => {
+    if state.first_due(tx.now) is some(first) and first != id { return none }
+    closing.close(edit state, id)
+    http.json_of(200, closing.lineup(writer, state, id))
+  })
+}
+
+// Each time that `attempt` returns none, this closes the first due issue and tries again.
+fn write_when_ready(request: Request, by: any Author, attempt: Edit<State, Response?>) -> Response {
+  // A write can only be given up with an Error. No client is sent this one.
+  too_soon = error.conflict("another issue has to close first", code: "issue_due")
+  loop {
+    return database.write(request, by, (state, tx) => {
+      if attempt(edit state, edit tx) is some(response) { return response }
+      tx.rollback()  // so that the request may write again
+      fail too_soon
+    }) catch refusal {
+      if refusal.code != too_soon.code { fail refusal }
+      close_first_due()
+      continue
+    }
+  }
+}
 
 // This bounds how long a jump of the clock, or a disk that works again, goes unnoticed.
 const longest_wait = 10s
@@ -16,7 +70,9 @@ fn next_in(state: State) -> Next? {
   (id, issue.closes_at)
 }
 
-pub fn close_issues() {
+// The job. `jobs.when_due` doesn't suit it, because that retries each row on a timer of its own,
+// and these have to close in order with no wait between.
+fn close_on_time() {
   var failures = 0
   while tasks.may_wait() {
     next = next_in(database.state())
@@ -35,7 +91,7 @@ pub fn close_issues() {
 
 // Returns false if the closing failed, panicked or was stopped by a limit.
 fn try_to_close() -> Bool {
-  tasks.isolated(() => closing.close_first_due()) catch e {
+  tasks.isolated(() => close_first_due()) catch e {
     Log.line("an issue is due and couldn't close, so it will be tried again: {e}")
     return false
   }

@@ -90,9 +90,9 @@ fn add_routes(edit router: http.Router<Text>) {
   issues.add_routes(edit router)
   bids.add_routes(edit router)
   campaigns.add_routes(edit router)
+  deadlines.add_routes(edit router)
   closing.add_routes(edit router)
   invoices.add_routes(edit router)
-  router.background(() => deadlines.close_issues())
   router.health("/healthz", () => true)
 }
 
