@@ -8,7 +8,7 @@ import server/rules
 import server/saved_state { Author, Edit }
 import server/verbs { Verbs }
 import ./closing
-import ./state { database, State }
+import ./state { database, Deadline, State }
 
 pub fn add_routes(edit router: http.Router<Text>) {
   router.write("POST /issues/:id/close", close_now)
@@ -62,20 +62,12 @@ fn write_when_ready(request: Request, by: any Author, attempt: Edit<State, Respo
 // This bounds how long a jump of the clock, or a disk that works again, goes unnoticed.
 const longest_wait = 10s
 
-// The id and the deadline of the open issue whose deadline is the earliest.
-type Next = (Text, Moment)
-
-fn next_in(state: State) -> Next? {
-  (id, issue) = try state.issues.all_by(it => it.closes).limit(1).to_list().first()
-  (id, issue.closes_at)
-}
-
 // The job. `jobs.when_due` doesn't suit it, because that retries each row on a timer of its own,
 // and these have to close in order with no wait between.
 fn close_on_time() {
   var failures = 0
   while tasks.may_wait() {
-    next = next_in(database.state())
+    next = database.state().next_deadline()
     time_left = if next is some((_, closes_at)) { closes_at - Clock.now() } else { longest_wait }
     if time_left > 0s or try_to_close() {
       failures = 0
@@ -100,10 +92,10 @@ fn try_to_close() -> Bool {
 }
 
 // This returns at once if that issue has closed, whoever closed it, or an earlier one has opened.
-fn wait_while_next_is(next: Next?, at_most: Duration) {
+fn wait_while_next_is(next: Deadline?, at_most: Duration) {
   until = Clock.monotonic() + at_most
-  while next_in(database.state()) == next {
-    news = database.watch(state => next_in(state) != next)
+  while database.state().next_deadline() == next {
+    news = database.watch(state => state.next_deadline() != next)
     if not news.key.wait_until(until - Clock.monotonic(), () => news.is_due()) { return }
   }
 }

@@ -104,6 +104,17 @@ pub State is store.Tables
 
 pub const database = saved_state.Database<State>.new()
 
+// An open issue's id, and when it closes.
+pub type Deadline = (Text, Moment)
+
+// The earliest deadline, whether or not it has passed. The job asks for this after every change, so
+// it reads just one row. It only says how long to wait, and `first_due` chooses what closes. That
+// reads all of the due rows, because a proof doesn't know how the index orders those that tie.
+pub fn State.next_deadline(self) -> Deadline? {
+  (id, issue) = try @issues.all_by(it => it.closes).limit(1).to_list().first()
+  (id, issue.closes_at)
+}
+
 // The id of the next issue to close, among the open ones whose deadlines have passed. Ids sort in
 // order of opening.
 pub fn State.first_due(self, now: Moment) -> Text? {
