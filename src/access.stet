@@ -39,9 +39,15 @@ fn refuse_writer(role: Int) {
 
 pub fn Sponsor.id(self) -> Str { @reader.owner }
 
-pub fn Sponsor.refuse_if_unapproved(self, state: State, to: Literal = "bid") {
+// What a sponsor needs approval for.
+pub table Privilege | refusal: error.Sentence {
+  bidding           | "you need the writer's approval to bid"
+  seeing_others     | "you need the writer's approval to see that"
+}
+
+pub fn Sponsor.refuse_if_unapproved(self, state: State, privilege: Privilege) {
   if not state.approved.has(@id()) {
-    fail error.forbidden("you need the writer's approval to {to}", code: "not_approved")
+    fail error.forbidden(privilege.refusal, code: "not_approved")
   }
 }
 
@@ -50,7 +56,7 @@ pub fn sponsor_names(caller: http.SignedIn<Text>, state: State, sponsors: [Membe
   claim succeeds == (caller.role >= writer_role or state.approved.has(caller.id))
 
   if caller.role < writer_role {
-    sponsor_for(caller).refuse_if_unapproved(state, to: "see that")
+    sponsor_for(caller).refuse_if_unapproved(state, :seeing_others)
   }
 
   sponsors.map(sponsor => sponsor.name)
@@ -119,7 +125,7 @@ pub fn Sponsor.expected_clicks(self, state: State) -> ExpectedClicks {
   claim succeeds == state.approved.has(@reader.owner)
   claim if succeeds { result.units == totals.estimate_for(state, @reader.owner) }
 
-  @refuse_if_unapproved(state, to: "see that")
+  @refuse_if_unapproved(state, :seeing_others)
   click_history(state).expected_clicks(@id())
 }
 

@@ -4,6 +4,8 @@ import json { Json }
 import server/account
 import server/http { Anyone, NoLimit, Request, Response, SignedIn }
 import server/members { Member }
+import server/rules
+import server/saved_state { Tx }
 import server/verbs { Verbs }
 import ./access
 import ./bid { SponsorName }
@@ -20,6 +22,19 @@ pub fn add_routes(edit router: http.Router<Text>) {
     group.write("POST /login", log_in)
     group.write("POST /password", change_password)
   })
+}
+
+// A sponsor's writes are made as this. The store would keep each idempotency key in memory for a
+// day, so strangers could fill it by sending their requests over and over. A bid or a campaign
+// needs no key, since a repeat only replaces it.
+pub fn without_key(caller: SignedIn<Text>) -> rules.Actor<Text> {
+  rules.caller(caller).ignore_idempotency_key()
+}
+
+// The name of the account that a change is for.
+pub fn caller_name(tx: Tx) -> Text {
+  member = tx.members.get(tx.user_id) else panic("whoever is signed in is a member")
+  member.name
 }
 
 data Join is Json { name: SponsorName, password: account.Password }

@@ -3,10 +3,10 @@ import error
 import json { Json }
 import server/http { Request, Response, SignedIn }
 import server/private_rows { Private }
-import server/rules
 import server/saved_state { Tx }
 import server/verbs { Verbs }
 import ./access
+import ./accounts { caller_name, without_key }
 import ./auction { ExpectedClicks }
 import ./bid { Bid, Competitors }
 import ./issues { issue_taking_bids }
@@ -24,16 +24,9 @@ pub fn add_routes(edit router: http.Router<Text>) {
 // drop them by leaving them out.
 pub data Terms is Json { price: Price, budget: Budget, competitors: Competitors }
 
-// The store would keep each idempotency key in memory for a day, so strangers could fill it by
-// sending their bids over and over. A bid needs no key, since a repeat only replaces it.
-pub fn without_key(caller: SignedIn<Text>) -> rules.Actor<Text> {
-  rules.caller(caller).ignore_idempotency_key()
-}
-
 fn place(caller: SignedIn<Text>, request: Request, id: Str, terms: Terms) -> Response {
   database.write(request, without_key(caller), (state, tx) => {
-    member = tx.members.get(tx.user_id) else panic("whoever is signed in is a member")
-    save_bid(edit state, tx, member.name, id, terms)
+    save_bid(edit state, tx, caller_name(tx), id, terms)
     http.json_of(200, terms)
   })
 }
@@ -50,7 +43,7 @@ fn save_bid(edit state: State, tx: Tx, name: Str, id: Str, terms: Terms) {
   }
 
   sponsor = access.sponsor_in(tx)
-  sponsor.refuse_if_unapproved(state)
+  sponsor.refuse_if_unapproved(state, :bidding)
   issue = issue_taking_bids(state, id, tx.now)
   if terms.price < issue.reserve {
     fail error.bad_request("the price is under the issue's reserve", code: "under_reserve")

@@ -6,8 +6,8 @@ import server/private_rows { Private }
 import server/saved_state { Tx }
 import server/verbs { Verbs }
 import ./access
+import ./accounts { caller_name, without_key }
 import ./bid { Bid, Competitors }
-import ./bids { without_key }
 import ./campaign { Campaign }
 import ./deadlines
 import ./ledger { adds_up, books_of }
@@ -42,8 +42,7 @@ fn response_for(campaign: Campaign) -> CampaignResponse {
 
 fn set(caller: SignedIn<Text>, request: Request, terms: Terms) -> Response {
   deadlines.write_after_due_issues(request, without_key(caller), (state, tx) => {
-    member = tx.members.get(tx.user_id) else panic("whoever is signed in is a member")
-    http.json_of(200, response_for(save_terms(edit state, tx, member.name, terms)))
+    http.json_of(200, response_for(save_terms(edit state, tx, caller_name(tx), terms)))
   })
 }
 
@@ -58,7 +57,7 @@ fn save_terms(edit state: State, tx: Tx, name: Str, terms: Terms) -> Campaign {
   claim if adds_up(books_of(old state)) { adds_up(books_of(state)) }
 
   sponsor = access.sponsor_in(tx)
-  sponsor.refuse_if_unapproved(state)
+  sponsor.refuse_if_unapproved(state, :bidding)
   Terms { price, budget, competitors, total_budget } = terms
   if budget < price or total_budget < price {
     fail error.bad_request("each budget has to cover one click", code: "budget_too_small")

@@ -3,8 +3,8 @@ import tasks
 import server/scenarios { power_loss, start, stored_rows }
 import ./helpers {
   Small, bid, bill, close, column, estimate, every_get, fields, issue_with_bids, join_approved,
-  join_unapproved, log_in, open_issue, own_bid, pages, refusal, set_approval, sold_issue, try_close,
-  upload, with_server,
+  join_unapproved, log_in, open_issue, own_bid, pages, refusal, set_approval, set_campaign,
+  sold_issue, try_close, upload, with_server,
 }
 
 with scenarios
@@ -59,6 +59,19 @@ test "a stranger who joins can't bid, or win a slot" {
     expect refusal(refused) == "403 not_approved"
     expect stranger.get("{issue}/bid").status() == 404
     expect try_close(writer, issue).body == `{"slots":[]}`
+  })
+}
+
+test "an unapproved sponsor is told what it needs approval for" {
+  with_server(() => {
+    (issue, stranger) = (open_issue(log_in("writer")), join_unapproved("stranger"))
+    for reply in [bid(stranger, issue, "2"), set_campaign(stranger, "3/100/250")] {
+      expect reply.text_at("message") == "you need the writer's approval to bid"
+    }
+
+    for path in ["/sponsors", "/estimate"] {
+      expect stranger.get(path).text_at("message") == "you need the writer's approval to see that"
+    }
   })
 }
 
