@@ -58,14 +58,14 @@ pub fn run(entries: [Entry], reserve: Price) -> List<Winner> {
 fn shortlist(entries: [Entry]) -> List<Entry> {
   claim result.size <= slot_count + 1
   claim every taken in result { entries.has(taken) }
-  claim is_lineup(result)
+  claim is_shortlist(result)
   claim every entry in entries { is_accounted_for(entry, result) }
 
   var ranking = copy entries, taken = List<Entry>()
   ranking.sort_with((a, b) => a.outranks(b))
   for at, entry in ranking {
-    // What's taken so far is a valid lineup, and nothing that's still to come ranks above it.
-    invariant is_lineup(taken)
+    // What's taken so far is a valid shortlist, and nothing that's still to come ranks above it.
+    invariant is_shortlist(taken)
     invariant every other in taken {
       every i in at..ranking.size { not beats(ranking[i], other) }
     }
@@ -89,7 +89,7 @@ fn is_excluded(bid: Bid, taken: [Entry]) -> Bool {
 // Only the next bid on the shortlist sets a price, so one that was excluded never does.
 fn price_at(taken: [Entry], at: Int, reserve: Price) -> Price {
   require 0 <= at < taken.size, taken[at].bid.price >= reserve
-  proved require is_lineup(taken)
+  proved require is_shortlist(taken)
   claim is_least_price(taken, at, reserve, result)
 
   winner = taken[at]
@@ -160,7 +160,7 @@ pub spec fn may_follow(at: Int, higher: Entry, lower: Entry) -> Bool {
 }
 
 // The entries are in order of rank, and only the last winner and the runner-up may be competitors.
-spec fn is_lineup(taken: [Entry]) -> Bool {
+spec fn is_shortlist(taken: [Entry]) -> Bool {
   every j in 0..taken.size {
     every i in 0..j {
       may_follow(i, taken[i], taken[j]) and not beats(taken[j], taken[i])

@@ -3,7 +3,7 @@ import ./auction { ExpectedClicks, Slot, Thousandths }
 import ./billing { Clicks }
 
 // The clicks that an ad gets in a slot, as a percentage of those that it would get in the top one.
-table exposure_of(slot: Slot) -> Int {
+table slot_weight(slot: Slot) -> Int {
   1 => 100
   2 => 60
   3 => 40
@@ -12,14 +12,14 @@ table exposure_of(slot: Slot) -> Int {
 // Thousandths can't hold much more than this, which is 90 million ads with the largest count.
 const max_total_clicks = 9_000_000_000_000_000
 
-// The total clicks and the total exposure of some ads. No ad has more clicks for its exposure than
+// The total clicks and the total weight of some ads. No ad has more clicks for its weight than
 // one with the largest count in the lowest slot, which is what keeps an estimate in range.
-pub type Tally { pub readonly clicks: Int = 0, pub readonly exposure: Int = 0 }
-  where clicks <= max_total_clicks and exposure <= max_total_clicks
-  claim 0 <= @clicks <= @exposure * 2_500_000
+pub type Tally { pub readonly clicks: Int = 0, pub readonly weight: Int = 0 }
+  where clicks <= max_total_clicks and weight <= max_total_clicks
+  claim 0 <= @clicks <= @weight * 2_500_000
 
 fn Tally.add(edit self, slot: Slot, clicks: Clicks) {
-  self = Tally { clicks: @clicks + clicks, exposure: @exposure + exposure_of(slot) }
+  self = Tally { clicks: @clicks + clicks, weight: @weight + slot_weight(slot) }
 }
 
 pub type History { pub readonly overall: Tally = Tally {}, by_sponsor: Map<Text, Tally> = Map() }
@@ -44,22 +44,21 @@ pub fn History.add(edit self, sponsor: Str, slot: Slot, clicks: Clicks) {
 pub fn History.expected_clicks(self, sponsor: Str) -> ExpectedClicks {
   spec tally = @tally_of(sponsor)
   claim never panics
-  claim result.units == estimate(tally.clicks, tally.exposure, @overall.clicks, @overall.exposure)
+  claim result.units == estimate(tally.clicks, tally.weight, @overall.clicks, @overall.weight)
 
   own = @tally_of(sponsor)
-  in_top_slot(Thousandths(own.clicks) + @average(), own.exposure + exposure_of(1))
+  in_top_slot(Thousandths(own.clicks) + @average(), own.weight + slot_weight(1))
 }
 
 // Until an ad has been clicked, any estimate that's the same for everyone ranks bids by price.
 fn History.average(self) -> ExpectedClicks {
   if @overall.clicks == 0 { return 1 }
-  in_top_slot(Thousandths(@overall.clicks), @overall.exposure)
+  in_top_slot(Thousandths(@overall.clicks), @overall.weight)
 }
 
 // This rounds up, so that an estimate is never zero and a higher price always counts for something.
-fn in_top_slot(clicks: Thousandths, exposure: Int) -> ExpectedClicks {
-  clicks.mul_div(exposure_of(1), exposure, :ceiling)
-    else panic("ads that were counted had exposure")
+fn in_top_slot(clicks: Thousandths, weight: Int) -> ExpectedClicks {
+  clicks.mul_div(slot_weight(1), weight, :ceiling) else panic("ads that were counted had weight")
 }
 
 // The rest of this file defines the claims' terms, from NOTES.md. They share no code with the
@@ -71,7 +70,7 @@ pub spec fn weight_of(slot: Slot) -> Int {
 }
 
 spec fn adds_ad(before: Tally, after: Tally, slot: Slot, clicks: Clicks) -> Bool {
-  after.clicks == before.clicks + clicks and after.exposure == before.exposure + weight_of(slot)
+  after.clicks == before.clicks + clicks and after.weight == before.weight + weight_of(slot)
 }
 
 // In thousandths of a click.
@@ -86,11 +85,11 @@ spec fn per_weight(amount: Int, weights: Int) -> Int {
 
 // A sponsor is never worse off for getting more clicks, or for getting them in a lower slot.
 pub proof fn doing_better_never_hurts(own: Tally, overall: Tally, extra: Clicks, lighter: Size) {
-  require lighter <= own.exposure, lighter < overall.exposure
-  claim estimate(own.clicks, own.exposure, overall.clicks, overall.exposure) <= estimate(
+  require lighter <= own.weight, lighter < overall.weight
+  claim estimate(own.clicks, own.weight, overall.clicks, overall.weight) <= estimate(
     own.clicks + extra,
-    own.exposure - lighter,
+    own.weight - lighter,
     overall.clicks + extra,
-    overall.exposure - lighter,
+    overall.weight - lighter,
   )
 }

@@ -1,7 +1,8 @@
 // Proves that no function that answers a GET depends on another sponsor's saved bid, slot or
-// campaign. Nothing calls this code, and it doesn't see the handlers around those functions.
-// They're tested in main.tests. So is what closing and invoicing copy out of a bid, there and in
-// auction.tests.
+// campaign, or, for an unapproved sponsor, on another's invoice. Nothing calls this code, and it
+// doesn't see the handlers around those functions. They're tested in scenes/secrecy.tests and
+// scenes/approvals.tests. What closing and invoicing copy out of a bid is tested in the first of
+// those, and in auction.tests.
 import error
 import server/http { SignedIn, Staff }
 import server/members { Member }

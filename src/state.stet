@@ -64,29 +64,27 @@ pub data Invoice {
   issued_at: Moment,
 }
 
-pub data InvoiceIndexes { sponsor_id: store.Index<Text> }
-
-pub InvoiceIndexes is store.Indexes<(Text, Text), Private<Invoice>> {
-  fn add_keys(edit self, _key: (Text, Text), stored: Private<Invoice>) {
-    @sponsor_id.add(stored.owner)
-  }
-}
-
 // An issue's id and a sponsor's id.
 pub type RowKey = (Text, Text)
+
+pub data InvoiceIndexes { sponsor_id: store.Index<Text> }
+
+pub InvoiceIndexes is store.Indexes<RowKey, Private<Invoice>> {
+  fn add_keys(edit self, _key: RowKey, stored: Private<Invoice>) { @sponsor_id.add(stored.owner) }
+}
 
 // A slot, and the key of the bid that won it.
 pub data Award { key: RowKey, placement: Placement }
 
 pub type Bids = store.Table<RowKey, Private<Bid>>
 
-// A private row's key is its issue's id and its sponsor's id, and the sponsor is its owner. Any
-// module can count, save and remove those rows, but can only look inside one through access.stet.
+// A private row's owner is the sponsor in its key. Any module can count, save and remove those
+// rows, but can only look inside one through access.stet.
 pub type State {
   pub issues: store.Table<Text, Issue, store.InMemory, IssueIndexes> = store.Table(),
-  pub bids: store.Table<(Text, Text), Private<Bid>> = store.Table(),
-  pub placements: store.Table<(Text, Text), Private<Placement>> = store.Table(),
-  pub invoices: store.Table<(Text, Text), Private<Invoice>, store.InMemory, InvoiceIndexes> =
+  pub bids: Bids = store.Table(),
+  pub placements: store.Table<RowKey, Private<Placement>> = store.Table(),
+  pub invoices: store.Table<RowKey, Private<Invoice>, store.InMemory, InvoiceIndexes> =
     store.Table(),
   pub bids_placed: Int = 0,  // the sequence of the latest bid or campaign
 

@@ -43,10 +43,10 @@ spec fn weight_on(invoice: Invoice?) -> Int {
 // The history has counted all of the invoices except those that are left.
 pub spec fn has_counted(history: History, invoices: Invoices, left: Invoices) -> Bool {
   history.overall.clicks + clicks_in(left, none) == clicks_in(invoices, none)
-    and history.overall.exposure + weights_in(left, none) == weights_in(invoices, none)
+    and history.overall.weight + weights_in(left, none) == weights_in(invoices, none)
     and every id: Text {
       history.tally_of(id).clicks + clicks_in(left, id) == clicks_in(invoices, id)
-        and history.tally_of(id).exposure + weights_in(left, id) == weights_in(invoices, id)
+        and history.tally_of(id).weight + weights_in(left, id) == weights_in(invoices, id)
     }
 }
 
