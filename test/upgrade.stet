@@ -3,8 +3,8 @@
 import exec
 import io
 import json { Json }
-import settings
 import web
+import ./built_server { Money, join_unapproved, log_in, put, start, stop }
 
 // Only the files' padding is left out. The data has the writers `founder` and `writer`, and the
 // sponsors a to d. In its closed issue they bid 9, 8, 7 and 6, and c named d. In its open one, a
@@ -21,10 +21,6 @@ const before_reserves = embed "before_reserves/"
 // Two open issues have the titles "   " and "a\nb", and each has a's bid of 3.
 const before_titles = embed "before_titles/"
 
-type Money = Decimal(2)
-
-data Login is Json { name: Text, password: Text }
-data Session is Json { token: Text }
 data Approval { name: Text, approved: Bool }
 data Approvals is Json { items: List<Approval> }
 data Issue { id: Text, title: Text }
@@ -34,40 +30,6 @@ data Lineup is Json { slots: List<Slot> }
 data Invoice { total: Money }
 data Invoices is Json { invoices: List<Invoice> }
 data Funds is Json { spent: Money, held: Money, available: Money }
-
-// Starts the server, and waits until it says that it's ready.
-fn start(writer: Str) -> exec.Child {
-  program = settings.program("PROGRAM") else panic("PROGRAM isn't set")
-  options = exec.Start {
-    output: :pipe,
-    error: :inherit,
-    overrides: exec.any_environment(),
-    env: [
-      exec.Variable { name: "WRITER_NAME", value: writer },
-      exec.Variable { name: "WRITER_PASSWORD", value: "{writer} password" },
-    ],
-  }
-
-  :started(server) = exec.start(program, options) else panic("the server didn't start")
-  if Exec.stream(server, :output)?.next() is none { panic("the server didn't start") }
-  server
-}
-
-fn stop(take server: exec.Child) {
-  if exec.stop(server, :term, 10s) is not :exited(0) { panic("the server didn't stop cleanly") }
-}
-
-fn client(path: Url, name: Str) -> web.Client {
-  url = settings.url("URL") else panic("URL isn't set")
-  var api = web.Client { site: web.site(url) }
-  session = api.post_json<Session>(path, json.encode(Login { name, password: "{name} password" }))
-  api.auth = web.bearer_from_secret(copy session.token, url)
-  api
-}
-
-fn put(api: web.Client, path: Url, body: Literal) -> web.Response {
-  api.request(path, web.Request { method: "PUT", body: :json(body) })
-}
 
 fn approvals(writer: web.Client) -> Text {
   listed = writer.get_json<Approvals>("/approvals")
@@ -89,26 +51,24 @@ fn check_status(api: web.Client, path: Url, request: web.Request, expected: Int)
   check_equal("{reply.status}", "{expected}")
 }
 
-fn main() {
+// Starts the server on just these files, whatever data was there.
+fn start_on(files: [(Str, [u8])]) -> exec.Child {
   io.make_folders("data")
+  for name in io.list_names("data") { io.remove("data/{name}") }
+  for (name, contents) in files { io.save("data/{name}", contents) }
+  start()
+}
+
+fn main() {
   bring_in_approvals()
-  clear_data()
   bring_in_campaigns()
-  clear_data()
   change_earlier_reserve()
-  clear_data()
   sell_oddly_titled_issues()
 }
 
-fn clear_data() {
-  for name in io.list_names("data") { io.remove("data/{name}") }
-}
-
 fn bring_in_approvals() {
-  for (name, contents) in before_approvals { io.save("data/{name}", contents) }
-
-  var server = start("writer")
-  writer = client("/login", "writer")
+  var server = start_on(before_approvals)
+  writer = log_in("writer")
   check_equal(approvals(writer), "a true, b true, c true, d true")
 
   [open, closed] = writer.get_json<Issues>("/issues").items else panic("there are two issues")
@@ -123,26 +83,24 @@ fn bring_in_approvals() {
 
   // A later start approves nobody.
   _ = put(writer, "/sponsors/a/approval", `{"approved":false}`)
-  _ = client("/join", "e")
+  _ = join_unapproved("e")
   stop(server)
-  server = start("writer")
+  server = start()
   check_equal(approvals(writer), "a false, b true, c true, d true, e false")
 
   // Both of the earlier writers stay until there's a new one.
-  earlier = [client("/login", "founder"), writer]
+  earlier = [log_in("founder"), writer]
   stop(server)
   server = start("editor@example.com")
   for api in earlier { check_status(api, "/approvals", web.Request {}, 401) }
 
-  _ = approvals(client("/login", "editor@example.com"))
+  _ = approvals(log_in("editor@example.com"))
   stop(server)
 }
 
 fn bring_in_campaigns() {
-  for (name, contents) in before_campaigns { io.save("data/{name}", contents) }
-
-  server = start("writer")
-  (writer, a) = (client("/login", "writer"), client("/login", "a"))
+  server = start_on(before_campaigns)
+  (writer, a) = (log_in("writer"), log_in("a"))
   [open, closed, invoiced] =
     writer.get_json<Issues>("/issues").items else panic("there are three issues")
   check_equal(totals(writer.get_json<Invoices>("/issues/{invoiced.id}/invoices")), "400.00 60.00")
@@ -164,10 +122,8 @@ fn bring_in_campaigns() {
 }
 
 fn change_earlier_reserve() {
-  for (name, contents) in before_reserves { io.save("data/{name}", contents) }
-
-  server = start("writer")
-  writer = client("/login", "writer")
+  server = start_on(before_reserves)
+  writer = log_in("writer")
   [open] = writer.get_json<Issues>("/issues").items else panic("there's one issue")
   check_equal("{put(writer, "/issues/{open.id}/reserve", `{"reserve":0.75}`).status}", "200")
   check_equal(prices(writer.post_json<Lineup>("/issues/{open.id}/close", `{}`)), "a 0.75")
@@ -175,10 +131,8 @@ fn change_earlier_reserve() {
 }
 
 fn sell_oddly_titled_issues() {
-  for (name, contents) in before_titles { io.save("data/{name}", contents) }
-
-  server = start("writer")
-  writer = client("/login", "writer")
+  server = start_on(before_titles)
+  writer = log_in("writer")
   for issue in writer.get_json<Issues>("/issues").items {
     check_equal("{put(writer, "/issues/{issue.id}/reserve", `{"reserve":0.75}`).status}", "200")
     check_equal(prices(writer.post_json<Lineup>("/issues/{issue.id}/close", `{}`)), "a 0.75")
