@@ -7,8 +7,9 @@ import tempfile
 import time
 from concurrent.futures import ThreadPoolExecutor
 
-from full_issue import CAMPAIGNS, PASSWORD, call, join, name, open_issue, serving
+from built_server import approve, call, join, log_in_writer, name, open_issue, serving, timestamp
 
+CAMPAIGNS = 5_000
 BACKLOG = 52
 
 
@@ -18,7 +19,7 @@ def set_campaigns(writer):
     with ThreadPoolExecutor(4) as pool:
         sponsors = list(pool.map(join, range(CAMPAIGNS)))
     for number, sponsor in enumerate(sponsors):
-        call("PUT", f"/sponsors/{name(number)}/approval", {"approved": True}, writer)
+        approve(writer, number)
         call("PUT", "/campaign", terms, sponsor)
     return sponsors
 
@@ -34,11 +35,10 @@ def check_order(writer, backlog):
 with tempfile.TemporaryDirectory() as folder:
     data, same_data = f"{folder}/data", f"{folder}/copy"
     with serving(data):
-        writer = call("POST", "/login", {"name": "writer", "password": PASSWORD})["token"]
+        writer = log_in_writer()
         sponsors = set_campaigns(writer)
         deadline = int(time.time()) + 10
-        closes_at = time.strftime("%Y-%m-%dT%H:%M:%SZ", time.gmtime(deadline))
-        backlog = [open_issue(writer, closes_at) for _ in range(BACKLOG)]
+        backlog = [open_issue(writer, timestamp(deadline)) for _ in range(BACKLOG)]
     shutil.copytree(data, same_data)
     time.sleep(deadline - time.time())
 

@@ -2,38 +2,16 @@
 """Fills one issue with the most bids that it takes, each as large as it can be, and closes it after
 a long history, with as many campaigns again. Then a backlog of issues comes due for the campaigns.
 PROGRAM is the built server, and PORT is a free port."""
-import contextlib
-import http.client
-import itertools
-import json
-import os
-import subprocess
 import tempfile
 import time
 from concurrent.futures import ThreadPoolExecutor
+
+from built_server import approve, call, join, log_in_writer, name, open_issue, serving, timestamp
 
 MAX_BIDS = 5_000
 CAMPAIGNS = 5_000  # Only the number of approved sponsors limits these.
 BACKLOG = 13
 EARLIER_ISSUES = 3_650  # Ten years of a daily newsletter.
-PASSWORD = "a long password"
-PORT = int(os.environ["PORT"])
-
-# One address would run out of sign-ups, and of ports to connect from.
-SOURCES = itertools.cycle([f"127.0.0.{number}" for number in range(2, 202)])
-
-
-def call(method, path, body=None, token=None, expect=200):
-    connection = http.client.HTTPConnection("127.0.0.1", PORT, 60, (next(SOURCES), 0))
-    headers = {"Content-Type": "application/json"}
-    if token:
-        headers["Authorization"] = f"Bearer {token}"
-    connection.request(method, path, None if body is None else json.dumps(body), headers)
-    response = connection.getresponse()
-    reply = json.loads(response.read())
-    connection.close()
-    assert response.status == expect, (method, path, response.status, reply)
-    return reply
 
 
 def timed(label, *arguments):
@@ -43,28 +21,10 @@ def timed(label, *arguments):
     return reply
 
 
-def name(number):
-    return f"{number:040}"
-
-
-def join(number):
-    login = {"name": name(number), "password": PASSWORD}
-    return call("POST", "/join", login, expect=201)["token"]
-
-
-def open_issue(writer, closes_at="2999-01-01T00:00:00Z"):
-    issue = {"title": "Issue", "reserve": 0.5, "closes_at": closes_at}
-    return "/issues/" + call("POST", "/issues", issue, writer, 201)["id"]
-
-
 def run(pool):
-    writer = call("POST", "/login", {"name": "writer", "password": PASSWORD})["token"]
+    writer = log_in_writer()
     sponsors = list(pool.map(join, range(MAX_BIDS + CAMPAIGNS)))
-
-    def approve(number):
-        call("PUT", f"/sponsors/{name(number)}/approval", {"approved": True}, writer)
-
-    list(pool.map(approve, range(MAX_BIDS + CAMPAIGNS)))
+    list(pool.map(lambda number: approve(writer, number), range(MAX_BIDS + CAMPAIGNS)))
     timed("/approvals", "GET", "/approvals?limit=200", None, writer)
 
     # Everyone does as well as their slot predicts, so the estimates stay equal.
@@ -115,8 +75,7 @@ def run(pool):
 
     # A campaign can afford one win, so each issue goes to the next three in the tie.
     deadline = int(time.time()) + 3
-    closes_at = time.strftime("%Y-%m-%dT%H:%M:%SZ", time.gmtime(deadline))
-    backlog = [open_issue(writer, closes_at) for _ in range(BACKLOG)]
+    backlog = [open_issue(writer, timestamp(deadline)) for _ in range(BACKLOG)]
     time.sleep(deadline - time.time())
     last_winner = sponsors[MAX_BIDS + 3 * BACKLOG - 1]
     timed("pause behind a backlog", "POST", "/campaign/pause", None, last_winner)
@@ -127,23 +86,5 @@ def run(pool):
     assert timed("/campaign", "GET", "/campaign", None, sponsors[MAX_BIDS])["spent"] == 99
 
 
-@contextlib.contextmanager
-def serving(data):
-    settings = {"DATA": data, "WRITER_NAME": "writer", "WRITER_PASSWORD": PASSWORD}
-    server = subprocess.Popen(
-        [os.environ["PROGRAM"]],
-        env=os.environ | settings,
-        stdout=subprocess.PIPE,
-        stderr=subprocess.DEVNULL,
-    )
-    try:
-        assert server.stdout.readline(), "the server didn't start"
-        yield
-    finally:
-        server.terminate()
-        server.wait()
-
-
-if __name__ == "__main__":
-    with tempfile.TemporaryDirectory() as data, ThreadPoolExecutor(4) as pool, serving(data):
-        run(pool)
+with tempfile.TemporaryDirectory() as data, ThreadPoolExecutor(4) as pool, serving(data):
+    run(pool)
