@@ -62,6 +62,13 @@ It wins both issues at the reserve. Summer holds 100 until its clicks are upload
 
 A count that's corrected upward is billed only as far as the campaign has money available. Once it has more, **send the same counts again** to bill the rest, up to the bid's budget. If you send an `idempotency-key` header, use a new one.
 
+## What to watch out for
+
+- An issue can't be canceled, and campaigns will bid on one that was opened by mistake.
+- A competitor who joins under a new name isn't covered by a bid or a campaign that has its old one.
+- A writer who also has a sponsor's account can find a campaign's price by outbidding it, and set the next reserve to that price.
+- If the server's clock is too fast, even briefly, the issues whose deadlines it passes close for good.
+
 ## Routes
 
 | Route | Who | What it does |
@@ -115,6 +122,8 @@ Going back may not work. An earlier build may not start on the upgraded data, an
 ## Limits
 
 An issue takes up to 5,000 bids placed by hand. **The number of campaigns has no limit** but the writer's approvals, and closing saves a bid for each. With 50 competitors each, 5,000 campaigns are known to work, even beside a full issue.
+
+**Memory grows with every closing, because each campaign's bid is kept for good.** For 5,000 campaigns with 50 long competitors' names each, that's about 20 MB an issue, and the server used 1.1 GB after 52. With `STET_MEMORY=512M`, the 14th closing got 503. After that, due issues stayed open and pauses got 503.
 
 With 20,000 campaigns, closing by hand failed with 413 `over_memory`, and saved nothing, though in one trial such an issue did close by itself at its deadline. A due issue that couldn't would hold up later issues and all changes to campaigns. If a closing is too large, take approvals away until few enough campaigns bid, and close the issue again. Those sponsors' bids by hand don't count either, and approvals can be given back afterward.
 
