@@ -77,6 +77,6 @@ No route shows anyone else my campaign, or that it exists, and the table goes fo
 - A sponsor has at most one campaign, which can't be deleted. What's spent and held carries over when it's set again.
 - Setting it is refused, in this order, with 403 `not_approved`, 400 `budget_too_small` if either budget is under the price, or 409 `already_committed` if the total budget is under spent plus held.
 - A campaign's bid on an issue has the lesser of its budget and what's available as that issue closes, even if a count that was uploaded after the deadline has changed that. Later changes to the campaign leave the bid alone.
-- A campaign sits out if it's paused, its sponsor is unapproved, its price is under the reserve at closing, or what's available is under its price. It then makes no bid, so the sponsor's bid and result get 404.
+- A campaign sits out if it's paused, its sponsor is unapproved, its price is under the reserve at closing, or what's available is under its price. It then makes no bid, so the sponsor's bid and result get 404. So one issue's reserve can change what a campaign has available for later ones.
 - Unless it's withdrawn, a bid placed by hand replaces all of the campaign's terms for that issue, competitors included. The campaign doesn't step in if that bid is under the reserve by closing, though its own price may be enough.
 - A win holds its bid's whole budget until the clicks are uploaded. The invoice's total is then spent, and the rest is available again. Losing holds nothing.

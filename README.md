@@ -147,7 +147,7 @@ Every change to the saved data is proved to keep the rules in src/rules.stet, wh
 
 **Valid requests aren't turned away.** The code that saves a bid, a campaign, a pause, a reserve, a closing or an upload refuses no valid one, and saves the terms that it's given.
 
-**Reading gives no bid away.** The functions that answer each GET give the same answer whatever anyone else's saved bid or campaign is. For a sponsor, that also goes for another winner's slot, price and budget. An unapproved sponsor is refused the list of sponsors and its estimate. Its answers don't depend on anyone else's invoice either, though for the list of its own invoices that's only tested.
+**Reading doesn't open anyone else's bid.** The functions that answer each GET give the same answer whatever anyone else's saved bid or campaign is. For a sponsor, that also goes for another winner's slot, price and budget. An unapproved sponsor is refused the list of sponsors and its estimate. Its answers don't depend on anyone else's invoice either, though for the list of its own invoices that's only tested.
 
 The proofs take the store library and the server's clock at their word. They're about each new change, and don't look over the data that's already there. They say nothing of a request that panics, or runs out of time or memory, which saves nothing. So a valid closing can still fail at the limits above. The auction, the charge and the estimate's formula are proved never to panic, but the code around them does if it meets damaged rows, or if the clicks of all time pass 9 × 10^15. `stet prove --list-claims` prints every claim, including some finer ones.
 
@@ -157,6 +157,6 @@ Accounts are only tested. That covers signing in, which routes only the writer m
 
 Tests also show that issues do close at their deadlines, that a backlog closes with no wait, and that a request which finds issues due closes them and goes on. They show that a crash loses nothing that was acknowledged, that a sponsor's repeated requests take no more room, and that the check on a campaign's total budget stops no closing or upload.
 
-The rest of the secrecy is only tested: the log, the replies to writes, the handlers around the proved answers, and that no sponsor sees another's invoice. Prices and capped invoices do give part of a bid away, and NOTES.md says which part. For each of its cases, a test runs the server with two different bids and compares what the others are sent. Nothing checks how long a reply takes.
+The rest of the secrecy is only tested: the log, the replies to writes, the handlers around the proved answers, that no sponsor sees another's invoice, and that no other route shows an unapproved sponsor the others' names. Prices and capped invoices do give part of a bid away, and NOTES.md says which part. For each of its cases, a test runs the server with two different bids and compares what the others are sent. Nothing checks how long a reply takes.
 
 The tests in src/scenes/ also compare the whole server with a plain model, and run it with races, crashes and disk faults.
